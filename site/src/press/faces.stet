@@ -1,0 +1,52 @@
+// The typefaces, and how wide text is in each. The page is laid out from these tables and not by
+// asking the browser, so the same news gives the same page everywhere.
+import unicode
+
+// Widths are in thousandths of the type's size.
+pub const em = 1000
+
+pub table Face      | family: Literal | is_bold: Bool | is_italic: Bool {
+  serif             | "roman"         | false         | false
+  serif_italic      | "roman"         | false         | true
+  serif_bold        | "roman"         | true          | false
+  serif_bold_italic | "roman"         | true          | true
+  sans              | "gothic"        | false         | false
+  sans_bold         | "gothic"        | true          | false
+  sans_bold_italic  | "gothic"        | true          | true
+  slab              | "slab"          | false         | false
+  poster            | "poster"        | false         | false
+  blackletter       | "blackletter"   | false         | false
+}
+
+// A face as it's used. A `stretch` under 100 percent condenses it.
+pub data Font { face: Face, stretch: Int = 100, is_capitals: Bool = false }
+
+// fonts/make.py writes this. The first row has character codes, and each face has a row after it.
+const widths_file: [u8] = embed "widths.txt"
+const width_rows: List<List<Int>> = read_rows(widths_file.utf8_lossy())
+
+fn read_rows(text: Str) -> List<List<Int>> {
+  text.lines().map(line => line.words().list().filter_map(number => number.to_int()))
+}
+
+pub fn Font.width(self, text: Str) -> Int {
+  shown = if @is_capitals { unicode.upper(text) } else { Text(text) }
+  var total = 0
+  for char in shown.chars { total += char_width(@face, char) }
+  total * @stretch / 100
+}
+
+pub fn Font.space(self) -> Int { @width(" ") }
+
+fn char_width(face: Face, char: Char) -> Int {
+  codes = width_rows[0]
+  at = codes.partition_point(code => code < Int(char))
+  if codes.get(at) == Int(char) { return width_rows[Int(face) + 1][at] }
+
+  // Other scripts get an estimate, and each line is drawn at exactly the width that was estimated.
+  match unicode.char_width(char) {
+    0 => 0
+    1 => if unicode.is_upper(char) { 700 } else { 540 }
+    else => 1050
+  }
+}
