@@ -1,0 +1,86 @@
+// A page is a grid of columns and rows, where a row is one line of the stories' text.
+
+pub data Grid { columns: Size, rows: Size }
+pub data Rect { column: Size, span: Size, top: Size, height: Size }
+
+pub fn Rect.right(self) -> Int { @column + @span }
+pub fn Rect.bottom(self) -> Int { @top + @height }
+pub fn Rect.area(self) -> Int { @span * @height }
+
+pub fn are_apart(a: Rect, b: Rect) -> Bool {
+  a.right() <= b.column or b.right() <= a.column or a.bottom() <= b.top or b.bottom() <= a.top
+}
+
+pub fn Grid.area(self) -> Int { @columns * @rows }
+
+pub fn Grid.holds(self, rect: Rect) -> Bool {
+  0 <= rect.column < rect.right() <= @columns and 0 <= rect.top < rect.bottom() <= @rows
+}
+
+pub fn Grid.is_free(self, taken: [Rect], rect: Rect) -> Bool {
+  @holds(rect) and taken.all(other => are_apart(other, rect))
+}
+
+// Returns the highest free place of this size in these columns.
+pub fn Grid.highest_gap(self, taken: [Rect], column: Size, span: Size, height: Size) -> Rect? {
+  claim if result is some(gap) {
+    @is_free(taken, gap) and gap == Rect { column, span, top: gap.top, height }
+  }
+
+  // If there's none, then nothing as tall or taller is free in these columns either.
+  claim every rect: Rect {
+    if result is none
+        and rect.column == column
+        and rect.span == span
+        and rect.height >= height > 0 {
+      not @is_free(taken, rect)
+    }
+  }
+
+  var top = 0
+  loop {
+    invariant every rect: Rect {
+      if rect.column == column and rect.span == span and rect.height >= height and rect.top < top {
+        not @is_free(taken, rect)
+      }
+    }
+
+    gap = Rect { column, span, top, height }
+    if not @holds(gap) { return none }
+    blocker = taken.first_where(other => not are_apart(other, gap)) else return gap
+    top = blocker.bottom()
+  }
+}
+
+// How many rows are free below a rectangle, across its whole width.
+pub fn Grid.rows_below(self, taken: [Rect], rect: Rect) -> Int {
+  var floor = @rows
+  for other in taken {
+    if shares_columns(other, rect) and other.top >= rect.bottom() { floor = min(floor, other.top) }
+  }
+
+  floor - rect.bottom()
+}
+
+fn shares_columns(a: Rect, b: Rect) -> Bool { a.column < b.right() and b.column < a.right() }
+
+// Divides all the free space into rectangles, from the top down.
+pub fn Grid.holes(self, taken: [Rect]) -> List<Rect> {
+  var filled: List<Rect> = copy taken
+  while @first_free_cell(filled) is some(cell) {
+    var hole = Rect { ..cell, height: 1 + @rows_below(filled, cell) }
+    while @is_free(filled, Rect { ..hole, span: hole.span + 1 }) { hole.span += 1 }
+    filled.push(hole)
+  }
+
+  filled[taken.size..]
+}
+
+fn Grid.first_free_cell(self, taken: [Rect]) -> Rect? {
+  var cells = List<Rect>()
+  for column in 0..@columns {
+    if @highest_gap(taken, column, 1, 1) is some(cell) { cells.push(cell) }
+  }
+
+  cells.min_by(cell => cell.top)
+}
