@@ -1,0 +1,58 @@
+// How much of the grid a story needs. A story is printed as a row of items: first its head, which
+// is the headline and any subheading and picture, and then each line of its text.
+import ./grid { Rect }
+
+// The notice above a story that's being continued takes this many rows.
+pub const resuming_rows = 2
+
+// A story isn't broken off with fewer lines than this in each of its columns.
+const least_lines = 4
+
+// The room that's taken above the text. The picture comes after `rows`, and text runs beside it.
+pub data Head { rows: Size, picture_span: Size = 0, picture_rows: Size = 0 }
+
+// `heads[n]` is for a block of n columns, and is none if the headline won't go in one so narrow.
+pub data Need { lines: Size, heads: List<Head?> }
+
+pub fn Need.items(self) -> Int { @lines + 1 }
+
+// What's still to be printed of one story.
+pub data Rest { need: read Need, printed: Size }
+
+pub fn Rest.is_waiting(self) -> Bool { @printed < @need.items() }
+
+pub fn Rest.head(self, span: Size) -> Head? {
+  if @printed > 0 { Head { rows: resuming_rows } } else { try @need.heads.get(span) }
+}
+
+fn Rest.lines(self) -> Int { @need.items() - max(@printed, 1) }
+
+// The height that all the rest needs, in a block of this many columns.
+pub fn Rest.whole_height(self, span: Size) -> Size? { @height_for(@lines(), span) }
+
+// The height of the smallest part that's worth printing, with its line that says where it goes on.
+pub fn Rest.least_height(self, span: Size) -> Size? {
+  @height_for(min(@lines(), least_lines * span + 1), span)
+}
+
+fn Rest.height_for(self, lines: Int, span: Size) -> Size? {
+  if span == 0 { return none }
+  head = try @head(span)
+  cells = lines + head.picture_span * head.picture_rows
+  Size.of(head.rows + max(head.picture_rows, cells.ceil_div(span)))
+}
+
+// This is what it means for a waiting story to fit a space.
+pub fn Rest.fits(self, rect: Rect) -> Bool {
+  @is_waiting() and @least_height(rect.span) is some(least) and rect.height >= least
+}
+
+// How many items a block that the story fits will hold.
+pub fn Rest.items_held(self, rect: Rect) -> Size {
+  claim if @is_waiting() { @printed + result <= @need.items() }
+
+  head = @head(rect.span) else return 0
+  cells = rect.span * (rect.height - head.rows) - head.picture_span * head.picture_rows
+  lines = if cells >= @lines() { @lines() } else { max(cells - 1, 0) }
+  if @printed == 0 { lines + 1 } else { lines }
+}

@@ -1,0 +1,133 @@
+// One page, as it's filled with blocks. Whatever the search proposes comes through `Page.place`.
+import ./grid { Grid, Rect, are_apart }
+import ./need { Need, Rest }
+
+// A block holds the next `items` items of a story. Stories are numbered by rank, from 0.
+pub data Block { story: Size, page: Size, rect: Rect, items: Size }
+
+pub spec fn items_of(story: Int, blocks: [Block]) -> Int {
+  blocks.filter(block => block.story == story).sum(block => block.items)
+}
+
+// `before` and `printed` count each story's items, up to the start and to the end of this page.
+pub type Page {
+  pub readonly number: Size,
+  pub readonly grid: Grid,
+  pub readonly needs: Frozen<List<Need>>,
+  pub readonly before: List<Size>,
+  pub readonly printed: List<Size>,
+  pub readonly blocks: List<Block>,
+  pub readonly taken: List<Rect>,
+}
+  claim @before.size == @needs.size and @printed.size == @needs.size
+  claim @taken == @blocks.map(block => block.rect)
+  // The blocks are all on the page, and none overlaps another.
+  claim every rect in @taken { @grid.holds(rect) }
+  claim every later in 0..@taken.size {
+    every earlier in 0..later { are_apart(@taken[earlier], @taken[later]) }
+  }
+  // What counts as printed is just what the blocks hold, and no story goes past its end.
+  claim every story in 0..@needs.size {
+    @printed[story] == @before[story] + items_of(story, @blocks)
+  }
+  claim every story in 0..@needs.size { @printed[story] <= @needs[story].items() }
+
+pub fn Page.front(grid: Grid, needs: List<Need>) -> Page {
+  claim result.needs.value == needs and result.before.all(count => count == 0)
+
+  before = List.filled(needs.size, Size(0))
+  Page { number: 1, grid, needs: Frozen.of(needs), before, printed: before, blocks: [], taken: [] }
+}
+
+pub fn Page.next(self, grid: Grid) -> Page {
+  claim result.needs == @needs and result.before == @printed
+
+  Page { ..self, number: @number + 1, grid, before: @printed, blocks: [], taken: [] }
+}
+
+pub fn Page.rest(self, story: Size) -> Rest {
+  Rest { need: @needs[story], printed: @printed[story] }
+}
+
+pub fn Page.has_waiting_story(self) -> Bool {
+  claim result == any story in 0..@needs.size { @printed[story] < @needs[story].items() }
+
+  for story in 0..@needs.size {
+    if @rest(story).is_waiting() { return true }
+  }
+
+  false
+}
+
+// No story that's waiting, to begin or to go on, fits anywhere that's free.
+pub spec fn is_full(page: Page) -> Bool {
+  every story in 0..page.needs.size { not has_room(page, story) }
+}
+
+spec fn has_room(page: Page, story: Size) -> Bool {
+  any rect: Rect {
+    page.grid.is_free(page.taken, rect) and page.rest(story).fits(rect)
+  }
+}
+
+// Does nothing unless the space is free and the story fits it.
+pub fn Page.place(edit self, story: Size, rect: Rect) {
+  claim @needs == old @needs and @before == old @before
+
+  if not (@grid.is_free(@taken, rect) and @rest(story).fits(rect)) { return }
+  items = @rest(story).items_held(rect)
+  @blocks.push(Block { story, page: @number, rect, items })
+  @taken.push(rect)
+  @printed[story] += items
+}
+
+// Gives the waiting stories any space that they fit, so that fillers only get what's left.
+pub fn Page.fill_up(edit self) {
+  claim is_full(self)
+  claim @needs == old @needs and @before == old @before
+
+  while @first_with_room() is some((story, gap)) {
+    invariant @needs == old @needs and @before == old @before
+
+    whole = @rest(story).whole_height(gap.span) else gap.height
+    @place(story, Rect { ..gap, height: min(whole, gap.height + @grid.rows_below(@taken, gap)) })
+  }
+}
+
+fn Page.first_with_room(self) -> (Size, Rect)? {
+  claim if result is none { is_full(self) }
+
+  for story in 0..@needs.size {
+    invariant every earlier in 0..story { not has_room(self, earlier) }
+
+    if room_for(@rest(story), @grid, @taken) is some(gap) { return (story, gap) }
+  }
+
+  none
+}
+
+fn room_for(rest: Rest, grid: Grid, taken: [Rect]) -> Rect? {
+  claim every rect: Rect {
+    if result is none { not (grid.is_free(taken, rect) and rest.fits(rect)) }
+  }
+
+  if not rest.is_waiting() { return none }
+  for span in reverse 1..grid.columns + 1 {
+    invariant every rect: Rect {
+      if rect.span >= span { not (grid.is_free(taken, rect) and rest.fits(rect)) }
+    }
+
+    least = rest.least_height(span) else continue
+    for column in 0..grid.columns {
+      invariant every rect: Rect {
+        if rect.span == span and rect.column < column and rect.height >= least {
+          not grid.is_free(taken, rect)
+        }
+      }
+
+      if grid.highest_gap(taken, column, span, max(least, 1)) is some(gap) { return gap }
+    }
+  }
+
+  none
+}

@@ -1,0 +1,35 @@
+import ./need { Head }
+
+fn need(lines: Size) -> Need {
+  Need { lines, heads: [none, Head { rows: 3 }, Head { rows: 2 }] }
+}
+
+fn empty_page(needs: List<Need>) -> Page { Page.front(Grid { columns: 2, rows: 20 }, needs) }
+
+test "a block is refused if it overlaps, leaves the page or is too small" {
+  var page = empty_page([need(10), need(10)])
+  page.place(0, Rect { column: 0, span: 1, top: 0, height: 13 })
+  page.place(1, Rect { column: 0, span: 2, top: 12, height: 7 })
+  page.place(1, Rect { column: 1, span: 1, top: 8, height: 13 })
+  page.place(1, Rect { column: 1, span: 1, top: 0, height: 7 })
+  expect page.printed == [11, 0]
+}
+
+test "a hole goes to a waiting story that fits it, even the least important" {
+  var page = empty_page([need(28), need(50), need(2)])
+  page.place(0, Rect { column: 0, span: 2, top: 0, height: 16 })
+  page.fill_up()
+  expect page.printed == [29, 0, 3]
+  expect page.taken[1] == Rect { column: 0, span: 2, top: 16, height: 3 }
+}
+
+test "the next page goes on from where this one stopped" {
+  var front = empty_page([need(50)])
+  front.fill_up()
+  expect front.printed == [1 + 35] and front.has_waiting_story()
+
+  var second = front.next(front.grid)
+  second.fill_up()
+  expect second.blocks.map(block => (block.page, block.items)) == [(2, 15)]
+  expect not second.has_waiting_story()
+}
