@@ -1,0 +1,114 @@
+// What the dials mean: which fonts each period uses, and how large its headlines want to be.
+import ./faces { Font }
+import ./paper { Dials, Era }
+
+pub type Align = left | center | right | justified
+
+pub data Period {
+  year: Int,
+  title: Str,
+  price: Str,
+  nameplate: Font,
+  // Headlines take turns between the first two, until they're loud enough for the third.
+  headline: Font,
+  other_headline: Font,
+  loud_headline: Font,
+  subheading: Font,
+  label: Font,
+  headline_align: Align = :center,
+  text_align: Align = :justified,
+}
+
+pub fn period(era: Era) -> Period {
+  match era {
+    :victorian => Period {
+      year: 1888,
+      title: "Victorian",
+      price: "One Penny",
+      nameplate: Font { face: :blackletter },
+      headline: Font { face: :slab, stretch: 78, is_capitals: true },
+      other_headline: Font { face: :serif_bold, stretch: 84, is_capitals: true },
+      loud_headline: Font { face: :slab, stretch: 72 },
+      subheading: Font { face: :serif_bold },
+      label: Font { face: :serif, is_capitals: true },
+    }
+    :jazz_age => Period {
+      year: 1927,
+      title: "Jazz Age",
+      price: "Two Cents",
+      nameplate: Font { face: :blackletter },
+      headline: Font { face: :serif_bold, stretch: 90 },
+      other_headline: Font { face: :serif_bold_italic, stretch: 94 },
+      loud_headline: Font { face: :poster, stretch: 70 },
+      subheading: Font { face: :serif_italic },
+      label: Font { face: :serif_bold, is_capitals: true },
+    }
+    :postwar => Period {
+      year: 1958,
+      title: "Postwar",
+      price: "Five Cents",
+      nameplate: Font { face: :slab, stretch: 92, is_capitals: true },
+      headline: Font { face: :sans_bold, stretch: 84 },
+      other_headline: Font { face: :serif_bold_italic },
+      loud_headline: Font { face: :sans_bold_italic, stretch: 76 },
+      subheading: Font { face: :sans },
+      label: Font { face: :sans_bold, stretch: 90 },
+      headline_align: :left,
+    }
+    :tabloid => Period {
+      year: 1985,
+      title: "Tabloid",
+      price: "Only 20p",
+      nameplate: Font { face: :sans_bold_italic, stretch: 88, is_capitals: true },
+      headline: Font { face: :poster, stretch: 80 },
+      other_headline: Font { face: :slab, stretch: 86 },
+      loud_headline: Font { face: :poster, stretch: 68 },
+      subheading: Font { face: :sans_bold },
+      label: Font { face: :sans_bold, stretch: 90, is_capitals: true },
+      headline_align: :left,
+    }
+    :modern => Period {
+      year: 2020,
+      title: "Modern",
+      price: "Priceless",
+      nameplate: Font { face: :serif_bold },
+      headline: Font { face: :serif_bold },
+      other_headline: Font { face: :serif },
+      loud_headline: Font { face: :sans_bold, stretch: 90 },
+      subheading: Font { face: :sans },
+      label: Font { face: :sans_bold },
+      headline_align: :left,
+      text_align: :left,
+    }
+  }
+}
+
+// As the dial turns, capitals and then the loud face spread down from the lead story. So a lesser
+// headline never looks the larger by being the only one in capitals.
+pub fn headline_font(dials: Dials, rank: Int) -> Font {
+  fonts = period(dials.era)
+  font = if rank < dials.loudness - 7 {
+    fonts.loud_headline
+  } else if rank % 3 == 2 {
+    fonts.other_headline
+  } else {
+    fonts.headline
+  }
+
+  Font { ..font, is_capitals: fonts.headline.is_capitals or rank < dials.loudness - 5 }
+}
+
+// The size that a headline aims for, before it's fitted to its columns.
+pub fn headline_target(dials: Dials, rank: Int, text_size: Int) -> Int {
+  lead = lead_size(dials.loudness)
+  least = min(text_size * 5 / 4 + dials.loudness * 3 / 2, lead)
+  if rank == 0 { lead } else { least + (lead - least) * 2 / (3 * rank + 4) }
+}
+
+// Each step of the dial is about a sixth larger than the one before.
+fn lead_size(loudness: Int) -> Int {
+  [68, 78, 90, 104, 120, 140, 168, 200, 240, 285, 340][loudness - 1]
+}
+
+// From here up, the lead's headline is a banner across the whole page.
+pub fn has_banner(dials: Dials) -> Bool { dials.loudness >= 5 }
