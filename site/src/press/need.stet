@@ -9,7 +9,8 @@ pub const resuming_rows = 2
 const least_lines = 4
 
 // The room that's taken above the text. The picture comes after `rows`, and text runs beside it.
-pub data Head { rows: Size, picture_span: Size = 0, picture_rows: Size = 0 }
+// `fullness` is the percentage of the block's width that the headline covers.
+pub data Head { rows: Size, fullness: Int = 100, picture_span: Size = 0, picture_rows: Size = 0 }
 
 // `heads[n]` is for a block of n columns, and is none if the headline won't go in one so narrow.
 pub data Need { lines: Size, heads: List<Head?> }

@@ -1,0 +1,148 @@
+// A galley is a story that's been set in type, but hasn't yet been given a place. All columns are
+// equally wide, so its text is broken into lines just once. Its head depends on its block's width.
+import ./faces { em }
+import ./frame { Frame }
+import ./headlines
+import ./lines { Line, balance, widest, words_in, wrap }
+import ./manuscript { Manuscript, text_font }
+import ./need { Head, Need }
+import ./paper { Dials }
+import ./printing { Look }
+import ./style
+import ./words { Word, width_of }
+
+pub data TextLine { words: List<Word>, look: Look, indent: Int = 0 }
+
+pub spec fn words_set(lines: [TextLine]) -> [Word] { lines.flat_map(line => line.words) }
+
+pub type Galley {
+  pub readonly story: Manuscript,
+  pub readonly headline: Look,
+  pub readonly subheading: Look,
+  pub readonly lines: List<TextLine>,
+}
+  claim words_set(@lines) == @story.byline + @story.paragraphs.flat_map(words => words)
+  claim @headline.role == :headline and @subheading.role == :subheading
+  claim every line in @lines { line.look.role != :headline }
+
+// Sets the stories, which come in order of importance.
+pub fn set_all(stories: [Manuscript], dials: Dials, frame: Frame) -> List<Galley> {
+  claim result.map(galley => galley.story) == stories
+  claim every lesser in 0..result.size {
+    every greater in 0..lesser {
+      result[lesser].headline.size <= result[greater].headline.size
+    }
+  }
+
+  wishes = List.filled_by(stories.size, rank => wished_size(stories[rank], rank, dials, frame))
+  sizes = headlines.in_order_of_rank(wishes)
+  List.filled_by(stories.size, rank => Galley(stories[rank], rank, sizes[rank], dials, frame))
+}
+
+// A headline is sized for the narrowest block in which it would take about two lines.
+fn wished_size(story: Manuscript, rank: Int, dials: Dials, frame: Frame) -> Int {
+  target = style.headline_target(dials, rank, frame.text_size)
+  width = width_of(story.headline) * target / em
+  var span = if rank > 0 { 1 } else if style.has_banner(dials) { frame.columns } else { 2 }
+  while span < frame.columns and frame.width_of(span) * 12 / 5 < width { span += 1 }
+  headlines.size_to_fill(story.headline, frame.width_of(span), target)
+}
+
+fn Galley.new(story: Manuscript, rank: Int, size: Int, dials: Dials, frame: Frame) -> Galley {
+  claim result.story == story and result.headline.size == size
+
+  period = style.period(dials.era)
+  (align, text_size) = (period.headline_align, frame.text_size)
+  subheading_size = min(text_size * 9 / 8 + size / 14, size * 3 / 4)
+  byline = Look { role: :byline, font: period.label, size: text_size * 3 / 4, align }
+  text = Look { role: :text, font: text_font, size: text_size, align: period.text_align }
+  Galley {
+    story,
+    headline: Look { role: :headline, font: style.headline_font(dials, rank), size, align },
+    subheading: Look { role: :subheading, font: period.subheading, size: subheading_size, align },
+    lines: set_paragraph(story.byline, byline, frame, indent: 0) + set_text(story, text, frame),
+  }
+}
+
+fn set_text(story: Manuscript, look: Look, frame: Frame) -> List<TextLine> {
+  claim words_set(result) == story.paragraphs.flat_map(words => words)
+  claim every line in result { line.look.role == look.role }
+
+  var lines = List<TextLine>()
+  for i, paragraph in story.paragraphs {
+    invariant words_set(lines) == story.paragraphs[..i].flat_map(words => words)
+
+    lines += set_paragraph(
+      paragraph,
+      look,
+      frame,
+      indent: if lines.is_empty() { 0 } else { look.size },
+    )
+  }
+
+  lines
+}
+
+fn set_paragraph(words: [Word], look: Look, frame: Frame, indent: Int) -> List<TextLine> {
+  claim words_set(result) == words
+  claim every line in result { line.look.role == look.role }
+
+  // A line may run over by a fortieth and be squeezed, which saves many a gaping one.
+  width = look.measure_of(frame.width_of(1)) * 41 / 40
+  wrapped = wrap(words, width, indent: look.measure_of(indent))
+  var lines = List<TextLine>()
+  for i, line in wrapped {
+    invariant words_set(lines) == words_in(wrapped[..i])
+
+    align = if i + 1 == wrapped.size and look.align == :justified { :left } else { look.align }
+    lines.push(TextLine {
+      words: line.words,
+      look: Look { ..look, align },
+      indent: if i == 0 { indent } else { 0 },
+    })
+  }
+
+  lines
+}
+
+// A story's head, as it's broken for one width of block.
+pub data HeadLines { headline: List<Line>, subheading: List<Line> }
+
+pub fn Galley.head_lines(self, width: Int) -> HeadLines {
+  claim words_in(result.headline) == @story.headline
+  claim words_in(result.subheading) == @story.subheading
+
+  HeadLines {
+    headline: balance(@story.headline, @headline.measure_of(width)),
+    subheading: balance(@story.subheading, @subheading.measure_of(width)),
+  }
+}
+
+// Capitals have no tails, so their lines can be closer.
+pub fn leading_of(look: Look) -> Int {
+  if look.role != :headline { return look.size * 6 / 5 }
+  if look.font.is_capitals { look.size * 23 / 25 } else { look.size * 21 / 20 }
+}
+
+pub fn Galley.head_height(self, head: HeadLines) -> Int {
+  head.headline.size * leading_of(@headline) + head.subheading.size * leading_of(@subheading)
+}
+
+pub fn Galley.need(self, frame: Frame) -> Need {
+  claim result.lines == @lines.size
+
+  Need { lines: @lines.size, heads: List.filled_by(frame.columns + 1, span => @head(span, frame)) }
+}
+
+fn Galley.head(self, span: Size, frame: Frame) -> Head? {
+  if span == 0 { return none }
+  head = @head_lines(frame.width_of(span))
+  measure = @headline.measure_of(frame.width_of(span))
+  most_lines = if span == 1 { headlines.most_lines + 1 } else { headlines.most_lines }
+  is_cramped = widest(head.headline) > measure or head.headline.size > most_lines
+  if is_cramped and span < frame.columns { return none }
+
+  // A row and a bit is left for the rule above the head and the space round it.
+  rows = frame.rows_for(@head_height(head) + frame.leading() * 5 / 4)
+  Head { rows, fullness: 100 * widest(head.headline) / measure }
+}

@@ -1,0 +1,33 @@
+import ./paper { Story }
+import ./words { spell }
+
+const five_columns = Frame { columns: 5, text_size: 30 }
+
+fn galleys(stories: [Story], dials: Dials) -> List<Galley> {
+  measured =
+    List.filled_by(stories.size, rank => Manuscript(stories[rank], rank, dials, five_columns))
+  set_all(measured, dials, five_columns)
+}
+
+test "the byline comes first, and each paragraph after the first is indented" {
+  story = Story { id: 1, byline: "By Jo", body: "One.\n\n\nTwo." }
+  lines = galleys([story], Dials {})[0].lines
+  expect lines.map(line => (spell(line.words), line.indent))
+    == [("By Jo ", 0), ("One. ", 0), ("Two. ", 30)]
+}
+
+test "a banner fills the page, and is refused a narrow block" {
+  story = Story { id: 1, headline: "Margaret Retires at Long Last" }
+  heads = galleys([story], Dials { loudness: 6 })[0].need(five_columns).heads
+  expect heads[1] is none
+  expect heads[5] is some(head) and head.fullness >= 95
+}
+
+test "a lead that's too wordy to be large holds the next headline down" {
+  lead = Story { id: 1, headline: "Wordy ".repeat(23) }
+  [first, second] = galleys([lead, Story { id: 2, headline: "Cat" }], Dials { loudness: 11 }) else {
+    panic("a story was lost")
+  }
+
+  expect first.headline.size < 150 and second.headline.size == first.headline.size
+}
