@@ -57,3 +57,14 @@ pub fn Rest.items_held(self, rect: Rect) -> Size {
   lines = if cells >= @lines() { @lines() } else { max(cells - 1, 0) }
   if @printed == 0 { lines + 1 } else { lines }
 }
+
+// The fewest cells of the grid that the whole story could take.
+pub fn Need.least_area(self) -> Int {
+  rest = Rest { need: self, printed: 0 }
+  var areas = List<Int>()
+  for span in 1..@heads.size {
+    if rest.whole_height(span) is some(height) { areas.push(span * height) }
+  }
+
+  areas.min() else 0
+}

@@ -1,0 +1,92 @@
+// Lays out the pages. For each one it makes many drafts, and keeps the one with the fewest faults.
+import random { Rng }
+import ./draft { draft, shape_cost }
+import ./grid { Grid, Rect }
+import ./need { Need, Rest }
+import ./page { Block, Page, is_full, items_of }
+
+const drafts_of_front = 160
+const drafts_of_inside = 40
+
+pub fn lay_out(needs: List<Need>, front: Grid, inside: Grid, seed: Int) -> List<Page> {
+  claim every page in result { is_full(page) and page.needs.value == needs }
+  claim every story in 0..needs.size {
+    items_of(story, result.flat_map(page => page.blocks)) == needs[story].items()
+  }
+
+  var rng = random.new(seed)
+  var page = best_draft(Page.front(front, needs), drafts_of_front, edit rng)
+  var pages = List<Page>()
+  while page.has_waiting_story() {
+    invariant is_full(page) and page.needs.value == needs
+    invariant every done in pages { is_full(done) and done.needs.value == needs }
+    invariant every story in 0..needs.size {
+      items_of(story, pages.flat_map(done => done.blocks)) == page.before[story]
+    }
+
+    next = best_draft(page.next(inside), drafts_of_inside, edit rng)
+    if next.blocks.is_empty() { panic("a story doesn't fit on an empty page") }
+    pages.push(replace(edit page, next))
+  }
+
+  pages.push(page)
+  pages
+}
+
+fn best_draft(empty: Page, count: Int, edit rng: Rng) -> Page {
+  claim is_full(result) and result.needs == empty.needs and result.before == empty.before
+
+  // Each shuffle leans its stories toward columns of its own, or they'd all find the same page.
+  var leanings = List<Int>()
+  for _ in 0..empty.needs.size { leanings.push(rng.below(empty.grid.columns)) }
+
+  var best = draft(empty, edit rng), fewest = faults(best, leanings)
+  for _ in 1..count {
+    invariant is_full(best) and best.needs == empty.needs and best.before == empty.before
+
+    page = draft(empty, edit rng)
+    found = faults(page, leanings)
+    if found < fewest { (best, fewest) = (page, found) }
+  }
+
+  best
+}
+
+// What an editor would hold against a page. The weights were chosen by eye.
+fn faults(page: Page, leanings: [Int]) -> Int {
+  var total = if page.has_waiting_story() { 600 } else { 0 }
+  for story in 0..page.needs.size { total += waiting_faults(page.rest(story), story) }
+  for i, block in page.blocks {
+    total += block_faults(page, block, page.blocks[..i])
+    total += 12 * (block.rect.column - leanings[block.story]).abs()
+  }
+
+  total + page.grid.holes(page.taken).sum(hole => hole_faults(hole, page.grid))
+}
+
+fn waiting_faults(rest: Rest, rank: Int) -> Int {
+  if not rest.is_waiting() { return 0 }
+  if rest.printed == 0 { return 100 + 1200 / (rank + 1) }
+  if rest.need.items() - rest.printed < 6 { 140 } else { 70 }
+}
+
+fn block_faults(page: Page, block: Block, earlier: [Block]) -> Int {
+  // A story should only be in two places on a page if nothing else will use the space.
+  if earlier.any(other => other.story == block.story) { return 700 }
+
+  rect = block.rect
+  rest = Rest { need: page.needs[block.story], printed: page.before[block.story] }
+  depth = 100 * rect.top / page.grid.rows
+  lowness = if block.story == 0 { 20 * depth } else { 3 * depth / block.story }
+  clashes = earlier.count(other => other.rect.top == rect.top and are_neighbors(other.rect, rect))
+  lowness + shape_cost(rest, rect.span) + 20 * clashes
+}
+
+fn are_neighbors(a: Rect, b: Rect) -> Bool { a.right() == b.column or b.right() == a.column }
+
+// Holes should be few, low on the page, and deep enough for an advertisement.
+fn hole_faults(hole: Rect, grid: Grid) -> Int {
+  height_on_page = 2 * (grid.rows - hole.top) - hole.height
+  sliver = if hole.height < 4 { 20 * hole.span } else { 0 }
+  20 + sliver + 600 * hole.area() * height_on_page / (grid.area() * grid.rows)
+}
