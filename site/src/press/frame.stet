@@ -14,10 +14,12 @@ pub data Area { x: Int, y: Int, width: Int, height: Int }
 
 pub data Frame { columns: Size, text_size: Int, is_front: Bool = true }
 
-pub fn Frame.inside(self) -> Frame { Frame { ..self, is_front: false } }
+pub fn Frame.for_page(self, number: Int) -> Frame { Frame { ..self, is_front: number == 1 } }
 
 // The distance from one line of text to the next. It's the height of a row.
 pub fn Frame.leading(self) -> Int { @text_size * 6 / 5 }
+
+pub fn Frame.baseline(self, row: Int) -> Int { row * @leading() + @text_size * 9 / 10 }
 
 pub fn Frame.grid(self) -> Grid { Grid { columns: @columns, rows: @height() / @leading() } }
 

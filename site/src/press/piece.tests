@@ -1,0 +1,36 @@
+import ./galley { set_all }
+import ./manuscript { Manuscript }
+import ./paper { Dials, Story }
+import ./words { spell }
+
+const front = Frame { columns: 4, text_size: 30 }
+
+// The story has six lines, and a head of four rows.
+fn poured(blocks: [Block]) -> List<Piece> {
+  dials = Dials { loudness: 1 }
+  story = Story { id: 1, headline: "Cat Found", body: "a\nb\nc\nd\ne\nf" }
+  galley = set_all([Manuscript(story, 0, dials, front)], dials, front).first() else panic("lost")
+  if blocks.sum(block => block.items) != galley.lines.size + 1 { panic("the blocks don't add up") }
+  pour(galley, galley.need(front), blocks, front, "A")
+}
+
+fn block(page: Size, span: Size, height: Size, items: Size) -> Block {
+  Block { story: 0, page, rect: Rect { column: 0, span, top: 0, height }, items }
+}
+
+fn texts(lines: [PrintedLine]) -> List<Text> { lines.map(line => spell(line.words).trim()) }
+
+test "text runs down the first column and then the second, and they end level" {
+  lines = poured([block(1, 2, 7, 7)])[0].lines
+  expect texts(lines) == ["Cat Found", "a", "b", "c", "d", "e", "f"]
+  expect lines[1..].map(line => line.x) == [0, 30, 30, 518, 518, 518]
+  expect lines[1..].map(line => line.y) == [171, 207, 243, 171, 207, 243]
+}
+
+test "each part of a broken story says where the other is" {
+  pieces = poured([block(1, 1, 9, 5), block(2, 1, 4, 2)])
+  expect pieces.map(piece => texts(piece.lines)) == [["Cat Found", "a", "b", "c", "d"], ["e", "f"]]
+  expect texts(pieces[0].notices) == ["Continued on page 2 (A)"]
+  expect texts(pieces[1].notices) == ["(A) Continued from page 1"]
+  expect pieces[0].notices[0].y == 8 * 36 + 27
+}
