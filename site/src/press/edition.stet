@@ -1,0 +1,100 @@
+// Turns a Paper into an Edition, which has everything that's drawn. The rules are stated here.
+import ./frame { Frame }
+import ./galley { Galley, set_all }
+import ./manuscript { Manuscript, all_words }
+import ./page { Block, Page, is_full }
+import ./paper { Dials, Paper, Story }
+import ./piece { Piece, has_headline_size, pour, words_of }
+import ./search { lay_out }
+
+pub type Article {
+  pub readonly story: Manuscript,
+  pub readonly headline_size: Int,
+  pub readonly pieces: List<Piece>,
+}
+  // Every word is printed exactly once, and in order.
+  claim words_of(@pieces) == all_words(@story)
+  claim every piece in @pieces { has_headline_size(piece.lines, @headline_size) }
+
+// The articles are in order of importance.
+pub type Edition {
+  pub readonly frame: Frame,
+  pub readonly articles: List<Article>,
+  pub readonly pages: List<Page>,
+}
+  // A less important story never gets a larger headline than a more important one.
+  claim every lesser in 0..@articles.size {
+    every greater in 0..lesser {
+      @articles[lesser].headline_size <= @articles[greater].headline_size
+    }
+  }
+  // No page is finished while a waiting story would fit on it.
+  claim every page in @pages { is_full(page) }
+  // A story is printed in just the blocks that the pages gave it.
+  claim every rank in 0..@articles.size {
+    @articles[rank].pieces.map(piece => piece.block) == blocks_of(rank, @pages)
+  }
+
+pub fn compose(paper: Paper) -> Edition {
+  stories = paper.stories.filter(story => not story.is_blank())
+  frame = choose_frame(stories, paper.dials)
+  make_edition(manuscripts(stories, paper.dials, frame), paper, frame)
+}
+
+fn make_edition(stories: [Manuscript], paper: Paper, frame: Frame) -> Edition {
+  claim result.articles.map(article => article.story) == stories
+
+  galleys = set_all(stories, paper.dials, frame)
+  needs = galleys.map(galley => galley.need(frame))
+  pages = lay_out(needs, frame.grid(), frame.for_page(2).grid(), paper.shuffle)
+  var articles = List<Article>(), broken = 0
+  for rank, galley in galleys {
+    invariant articles.size == rank
+    invariant every done in 0..rank {
+      articles[done].story == galleys[done].story
+        and articles[done].headline_size == galleys[done].headline.size
+        and articles[done].pieces.map(piece => piece.block) == blocks_of(done, pages)
+    }
+
+    blocks = blocks_of(rank, pages)
+    pieces = pour(galley, needs[rank], blocks, frame, mark(broken))
+    articles.push(Article { story: galley.story, headline_size: galley.headline.size, pieces })
+    if blocks.size > 1 { broken += 1 }
+  }
+
+  Edition { frame, articles, pages }
+}
+
+fn blocks_of(story: Int, pages: [Page]) -> List<Block> {
+  pages.flat_map(page => page.blocks).filter(block => block.story == story)
+}
+
+fn mark(number: Int) -> Text {
+  if number < 26 { "{Char(u8(number) + 'A')}" } else { "{number + 1}" }
+}
+
+fn manuscripts(stories: [Story], dials: Dials, frame: Frame) -> List<Manuscript> {
+  List.filled_by(stories.size, rank => Manuscript(stories[rank], rank, dials, frame))
+}
+
+// Text is set from about 8 to 13 points, but smaller if a column would be under eleven ems wide.
+const smallest_text = 28
+const largest_text = 46
+
+// Picks the largest text at which the news leaves a tenth of the front page for fillers.
+fn choose_frame(stories: [Story], dials: Dials) -> Frame {
+  var frame = Frame { columns: dials.columns, text_size: largest_text }
+  var high = min(frame.width_of(1) / 11, largest_text), low = min(smallest_text, high)
+  while low < high {
+    frame.text_size = (low + high + 1) / 2
+    galleys = set_all(manuscripts(stories, dials, frame), dials, frame)
+    area = galleys.sum(galley => galley.need(frame).least_area())
+    if 100 * area <= 88 * frame.grid().area() {
+      low = frame.text_size
+    } else {
+      high = frame.text_size - 1
+    }
+  }
+
+  Frame { ..frame, text_size: low }
+}

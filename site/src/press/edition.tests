@@ -1,0 +1,104 @@
+// These check whole editions from the outside: against the text as it was typed, and by where
+// things are on the sheet. They cover the measuring and the geometry, which the proofs don't.
+import unicode
+import ./frame { Area }
+import ./paper { Heading }
+import ./printing { PrintedLine }
+import ./words { spell }
+
+type Length = Int where 0 <= it <= 260
+type ShortLength = Int where 0 <= it <= 14
+
+data Sketch { headline: ShortLength, subheading: ShortLength, body: Length }
+
+// Every word is different, so that one out of place can't pass for another.
+fn numbered(prefix: Str, count: Int) -> Text {
+  words = List.filled_by(
+    count,
+    i => "{prefix}{"mil".first_bytes(i % 4)}{i}{if i % 41 == 40 { "\n" } else { "" }}",
+  )
+  words.join(" ")
+}
+
+fn paper_of(sketches: [Sketch], dials: Dials, shuffle: u32) -> Paper {
+  stories = List.filled_by(min(sketches.size, 9), id => Story {
+    id,
+    headline: numbered("H{id}", sketches[id].headline),
+    subheading: numbered("s{id}", sketches[id].subheading),
+    byline: numbered("by{id}", sketches[id].body % 3),
+    body: numbered("w{id}", sketches[id].body),
+  })
+
+  Paper { stories, dials, shuffle }
+}
+
+fn check_words(paper: Paper, edition: Edition) {
+  for story in paper.stories {
+    typed = unicode.words("{story.headline} {story.subheading} {story.byline} {story.body}")
+    pieces = edition.articles.filter(it => it.story.id == story.id).flat_map(it => it.pieces)
+    printed = pieces.flat_map(piece => piece.lines).map(line => spell(line.words)).join("")
+    expect unicode.words(printed) == typed
+    expect pieces.map(piece => piece.block.page) == pieces.map(piece => piece.block.page).sorted()
+  }
+}
+
+// The ink of a line reaches about seven tenths of its size above the baseline.
+fn ink(line: PrintedLine) -> Area {
+  height = line.look.size * 7 / 10
+  Area { x: line.x, y: line.y - height, width: line.width, height }
+}
+
+fn overlap(a: Area, b: Area) -> Bool {
+  a.x < b.x + b.width and b.x < a.x + a.width and a.y < b.y + b.height and b.y < a.y + a.height
+}
+
+fn check_ink(lines: [PrintedLine], area: Area) {
+  inks = lines.map(ink)
+  for i, it in inks {
+    expect it.x >= 0 and it.y >= 0 and it.x + it.width <= area.width + 1
+    expect it.y + it.height <= area.height
+    expect not inks[..i].any(other => overlap(it, other))
+  }
+}
+
+fn check(paper: Paper) -> Edition {
+  edition = compose(paper)
+  check_words(paper, edition)
+  for piece in edition.articles.flat_map(article => article.pieces) {
+    check_ink(piece.lines + piece.notices, piece.area)
+  }
+
+  edition
+}
+
+test "any paper keeps its words, each in its own space" (
+  sketches: List<Sketch>,
+  dials: Dials,
+  shuffle: u32,
+) {
+  set_time_limit(120s)
+  _ = check(paper_of(sketches, dials, shuffle))
+}
+
+test "the widest and longest heads still fit a page" {
+  set_time_limit(120s)
+  heading: Heading =
+    each("W".repeat(140), "W ".repeat(70), "家".repeat(140), "\u{fb04}".repeat(140))
+  story = Story { id: 1, headline: heading, subheading: heading, byline: heading, body: heading }
+  dials = Dials { columns: each(2, 6), loudness: each(1, 11), era: each(:victorian, :modern) }
+  _ = check(Paper { stories: [story, Story { ..story, id: 2 }], dials })
+}
+
+test "news that's too long for two pages goes on to a third" {
+  // Three of these words go on a line, and a page has about 400 lines.
+  edition =
+    check(Paper { stories: [Story { id: 1, headline: "Memoirs", body: numbered("w", 3000) }] })
+  expect edition.pages.size == 3
+}
+
+test "a blank story is left out, and a little news is set larger than a lot" {
+  short = check(Paper { stories: [Story { id: 1, body: " " }, Story { id: 2, body: "Hello" }] })
+  long = check(Paper { stories: [Story { id: 1, body: numbered("w", 2000) }] })
+  expect short.articles.map(article => article.story.id) == [2]
+  expect (short.frame.text_size, long.frame.text_size) == (32, 28)
+}
