@@ -54,6 +54,10 @@ pub fn Grid.highest_gap(self, taken: [Rect], column: Size, span: Size, height: S
 
 // How many rows are free below a rectangle, across its whole width.
 pub fn Grid.rows_below(self, taken: [Rect], rect: Rect) -> Int {
+  claim if @is_free(taken, rect) {
+    result >= 0 and @is_free(taken, Rect { ..rect, height: rect.height + result })
+  }
+
   var floor = @rows
   for other in taken {
     if shares_columns(other, rect) and other.top >= rect.bottom() { floor = min(floor, other.top) }
@@ -66,17 +70,25 @@ fn shares_columns(a: Rect, b: Rect) -> Bool { a.column < b.right() and b.column 
 
 // Divides all the free space into rectangles, from the top down.
 pub fn Grid.holes(self, taken: [Rect]) -> List<Rect> {
-  var filled: List<Rect> = copy taken
-  while @first_free_cell(filled) is some(cell) {
-    var hole = Rect { ..cell, height: 1 + @rows_below(filled, cell) }
-    while @is_free(filled, Rect { ..hole, span: hole.span + 1 }) { hole.span += 1 }
-    filled.push(hole)
-  }
+  claim every hole in result { @is_free(taken, hole) }
 
-  filled[taken.size..]
+  var holes = List<Rect>()
+  while @next_hole(taken + copy holes) is some(hole) { holes.push(hole) }
+  holes
+}
+
+fn Grid.next_hole(self, taken: [Rect]) -> Rect? {
+  claim if result is some(hole) { @is_free(taken, hole) }
+
+  cell = try @first_free_cell(taken)
+  var hole = Rect { ..cell, height: cell.height + @rows_below(taken, cell) }
+  while @is_free(taken, Rect { ..hole, span: hole.span + 1 }) { hole.span += 1 }
+  hole
 }
 
 fn Grid.first_free_cell(self, taken: [Rect]) -> Rect? {
+  claim if result is some(cell) { @is_free(taken, cell) }
+
   var cells = List<Rect>()
   for column in 0..@columns {
     if @highest_gap(taken, column, 1, 1) is some(cell) { cells.push(cell) }

@@ -1,0 +1,78 @@
+// Cuts the holes that the stories have left into slots, each of which takes one filler.
+import ./grid { Grid, Rect }
+import ./page { Page }
+
+// A strip only has room for one line. A guest book takes what's too large to fill with boxes.
+pub type Kind = strip | box | guest_book
+
+pub data Slot { kind: Kind, rect: Rect }
+
+const shallowest_box = 4
+const usual_box = 11
+const most_boxes = 3
+
+pub fn slots(page: Page) -> List<Slot> {
+  claim every slot in result { page.grid.is_free(page.taken, slot.rect) }
+
+  var found = List<Slot>()
+  for hole in page.grid.holes(page.taken) {
+    invariant every slot in found { page.grid.is_free(page.taken, slot.rect) }
+
+    found += divide(hole, page.grid)
+  }
+
+  found
+}
+
+spec fn is_within(inner: Rect, outer: Rect) -> Bool {
+  outer.column <= inner.column < inner.right() <= outer.right()
+    and outer.top <= inner.top < inner.bottom() <= outer.bottom()
+}
+
+fn divide(hole: Rect, grid: Grid) -> List<Slot> {
+  require hole.span > 0 and hole.height > 0
+  claim every slot in result { is_within(slot.rect, hole) }
+
+  if hole.height < shallowest_box { return [Slot { kind: :strip, rect: hole }] }
+  is_vast = hole.span > 1 and hole.height > most_boxes * usual_box and 4 * hole.area() > grid.area()
+  if not is_vast { return boxes(hole) }
+
+  depth = if hole.height > 5 * usual_box { 2 * usual_box } else { usual_box }
+  below = Rect { ..hole, top: hole.top + depth, height: hole.height - depth }
+  boxes(Rect { ..hole, height: depth }) + [Slot { kind: :guest_book, rect: below }]
+}
+
+// A shallow hole gets wide boxes. In a deep one, neighboring columns are cut at different rows.
+fn boxes(hole: Rect) -> List<Slot> {
+  require hole.height > 0
+  claim every slot in result { is_within(slot.rect, hole) }
+
+  var found = List<Slot>(), column = hole.column
+  while column < hole.right() {
+    invariant column >= hole.column and every slot in found { is_within(slot.rect, hole) }
+
+    is_wide = if hole.height < 7 { true } else { hole.span > 3 and column % 4 == 1 }
+    span = if is_wide { min(2, hole.right() - column) } else { 1 }
+    found += stack(Rect { ..hole, column, span }, usual_box + column % 2 * 3)
+    column += span
+  }
+
+  found
+}
+
+fn stack(strip: Rect, usual_height: Int) -> List<Slot> {
+  require strip.span > 0 and usual_height >= usual_box
+  claim every slot in result { is_within(slot.rect, strip) }
+
+  var found = List<Slot>(), top = strip.top
+  while top < strip.bottom() {
+    invariant top >= strip.top and every slot in found { is_within(slot.rect, strip) }
+
+    left = strip.bottom() - top
+    height = max(left / max((left + 3) / usual_height, 1), 1)
+    found.push(Slot { kind: :box, rect: Rect { ..strip, top, height } })
+    top += height
+  }
+
+  found
+}
