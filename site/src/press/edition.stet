@@ -1,6 +1,8 @@
 // Turns a Paper into an Edition, which has everything that's drawn. The rules are stated here.
+import ./fillers { Filler, plug }
 import ./frame { Frame }
 import ./galley { Galley, set_all }
+import ./grid { Rect }
 import ./manuscript { Manuscript, all_words }
 import ./page { Block, Page, is_full }
 import ./paper { Dials, Paper, Story }
@@ -21,6 +23,8 @@ pub type Edition {
   pub readonly frame: Frame,
   pub readonly articles: List<Article>,
   pub readonly pages: List<Page>,
+  // There's a list of these for each page.
+  pub readonly fillers: List<List<Filler>>,
 }
   // A less important story never gets a larger headline than a more important one.
   claim every lesser in 0..@articles.size {
@@ -30,10 +34,20 @@ pub type Edition {
   }
   // No page is finished while a waiting story would fit on it.
   claim every page in @pages { is_full(page) }
+  // So a filler only has space that no story has, and that no waiting story could use.
+  claim @fillers.size == @pages.size
+  claim every i, page in @pages {
+    every filler in @fillers[i] { is_left_over(page, filler.slot.rect) }
+  }
   // A story is printed in just the blocks that the pages gave it.
   claim every rank in 0..@articles.size {
     @articles[rank].pieces.map(piece => piece.block) == blocks_of(rank, @pages)
   }
+
+spec fn is_left_over(page: Page, rect: Rect) -> Bool {
+  page.grid.is_free(page.taken, rect)
+    and every story in 0..page.needs.size { not page.rest(story).fits(rect) }
+}
 
 pub fn compose(paper: Paper) -> Edition {
   stories = paper.stories.filter(story => not story.is_blank())
@@ -62,7 +76,7 @@ fn make_edition(stories: [Manuscript], paper: Paper, frame: Frame) -> Edition {
     if blocks.size > 1 { broken += 1 }
   }
 
-  Edition { frame, articles, pages }
+  Edition { frame, articles, pages, fillers: plug(pages, frame, paper.dials.era, paper.shuffle) }
 }
 
 fn blocks_of(story: Int, pages: [Page]) -> List<Block> {

@@ -2,6 +2,7 @@
 // things are on the sheet. They cover the measuring and the geometry, which the proofs don't.
 import unicode
 import ./frame { Area }
+import ./grid { Grid }
 import ./paper { Heading }
 import ./printing { PrintedLine }
 import ./words { spell }
@@ -61,11 +62,21 @@ fn check_ink(lines: [PrintedLine], area: Area) {
   }
 }
 
+fn check_tiling(rects: [Rect], grid: Grid) {
+  expect rects.sum(rect => rect.area()) == grid.area()
+  for i, rect in rects { expect grid.is_free(rects[..i], rect) }
+}
+
 fn check(paper: Paper) -> Edition {
   edition = compose(paper)
   check_words(paper, edition)
   for piece in edition.articles.flat_map(article => article.pieces) {
     check_ink(piece.lines + piece.notices, piece.area)
+  }
+
+  for i, page in edition.pages {
+    for filler in edition.fillers[i] { check_ink(filler.lines, filler.area) }
+    check_tiling(page.taken + edition.fillers[i].map(filler => filler.slot.rect), page.grid)
   }
 
   edition

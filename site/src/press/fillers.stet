@@ -1,0 +1,176 @@
+// Sets the weather and the advertisements in their slots, with as much of each as there's room for.
+import random
+import ./faces { Font }
+import ./frame { Area, Frame }
+import ./inventions { Blurb, Emblem }
+import ./lines { balance }
+import ./page { Page }
+import ./paper { Era }
+import ./printing { Look, PrintedLine, print_line, print_lines }
+import ./slots { Slot, slots }
+import ./style
+import ./words { measure, width_of }
+
+// What's in a filler is placed from the corner of its `area`.
+pub data Filler { slot: Slot, area: Area, lines: List<PrintedLine>, emblem: (Emblem, Area)? = none }
+
+// Returns each page's fillers.
+pub fn plug(pages: [Page], front: Frame, era: Era, seed: Int) -> List<List<Filler>> {
+  claim result.size == pages.size
+  claim every i, page in pages {
+    every filler in result[i] { page.grid.is_free(page.taken, filler.slot.rect) }
+  }
+
+  var rng = random.new(seed)
+  var supply = Supply {
+    weather: inventions.weather(edit rng),
+    advertisements: inventions.advertisements(era, edit rng),
+  }
+
+  var plugged = List<List<Filler>>()
+  for page in pages {
+    invariant every i in 0..plugged.size {
+      every filler in plugged[i] { pages[i].grid.is_free(pages[i].taken, filler.slot.rect) }
+    }
+
+    plugged.push(plug_page(page, front.for_page(page.number), era, edit supply))
+  }
+
+  plugged
+}
+
+data Supply { weather: Blurb?, advertisements: List<Blurb>, used: Size = 0 }
+
+fn Supply.next(edit self, suits_weather: Bool) -> Blurb {
+  if suits_weather and @weather.take() is some(weather) { return weather }
+  @used += 1
+  @advertisements[(@used - 1) % @advertisements.size]
+}
+
+// The weather needs this many rows to show its forecast.
+const weather_rows = 7
+
+fn plug_page(page: Page, frame: Frame, era: Era, edit supply: Supply) -> List<Filler> {
+  claim every filler in result { page.grid.is_free(page.taken, filler.slot.rect) }
+
+  open = slots(page)
+  best_rows = min(open.map(slot => slot.rect.height).max() else 0, weather_rows)
+  var fillers = List<Filler>()
+  for slot in open {
+    invariant every filler in fillers { page.grid.is_free(page.taken, filler.slot.rect) }
+
+    area = frame.area(slot.rect)
+    suits_weather = slot.rect.height >= best_rows
+    (lines, emblem) = match slot.kind {
+      :guest_book => (guest_book(area, frame, era), none)
+      :strip => (one_liner(supply.next(suits_weather), area, frame), none)
+      :box => display(supply.next(suits_weather), area, frame, title_font(era, supply.used))
+    }
+
+    fillers.push(Filler { slot, area, lines, emblem })
+  }
+
+  fillers
+}
+
+fn title_font(era: Era, turn: Int) -> Font {
+  period = style.period(era)
+  fonts = [
+    period.label,
+    Font { face: :slab, stretch: 90 },
+    period.other_headline,
+    period.loud_headline,
+  ]
+  fonts[turn % fonts.size]
+}
+
+// Some text, and how it's to look.
+data Part { text: Text, look: Look }
+
+fn part(text: Str, font: Font, size: Int) -> Part {
+  Part { text, look: Look { role: :notice, font, size } }
+}
+
+// Prints parts one below another, and returns their lines and their depth.
+fn print_parts(parts: [Part], x: Int, top: Int, width: Int) -> (List<PrintedLine>, Int) {
+  var printed = List<PrintedLine>(), y = top
+  for Part { text, look } in parts {
+    lines = balance(measure(text, look.font, 99_000), look.measure_of(width))
+    leading = look.size * 23 / 20
+    printed += print_lines(lines, look, x, y + look.size, width, leading)
+    y += lines.size * leading + look.size / 5
+  }
+
+  (printed, y - top)
+}
+
+fn display(
+  blurb: Blurb,
+  area: Area,
+  frame: Frame,
+  font: Font,
+) -> (List<PrintedLine>, (Emblem, Area)?) {
+  inset = frame.text_size * 3 / 4
+  (width, height) = (area.width - 2 * inset, area.height - 2 * inset - frame.leading() / 3)
+  parts = parts_that_fit(blurb, font, frame.text_size, width, height)
+  depth = print_parts(parts, 0, 0, width).1
+  emblem_size = min(height - depth, 4 * frame.text_size)
+  has_emblem = emblem_size >= frame.text_size * 3 / 2
+  above = if has_emblem { emblem_size } else { 0 }
+  top = inset + frame.leading() / 3 + (height - depth - above) / 2
+  place = Area {
+    x: (area.width - emblem_size) / 2,
+    y: top,
+    width: emblem_size,
+    height: emblem_size,
+  }
+
+  (
+    print_parts(parts, inset, top + above, width).0,
+    if has_emblem { (blurb.emblem, place) } else { none },
+  )
+}
+
+// Makes the type smaller, and then leaves off the last part, until what's left fits.
+fn parts_that_fit(blurb: Blurb, font: Font, text_size: Int, width: Int, height: Int) -> List<Part> {
+  for count in [3, 2, 1] {
+    for percent in [100, 88, 76] {
+      size = text_size * percent / 100
+      parts = [
+        part(blurb.title, font, size * 6 / 5),
+        part(blurb.text, Font { face: :serif }, size * 19 / 20),
+        part(blurb.sign_off, Font { face: :serif_bold_italic }, size * 17 / 20),
+      ]
+
+      if print_parts(parts[..count], 0, 0, width).1 <= height { return parts[..count] }
+    }
+  }
+
+  []
+}
+
+fn one_liner(blurb: Blurb, area: Area, frame: Frame) -> List<PrintedLine> {
+  look = Look { role: :notice, font: Font { face: :serif_italic }, size: frame.text_size * 17 / 20 }
+  y = (area.height + look.size) / 2
+  for text in ["{blurb.title}: {blurb.text}", "{blurb.title}: {blurb.sign_off}", "* * *"] {
+    words = measure(text, look.font, 99_000)
+    if width_of(words) <= look.measure_of(area.width) {
+      return [print_line(words, look, 0, y, area.width)]
+    }
+  }
+
+  []
+}
+
+fn guest_book(area: Area, frame: Frame, era: Era) -> List<PrintedLine> {
+  parts = [
+    part("Signed by Those Present", style.period(era).other_headline, frame.text_size * 6 / 5),
+    part(
+      "Readers are invited to leave a name and a kind word.",
+      Font { face: :serif_italic },
+      frame.text_size,
+    ),
+  ]
+
+  print_parts(parts, frame.text_size, frame.leading() * 3 / 2, area.width - 2 * frame.text_size).0
+}
