@@ -1,0 +1,64 @@
+/* The newspaper itself. Its lengths are tenths of a millimeter, as in press/frame.stet. */
+
+@font-face { font-family: "Front Page Blackletter"; src: url(./fonts/blackletter.ttf) }
+@font-face { font-family: "Front Page Slab"; src: url(./fonts/slab.ttf) }
+@font-face { font-family: "Front Page Poster"; src: url(./fonts/poster.ttf) }
+
+.sheet {
+  --ink: #1c1a17;
+  --stock: #f6f0df;
+  --spot: var(--ink);
+  display: block;
+  width: 100%;
+  background: var(--stock);
+  color: var(--ink);
+  fill: var(--ink);
+  text-rendering: geometricPrecision;
+
+  .roman { font-family: "Times New Roman", "Liberation Serif", Tinos, Times, serif }
+  .gothic { font-family: Arial, "Liberation Sans", Arimo, Helvetica, sans-serif }
+  .slab { font-family: "Front Page Slab", serif }
+  .poster { font-family: "Front Page Poster", sans-serif }
+  .blackletter { font-family: "Front Page Blackletter", serif }
+  .bold { font-weight: 700 }
+  .italic { font-style: italic }
+  .capitals { text-transform: uppercase }
+
+  .box { fill: none }
+  .ear .box, .border { fill: none; stroke: var(--ink); stroke-width: 2 }
+  .pattern-0 { stroke-width: 6 }
+  .pattern-2 { stroke-width: 6; stroke-dasharray: 0 12; stroke-linecap: round }
+  .pattern-3 { stroke-width: 4 }
+  .writing-line { stroke: var(--ink); stroke-width: 2; stroke-dasharray: 2 8 }
+  .emblem svg { width: 24px; height: 24px; stroke-width: 1.3; color: var(--spot) }
+
+  &.is-loud .flash {
+    .box { fill: var(--spot); stroke: none }
+    text { fill: var(--stock) }
+  }
+}
+
+.era-victorian { --ink: #2b2015; --stock: #efe2c2 }
+.era-jazz_age.is-loud { --spot: #a8281e }
+.era-postwar { --stock: #f4f1e8; --spot: #b3261e }
+
+.era-tabloid {
+  --ink: #121212;
+  --stock: #f7f6f2;
+  --spot: #d8161d;
+
+  .nameplate .box { fill: var(--spot) }
+  .nameplate text, .dateline text { fill: white }
+  .dateline .box { fill: var(--ink) }
+}
+
+.era-modern {
+  --ink: #17191c;
+  --stock: #fff;
+  --spot: #14507e;
+
+  .nameplate text, .as-byline { fill: var(--spot) }
+  .as-subheading { fill: #4b5158 }
+  .ear .box { stroke: none }
+  .rule { fill: #9aa1a8 }
+}

@@ -1,0 +1,95 @@
+// Draws the rectangles of a page: a story's pieces, and the fillers.
+import icons { Icon }
+import ../press/fillers { Filler }
+import ../press/frame { Frame, gutter }
+import ../press/grid { Rect }
+import ../press/inventions { Emblem }
+import ../press/piece { Piece }
+import ./ink { Lines, Rule }
+
+pub view StoryPiece(piece: Piece, frame: Frame) {
+  (rect, area) = (piece.block.rect, piece.area)
+
+  if rect.top > 0 {
+    <Rule x={0} y={frame.leading() / 4} width={area.width} weight={3}/>
+  }
+  <Divider rect={rect} height={area.height} frame={frame}/>
+  <Lines lines={piece.lines}/>
+  <Lines lines={piece.notices}/>
+}
+
+// The upright rule between a block and whatever is to its left.
+view Divider(rect: Rect, height: Int, frame: Frame) {
+  top = if rect.top == 0 { frame.leading() / 4 } else { 0 }
+
+  if rect.column > 0 {
+    <rect class="rule" x={-gutter / 2 - 1} y={top} width="2" height={height - top}/>
+  }
+}
+
+pub view FillerBox(filler: Filler, frame: Frame) {
+  (area, top) = (filler.area, frame.leading() / 3)
+
+  <g class="filler" transform="translate({area.x} {area.y})">
+    <Divider rect={filler.slot.rect} height={area.height} frame={frame}/>
+    if filler.slot.kind == :strip {
+      <Rule x={0} y={4} width={area.width}/>
+    } else {
+      <Border
+        y={top}
+        width={area.width}
+        height={area.height - top}
+        pattern={(area.x + area.y) % 4}
+      />
+    }
+    if filler.slot.kind == :guest_book {
+      <WritingLines width={area.width} height={area.height} frame={frame}/>
+    }
+    if filler.emblem is some((emblem, place)) {
+      <g class="emblem" transform="translate({place.x} {place.y}) scale({F64(place.width) / 24.0})">
+        <Icon name={drawing(emblem)}/>
+      </g>
+    }
+    <Lines lines={filler.lines}/>
+  </g>
+}
+
+view Border(y: Int, width: Int, height: Int, pattern: Int) {
+  <rect class="border pattern-{pattern}" x="3" y={y + 3} width={width - 6} height={height - 6}/>
+  if pattern < 2 {
+    <rect class="border" x="11" y={y + 11} width={width - 22} height={height - 22}/>
+  }
+}
+
+// These are a centimeter apart, which suits handwriting.
+view WritingLines(width: Int, height: Int, frame: Frame) {
+  for y in 6 * frame.leading() + 60..height - 50 by 100 {
+    <line class="writing-line" x1="60" x2={width - 60} y1={y} y2={y}/>
+  }
+}
+
+table drawing(emblem: Emblem) -> icons.Drawing {
+  :sun        => icons.sun
+  :cloud      => icons.cloud_sun
+  :rain       => icons.cloud_rain
+  :wind       => icons.wind
+  :snow       => icons.snowflake
+  :teapot     => icons.coffee
+  :armchair   => icons.armchair
+  :spectacles => icons.glasses
+  :scissors   => icons.scissors
+  :clock      => icons.alarm_clock
+  :cake       => icons.cake
+  :umbrella   => icons.umbrella
+  :bicycle    => icons.bike
+  :key        => icons.key_round
+  :music      => icons.music
+  :camera     => icons.camera
+  :flower     => icons.flower_2
+  :dog        => icons.dog
+  :ship       => icons.sailboat
+  :radio      => icons.radio_tower
+  :car        => icons.car
+  :phone      => icons.phone
+  :book       => icons.book_open
+}

@@ -1,0 +1,38 @@
+// Draws one page of an edition.
+import ../press/edition { Edition }
+import ../press/frame { sheet_height, sheet_width }
+import ../press/paper { Dials, Masthead }
+import ./blocks { FillerBox, StoryPiece }
+import ./tops { FrontTop, InsideTop }
+
+pub view Sheet(edition: Edition, index: Size, masthead: Masthead, dials: Dials) {
+  number = index + 1
+
+  <svg
+    class="sheet era-{dials.era.name} page-{number}"
+    class.is-loud={dials.loudness > 7}
+    viewBox="0 0 {sheet_width} {sheet_height}"
+    role="group"
+    aria-label="Page {number}"
+  >
+    if number == 1 {
+      <FrontTop details={masthead} dials={dials}/>
+    } else {
+      <InsideTop details={masthead} dials={dials} number={number}/>
+    }
+    for article in edition.articles key article.story.id {
+      for i, piece in article.pieces key i {
+        if piece.block.page != number { continue }
+        <g
+          class="piece story-{article.story.id}"
+          style.translate="{piece.area.x}px {piece.area.y}px"
+        >
+          <StoryPiece piece={piece} frame={edition.frame}/>
+        </g>
+      }
+    }
+    for i, filler in edition.fillers.get(index) else [] key i {
+      <FillerBox filler={filler} frame={edition.frame}/>
+    }
+  </svg>
+}
