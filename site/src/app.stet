@@ -1,14 +1,47 @@
-import ./press/edition { compose }
-import ./sample
+import icons { Icon }
+import widgets/tooltips { Tooltips }
+import ./desk/dials { DialPanel }
+import ./desk/work
 import ./sheet/sheet { Sheet }
 
-var paper = sample.retirement()
-live printed = compose(@paper)
-
 view Page() {
-  <main class="table">
-    for index in 0..@printed.pages.size {
-      <Sheet edition={@printed} index={index} masthead={@paper.masthead} dials={@paper.dials}/>
-    }
-  </main>
+  <div class="newsroom dark">
+    <Toolbar/>
+    <DialPanel/>
+    <main class="proofs">
+      for index in 0..work.printed.pages.size {
+        <Sheet
+          edition={work.printed}
+          index={index}
+          masthead={work.current.masthead}
+          dials={work.current.dials}
+        />
+      }
+    </main>
+    <Tooltips/>
+  </div>
+}
+
+view Toolbar() {
+  <header class="toolbar">
+    <h1>"The Family Front Page"</h1>
+    <button
+      class="ghost icon"
+      aria-label="Undo"
+      data-tip="Undo"
+      disabled={not work.can_undo}
+      on.click={work.step_back()}
+    >
+      <Icon name={icons.undo_2}/>
+    </button>
+    <button
+      class="ghost icon"
+      aria-label="Redo"
+      data-tip="Redo"
+      disabled={not work.can_redo}
+      on.click={work.step_forward()}
+    >
+      <Icon name={icons.redo_2}/>
+    </button>
+  </header>
 }

@@ -25,7 +25,7 @@ pub view Sheet(edition: Edition, index: Size, masthead: Masthead, dials: Dials) 
         if piece.block.page != number { continue }
         <g
           class="piece story-{article.story.id}"
-          style.translate="{piece.area.x}px {piece.area.y}px"
+          transform="translate({piece.area.x} {piece.area.y})"
         >
           <StoryPiece piece={piece} frame={edition.frame}/>
         </g>

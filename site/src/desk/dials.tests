@@ -1,0 +1,67 @@
+import test_tabs { css, open_tab }
+import ../reading { headline_size, places, printed }
+
+with test_tabs
+
+test "turning up the headlines makes the lead shout, and keeps the rest in order" {
+  tab = open_tab("/")
+  var lead_sizes = List<Int>()
+  for stop in [0, 5, 10] {
+    tab.type("Headlines", "{stop}")
+    sizes = [1, 2, 3, 4, 5, 6, 7].map(story => headline_size(tab, story))
+    expect sizes == sizes.sorted().reversed()
+    expect printed(tab, 1, "headline") == "Margaret Retires at Last"
+    lead_sizes.push(sizes[0])
+  }
+
+  expect lead_sizes[0] < 90 < lead_sizes[1] < 200 < lead_sizes[2]
+  expect tab.is_visible("Sensational") and tab.has_text(css(".flash"), "EXTRA!")
+}
+
+test "the period and the columns follow their dials, and outlast a reload" {
+  tab = open_tab("/")
+  tab.type("Period", "0")
+  tab.type("Columns", "1")
+  tab.reload()
+  expect tab.is_visible("Victorian") and tab.has_text(css(".era-victorian .dateline"), "One Penny")
+  expect tab.is_visible("3 across")
+
+  // One of three columns is 617 wide, and justified lines fill it.
+  expect tab.count(css(".as-text[textLength='617']")) > 10
+}
+
+test "a dial follows a drag, and stays put once it's let go" {
+  tab = open_tab("/")
+  dial = css(".loudness svg")
+  tab.point_at(dial, -60.0, 60.0)
+  tab.pointer_down()
+  expect tab.is_visible("Sober")
+  tab.point_at(dial, 60.0, 60.0)
+  tab.pointer_up()
+  tab.point_at(dial, 0.0, -80.0)
+  expect tab.is_visible("Sensational")
+
+  tab.click("Undo")
+  expect tab.is_visible("Lively") and tab.is_disabled("Undo")
+}
+
+test "reshuffling moves the stories, and Undo and Redo go between the layouts" {
+  tab = open_tab("/")
+  stories = [1, 2, 3, 4, 5, 6, 7]
+  first = places(tab, stories)
+  tab.click("Reshuffle")
+  second = places(tab, stories)
+  expect second != first
+  tab.click("Undo")
+  expect places(tab, stories) == first
+  tab.click("Redo")
+  expect places(tab, stories) == second
+}
+
+test "a change in one tab shows in another, whose Undo can't erase it" {
+  (one, other) = (open_tab("/"), open_tab("/"))
+  one.type("Period", "0")
+  other.type("Columns", "1")
+  expect one.is_visible("3 across") and other.is_visible("Victorian")
+  expect one.is_disabled("Undo")
+}

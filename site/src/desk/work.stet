@@ -1,0 +1,62 @@
+// The paper that's being made. It's saved in the browser at each change, and changes can be undone.
+import storage
+import extra/undo
+import ../press/edition { compose }
+import ../press/paper { Dials, Paper }
+import ../sample
+
+live saved = storage.slot("paper", sample.retirement(), on.outside_change: forget_history())
+
+var history = undo.History<Paper>.new(max_steps: 100)
+
+// The field or the dial that was changed last. A run of changes to one is a single step to undo.
+var run: Text? = none
+
+pub live current = @saved.value
+pub live printed = compose(@current)
+pub live can_undo = @history.can_undo()
+pub live can_redo = @history.can_redo()
+
+pub fn change(make_change: pure fn(edit Paper), in_run: Str? = none) {
+  before = copy @current
+  @saved.change(make_change)
+  if @current == before { return }
+  if in_run is none or @run != in_run { @history.record(before) }
+  @run = in_run.map(name => Text(name))
+}
+
+pub fn step_back() {
+  var paper = copy @current
+  if @history.undo(edit paper) { restore(paper) }
+}
+
+pub fn step_forward() {
+  var paper = copy @current
+  if @history.redo(edit paper) { restore(paper) }
+}
+
+fn restore(paper: Paper) {
+  @run = none
+  @saved.set(paper)
+}
+
+// Another tab has changed the paper, and an undo here would erase its work.
+fn forget_history() {
+  @history.clear()
+  @run = none
+}
+
+pub fn turn(dial: Str, dials: Dials) { change(paper => paper.dials = dials, in_run: dial) }
+
+// Two shuffles can find the same layout, so this tries a few until one looks different.
+pub fn reshuffle() {
+  var trial = copy @current
+  shown = @printed.pages.map(page => page.blocks)
+  for _ in 0..6 {
+    trial.shuffle +%= 1
+    if compose(trial).pages.map(page => page.blocks) != shown { break }
+  }
+
+  shuffle = trial.shuffle
+  change(paper => paper.shuffle = shuffle)
+}

@@ -1,0 +1,21 @@
+// Helpers that read the drawn paper back, for the page tests.
+import test_tabs { BrowserTab, css }
+
+pub fn printed(tab: BrowserTab, story: Int, role: Str) -> Text {
+  tab.texts(css(".story-{story} .as-{role}")).join(" ")
+}
+
+pub fn headline_size(tab: BrowserTab, story: Int) -> Int {
+  size = tab.attribute(css(".story-{story} .as-headline:first-of-type"), "font-size")
+  size?.to_int() else panic("story {story} has no headline")
+}
+
+// Where a story's first block is.
+pub fn place_of(tab: BrowserTab, story: Int) -> Text {
+  tab.attribute(css(".story-{story}:has(.as-headline)"), "transform")
+    else panic("story {story} has no place")
+}
+
+pub fn places(tab: BrowserTab, stories: [Int]) -> List<Text> {
+  stories.map(story => place_of(tab, story))
+}
