@@ -1,6 +1,7 @@
 @import "stet/look";
 @import "./sheet.css";
 @import "./dials.css";
+@import "./desk.css";
 
 @palette { color: #d9a441; gray: warm }
 

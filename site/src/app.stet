@@ -1,5 +1,7 @@
 import icons { Icon }
+import widgets/toasts { ToastList }
 import widgets/tooltips { Tooltips }
+import ./desk/desk { Desk }
 import ./desk/dials { DialPanel }
 import ./desk/work
 import ./sheet/sheet { Sheet }
@@ -7,6 +9,7 @@ import ./sheet/sheet { Sheet }
 view Page() {
   <div class="newsroom dark">
     <Toolbar/>
+    <Desk/>
     <DialPanel/>
     <main class="proofs">
       for index in 0..work.printed.pages.size {
@@ -19,6 +22,7 @@ view Page() {
       }
     </main>
     <Tooltips/>
+    <ToastList/>
   </div>
 }
 

@@ -112,3 +112,7 @@ fn choose_frame(stories: [Story], dials: Dials) -> Frame {
 
   Frame { ..frame, text_size: low }
 }
+
+pub fn Edition.article(self, id: Int) -> read Article? {
+  @articles.first_where(article => article.story.id == id)
+}

@@ -1,0 +1,28 @@
+.desk {
+  grid-area: stories;
+  padding: 0.5rem 1rem 1.5rem;
+  overflow-y: auto;
+
+  p { margin: 0; font-size: 0.9rem }
+  textarea { min-height: 9rem; max-height: 18rem; font: 1.1rem/1.3 var(--serif) }
+}
+
+.editor { --gap: 0.7rem }
+
+.ranking {
+  counter-reset: rank;
+
+  li { counter-increment: rank }
+}
+
+.summary {
+  flex: 1;
+  display: grid;
+  grid-template-columns: 1.5rem minmax(0, 1fr);
+  align-items: baseline;
+  text-align: start;
+
+  &::before { content: counter(rank); grid-row: span 2; font: italic 700 1.2rem/1 var(--serif); color: var(--brass) }
+  &:hover strong { text-decoration: underline }
+  strong { font: 700 1.1rem/1.15 var(--serif); overflow-wrap: anywhere }
+}

@@ -1,0 +1,41 @@
+// The panel where the news is written.
+import widgets/tabs
+import ./editor { MastheadEditor, StoryEditor }
+import ./stories { StoryList }
+
+table Tab  | label: Str {
+  stories  | "Stories"
+  masthead | "Masthead"
+}
+
+var chosen = Tab.stories
+
+pub fn show_story(id: Int) {
+  @chosen = :stories
+  stories.open(id)
+}
+
+pub fn show_masthead() { @chosen = :masthead }
+
+pub view Desk() {
+  <section class="desk" aria-label="Your news">
+    <tabs.Tabs
+      id="desk"
+      aria-label="What to write"
+      items={Tab.all}
+      selected={@chosen}
+      on.select={@chosen = value}
+    >
+      view label(it) { {it.label} }
+    </tabs.Tabs>
+    <tabs.Panel id="desk">
+      if @chosen == :masthead {
+        <MastheadEditor/>
+      } else if stories.open_story is some(story) {
+        <StoryEditor key={story.id} story={story}/>
+      } else {
+        <StoryList/>
+      }
+    </tabs.Panel>
+  </section>
+}

@@ -1,0 +1,93 @@
+import test_tabs { css, open_tab }
+import ../reading { headline_size, printed }
+
+with test_tabs
+
+test "a story that's written appears word for word, and is there after a reload" {
+  tab = open_tab("/")
+  tab.click("Write a story")
+  expect tab.is_focused("Headline") and tab.is_visible("Not printed until it has some words")
+  tab.type("Headline", "Dog Learns <b>Trick</b>")
+  tab.type("Byline", "By Sam")
+  tab.type("Story", "Rex sat.\n\nThen,   to general surprise, he stayed.")
+  tab.reload()
+  expect printed(tab, 8, "headline") == "Dog Learns <b>Trick</b>"
+  expect printed(tab, 8, "byline") == "By Sam"
+  expect printed(tab, 8, "text") == "Rex sat. Then, to general surprise, he stayed."
+  expect tab.has_text(css("#story-8"), "13 words")
+}
+
+test "asking twice for a story, and writing none, leaves one blank and prints nothing" {
+  tab = open_tab("/")
+  before = tab.texts(css(".sheet"))
+  for _ in 0..2 {
+    tab.click("Write a story")
+    tab.click("All stories")
+  }
+
+  expect tab.count(css(".summary")) == 8 and tab.is_focused("Edit Untitled story")
+  expect tab.texts(css(".sheet")) == before
+}
+
+test "a story that's made the lead gets the largest headline" {
+  tab = open_tab("/")
+  tab.click("Edit Cat Not Consulted")
+  tab.type("Importance", "The lead story")
+  tab.click("All stories")
+  expect tab.texts(css(".summary strong"))[..2] == ["Cat Not Consulted", "Margaret Retires at Last"]
+  expect headline_size(tab, 5) > headline_size(tab, 1) >= headline_size(tab, 2)
+}
+
+test "stories are ranked by dragging" {
+  tab = open_tab("/")
+  tab.drag(css(".ranking li:has(#story-2)"), css(".ranking li:has(#story-1)"))
+  expect tab.texts(css(".summary strong"))[1] == "Margaret Retires at Last"
+  expect headline_size(tab, 2) > headline_size(tab, 1)
+}
+
+test "a long story goes on to page 2, with every word once and in order" {
+  tab = open_tab("/")
+
+  // About four of these words go on a line, and the front page has 360 lines.
+  body = List.filled_by(1500, i => "word{i}").join(" ")
+  tab.click("Edit Margaret Retires at Last")
+  tab.type("Story", "")
+  tab.paste("Story", body)
+  expect printed(tab, 1, "text") == body
+  expect tab.texts(css(".page-1 .story-1 .as-notice")) == ["Continued on page 2 (A)"]
+  expect tab.texts(css(".page-2 .story-1 .as-notice")) == ["(A) Continued from page 1"]
+  expect tab.is_visible("Front page, ends on page 2") and tab.has_text(css(".folio"), "Page 2")
+}
+
+test "Undo brings back a deleted story, and takes back typing a field at a time" {
+  tab = open_tab("/")
+  tab.click("Edit Cat Not Consulted")
+  tab.type("Headline", "Cat")
+  tab.type("Headline", "Cat Furious")
+  tab.click("Delete")
+  expect tab.count(css(".story-5")) == 0
+  tab.click("Undo")
+  expect printed(tab, 5, "headline") == "Cat Furious"
+  tab.click("Undo")
+  expect printed(tab, 5, "headline") == "Cat Not Consulted"
+}
+
+test "a story that's deleted in another tab closes here" {
+  (one, other) = (open_tab("/"), open_tab("/"))
+  one.click("Edit Cat Not Consulted")
+  other.click("Edit Cat Not Consulted")
+  other.click("Delete")
+  expect one.count(css(".summary")) == 6
+}
+
+test "the masthead shows what's typed" {
+  tab = open_tab("/")
+  tab.click("Masthead")
+  tab.type("Name of the paper", "The Okafor Times")
+  tab.type("Motto", "")
+  tab.type("Place", "Leeds")
+  tab.type("Date", "4 May")
+  expect tab.texts(css(".nameplate text")) == ["The Okafor Times"]
+  expect tab.texts(css(".dateline text")) == ["Vol. I, No. 1", "Leeds • 4 May", "Two Cents"]
+  expect tab.count(css(".ear")) == 1
+}

@@ -1,0 +1,127 @@
+// The forms for a story and for the masthead. The page is set again at every key.
+import icons { Icon }
+import widgets/toasts
+import ../press/editing
+import ../press/paper { Heading, Masthead, Story, longest_heading }
+import ./stories
+import ./work
+
+pub view StoryEditor(story: Story) {
+  fn revise(field: Str, revised: Story) {
+    id = story.id
+    work.change(paper => editing.revise(edit paper, id, it => it = revised), in_run: "{field} {id}")
+  }
+
+  <div class="stack editor">
+    <div class="row">
+      <button class="small" on.click={stories.close()}>
+        <Icon name={icons.arrow_left}/>"All stories"
+      </button>
+      <button class="small ghost danger end" on.click={delete(story)}>
+        <Icon name={icons.trash_2}/>"Delete"
+      </button>
+    </div>
+    <HeadingField
+      id="headline"
+      label="Headline"
+      text={story.headline}
+      on.write={revise("headline", Story { ..story, headline: value })}
+    />
+    <HeadingField
+      label="Subheading"
+      text={story.subheading}
+      on.write={revise("subheading", Story { ..story, subheading: value })}
+    />
+    <HeadingField
+      label="Byline"
+      placeholder="By Our Own Correspondent"
+      text={story.byline}
+      on.write={revise("byline", Story { ..story, byline: value })}
+    />
+    <label>
+      "Story"
+      <textarea
+        value={story.body}
+        on.input={revise("body", Story { ..story, body: value })}
+      ></textarea>
+    </label>
+    <p class="muted whereabouts">{stories.whereabouts(story.id)}</p>
+    <Importance id={story.id}/>
+  </div>
+}
+
+fn delete(story: Story) {
+  id = story.id
+  toasts.show("Deleted “{stories.title_of(story)}”. Undo brings it back.")
+  stories.close()
+  work.change(paper => paper.stories.retain(other => other.id != id))
+}
+
+view Importance(id: Int) {
+  live rank = editing.rank_of(work.current, id) else 0
+
+  fn choose(chosen: Size) {
+    story = id
+    work.change(paper => editing.move_to(edit paper, story, chosen))
+  }
+
+  <label>
+    "Importance"
+    <select value={@rank} on.change={choose(value)}>
+      for choice in 0..work.current.stories.size {
+        <option value="{choice}">
+          if choice == 0 { "The lead story" } else { "Number {choice + 1}" }
+        </option>
+      }
+    </select>
+  </label>
+}
+
+pub view MastheadEditor() {
+  live masthead = work.current.masthead
+
+  fn revise(field: Str, revised: Masthead) {
+    work.change(paper => paper.masthead = revised, in_run: field)
+  }
+
+  <div class="stack">
+    <HeadingField
+      label="Name of the paper"
+      text={@masthead.name}
+      on.write={revise("name", Masthead { ..@masthead, name: value })}
+    />
+    <HeadingField
+      label="Motto"
+      text={@masthead.motto}
+      on.write={revise("motto", Masthead { ..@masthead, motto: value })}
+    />
+    <HeadingField
+      label="Place"
+      text={@masthead.place}
+      on.write={revise("place", Masthead { ..@masthead, place: value })}
+    />
+    <HeadingField
+      label="Date"
+      text={@masthead.date}
+      on.write={revise("date", Masthead { ..@masthead, date: value })}
+    />
+  </div>
+}
+
+pub view HeadingField(label: Str, text: Heading, on.write: Heading, ...input) {
+  <label>
+    {label}
+    <input
+      autocomplete="off"
+      maxlength={longest_heading}
+      value={text}
+      on.input={on.write(value)}
+      ...
+    />
+  </label>
+  if text.char_count() == longest_heading {
+    <small class="warning" role="status">
+      "There’s only room for {longest_heading} characters here."
+    </small>
+  }
+}

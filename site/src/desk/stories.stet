@@ -1,0 +1,87 @@
+// The list of stories, in order of importance.
+import icons { Icon }
+import extra/sortable { Sortable }
+import ../press/editing
+import ../press/paper { Story }
+import ./work
+
+// The id of the story that's open in the editor.
+var open_id: Int? = none
+
+pub live open_story = work.current.stories.first_where(story => story.id == @open_id)
+
+pub fn open(id: Int) {
+  @open_id = id
+  Window.focus("headline")
+}
+
+pub fn close() {
+  id = replace(edit @open_id, none) else return
+  Window.focus("story-{id}")
+}
+
+fn write_another() {
+  // A blank story that was left behind is used again, so that they don't pile up.
+  if not work.current.stories.any(story => story.is_blank()) {
+    work.change(paper => editing.add(edit paper, Story { id: 0 }))
+  }
+
+  if work.current.stories.last_where(story => story.is_blank()) is some(story) { open(story.id) }
+}
+
+pub fn title_of(story: Story) -> Text {
+  if story.headline.is_blank() { "Untitled story" } else { story.headline }
+}
+
+// Says where a story has ended up.
+pub fn whereabouts(id: Int) -> Text {
+  article = work.printed.article(id) else return "Not printed until it has some words"
+  pages = article.pieces.map(piece => piece.block.page)
+  (first, last) = (pages.first() else 1, pages.last() else 1)
+  start = if first == 1 { "Front page" } else { "Page {first}" }
+  if last == first { start } else { "{start}, ends on page {last}" }
+}
+
+pub view StoryList() {
+  live stories = work.current.stories
+
+  <div class="stack">
+    <p class="muted">
+      if @stories.is_empty() {
+        "No news yet. Write a story, and a front page will grow around it."
+      } else {
+        "The most important story goes first. Drag to change the order, or click one to rewrite it."
+      }
+    </p>
+    <Sortable
+      class="ranking"
+      items={@stories}
+      id={story => story.id}
+      name={story => title_of(story)}
+      label="Stories, most important first"
+      on.move={
+        (id, rank) = (value.id, value.to.index)
+        work.change(paper => editing.move_to(edit paper, id, rank))
+      }
+    >
+      view row(story) { <StoryRow story={story}/> }
+    </Sortable>
+    <div class="row">
+      <button on.click={write_another()}><Icon name={icons.pen_line}/>"Write a story"</button>
+    </div>
+  </div>
+}
+
+view StoryRow(story: Story) {
+  <button
+    id="story-{story.id}"
+    class="plain summary"
+    aria-label="Edit {title_of(story)}"
+    on.click={open(story.id)}
+  >
+    <strong>{title_of(story)}</strong>
+    <small class="muted">
+      "{story.word_count().with_noun("word", "words")} · {whereabouts(story.id)}"
+    </small>
+  </button>
+}
