@@ -10,7 +10,6 @@
   --spot: var(--ink);
   display: block;
   width: 100%;
-  background: var(--stock);
   color: var(--ink);
   fill: var(--ink);
   text-rendering: geometricPrecision;
@@ -24,6 +23,8 @@
   .italic { font-style: italic }
   .capitals { text-transform: uppercase }
 
+  .stock { fill: var(--stock) }
+  image { mix-blend-mode: multiply }
   .box { fill: none }
   .ear .box, .border { fill: none; stroke: var(--ink); stroke-width: 2 }
   .pattern-0 { stroke-width: 6 }

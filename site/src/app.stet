@@ -13,12 +13,7 @@ view Page() {
     <DialPanel/>
     <main class="proofs">
       for index in 0..work.printed.pages.size {
-        <Sheet
-          edition={work.printed}
-          index={index}
-          masthead={work.current.masthead}
-          dials={work.current.dials}
-        />
+        <Sheet edition={work.printed} index={index} paper={work.current}/>
       }
     </main>
     <Tooltips/>

@@ -1,5 +1,5 @@
 // The paper that a first visit shows, so that there's something to turn the dials on.
-import ./press/paper { Masthead, Paper, Story }
+import ./press/paper { Masthead, Paper, Picture, Story }
 
 pub fn retirement() -> Paper {
   masthead = Masthead {
@@ -16,7 +16,11 @@ const lead = Story {
   id: 1,
   headline: "Margaret Retires at Last",
   subheading: "Beloved teacher rings the final bell after 41 years; town wonders who will correct its grammar",
-  byline: "By Our Own Correspondent",
+  byline: "By a Former Pupil",
+  picture: Picture {
+    source: :engraving(:schoolhouse),
+    caption: "Mrs. Hartley leaves the building, at a walk.",
+  },
   body: """
     Margaret Hartley put down her red pen at ten past three on Friday, straightened it, and walked out of Maple Falls School for the last time. She turned back only once, to tell someone not to run.
     In 41 years she taught some 1,200 children to read, among them the mayor, both dentists and the author of this report. A crowd of former pupils lined the steps in alphabetical order without being asked.
@@ -40,6 +44,7 @@ const garden = Story {
 const cake = Story {
   id: 3,
   headline: "Giant Cake Crosses Town Under Escort",
+  picture: Picture { source: :engraving(:cake), caption: "Its good side." },
   body: """
     A lemon cake of three stories was moved from Aunt June’s kitchen to the church hall this morning at a speed of four miles an hour.
     One corner was found to be missing on arrival. Uncle Ray, who rode in the back, is helping with inquiries and says that he does not want any lunch.

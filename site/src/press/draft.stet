@@ -49,7 +49,7 @@ fn running_order(page: Page, edit rng: Rng) -> List<Size> {
 
 // When there's too much news, long stories are cut to a percentage so that more can begin in front.
 fn front_page_share(page: Page, edit rng: Rng) -> Int {
-  total = page.needs.sum(need => need.least_area())
+  total = page.needs.sum(need => need.usual_area())
   if total <= page.grid.area() { 100 } else { rng.between(60, 170) * page.grid.area() / total }
 }
 
@@ -58,7 +58,7 @@ fn best_gap(page: Page, rest: Rest, taken: [Rect], share: Int, edit rng: Rng) ->
   for span in 1..=page.grid.columns {
     least = rest.least_height(span) else continue
     wanted = wanted_height(rest, span, share) else continue
-    span_cost = shape_cost(rest, span) / 2 + rng.below(70)
+    span_cost = rest.shape_cost(span) / 2 + rng.below(70)
     for column in 0..=page.grid.columns - span {
       gap = page.grid.highest_gap(taken, column, span, wanted)
         else page.grid.highest_gap(taken, column, span, least)
@@ -81,14 +81,6 @@ fn wanted_height(rest: Rest, span: Size, share: Int) -> Size? {
   head = try rest.head(span)
   cut = max(head.rows + (whole - head.rows) * share / 100, try rest.least_height(span))
   if (whole - cut) * span < least_carried_over { whole } else { cut }
-}
-
-// Editors dislike a headline that leaves its block half empty, and text in shallow strips.
-pub fn shape_cost(rest: Rest, span: Size) -> Int {
-  head = rest.head(span) else return 0
-  depth = (rest.whole_height(span) else head.rows) - head.rows
-  strip_cost = if span > 1 { max(7 - depth, 0) * 15 } else { 0 }
-  max(88 - head.fullness, 0) * 2 + strip_cost
 }
 
 // A gap is better the higher it is, and the less empty space it would shut in above it.

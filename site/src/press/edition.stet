@@ -3,6 +3,7 @@ import ./fillers { Filler, plug }
 import ./frame { Frame }
 import ./galley { Galley, set_all }
 import ./grid { Rect }
+import ./head { need_of }
 import ./manuscript { Manuscript, all_words }
 import ./page { Block, Page, is_full }
 import ./paper { Dials, Paper, Story }
@@ -59,7 +60,7 @@ fn make_edition(stories: [Manuscript], paper: Paper, frame: Frame) -> Edition {
   claim result.articles.map(article => article.story) == stories
 
   galleys = set_all(stories, paper.dials, frame)
-  needs = galleys.map(galley => galley.need(frame))
+  needs = galleys.map(galley => need_of(galley, frame))
   pages = lay_out(needs, frame.grid(), frame.for_page(2).grid(), paper.shuffle)
   var articles = List<Article>(), broken = 0
   for rank, galley in galleys {
@@ -102,7 +103,7 @@ fn choose_frame(stories: [Story], dials: Dials) -> Frame {
   while low < high {
     frame.text_size = (low + high + 1) / 2
     galleys = set_all(manuscripts(stories, dials, frame), dials, frame)
-    area = galleys.sum(galley => galley.need(frame).least_area())
+    area = galleys.sum(galley => need_of(galley, frame).usual_area())
     if 100 * area <= 88 * frame.grid().area() {
       low = frame.text_size
     } else {

@@ -3,14 +3,14 @@
 import unicode
 import ./frame { Area }
 import ./grid { Grid }
-import ./paper { Heading }
+import ./paper { Heading, Picture, Shape }
 import ./printing { PrintedLine }
 import ./words { spell }
 
 type Length = Int where 0 <= it <= 260
 type ShortLength = Int where 0 <= it <= 14
 
-data Sketch { headline: ShortLength, subheading: ShortLength, body: Length }
+data Sketch { headline: ShortLength, subheading: ShortLength, body: Length, shape: Shape? }
 
 // Every word is different, so that one out of place can't pass for another.
 fn numbered(prefix: Str, count: Int) -> Text {
@@ -28,6 +28,11 @@ fn paper_of(sketches: [Sketch], dials: Dials, shuffle: u32) -> Paper {
     subheading: numbered("s{id}", sketches[id].subheading),
     byline: numbered("by{id}", sketches[id].body % 3),
     body: numbered("w{id}", sketches[id].body),
+    picture: sketches[id].shape.map(shape => Picture {
+      source: :photo(""),
+      shape,
+      caption: numbered("c{id}", shape % 12),
+    }),
   })
 
   Paper { stories, dials, shuffle }
@@ -35,7 +40,9 @@ fn paper_of(sketches: [Sketch], dials: Dials, shuffle: u32) -> Paper {
 
 fn check_words(paper: Paper, edition: Edition) {
   for story in paper.stories {
-    typed = unicode.words("{story.headline} {story.subheading} {story.byline} {story.body}")
+    typed = unicode.words(
+      "{story.headline} {story.subheading} {story.caption()} {story.byline} {story.body}"
+    )
     pieces = edition.articles.filter(it => it.story.id == story.id).flat_map(it => it.pieces)
     printed = pieces.flat_map(piece => piece.lines).map(line => spell(line.words)).join("")
     expect unicode.words(printed) == typed
@@ -53,8 +60,9 @@ fn overlap(a: Area, b: Area) -> Bool {
   a.x < b.x + b.width and b.x < a.x + a.width and a.y < b.y + b.height and b.y < a.y + a.height
 }
 
-fn check_ink(lines: [PrintedLine], area: Area) {
-  inks = lines.map(ink)
+fn check_ink(lines: [PrintedLine], picture: Area?, area: Area) {
+  var inks = lines.map(ink)
+  if picture is some(it) { inks.push(it) }
   for i, it in inks {
     expect it.x >= 0 and it.y >= 0 and it.x + it.width <= area.width + 1
     expect it.y + it.height <= area.height
@@ -71,11 +79,11 @@ fn check(paper: Paper) -> Edition {
   edition = compose(paper)
   check_words(paper, edition)
   for piece in edition.articles.flat_map(article => article.pieces) {
-    check_ink(piece.lines + piece.notices, piece.area)
+    check_ink(piece.lines + piece.notices, piece.picture, piece.area)
   }
 
   for i, page in edition.pages {
-    for filler in edition.fillers[i] { check_ink(filler.lines, filler.area) }
+    for filler in edition.fillers[i] { check_ink(filler.lines, filler.emblem?.1, filler.area) }
     check_tiling(page.taken + edition.fillers[i].map(filler => filler.slot.rect), page.grid)
   }
 
@@ -95,7 +103,16 @@ test "the widest and longest heads still fit a page" {
   set_time_limit(120s)
   heading: Heading =
     each("W".repeat(140), "W ".repeat(70), "家".repeat(140), "\u{fb04}".repeat(140))
-  story = Story { id: 1, headline: heading, subheading: heading, byline: heading, body: heading }
+  picture = Picture { source: :photo(""), shape: 135, caption: heading }
+  story = Story {
+    id: 1,
+    headline: heading,
+    subheading: heading,
+    byline: heading,
+    body: heading,
+    picture,
+  }
+
   dials = Dials { columns: each(2, 6), loudness: each(1, 11), era: each(:victorian, :modern) }
   _ = check(Paper { stories: [story, Story { ..story, id: 2 }], dials })
 }

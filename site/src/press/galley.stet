@@ -3,9 +3,8 @@
 import ./faces { em }
 import ./frame { Frame }
 import ./headlines
-import ./lines { Line, balance, widest, words_in, wrap }
-import ./manuscript { Manuscript, text_font }
-import ./need { Head, Need }
+import ./lines { words_in, wrap }
+import ./manuscript { Manuscript, caption_font, text_font }
 import ./paper { Dials }
 import ./printing { Look }
 import ./style
@@ -19,10 +18,16 @@ pub type Galley {
   pub readonly story: Manuscript,
   pub readonly headline: Look,
   pub readonly subheading: Look,
+  pub readonly caption: Look,
   pub readonly lines: List<TextLine>,
+  // The search aims for a block of at least this many columns, and a picture about this wide.
+  pub readonly least_span: Size,
+  pub readonly picture_width: Int,
 }
   claim words_set(@lines) == @story.byline + @story.paragraphs.flat_map(words => words)
-  claim @headline.role == :headline and @subheading.role == :subheading
+  claim @headline.role == :headline
+    and @subheading.role == :subheading
+    and @caption.role == :caption
   claim every line in @lines { line.look.role != :headline }
 
 // Sets the stories, which come in order of importance.
@@ -43,7 +48,7 @@ pub fn set_all(stories: [Manuscript], dials: Dials, frame: Frame) -> List<Galley
 fn wished_size(story: Manuscript, rank: Int, dials: Dials, frame: Frame) -> Int {
   target = style.headline_target(dials, rank, frame.text_size)
   width = width_of(story.headline) * target / em
-  var span = if rank > 0 { 1 } else if style.has_banner(dials) { frame.columns } else { 2 }
+  var span = style.least_span(dials, rank)
   while span < frame.columns and frame.width_of(span) * 12 / 5 < width { span += 1 }
   headlines.size_to_fill(story.headline, frame.width_of(span), target)
 }
@@ -60,7 +65,10 @@ fn Galley.new(story: Manuscript, rank: Int, size: Int, dials: Dials, frame: Fram
     story,
     headline: Look { role: :headline, font: style.headline_font(dials, rank), size, align },
     subheading: Look { role: :subheading, font: period.subheading, size: subheading_size, align },
+    caption: Look { role: :caption, font: caption_font, size: text_size * 9 / 10, align },
     lines: set_paragraph(story.byline, byline, frame, indent: 0) + set_text(story, text, frame),
+    least_span: style.least_span(dials, rank),
+    picture_width: if rank == 0 { 1000 } else { 560 },
   }
 }
 
@@ -72,12 +80,8 @@ fn set_text(story: Manuscript, look: Look, frame: Frame) -> List<TextLine> {
   for i, paragraph in story.paragraphs {
     invariant words_set(lines) == story.paragraphs[..i].flat_map(words => words)
 
-    lines += set_paragraph(
-      paragraph,
-      look,
-      frame,
-      indent: if lines.is_empty() { 0 } else { look.size },
-    )
+    indent = if lines.is_empty() { 0 } else { look.size }
+    lines += set_paragraph(paragraph, look, frame, indent)
   }
 
   lines
@@ -103,46 +107,4 @@ fn set_paragraph(words: [Word], look: Look, frame: Frame, indent: Int) -> List<T
   }
 
   lines
-}
-
-// A story's head, as it's broken for one width of block.
-pub data HeadLines { headline: List<Line>, subheading: List<Line> }
-
-pub fn Galley.head_lines(self, width: Int) -> HeadLines {
-  claim words_in(result.headline) == @story.headline
-  claim words_in(result.subheading) == @story.subheading
-
-  HeadLines {
-    headline: balance(@story.headline, @headline.measure_of(width)),
-    subheading: balance(@story.subheading, @subheading.measure_of(width)),
-  }
-}
-
-// Capitals have no tails, so their lines can be closer.
-pub fn leading_of(look: Look) -> Int {
-  if look.role != :headline { return look.size * 6 / 5 }
-  if look.font.is_capitals { look.size * 23 / 25 } else { look.size * 21 / 20 }
-}
-
-pub fn Galley.head_height(self, head: HeadLines) -> Int {
-  head.headline.size * leading_of(@headline) + head.subheading.size * leading_of(@subheading)
-}
-
-pub fn Galley.need(self, frame: Frame) -> Need {
-  claim result.lines == @lines.size
-
-  Need { lines: @lines.size, heads: List.filled_by(frame.columns + 1, span => @head(span, frame)) }
-}
-
-fn Galley.head(self, span: Size, frame: Frame) -> Head? {
-  if span == 0 { return none }
-  head = @head_lines(frame.width_of(span))
-  measure = @headline.measure_of(frame.width_of(span))
-  most_lines = if span == 1 { headlines.most_lines + 1 } else { headlines.most_lines }
-  is_cramped = widest(head.headline) > measure or head.headline.size > most_lines
-  if is_cramped and span < frame.columns { return none }
-
-  // A row and a bit is left for the rule above the head and the space round it.
-  rows = frame.rows_for(@head_height(head) + frame.leading() * 5 / 4)
-  Head { rows, fullness: 100 * widest(head.headline) / measure }
 }

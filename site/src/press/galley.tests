@@ -1,3 +1,4 @@
+import ./head { need_of }
 import ./paper { Story }
 import ./words { spell }
 
@@ -18,9 +19,9 @@ test "the byline comes first, and each paragraph after the first is indented" {
 
 test "a banner fills the page, and is refused a narrow block" {
   story = Story { id: 1, headline: "Margaret Retires at Long Last" }
-  heads = galleys([story], Dials { loudness: 6 })[0].need(five_columns).heads
+  heads = need_of(galleys([story], Dials { loudness: 6 })[0], five_columns).heads
   expect heads[1] is none
-  expect heads[5] is some(head) and head.fullness >= 95
+  expect heads[5] is some(head) and head.awkwardness == 0
 }
 
 test "a lead that's too wordy to be large holds the next headline down" {

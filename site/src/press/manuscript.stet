@@ -1,11 +1,12 @@
 // A story's words, measured in the fonts that they'll be printed in.
 import ./faces { Font, em }
 import ./frame { Frame }
-import ./paper { Dials, Story }
+import ./paper { Dials, Shape, Story }
 import ./style
 import ./words { Word, measure }
 
 pub const text_font = Font { face: :serif }
+pub const caption_font = Font { face: :serif_italic }
 
 // A longer word than this in a heading is cut, so that it can't shrink every headline below it.
 const widest_heading_word = 14 * em
@@ -14,13 +15,19 @@ pub data Manuscript {
   id: Int,
   headline: List<Word>,
   subheading: List<Word>,
+  picture_shape: Shape?,
+  caption: List<Word>,
   byline: List<Word>,
   paragraphs: List<List<Word>>,
 }
 
+pub spec fn head_words(story: Manuscript) -> [Word] {
+  story.headline + story.subheading + story.caption
+}
+
 // These are the words that have to be printed, in the order that they have to come.
 pub spec fn all_words(story: Manuscript) -> [Word] {
-  story.headline + story.subheading + story.byline + story.paragraphs.flat_map(words => words)
+  head_words(story) + story.byline + story.paragraphs.flat_map(words => words)
 }
 
 pub fn Manuscript.new(story: Story, rank: Int, dials: Dials, frame: Frame) -> Manuscript {
@@ -30,6 +37,8 @@ pub fn Manuscript.new(story: Story, rank: Int, dials: Dials, frame: Frame) -> Ma
     id: story.id,
     headline: measure(story.headline, style.headline_font(dials, rank), widest_heading_word),
     subheading: measure(story.subheading, fonts.subheading, widest_heading_word),
+    picture_shape: story.picture?.shape,
+    caption: measure(story.caption(), caption_font, widest_word),
     byline: measure(story.byline, fonts.label, widest_word),
     paragraphs: story.body.lines().map(paragraph => measure(paragraph, text_font, widest_word)),
   }

@@ -9,8 +9,8 @@ pub const resuming_rows = 2
 const least_lines = 4
 
 // The room that's taken above the text. The picture comes after `rows`, and text runs beside it.
-// `fullness` is the percentage of the block's width that the headline covers.
-pub data Head { rows: Size, fullness: Int = 100, picture_span: Size = 0, picture_rows: Size = 0 }
+// `awkwardness` is how bad this head would look, such as with a headline that only half fills it.
+pub data Head { rows: Size, awkwardness: Int = 0, picture_span: Size = 0, picture_rows: Size = 0 }
 
 // `heads[n]` is for a block of n columns, and is none if the headline won't go in one so narrow.
 pub data Need { lines: Size, heads: List<Head?> }
@@ -58,13 +58,22 @@ pub fn Rest.items_held(self, rect: Rect) -> Size {
   if @printed == 0 { lines + 1 } else { lines }
 }
 
-// The fewest cells of the grid that the whole story could take.
-pub fn Need.least_area(self) -> Int {
+// Editors dislike an awkward head, and text that's spread over several columns in a shallow strip.
+pub fn Rest.shape_cost(self, span: Size) -> Int {
+  head = @head(span) else return 0
+  depth = (@whole_height(span) else head.rows) - head.rows
+  head.awkwardness + if span > 1 { 15 * max(7 - depth, 0) } else { 0 }
+}
+
+// How many cells of the grid the whole story takes, in the shape that suits it best.
+pub fn Need.usual_area(self) -> Int {
   rest = Rest { need: self, printed: 0 }
-  var areas = List<Int>()
+  var shapes = List<(Int, Int)>()
   for span in 1..@heads.size {
-    if rest.whole_height(span) is some(height) { areas.push(span * height) }
+    if rest.whole_height(span) is some(height) {
+      shapes.push((rest.shape_cost(span), span * height))
+    }
   }
 
-  areas.min() else 0
+  shapes.min()?.1 else 0
 }

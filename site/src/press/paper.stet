@@ -12,12 +12,22 @@ pub type Era = victorian | jazz_age | postwar | tabloid | modern
 
 pub data Dials { columns: Columns = 5, era: Era = :jazz_age, loudness: Loudness = 6 }
 
+// A photo's pixels are saved apart from the paper, under its key.
+pub type Source = engraving(Engraving) | photo(Text)
+pub type Engraving = schoolhouse | cake | sailboat | trophy
+
+// A picture's height, as a percentage of its width. One that's flatter or taller is cropped.
+pub type Shape = Int where 40 <= it <= 135
+
+pub data Picture { source: Source, shape: Shape = 66, caption: Heading = "" }
+
 pub data Story {
   key id: Int,
   headline: Heading = "",
   subheading: Heading = "",
   byline: Heading = "",
   body: Text = "",
+  picture: Picture? = none,
 }
 
 pub data Masthead {
@@ -37,9 +47,13 @@ pub data Paper {
 
 pub Paper is Json
 
+pub fn Story.caption(self) -> Str {
+  if @picture is some(picture) { picture.caption } else { "" }
+}
+
 pub fn Story.word_count(self) -> Int {
-  [@headline[..], @subheading, @byline, @body].sum(text => unicode.words(text).size)
+  [@headline[..], @subheading, @caption(), @byline, @body].sum(text => unicode.words(text).size)
 }
 
 // A story that has only just been added takes no room on the page.
-pub fn Story.is_blank(self) -> Bool { @word_count() == 0 }
+pub fn Story.is_blank(self) -> Bool { @word_count() == 0 and @picture is none }

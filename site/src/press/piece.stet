@@ -1,23 +1,23 @@
 // Pours a galley into the blocks that the search gave it.
 import ./faces { Font }
 import ./frame { Area, Frame }
-import ./galley { Galley, TextLine, leading_of, words_set }
+import ./galley { Galley, TextLine, words_set }
 import ./grid { Rect }
-import ./manuscript { all_words }
+import ./head { break_caption, break_head, caption_depth, height_of, leading_of }
+import ./manuscript { all_words, head_words }
 import ./need { Head, Need, Rest }
 import ./page { Block }
 import ./printing { Look, PrintedLine, print_line, print_lines, words_printed }
 import ./words { Word, measure }
 
-// The part of a story that's in one block. Its lines are placed from the corner of `area`.
+// The part of a story that's in one block. What's in it is placed from the corner of `area`.
 pub data Piece {
   block: Block,
   area: Area,
   lines: List<PrintedLine>,
   // These say where the story comes from and goes to.
   notices: List<PrintedLine>,
-  // How far down the text begins.
-  head_depth: Int,
+  picture: Area?,
 }
 
 pub spec fn words_of(pieces: [Piece]) -> [Word] {
@@ -31,7 +31,7 @@ pub spec fn has_headline_size(lines: [PrintedLine], size: Int) -> Bool {
 // The words of a story's first `items` items.
 spec fn words_before(galley: Galley, items: Int) -> [Word] {
   if items == 0 { return [] }
-  galley.story.headline + galley.story.subheading + words_set(galley.lines[..items - 1])
+  head_words(galley.story) + words_set(galley.lines[..items - 1])
 }
 
 // `mark` is the letter by which a reader finds the rest of the story.
@@ -49,13 +49,14 @@ pub fn pour(galley: Galley, need: Need, blocks: [Block], front: Frame, mark: Str
     invariant pieces.map(piece => piece.block) == blocks[..i]
 
     frame = front.for_page(block.page)
-    var piece = fill_block(galley, Rest { need, printed }, block, frame)
+    rest = Rest { need, printed }
+    var piece = fill_block(galley, rest, block, frame)
     if i > 0 {
       piece.notices.push(continued_from(blocks[i - 1], block, mark, frame))
     }
 
     if blocks.get(i + 1) is some(next) {
-      piece.notices.push(continued_on(next, block, mark, frame))
+      piece.notices.push(continued_on(next, block, rest, mark, frame))
     }
 
     pieces.push(piece)
@@ -73,16 +74,28 @@ fn fill_block(galley: Galley, rest: Rest, block: Block, frame: Frame) -> Piece {
   claim has_headline_size(result.lines, galley.headline.size) and result.block == block
 
   (head, height) = proportions(rest, block.rect)
-  (area, head_depth) = (frame.area(block.rect), head.rows * frame.leading())
-  is_opening = rest.printed == 0 and block.items > 0
-  heading = if is_opening { print_head(galley, area.width, head_depth, frame) } else { [] }
+  area = frame.area(block.rect)
+  picture = picture_area(galley, head, block.rect.span, frame)
+  heading = if rest.printed == 0 and block.items > 0 {
+    print_head(galley, area.width, head.rows * frame.leading(), frame)
+      + print_caption(galley, picture)
+  } else {
+    []
+  }
+
   (from, to) = (max(rest.printed - 1, 0), max(rest.printed + block.items - 1, 0))
   text = print_text(galley.lines[from..to], places(head, block.rect.span, height, frame), frame)
-  Piece { block, area, lines: heading + text, notices: [], head_depth }
+  Piece {
+    block,
+    area,
+    lines: heading + text,
+    notices: [],
+    picture: if head.picture_span > 0 { picture } else { none },
+  }
 }
 
-// Returns the head, and the row at which the text ends. A block's spare rows go to its head, so
-// that the text's columns are level and reach its foot.
+// Returns the head, and the row at which the text ends. A spare row goes to the head, so
+// that the text reaches the foot of its block.
 fn proportions(rest: Rest, rect: Rect) -> (Head, Size) {
   head = rest.head(rect.span) else panic("the headline doesn't fit its block")
   needed = min(rest.whole_height(rect.span) else 0, rect.height)
@@ -94,20 +107,37 @@ fn print_head(galley: Galley, width: Int, depth: Int, frame: Frame) -> List<Prin
   claim words_printed(result) == galley.story.headline + galley.story.subheading
   claim has_headline_size(result, galley.headline.size)
 
-  head = galley.head_lines(width)
+  head = break_head(galley, width)
   (large, small) = (galley.headline, galley.subheading)
-  top = (depth - galley.head_height(head)) / 2 + frame.leading() / 5
+  top = (depth - height_of(galley, head)) / 2 + frame.leading() / 5
   below = top + head.headline.size * leading_of(large)
   headline =
     print_lines(head.headline, large, 0, top + large.size * 41 / 50, width, leading_of(large))
   headline + print_lines(head.subheading, small, 0, below + small.size, width, leading_of(small))
 }
 
+// A picture takes the last columns of its block, so that the text begins at the left.
+fn picture_area(galley: Galley, head: Head, span: Size, frame: Frame) -> Area {
+  (width, inset) = (frame.width_of(max(head.picture_span, 1)), frame.text_size / 5)
+  height = head.picture_rows * frame.leading() - caption_depth(galley, width) - inset
+  Area { x: frame.width_of(span) - width, y: head.rows * frame.leading() + inset, width, height }
+}
+
+fn print_caption(galley: Galley, picture: Area) -> List<PrintedLine> {
+  claim words_printed(result) == galley.story.caption
+  claim has_headline_size(result, galley.headline.size)
+
+  (lines, look) = (break_caption(galley, picture.width), galley.caption)
+  baseline = picture.y + picture.height + leading_of(look)
+  print_lines(lines, look, picture.x, baseline, picture.width, leading_of(look))
+}
+
 // Where each line of text begins, down one column and then down the next.
 fn places(head: Head, span: Size, height: Size, frame: Frame) -> List<(Int, Int)> {
   var found = List<(Int, Int)>()
   for column in 0..span {
-    for row in head.rows..height { found.push((frame.left_of(column), frame.baseline(row))) }
+    top = if column < span - head.picture_span { head.rows } else { head.rows + head.picture_rows }
+    for row in top..height { found.push((frame.left_of(column), frame.baseline(row))) }
   }
 
   found
@@ -132,10 +162,12 @@ fn print_text(lines: [TextLine], places: [(Int, Int)], frame: Frame) -> List<Pri
 
 const notice_font = Font { face: :serif_bold_italic }
 
-fn continued_on(next: Block, block: Block, mark: Str, frame: Frame) -> PrintedLine {
+// This takes the place of the block's last line.
+fn continued_on(next: Block, block: Block, rest: Rest, mark: Str, frame: Frame) -> PrintedLine {
   words = measure("Continued {directions(next, block, "on")} ({mark})", notice_font, 99_000)
   look = Look { role: :notice, font: notice_font, size: frame.text_size * 9 / 10, align: :right }
-  (x, y) = (frame.left_of(block.rect.span - 1), frame.baseline(block.rect.height - 1))
+  (head, height) = proportions(rest, block.rect)
+  (x, y) = places(head, block.rect.span, height, frame).last() else panic("the block has no lines")
   print_line(words, look, x, y, frame.width_of(1))
 }
 

@@ -1,4 +1,5 @@
 import ./galley { set_all }
+import ./head { need_of }
 import ./manuscript { Manuscript }
 import ./paper { Dials, Story }
 import ./words { spell }
@@ -11,7 +12,7 @@ fn poured(blocks: [Block]) -> List<Piece> {
   story = Story { id: 1, headline: "Cat Found", body: "a\nb\nc\nd\ne\nf" }
   galley = set_all([Manuscript(story, 0, dials, front)], dials, front).first() else panic("lost")
   if blocks.sum(block => block.items) != galley.lines.size + 1 { panic("the blocks don't add up") }
-  pour(galley, galley.need(front), blocks, front, "A")
+  pour(galley, need_of(galley, front), blocks, front, "A")
 }
 
 fn block(page: Size, span: Size, height: Size, items: Size) -> Block {
@@ -33,4 +34,11 @@ test "each part of a broken story says where the other is" {
   expect texts(pieces[0].notices) == ["Continued on page 2 (A)"]
   expect texts(pieces[1].notices) == ["(A) Continued from page 1"]
   expect pieces[0].notices[0].y == 8 * 36 + 27
+}
+
+test "the notice that a story goes on keeps clear of a picture that reaches the block's foot" {
+  head = Head { rows: 2, picture_span: 1, picture_rows: 10 }
+  rest = Rest { need: Need { lines: 99, heads: [none, none, head] }, printed: 0 }
+  notice = continued_on(block(2, 1, 99, 90), block(1, 2, 12, 10), rest, "A", front)
+  expect notice.x + notice.width == front.width_of(1)
 }

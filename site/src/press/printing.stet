@@ -5,7 +5,7 @@ import ./style { Align }
 import ./words { Word, width_of }
 
 // A `notice` is anything that the press wrote itself, such as "Continued on page 2".
-pub type Role = headline | subheading | byline | text | notice
+pub type Role = headline | subheading | caption | byline | text | notice
 
 pub data Look { role: Role, font: Font, size: Int, align: Align = :center }
 

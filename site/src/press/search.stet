@@ -1,6 +1,6 @@
 // Lays out the pages. For each one it makes many drafts, and keeps the one with the fewest faults.
 import random { Rng }
-import ./draft { draft, shape_cost }
+import ./draft { draft }
 import ./grid { Grid, Rect }
 import ./need { Need, Rest }
 import ./page { Block, Page, is_full, items_of }
@@ -79,7 +79,7 @@ fn block_faults(page: Page, block: Block, earlier: [Block]) -> Int {
   depth = 100 * rect.top / page.grid.rows
   lowness = if block.story == 0 { 20 * depth } else { 3 * depth / block.story }
   clashes = earlier.count(other => other.rect.top == rect.top and are_neighbors(other.rect, rect))
-  lowness + shape_cost(rest, rect.span) + 20 * clashes
+  lowness + rest.shape_cost(rect.span) + 20 * clashes
 }
 
 fn are_neighbors(a: Rect, b: Rect) -> Bool { a.right() == b.column or b.right() == a.column }

@@ -110,5 +110,7 @@ fn lead_size(loudness: Int) -> Int {
   [68, 78, 90, 104, 120, 140, 168, 200, 240, 285, 340][loudness - 1]
 }
 
-// From here up, the lead's headline is a banner across the whole page.
-pub fn has_banner(dials: Dials) -> Bool { dials.loudness >= 5 }
+// The lead has half the page's width or more. Once it's loud, it's a banner across all of it.
+pub fn least_span(dials: Dials, rank: Int) -> Size {
+  if rank > 0 { 1 } else if dials.loudness >= 6 { dials.columns } else { (dials.columns + 1) / 2 }
+}

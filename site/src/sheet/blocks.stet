@@ -1,21 +1,35 @@
 // Draws the rectangles of a page: a story's pieces, and the fillers.
 import icons { Icon }
 import ../press/fillers { Filler }
-import ../press/frame { Frame, gutter }
+import ../press/frame { Area, Frame, gutter }
 import ../press/grid { Rect }
 import ../press/inventions { Emblem }
 import ../press/piece { Piece }
 import ./ink { Lines, Rule }
 
-pub view StoryPiece(piece: Piece, frame: Frame) {
+pub view StoryPiece(piece: Piece, frame: Frame, picture: Url?) {
   (rect, area) = (piece.block.rect, piece.area)
 
   if rect.top > 0 {
     <Rule x={0} y={frame.leading() / 4} width={area.width} weight={3}/>
   }
   <Divider rect={rect} height={area.height} frame={frame}/>
+  if piece.picture is some(place) { <Illustration place={place} address={picture}/> }
   <Lines lines={piece.lines}/>
   <Lines lines={piece.notices}/>
+}
+
+// A tall photo is cropped from the bottom, since faces are usually near the top.
+view Illustration(place: Area, address: Url?) {
+  <g transform="translate({place.x} {place.y})">
+    <image
+      href={address}
+      width={place.width}
+      height={place.height}
+      preserveAspectRatio="xMidYMin slice"
+    />
+    <rect class="border" width={place.width} height={place.height}/>
+  </g>
 }
 
 // The upright rule between a block and whatever is to its left.

@@ -1,12 +1,13 @@
 // Draws one page of an edition.
 import ../press/edition { Edition }
 import ../press/frame { sheet_height, sheet_width }
-import ../press/paper { Dials, Masthead }
+import ../press/paper { Paper }
 import ./blocks { FillerBox, StoryPiece }
+import ./pictures
 import ./tops { FrontTop, InsideTop }
 
-pub view Sheet(edition: Edition, index: Size, masthead: Masthead, dials: Dials) {
-  number = index + 1
+pub view Sheet(edition: Edition, index: Size, paper: Paper) {
+  (number, masthead, dials) = (index + 1, paper.masthead, paper.dials)
 
   <svg
     class="sheet era-{dials.era.name} page-{number}"
@@ -15,6 +16,7 @@ pub view Sheet(edition: Edition, index: Size, masthead: Masthead, dials: Dials) 
     role="group"
     aria-label="Page {number}"
   >
+    <rect class="stock" width={sheet_width} height={sheet_height}/>
     if number == 1 {
       <FrontTop details={masthead} dials={dials}/>
     } else {
@@ -27,7 +29,11 @@ pub view Sheet(edition: Edition, index: Size, masthead: Masthead, dials: Dials) 
           class="piece story-{article.story.id}"
           transform="translate({piece.area.x} {piece.area.y})"
         >
-          <StoryPiece piece={piece} frame={edition.frame}/>
+          <StoryPiece
+            piece={piece}
+            frame={edition.frame}
+            picture={pictures.of_story(paper, article.story.id)}
+          />
         </g>
       }
     }

@@ -1,0 +1,99 @@
+// Works out a story's head for each width of block: its headline, its subheading and its picture.
+import ./frame { Frame }
+import ./galley { Galley }
+import ./headlines { most_lines }
+import ./lines { Line, balance, widest, words_in }
+import ./need { Head, Need }
+import ./printing { Look }
+
+const tallest_picture = 880
+
+pub fn need_of(galley: Galley, frame: Frame) -> Need {
+  claim result.lines == galley.lines.size
+
+  heads = List.filled_by(frame.columns + 1, span => head_for(galley, span, frame))
+  Need { lines: galley.lines.size, heads }
+}
+
+pub data HeadLines { headline: List<Line>, subheading: List<Line> }
+
+pub fn break_head(galley: Galley, width: Int) -> HeadLines {
+  claim words_in(result.headline) == galley.story.headline
+  claim words_in(result.subheading) == galley.story.subheading
+
+  HeadLines {
+    headline: balance(galley.story.headline, galley.headline.measure_of(width)),
+    subheading: balance(galley.story.subheading, galley.subheading.measure_of(width)),
+  }
+}
+
+pub fn break_caption(galley: Galley, width: Int) -> List<Line> {
+  claim words_in(result) == galley.story.caption
+
+  balance(galley.story.caption, galley.caption.measure_of(width))
+}
+
+// Capitals have no tails, so their lines can be closer.
+pub fn leading_of(look: Look) -> Int {
+  if look.role != :headline { return look.size * 6 / 5 }
+  if look.font.is_capitals { look.size * 23 / 25 } else { look.size * 21 / 20 }
+}
+
+pub fn height_of(galley: Galley, head: HeadLines) -> Int {
+  head.headline.size * leading_of(galley.headline)
+    + head.subheading.size * leading_of(galley.subheading)
+}
+
+// The room under a picture for its caption, and a little space.
+pub fn caption_depth(galley: Galley, width: Int) -> Int {
+  break_caption(galley, width).size * leading_of(galley.caption) + galley.caption.size / 2
+}
+
+fn head_for(galley: Galley, span: Size, frame: Frame) -> Head? {
+  if span == 0 { return none }
+  head = break_head(galley, frame.width_of(span))
+  measure = galley.headline.measure_of(frame.width_of(span))
+  allowed_lines = if span == 1 { most_lines + 1 } else { most_lines }
+  is_cramped = widest(head.headline) > measure or head.headline.size > allowed_lines
+  if is_cramped and span < frame.columns { return none }
+
+  // A row and a bit is left for the rule above the head and the space round it.
+  rows = frame.rows_for(height_of(galley, head) + frame.leading() * 5 / 4)
+  emptiness = max(88 - 100 * widest(head.headline) / measure, 0)
+  picture = fit_picture(galley, span, frame) else PictureFit { span: 0, rows: 0, awkwardness: 0 }
+  awkwardness = 2 * emptiness + 250 * max(galley.least_span - span, 0) + picture.awkwardness
+  Head { rows, awkwardness, picture_span: picture.span, picture_rows: picture.rows }
+}
+
+data PictureFit { span: Size, rows: Size, awkwardness: Int }
+
+fn fit_picture(galley: Galley, block_span: Size, frame: Frame) -> PictureFit? {
+  shape = try galley.story.picture_shape
+  fits = List.filled_by(block_span, i => picture_across(i + 1, block_span, shape, galley, frame))
+  fits.min_by(fit => fit.awkwardness)
+}
+
+fn picture_across(
+  span: Size,
+  block_span: Size,
+  shape: Int,
+  galley: Galley,
+  frame: Frame,
+) -> PictureFit {
+  width = frame.width_of(span)
+  (natural, caption) = (width * shape / 100, caption_depth(galley, width))
+  var rows = frame.rows_for(min(natural, tallest_picture) + caption)
+
+  // It's cropped a little if that lets the text beside it end level with it.
+  beside = block_span - span
+  level = if beside > 0 { galley.lines.size.ceil_div(beside) } else { rows }
+  level_height = level * frame.leading() - caption
+  if natural * 85 / 100 <= level_height <= min(natural * 6 / 5, tallest_picture) { rows = level }
+
+  blank_cells = max(beside * rows - galley.lines.size, 0)
+  rows_under = max(galley.lines.size - beside * rows, 0).ceil_div(block_span)
+  stub = if 0 < rows_under < 3 { 60 } else { 0 }
+  cropping = max(natural - tallest_picture, 0)
+  misfit = ((width - galley.picture_width).abs() + cropping) / 6
+  PictureFit { span, rows, awkwardness: misfit + 10 * blank_cells + stub }
+}
