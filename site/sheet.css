@@ -33,6 +33,8 @@
   .writing-line { stroke: var(--ink); stroke-width: 2; stroke-dasharray: 2 8 }
   .emblem svg { width: 24px; height: 24px; stroke-width: 1.3; color: var(--spot) }
 
+  &.is-loud .is-lead .as-headline { fill: var(--spot) }
+
   &.is-loud .flash {
     .box { fill: var(--spot); stroke: none }
     text { fill: var(--stock) }
@@ -41,6 +43,7 @@
 
 .era-victorian { --ink: #2b2015; --stock: #efe2c2 }
 .era-jazz_age.is-loud { --spot: #a8281e }
+.era-postwar .column-rule, .era-tabloid .column-rule, .era-modern .column-rule { display: none }
 .era-postwar { --stock: #f4f1e8; --spot: #b3261e }
 
 .era-tabloid {
@@ -48,6 +51,7 @@
   --stock: #f7f6f2;
   --spot: #d8161d;
 
+  &.is-loud .is-lead .as-headline { fill: var(--ink) }
   .nameplate .box { fill: var(--spot) }
   .nameplate text, .dateline text { fill: white }
   .dateline .box { fill: var(--ink) }
@@ -58,6 +62,7 @@
   --stock: #fff;
   --spot: #14507e;
 
+  &.is-loud .is-lead .as-headline { fill: var(--ink) }
   .nameplate text, .as-byline { fill: var(--spot) }
   .as-subheading { fill: #4b5158 }
   .ear .box { stroke: none }

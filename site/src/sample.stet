@@ -9,7 +9,7 @@ pub fn retirement() -> Paper {
     date: "Saturday, June 12",
   }
 
-  Paper { masthead, stories: [lead, garden, cake, reunion, cat, record, stapler] }
+  Paper { masthead, stories: [lead, garden, cake, reunion, cat, record, stapler, letter] }
 }
 
 const lead = Story {
@@ -26,6 +26,9 @@ const lead = Story {
     In 41 years she taught some 1,200 children to read, among them the mayor, both dentists and the author of this report. A crowd of former pupils lined the steps in alphabetical order without being asked.
     “I have enjoyed every day of it,” Mrs. Hartley said, “apart from the recorder concerts.”
     Colleagues recall that she never once raised her voice, having found that one eyebrow would do. The eyebrow is to be retired with her.
+    She came to the school at 23, meaning to stay for a year. Since then she has seen off seven principals, three kinds of mathematics and a hamster named Gerald, whose several successors were also named Gerald, and need not be discussed.
+    The mayor, in a short address, called her the best thing that ever happened to the town. She thanked him warmly and gave the speech a B plus.
+    Her family, who have had to share her with the third grade for four decades, say that they are proud beyond words and glad to have her back.
     Asked how she will spend Monday morning, she said that she means to drink an entire cup of tea while it is still hot.
     """,
 }
@@ -82,5 +85,14 @@ const stapler = Story {
   headline: "Missing Stapler Found",
   body: """
     The staff room stapler, unseen since 1998, has turned up in a certain desk. No charges will be brought.
+    """,
+}
+
+const letter = Story {
+  id: 8,
+  headline: "A Letter to the Editor",
+  body: """
+    Sir, I was told in 1989 that I would thank Mrs. Hartley one day for making me do it over again neatly. I have held out as long as I could.
+    Thank you. Yours, Tommy, back row.
     """,
 }

@@ -11,10 +11,10 @@ test "a story that's written appears word for word, and is there after a reload"
   tab.type("Byline", "By Sam")
   tab.type("Story", "Rex sat.\n\nThen,   to general surprise, he stayed.")
   tab.reload()
-  expect printed(tab, 8, "headline") == "Dog Learns <b>Trick</b>"
-  expect printed(tab, 8, "byline") == "By Sam"
-  expect printed(tab, 8, "text") == "Rex sat. Then, to general surprise, he stayed."
-  expect tab.has_text(css("#story-8"), "13 words")
+  expect printed(tab, 9, "headline") == "Dog Learns <b>Trick</b>"
+  expect printed(tab, 9, "byline") == "By Sam"
+  expect printed(tab, 9, "text") == "Rex sat. Then, to general surprise, he stayed."
+  expect tab.has_text(css("#story-9"), "13 words")
 }
 
 test "asking twice for a story, and writing none, leaves one blank and prints nothing" {
@@ -25,7 +25,7 @@ test "asking twice for a story, and writing none, leaves one blank and prints no
     tab.click("All stories")
   }
 
-  expect tab.count(css(".summary")) == 8 and tab.is_focused("Edit Untitled story")
+  expect tab.count(css(".summary")) == 9 and tab.is_focused("Edit Untitled story")
   expect tab.texts(css(".sheet")) == before
 }
 
@@ -77,7 +77,7 @@ test "a story that's deleted in another tab closes here" {
   one.click("Edit Cat Not Consulted")
   other.click("Edit Cat Not Consulted")
   other.click("Delete")
-  expect one.count(css(".summary")) == 6
+  expect one.count(css(".summary")) == 7
 }
 
 test "the masthead shows what's typed" {

@@ -7,7 +7,7 @@ pub const margin = 90
 pub const gutter = 34
 pub const page_width = sheet_width - 2 * margin
 
-const below_masthead = 500
+const below_masthead = 436
 const below_folio = 190
 
 pub data Area { x: Int, y: Int, width: Int, height: Int }

@@ -6,7 +6,11 @@ import ./lines { Line, balance, widest, words_in }
 import ./need { Head, Need }
 import ./printing { Look }
 
-const tallest_picture = 880
+const tallest_picture = 940
+
+// Sooner than leave a hole to fillers, a headline's widest word is squeezed from this percentage of
+// its block's width.
+const most_fullness = 140
 
 pub fn need_of(galley: Galley, frame: Frame) -> Need {
   claim result.lines == galley.lines.size
@@ -53,15 +57,19 @@ fn head_for(galley: Galley, span: Size, frame: Frame) -> Head? {
   if span == 0 { return none }
   head = break_head(galley, frame.width_of(span))
   measure = galley.headline.measure_of(frame.width_of(span))
-  allowed_lines = if span == 1 { most_lines + 1 } else { most_lines }
-  is_cramped = widest(head.headline) > measure or head.headline.size > allowed_lines
+  fullness = 100 * widest(head.headline) / measure
+  is_cramped = fullness > most_fullness or head.headline.size > 2 * most_lines
   if is_cramped and span < frame.columns { return none }
 
   // A row and a bit is left for the rule above the head and the space round it.
   rows = frame.rows_for(height_of(galley, head) + frame.leading() * 5 / 4)
-  emptiness = max(88 - 100 * widest(head.headline) / measure, 0)
   picture = fit_picture(galley, span, frame) else PictureFit { span: 0, rows: 0, awkwardness: 0 }
-  awkwardness = 2 * emptiness + 250 * max(galley.least_span - span, 0) + picture.awkwardness
+  awkwardness = 2 * max(88 - fullness, 0)
+    + 6 * max(fullness - 100, 0)
+    + 40 * max(head.headline.size - most_lines, 0)
+    + 250 * max(galley.least_span - span, 0)
+    + picture.awkwardness
+
   Head { rows, awkwardness, picture_span: picture.span, picture_rows: picture.rows }
 }
 
@@ -88,12 +96,12 @@ fn picture_across(
   beside = block_span - span
   level = if beside > 0 { galley.lines.size.ceil_div(beside) } else { rows }
   level_height = level * frame.leading() - caption
-  if natural * 85 / 100 <= level_height <= min(natural * 6 / 5, tallest_picture) { rows = level }
+  if natural * 85 / 100 <= level_height <= min(natural * 5 / 4, tallest_picture) { rows = level }
 
   blank_cells = max(beside * rows - galley.lines.size, 0)
   rows_under = max(galley.lines.size - beside * rows, 0).ceil_div(block_span)
   stub = if 0 < rows_under < 3 { 60 } else { 0 }
   cropping = max(natural - tallest_picture, 0)
-  misfit = ((width - galley.picture_width).abs() + cropping) / 6
+  misfit = ((width - galley.picture_width).abs() + cropping) / 4
   PictureFit { span, rows, awkwardness: misfit + 10 * blank_cells + stub }
 }

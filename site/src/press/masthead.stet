@@ -10,17 +10,17 @@ import ./words { measure }
 const ear_width = 250
 
 // The ears are the two small boxes beside the name.
-pub const left_ear = Area { x: margin, y: 160, width: ear_width, height: 170 }
+pub const left_ear = Area { x: margin, y: 124, width: ear_width, height: 170 }
 pub const right_ear = Area { ..left_ear, x: margin + page_width - ear_width }
 
 pub const plate = Area {
   x: margin + ear_width + 36,
-  y: 96,
+  y: 84,
   width: page_width - 2 * (ear_width + 36),
-  height: 296,
+  height: 250,
 }
 
-pub const dateline = Area { x: margin, y: 420, width: page_width, height: 58 }
+pub const dateline = Area { x: margin, y: 356, width: page_width, height: 58 }
 pub const folio = Area { ..dateline, y: 104, height: 70 }
 
 pub data Top {
@@ -35,7 +35,7 @@ pub fn front(masthead: Masthead, dials: Dials) -> Top {
   flash_font = if dials.loudness > 7 { period.loud_headline } else { period.label }
   details = [masthead.place[..], masthead.date].filter(text => not text.is_blank()).join(" • ")
   Top {
-    name: fit(masthead.name, period.nameplate, 230, inset(plate, 24), :center),
+    name: fit(masthead.name, period.nameplate, 230, inset(plate, 20), :center),
     motto: fit(masthead.motto, Font { face: :serif_italic }, 32, inset(left_ear, 18), :center),
     flash: fit(
       flash(dials.loudness),

@@ -18,6 +18,8 @@ pub data Piece {
   // These say where the story comes from and goes to.
   notices: List<PrintedLine>,
   picture: Area?,
+  // Where the text begins in each of its columns.
+  column_tops: List<Int>,
 }
 
 pub spec fn words_of(pieces: [Piece]) -> [Word] {
@@ -74,8 +76,8 @@ fn fill_block(galley: Galley, rest: Rest, block: Block, frame: Frame) -> Piece {
   claim has_headline_size(result.lines, galley.headline.size) and result.block == block
 
   (head, height) = proportions(rest, block.rect)
-  area = frame.area(block.rect)
-  picture = picture_area(galley, head, block.rect.span, frame)
+  (area, span) = (frame.area(block.rect), block.rect.span)
+  picture = picture_area(galley, head, span, frame)
   heading = if rest.printed == 0 and block.items > 0 {
     print_head(galley, area.width, head.rows * frame.leading(), frame)
       + print_caption(galley, picture)
@@ -84,12 +86,13 @@ fn fill_block(galley: Galley, rest: Rest, block: Block, frame: Frame) -> Piece {
   }
 
   (from, to) = (max(rest.printed - 1, 0), max(rest.printed + block.items - 1, 0))
-  text = print_text(galley.lines[from..to], places(head, block.rect.span, height, frame), frame)
+  text = print_text(galley.lines[from..to], places(head, span, height, frame), frame)
   Piece {
     block,
     area,
     lines: heading + text,
     notices: [],
+    column_tops: List.filled_by(span, column => first_row(head, span, column) * frame.leading()),
     picture: if head.picture_span > 0 { picture } else { none },
   }
 }
@@ -132,12 +135,17 @@ fn print_caption(galley: Galley, picture: Area) -> List<PrintedLine> {
   print_lines(lines, look, picture.x, baseline, picture.width, leading_of(look))
 }
 
+fn first_row(head: Head, span: Size, column: Int) -> Int {
+  if column < span - head.picture_span { head.rows } else { head.rows + head.picture_rows }
+}
+
 // Where each line of text begins, down one column and then down the next.
 fn places(head: Head, span: Size, height: Size, frame: Frame) -> List<(Int, Int)> {
   var found = List<(Int, Int)>()
   for column in 0..span {
-    top = if column < span - head.picture_span { head.rows } else { head.rows + head.picture_rows }
-    for row in top..height { found.push((frame.left_of(column), frame.baseline(row))) }
+    for row in first_row(head, span, column)..height {
+      found.push((frame.left_of(column), frame.baseline(row)))
+    }
   }
 
   found

@@ -8,8 +8,8 @@ pub type Kind = strip | box | guest_book
 pub data Slot { kind: Kind, rect: Rect }
 
 const shallowest_box = 4
-const usual_box = 11
-const most_boxes = 3
+const usual_box = 9
+const most_boxes = 4
 
 pub fn slots(page: Page) -> List<Slot> {
   claim every slot in result { page.grid.is_free(page.taken, slot.rect) }
@@ -37,7 +37,7 @@ fn divide(hole: Rect, grid: Grid) -> List<Slot> {
   is_vast = hole.span > 1 and hole.height > most_boxes * usual_box and 4 * hole.area() > grid.area()
   if not is_vast { return boxes(hole) }
 
-  depth = if hole.height > 5 * usual_box { 2 * usual_box } else { usual_box }
+  depth = if hole.height > 6 * usual_box { 2 * usual_box } else { usual_box }
   below = Rect { ..hole, top: hole.top + depth, height: hole.height - depth }
   boxes(Rect { ..hole, height: depth }) + [Slot { kind: :guest_book, rect: below }]
 }
@@ -53,7 +53,7 @@ fn boxes(hole: Rect) -> List<Slot> {
 
     is_wide = if hole.height < 7 { true } else { hole.span > 3 and column % 4 == 1 }
     span = if is_wide { min(2, hole.right() - column) } else { 1 }
-    found += stack(Rect { ..hole, column, span }, usual_box + column % 2 * 3)
+    found += stack(Rect { ..hole, column, span }, usual_box + column % 2)
     column += span
   }
 
@@ -69,7 +69,7 @@ fn stack(strip: Rect, usual_height: Int) -> List<Slot> {
     invariant top >= strip.top and every slot in found { is_within(slot.rect, strip) }
 
     left = strip.bottom() - top
-    height = max(left / max((left + 3) / usual_height, 1), 1)
+    height = max(left / max((left + 4) / usual_height, 1), 1)
     found.push(Slot { kind: :box, rect: Rect { ..strip, top, height } })
     top += height
   }

@@ -11,7 +11,7 @@ fn kinds(span: Size, height: Size) -> List<Kind> {
 
 expect kinds(3, 2) == [:strip]
 expect kinds(3, 5) == [:box, :box]
-expect kinds(1, 33) == [:box, :box, :box]
+expect kinds(1, 27) == [:box, :box, :box]
 expect kinds(6, 70).last() == :guest_book
 
 test "the slots fill their hole, and don't overlap" (span: Span, height: Height) {

@@ -15,6 +15,16 @@ pub view StoryPiece(piece: Piece, frame: Frame, picture: Url?) {
   }
   <Divider rect={rect} height={area.height} frame={frame}/>
   if piece.picture is some(place) { <Illustration place={place} address={picture}/> }
+  for column in 1..rect.span {
+    top = piece.column_tops[column - 1]
+    <rect
+      class="column-rule"
+      x={frame.left_of(column) - gutter / 2}
+      y={top}
+      width="1"
+      height={area.height - top}
+    />
+  }
   <Lines lines={piece.lines}/>
   <Lines lines={piece.notices}/>
 }

@@ -27,6 +27,7 @@ pub view Sheet(edition: Edition, index: Size, paper: Paper) {
         if piece.block.page != number { continue }
         <g
           class="piece story-{article.story.id}"
+          class.is-lead={piece.block.story == 0}
           transform="translate({piece.area.x} {piece.area.y})"
         >
           <StoryPiece
