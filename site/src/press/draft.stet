@@ -4,7 +4,7 @@
 import random { Rng }
 import ./grid { Rect }
 import ./need { Rest }
-import ./page { Page, is_full }
+import ./page { Page, grew_from, is_full }
 
 // A block may be this many rows taller than its story, to line up with what's below it.
 pub const most_padding = 2
@@ -12,12 +12,12 @@ pub const most_padding = 2
 // It isn't worth sending a reader to another page for fewer lines than this.
 const least_carried_over = 8
 
-pub data Placement { story: Size, rect: Rect }
+data Placement { story: Size, rect: Rect }
 
 pub fn draft(page: Page, edit rng: Rng) -> Page {
-  claim is_full(result) and result.needs == page.needs and result.before == page.before
+  claim is_full(result) and grew_from(result, page)
 
-  var plan = List<Placement>(), taken = List<Rect>()
+  var plan = List<Placement>(), taken = copy page.taken
   share = if page.number == 1 { front_page_share(page, edit rng) } else { 100 }
   for story in running_order(page, edit rng) {
     rect = best_gap(page, page.rest(story), taken, share, edit rng) else continue
@@ -27,6 +27,8 @@ pub fn draft(page: Page, edit rng: Rng) -> Page {
 
   var filled = copy page
   for placement in plan {
+    invariant grew_from(filled, page)
+
     room = page.grid.rows_below(taken, placement.rect)
     filled.place(placement.story, grown(placement.rect, page.rest(placement.story), room))
   }
@@ -41,7 +43,8 @@ fn running_order(page: Page, edit rng: Rng) -> List<Size> {
   for story in 0..page.needs.size {
     rest = page.rest(story)
     turn = if story == 0 { 0 } else { 10 * story + rng.below(25) }
-    if rest.is_waiting() { turns.push((rest.printed == 0, turn, story)) }
+    is_pinned = page.blocks.any(block => block.story == story)
+    if rest.is_waiting() and not is_pinned { turns.push((rest.printed == 0, turn, story)) }
   }
 
   turns.sorted().map(turn => turn.2)

@@ -1,5 +1,23 @@
-// The changes that can be made to a paper's list of stories.
-import ./paper { Paper, Story }
+// The changes that can be made to a paper's stories and pins.
+import ./paper { Paper, Pin, Story }
+
+// Every change goes through here, so that the pins are in force before anything can move.
+pub fn apply(edit paper: Paper, change: fn(edit Paper)) {
+  before = copy paper
+  change(edit paper)
+  paper.pins.retain(pin => paper.stories.any(story => story.id == pin.id))
+  if (paper.stories, paper.dials, paper.shuffle) != (before.stories, before.dials, before.shuffle) {
+    paper.pins_in_force = copy paper.pins
+  }
+}
+
+pub fn is_pinned(paper: Paper, id: Int) -> Bool { paper.pins.any(pin => pin.id == id) }
+
+pub fn put_in(edit paper: Paper, pin: Pin) {
+  if not is_pinned(paper, pin.id) { paper.pins.push(pin) }
+}
+
+pub fn take_out(edit paper: Paper, id: Int) { paper.pins.retain(pin => pin.id != id) }
 
 pub fn rank_of(paper: Paper, id: Int) -> Size? { paper.stories.find_where(story => story.id == id) }
 

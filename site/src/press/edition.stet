@@ -6,8 +6,9 @@ import ./grid { Rect }
 import ./head { need_of }
 import ./manuscript { Manuscript, all_words }
 import ./page { Block, Page, is_full }
-import ./paper { Dials, Paper, Story }
+import ./paper { Dials, Paper, Pin, Story }
 import ./piece { Piece, has_headline_size, pour, words_of }
+import ./pins { pinned_front }
 import ./search { lay_out }
 
 pub type Article {
@@ -26,6 +27,8 @@ pub type Edition {
   pub readonly pages: List<Page>,
   // There's a list of these for each page.
   pub readonly fillers: List<List<Filler>>,
+  // The ids of the stories that are held by their pins.
+  pub readonly held: List<Int>,
 }
   // A less important story never gets a larger headline than a more important one.
   claim every lesser in 0..@articles.size {
@@ -61,7 +64,8 @@ fn make_edition(stories: [Manuscript], paper: Paper, frame: Frame) -> Edition {
 
   galleys = set_all(stories, paper.dials, frame)
   needs = galleys.map(galley => need_of(galley, frame))
-  pages = lay_out(needs, frame.grid(), frame.for_page(2).grid(), paper.shuffle)
+  front = pinned_front(paper.pins_in_force, stories, needs, frame.grid())
+  pages = lay_out(front, frame.for_page(2).grid(), paper.shuffle)
   var articles = List<Article>(), broken = 0
   for rank, galley in galleys {
     invariant articles.size == rank
@@ -77,7 +81,14 @@ fn make_edition(stories: [Manuscript], paper: Paper, frame: Frame) -> Edition {
     if blocks.size > 1 { broken += 1 }
   }
 
-  Edition { frame, articles, pages, fillers: plug(pages, frame, paper.dials.era, paper.shuffle) }
+  fillers = plug(pages, frame, paper.dials.era, paper.shuffle)
+  Edition {
+    frame,
+    articles,
+    pages,
+    fillers,
+    held: front.blocks.map(block => stories[block.story].id),
+  }
 }
 
 fn blocks_of(story: Int, pages: [Page]) -> List<Block> {
@@ -116,4 +127,12 @@ fn choose_frame(stories: [Story], dials: Dials) -> Frame {
 
 pub fn Edition.article(self, id: Int) -> read Article? {
   @articles.first_where(article => article.story.id == id)
+}
+
+// A pin for a story where it is now. Only a story that begins on the front page can have one.
+pub fn Edition.pin_for(self, id: Int) -> Pin? {
+  pieces = (try @article(id)).pieces
+  block = (try pieces.first()).block
+  if block.page > 1 { return none }
+  Pin { id, rect: block.rect, grid: @frame.grid(), is_whole: pieces.size == 1 }
 }

@@ -1,6 +1,7 @@
 // These check whole editions from the outside: against the text as it was typed, and by where
 // things are on the sheet. They cover the measuring and the geometry, which the proofs don't.
 import unicode
+import ./editing
 import ./frame { Area }
 import ./grid { Grid }
 import ./paper { Heading, Picture, Shape }
@@ -129,4 +130,38 @@ test "a blank story is left out, and a little news is set larger than a lot" {
   long = check(Paper { stories: [Story { id: 1, body: numbered("w", 2000) }] })
   expect short.articles.map(article => article.story.id) == [2]
   expect (short.frame.text_size, long.frame.text_size) == (32, 28)
+}
+
+fn blocks(paper: Paper) -> List<List<Block>> { compose(paper).pages.map(page => page.blocks) }
+
+test "pins move nothing, and then hold through every shuffle" (
+  sketches: List<Sketch>,
+  dials: Dials,
+  ids: (u8, u8),
+) {
+  set_time_limit(120s)
+  var paper = paper_of(sketches, dials, 0)
+  for id in [ids.0 % 4, ids.1 % 4] {
+    pin = compose(paper).pin_for(id) else continue
+    before = blocks(paper)
+    editing.apply(edit paper, it => editing.put_in(edit it, pin))
+    expect blocks(paper) == before
+
+    editing.apply(edit paper, it => it.shuffle += 1)
+    edition = check(paper)
+    for kept in paper.pins { expect edition.pin_for(kept.id)?.rect == kept.rect }
+  }
+}
+
+test "the rules hold when a dial is turned under pins" (
+  sketches: List<Sketch>,
+  dials: Dials,
+  turned: Dials,
+) {
+  set_time_limit(120s)
+  var paper = paper_of(sketches, dials, 0)
+  edition = compose(paper)
+  paper.pins = paper.stories.filter_map(story => edition.pin_for(story.id))
+  editing.apply(edit paper, it => it.dials = turned)
+  _ = check(paper)
 }

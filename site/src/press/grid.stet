@@ -1,7 +1,8 @@
 // A page is a grid of columns and rows, where a row is one line of the stories' text.
+import json { Json }
 
-pub data Grid { columns: Size, rows: Size }
-pub data Rect { column: Size, span: Size, top: Size, height: Size }
+pub data Grid is Json { columns: Size, rows: Size }
+pub data Rect is Json { column: Size, span: Size, top: Size, height: Size }
 
 pub fn Rect.right(self) -> Int { @column + @span }
 pub fn Rect.bottom(self) -> Int { @top + @height }

@@ -70,9 +70,16 @@ spec fn has_room(page: Page, story: Size) -> Bool {
   }
 }
 
+// `page` is `start` with more blocks added, and none moved.
+pub spec fn grew_from(page: Page, start: Page) -> Bool {
+  page.needs == start.needs
+    and page.before == start.before
+    and start.blocks.is_prefix_of(page.blocks)
+}
+
 // Does nothing unless the space is free and the story fits it.
 pub fn Page.place(edit self, story: Size, rect: Rect) {
-  claim @needs == old @needs and @before == old @before
+  claim grew_from(self, old self)
 
   if not (@grid.is_free(@taken, rect) and @rest(story).fits(rect)) { return }
   items = @rest(story).items_held(rect)
@@ -84,10 +91,10 @@ pub fn Page.place(edit self, story: Size, rect: Rect) {
 // Gives the waiting stories any space that they fit, so that fillers only get what's left.
 pub fn Page.fill_up(edit self) {
   claim is_full(self)
-  claim @needs == old @needs and @before == old @before
+  claim grew_from(self, old self)
 
   while @first_with_room() is some((story, gap)) {
-    invariant @needs == old @needs and @before == old @before
+    invariant grew_from(self, old self)
 
     whole = @rest(story).whole_height(gap.span) else gap.height
     @place(story, Rect { ..gap, height: min(whole, gap.height + @grid.rows_below(@taken, gap)) })

@@ -1,6 +1,7 @@
 // What a person types and chooses. Everything on the page is worked out from a Paper.
 import json { Json }
 import unicode
+import ./grid { Grid, Rect }
 
 // A story's head has to fit on one page, so its parts have a limit. Its text has none.
 pub const longest_heading = 140
@@ -37,12 +38,20 @@ pub data Masthead {
   date: Heading = "",
 }
 
+// The block that a story had when it was pinned. `is_whole` says that all of the story was in it.
+pub data Pin { id: Int, rect: Rect, grid: Grid, is_whole: Bool }
+  where grid.holds(rect) and grid.columns < 10 and grid.rows < 1000
+
 // The stories are in order of importance. `shuffle` seeds the search for a layout.
 pub data Paper {
   masthead: Masthead = Masthead {},
   stories: List<Story> = [],
   dials: Dials = Dials {},
   shuffle: u32 = 0,
+  pins: List<Pin> = [],
+  // The search goes by these, which catch up with `pins` the next time that the page has to change.
+  // So putting a pin in or taking it out moves nothing.
+  pins_in_force: List<Pin> = [],
 }
 
 pub Paper is Json

@@ -2,22 +2,27 @@
 import random { Rng }
 import ./draft { draft }
 import ./grid { Grid, Rect }
-import ./need { Need, Rest }
-import ./page { Block, Page, is_full, items_of }
+import ./need { Rest }
+import ./page { Block, Page, grew_from, is_full, items_of }
 
 const drafts_of_front = 160
 const drafts_of_inside = 40
 
-pub fn lay_out(needs: List<Need>, front: Grid, inside: Grid, seed: Int) -> List<Page> {
+// `front` is the front page, with just the pinned stories on it.
+pub fn lay_out(front: Page, inside: Grid, seed: Int) -> List<Page> {
+  spec needs = front.needs.value
+  require front.before.all(count => count == 0)
+  claim result.size > 0 and grew_from(result[0], front)
   claim every page in result { is_full(page) and page.needs.value == needs }
   claim every story in 0..needs.size {
     items_of(story, result.flat_map(page => page.blocks)) == needs[story].items()
   }
 
   var rng = random.new(seed)
-  var page = best_draft(Page.front(front, needs), drafts_of_front, edit rng)
+  var page = best_draft(front, drafts_of_front, edit rng)
   var pages = List<Page>()
   while page.has_waiting_story() {
+    invariant grew_from(pages.first() else page, front)
     invariant is_full(page) and page.needs.value == needs
     invariant every done in pages { is_full(done) and done.needs.value == needs }
     invariant every story in 0..needs.size {
@@ -33,18 +38,18 @@ pub fn lay_out(needs: List<Need>, front: Grid, inside: Grid, seed: Int) -> List<
   pages
 }
 
-fn best_draft(empty: Page, count: Int, edit rng: Rng) -> Page {
-  claim is_full(result) and result.needs == empty.needs and result.before == empty.before
+fn best_draft(start: Page, count: Int, edit rng: Rng) -> Page {
+  claim is_full(result) and grew_from(result, start)
 
   // Each shuffle leans its stories toward columns of its own, or they'd all find the same page.
   var leanings = List<Int>()
-  for _ in 0..empty.needs.size { leanings.push(rng.below(empty.grid.columns)) }
+  for _ in 0..start.needs.size { leanings.push(rng.below(start.grid.columns)) }
 
-  var best = draft(empty, edit rng), fewest = faults(best, leanings)
+  var best = draft(start, edit rng), fewest = faults(best, leanings)
   for _ in 1..count {
-    invariant is_full(best) and best.needs == empty.needs and best.before == empty.before
+    invariant is_full(best) and grew_from(best, start)
 
-    page = draft(empty, edit rng)
+    page = draft(start, edit rng)
     found = faults(page, leanings)
     if found < fewest { (best, fewest) = (page, found) }
   }

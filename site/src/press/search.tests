@@ -1,4 +1,4 @@
-import ./need { Head }
+import ./need { Head, Need }
 
 const sheet = Grid { columns: 4, rows: 40 }
 
@@ -10,7 +10,7 @@ fn need(lines: Size) -> Need {
 }
 
 fn pages_for(lines: [Size], seed: Int) -> List<Page> {
-  lay_out(lines.map(need), sheet, sheet, seed)
+  lay_out(Page.front(sheet, lines.map(need)), sheet, seed)
 }
 
 expect pages_for([], 0).map(page => page.blocks.size) == [0]
