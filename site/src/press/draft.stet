@@ -42,7 +42,7 @@ fn running_order(page: Page, edit rng: Rng) -> List<Size> {
   var turns = List<(Bool, Int, Size)>()
   for story in 0..page.needs.size {
     rest = page.rest(story)
-    turn = if story == 0 { 0 } else { 10 * story + rng.below(25) }
+    turn = if story == 0 { 0 } else { 10 * story + rng.below(40) }
     is_pinned = page.blocks.any(block => block.story == story)
     if rest.is_waiting() and not is_pinned { turns.push((rest.printed == 0, turn, story)) }
   }

@@ -38,12 +38,17 @@ pub fn lay_out(front: Page, inside: Grid, seed: Int) -> List<Page> {
   pages
 }
 
+// A point on the page, in percentages of its width and its height.
+data Spot { across: Int, down: Int }
+
 fn best_draft(start: Page, count: Int, edit rng: Rng) -> Page {
   claim is_full(result) and grew_from(result, start)
 
-  // Each shuffle leans its stories toward columns of its own, or they'd all find the same page.
-  var leanings = List<Int>()
-  for _ in 0..start.needs.size { leanings.push(rng.below(start.grid.columns)) }
+  // Each shuffle leans its stories toward spots of its own, or they'd all find the same page.
+  var leanings = List<Spot>()
+  for _ in 0..start.needs.size {
+    leanings.push(Spot { across: rng.below(100), down: rng.below(100) })
+  }
 
   var best = draft(start, edit rng), fewest = faults(best, leanings)
   for _ in 1..count {
@@ -58,15 +63,21 @@ fn best_draft(start: Page, count: Int, edit rng: Rng) -> Page {
 }
 
 // What an editor would hold against a page. The weights were chosen by eye.
-fn faults(page: Page, leanings: [Int]) -> Int {
+fn faults(page: Page, leanings: [Spot]) -> Int {
   var total = if page.has_waiting_story() { 600 } else { 0 }
   for story in 0..page.needs.size { total += waiting_faults(page.rest(story), story) }
   for i, block in page.blocks {
     total += block_faults(page, block, page.blocks[..i])
-    total += 12 * (block.rect.column - leanings[block.story]).abs()
+    total += distance(leanings[block.story], block.rect, page.grid)
   }
 
   total + page.grid.holes(page.taken).sum(hole => hole_faults(hole, page.grid))
+}
+
+fn distance(spot: Spot, rect: Rect, grid: Grid) -> Int {
+  across = 50 * (rect.column + rect.right()) / grid.columns
+  down = 50 * (rect.top + rect.bottom()) / grid.rows
+  3 * ((across - spot.across).abs() + (down - spot.down).abs()) / 2
 }
 
 fn waiting_faults(rest: Rest, rank: Int) -> Int {
