@@ -3,6 +3,7 @@
   padding: 0.5rem 1rem 1.5rem;
   overflow-y: auto;
 
+  [role=tabpanel] { padding-top: 0.9rem }
   p { margin: 0; font-size: 0.9rem }
   textarea { min-height: 9rem; max-height: 18rem; font: 1.1rem/1.3 var(--serif) }
 }
@@ -13,6 +14,8 @@
   counter-reset: rank;
 
   li { counter-increment: rank }
+  .pin { flex: none; color: var(--muted-foreground) }
+  .pin[aria-pressed=true] { background: var(--pin); color: white }
 }
 
 .summary {
@@ -23,6 +26,7 @@
   text-align: start;
 
   &::before { content: counter(rank); grid-row: span 2; font: italic 700 1.2rem/1 var(--serif); color: var(--brass) }
+  small { grid-column: 2 }
   &:hover strong { text-decoration: underline }
   strong { font: 700 1.1rem/1.15 var(--serif); overflow-wrap: anywhere }
 }

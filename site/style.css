@@ -2,6 +2,7 @@
 @import "./sheet.css";
 @import "./dials.css";
 @import "./desk.css";
+@import "./proofs.css";
 
 @palette { color: #d9a441; gray: warm }
 
@@ -9,6 +10,7 @@
   --radius: 5px;
   --font-size: 15px;
   --brass: #d9a441;
+  --pin: #c0352a;
   --serif: "Times New Roman", "Liberation Serif", Tinos, Times, serif;
 }
 
@@ -33,17 +35,4 @@
     letter-spacing: 0;
     white-space: nowrap;
   }
-}
-
-.proofs {
-  grid-area: proofs;
-  overflow-y: auto;
-  padding: 1.25rem 1.75rem 2rem;
-  background: radial-gradient(ellipse at 50% 20%, #3d4a41, #1b221e 85%);
-}
-
-.sheet {
-  max-width: 62rem;
-  margin: 0 auto 1.5rem;
-  box-shadow: 0 1px 2px #0008, 0 14px 40px #0009;
 }

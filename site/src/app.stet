@@ -3,19 +3,17 @@ import widgets/toasts { ToastList }
 import widgets/tooltips { Tooltips }
 import ./desk/desk { Desk }
 import ./desk/dials { DialPanel }
+import ./desk/proofs { Proofs }
 import ./desk/work
-import ./sheet/sheet { Sheet }
+
+var is_whole_page = false
 
 view Page() {
   <div class="newsroom dark">
     <Toolbar/>
     <Desk/>
     <DialPanel/>
-    <main class="proofs">
-      for index in 0..work.printed.pages.size {
-        <Sheet edition={work.printed} index={index} paper={work.current}/>
-      }
-    </main>
+    <Proofs is_whole_page={@is_whole_page}/>
     <Tooltips/>
     <ToastList/>
   </div>
@@ -41,6 +39,13 @@ view Toolbar() {
       on.click={work.step_forward()}
     >
       <Icon name={icons.redo_2}/>
+    </button>
+    <button
+      class="ghost wide-only"
+      aria-pressed={@is_whole_page}
+      on.click={@is_whole_page = not @is_whole_page}
+    >
+      <Icon name={icons.scan}/>"Whole page"
     </button>
   </header>
 }

@@ -3,6 +3,7 @@ import icons { Icon }
 import extra/sortable { Sortable }
 import ../press/editing
 import ../press/paper { Story }
+import ./pinning { PinButton }
 import ./work
 
 // The id of the story that's open in the editor.
@@ -50,7 +51,7 @@ pub view StoryList() {
       if @stories.is_empty() {
         "No news yet. Write a story, and a front page will grow around it."
       } else {
-        "The most important story goes first. Drag to change the order, or click one to rewrite it."
+        "The most important story goes first. Drag to rank them, click one to rewrite it, or pin one to hold its place."
       }
     </p>
     <Sortable
@@ -83,5 +84,7 @@ view StoryRow(story: Story) {
     <small class="muted">
       "{story.word_count().with_noun("word", "words")} · {whereabouts(story.id)}"
     </small>
+    if pinning.has_slipped(story.id) { <small class="warning">"No room for its pin"</small> }
   </button>
+  <PinButton class="ghost icon pin" aria-label="Pin {title_of(story)}" id={story.id}/>
 }

@@ -1,7 +1,10 @@
 // The paper that's being made. It's saved in the browser at each change, and changes can be undone.
 import storage
 import extra/undo
-import ../press/edition { compose }
+import widgets/toasts
+import ../press/editing
+import ../press/edition { Edition, compose }
+import ../press/frame { Area }
 import ../press/paper { Dials, Paper }
 import ../sample
 
@@ -19,7 +22,7 @@ pub live can_redo = @history.can_redo()
 
 pub fn change(make_change: pure fn(edit Paper), in_run: Str? = none) {
   before = copy @current
-  @saved.change(make_change)
+  @saved.change(paper => editing.apply(edit paper, make_change))
   if @current == before { return }
   if in_run is none or @run != in_run { @history.record(before) }
   @run = in_run.map(name => Text(name))
@@ -50,13 +53,21 @@ pub fn turn(dial: Str, dials: Dials) { change(paper => paper.dials = dials, in_r
 
 // Two shuffles can find the same layout, so this tries a few until one looks different.
 pub fn reshuffle() {
-  var trial = copy @current
-  shown = @printed.pages.map(page => page.blocks)
+  shown = placements(@printed)
+  var trial = copy @current, has_moved = false
   for _ in 0..6 {
-    trial.shuffle +%= 1
-    if compose(trial).pages.map(page => page.blocks) != shown { break }
+    editing.apply(edit trial, paper => paper.shuffle +%= 1)
+    has_moved = placements(compose(trial)) != shown
+    if has_moved { break }
   }
 
   shuffle = trial.shuffle
   change(paper => paper.shuffle = shuffle)
+  if not has_moved {
+    toasts.show("No other layout turned up, so only the fillers have changed.")
+  }
+}
+
+fn placements(edition: Edition) -> List<Area> {
+  edition.articles.flat_map(article => article.pieces.map(piece => piece.area))
 }

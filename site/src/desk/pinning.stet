@@ -1,0 +1,34 @@
+// Puts pins in stories, and takes them out.
+import icons { Icon }
+import ../press/editing
+import ./work
+
+pub fn is_pinned(id: Int) -> Bool { editing.is_pinned(work.current, id) }
+
+// After the dials or the stories change, two pins may want the same space.
+pub fn has_slipped(id: Int) -> Bool {
+  work.current.pins.any(pin => pin.id == id and work.current.pins_in_force.has(pin))
+    and not work.printed.held.has(id)
+}
+
+fn toggle(id: Int) {
+  if is_pinned(id) {
+    work.change(paper => editing.take_out(edit paper, id))
+  } else if work.printed.pin_for(id) is some(pin) {
+    work.change(paper => editing.put_in(edit paper, pin))
+  }
+}
+
+pub view PinButton(id: Int, ...button) {
+  live is_in = is_pinned(id)
+
+  <button
+    aria-pressed={@is_in}
+    data-tip={if @is_in { "Let it move again" } else { "Keep it here when you reshuffle" }}
+    disabled={not @is_in and work.printed.pin_for(id) is none}
+    on.click={toggle(id)}
+    ...
+  >
+    <Icon name={icons.pin}/>
+  </button>
+}

@@ -1,0 +1,53 @@
+// The pages, with a place to click over each story.
+import ../press/frame { Area, margin, page_width, sheet_height, sheet_width }
+import ../sheet/sheet { Sheet }
+import ./desk
+import ./pinning { PinButton }
+import ./work
+
+const masthead_area = Area { x: margin, y: 80, width: page_width, height: 340 }
+
+pub view Proofs(is_whole_page: Bool) {
+  <main class="proofs" class.is-whole-page={is_whole_page} tabindex="0" aria-label="Your newspaper">
+    for index in 0..work.printed.pages.size {
+      <div class="proof">
+        <Sheet edition={work.printed} index={index} paper={work.current}/>
+        <Handles page={index + 1}/>
+      </div>
+    }
+  </main>
+}
+
+// These are shortcuts for a pointer. The list of stories has the same controls for a keyboard.
+view Handles(page: Int) {
+  <div class="handles" aria-hidden="true">
+    if page == 1 {
+      <Handle area={masthead_area} on.open={desk.show_masthead()}></Handle>
+    }
+    for article in work.printed.articles key article.story.id {
+      id = article.story.id
+      for i, piece in article.pieces key i {
+        if piece.block.page != page { continue }
+        <Handle area={piece.area} data-story={id} on.open={desk.show_story(id)}>
+          if i == 0 and page == 1 { <PinButton class="plain tack" tabindex="-1" id={id}/> }
+        </Handle>
+      }
+    }
+  </div>
+}
+
+view Handle(area: Area, on.open, children: view(), ...div) {
+  <div
+    class="handle"
+    style.left="{percent(area.x, sheet_width)}%"
+    style.top="{percent(area.y, sheet_height)}%"
+    style.width="{percent(area.width, sheet_width)}%"
+    style.height="{percent(area.height, sheet_height)}%"
+    ...
+  >
+    <div class="opener" on.click={on.open()}></div>
+    children()
+  </div>
+}
+
+fn percent(part: Int, whole: Int) -> F64 { 100.0 * F64(part) / F64(whole) }
