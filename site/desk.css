@@ -30,3 +30,19 @@
   &:hover strong { text-decoration: underline }
   strong { font: 700 1.1rem/1.15 var(--serif); overflow-wrap: anywhere }
 }
+
+.starters button { flex: 1 }
+
+.paste {
+  width: min(40rem, 100vw - 2rem);
+  max-width: none;
+
+  textarea { min-height: 13rem; max-height: 40dvh }
+}
+
+.found {
+  margin: 0;
+  overflow-wrap: anywhere;
+
+  &:empty { display: none }
+}

@@ -7,9 +7,9 @@ test "a story that's written appears word for word, and is there after a reload"
   tab = open_tab("/")
   tab.click("Write a story")
   expect tab.is_focused("Headline") and tab.is_visible("Not printed until it has some words")
-  tab.type("Headline", "Dog Learns <b>Trick</b>")
+  tab.paste("Headline", "Dog Learns <b>Trick</b>")
   tab.type("Byline", "By Sam")
-  tab.type("Story", "Rex sat.\n\nThen,   to general surprise, he stayed.")
+  tab.paste("Story", "Rex sat.\n\nThen,   to general surprise, he stayed.")
   tab.reload()
   expect printed(tab, 9, "headline") == "Dog Learns <b>Trick</b>"
   expect printed(tab, 9, "byline") == "By Sam"

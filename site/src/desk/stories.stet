@@ -3,6 +3,7 @@ import icons { Icon }
 import extra/sortable { Sortable }
 import ../press/editing
 import ../press/paper { Story }
+import ./paste { PasteDialog }
 import ./pinning { PinButton }
 import ./work
 
@@ -44,12 +45,19 @@ pub fn whereabouts(id: Int) -> Text {
 }
 
 pub view StoryList() {
+  var is_pasting = false
   live stories = work.current.stories
 
   <div class="stack">
+    <div class="row starters">
+      <button on.click={@is_pasting = true}>
+        <Icon name={icons.clipboard_paste}/>"Paste in news"
+      </button>
+      <button on.click={write_another()}><Icon name={icons.pen_line}/>"Write a story"</button>
+    </div>
     <p class="muted">
       if @stories.is_empty() {
-        "No news yet. Write a story, and a front page will grow around it."
+        "No news yet. Paste some in or write a story, and a front page will grow around it."
       } else {
         "The most important story goes first. Drag to rank them, click one to rewrite it, or pin one to hold its place."
       }
@@ -67,9 +75,7 @@ pub view StoryList() {
     >
       view row(story) { <StoryRow story={story}/> }
     </Sortable>
-    <div class="row">
-      <button on.click={write_another()}><Icon name={icons.pen_line}/>"Write a story"</button>
-    </div>
+    if @is_pasting { <PasteDialog on.close={@is_pasting = false}/> }
   </div>
 }
 

@@ -27,6 +27,11 @@ pub fn add(edit paper: Paper, story: Story) {
   paper.stories.push(Story { ..story, id })
 }
 
+pub fn add_all(edit paper: Paper, stories: [Story], is_replacing: Bool) {
+  if is_replacing { (paper.stories, paper.pins) = ([], []) }
+  for story in stories { add(edit paper, story) }
+}
+
 // Does nothing if the story has gone, as it may have in another tab.
 pub fn revise(edit paper: Paper, id: Int, change: fn(edit Story)) {
   if rank_of(paper, id) is some(rank) { change(edit paper.stories[rank]) }

@@ -1,0 +1,50 @@
+// Finds the stories in a piece of pasted text. It only guesses what each line is for: every word
+// ends up in some story, in the order that it came.
+import unicode
+import ./paper { Heading, Story }
+
+const most_headline_words = 12
+
+pub fn stories_in(text: Str) -> List<Story> {
+  lines = text.lines().map(line => unicode.trim(line))
+  var stories = List<Story>(), story = Story { id: 0 }
+  for i, line in lines {
+    if line.is_empty() { continue }
+    may_begin = story.is_blank() or (lines[i - 1].is_empty() and not story.body.is_empty())
+    if may_begin and as_heading(line, next: lines.get(i + 1) else "") is some(headline) {
+      if not story.is_blank() { stories.push(story) }
+      story = Story { id: 0, headline }
+    } else {
+      add_line(edit story, line)
+    }
+  }
+
+  if not story.is_blank() { stories.push(story) }
+  stories
+}
+
+// A heading is short, and is neither a sentence nor the start of one that runs on to the next line.
+fn as_heading(line: Str, next: Str = "") -> Heading? {
+  is_sentence = [".", ",", ":", ";", ".”", ".\""].any(ending => line.ends_with(ending))
+  if is_sentence or is_run_on(next) or unicode.words(line).size > most_headline_words {
+    return none
+  }
+
+  Heading.of(line)
+}
+
+fn is_run_on(line: Str) -> Bool {
+  for first in line.chars { return unicode.is_lower(first) }
+  false
+}
+
+fn add_line(edit story: Story, line: Str) {
+  may_be_byline = story.body.is_empty() and story.byline.is_empty() and line.starts_with("By ")
+  if may_be_byline and as_heading(line) is some(byline) {
+    story.byline = byline
+  } else if story.body.is_empty() {
+    story.body = line
+  } else {
+    story.body += if is_run_on(line) { " {line}" } else { "\n{line}" }
+  }
+}
