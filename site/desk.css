@@ -46,3 +46,16 @@
 
   &:empty { display: none }
 }
+
+.picker {
+  display: grid;
+  grid-template-columns: repeat(5, minmax(0, 1fr));
+  gap: 0.35rem;
+
+  .title, .photo { grid-column: 1 / -1 }
+  .title { font-size: 0.93rem; font-weight: 500 }
+  button { height: auto }
+  .thumbnail { padding: 0; overflow: hidden; background: #f6f0df }
+  .thumbnail img { display: block; width: 100%; mix-blend-mode: multiply }
+  [aria-pressed=true] { box-shadow: 0 0 0 2px var(--card), 0 0 0 4px var(--brass) }
+}

@@ -8,6 +8,7 @@
   --ink: #1c1a17;
   --stock: #f6f0df;
   --spot: var(--ink);
+  --film: grayscale(1) contrast(1.1);
   display: block;
   width: 100%;
   color: var(--ink);
@@ -24,7 +25,7 @@
   .capitals { text-transform: uppercase }
 
   .stock { fill: var(--stock) }
-  image { mix-blend-mode: multiply }
+  image { mix-blend-mode: multiply; filter: var(--film) }
   .box { fill: none }
   .ear .box, .border { fill: none; stroke: var(--ink); stroke-width: 2 }
   .pattern-0 { stroke-width: 6 }
@@ -41,7 +42,7 @@
   }
 }
 
-.era-victorian { --ink: #2b2015; --stock: #efe2c2 }
+.era-victorian { --ink: #2b2015; --stock: #efe2c2; --film: sepia(1) saturate(0.6) }
 .era-jazz_age.is-loud { --spot: #a8281e }
 .era-postwar .column-rule, .era-tabloid .column-rule, .era-modern .column-rule { display: none }
 .era-postwar { --stock: #f4f1e8; --spot: #b3261e }
@@ -50,6 +51,7 @@
   --ink: #121212;
   --stock: #f7f6f2;
   --spot: #d8161d;
+  --film: saturate(1.2);
 
   &.is-loud .is-lead .as-headline { fill: var(--ink) }
   .nameplate .box { fill: var(--spot) }
@@ -61,6 +63,7 @@
   --ink: #17191c;
   --stock: #fff;
   --spot: #14507e;
+  --film: none;
 
   &.is-loud .is-lead .as-headline { fill: var(--ink) }
   .nameplate text, .as-byline { fill: var(--spot) }

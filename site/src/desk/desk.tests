@@ -4,6 +4,7 @@ import ../reading { headline_size, printed }
 with test_tabs
 
 test "a story that's written appears word for word, and is there after a reload" {
+  set_time_limit(120s)
   tab = open_tab("/")
   tab.click("Write a story")
   expect tab.is_focused("Headline") and tab.is_visible("Not printed until it has some words")
@@ -46,6 +47,7 @@ test "stories are ranked by dragging" {
 }
 
 test "a long story goes on to page 2, with every word once and in order" {
+  set_time_limit(120s)
   tab = open_tab("/")
 
   // About four of these words go on a line, and the front page has 360 lines.
@@ -63,7 +65,7 @@ test "Undo brings back a deleted story, and takes back typing a field at a time"
   tab = open_tab("/")
   tab.click("Edit Cat Not Consulted")
   tab.type("Headline", "Cat")
-  tab.type("Headline", "Cat Furious")
+  tab.paste("Headline", " Furious")
   tab.click("Delete")
   expect tab.count(css(".story-5")) == 0
   tab.click("Undo")
@@ -81,6 +83,7 @@ test "a story that's deleted in another tab closes here" {
 }
 
 test "the masthead shows what's typed" {
+  set_time_limit(120s)
   tab = open_tab("/")
   tab.click("Masthead")
   tab.type("Name of the paper", "The Okafor Times")

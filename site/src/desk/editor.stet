@@ -3,13 +3,13 @@ import icons { Icon }
 import widgets/toasts
 import ../press/editing
 import ../press/paper { Heading, Masthead, Story, longest_heading }
+import ./picture_picker { PicturePicker }
 import ./stories
 import ./work
 
 pub view StoryEditor(story: Story) {
   fn revise(field: Str, revised: Story) {
-    id = story.id
-    work.change(paper => editing.revise(edit paper, id, it => it = revised), in_run: "{field} {id}")
+    work.revise(story.id, it => it = revised, in_run: "{field} {story.id}")
   }
 
   <div class="stack editor">
@@ -46,6 +46,7 @@ pub view StoryEditor(story: Story) {
       ></textarea>
     </label>
     <p class="muted whereabouts">{stories.whereabouts(story.id)}</p>
+    <PicturePicker story={story}/>
     <Importance id={story.id}/>
   </div>
 }

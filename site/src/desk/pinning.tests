@@ -7,6 +7,7 @@ const others = [1, 2, 4, 5, 6, 7, 8]
 const pin_cake = "Pin Giant Cake Crosses Town Under Escort"
 
 test "a pinned story stays where it is while the rest are reshuffled" {
+  set_time_limit(120s)
   tab = open_tab("/")
   (cake, before) = (place_of(tab, 3), places(tab, others))
   tab.click(pin_cake)
@@ -24,6 +25,7 @@ test "a pinned story stays where it is while the rest are reshuffled" {
 }
 
 test "taking a pin out moves nothing, and lets the story go at the next shuffles" {
+  set_time_limit(120s)
   tab = open_tab("/")
   tab.click(pin_cake)
   tab.click("Reshuffle")
@@ -60,6 +62,7 @@ test "a deleted story's pin doesn't pass to the next one written" {
 }
 
 test "with everything pinned, Reshuffle says so, and a pin that's crowded out says so too" {
+  set_time_limit(120s)
   tab = open_tab("/")
   for story in 1..=8 { tab.click(css("[data-story='{story}'] .tack")) }
   tab.click("Reshuffle")

@@ -5,7 +5,7 @@ import widgets/toasts
 import ../press/editing
 import ../press/edition { Edition, compose }
 import ../press/frame { Area }
-import ../press/paper { Dials, Paper }
+import ../press/paper { Dials, Paper, Story }
 import ../sample
 
 live saved = storage.slot("paper", sample.retirement(), on.outside_change: forget_history())
@@ -26,6 +26,10 @@ pub fn change(make_change: pure fn(edit Paper), in_run: Str? = none) {
   if @current == before { return }
   if in_run is none or @run != in_run { @history.record(before) }
   @run = in_run.map(name => Text(name))
+}
+
+pub fn revise(id: Int, make_change: pure fn(edit Story), in_run: Str? = none) {
+  change(paper => editing.revise(edit paper, id, make_change), in_run)
 }
 
 pub fn step_back() {

@@ -2,8 +2,8 @@
 import ../press/edition { Edition }
 import ../press/frame { sheet_height, sheet_width }
 import ../press/paper { Paper }
+import ./album
 import ./blocks { FillerBox, StoryPiece }
-import ./pictures
 import ./tops { FrontTop, InsideTop }
 
 pub view Sheet(edition: Edition, index: Size, paper: Paper) {
@@ -33,7 +33,7 @@ pub view Sheet(edition: Edition, index: Size, paper: Paper) {
           <StoryPiece
             piece={piece}
             frame={edition.frame}
-            picture={pictures.of_story(paper, article.story.id)}
+            picture={album.of_story(paper, article.story.id)}
           />
         </g>
       }

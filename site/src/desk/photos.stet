@@ -1,0 +1,30 @@
+// Makes a chosen photo small enough to save in the browser.
+import browser
+import codec
+import ../press/paper { Shape }
+
+// This is about 250 dots an inch, for a lead story's picture on A4.
+const longest_side = 1100.0
+
+pub data Photo { address: Text, shape: Shape }
+
+// Returns none if the browser can't read the file as a picture.
+pub fn shrink(file: File) -> Photo? {
+  bytes = try await Files.read_bytes(file)
+  bitmap = await window.create_image_bitmap(Blob([Uint8Array(bytes)])) catch _ { return none }
+  scale = min(longest_side / F64(max(bitmap.width, bitmap.height)), 1.0)
+  (width, height) = (pixels(F64(bitmap.width) * scale), pixels(F64(bitmap.height) * scale))
+  canvas = OffscreenCanvas(width, height)
+  pen = try canvas.get_context("2d")
+
+  // A JPEG has no transparency, and would be black wherever the picture is clear.
+  pen.fill_style = "white"
+  pen.fill_rect(0, 0, width, height)
+  pen.draw_image(bitmap, 0, 0, width, height)
+  jpeg = await canvas.convert_to_blob(type: "image/jpeg", quality: 0.8) catch _ { return none }
+  buffer = await jpeg.array_buffer() catch _ { return none }
+  address = "data:image/jpeg;base64,{codec.base64(Uint8Array(buffer).list())}"
+  Photo { address, shape: (100 * height / width).clamp(40, 135) }
+}
+
+fn pixels(length: F64) -> Int { length.round().to_int_clamped(1, 10_000) }
