@@ -3,6 +3,7 @@
 @import "./dials.css";
 @import "./desk.css";
 @import "./proofs.css";
+@import "./print.css";
 
 @palette { color: #d9a441; gray: warm }
 

@@ -1,51 +1,41 @@
-import icons { Icon }
+// The Family Front Page. press/ works the paper out, sheet/ draws it, and desk/ has the controls.
+import widgets/shortcuts { Command }
 import widgets/toasts { ToastList }
 import widgets/tooltips { Tooltips }
 import ./desk/desk { Desk }
 import ./desk/dials { DialPanel }
 import ./desk/proofs { Proofs }
+import ./desk/toolbar { Toolbar }
 import ./desk/work
 
-var is_whole_page = false
+type Step = back | forward
+
+const commands = [
+  Command { id: Step.back, label: "Undo", keys: "mod+z" },
+  Command { id: Step.forward, label: "Redo", keys: "mod+shift+z" },
+]
 
 view Page() {
-  <div class="newsroom dark">
-    <Toolbar/>
-    <Desk/>
+  var is_whole_page = false
+  var prints_tint = false
+  var listener = shortcuts.Listener()
+
+  fn press(key: KeyEvent) {
+    // A field has an undo of its own.
+    if key.in_text_field { return }
+    step = @listener.press(key, commands) else return
+    match step {
+      :back => work.step_back()
+      :forward => work.step_forward()
+    }
+  }
+
+  <div class="newsroom dark" class.prints-tint={@prints_tint} on.keydown={press(event)}>
+    <Toolbar is_whole_page={edit @is_whole_page} prints_tint={edit @prints_tint}/>
     <DialPanel/>
     <Proofs is_whole_page={@is_whole_page}/>
+    <Desk/>
     <Tooltips/>
     <ToastList/>
   </div>
-}
-
-view Toolbar() {
-  <header class="toolbar">
-    <h1>"The Family Front Page"</h1>
-    <button
-      class="ghost icon"
-      aria-label="Undo"
-      data-tip="Undo"
-      disabled={not work.can_undo}
-      on.click={work.step_back()}
-    >
-      <Icon name={icons.undo_2}/>
-    </button>
-    <button
-      class="ghost icon"
-      aria-label="Redo"
-      data-tip="Redo"
-      disabled={not work.can_redo}
-      on.click={work.step_forward()}
-    >
-      <Icon name={icons.redo_2}/>
-    </button>
-    <button
-      class="ghost wide-only"
-      aria-pressed={@is_whole_page}
-      on.click={@is_whole_page = not @is_whole_page}
-    >
-      <Icon name={icons.scan}/>"Whole page"
-    </button>
-  </header>
 }

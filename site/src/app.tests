@@ -8,3 +8,14 @@ test "the first visit shows a finished front page" with test_tabs {
   expect tab.count(css(".piece")) == 8
   expect tab.has_text(css(".sheet"), "The Weather")
 }
+
+test "a printout has the pages and none of the controls" with test_tabs {
+  tab = open_tab("/")
+  tab.type("Headlines", "10")
+  expect tab.is_visible("Reshuffle") and tab.is_visible("Print") and tab.is_visible("Write a story")
+  tab.set_printing(true)
+  expect not (tab.is_visible("Reshuffle")
+    or tab.is_visible("Print")
+    or tab.is_visible("Write a story"))
+  expect tab.is_visible(css(".page-1")) and tab.is_visible(css(".page-2"))
+}

@@ -19,10 +19,11 @@ fn toggle(id: Int) {
   }
 }
 
-pub view PinButton(id: Int, ...button) {
+pub view PinButton(id: Int, label: Str, ...button) {
   live is_in = is_pinned(id)
 
   <button
+    aria-label={label}
     aria-pressed={@is_in}
     data-tip={if @is_in { "Let it move again" } else { "Keep it here when you reshuffle" }}
     disabled={not @is_in and work.printed.pin_for(id) is none}

@@ -29,7 +29,9 @@ view Handles(page: Int) {
       for i, piece in article.pieces key i {
         if piece.block.page != page { continue }
         <Handle area={piece.area} data-story={id} on.open={desk.show_story(id)}>
-          if i == 0 and page == 1 { <PinButton class="plain tack" tabindex="-1" id={id}/> }
+          if i == 0 and page == 1 {
+            <PinButton class="plain tack" tabindex="-1" label="Pin" id={id}/>
+          }
         </Handle>
       }
     }
@@ -45,7 +47,7 @@ view Handle(area: Area, on.open, children: view(), ...div) {
     style.height="{percent(area.height, sheet_height)}%"
     ...
   >
-    <div class="opener" on.click={on.open()}></div>
+    <div class="opener" role="presentation" on.click={on.open()}></div>
     children()
   </div>
 }

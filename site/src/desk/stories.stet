@@ -92,5 +92,5 @@ view StoryRow(story: Story) {
     </small>
     if pinning.has_slipped(story.id) { <small class="warning">"No room for its pin"</small> }
   </button>
-  <PinButton class="ghost icon pin" aria-label="Pin {title_of(story)}" id={story.id}/>
+  <PinButton class="ghost icon pin" label="Pin {title_of(story)}" id={story.id}/>
 }

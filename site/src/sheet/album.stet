@@ -32,6 +32,12 @@ fn has_photo(paper: Paper, key: Str) -> Bool {
   paper.stories.any(story => story.picture?.source == Source.photo(key))
 }
 
+pub fn photos_in(paper: Paper) -> Album {
+  var used = copy @saved.value
+  used.photos.retain((key, _) => has_photo(paper, key))
+  used
+}
+
 // Returns false if the browser has no room. The photos that `paper` has are all kept.
 pub fn add(additions: Album, paper: Paper) -> Bool {
   @saved.change(album => {

@@ -16,7 +16,8 @@ pub view Sheet(edition: Edition, index: Size, paper: Paper) {
     role="group"
     aria-label="Page {number}"
   >
-    <rect class="stock" width={sheet_width} height={sheet_height}/>
+    // This runs past the edges, to cover paper of another shape, such as US Letter.
+    <rect class="stock" x="-25%" y="-25%" width="150%" height="150%"/>
     if number == 1 {
       <FrontTop details={masthead} dials={dials}/>
     } else {

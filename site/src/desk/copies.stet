@@ -1,0 +1,48 @@
+// Starts a paper afresh, saves it as a file with its photos, and opens such a file.
+import json { Json }
+import widgets/toasts
+import ../press/paper { Masthead, Paper }
+import ../sample
+import ../sheet/album { Album }
+import ./stories
+import ./work
+
+data PaperFile is Json { paper: Paper, album: Album }
+
+fn begin(paper: Paper, news: Str) {
+  stories.close()
+  work.change(it => it = paper)
+  toasts.show("{news} Undo brings back what you had.")
+}
+
+pub fn begin_blank() {
+  masthead = Masthead { name: "The Family Times" }
+  begin(Paper { masthead, dials: work.current.dials }, "Here’s a blank paper.")
+}
+
+pub fn begin_sample() { begin(sample.retirement(), "Here’s the sample.") }
+
+pub fn save() {
+  contents = json.encode(PaperFile { paper: work.current, album: album.photos_in(work.current) })
+  Files.download(Files.from_bytes("front-page.json", "application/json", contents))
+}
+
+pub action open(file: File) {
+  queue if running
+
+  text = await Files.read_text(file) else ""
+  match read_file(text) {
+    none => toasts.show("That isn’t a paper that was saved from this page.", kind: :error)
+    some(found) => if found.album.photos.is_empty() or album.add(found.album, work.current) {
+      begin(found.paper, "Opened {Files.name(file)}.")
+    } else {
+      toasts.show("This browser has no room for that paper’s photos.", kind: :error)
+    }
+  }
+}
+
+fn read_file(text: Str) -> PaperFile? {
+  file = try json.try_decode<PaperFile>(text)
+  ids = file.paper.stories.map(story => story.id)
+  if Set.of(ids).size == ids.size { file } else { none }
+}
