@@ -5,7 +5,7 @@
 
   [role=tabpanel] { padding-top: 0.9rem }
   p { margin: 0; font-size: 0.9rem }
-  textarea { min-height: 9rem; max-height: 18rem; font: 1.1rem/1.3 var(--serif) }
+  textarea { min-height: 9rem; max-height: 14rem; font: 1.05rem/1.3 var(--serif) }
 }
 
 .editor { --gap: 0.7rem }

@@ -2,10 +2,10 @@
 
 @media print {
   body { margin: 0 }
-  .newsroom.newsroom { display: block; height: auto; background: none }
+  .newsroom { display: block; height: auto; background: none }
   .newsroom > :not(.proofs), .handles { display: none }
-  .newsroom .proofs { overflow: visible; padding: 0; background: none }
-  .newsroom .proofs .proof { max-width: none; margin: 0; box-shadow: none; break-inside: avoid }
+  .proofs { overflow: visible; padding: 0; background: none }
+  .proofs .proof { max-width: none; margin: 0; box-shadow: none; break-inside: avoid }
   .proof + .proof { break-before: page }
   .sheet { height: 100vh }
 

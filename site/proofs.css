@@ -28,13 +28,13 @@
 
 .tack {
   position: absolute;
-  top: -0.6rem;
+  top: -0.85rem;
   right: -0.7rem;
   z-index: 1;
   display: grid;
   place-items: center;
-  width: 1.9rem;
-  height: 1.9rem;
+  width: 1.65rem;
+  height: 1.65rem;
   min-height: 0;
   padding: 0;
   border-radius: 50%;

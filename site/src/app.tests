@@ -19,3 +19,10 @@ test "a printout has the pages and none of the controls" with test_tabs {
     or tab.is_visible("Write a story"))
   expect tab.is_visible(css(".page-1")) and tab.is_visible(css(".page-2"))
 }
+
+test "on a phone the paper fills the width, and nothing runs off the side" with test_tabs {
+  tab = open_tab("/")
+  tab.resize(390, 844)
+  expect tab.bounding_box(css(".sheet")).width > 350.0
+  expect not tab.overflows_horizontally(css("html"))
+}

@@ -45,9 +45,9 @@ pub view StoryEditor(story: Story) {
         on.input={revise("body", Story { ..story, body: value })}
       ></textarea>
     </label>
-    <p class="muted whereabouts">{stories.whereabouts(story.id)}</p>
-    <PicturePicker story={story}/>
     <Importance id={story.id}/>
+    <p class="muted">{stories.whereabouts(story.id)}</p>
+    <PicturePicker story={story}/>
   </div>
 }
 

@@ -36,11 +36,18 @@ pub view Toolbar(edit is_whole_page: Bool, edit prints_tint: Bool) {
       <Icon name={icons.folder_open}/>"Open"
     </FileButton>
     <Menu class="ghost">
-      view label() { <Icon name={icons.newspaper}/>"Paper" }
-      <MenuItem on.click={copies.begin_blank()}>"Start a blank paper"</MenuItem>
-      <MenuItem on.click={copies.begin_sample()}>"Bring back the sample"</MenuItem>
-      <MenuItem on.click={copies.save()}>"Save a copy as a file"</MenuItem>
+      view label() { "Paper"<Icon name={icons.chevron_down}/> }
+      <MenuItem on.click={copies.begin_blank()}>
+        <Icon name={icons.file}/>"Start a blank paper"
+      </MenuItem>
+      <MenuItem on.click={copies.begin_sample()}>
+        <Icon name={icons.newspaper}/>"Bring back the sample"
+      </MenuItem>
+      <MenuItem on.click={copies.save()}>
+        <Icon name={icons.download}/>"Save a copy as a file"
+      </MenuItem>
       <CheckboxItem checked={@prints_tint} on.click={@prints_tint = not @prints_tint}>
+        <Icon name={if @prints_tint { icons.square_check } else { icons.square }}/>
         "Print the newsprint’s color too"
       </CheckboxItem>
     </Menu>

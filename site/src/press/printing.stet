@@ -22,7 +22,7 @@ pub data PrintedLine {
 pub spec fn words_printed(lines: [PrintedLine]) -> [Word] { lines.flat_map(line => line.words) }
 
 // A line that would need wider spaces than this to be justified is left short.
-const widest_spacing = 900
+const widest_spacing = 1400
 
 // A length on the sheet, in the units that this look's words are measured in.
 pub fn Look.measure_of(self, width: Int) -> Int { width * em / @size }
