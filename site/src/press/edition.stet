@@ -103,9 +103,9 @@ fn manuscripts(stories: [Story], dials: Dials, frame: Frame) -> List<Manuscript>
   List.filled_by(stories.size, rank => Manuscript(stories[rank], rank, dials, frame))
 }
 
-// Text is set from about 8 to 13 points, but smaller if a column would be under eleven ems wide.
+// Text is set from about 8 to 15 points, but smaller if a column would be under eleven ems wide.
 const smallest_text = 28
-const largest_text = 46
+const largest_text = 52
 
 // Picks the largest text at which the news leaves a tenth of the front page for fillers.
 fn choose_frame(stories: [Story], dials: Dials) -> Frame {

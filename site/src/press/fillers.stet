@@ -164,7 +164,7 @@ fn one_liner(blurb: Blurb, area: Area, frame: Frame) -> List<PrintedLine> {
 
 fn guest_book(area: Area, frame: Frame, era: Era) -> List<PrintedLine> {
   parts = [
-    part("Signed by Those Present", style.period(era).other_headline, frame.text_size * 6 / 5),
+    part("Signed by Those Present", style.period(era).other_headline, frame.text_size * 7 / 4),
     part(
       "Readers are invited to leave a name and a kind word.",
       Font { face: :serif_italic },

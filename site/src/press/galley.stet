@@ -61,13 +61,17 @@ fn Galley.new(story: Manuscript, rank: Int, size: Int, dials: Dials, frame: Fram
   subheading_size = min(text_size * 9 / 8 + size / 14, size * 3 / 4)
   byline = Look { role: :byline, font: period.label, size: text_size * 3 / 4, align }
   text = Look { role: :text, font: text_font, size: text_size, align: period.text_align }
+  lines = set_paragraph(story.byline, byline, frame, indent: 0) + set_text(story, text, frame)
+
+  // A brief lead isn't spread so thin that its columns would have only a line or two each.
+  columns_filled = lines.size / 5 + if story.picture_shape is none { 1 } else { 3 }
   Galley {
     story,
     headline: Look { role: :headline, font: style.headline_font(dials, rank), size, align },
     subheading: Look { role: :subheading, font: period.subheading, size: subheading_size, align },
     caption: Look { role: :caption, font: caption_font, size: text_size * 9 / 10, align },
-    lines: set_paragraph(story.byline, byline, frame, indent: 0) + set_text(story, text, frame),
-    least_span: style.least_span(dials, rank),
+    lines,
+    least_span: min(style.least_span(dials, rank), columns_filled),
     picture_width: if rank == 0 { 1000 } else { 560 },
   }
 }

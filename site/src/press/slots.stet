@@ -9,19 +9,39 @@ pub data Slot { kind: Kind, rect: Rect }
 
 const shallowest_box = 4
 const usual_box = 9
-const most_boxes = 4
 
 pub fn slots(page: Page) -> List<Slot> {
   claim every slot in result { page.grid.is_free(page.taken, slot.rect) }
 
-  var found = List<Slot>()
-  for hole in page.grid.holes(page.taken) {
+  book = guest_book(page.grid, page.taken)
+  var found = book.map(rect => Slot { kind: :guest_book, rect })
+  for hole in page.grid.holes(page.taken + book) {
     invariant every slot in found { page.grid.is_free(page.taken, slot.rect) }
 
-    found += divide(hole, page.grid)
+    found += divide(hole)
   }
 
   found
+}
+
+// Returns the largest space at the foot of the page, if that's a sixth of it or more. A row of
+// boxes is left between it and the stories.
+fn guest_book(grid: Grid, taken: [Rect]) -> List<Rect> {
+  claim every rect in result { grid.is_free(taken, rect) }
+
+  var largest = List<Rect>(), least_area = grid.area() / 6
+  for column in 0..grid.columns {
+    for span in 2..=grid.columns - column {
+      above = taken.filter(other => other.column < column + span and column < other.right())
+      top = (above.map(other => other.bottom()).max() else 0) + usual_box - 1
+      rect = Rect { column, span, top, height: max(grid.rows - top, 0) }
+      if rect.area() > least_area and grid.is_free(taken, rect) {
+        (largest, least_area) = ([rect], rect.area())
+      }
+    }
+  }
+
+  largest
 }
 
 spec fn is_within(inner: Rect, outer: Rect) -> Bool {
@@ -29,17 +49,11 @@ spec fn is_within(inner: Rect, outer: Rect) -> Bool {
     and outer.top <= inner.top < inner.bottom() <= outer.bottom()
 }
 
-fn divide(hole: Rect, grid: Grid) -> List<Slot> {
+fn divide(hole: Rect) -> List<Slot> {
   require hole.span > 0 and hole.height > 0
   claim every slot in result { is_within(slot.rect, hole) }
 
-  if hole.height < shallowest_box { return [Slot { kind: :strip, rect: hole }] }
-  is_vast = hole.span > 1 and hole.height > most_boxes * usual_box and 4 * hole.area() > grid.area()
-  if not is_vast { return boxes(hole) }
-
-  depth = if hole.height > 6 * usual_box { 2 * usual_box } else { usual_box }
-  below = Rect { ..hole, top: hole.top + depth, height: hole.height - depth }
-  boxes(Rect { ..hole, height: depth }) + [Slot { kind: :guest_book, rect: below }]
+  if hole.height < shallowest_box { [Slot { kind: :strip, rect: hole }] } else { boxes(hole) }
 }
 
 // A shallow hole gets wide boxes. In a deep one, neighboring columns are cut at different rows.

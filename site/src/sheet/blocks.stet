@@ -51,7 +51,7 @@ view Divider(rect: Rect, height: Int, frame: Frame) {
   }
 }
 
-pub view FillerBox(filler: Filler, frame: Frame) {
+pub view FillerBox(filler: Filler, frame: Frame, pattern: Int) {
   (area, top) = (filler.area, frame.leading() / 3)
 
   <g class="filler" transform="translate({area.x} {area.y})">
@@ -63,7 +63,7 @@ pub view FillerBox(filler: Filler, frame: Frame) {
         y={top}
         width={area.width}
         height={area.height - top}
-        pattern={(area.x + area.y) % 4}
+        pattern={pattern}
       />
     }
     if filler.slot.kind == :guest_book {
