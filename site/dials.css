@@ -9,6 +9,7 @@
 }
 
 .reshuffle { align-self: stretch; margin-top: 0.4rem }
+.advice { margin: 0; font-size: 0.85rem; text-align: center }
 
 .knob {
   position: relative;

@@ -11,6 +11,7 @@
   .knob p { margin-top: -12% }
   .knob strong { font-size: 1.1rem }
   .reshuffle { align-self: center }
+  .advice { flex-basis: 100% }
 }
 
 @media screen and (max-width: 48rem) {

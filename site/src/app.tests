@@ -26,3 +26,16 @@ test "on a phone the paper fills the width, and nothing runs off the side" with 
   expect tab.bounding_box(css(".sheet")).width > 350.0
   expect not tab.overflows_horizontally(css("html"))
 }
+
+test "the paper can still be made in a browser that can't save it" with test_tabs {
+  tab = open_tab("/")
+  tab.set_storage_full(true)
+  tab.type("Period", "0")
+  tab.type("Columns", "1")
+  expect tab.is_visible("Victorian") and tab.is_visible("3 across")
+}
+
+test "clicking and typing at random breaks nothing" with test_tabs {
+  set_time_limit(300s)
+  open_tab("/").run_random_steps(60)
+}

@@ -4,13 +4,13 @@ import widgets/toasts
 import ../press/paper { Masthead, Paper }
 import ../sample
 import ../sheet/album { Album }
-import ./stories
+import ./desk
 import ./work
 
 data PaperFile is Json { paper: Paper, album: Album }
 
 fn begin(paper: Paper, news: Str) {
-  stories.close()
+  desk.show_list()
   work.change(it => it = paper)
   toasts.show("{news} Undo brings back what you had.")
 }

@@ -15,6 +15,11 @@ pub fn show_story(id: Int) {
   stories.open(id)
 }
 
+pub fn show_list() {
+  @chosen = :stories
+  stories.leave()
+}
+
 pub fn show_masthead() { @chosen = :masthead }
 
 pub view Desk() {

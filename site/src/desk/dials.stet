@@ -18,6 +18,8 @@ fn numerals(from: Int, count: Size) -> List<Text> { List.filled_by(count, i => "
 
 pub view DialPanel() {
   live dials = work.current.dials
+  live has_room_to_spare = not work.printed.articles.is_empty()
+    and work.printed.fillers[0].any(filler => filler.slot.kind == :guest_book)
 
   <section class="dials" aria-label="Dials">
     <Knob
@@ -45,5 +47,10 @@ pub view DialPanel() {
     <button class="reshuffle" on.click={work.reshuffle()}>
       <Icon name={icons.shuffle}/>"Reshuffle"
     </button>
+    if @has_room_to_spare {
+      <p class="muted advice">
+        "There’s room to spare. Try fewer columns, louder headlines or a picture."
+      </p>
+    }
   </section>
 }

@@ -54,7 +54,7 @@ pub view StoryEditor(story: Story) {
 fn delete(story: Story) {
   id = story.id
   toasts.show("Deleted “{stories.title_of(story)}”. Undo brings it back.")
-  stories.close()
+  stories.leave()
   work.change(paper => paper.stories.retain(other => other.id != id))
 }
 

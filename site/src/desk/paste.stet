@@ -1,5 +1,6 @@
 // The dialog that takes several stories at once.
 import widgets/dialog { Dialog }
+import widgets/toasts
 import ../press/editing
 import ../press/pasted { stories_in }
 import ../sample
@@ -27,6 +28,9 @@ pub view PasteDialog(on.close) {
     work.change(paper => editing.add_all(edit paper, additions, is_replacing))
     @text = ""
     on.close()
+    if is_replacing and work.current.masthead.name == sample.retirement().masthead.name {
+      toasts.show("Now give the paper a name of its own, under Masthead.")
+    }
   }
 
   <Dialog class="paste" aria-label="Paste in your news" on.close={on.close()}>

@@ -31,3 +31,25 @@ test "closing the dialog changes nothing, and keeps what was pasted" {
   tab.click("Paste in news")
   expect tab.value("Your stories") == news
 }
+
+test "a little pasted news brings advice about the name and the spare room" {
+  tab = open_tab("/")
+  expect tab.count(css(".advice")) == 0
+  tab.click("Paste in news")
+  tab.paste("Your stories", news)
+  tab.click("Set 2 stories")
+  expect tab.has_text(css(".toasts"), "a name of its own")
+    and tab.has_text(css(".advice"), "room to spare")
+  expect tab.has_text(css(".sheet"), "Signed by Those Present")
+}
+
+test "a story that was undone while open doesn't open a pasted one in its place" {
+  tab = open_tab("/")
+  tab.click("Write a story")
+  tab.click("Undo")
+  tab.click("Paste in news")
+  tab.click("Replace the stories that are there now")
+  tab.paste("Your stories", news)
+  tab.click("Set 2 stories")
+  expect tab.count(css(".summary")) == 10
+}

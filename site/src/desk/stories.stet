@@ -22,6 +22,12 @@ pub fn close() {
   Window.focus("story-{id}")
 }
 
+// Goes back to the list when the story that was open won't be in it.
+pub fn leave() {
+  @open_id = none
+  Window.focus("paste")
+}
+
 fn write_another() {
   // A blank story that was left behind is used again, so that they don't pile up.
   if not work.current.stories.any(story => story.is_blank()) {
@@ -50,7 +56,13 @@ pub view StoryList() {
 
   <div class="stack">
     <div class="row starters">
-      <button on.click={@is_pasting = true}>
+      <button
+        id="paste"
+        on.click={
+          @open_id = none
+          @is_pasting = true
+        }
+      >
         <Icon name={icons.clipboard_paste}/>"Paste in news"
       </button>
       <button on.click={write_another()}><Icon name={icons.pen_line}/>"Write a story"</button>

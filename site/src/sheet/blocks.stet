@@ -59,12 +59,7 @@ pub view FillerBox(filler: Filler, frame: Frame, pattern: Int) {
     if filler.slot.kind == :strip {
       <Rule x={0} y={4} width={area.width}/>
     } else {
-      <Border
-        y={top}
-        width={area.width}
-        height={area.height - top}
-        pattern={pattern}
-      />
+      <Border y={top} width={area.width} height={area.height - top} pattern={pattern}/>
     }
     if filler.slot.kind == :guest_book {
       <WritingLines width={area.width} height={area.height} frame={frame}/>
