@@ -54,6 +54,10 @@ spec fn is_left_over(page: Page, rect: Rect) -> Bool {
 }
 
 pub fn compose(paper: Paper) -> Edition {
+  // Every story that has anything in it is printed, and they keep their ranks.
+  claim result.articles.map(article => article.story.id)
+    == paper.stories.filter(story => not story.is_blank()).map(story => story.id)
+
   stories = paper.stories.filter(story => not story.is_blank())
   frame = choose_frame(stories, paper.dials)
   make_edition(manuscripts(stories, paper.dials, frame), paper, frame)

@@ -76,9 +76,38 @@ fn check_tiling(rects: [Rect], grid: Grid) {
   for i, rect in rects { expect grid.is_free(rects[..i], rect) }
 }
 
+fn check_headlines(edition: Edition) {
+  var largest_allowed = Int.max_value()
+  for article in edition.articles {
+    lines = article.pieces[0].lines.filter(line => line.look.role == :headline)
+    expect lines.flat_map(line => line.words) == article.story.headline
+    for line in lines {
+      expect line.look.size <= largest_allowed
+      largest_allowed = line.look.size
+    }
+  }
+}
+
+// Fillers never have seven rows of a column, one under another, on a page that sends a reader on.
+fn check_fillers_give_way(edition: Edition) {
+  for article in edition.articles {
+    pages = article.pieces.map(piece => piece.block.page)
+    for number in pages[0]..pages[pages.size - 1] {
+      page = edition.pages[number - 1]
+      for column in 0..page.grid.columns {
+        for top in 0..page.grid.rows {
+          expect not page.grid.is_free(page.taken, Rect { column, span: 1, top, height: 7 })
+        }
+      }
+    }
+  }
+}
+
 fn check(paper: Paper) -> Edition {
   edition = compose(paper)
   check_words(paper, edition)
+  check_headlines(edition)
+  check_fillers_give_way(edition)
   for piece in edition.articles.flat_map(article => article.pieces) {
     check_ink(piece.lines + piece.notices, piece.picture, piece.area)
   }

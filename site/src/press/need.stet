@@ -45,6 +45,14 @@ fn Rest.height_for(self, lines: Int, span: Size) -> Size? {
 
 // This is what it means for a waiting story to fit a space.
 pub fn Rest.fits(self, rect: Rect) -> Bool {
+  // If this were too fussy, fillers could keep news off a page and break no rule. So a story fits
+  // wherever all of it would go, and one that has begun fits any space that's seven rows deep.
+  claim if @is_waiting() and @whole_height(rect.span) is some(whole) and rect.height >= whole {
+    result
+  }
+
+  claim if @is_waiting() and @printed > 0 and rect.span > 0 and rect.height >= 7 { result }
+
   @is_waiting() and @least_height(rect.span) is some(least) and rect.height >= least
 }
 
