@@ -1,4 +1,4 @@
-<svg xmlns="http://www.w3.org/2000/svg" width="1200" height="800" viewBox="0 0 300 200" fill="white" stroke="black" stroke-width="1.1" stroke-linejoin="round" stroke-linecap="round">
+<svg xmlns="http://www.w3.org/2000/svg" width="1200" height="800" viewBox="0 0 300 200" preserveAspectRatio="xMidYMid slice" fill="white" stroke="black" stroke-width="1.1" stroke-linejoin="round" stroke-linecap="round">
   <defs>
     <pattern id="sky" width="300" height="2.2" patternUnits="userSpaceOnUse"><path d="M0 1H300" stroke-width=".45"/></pattern>
     <pattern id="light" width="2.2" height="2.2" patternUnits="userSpaceOnUse" patternTransform="rotate(-28)"><path d="M-1-1h5v5h-5z" stroke="none"/><path d="M-1 1h5" stroke-width=".55"/></pattern>
