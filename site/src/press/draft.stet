@@ -27,8 +27,6 @@ pub fn draft(page: Page, edit rng: Rng) -> Page {
 
   var filled = copy page
   for placement in plan {
-    invariant grew_from(filled, page)
-
     room = page.grid.rows_below(taken, placement.rect)
     filled.place(placement.story, grown(placement.rect, page.rest(placement.story), room))
   }

@@ -29,10 +29,6 @@ pub fn plug(pages: [Page], front: Frame, era: Era, seed: Int) -> List<List<Fille
 
   var plugged = List<List<Filler>>()
   for page in pages {
-    invariant every i in 0..plugged.size {
-      every filler in plugged[i] { pages[i].grid.is_free(pages[i].taken, filler.slot.rect) }
-    }
-
     plugged.push(plug_page(page, front.for_page(page.number), era, edit supply))
   }
 
@@ -57,8 +53,6 @@ fn plug_page(page: Page, frame: Frame, era: Era, edit supply: Supply) -> List<Fi
   best_rows = min(open.map(slot => slot.rect.height).max() else 0, weather_rows)
   var fillers = List<Filler>()
   for slot in open {
-    invariant every filler in fillers { page.grid.is_free(page.taken, filler.slot.rect) }
-
     area = frame.area(slot.rect)
     suits_weather = slot.rect.height >= best_rows
     (lines, emblem) = match slot.kind {

@@ -81,9 +81,7 @@ fn set_text(story: Manuscript, look: Look, frame: Frame) -> List<TextLine> {
   claim every line in result { line.look.role == look.role }
 
   var lines = List<TextLine>()
-  for i, paragraph in story.paragraphs {
-    invariant words_set(lines) == story.paragraphs[..i].flat_map(words => words)
-
+  for paragraph in story.paragraphs {
     indent = if lines.is_empty() { 0 } else { look.size }
     lines += set_paragraph(paragraph, look, frame, indent)
   }

@@ -26,6 +26,7 @@ fn cut_at(words: [Word], breaks: [Int]) -> List<Line> {
 
   var lines = List<Line>(), start = 0
   for end in breaks {
+    // The lines so far hold just the words before `start`.
     invariant 0 <= start <= words.size and words_in(lines) == words[..start]
 
     if not (start < end < words.size) { continue }

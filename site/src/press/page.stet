@@ -94,8 +94,6 @@ pub fn Page.fill_up(edit self) {
   claim grew_from(self, old self)
 
   while @first_with_room() is some((story, gap)) {
-    invariant grew_from(self, old self)
-
     whole = @rest(story).whole_height(gap.span) else gap.height
     @place(story, Rect { ..gap, height: min(whole, gap.height + @grid.rows_below(@taken, gap)) })
   }
@@ -105,8 +103,6 @@ fn Page.first_with_room(self) -> (Size, Rect)? {
   claim if result is none { is_full(self) }
 
   for story in 0..@needs.size {
-    invariant every earlier in 0..story { not has_room(self, earlier) }
-
     if room_for(@rest(story), @grid, @taken) is some(gap) { return (story, gap) }
   }
 

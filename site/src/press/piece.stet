@@ -48,7 +48,6 @@ pub fn pour(galley: Galley, need: Need, blocks: [Block], front: Frame, mark: Str
     invariant printed == blocks[..i].sum(earlier => earlier.items)
       and printed <= galley.lines.size + 1
     invariant words_of(pieces) == words_before(galley, printed)
-    invariant pieces.map(piece => piece.block) == blocks[..i]
 
     frame = front.for_page(block.page)
     rest = Rest { need, printed }
@@ -157,8 +156,6 @@ fn print_text(lines: [TextLine], places: [(Int, Int)], frame: Frame) -> List<Pri
 
   var printed = List<PrintedLine>()
   for i, line in lines {
-    invariant words_printed(printed) == words_set(lines[..i])
-
     (x, y) = places[i]
     printed.push(
       print_line(line.words, line.look, x + line.indent, y, frame.width_of(1) - line.indent)

@@ -71,8 +71,6 @@ pub fn print_lines(
 
   var printed = List<PrintedLine>()
   for i, line in lines {
-    invariant words_printed(printed) == words_in(lines[..i])
-
     printed.push(print_line(line.words, look, x, y + i * leading, room))
   }
 

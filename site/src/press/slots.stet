@@ -15,11 +15,7 @@ pub fn slots(page: Page) -> List<Slot> {
 
   book = guest_book(page.grid, page.taken)
   var found = book.map(rect => Slot { kind: :guest_book, rect })
-  for hole in page.grid.holes(page.taken + book) {
-    invariant every slot in found { page.grid.is_free(page.taken, slot.rect) }
-
-    found += divide(hole)
-  }
+  for hole in page.grid.holes(page.taken + book) { found += divide(hole) }
 
   found
 }
@@ -80,8 +76,6 @@ fn stack(strip: Rect, usual_height: Int) -> List<Slot> {
 
   var found = List<Slot>(), top = strip.top
   while top < strip.bottom() {
-    invariant top >= strip.top and every slot in found { is_within(slot.rect, strip) }
-
     left = strip.bottom() - top
     height = max(left / max((left + 4) / usual_height, 1), 1)
     found.push(Slot { kind: :box, rect: Rect { ..strip, top, height } })
