@@ -94,3 +94,18 @@ test "the masthead shows what's typed" {
   expect tab.texts(css(".dateline text")) == ["Vol. I, No. 1", "Leeds • 4 May", "Two Cents"]
   expect tab.count(css(".ear")) == 1
 }
+
+test "the list says which stories have been pushed to page 2, and those can't be pinned" {
+  set_time_limit(120s)
+  tab = open_tab("/")
+  tab.type("Headlines", "10")
+  expect tab.count(css(".page-2 .as-headline")) > 0
+  for story in 1..=8 {
+    is_in_front = tab.count(css(".page-1 .story-{story}")) > 0
+    expect tab.has_text(
+      css("#story-{story}"),
+      if is_in_front { "· Front page" } else { "· Page 2" },
+    )
+    expect tab.is_disabled(css("li:has(#story-{story}) .pin")) == not is_in_front
+  }
+}
