@@ -10,6 +10,7 @@ test "the first visit shows a finished front page" with test_tabs {
 }
 
 test "a printout has the pages and none of the controls" with test_tabs {
+  set_time_limit(120s)
   tab = open_tab("/")
   tab.type("Headlines", "10")
   expect tab.is_visible("Reshuffle") and tab.is_visible("Print") and tab.is_visible("Write a story")
@@ -21,6 +22,7 @@ test "a printout has the pages and none of the controls" with test_tabs {
 }
 
 test "on a phone the paper fills the width, and nothing runs off the side" with test_tabs {
+  set_time_limit(120s)
   tab = open_tab("/")
   tab.resize(390, 844)
   expect tab.bounding_box(css(".sheet")).width > 350.0

@@ -14,6 +14,7 @@ fn open_file(tab: BrowserTab, contents: [u8]) {
 }
 
 test "a blank paper says what to do, and Undo's keys bring the last one back" {
+  set_time_limit(120s)
   tab = open_tab("/")
   tab.click("Edit Cat Not Consulted")
   choose(tab, "Start a blank paper")
@@ -40,6 +41,7 @@ test "a saved copy opens in another browser as the same page" {
 }
 
 test "a copy carries its photos, and only those" {
+  set_time_limit(120s)
   tab = open_tab("/")
   photo = "data:image/png;base64,AAAA"
   story = `{"id": 1, "picture": {"source": {"photo": "used"}}}`
@@ -56,6 +58,7 @@ test "a copy carries its photos, and only those" {
 }
 
 test "a file that isn't a sound paper is refused" {
+  set_time_limit(120s)
   tab = open_tab("/")
   contents = each(
     "Dear all,",

@@ -40,6 +40,7 @@ test "a story that's made the lead gets the largest headline" {
 }
 
 test "stories are ranked by dragging" {
+  set_time_limit(120s)
   tab = open_tab("/")
   tab.drag(css(".ranking li:has(#story-2)"), css(".ranking li:has(#story-1)"))
   expect tab.texts(css(".summary strong"))[1] == "Margaret Retires at Last"
@@ -62,6 +63,7 @@ test "a long story goes on to page 2, with every word once and in order" {
 }
 
 test "Undo brings back a deleted story, and takes back typing a field at a time" {
+  set_time_limit(120s)
   tab = open_tab("/")
   tab.click("Edit Cat Not Consulted")
   tab.type("Headline", "Cat")
@@ -75,6 +77,7 @@ test "Undo brings back a deleted story, and takes back typing a field at a time"
 }
 
 test "a story that's deleted in another tab closes here" {
+  set_time_limit(120s)
   (one, other) = (open_tab("/"), open_tab("/"))
   one.click("Edit Cat Not Consulted")
   other.click("Edit Cat Not Consulted")

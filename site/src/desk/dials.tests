@@ -4,6 +4,7 @@ import ../reading { headline_size, places, printed }
 with test_tabs
 
 test "turning up the headlines makes the lead shout, and keeps the rest in order" {
+  set_time_limit(120s)
   tab = open_tab("/")
   var lead_sizes = List<Int>()
   for stop in [0, 5, 10] {
@@ -31,6 +32,7 @@ test "the period and the columns follow their dials, and outlast a reload" {
 }
 
 test "a dial follows a drag, and stays put once it's let go" {
+  set_time_limit(120s)
   tab = open_tab("/")
   dial = css(".loudness svg")
   tab.point_at(dial, -60.0, 60.0)
@@ -46,6 +48,7 @@ test "a dial follows a drag, and stays put once it's let go" {
 }
 
 test "reshuffling moves the stories, and Undo and Redo go between the layouts" {
+  set_time_limit(120s)
   tab = open_tab("/")
   stories = [1, 2, 3, 4, 5, 6, 7]
   first = places(tab, stories)

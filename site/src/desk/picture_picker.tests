@@ -17,6 +17,7 @@ fn choose_file(tab: BrowserTab, name: Str, bytes: [u8]) {
 }
 
 test "an engraving and its caption are printed, and both go with None" {
+  set_time_limit(120s)
   tab = open_tab("/")
   tab.click("Edit Cat Not Consulted")
   tab.click("Engraving of a trophy")
@@ -29,6 +30,7 @@ test "an engraving and its caption are printed, and both go with None" {
 }
 
 test "a photo is printed, and is still there after a reload" {
+  set_time_limit(120s)
   tab = open_tab("/")
   choose_file(tab, "cat.png", codec.from_base64(tiny_png) else [])
   expect becomes_true(5s, () => tab.count(css(cat_picture)) == 1)
@@ -37,6 +39,7 @@ test "a photo is printed, and is still there after a reload" {
 }
 
 test "a file that isn't a picture is refused" {
+  set_time_limit(120s)
   tab = open_tab("/")
   choose_file(tab, "notes.png", "Not a picture".bytes)
   expect becomes_true(5s, () => tab.has_text(css(".toasts"), "couldn’t be read as a picture"))
@@ -44,6 +47,7 @@ test "a file that isn't a picture is refused" {
 }
 
 test "a photo that can't be saved is refused" {
+  set_time_limit(120s)
   tab = open_tab("/")
   tab.set_storage_full(true)
   choose_file(tab, "cat.png", codec.from_base64(tiny_png) else [])

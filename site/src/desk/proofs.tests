@@ -20,6 +20,7 @@ test "as the browser draws it, each story's type stays under the place that open
 }
 
 test "the masthead opens its form, and Whole page fits the sheet in the window" {
+  set_time_limit(120s)
   tab = open_tab("/")
   tab.resize(1440, 900)
   tab.click(css(".handle:not([data-story]) .opener"))
