@@ -53,7 +53,7 @@ begun fits any space that's seven lines deep, or that holds the rest of it.
 **A pinned story stays put when you reshuffle.** Putting a pin in or taking it out moves nothing.
 
 - *Proved:* the search never moves a block that was on the front page before it began.
-- *Only tested:* that a pin gives the same block back.
+- *Only tested:* that a pin gives the same block back, and that pinning moves nothing.
 
 The proofs are about calls that return. That a layout is always found is only tested, on generated
 papers and on the widest headings allowed. Balanced headlines are tested against trying every way to
@@ -70,7 +70,8 @@ break them. Whether a page is handsome was judged by eye.
 - Now and then a story is continued lower on the same page, since it has first call on any hole.
 - A hole too large for advertisements becomes a box for guests to sign.
 - Widths are known for Latin letters and estimated for others. Right-to-left text isn't catered for.
-- The browser's storage holds a dozen or so photos. Four that are no longer used are kept for Undo.
+- Photos are shrunk, since a browser gives the page only about 5 MB. Four that are no longer used are
+  kept for Undo.
 
 ## The code
 
