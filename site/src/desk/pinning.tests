@@ -1,10 +1,13 @@
-import test_tabs { css, open_tab }
+import test_tabs { BrowserTab, css, open_tab }
+import unicode
 import ../reading { place_of, places }
+import ../sample
 
 with test_tabs
 
 const others = [1, 2, 4, 5, 6, 7, 8]
 const pin_cake = "Pin Giant Cake Crosses Town Under Escort"
+const pin_husband = "Pin Husband Braces for Weekday Supervision"
 
 test "a pinned story stays where it is while the rest are reshuffled" {
   set_time_limit(120s)
@@ -70,4 +73,69 @@ test "with everything pinned, Reshuffle says so, and a pin that's crowded out sa
   expect not tab.has_text(css(".ranking"), "No room for its pin")
   tab.type("Headlines", "10")
   expect tab.has_text(css(".ranking"), "No room for its pin")
+}
+
+fn begins_in_front(tab: BrowserTab, story: Int) -> Bool {
+  tab.count(css(".page-1 .story-{story} .as-headline")) > 0
+}
+
+fn has_no_room(tab: BrowserTab, story: Int) -> Bool {
+  tab.has_text(css("#story-{story}"), "No room for its pin")
+}
+
+test "a pin doesn't keep the lead off the front page when the headlines are turned up" {
+  set_time_limit(120s)
+  tab = open_tab("/")
+  tab.click(pin_husband)
+  tab.type("Headlines", "10")
+  expect begins_in_front(tab, 1)
+  for _ in 0..5 {
+    tab.click("Reshuffle")
+    expect begins_in_front(tab, 1)
+  }
+}
+
+test "pins that gave way to the lead are kept, and go back with the dial" {
+  set_time_limit(120s)
+  tab = open_tab("/")
+  pinned = places(tab, [2, 3])
+  tab.click(pin_husband)
+  tab.click(pin_cake)
+  tab.type("Headlines", "8")
+  expect begins_in_front(tab, 1)
+  expect [2, 3].all(story => begins_in_front(tab, story) or has_no_room(tab, story))
+  tab.click("Reshuffle")
+  tab.type("Headlines", "5")
+  expect places(tab, [2, 3]) == pinned and not has_no_room(tab, 2) and not has_no_room(tab, 3)
+}
+
+test "pins that are older than the lead's own give way to it, and no word is lost" {
+  set_time_limit(120s)
+  tab = open_tab("/")
+  for story in reverse 1..=8 { tab.click(css("[data-story='{story}'] .tack")) }
+  tab.type("Headlines", "10")
+  expect begins_in_front(tab, 1)
+  for story in sample.retirement().stories {
+    typed = "{story.headline} {story.subheading} {story.caption()} {story.byline} {story.body}"
+    printed = tab.texts(css(".story-{story.id} text:not(.as-notice)")).join(" ")
+    expect unicode.words(printed) == unicode.words(typed)
+  }
+}
+
+test "after a pin has given way, another moves nothing, and both hold through reshuffles" {
+  set_time_limit(120s)
+  tab = open_tab("/")
+  tab.click(pin_husband)
+  tab.type("Headlines", "10")
+  expect begins_in_front(tab, 1) and not has_no_room(tab, 2)
+
+  all = List.filled_by(8, i => i + 1)
+  other = all[2..].first_where(story => begins_in_front(tab, story)) else panic("none in front")
+  (before, held) = (places(tab, all), places(tab, [2, other]))
+  tab.click(css("[data-story='{other}'] .tack"))
+  expect places(tab, all) == before
+  for _ in 0..3 {
+    tab.click("Reshuffle")
+    expect places(tab, [2, other]) == held and begins_in_front(tab, 1)
+  }
 }
