@@ -5,7 +5,7 @@ import ./galley { Galley, set_all }
 import ./grid { Rect }
 import ./head { need_of }
 import ./manuscript { Manuscript, all_words }
-import ./page { Block, Page, is_full }
+import ./page { Block, Page, could_hold_lead, is_full }
 import ./paper { Dials, Paper, Pin, Story }
 import ./piece { Piece, has_headline_size, pour, words_of }
 import ./pins { pinned_front }
@@ -46,6 +46,10 @@ pub type Edition {
   // A story is printed in just the blocks that the pages gave it.
   claim every rank in 0..@articles.size {
     @articles[rank].pieces.map(piece => piece.block) == blocks_of(rank, @pages)
+  }
+  // The lead begins on the front page, whatever else wants the space.
+  claim if @articles.size > 0 and could_hold_lead(@pages[0]) {
+    @articles[0].pieces[0].block.page == 1
   }
 
 spec fn is_left_over(page: Page, rect: Rect) -> Bool {

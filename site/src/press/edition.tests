@@ -1,6 +1,7 @@
 // These check whole editions from the outside: against the text as it was typed, and by where
 // things are on the sheet. They cover the measuring and the geometry, which the proofs don't.
 import unicode
+import ../sample
 import ./editing
 import ./frame { Area }
 import ./grid { Grid }
@@ -105,6 +106,7 @@ fn check_fillers_give_way(edition: Edition) {
 
 fn check(paper: Paper) -> Edition {
   edition = compose(paper)
+  expect edition.articles.first().map(lead => lead.pieces[0].block.page) is none | some(1)
   check_words(paper, edition)
   check_headlines(edition)
   check_fillers_give_way(edition)
@@ -193,4 +195,39 @@ test "the rules hold when a dial is turned under pins" (
   paper.pins = paper.stories.filter_map(story => edition.pin_for(story.id))
   editing.apply(edit paper, it => it.dials = turned)
   _ = check(paper)
+}
+
+type Id = Int where 1 <= it <= 8
+type Step = toggle_pin(Id) | reshuffle | turn(Dials) | make_lead(Id) | rewrite(Id, Length, Shape?)
+type Steps = List<Step> where it.size <= 8
+
+fn take_step(edit paper: Paper, step: Step, shown: Edition) {
+  editing.apply(edit paper, it => match step {
+    :toggle_pin(id) => if editing.is_pinned(it, id) {
+      editing.take_out(edit it, id)
+    } else if shown.pin_for(id) is some(pin) {
+      editing.put_in(edit it, pin)
+    }
+    :reshuffle => it.shuffle += 1
+    :turn(dials) => it.dials = dials
+    :make_lead(id) => editing.move_to(edit it, id, 0)
+    :rewrite(id, length, size) => editing.revise(edit it, id, story => {
+      story.body = numbered("w", length)
+      story.picture = size.map(shape => Picture { source: :photo(""), shape })
+    })
+  })
+}
+
+test "the rules hold whatever is done to a paper that has pins" (
+  pinned: (Id, Id, Id),
+  dials: Dials,
+  steps: Steps,
+) {
+  set_time_limit(120s)
+  var paper = sample.retirement(), shown = compose(paper)
+  start: List<Step> = [:toggle_pin(pinned.0), :toggle_pin(pinned.1), :toggle_pin(pinned.2)]
+  for step in start + [:turn(dials)] + steps {
+    take_step(edit paper, step, shown)
+    shown = check(paper)
+  }
 }

@@ -70,6 +70,14 @@ spec fn has_room(page: Page, story: Size) -> Bool {
   }
 }
 
+// The lead would fit the page, if nothing else were on it.
+pub spec fn could_hold_lead(page: Page) -> Bool {
+  need = page.needs.first() else return false
+  any rect: Rect {
+    page.grid.holds(rect) and Rest { need, printed: 0 }.fits(rect)
+  }
+}
+
 // `page` is `start` with more blocks added, and none moved.
 pub spec fn grew_from(page: Page, start: Page) -> Bool {
   page.needs == start.needs
