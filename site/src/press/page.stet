@@ -31,6 +31,9 @@ pub type Page {
     @printed[story] == @before[story] + items_of(story, @blocks)
   }
   claim every story in 0..@needs.size { @printed[story] <= @needs[story].items() }
+  claim @number > 0 and every block in @blocks { block.page == @number }
+  // The front page keeps room for the lead until it has begun.
+  claim if @number == 1 and could_hold_lead(self) { @has_lead() or has_room(self, 0) }
 
 pub fn Page.front(grid: Grid, needs: List<Need>) -> Page {
   claim result.needs.value == needs and result.before.all(count => count == 0)
@@ -80,16 +83,35 @@ pub spec fn could_hold_lead(page: Page) -> Bool {
 
 // `page` is `start` with more blocks added, and none moved.
 pub spec fn grew_from(page: Page, start: Page) -> Bool {
-  page.needs == start.needs
+  (page.number, page.grid) == (start.number, start.grid)
+    and page.needs == start.needs
     and page.before == start.before
     and start.blocks.is_prefix_of(page.blocks)
 }
 
-// Does nothing unless the space is free and the story fits it.
+fn Page.has_lead(self) -> Bool { @blocks.any(block => block.story == 0) }
+
+// The space is free, and the story fits it.
+pub fn Page.has_space(self, story: Size, rect: Rect) -> Bool {
+  @grid.is_free(@taken, rect) and @rest(story).fits(rect)
+}
+
+// This block would take the last room in which the lead could begin on the front page.
+pub fn Page.crowds_out_lead(self, story: Size, rect: Rect) -> Bool {
+  if @number > 1 or story == 0 or @has_lead() { return false }
+  room_for(@rest(0), @grid, @taken + [rect]) is none
+    and room_for(@rest(0), @grid, @taken) is not none
+}
+
+pub fn Page.accepts(self, story: Size, rect: Rect) -> Bool {
+  @has_space(story, rect) and not @crowds_out_lead(story, rect)
+}
+
+// Does nothing unless the page accepts the block.
 pub fn Page.place(edit self, story: Size, rect: Rect) {
   claim grew_from(self, old self)
 
-  if not (@grid.is_free(@taken, rect) and @rest(story).fits(rect)) { return }
+  if not @accepts(story, rect) { return }
   items = @rest(story).items_held(rect)
   @blocks.push(Block { story, page: @number, rect, items })
   @taken.push(rect)
@@ -121,6 +143,8 @@ fn room_for(rest: Rest, grid: Grid, taken: [Rect]) -> Rect? {
   claim every rect: Rect {
     if result is none { not (grid.is_free(taken, rect) and rest.fits(rect)) }
   }
+
+  claim if result is some(gap) { grid.is_free(taken, gap) and rest.fits(gap) }
 
   if not rest.is_waiting() { return none }
   for span in reverse 1..grid.columns + 1 {

@@ -33,3 +33,12 @@ test "the next page goes on from where this one stopped" {
   expect second.blocks.map(block => (block.page, block.items)) == [(2, 15)]
   expect not second.has_waiting_story()
 }
+
+test "the front page refuses a block that would leave the lead no room" {
+  var page = empty_page([Need { lines: 0, heads: [none, none, Head { rows: 12 }] }, need(2)])
+  page.place(1, Rect { column: 0, span: 1, top: 4, height: 5 })
+  expect page.blocks.is_empty()
+  page.place(1, Rect { column: 0, span: 1, top: 3, height: 5 })
+  page.fill_up()
+  expect page.printed == [1, 3]
+}

@@ -2,20 +2,32 @@
 import ./draft { most_padding }
 import ./grid { Grid, Rect }
 import ./manuscript { Manuscript }
-import ./need { Need }
+import ./need { Need, Rest }
 import ./page { Page }
 import ./paper { Pin }
 
 // A front page that has just the pinned stories. Where two pins clash, the older one has its way.
+// A pin that would crowd out the lead gives way, and has what's left when the others are in place.
 pub fn pinned_front(pins: [Pin], stories: [Manuscript], needs: List<Need>, grid: Grid) -> Page {
   claim result.needs.value == needs and result.before.all(count => count == 0)
 
-  var page = Page.front(grid, needs)
+  var page = Page.front(grid, needs), giving_way = List<(Pin, Size)>()
   for pin in pins {
     invariant page.needs.value == needs and page.before.all(count => count == 0)
 
     rank = stories.find_where(story => story.id == pin.id) else continue
-    if place_for(pin, page, rank) is some(rect) { page.place(rank, rect) }
+    rect = place_for(pin, page, rank) else continue
+    if page.crowds_out_lead(rank, rect) {
+      giving_way.push((pin, rank))
+    } else {
+      page.place(rank, rect)
+    }
+  }
+
+  for (pin, rank) in giving_way {
+    invariant page.needs.value == needs and page.before.all(count => count == 0)
+
+    if place_clear_of_lead(pin, page, rank) is some(rect) { page.place(rank, rect) }
   }
 
   page
@@ -27,19 +39,59 @@ fn place_for(pin: Pin, page: Page, story: Size) -> Rect? {
   (grid, rest) = (page.grid, page.rest(story))
   wanted = rescaled(pin.rect, pin.grid, grid)
   for span in wanted.span..=grid.columns {
-    least = rest.least_height(span) else continue
-    whole = rest.whole_height(span) else continue
-    var height = if pin.is_whole { whole } else { wanted.height.clamp(least, whole) }
-    if whole <= wanted.height <= whole + most_padding { height = wanted.height }
-
+    height = height_for(pin, rest, span, grid) else continue
     column = min(wanted.column, grid.columns - span)
-    places =
-      List.filled_by(grid.rows, top => Rect { column, span, top, height: min(height, grid.rows) })
-    free = places.filter(place => grid.is_free(page.taken, place) and rest.fits(place))
+    places = List.filled_by(grid.rows, top => Rect { column, span, top, height })
+    free = places.filter(place => page.has_space(story, place))
     if free.min_by(place => (place.top - wanted.top).abs()) is some(place) { return place }
   }
 
   none
+}
+
+// Returns the nearest block that leaves the lead room. The story changes its width only if it has
+// to, and is cut short only if no width will do.
+fn place_clear_of_lead(pin: Pin, page: Page, story: Size) -> Rect? {
+  (grid, rest) = (page.grid, page.rest(story))
+  wanted = rescaled(pin.rect, pin.grid, grid)
+  var places = List<Rect>(), shortest = List<Rect>()
+  for span in 1..=grid.columns {
+    least = rest.least_height(span) else continue
+    height = height_for(pin, rest, span, grid) else continue
+    for column in 0..=grid.columns - span {
+      for top in 0..grid.rows {
+        places.push(Rect { column, span, top, height })
+        shortest.push(Rect { column, span, top, height: least })
+      }
+    }
+  }
+
+  if nearest(places, wanted, page, story) is some(place) { return place }
+  var cut = try nearest(shortest, wanted, page, story)
+  while page.accepts(story, Rect { ..cut, height: cut.height + 1 }) { cut.height += 1 }
+  cut
+}
+
+fn nearest(places: [Rect], wanted: Rect, page: Page, story: Size) -> Rect? {
+  free = places.filter(place => page.has_space(story, place))
+  free
+    .sorted_by(place => ((place.span - wanted.span).abs(), distance(place, wanted, page.grid)))
+    .first_where(place => page.accepts(story, place))
+}
+
+// Grows with the distance between two blocks' corners, on a grid that's about 4 wide by 5 high.
+fn distance(a: Rect, b: Rect, grid: Grid) -> Int {
+  (across, down) = (4 * (a.column - b.column) * grid.rows, 5 * (a.top - b.top) * grid.columns)
+  across * across + down * down
+}
+
+// The height that a pin asks for, in a block of this many columns.
+fn height_for(pin: Pin, rest: Rest, span: Size, grid: Grid) -> Size? {
+  (least, whole) = (try rest.least_height(span), try rest.whole_height(span))
+  wanted = rescaled(pin.rect, pin.grid, grid).height
+  var height = if pin.is_whole { whole } else { wanted.clamp(least, whole) }
+  if whole <= wanted <= whole + most_padding { height = wanted }
+  min(height, grid.rows)
 }
 
 // The same part of the sheet, on another grid.

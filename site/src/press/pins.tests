@@ -38,3 +38,61 @@ test "a pin gives way to an older one, and lets go if there's no room" {
   page.place(1, Rect { column: 4, span: 2, top: 0, height: 50 })
   expect place_for(corner, page, 0) is none
 }
+
+fn manuscript(id: Int) -> Manuscript {
+  Manuscript {
+    id,
+    headline: [],
+    subheading: [],
+    picture_shape: none,
+    caption: [],
+    byline: [],
+    paragraphs: [],
+  }
+}
+
+// A story that's this many rows deep, and has to be just this many columns wide.
+fn rigid(span: Size, height: Size) -> Need {
+  Need {
+    lines: 0,
+    heads: List.filled_by(7, it => if it == span { Head { rows: height } } else { none }),
+  }
+}
+
+fn pin_at(id: Int, column: Size, span: Size, top: Size, height: Size) -> Pin {
+  Pin { id, rect: Rect { column, span, top, height }, grid: six, is_whole: true }
+}
+
+// Each story's id is its rank. Returns the blocks' ids, columns, tops and heights.
+fn held(needs: List<Need>, pins: [Pin]) -> List<(Int, Int, Int, Int)> {
+  page = pinned_front(pins, List.filled_by(needs.size, id => manuscript(id)), needs, six)
+  page.blocks
+    .map(it => (Int(it.story), Int(it.rect.column), Int(it.rect.top), Int(it.rect.height)))
+    .sorted()
+}
+
+test "the newer of two pins gives way to the lead, and goes no further than it has to" {
+  needs = [rigid(6, 30), rigid(2, 10), rigid(2, 10)]
+  (high, low) = (pin_at(1, 0, 2, 5, 10), pin_at(2, 4, 2, 40, 10))
+  expect held(needs, [high, low]) == [(1, 0, 5, 10), (2, 4, 45, 10)]
+  expect held(needs, [low, high]) == [(1, 0, 0, 10), (2, 4, 40, 10)]
+}
+
+test "a story that gives way doesn't take the place of a newer pin that leaves the lead room" {
+  needs = [rigid(6, 40), rigid(2, 10), rigid(2, 10)]
+  expect held(needs, [pin_at(1, 0, 2, 20, 10), pin_at(2, 0, 2, 10, 10)])
+    == [(1, 2, 10, 10), (2, 0, 10, 10)]
+}
+
+test "a story that gives way may move sideways, be cut short or have no room" {
+  expect held([rigid(4, 60), rigid(2, 10)], [pin_at(1, 1, 2, 20, 10)]) == [(1, 0, 20, 10)]
+
+  pin = pin_at(1, 0, 2, 0, 30)
+  expect held([rigid(6, 40), Need { ..rigid(2, 4), lines: 52 }], [pin]) == [(1, 0, 0, 20)]
+  expect held([rigid(6, 40), rigid(2, 30)], [pin]).is_empty()
+}
+
+test "a pin that's older than the lead's gives way too" {
+  expect held([rigid(6, 40), rigid(2, 10)], [pin_at(1, 0, 2, 20, 10), pin_at(0, 0, 6, 0, 40)])
+    == [(0, 0, 0, 40), (1, 0, 40, 10)]
+}
