@@ -139,3 +139,16 @@ test "after a pin has given way, another moves nothing, and both hold through re
     expect places(tab, [2, other]) == held and begins_in_front(tab, 1)
   }
 }
+
+test "a story whose pin gave way stays put when the pin that it gave way to comes out" {
+  set_time_limit(120s)
+  tab = open_tab("/")
+  tab.click(pin_husband)
+  tab.click(pin_cake)
+  tab.type("Headlines", "6")
+  cake = place_of(tab, 3)
+  expect not has_no_room(tab, 3)
+  tab.click(pin_husband)
+  tab.click("Reshuffle")
+  expect place_of(tab, 3) == cake
+}
