@@ -163,7 +163,7 @@ test "a blank story is left out, and a little news is set larger than a lot" {
   expect (short.frame.text_size, long.frame.text_size) == (32, 28)
 }
 
-fn blocks(paper: Paper) -> List<List<Block>> { compose(paper).pages.map(page => page.blocks) }
+fn blocks(edition: Edition) -> List<List<Block>> { edition.pages.map(page => page.blocks) }
 
 test "pins move nothing, and then hold through every shuffle" (
   sketches: List<Sketch>,
@@ -174,9 +174,9 @@ test "pins move nothing, and then hold through every shuffle" (
   var paper = paper_of(sketches, dials, 0)
   for id in [ids.0 % 4, ids.1 % 4] {
     pin = compose(paper).pin_for(id) else continue
-    before = blocks(paper)
+    before = blocks(compose(paper))
     editing.apply(edit paper, it => editing.put_in(edit it, pin))
-    expect blocks(paper) == before
+    expect blocks(compose(paper)) == before
 
     editing.apply(edit paper, it => it.shuffle += 1)
     edition = check(paper)
@@ -223,11 +223,18 @@ test "the rules hold whatever is done to a paper that has pins" (
   dials: Dials,
   steps: Steps,
 ) {
-  set_time_limit(120s)
+  set_time_limit(300s)
   var paper = sample.retirement(), shown = compose(paper)
   start: List<Step> = [:toggle_pin(pinned.0), :toggle_pin(pinned.1), :toggle_pin(pinned.2)]
-  for step in start + [:turn(dials)] + steps {
+  for step in start + [:turn(dials), :toggle_pin(pinned.0), :reshuffle] + steps {
+    holding = paper.pins
+      .filter(pin => shown.held.has(pin.id) or not paper.pins_in_force.has(pin))
+      .map(pin => pin.id)
+
     take_step(edit paper, step, shown)
-    shown = check(paper)
+    before = replace(edit shown, check(paper))
+    if step is :toggle_pin(_) { expect blocks(shown) == blocks(before) }
+    if step is not :reshuffle { continue }
+    for id in holding { expect shown.pin_for(id)?.rect == before.pin_for(id)?.rect }
   }
 }
