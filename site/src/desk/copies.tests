@@ -70,3 +70,18 @@ test "a file that isn't a sound paper is refused" {
   expect tab.is_visible("That isn’t a paper that was saved from this page.")
   expect tab.count(css(".piece")) == 8
 }
+
+test "a copy opens with a story whose pin gave way still held where it was" {
+  set_time_limit(120s)
+  tab = open_tab("/")
+  tab.click("Pin Husband Braces for Weekday Supervision")
+  tab.click("Pin Giant Cake Crosses Town Under Escort")
+  tab.type("Headlines", "6")
+  tab.click("Pin Husband Braces for Weekday Supervision")
+  tab.click("Reshuffle")
+  choose(tab, "Save a copy as a file")
+
+  other = open_tab("/", browser: "laptop")
+  open_file(other, tab.downloads()[0].body)
+  expect places(other, [1, 2, 3, 4, 5]) == places(tab, [1, 2, 3, 4, 5])
+}

@@ -5,11 +5,7 @@ import ./work
 
 pub fn is_pinned(id: Int) -> Bool { editing.is_pinned(work.current, id) }
 
-// After the dials or the stories change, two pins may want the same space.
-pub fn has_slipped(id: Int) -> Bool {
-  work.current.pins.any(pin => pin.id == id and work.current.pins_in_force.has(pin))
-    and not work.printed.held.has(id)
-}
+pub fn has_slipped(id: Int) -> Bool { editing.has_slipped(work.current, work.printed, id) }
 
 fn toggle(id: Int) {
   if is_pinned(id) {

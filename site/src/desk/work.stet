@@ -57,16 +57,17 @@ pub fn turn(dial: Str, dials: Dials) { change(paper => paper.dials = dials, in_r
 
 // Two shuffles can find the same layout, so this tries a few until one looks different.
 pub fn reshuffle() {
-  shown = placements(@printed)
+  shown = copy @printed
   var trial = copy @current, has_moved = false
+  editing.reshuffle(edit trial, shown, trial.shuffle)
   for _ in 0..6 {
-    editing.apply(edit trial, paper => paper.shuffle +%= 1)
-    has_moved = placements(compose(trial)) != shown
+    trial.shuffle +%= 1
+    has_moved = placements(compose(trial)) != placements(shown)
     if has_moved { break }
   }
 
   shuffle = trial.shuffle
-  change(paper => paper.shuffle = shuffle)
+  change(paper => editing.reshuffle(edit paper, shown, shuffle))
   if not has_moved {
     toasts.show("No other layout turned up, so only the fillers have changed.")
   }

@@ -1,4 +1,5 @@
 // The changes that can be made to a paper's stories and pins.
+import ./edition { Edition }
 import ./paper { Paper, Pin, Story }
 
 // Every change goes through here, so that the pins are in force before anything can move.
@@ -6,9 +7,26 @@ pub fn apply(edit paper: Paper, change: fn(edit Paper)) {
   before = copy paper
   change(edit paper)
   paper.pins.retain(pin => paper.stories.any(story => story.id == pin.id))
-  if (paper.stories, paper.dials, paper.shuffle) != (before.stories, before.dials, before.shuffle) {
+
+  // A reshuffle, or a copy that's opened, brings pins in force of its own.
+  if paper.pins_in_force != before.pins_in_force { return }
+  if (paper.stories, paper.dials) != (before.stories, before.dials) {
     paper.pins_in_force = copy paper.pins
   }
+}
+
+// Pinned stories are held where they're shown, which needn't be where they were pinned. Pins that
+// had no room come last, so they can only take room that's spare.
+pub fn reshuffle(edit paper: Paper, shown: Edition, shuffle: u32) {
+  slipped = paper.pins.filter(pin => has_slipped(paper, shown, pin.id))
+  holding = paper.pins.filter(pin => not slipped.has(pin))
+  paper.pins_in_force = holding.map(pin => shown.pin_for(pin.id) else pin) + slipped
+  paper.shuffle = shuffle
+}
+
+// After the dials or the stories change, there may be no room for a pin.
+pub fn has_slipped(paper: Paper, shown: Edition, id: Int) -> Bool {
+  paper.pins.any(pin => pin.id == id and paper.pins_in_force.has(pin)) and not shown.held.has(id)
 }
 
 pub fn is_pinned(paper: Paper, id: Int) -> Bool { paper.pins.any(pin => pin.id == id) }

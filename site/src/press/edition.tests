@@ -178,7 +178,7 @@ test "pins move nothing, and then hold through every shuffle" (
     editing.apply(edit paper, it => editing.put_in(edit it, pin))
     expect blocks(compose(paper)) == before
 
-    editing.apply(edit paper, it => it.shuffle += 1)
+    take_step(edit paper, :reshuffle, compose(paper))
     edition = check(paper)
     for kept in paper.pins { expect edition.pin_for(kept.id)?.rect == kept.rect }
   }
@@ -208,7 +208,7 @@ fn take_step(edit paper: Paper, step: Step, shown: Edition) {
     } else if shown.pin_for(id) is some(pin) {
       editing.put_in(edit it, pin)
     }
-    :reshuffle => it.shuffle += 1
+    :reshuffle => editing.reshuffle(edit it, shown, it.shuffle + 1)
     :turn(dials) => it.dials = dials
     :make_lead(id) => editing.move_to(edit it, id, 0)
     :rewrite(id, length, size) => editing.revise(edit it, id, story => {

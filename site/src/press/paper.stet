@@ -50,7 +50,8 @@ pub data Paper {
   shuffle: u32 = 0,
   pins: List<Pin> = [],
   // The search goes by these, which catch up with `pins` the next time that the page has to change.
-  // So putting a pin in or taking it out moves nothing.
+  // So putting a pin in or taking it out moves nothing. After a reshuffle they're for the places
+  // that the stories had then, while `pins` keeps the places that were asked for.
   pins_in_force: List<Pin> = [],
 }
 
