@@ -238,3 +238,65 @@ test "the rules hold whatever is done to a paper that has pins" (
     for id in holding { expect shown.pin_for(id)?.rect == before.pin_for(id)?.rect }
   }
 }
+
+// The most rows in a run that have nothing printed in them, in a column beside any picture.
+fn most_bare_rows(edition: Edition) -> Int {
+  var most = 0
+  for piece in edition.articles.flat_map(article => article.pieces) {
+    picture = moved(piece.picture else continue, piece.area)
+    (rect, frame) = (piece.block.rect, edition.frame.for_page(piece.block.page))
+    inks = inks_on(edition, piece.block.page)
+    for column in rect.column..rect.right() {
+      var run = 0
+      for top in rect.top..rect.bottom() {
+        cell = frame.area(Rect { column, span: 1, top, height: 1 })
+        is_bare = cell.y + cell.height > picture.y and not inks.any(it => overlap(it, cell))
+        run = if is_bare { run + 1 } else { 0 }
+        most = max(most, run)
+      }
+    }
+  }
+
+  most
+}
+
+fn inks_on(edition: Edition, page: Int) -> List<Area> {
+  var inks = edition.fillers[page - 1].map(filler => filler.area)
+  for piece in edition.articles.flat_map(article => article.pieces) {
+    if piece.block.page != page { continue }
+    inks += (piece.lines + piece.notices).map(line => moved(ink(line), piece.area))
+    if piece.picture is some(picture) { inks.push(moved(picture, piece.area)) }
+  }
+
+  inks
+}
+
+fn moved(area: Area, corner: Area) -> Area {
+  Area { ..area, x: corner.x + area.x, y: corner.y + area.y }
+}
+
+// The sample, with the lead cut to its first paragraph.
+fn brief_sample(dials: Dials) -> Paper {
+  var paper = Paper { ..sample.retirement(), dials }
+  paper.stories[0].body = Text(paper.stories[0].body.lines()[0])
+  paper
+}
+
+test "a short lead leaves no bare column beside its picture, at any setting" {
+  set_time_limit(120s)
+  edition = check(brief_sample(Dials { columns: each(2..=6), loudness: each(1..=11) }))
+  expect edition.articles[0].pieces[0].picture is not none and most_bare_rows(edition) < 7
+}
+
+test "nor does a lead that has a picture and no text, even if it's pinned" {
+  set_time_limit(120s)
+  var paper = sample.retirement()
+  if each(false, true) { take_step(edit paper, :toggle_pin(1), compose(paper)) }
+  editing.apply(edit paper, it => {
+    (it.stories[0].body, it.stories[0].byline) = ("", "")
+    it.dials = Dials { columns: 2, loudness: each(6, 11) }
+  })
+
+  edition = check(paper)
+  expect edition.articles[0].pieces[0].picture is not none and most_bare_rows(edition) < 7
+}
