@@ -110,6 +110,7 @@ fn check(paper: Paper) -> Edition {
   check_words(paper, edition)
   check_headlines(edition)
   check_fillers_give_way(edition)
+  expect most_bare_rows(edition) < 7
   for piece in edition.articles.flat_map(article => article.pieces) {
     check_ink(piece.lines + piece.notices, piece.picture, piece.area)
   }
@@ -129,6 +130,25 @@ test "any paper keeps its words, each in its own space" (
 ) {
   set_time_limit(120s)
   _ = check(paper_of(sketches, dials, shuffle))
+}
+
+type Sentences = Int where 0 <= it <= 90
+
+test "photos with a few sentences each leave no holes, and hold their places when pinned" (
+  photos: List<(ShortLength, Sentences, Shape)>,
+  dials: Dials,
+  most_pins: u8,
+) {
+  set_time_limit(120s)
+  sketches =
+    photos.map(((headline, body, shape)) => Sketch { headline, subheading: 0, body, shape })
+  var paper = paper_of(sketches, dials, 0)
+  shown = check(paper)
+  paper.pins = paper.stories.reversed().filter_map(story => shown.pin_for(story.id))
+  paper.pins.truncate(min(most_pins % 9, paper.pins.size))
+  take_step(edit paper, :reshuffle, shown)
+  edition = check(paper)
+  for pin in paper.pins { expect edition.pin_for(pin.id)?.rect == pin.rect }
 }
 
 test "the widest and longest heads still fit a page" {
@@ -285,7 +305,7 @@ fn brief_sample(dials: Dials) -> Paper {
 test "a short lead leaves no bare column beside its picture, at any setting" {
   set_time_limit(120s)
   edition = check(brief_sample(Dials { columns: each(2..=6), loudness: each(1..=11) }))
-  expect edition.articles[0].pieces[0].picture is not none and most_bare_rows(edition) < 7
+  expect edition.articles[0].pieces[0].picture is not none
 }
 
 test "nor does a lead that has a picture and no text, even if it's pinned" {
@@ -298,5 +318,5 @@ test "nor does a lead that has a picture and no text, even if it's pinned" {
   })
 
   edition = check(paper)
-  expect edition.articles[0].pieces[0].picture is not none and most_bare_rows(edition) < 7
+  expect edition.articles[0].pieces[0].picture is not none
 }
