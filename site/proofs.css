@@ -15,7 +15,12 @@
   .is-whole-page & { max-width: calc((100dvh - 6rem) * 210 / 297) }
 }
 
-.handle { position: absolute }
+.handle {
+  position: absolute;
+  pointer-events: none;
+
+  > * { pointer-events: auto }
+}
 
 .opener {
   position: absolute;
@@ -24,6 +29,18 @@
   cursor: pointer;
 
   .handle:hover & { background: #d9a44124; outline: 2px solid var(--brass) }
+
+  /* The notch belongs to whatever is printed in it. The rest is cut wide, to keep its outline. */
+  .is-notched & {
+    clip-path: polygon(
+      -2px -2px,
+      calc(100% + 2px) -2px,
+      calc(100% + 2px) calc(100% + 2px),
+      var(--notch-right) calc(100% + 2px),
+      var(--notch-right) var(--notch-top),
+      -2px var(--notch-top)
+    );
+  }
 }
 
 .tack {

@@ -28,7 +28,15 @@ view Handles(page: Int) {
       id = article.story.id
       for i, piece in article.pieces key i {
         if piece.block.page != page { continue }
-        <Handle area={piece.area} data-story={id} on.open={desk.show_story(id)}>
+        (rect, notch) = (piece.block.rect, piece.block.notch)
+        <Handle
+          area={piece.area}
+          class.is-notched={notch.span > 0}
+          style.--notch-right="{percent(notch.span, rect.span)}%"
+          style.--notch-top="{percent(notch.top, rect.height)}%"
+          data-story={id}
+          on.open={desk.show_story(id)}
+        >
           if i == 0 and page == 1 {
             <PinButton class="plain tack" tabindex="-1" label="Pin" id={id}/>
           }

@@ -1,4 +1,5 @@
 import test_tabs { css, open_tab }
+import ../sample
 
 with test_tabs
 
@@ -29,4 +30,48 @@ test "the masthead opens its form, and Whole page fits the sheet in the window" 
   tab.click("Whole page")
   sheet = tab.bounding_box(css(".sheet"))
   expect sheet.y + sheet.height <= 900.0
+}
+
+test "as the browser draws it, the space beside a picture is plugged" {
+  set_time_limit(120s)
+  tab = open_tab("/")
+  tab.set_reduced_motion(true)
+  tab.resize(1440, 1400)
+  tab.click("Edit Margaret Retires at Last")
+  tab.type("Story", "")
+  tab.paste("Story", sample.retirement().stories[0].body.lines()[0])
+  tab.click("All stories")
+
+  lead = tab.bounding_box(css("[data-story='1']"))
+  picture = tab.bounding_box(css(".story-1 image"))
+  text_end = tab.bounding_boxes(css(".story-1 .as-text")).last() else panic("no text")
+  beside = List.filled_by(7, i => i + 2).filter(story => {
+    box = tab.bounding_box(css("[data-story='{story}']"))
+    lead.x - 1.0 < box.x < picture.x - 20.0 and lead.y < box.y < picture.y + picture.height
+  })
+
+  story = beside.first() else panic("no story is beside the picture")
+  expect tab.bounding_box(css("[data-story='{story}']")).y - text_end.y < 3.0 * text_end.height
+}
+
+test "a click in the space that a story gave up doesn't open it" {
+  set_time_limit(120s)
+  tab = open_tab("/")
+  tab.resize(1440, 1400)
+  tab.click("Paper")
+  tab.click("Start a blank paper")
+  tab.click("Write a story")
+  tab.paste("Headline", "Congratulations")
+  tab.click("Engraving of a trophy")
+  tab.click("All stories")
+  tab.type("Columns", "0")
+
+  (sheet, box) = (tab.bounding_box(css(".proof")), tab.bounding_box(css("[data-story='1']")))
+  for (across, opens) in [(0.25, false), (0.75, true)] {
+    (x, y) = (box.x + box.width * across, box.y + box.height * 0.8)
+    tab.point_at(css(".proof"), x - sheet.x, y - sheet.y)
+    tab.pointer_down()
+    tab.pointer_up()
+    expect tab.is_visible("All stories") == opens
+  }
 }

@@ -284,7 +284,18 @@ fn inks_on(edition: Edition, page: Int) -> List<Area> {
   var inks = edition.fillers[page - 1].map(filler => filler.area)
   for piece in edition.articles.flat_map(article => article.pieces) {
     if piece.block.page != page { continue }
-    inks += (piece.lines + piece.notices).map(line => moved(ink(line), piece.area))
+    for line in piece.lines + piece.notices {
+      // A heading has the whole width of its block, even where it's ragged.
+      is_heading = line.look.role is :headline | :subheading
+      area = if is_heading {
+        Area { ..ink(line), x: 0, width: piece.area.width }
+      } else {
+        ink(line)
+      }
+
+      inks.push(moved(area, piece.area))
+    }
+
     if piece.picture is some(picture) { inks.push(moved(picture, piece.area)) }
   }
 

@@ -12,6 +12,23 @@ pub fn are_apart(a: Rect, b: Rect) -> Bool {
   a.right() <= b.column or b.right() <= a.column or a.bottom() <= b.top or b.bottom() <= a.top
 }
 
+// The bottom left corner that a block leaves free: its first `span` columns, below `top` rows.
+pub data Notch { span: Size = 0, top: Size = 0 }
+
+// The rectangles that a block with this notch takes up.
+pub fn Rect.without(self, notch: Notch) -> List<Rect> {
+  if notch.span == 0 { return [self] }
+  [
+    Rect { ..self, span: notch.span, height: notch.top },
+    Rect { ..self, column: @column + notch.span, span: @span - notch.span },
+  ]
+}
+
+fn is_clear_of(other: Rect, rect: Rect, notch: Notch) -> Bool {
+  are_apart(other, rect)
+    or (other.right() <= rect.column + notch.span and other.top >= rect.top + notch.top)
+}
+
 pub fn Grid.area(self) -> Int { @columns * @rows }
 
 pub fn Grid.holds(self, rect: Rect) -> Bool {
@@ -22,10 +39,22 @@ pub fn Grid.is_free(self, taken: [Rect], rect: Rect) -> Bool {
   @holds(rect) and taken.all(other => are_apart(other, rect))
 }
 
+// All of a rectangle is free, except perhaps its notch.
+pub fn Grid.is_free_around(self, taken: [Rect], rect: Rect, notch: Notch) -> Bool {
+  @holds(rect) and taken.all(other => is_clear_of(other, rect, notch))
+}
+
 // Returns the highest free place of this size in these columns.
-pub fn Grid.highest_gap(self, taken: [Rect], column: Size, span: Size, height: Size) -> Rect? {
+pub fn Grid.highest_gap(
+  self,
+  taken: [Rect],
+  column: Size,
+  span: Size,
+  height: Size,
+  notch: Notch = Notch {},
+) -> Rect? {
   claim if result is some(gap) {
-    @is_free(taken, gap) and gap == Rect { column, span, top: gap.top, height }
+    @is_free_around(taken, gap, notch) and gap == Rect { column, span, top: gap.top, height }
   }
 
   // If there's none, then nothing as tall or taller is free in these columns either.
@@ -34,7 +63,7 @@ pub fn Grid.highest_gap(self, taken: [Rect], column: Size, span: Size, height: S
         and rect.column == column
         and rect.span == span
         and rect.height >= height > 0 {
-      not @is_free(taken, rect)
+      not @is_free_around(taken, rect, notch)
     }
   }
 
@@ -42,13 +71,13 @@ pub fn Grid.highest_gap(self, taken: [Rect], column: Size, span: Size, height: S
   loop {
     invariant every rect: Rect {
       if rect.column == column and rect.span == span and rect.height >= height and rect.top < top {
-        not @is_free(taken, rect)
+        not @is_free_around(taken, rect, notch)
       }
     }
 
     gap = Rect { column, span, top, height }
     if not @holds(gap) { return none }
-    blocker = taken.first_where(other => not are_apart(other, gap)) else return gap
+    blocker = taken.first_where(other => not is_clear_of(other, gap, notch)) else return gap
     top = blocker.bottom()
   }
 }

@@ -1,6 +1,6 @@
 // How much of the grid a story needs. A story is printed as a row of items: first its head, which
 // is the headline and any subheading and picture, and then each line of its text.
-import ./grid { Rect }
+import ./grid { Notch, Rect }
 
 // The notice above a story that's being continued takes this many rows.
 pub const resuming_rows = 2
@@ -8,9 +8,14 @@ pub const resuming_rows = 2
 // A story isn't broken off with fewer lines than this in each of its columns.
 const least_lines = 4
 
+// A gap beside a picture is given up if it's this many rows deep, which is enough for a filler's
+// box.
+const shallowest_notch = 4
+
 // The room that's taken above the text. The picture comes after `rows`, and text runs beside it.
 // `awkwardness` is how bad this head would look, such as with a headline that only half fills it.
 pub data Head { rows: Size, awkwardness: Int = 0, picture_span: Size = 0, picture_rows: Size = 0 }
+  where rows > 0
 
 // `heads[n]` is for a block of n columns, and is none if the headline won't go in one so narrow.
 pub data Need { lines: Size, heads: List<Head?> }
@@ -41,6 +46,18 @@ fn Rest.height_for(self, lines: Int, span: Size) -> Size? {
   head = try @head(span)
   cells = lines + head.picture_span * head.picture_rows
   Size.of(head.rows + max(head.picture_rows, cells.ceil_div(span)))
+}
+
+// The corner of its block that a short story leaves for others, under its text and beside its
+// picture.
+pub fn Rest.notch(self, span: Size) -> Notch {
+  head = @head(span) else return Notch {}
+  if not (0 < head.picture_span < span) { return Notch {} }
+
+  beside = span - head.picture_span
+  text_rows = @lines().ceil_div(beside)
+  if head.picture_rows - text_rows < shallowest_notch { return Notch {} }
+  Notch { span: beside, top: head.rows + text_rows }
 }
 
 // This is what it means for a waiting story to fit a space.

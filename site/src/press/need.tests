@@ -35,3 +35,11 @@ test "a block that a story fits always holds some of it" (lines: u8, printed: u8
   rest = Rest { need, printed }
   if rest.fits(block(2, height)) { expect rest.items_held(block(2, height)) > 0 }
 }
+
+test "text that ends well above the foot of its picture leaves a notch" {
+  head = Head { rows: 4, picture_span: 1, picture_rows: 10 }
+  need = Need { lines: 0, heads: [none, head, none, head] }
+  notches = [0, 11, 12, 13].map(lines => Rest { need: Need { ..need, lines }, printed: 0 }.notch(3))
+  expect notches.map(it => (it.span, it.top)) == [(2, 4), (2, 10), (2, 10), (0, 0)]
+  expect Rest { need, printed: 0 }.notch(1) == Notch {}
+}

@@ -1,9 +1,9 @@
 // One page, as it's filled with blocks. Whatever the search proposes comes through `Page.place`.
-import ./grid { Grid, Rect, are_apart }
+import ./grid { Grid, Notch, Rect, are_apart }
 import ./need { Need, Rest }
 
 // A block holds the next `items` items of a story. Stories are numbered by rank, from 0.
-pub data Block { story: Size, page: Size, rect: Rect, items: Size }
+pub data Block { story: Size, page: Size, rect: Rect, items: Size, notch: Notch = Notch {} }
 
 pub spec fn items_of(story: Int, blocks: [Block]) -> Int {
   blocks.filter(block => block.story == story).sum(block => block.items)
@@ -20,7 +20,7 @@ pub type Page {
   pub readonly taken: List<Rect>,
 }
   claim @before.size == @needs.size and @printed.size == @needs.size
-  claim @taken == @blocks.map(block => block.rect)
+  claim @taken == @blocks.flat_map(block => block.rect.without(block.notch))
   // The blocks are all on the page, and none overlaps another.
   claim every rect in @taken { @grid.holds(rect) }
   claim every later in 0..@taken.size {
@@ -68,9 +68,7 @@ pub spec fn is_full(page: Page) -> Bool {
 }
 
 spec fn has_room(page: Page, story: Size) -> Bool {
-  any rect: Rect {
-    page.grid.is_free(page.taken, rect) and page.rest(story).fits(rect)
-  }
+  any rect: Rect { page.has_space(story, rect) }
 }
 
 // The lead would fit the page, if nothing else were on it.
@@ -91,15 +89,19 @@ pub spec fn grew_from(page: Page, start: Page) -> Bool {
 
 fn Page.has_lead(self) -> Bool { @blocks.any(block => block.story == 0) }
 
-// The space is free, and the story fits it.
+// The story fits a block, and all that it would take of it is free.
 pub fn Page.has_space(self, story: Size, rect: Rect) -> Bool {
-  @grid.is_free(@taken, rect) and @rest(story).fits(rect)
+  has_space(@rest(story), @grid, @taken, rect)
+}
+
+fn has_space(rest: Rest, grid: Grid, taken: [Rect], rect: Rect) -> Bool {
+  rest.fits(rect) and grid.is_free_around(taken, rect, rest.notch(rect.span))
 }
 
 // This block would take the last room in which the lead could begin on the front page.
 pub fn Page.crowds_out_lead(self, story: Size, rect: Rect) -> Bool {
   if @number > 1 or story == 0 or @has_lead() { return false }
-  room_for(@rest(0), @grid, @taken + [rect]) is none
+  room_for(@rest(0), @grid, @taken + rect.without(@rest(story).notch(rect.span))) is none
     and room_for(@rest(0), @grid, @taken) is not none
 }
 
@@ -112,9 +114,9 @@ pub fn Page.place(edit self, story: Size, rect: Rect) {
   claim grew_from(self, old self)
 
   if not @accepts(story, rect) { return }
-  items = @rest(story).items_held(rect)
-  @blocks.push(Block { story, page: @number, rect, items })
-  @taken.push(rect)
+  (items, notch) = (@rest(story).items_held(rect), @rest(story).notch(rect.span))
+  @blocks.push(Block { story, page: @number, rect, items, notch })
+  @taken += rect.without(notch)
   @printed[story] += items
 }
 
@@ -141,26 +143,27 @@ fn Page.first_with_room(self) -> (Size, Rect)? {
 
 fn room_for(rest: Rest, grid: Grid, taken: [Rect]) -> Rect? {
   claim every rect: Rect {
-    if result is none { not (grid.is_free(taken, rect) and rest.fits(rect)) }
+    if result is none { not has_space(rest, grid, taken, rect) }
   }
 
-  claim if result is some(gap) { grid.is_free(taken, gap) and rest.fits(gap) }
+  claim if result is some(gap) { has_space(rest, grid, taken, gap) }
 
   if not rest.is_waiting() { return none }
   for span in reverse 1..grid.columns + 1 {
     invariant every rect: Rect {
-      if rect.span >= span { not (grid.is_free(taken, rect) and rest.fits(rect)) }
+      if rect.span >= span { not has_space(rest, grid, taken, rect) }
     }
 
     least = rest.least_height(span) else continue
+    notch = rest.notch(span)
     for column in 0..grid.columns {
       invariant every rect: Rect {
         if rect.span == span and rect.column < column and rect.height >= least {
-          not grid.is_free(taken, rect)
+          not grid.is_free_around(taken, rect, notch)
         }
       }
 
-      if grid.highest_gap(taken, column, span, max(least, 1)) is some(gap) { return gap }
+      if grid.highest_gap(taken, column, span, max(least, 1), notch) is some(gap) { return gap }
     }
   }
 

@@ -42,3 +42,24 @@ test "the front page refuses a block that would leave the lead no room" {
   page.fill_up()
   expect page.printed == [1, 3]
 }
+
+const photo = Need {
+  lines: 2,
+  heads: [none, none, Head { rows: 3, picture_span: 1, picture_rows: 17 }],
+}
+
+test "a waiting story has first call on the space beside a picture" {
+  var page = empty_page([photo, need(9)])
+  page.fill_up()
+  expect page.printed == [3, 10]
+  expect page.blocks[1].rect == Rect { column: 0, span: 1, top: 5, height: 12 }
+}
+
+test "a story with a picture can close round one that's already there" {
+  var page = empty_page([photo, need(9)])
+  page.place(1, Rect { column: 0, span: 1, top: 4, height: 12 })
+  expect page.blocks.is_empty()
+  page.place(1, Rect { column: 0, span: 1, top: 5, height: 12 })
+  page.fill_up()
+  expect page.printed == [3, 10]
+}

@@ -74,7 +74,7 @@ fn fill_block(galley: Galley, rest: Rest, block: Block, frame: Frame) -> Piece {
     == words_before(galley, end)
   claim has_headline_size(result.lines, galley.headline.size) and result.block == block
 
-  (head, height) = proportions(rest, block.rect)
+  head = proportions(rest, block.rect).0
   (area, span) = (frame.area(block.rect), block.rect.span)
   picture = picture_area(galley, head, span, frame)
   heading = if rest.printed == 0 and block.items > 0 {
@@ -85,7 +85,7 @@ fn fill_block(galley: Galley, rest: Rest, block: Block, frame: Frame) -> Piece {
   }
 
   (from, to) = (max(rest.printed - 1, 0), max(rest.printed + block.items - 1, 0))
-  text = print_text(galley.lines[from..to], places(head, span, height, frame), frame)
+  text = print_text(galley.lines[from..to], places(rest, block.rect, frame), frame)
   Piece {
     block,
     area,
@@ -97,11 +97,11 @@ fn fill_block(galley: Galley, rest: Rest, block: Block, frame: Frame) -> Piece {
 }
 
 // Returns the head, and the row at which the text ends. A spare row goes to the head, so
-// that the text reaches the foot of its block.
+// that the text reaches the foot of its block, unless it would push the text into a notch.
 fn proportions(rest: Rest, rect: Rect) -> (Head, Size) {
   head = rest.head(rect.span) else panic("the headline doesn't fit its block")
   needed = min(rest.whole_height(rect.span) else 0, rect.height)
-  spare = min(rect.height - needed, 1)
+  spare = if rest.notch(rect.span).span > 0 { 0 } else { min(rect.height - needed, 1) }
   (Head { ..head, rows: head.rows + spare }, needed + spare)
 }
 
@@ -138,11 +138,16 @@ fn first_row(head: Head, span: Size, column: Int) -> Int {
   if column < span - head.picture_span { head.rows } else { head.rows + head.picture_rows }
 }
 
-// Where each line of text begins, down one column and then down the next.
-fn places(head: Head, span: Size, height: Size, frame: Frame) -> List<(Int, Int)> {
+// Where each line of text begins, down one column and then down the next. Text that ends beside
+// its picture is shared evenly among the columns there.
+fn places(rest: Rest, rect: Rect, frame: Frame) -> List<(Int, Int)> {
+  (head, height) = proportions(rest, rect)
+  (lines, beside) = (rest.need.lines, rect.span - head.picture_span)
+  ends_beside = lines < beside * head.picture_rows
   var found = List<(Int, Int)>()
-  for column in 0..span {
-    for row in first_row(head, span, column)..height {
+  for column in 0..rect.span {
+    end = if ends_beside { head.rows + (lines - column).ceil_div(beside) } else { height }
+    for row in first_row(head, rect.span, column)..end {
       found.push((frame.left_of(column), frame.baseline(row)))
     }
   }
@@ -171,8 +176,7 @@ const notice_font = Font { face: :serif_bold_italic }
 fn continued_on(next: Block, block: Block, rest: Rest, mark: Str, frame: Frame) -> PrintedLine {
   words = measure("Continued {directions(next, block, "on")} ({mark})", notice_font, 99_000)
   look = Look { role: :notice, font: notice_font, size: frame.text_size * 9 / 10, align: :right }
-  (head, height) = proportions(rest, block.rect)
-  (x, y) = places(head, block.rect.span, height, frame).last() else panic("the block has no lines")
+  (x, y) = places(rest, block.rect, frame).last() else panic("the block has no lines")
   print_line(words, look, x, y, frame.width_of(1))
 }
 

@@ -8,21 +8,23 @@ import ../press/piece { Piece }
 import ./ink { Lines, Rule }
 
 pub view StoryPiece(piece: Piece, frame: Frame, picture: Url?) {
-  (rect, area) = (piece.block.rect, piece.area)
+  (rect, notch, area) = (piece.block.rect, piece.block.notch, piece.area)
+  left_depth = if notch.span > 0 { notch.top * frame.leading() } else { area.height }
 
   if rect.top > 0 {
     <Rule x={0} y={frame.leading() / 4} width={area.width} weight={3}/>
   }
-  <Divider rect={rect} height={area.height} frame={frame}/>
+  <Divider rect={rect} height={left_depth} frame={frame}/>
   if piece.picture is some(place) { <Illustration place={place} address={picture}/> }
   for column in 1..rect.span {
     top = piece.column_tops[column - 1]
+    bottom = if column < notch.span { left_depth } else { area.height }
     <rect
       class="column-rule"
       x={frame.left_of(column) - gutter / 2}
       y={top}
       width="1"
-      height={area.height - top}
+      height={bottom - top}
     />
   }
   <Lines lines={piece.lines}/>
