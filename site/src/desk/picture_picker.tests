@@ -54,3 +54,44 @@ test "a photo that can't be saved is refused" {
   expect becomes_true(5s, () => tab.has_text(css(".toasts"), "no room for another photo"))
   expect tab.count(css(cat_picture)) == 0
 }
+
+// These are PNGs, with their widths and heights.
+const pngs: List<(Text, Int, Int)> = [
+  (
+    "iVBORw0KGgoAAAANSUhEUgAAAAMAAAAECAAAAABuRtrbAAAADklEQVR42mNoaGhgQMIAMBAGAVBh0vMAAAAASUVORK5CYII=",
+    3,
+    4,
+  ),
+  (
+    "iVBORw0KGgoAAAANSUhEUgAAAAQAAAAJCAAAAAAwBNJ8AAAADklEQVR42mNoAAIGIgkAlTwSAU/SBiwAAAAASUVORK5CYII=",
+    4,
+    9,
+  ),
+  (
+    "iVBORw0KGgoAAAANSUhEUgAAAAkAAAACCAAAAACvPakPAAAADklEQVR42mNogAEGOAsAWhQJAa96c/EAAAAASUVORK5CYII=",
+    9,
+    2,
+  ),
+]
+
+// The percentage that's drawn of the cat's photo, which is this wide and high.
+fn share_shown(tab: BrowserTab, width: Int, height: Int) -> Int {
+  expect tab.attribute(css(cat_picture), "preserveAspectRatio") == "xMidYMin slice"
+  [across, down] = ["width", "height"].filter_map(
+    name => tab.attribute(css(cat_picture), name)?.to_int()
+  ) else panic("the picture has no size")
+
+  100 * min(across * height, down * width) / max(across * height, down * width)
+}
+
+test "two thirds of a photo is drawn, whether it's upright, very tall or a panorama" {
+  set_time_limit(120s)
+  (png, width, height) = pngs[each(0..3)]
+  tab = open_tab("/")
+  choose_file(tab, "cat.png", codec.from_base64(png) else [])
+  expect becomes_true(5s, () => tab.count(css(cat_picture)) == 1)
+  for columns in 0..5 {
+    tab.type("Columns", "{columns}")
+    expect share_shown(tab, width, height) >= 66
+  }
+}

@@ -331,3 +331,22 @@ test "nor does a lead that has a picture and no text, even if it's pinned" {
   edition = check(paper)
   expect edition.articles[0].pieces[0].picture is not none
 }
+
+// A picture is scaled to cover its area, and the rest is cropped. Its shape was rounded down.
+fn check_picture_shows(article: Article) {
+  areas = article.pieces.filter_map(piece => piece.picture)
+  shape = article.story.picture_shape else return
+  expect areas.size == 1
+  (width, height) = (areas[0].width, areas[0].height)
+  expect width > 0 and height > 0
+  expect 3 * (100 * height) >= 2 * (width * (shape + 1))
+  expect 3 * (width * shape) >= 2 * (100 * height)
+}
+
+test "two thirds of an upright photo shows with a short lead, at any setting" {
+  set_time_limit(120s)
+  var paper = brief_sample(Dials { columns: each(2..=6), loudness: each(1..=11) })
+  paper.stories[0].picture =
+    Picture { source: :photo(""), shape: 133, caption: paper.stories[0].caption() }
+  check_picture_shows(check(paper).articles[0])
+}
