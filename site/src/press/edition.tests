@@ -111,6 +111,7 @@ fn check(paper: Paper) -> Edition {
   check_headlines(edition)
   check_fillers_give_way(edition)
   expect most_bare_rows(edition) < 7
+  for article in edition.articles { check_picture_shows(article) }
   for piece in edition.articles.flat_map(article => article.pieces) {
     check_ink(piece.lines + piece.notices, piece.picture, piece.area)
   }
@@ -346,7 +347,11 @@ fn check_picture_shows(article: Article) {
 test "two thirds of an upright photo shows with a short lead, at any setting" {
   set_time_limit(120s)
   var paper = brief_sample(Dials { columns: each(2..=6), loudness: each(1..=11) })
-  paper.stories[0].picture =
-    Picture { source: :photo(""), shape: 133, caption: paper.stories[0].caption() }
-  check_picture_shows(check(paper).articles[0])
+  paper.stories[0].picture = Picture {
+    source: :photo(""),
+    shape: 133,
+    caption: paper.stories[0].caption(),
+  }
+
+  expect check(paper).articles[0].pieces[0].picture is not none
 }
