@@ -1,7 +1,7 @@
 // Makes a chosen photo small enough to save in the browser.
 import browser
 import codec
-import ../press/paper { Shape }
+import ../press/paper { Shape, shape_of }
 
 // This is about 250 dots an inch, for a lead story's picture on A4.
 const longest_side = 1100.0
@@ -24,7 +24,7 @@ pub fn shrink(file: File) -> Photo? {
   jpeg = await canvas.convert_to_blob(type: "image/jpeg", quality: 0.8) catch _ { return none }
   buffer = await jpeg.array_buffer() catch _ { return none }
   address = "data:image/jpeg;base64,{codec.base64(Uint8Array(buffer).list())}"
-  Photo { address, shape: (100 * height / width).clamp(40, 135) }
+  Photo { address, shape: shape_of(width, height) }
 }
 
 fn pixels(length: F64) -> Int { length.round().to_int_clamped(1, 10_000) }

@@ -11,8 +11,9 @@ import ./words { spell }
 
 type Length = Int where 0 <= it <= 260
 type ShortLength = Int where 0 <= it <= 14
+type UsualShape = Int where 40 <= it <= 135
 
-data Sketch { headline: ShortLength, subheading: ShortLength, body: Length, shape: Shape? }
+data Sketch { headline: ShortLength, subheading: ShortLength, body: Length, shape: UsualShape? }
 
 // Every word is different, so that one out of place can't pass for another.
 fn numbered(prefix: Str, count: Int) -> Text {
@@ -136,7 +137,7 @@ test "any paper keeps its words, each in its own space" (
 type Sentences = Int where 0 <= it <= 90
 
 test "photos with a few sentences each leave no holes, and hold their places when pinned" (
-  photos: List<(ShortLength, Sentences, Shape)>,
+  photos: List<(ShortLength, Sentences, UsualShape)>,
   dials: Dials,
   most_pins: u8,
 ) {
@@ -219,7 +220,14 @@ test "the rules hold when a dial is turned under pins" (
 }
 
 type Id = Int where 1 <= it <= 8
-type Step = toggle_pin(Id) | reshuffle | turn(Dials) | make_lead(Id) | rewrite(Id, Length, Shape?)
+
+type Step =
+  | toggle_pin(Id)
+  | reshuffle
+  | turn(Dials)
+  | make_lead(Id)
+  | rewrite(Id, Length, UsualShape?)
+
 type Steps = List<Step> where it.size <= 8
 
 fn take_step(edit paper: Paper, step: Step, shown: Edition) {
@@ -354,4 +362,11 @@ test "two thirds of an upright photo shows with a short lead, at any setting" {
   }
 
   expect check(paper).articles[0].pieces[0].picture is not none
+}
+
+test "a photo of any shape shows, and leaves no hole" (shape: Shape, words: Length, dials: Dials) {
+  set_time_limit(120s)
+  picture = Picture { source: :photo(""), shape }
+  story = Story { id: 1, headline: "Reunion", body: numbered("w", words), picture }
+  _ = check(Paper { stories: [story, Story { ..story, id: 2 }], dials })
 }

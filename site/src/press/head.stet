@@ -1,9 +1,10 @@
 // Works out a story's head for each width of block: its headline, its subheading and its picture.
-import ./frame { Frame }
+import ./frame { Area, Frame }
 import ./galley { Galley }
 import ./headlines { most_lines }
 import ./lines { Line, balance, widest, words_in }
 import ./need { Head, Need }
+import ./paper { Shape }
 import ./printing { Look }
 
 const tallest_picture = 940
@@ -73,11 +74,34 @@ fn head_for(galley: Galley, span: Size, frame: Frame) -> Head? {
   Head { rows, awkwardness, picture_span: picture.span, picture_rows: picture.rows }
 }
 
+// The middle of a picture's room: all of it, or as much as leaves two thirds of the picture
+// showing.
+pub fn framed(room: Area, shape: Shape) -> Area {
+  width = min(room.width, widest_picture(room.height, shape))
+  height = min(room.height, 3 * width * shape / 200)
+  Area {
+    x: room.x + (room.width - width) / 2,
+    y: room.y + (room.height - height) / 2,
+    width,
+    height,
+  }
+}
+
+// Any wider, and a picture of this height would lose more than a third.
+fn widest_picture(height: Int, shape: Shape) -> Int { 150 * height / (shape + 1) }
+
 data PictureFit { span: Size, rows: Size, awkwardness: Int }
 
 fn fit_picture(galley: Galley, block_span: Size, frame: Frame) -> PictureFit? {
   shape = try galley.story.picture_shape
-  fits = List.filled_by(block_span, i => picture_across(i + 1, block_span, shape, galley, frame))
+
+  // A tall picture keeps to the columns that it can fill, or else is narrowed to stand in one.
+  var most_span = block_span
+  while most_span > 1 and frame.width_of(most_span) > widest_picture(tallest_picture, shape) {
+    most_span -= 1
+  }
+
+  fits = List.filled_by(most_span, i => picture_across(i + 1, block_span, shape, galley, frame))
   fits.min_by(fit => fit.awkwardness)
 }
 
@@ -89,7 +113,7 @@ fn picture_across(
   frame: Frame,
 ) -> PictureFit {
   width = frame.width_of(span)
-  (natural, caption) = (width * shape / 100, caption_depth(galley, width))
+  (natural, caption) = (max(width * shape / 100, frame.leading()), caption_depth(galley, width))
   var rows = frame.rows_for(min(natural, tallest_picture) + caption)
 
   // It's cropped a little if that lets the text beside it end level with it.

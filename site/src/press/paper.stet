@@ -17,8 +17,10 @@ pub data Dials { columns: Columns = 5, era: Era = :jazz_age, loudness: Loudness 
 pub type Source = engraving(Engraving) | photo(Text)
 pub type Engraving = schoolhouse | cake | sailboat | trophy
 
-// A picture's height, as a percentage of its width. One that's flatter or taller is cropped.
-pub type Shape = Int where 40 <= it <= 135
+// A picture's height, as a percentage of its width, rounded down. Beyond these it's only a line.
+pub type Shape = Int where 2 <= it <= 5000
+
+pub fn shape_of(width: Int, height: Int) -> Shape { (100 * height / width).clamp(2, 5000) }
 
 pub data Picture { source: Source, shape: Shape = 66, caption: Heading = "" }
 

@@ -3,7 +3,7 @@ import ./faces { Font }
 import ./frame { Area, Frame }
 import ./galley { Galley, TextLine, words_set }
 import ./grid { Rect }
-import ./head { break_caption, break_head, caption_depth, height_of, leading_of }
+import ./head { break_caption, break_head, caption_depth, framed, height_of, leading_of }
 import ./manuscript { all_words, head_words }
 import ./need { Head, Need, Rest }
 import ./page { Block }
@@ -92,7 +92,11 @@ fn fill_block(galley: Galley, rest: Rest, block: Block, frame: Frame) -> Piece {
     lines: heading + text,
     notices: [],
     column_tops: List.filled_by(span, column => first_row(head, span, column) * frame.leading()),
-    picture: if head.picture_span > 0 { picture } else { none },
+    picture: if head.picture_span > 0 {
+      galley.story.picture_shape.map(shape => framed(picture, shape))
+    } else {
+      none
+    },
   }
 }
 
