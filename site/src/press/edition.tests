@@ -171,6 +171,22 @@ test "the widest and longest heads still fit a page" {
   _ = check(Paper { stories: [story, Story { ..story, id: 2 }], dials })
 }
 
+test "a lead whose head is nearly a page tall still begins on the front" {
+  subheading: Heading = each(
+    "Beloved teacher rings the final bell after 41 years; town wonders who will correct its grammar and who will feed the hamster on Mondays now",
+    "WWWWWWWWWWWWW ".repeat(10),
+  )
+
+  picture = Picture {
+    source: :photo(""),
+    shape: 135,
+    caption: "家家家家家家家家家家家 ".repeat(11),
+  }
+
+  story = Story { id: 1, headline: "Margaret Retires at Last", subheading, picture }
+  _ = check(Paper { stories: [story], dials: Dials { columns: 3, era: :modern, loudness: 11 } })
+}
+
 test "news that's too long for two pages goes on to a third" {
   // Three of these words go on a line, and a page has about 400 lines.
   edition =
