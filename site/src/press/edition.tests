@@ -187,6 +187,36 @@ test "a lead whose head is nearly a page tall still begins on the front" {
   _ = check(Paper { stories: [story], dials: Dials { columns: 3, era: :modern, loudness: 11 } })
 }
 
+type WordLength = Int where 1 <= it <= 16
+
+// The widest letters there are, in words of this length, for as long as a heading may be.
+fn longest(word_length: WordLength) -> Heading {
+  "{"家".repeat(word_length)} ".repeat(140 / (word_length + 1))
+}
+
+test "a short, loud headline over any long subheading and caption fits the front page" (
+  headline: ShortLength,
+  word_lengths: (WordLength, WordLength),
+  shape: UsualShape?,
+  body: Length,
+  dials: Dials,
+) {
+  set_time_limit(120s)
+  story = Story {
+    id: 1,
+    headline: "Wow ".repeat(headline),
+    subheading: longest(word_lengths.0),
+    body: numbered("w", body),
+    picture: shape.map(it => Picture {
+      source: :photo(""),
+      shape: it,
+      caption: longest(word_lengths.1),
+    }),
+  }
+
+  _ = check(Paper { stories: [story], dials: Dials { ..dials, loudness: max(dials.loudness, 10) } })
+}
+
 test "news that's too long for two pages goes on to a third" {
   // Three of these words go on a line, and a page has about 400 lines.
   edition =
