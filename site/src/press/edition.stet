@@ -115,15 +115,18 @@ fn manuscripts(stories: [Story], dials: Dials, frame: Frame) -> List<Manuscript>
 const smallest_text = 28
 const largest_text = 52
 
-// Picks the largest text at which the news leaves a tenth of the front page for fillers.
+// Picks the largest text at which the news leaves a tenth of the front page for fillers, and the
+// lead can begin there.
 fn choose_frame(stories: [Story], dials: Dials) -> Frame {
   var frame = Frame { columns: dials.columns, text_size: largest_text }
   var high = min(frame.width_of(1) / 11, largest_text), low = min(smallest_text, high)
   while low < high {
     frame.text_size = (low + high + 1) / 2
     galleys = set_all(manuscripts(stories, dials, frame), dials, frame)
-    area = galleys.sum(galley => need_of(galley, frame).usual_area())
-    if 100 * area <= 88 * frame.grid().area() {
+    front = Page.front(frame.grid(), galleys.map(galley => need_of(galley, frame)))
+    area = front.needs.sum(need => need.usual_area())
+    if 100 * area <= 88 * frame.grid().area()
+        and (stories.is_empty() or front.has_room_for_lead()) {
       low = frame.text_size
     } else {
       high = frame.text_size - 1

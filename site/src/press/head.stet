@@ -3,11 +3,12 @@ import ./frame { Area, Frame }
 import ./galley { Galley }
 import ./headlines { most_lines }
 import ./lines { Line, balance, widest, words_in }
-import ./need { Head, Need }
+import ./need { Head, Need, least_lines }
 import ./paper { Shape }
 import ./printing { Look }
 
 const tallest_picture = 940
+const shortest_picture = 200
 
 // Sooner than leave a hole to fillers, a headline's widest word is squeezed from this percentage of
 // its block's width.
@@ -64,7 +65,16 @@ fn head_for(galley: Galley, span: Size, frame: Frame) -> Head? {
 
   // A row and a bit is left for the rule above the head and the space round it.
   rows = frame.rows_for(height_of(galley, head) + frame.leading() * 5 / 4)
-  picture = fit_picture(galley, span, frame) else PictureFit { span: 0, rows: 0, awkwardness: 0 }
+
+  // Across the whole front page any story has to be able to begin, so its picture makes way.
+  most_rows = if span == frame.columns {
+    frame.grid().rows - rows - least_lines - 1
+  } else {
+    frame.grid().rows
+  }
+
+  picture = fit_picture(galley, span, most_rows, frame)
+    else PictureFit { span: 0, rows: 0, awkwardness: 0 }
   awkwardness = 2 * max(88 - fullness, 0)
     + 6 * max(fullness - 100, 0)
     + 40 * max(head.headline.size - most_lines, 0)
@@ -92,40 +102,42 @@ fn widest_picture(height: Int, shape: Shape) -> Int { 150 * height / (shape + 1)
 
 data PictureFit { span: Size, rows: Size, awkwardness: Int }
 
-fn fit_picture(galley: Galley, block_span: Size, frame: Frame) -> PictureFit? {
+fn fit_picture(galley: Galley, block_span: Size, most_rows: Int, frame: Frame) -> PictureFit? {
   shape = try galley.story.picture_shape
 
-  // A tall picture keeps to the columns that it can fill, or else is narrowed to stand in one.
-  var most_span = block_span
-  while most_span > 1 and frame.width_of(most_span) > widest_picture(tallest_picture, shape) {
-    most_span -= 1
-  }
-
-  fits = List.filled_by(most_span, i => picture_across(i + 1, block_span, shape, galley, frame))
-  fits.min_by(fit => fit.awkwardness)
+  fits = List.filled_by(
+    block_span,
+    i => picture_across(i + 1, block_span, most_rows, shape, galley, frame),
+  )
+  fits.filter_map(fit => fit).min_by(fit => fit.awkwardness)
 }
 
 fn picture_across(
   span: Size,
   block_span: Size,
-  shape: Int,
+  most_rows: Int,
+  shape: Shape,
   galley: Galley,
   frame: Frame,
-) -> PictureFit {
+) -> PictureFit? {
   width = frame.width_of(span)
   (natural, caption) = (max(width * shape / 100, frame.leading()), caption_depth(galley, width))
-  var rows = frame.rows_for(min(natural, tallest_picture) + caption)
+  tallest = (most_rows * frame.leading() - caption).clamp(shortest_picture, tallest_picture)
+
+  // A tall picture keeps to the columns that it can fill, or else is narrowed to stand in one.
+  if span > 1 and width > widest_picture(tallest, shape) { return none }
+  var rows = frame.rows_for(min(natural, tallest) + caption)
 
   // It's cropped a little if that lets the text beside it end level with it.
   beside = block_span - span
   level = if beside > 0 { galley.lines.size.ceil_div(beside) } else { rows }
   level_height = level * frame.leading() - caption
-  if natural * 85 / 100 <= level_height <= min(natural * 5 / 4, tallest_picture) { rows = level }
+  if natural * 85 / 100 <= level_height <= min(natural * 5 / 4, tallest) { rows = level }
 
   blank_cells = max(beside * rows - galley.lines.size, 0)
   rows_under = max(galley.lines.size - beside * rows, 0).ceil_div(block_span)
   stub = if 0 < rows_under < 3 { 60 } else { 0 }
-  cropping = max(natural - tallest_picture, 0)
+  cropping = max(natural - tallest, 0)
   misfit = ((width - galley.picture_width).abs() + cropping) / 4
   PictureFit { span, rows, awkwardness: misfit + 10 * blank_cells + stub }
 }

@@ -6,7 +6,7 @@ import ./grid { Notch, Rect }
 pub const resuming_rows = 2
 
 // A story isn't broken off with fewer lines than this in each of its columns.
-const least_lines = 4
+pub const least_lines = 4
 
 // A gap beside a picture is given up if it's this many rows deep, which is enough for a filler's
 // box.

@@ -101,9 +101,11 @@ fn has_space(rest: Rest, grid: Grid, taken: [Rect], rect: Rect) -> Bool {
 // This block would take the last room in which the lead could begin on the front page.
 pub fn Page.crowds_out_lead(self, story: Size, rect: Rect) -> Bool {
   if @number > 1 or story == 0 or @has_lead() { return false }
-  room_for(@rest(0), @grid, @taken + rect.without(@rest(story).notch(rect.span))) is none
-    and room_for(@rest(0), @grid, @taken) is not none
+  taken = @taken + rect.without(@rest(story).notch(rect.span))
+  room_for(@rest(0), @grid, taken) is none and @has_room_for_lead()
 }
+
+pub fn Page.has_room_for_lead(self) -> Bool { room_for(@rest(0), @grid, @taken) is not none }
 
 pub fn Page.accepts(self, story: Size, rect: Rect) -> Bool {
   @has_space(story, rect) and not @crowds_out_lead(story, rect)
