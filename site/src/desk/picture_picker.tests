@@ -95,3 +95,23 @@ test "two thirds of a photo is drawn, whether it's upright, very tall or a panor
     expect share_shown(tab, width, height) >= 66
   }
 }
+
+test "two thirds of a photo is drawn in an older copy, which has it as less extreme than it is" {
+  set_time_limit(120s)
+  (index, real, recorded) = each((1, 225, 135), (2, 22, 40))
+  (png, width, height) = pngs[index]
+  tab = open_tab("/")
+  choose_file(tab, "cat.png", codec.from_base64(png) else [])
+  expect becomes_true(5s, () => tab.count(css(cat_picture)) == 1)
+  tab.click("Paper")
+  tab.click("Save a copy as a file")
+  saved = tab.downloads()[0].body.utf8_lossy()
+  older = saved.replace("\"shape\":{real},", "\"shape\":{recorded},")
+  expect older != saved
+
+  other = open_tab("/", browser: "laptop")
+  other.add_file("paper.json", "application/json", older.bytes)
+  other.type(css(".toolbar input"), "paper.json")
+  expect becomes_true(5s, () => other.count(css(cat_picture)) == 1)
+  expect share_shown(other, width, height) >= 66
+}
