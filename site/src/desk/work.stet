@@ -7,6 +7,7 @@ import ../press/edition { Edition, compose }
 import ../press/frame { Area }
 import ../press/paper { Dials, Paper, Story }
 import ../sample
+import ../sheet/album
 
 live saved = storage.slot("paper", sample.retirement(), on.outside_change: forget_history())
 
@@ -16,7 +17,7 @@ var history = undo.History<Paper>.new(max_steps: 100)
 var run: Text? = none
 
 pub live current = @saved.value
-pub live printed = compose(@current)
+pub live printed = compose(album.with_true_shapes(@current))
 pub live can_undo = @history.can_undo()
 pub live can_redo = @history.can_redo()
 
@@ -58,7 +59,7 @@ pub fn turn(dial: Str, dials: Dials) { change(paper => paper.dials = dials, in_r
 // Two shuffles can find the same layout, so this tries a few until one looks different.
 pub fn reshuffle() {
   shown = copy @printed
-  var trial = copy @current, has_moved = false
+  var trial = album.with_true_shapes(@current), has_moved = false
   editing.reshuffle(edit trial, shown, trial.shuffle)
   for _ in 0..6 {
     trial.shuffle +%= 1

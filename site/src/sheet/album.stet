@@ -1,7 +1,8 @@
 // The pictures. Photos are saved apart from the paper, which is small and is saved at every key.
+import codec
 import json { Json }
 import storage
-import ../press/paper { Paper, Source }
+import ../press/paper { Paper, Shape, Source, shape_of }
 
 // Each photo is a `data:` address, under its key. The oldest come first.
 pub data Album is Json { photos: Map<Text, Text> = Map() }
@@ -26,6 +27,30 @@ pub fn address(source: Source) -> Url? {
 pub fn of_story(paper: Paper, id: Int) -> Url? {
   story = try paper.stories.first_where(story => story.id == id)
   address((try story.picture).source)
+}
+
+// Older papers have every taller photo's shape as 135, and every flatter one's as 40.
+pub fn with_true_shapes(take paper: Paper) -> Paper {
+  for edit story in paper.stories {
+    if edit story.picture is some(picture) and picture.shape is 40 | 135 {
+      picture.shape = measure(picture.source) else picture.shape
+    }
+  }
+
+  paper
+}
+
+// Reads a photo's shape from its JPEG header, which is in the first few kilobytes.
+fn measure(source: Source) -> Shape? {
+  :photo(key) = source else return none
+  encoded = try (try @saved.value.photos.get(key)).strip_prefix("data:image/jpeg;base64,")
+  jpeg = try codec.from_base64(encoded.first_bytes(8000))
+
+  // Each segment begins with a marker and a length, and the one that's marked ffc0 has the size.
+  var at = 2
+  while try jpeg.be16(at) != 0xffc0 { at += 2 + Int(try jpeg.be16(at + 2)) }
+  (height, width) = (try jpeg.be16(at + 5), try jpeg.be16(at + 7))
+  if width > 0 { shape_of(width, height) } else { none }
 }
 
 fn has_photo(paper: Paper, key: Str) -> Bool {
