@@ -89,6 +89,7 @@ fn make_edition(stories: [Manuscript], paper: Paper, frame: Frame) -> Edition {
     if blocks.size > 1 { broken += 1 }
   }
 
+  proof lead_comes_first(pages)
   fillers = plug(pages, frame, paper.dials.era, paper.shuffle)
   Edition {
     frame,
@@ -97,6 +98,15 @@ fn make_edition(stories: [Manuscript], paper: Paper, frame: Frame) -> Edition {
     fillers,
     held: front.blocks.map(block => stories[block.story].id),
   }
+}
+
+// A full front page has no room for the lead, and it kept room until the lead had begun.
+proof fn lead_comes_first(pages: [Page]) {
+  require pages.size > 0 and pages[0].number == 1 and is_full(pages[0])
+  claim if could_hold_lead(pages[0]) { blocks_of(0, pages).first()?.page == 1 }
+
+  prove pages.flat_map(page => page.blocks)
+    == pages[0].blocks + pages[1..].flat_map(page => page.blocks)
 }
 
 fn blocks_of(story: Int, pages: [Page]) -> List<Block> {

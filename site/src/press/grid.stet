@@ -41,6 +41,9 @@ pub fn Grid.is_free(self, taken: [Rect], rect: Rect) -> Bool {
 
 // All of a rectangle is free, except perhaps its notch.
 pub fn Grid.is_free_around(self, taken: [Rect], rect: Rect, notch: Notch) -> Bool {
+  // If this were too fussy, fillers could have space that a story fits, and break no rule.
+  claim if @is_free(taken, rect) { result }
+
   @holds(rect) and taken.all(other => is_clear_of(other, rect, notch))
 }
 

@@ -10,6 +10,7 @@ import ./paper { Pin }
 // A pin that would crowd out the lead gives way, and has what's left when the others are in place.
 pub fn pinned_front(pins: [Pin], stories: [Manuscript], needs: List<Need>, grid: Grid) -> Page {
   claim result.needs.value == needs and result.before.all(count => count == 0)
+  claim result.number == 1
 
   var page = Page.front(grid, needs), giving_way = List<(Pin, Size)>()
   for pin in pins {
