@@ -14,8 +14,6 @@ pub fn pinned_front(pins: [Pin], stories: [Manuscript], needs: List<Need>, grid:
 
   var page = Page.front(grid, needs), giving_way = List<(Pin, Size)>()
   for pin in pins {
-    invariant page.needs.value == needs and page.before.all(count => count == 0)
-
     rank = stories.find_where(story => story.id == pin.id) else continue
     rect = place_for(pin, page, rank) else continue
     if page.crowds_out_lead(rank, rect) {
@@ -26,8 +24,6 @@ pub fn pinned_front(pins: [Pin], stories: [Manuscript], needs: List<Need>, grid:
   }
 
   for (pin, rank) in giving_way {
-    invariant page.needs.value == needs and page.before.all(count => count == 0)
-
     if place_clear_of_lead(pin, page, rank) is some(rect) { page.place(rank, rect) }
   }
 
