@@ -42,16 +42,18 @@ test "as the browser draws it, the space beside a picture is plugged" {
   tab.paste("Story", sample.retirement().stories[0].body.lines()[0])
   tab.click("All stories")
 
-  lead = tab.bounding_box(css("[data-story='1']"))
   picture = tab.bounding_box(css(".story-1 image"))
-  text_end = tab.bounding_boxes(css(".story-1 .as-text")).last() else panic("no text")
-  beside = List.filled_by(7, i => i + 2).filter(story => {
-    box = tab.bounding_box(css("[data-story='{story}']"))
-    lead.x - 1.0 < box.x < picture.x - 20.0 and lead.y < box.y < picture.y + picture.height
-  })
+  last_line = tab.bounding_boxes(css(".story-1 .as-text")).last() else panic("no text")
+  expect picture.y + picture.height - last_line.y > 7.0 * last_line.height
 
-  story = beside.first() else panic("no story is beside the picture")
-  expect tab.bounding_box(css("[data-story='{story}']")).y - text_end.y < 3.0 * text_end.height
+  // Fillers run from just under the text to the foot of the picture.
+  var bare_from = last_line.y + last_line.height
+  for box in tab.bounding_boxes(css(".filler")).sorted_by(it => it.y) {
+    is_under = box.x < last_line.x + 10.0 < box.x + box.width
+    if is_under and (box.y - bare_from).abs() < last_line.height { bare_from = box.y + box.height }
+  }
+
+  expect bare_from > picture.y + picture.height
 }
 
 test "a click in the space that a story gave up doesn't open it" {

@@ -22,7 +22,7 @@ pub fn draft(page: Page, edit rng: Rng) -> Page {
   for story in running_order(page, edit rng) {
     rect = best_gap(page, page.rest(story), taken, share, edit rng) else continue
     plan.push(Placement { story, rect })
-    taken += rect.without(page.rest(story).notch(rect.span))
+    taken.push(rect)
   }
 
   var filled = copy page
@@ -59,11 +59,10 @@ fn best_gap(page: Page, rest: Rest, taken: [Rect], share: Int, edit rng: Rng) ->
   for span in 1..=page.grid.columns {
     least = rest.least_height(span) else continue
     wanted = wanted_height(rest, span, share) else continue
-    notch = rest.notch(span)
     span_cost = rest.shape_cost(span) / 2 + rng.below(70)
     for column in 0..=page.grid.columns - span {
-      gap = page.grid.highest_gap(taken, column, span, wanted, notch)
-        else page.grid.highest_gap(taken, column, span, least, notch)
+      gap = page.grid.highest_gap(taken, column, span, wanted)
+        else page.grid.highest_gap(taken, column, span, least)
         else continue
 
       cut_cost = if gap.height < wanted { 150 } else { 0 }

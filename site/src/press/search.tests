@@ -33,3 +33,12 @@ test "a seed always gives the same page, and other seeds give others" {
   expect layouts[0] == layouts[5]
   expect layouts.count(layout => layout != layouts[0]) >= 3
 }
+
+test "the lead begins in front even if it only fits round a pinned story" {
+  head = Head { rows: 10, picture_span: 3, picture_rows: 25 }
+  lead = Need { lines: 2, heads: [none, none, none, none, head] }
+  var front = Page.front(sheet, [lead, need(10), need(30), need(20)])
+  front.place(1, Rect { column: 0, span: 1, top: 12, height: 15 })
+  blocks = lay_out(front, sheet, each(0..10))[0].blocks
+  expect blocks[0].story == 1 and blocks.any(block => block.story == 0 and block.rect.top == 0)
+}
