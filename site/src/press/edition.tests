@@ -374,7 +374,7 @@ test "a short lead leaves no bare column beside its picture, at any setting" {
   expect edition.articles[0].pieces[0].picture is not none
 }
 
-test "nor does a lead that has a picture and no text, even if it's pinned" {
+test "a lead that has a picture and no text leaves no bare column, even if it's pinned" {
   set_time_limit(120s)
   var paper = sample.retirement()
   if each(false, true) { take_step(edit paper, :toggle_pin(1), compose(paper)) }

@@ -24,9 +24,9 @@ pub fn Rect.without(self, notch: Notch) -> List<Rect> {
   ]
 }
 
-fn is_clear_of(other: Rect, rect: Rect, notch: Notch) -> Bool {
-  are_apart(other, rect)
-    or (other.right() <= rect.column + notch.span and other.top >= rect.top + notch.top)
+// If `other` reaches into the rectangle at all, it's only into the notch.
+fn keeps_to_notch(other: Rect, rect: Rect, notch: Notch) -> Bool {
+  other.right() <= rect.column + notch.span and other.top >= rect.top + notch.top
 }
 
 pub fn Grid.area(self) -> Int { @columns * @rows }
@@ -44,7 +44,7 @@ pub fn Grid.is_free_around(self, taken: [Rect], rect: Rect, notch: Notch) -> Boo
   // If this were too fussy, fillers could have space that a story fits, and break no rule.
   claim if @is_free(taken, rect) { result }
 
-  @holds(rect) and taken.all(other => is_clear_of(other, rect, notch))
+  @holds(rect) and taken.all(other => are_apart(other, rect) or keeps_to_notch(other, rect, notch))
 }
 
 // Returns the highest free place of this size in these columns.
@@ -80,7 +80,9 @@ pub fn Grid.highest_gap(
 
     gap = Rect { column, span, top, height }
     if not @holds(gap) { return none }
-    blocker = taken.first_where(other => not is_clear_of(other, gap, notch)) else return gap
+    blocker = taken.first_where(
+      other => not (are_apart(other, gap) or keeps_to_notch(other, gap, notch))
+    ) else return gap
     top = blocker.bottom()
   }
 }
