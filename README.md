@@ -27,8 +27,8 @@ further pages if there's that much. The parts are joined by a letter, as in "Con
 (A)", since a repeated headline would repeat its words.
 
 - *Proved:* every story that isn't blank is printed, and the lines of its blocks, taken in turn, are
-  exactly its measured words: headline, subheading, caption, byline and then text. No two stories'
-  blocks overlap, and all are within the page's grid.
+  exactly its measured words: headline, subheading, caption, byline and then text. No two stories
+  take the same part of a page, and all are within its grid.
 - *Only tested:* that splitting and measuring the typed or pasted text keeps its words, that a
   story's pages come in order, that lines don't collide inside a block, and that the SVG shows them.
 
@@ -50,10 +50,34 @@ begun fits any space that's seven lines deep, or that holds the rest of it.
 - *Only tested:* how much room a headline and a picture are reckoned to need, and that the fillers
   cover every hole without overlapping each other.
 
-**A pinned story stays put when you reshuffle.** Putting a pin in or taking it out moves nothing.
+**The lead story always begins on the front page.** The lead is the most important story that's
+printed. Where pins leave it no room they give way, the newest first, and no more of them than have
+to. A story whose pin gives way takes the nearest place that leaves the lead room. If there's none,
+it's laid out like any other, and the list says "No room for its pin". The pin is kept, so turning
+the dial back puts its story back.
+
+- *Proved:* whatever the pins and the other stories, the lead's first block is on page 1, so long as
+  it would fit that page if it were empty.
+- *Only tested:* that it does fit an empty page, even with the longest headings and a photo. Also
+  which pins give way, where their stories go, and that they go back.
+
+**No column beside a picture is left bare for seven lines or more.** If a story's text ends four
+lines or more above the foot of its picture, it gives up that corner of its block. The corner goes
+to a waiting story that fits it, or else to fillers. A picture is never dropped or stretched, and at
+least two thirds of it shows.
+
+- *Proved:* a corner that's given up is free space like any other, so the rule about fillers covers
+  it.
+- *Only tested:* that no column is bare, which is measured from where the lines, pictures and
+  fillers fall, and that each picture is printed with two thirds showing. Both are checked on
+  generated papers, and on the sample with a short lead at every setting of Columns and Headlines.
+
+**A pinned story stays put when you reshuffle,** even if its pin has given way to a nearby place.
+Putting a pin in or taking it out moves nothing.
 
 - *Proved:* the search never moves a block that was on the front page before it began.
-- *Only tested:* that a pin gives the same block back, and that pinning moves nothing.
+- *Only tested:* that a pin gives the same block back, and that pinning moves nothing, over
+  generated runs of pinning, turning, ranking, rewriting and reshuffling.
 
 The proofs are about calls that return. That a layout is always found is only tested, on generated
 papers and on the widest headings allowed. Balanced headlines are tested against trying every way to
@@ -67,6 +91,12 @@ break them. Whether a page is handsome was judged by eye.
 - If the dials or the words change under a pin, the story keeps to the nearest place that it fits.
   Where pins clash, the older wins, and the list says if one has no room. Only a story that begins on
   the front page can be pinned.
+- The lead has room if it can begin, with its head and four lines a column. So pins may still make
+  it go on elsewhere, or leave no room for its own pin.
+- A story that gives way to the lead keeps its width if it can, and is cut short only if it must be.
+  It doesn't displace another pin, even a newer one.
+- A tall photo takes fewer columns, or is narrowed within one, sooner than lose more than a third.
+  One that's over 50 times as long as it's broad may lose more.
 - Now and then a story is continued lower on the same page, since it has first call on any hole.
 - A hole too large for advertisements becomes a box for guests to sign.
 - Widths are known for Latin letters and estimated for others. Right-to-left text isn't catered for.
@@ -83,7 +113,8 @@ break them. Whether a page is handsome was judged by eye.
 | fonts | The script that cut three display fonts from DejaVu, and wrote the table of letter widths |
 
 The search makes 160 quick drafts of the front page and keeps the one with the fewest faults. It
-needs no proof, because each block goes through `Page.place`, and each page ends in `Page.fill_up`.
+needs no proof, because each block goes through `Page.place`, which also keeps room for the lead,
+and each page ends in `Page.fill_up`.
 
 The page uses Stet's look, icons, sortable list, undo, dialog, tabs, menus, toasts, tooltips,
 shortcuts and file button. It leaves out extra/zoomable, which shows one picture in a frame and takes

@@ -8,6 +8,8 @@ import ./paper { Shape }
 import ./printing { Look }
 
 const tallest_picture = 940
+
+// However tall its headlines are, a story's picture isn't squeezed lower than this to make way.
 const shortest_picture = 200
 
 // Sooner than leave a hole to fillers, a headline's widest word is squeezed from this percentage of
@@ -104,7 +106,6 @@ data PictureFit { span: Size, rows: Size, awkwardness: Int }
 
 fn fit_picture(galley: Galley, block_span: Size, most_rows: Int, frame: Frame) -> PictureFit? {
   shape = try galley.story.picture_shape
-
   fits = List.filled_by(
     block_span,
     i => picture_across(i + 1, block_span, most_rows, shape, galley, frame),
