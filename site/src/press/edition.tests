@@ -5,8 +5,8 @@ import ../sample
 import ./editing
 import ./frame { Area }
 import ./grid { Grid }
+import ./ink { check_ink, ink, moved, overlap, pieces_on }
 import ./paper { Heading, Picture, Shape }
-import ./printing { PrintedLine }
 import ./words { spell }
 
 type Length = Int where 0 <= it <= 260
@@ -53,26 +53,6 @@ fn check_words(paper: Paper, edition: Edition) {
   }
 }
 
-// The ink of a line reaches about seven tenths of its size above the baseline.
-fn ink(line: PrintedLine) -> Area {
-  height = line.look.size * 7 / 10
-  Area { x: line.x, y: line.y - height, width: line.width, height }
-}
-
-fn overlap(a: Area, b: Area) -> Bool {
-  a.x < b.x + b.width and b.x < a.x + a.width and a.y < b.y + b.height and b.y < a.y + a.height
-}
-
-fn check_ink(lines: [PrintedLine], picture: Area?, area: Area) {
-  var inks = lines.map(ink)
-  if picture is some(it) { inks.push(it) }
-  for i, it in inks {
-    expect it.x >= 0 and it.y >= 0 and it.x + it.width <= area.width + 1
-    expect it.y + it.height <= area.height
-    expect not inks[..i].any(other => overlap(it, other))
-  }
-}
-
 fn check_tiling(rects: [Rect], grid: Grid) {
   expect rects.sum(rect => rect.area()) == grid.area()
   for i, rect in rects { expect grid.is_free(rects[..i], rect) }
@@ -113,12 +93,8 @@ fn check(paper: Paper) -> Edition {
   check_fillers_give_way(edition)
   expect most_bare_rows(edition) < 7
   for article in edition.articles { check_picture_shows(article) }
-  for piece in edition.articles.flat_map(article => article.pieces) {
-    check_ink(piece.lines + piece.notices, piece.picture, piece.area)
-  }
-
+  check_ink(edition)
   for i, page in edition.pages {
-    for filler in edition.fillers[i] { check_ink(filler.lines, filler.emblem?.1, filler.area) }
     check_tiling(page.taken + edition.fillers[i].map(filler => filler.slot.rect), page.grid)
   }
 
@@ -337,8 +313,7 @@ fn most_bare_rows(edition: Edition) -> Int {
 
 fn inks_on(edition: Edition, page: Int) -> List<Area> {
   var inks = edition.fillers[page - 1].map(filler => filler.area)
-  for piece in edition.articles.flat_map(article => article.pieces) {
-    if piece.block.page != page { continue }
+  for piece in pieces_on(edition, page) {
     for line in piece.lines + piece.notices {
       // A heading has the whole width of its block, even where it's ragged.
       is_heading = line.look.role is :headline | :subheading
@@ -355,10 +330,6 @@ fn inks_on(edition: Edition, page: Int) -> List<Area> {
   }
 
   inks
-}
-
-fn moved(area: Area, corner: Area) -> Area {
-  Area { ..area, x: corner.x + area.x, y: corner.y + area.y }
 }
 
 // The sample, with the lead cut to its first paragraph.
@@ -415,4 +386,14 @@ test "a photo of any shape shows, and leaves no hole" (shape: Shape, words: Leng
   picture = Picture { source: :photo(""), shape }
   story = Story { id: 1, headline: "Reunion", body: numbered("w", words), picture }
   _ = check(Paper { stories: [story, Story { ..story, id: 2 }], dials })
+}
+
+test "a story in the corner that the lead gave up is clear of the lead's text" {
+  set_time_limit(120s)
+  (columns, loudness) = each((2, 6), (3, 9), (4, 6), (4, 9))
+  var paper = brief_sample(Dials { columns, loudness })
+  editing.add(edit paper, Story { id: 0, body: numbered("w", 600) })
+  editing.add(edit paper, Story { id: 0, headline: "Hi", body: "Hello" })
+  pieces = pieces_on(check(paper), 1)
+  expect pieces[1..].any(other => overlap(other.area, pieces[0].area))
 }
