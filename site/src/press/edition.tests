@@ -1,5 +1,6 @@
 // These check whole editions from the outside: against the text as it was typed, and by where
 // things are on the sheet. They cover the measuring and the geometry, which the proofs don't.
+import random
 import unicode
 import ../sample
 import ./editing
@@ -7,6 +8,7 @@ import ./frame { Area }
 import ./grid { Grid }
 import ./ink { check_ink, ink, moved, overlap, pieces_on }
 import ./paper { Heading, Picture, Shape }
+import ./reader { check_reading }
 import ./words { spell }
 
 type Length = Int where 0 <= it <= 260
@@ -89,6 +91,7 @@ fn check(paper: Paper) -> Edition {
   edition = compose(paper)
   expect edition.articles.first().map(lead => lead.pieces[0].block.page) is none | some(1)
   check_words(paper, edition)
+  check_reading(paper, edition)
   check_headlines(edition)
   check_fillers_give_way(edition)
   expect most_bare_rows(edition) < 7
@@ -108,6 +111,36 @@ test "any paper keeps its words, each in its own space" (
 ) {
   set_time_limit(120s)
   _ = check(paper_of(sketches, dials, shuffle))
+}
+
+// Generated sketches are mostly small. These are long and short stories that run to several pages.
+fn crowded_paper(seed: u32, dials: Dials) -> Paper {
+  var rng = random.new(seed), sketches = List<Sketch>()
+  for _ in 0..9 {
+    sketches.push(Sketch {
+      headline: rng.below(15),
+      subheading: if rng.below(3) == 0 { rng.below(15) } else { 0 },
+      body: if rng.below(2) == 0 { rng.below(30) } else { 200 + rng.below(61) },
+      shape: if rng.below(2) == 0 { 40 + rng.below(96) } else { none },
+    })
+  }
+
+  var paper = paper_of(sketches, dials, seed)
+  paper.stories[rng.below(3)].body = numbered("long", 900)
+  paper
+}
+
+test "a reader can follow every story through a crowded paper" (seed: u32, dials: Dials) {
+  set_time_limit(300s)
+  _ = check(crowded_paper(seed, dials))
+}
+
+test "a reader can follow more broken stories than there are letters" {
+  set_time_limit(120s)
+  stories = List.filled_by(60, id => Story { id, body: numbered("w{id}", 600) })
+  edition = compose(Paper { stories, dials: Dials { columns: 2 } })
+  check_reading(Paper { stories }, edition)
+  expect edition.articles.count(article => article.pieces.size > 1) > 26
 }
 
 type Sentences = Int where 0 <= it <= 90
@@ -288,6 +321,16 @@ test "the rules hold whatever is done to a paper that has pins" (
     if step is not :reshuffle { continue }
     for id in holding { expect shown.pin_for(id)?.rect == before.pin_for(id)?.rect }
   }
+}
+
+test "a reader can follow a lead that pins have broken into three parts on one page" {
+  var paper = sample.retirement()
+  dials = Dials { columns: 6, era: :modern, loudness: 5 }
+  for step in [Step.toggle_pin(2), :toggle_pin(3), :toggle_pin(4), :turn(dials)] {
+    take_step(edit paper, step, compose(paper))
+  }
+
+  expect check(paper).articles[0].pieces.map(piece => piece.block.page) == [1, 1, 1]
 }
 
 // The most rows in a run that have nothing printed in them, in a column beside any picture.

@@ -69,7 +69,10 @@ fn inks_of(piece: Piece) -> List<Area> {
 fn corner_of(piece: Piece, frame: Frame) -> Area? {
   (rect, notch) = (piece.block.rect, piece.block.notch)
   if notch.span == 0 { return none }
-  frame.area(
-    Rect { ..rect, span: notch.span, top: rect.top + notch.top, height: rect.height - notch.top }
-  )
+  frame.area(Rect {
+    ..rect,
+    span: notch.span,
+    top: rect.top + notch.top,
+    height: rect.height - notch.top,
+  })
 }

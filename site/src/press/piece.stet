@@ -53,11 +53,11 @@ pub fn pour(galley: Galley, need: Need, blocks: [Block], front: Frame, mark: Str
     rest = Rest { need, printed }
     var piece = fill_block(galley, rest, block, frame)
     if i > 0 {
-      piece.notices.push(continued_from(blocks[i - 1], block, mark, frame))
+      piece.notices.push(continued_from(blocks[i - 1], block, mark_for(i, blocks, mark), frame))
     }
 
     if blocks.get(i + 1) is some(next) {
-      piece.notices.push(continued_on(next, block, rest, mark, frame))
+      piece.notices.push(continued_on(next, block, rest, mark_for(i + 1, blocks, mark), frame))
     }
 
     pieces.push(piece)
@@ -172,6 +172,13 @@ fn print_text(lines: [TextLine], places: [(Int, Int)], frame: Frame) -> List<Pri
   }
 
   printed
+}
+
+// The mark that leads to one of a story's blocks. Its second jump within a page is numbered, and so
+// are any more, or two blocks there would say "(A) Continued from this page".
+fn mark_for(at: Int, blocks: [Block], mark: Str) -> Text {
+  jumps = blocks[..at].count(earlier => earlier.page == blocks[at].page)
+  if jumps < 2 { mark } else { "{mark}-{jumps}" }
 }
 
 const notice_font = Font { face: :serif_bold_italic }

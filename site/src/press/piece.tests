@@ -6,10 +6,10 @@ import ./words { spell }
 
 const front = Frame { columns: 4, text_size: 30 }
 
-// The story has six lines, and a head of four rows.
-fn poured(blocks: [Block]) -> List<Piece> {
+// The story has a head of four rows, and six lines unless it's given others.
+fn poured(blocks: [Block], body: Str = "a\nb\nc\nd\ne\nf") -> List<Piece> {
   dials = Dials { loudness: 1 }
-  story = Story { id: 1, headline: "Cat Found", body: "a\nb\nc\nd\ne\nf" }
+  story = Story { id: 1, headline: "Cat Found", body }
   galley = set_all([Manuscript(story, 0, dials, front)], dials, front).first() else panic("lost")
   if blocks.sum(block => block.items) != galley.lines.size + 1 { panic("the blocks don't add up") }
   pour(galley, need_of(galley, front), blocks, front, "A")
@@ -34,6 +34,19 @@ test "each part of a broken story says where the other is" {
   expect texts(pieces[0].notices) == ["Continued on page 2 (A)"]
   expect texts(pieces[1].notices) == ["(A) Continued from page 1"]
   expect pieces[0].notices[0].y == 8 * 36 + 27
+}
+
+test "no two parts on a page are headed alike" {
+  blocks = [1, 1, 1, 2, 2].map(page => block(page, 1, 7, 4))
+  pieces = poured([block(1, 1, 9, 5)] + blocks, body: "a\n".repeat(24))
+  expect pieces.map(piece => texts(piece.notices)) == [
+    ["Continued on this page (A)"],
+    ["(A) Continued from this page", "Continued on this page (A-2)"],
+    ["(A-2) Continued from this page", "Continued on this page (A-3)"],
+    ["(A-3) Continued from this page", "Continued on page 2 (A)"],
+    ["(A) Continued from page 1", "Continued on this page (A)"],
+    ["(A) Continued from this page"],
+  ]
 }
 
 test "the notice that a story goes on keeps clear of a picture that reaches the block's foot" {
