@@ -57,6 +57,7 @@ fn front_page_share(page: Page, edit rng: Rng) -> Int {
 fn best_gap(page: Page, rest: Rest, taken: [Rect], share: Int, edit rng: Rng) -> Rect? {
   var best: Rect? = none, least_cost = Int.max_value()
   for span in 1..=page.grid.columns {
+    if rest.would_tower(span) { continue }
     least = rest.least_height(span) else continue
     wanted = wanted_height(rest, span, share) else continue
     span_cost = rest.shape_cost(span) / 2 + rng.below(70)

@@ -9,6 +9,7 @@ import ./grid { Grid }
 import ./ink { check_ink, ink, moved, overlap, pieces_on }
 import ./paper { Heading, Picture, Shape }
 import ./reader { check_reading }
+import ./room { check_room }
 import ./words { spell }
 
 type Length = Int where 0 <= it <= 260
@@ -94,6 +95,7 @@ fn check(paper: Paper) -> Edition {
   check_reading(paper, edition)
   check_headlines(edition)
   check_fillers_give_way(edition)
+  check_room(edition)
   expect most_bare_rows(edition) < 7
   for article in edition.articles { check_picture_shows(article) }
   check_ink(edition)
@@ -231,6 +233,15 @@ test "news that's too long for two pages goes on to a third" {
   edition =
     check(Paper { stories: [Story { id: 1, headline: "Memoirs", body: numbered("w", 3000) }] })
   expect edition.pages.size == 3
+}
+
+test "a headline that needs many lines takes a spare column sooner than leave it to fillers" {
+  lead = Sketch { headline: 6, subheading: 0, body: 0, shape: 73 }
+  wordy = Sketch { ..lead, headline: 12, shape: 41 }
+  edition = check(paper_of([lead, wordy], Dials { columns: 6, era: :tabloid, loudness: 10 }, 0))
+  piece = edition.articles[1].pieces[0]
+  expect edition.pages.size == 1
+  expect piece.lines.count(line => line.look.role == :headline) > 6
 }
 
 test "a blank story is left out, and a little news is set larger than a lot" {

@@ -16,6 +16,9 @@ const shortest_picture = 200
 // its block's width.
 const most_fullness = 140
 
+// This is worse than sending the story to the next page, so a draft that can avoid it wins.
+const towering_cost = 2000
+
 pub fn need_of(galley: Galley, frame: Frame) -> Need {
   claim result.lines == galley.lines.size
 
@@ -62,8 +65,8 @@ fn head_for(galley: Galley, span: Size, frame: Frame) -> Head? {
   head = break_head(galley, frame.width_of(span))
   measure = galley.headline.measure_of(frame.width_of(span))
   fullness = 100 * widest(head.headline) / measure
-  is_cramped = fullness > most_fullness or head.headline.size > 2 * most_lines
-  if is_cramped and span < frame.columns { return none }
+  if fullness > most_fullness and span < frame.columns { return none }
+  is_towering = head.headline.size > 2 * most_lines and span < frame.columns
 
   // A row and a bit is left for the rule above the head and the space round it.
   rows = frame.rows_for(height_of(galley, head) + frame.leading() * 5 / 4)
@@ -82,8 +85,9 @@ fn head_for(galley: Galley, span: Size, frame: Frame) -> Head? {
     + 40 * max(head.headline.size - most_lines, 0)
     + 250 * max(galley.least_span - span, 0)
     + picture.awkwardness
+    + if is_towering { towering_cost } else { 0 }
 
-  Head { rows, awkwardness, picture_span: picture.span, picture_rows: picture.rows }
+  Head { rows, awkwardness, is_towering, picture_span: picture.span, picture_rows: picture.rows }
 }
 
 // The middle of a picture's room: all of it, or as much as leaves two thirds of the picture

@@ -14,8 +14,14 @@ const shallowest_notch = 4
 
 // The room that's taken above the text. The picture comes after `rows`, and text runs beside it.
 // `awkwardness` is how bad this head would look, such as with a headline that only half fills it.
-pub data Head { rows: Size, awkwardness: Int = 0, picture_span: Size = 0, picture_rows: Size = 0 }
-  where rows > 0
+// A towering headline has so many lines that it's only used to keep its space from fillers.
+pub data Head {
+  rows: Size,
+  awkwardness: Int = 0,
+  is_towering: Bool = false,
+  picture_span: Size = 0,
+  picture_rows: Size = 0,
+} where rows > 0
 
 // `heads[n]` is for a block of n columns, and is none if the headline won't go in one so narrow.
 pub data Need { lines: Size, heads: List<Head?> }
@@ -30,6 +36,8 @@ pub fn Rest.is_waiting(self) -> Bool { @printed < @need.items() }
 pub fn Rest.head(self, span: Size) -> Head? {
   if @printed > 0 { Head { rows: resuming_rows } } else { try @need.heads.get(span) }
 }
+
+pub fn Rest.would_tower(self, span: Size) -> Bool { @head(span) is some(head) and head.is_towering }
 
 fn Rest.lines(self) -> Int { @need.items() - max(@printed, 1) }
 
@@ -95,7 +103,7 @@ pub fn Need.usual_area(self) -> Int {
   rest = Rest { need: self, printed: 0 }
   var shapes = List<(Int, Int)>()
   for span in 1..@heads.size {
-    if rest.whole_height(span) is some(height) {
+    if not rest.would_tower(span) and rest.whole_height(span) is some(height) {
       shapes.push((rest.shape_cost(span), span * height))
     }
   }

@@ -1,0 +1,107 @@
+// A plain model of the room that a story needs, to hold against the room that fillers have. It goes
+// by the README and by the type that was printed, and shares no reckoning with head.stet or
+// need.stet.
+import ./edition { Article, Edition }
+import ./frame { Frame }
+import ./grid { Rect }
+import ./need { Rest }
+import ./printing { Look, Role }
+import ./words { Word }
+
+// No story, begun or not, is kept waiting by fillers that have room for it.
+pub fn check_room(edition: Edition) {
+  for span in 1..=edition.frame.columns {
+    depths = edition.fillers.map(it => deepest(it.map(filler => filler.slot.rect), span))
+    for rank, article in edition.articles {
+      pages = article.pieces.map(piece => piece.block.page)
+      for page in pages[0]..pages[pages.size - 1] {
+        expect depths[page - 1] < min(7, 2 + lines_after(article, page).ceil_div(span))
+      }
+
+      height = rows_to_begin(article, span, edition.frame) else continue
+      for page in 1..pages[0] { expect depths[page - 1] < height }
+
+      // It would have been given such a space, whether or not this layout happened to leave one.
+      rest = Rest { need: edition.pages[0].needs[rank], printed: 0 }
+      expect rest.fits(Rect { column: 0, span, top: 0, height })
+    }
+  }
+}
+
+// The height of the tallest rectangle of this width that the slots cover between them.
+fn deepest(slots: [Rect], span: Size) -> Int {
+  var most = 0
+  for corner in slots {
+    for left in corner.column..corner.right() {
+      for first in max(left - span + 1, 0)..=left {
+        floors = List.filled_by(span, i => floor_under(slots, first + i, corner.top))
+        most = max(most, (floors.min() else 0) - corner.top)
+      }
+    }
+  }
+
+  most
+}
+
+fn floor_under(slots: [Rect], column: Int, top: Int) -> Int {
+  slot = slots.first_where(it => it.column <= column < it.right() and it.top <= top < it.bottom())
+    else return top
+  floor_under(slots, column, slot.bottom())
+}
+
+// The lines of byline and text that are printed on later pages.
+fn lines_after(article: Article, page: Int) -> Int {
+  later = article.pieces.filter(piece => piece.block.page > page)
+  later.sum(piece => piece.lines.count(line => line.look.role is :byline | :text))
+}
+
+// Rows that are enough for the head, and for all the text or four lines a column and a notice.
+// There's none if a word of the headline is wider than the block.
+fn rows_to_begin(article: Article, span: Size, frame: Frame) -> Int? {
+  (width, row) = (frame.width_of(span), frame.leading())
+  if look_of(article, :headline) is some(look) {
+    if article.story.headline.any(word => word.width > width * 1000 / look.size) { return none }
+  }
+
+  // A row and a quarter is allowed for the rule above the head and the space round it.
+  headings = depth_of(article, :headline, width) + depth_of(article, :subheading, width)
+  head_rows = (headings + row * 5 / 4).ceil_div(row)
+  lines = min(lines_after(article, 0), 4 * span + 1)
+  shape = article.story.picture_shape else return head_rows + lines.ceil_div(span)
+
+  // The press chooses how many columns a picture takes, so this allows for each choice. Beside
+  // text, it may be a quarter taller than its shape.
+  var most = 0
+  for across in 1..=span {
+    natural = max(frame.width_of(across) * shape / 100, row)
+    height = min(if across < span { natural * 5 / 4 } else { natural }, 940)
+    caption = depth_of(article, :caption, frame.width_of(across)) + frame.text_size / 2
+    rows = (height + caption).ceil_div(row)
+    most = max(most, max(rows, (lines + across * rows).ceil_div(span)))
+  }
+
+  head_rows + most
+}
+
+fn look_of(article: Article, role: Role) -> Look? {
+  article.pieces[0].lines.first_where(line => line.look.role == role)?.look
+}
+
+fn depth_of(article: Article, role: Role, width: Int) -> Int {
+  look = look_of(article, role) else return 0
+  lines = article.pieces[0].lines.filter(line => line.look.role == role)
+  percent = if role != :headline { 120 } else if look.font.is_capitals { 92 } else { 105 }
+  count = line_count(lines.flat_map(line => line.words), width * 1000 / look.size)
+  count * (look.size * percent / 100)
+}
+
+// Each line takes as many words as fit.
+fn line_count(words: [Word], width: Int) -> Int {
+  var count = 0, used = 0
+  for word in words {
+    if count == 0 or used + word.width > width { (count, used) = (count + 1, 0) }
+    used += word.width + word.gap
+  }
+
+  count
+}
