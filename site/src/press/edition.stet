@@ -19,6 +19,8 @@ pub type Article {
   // Every word is printed exactly once, and in order.
   claim words_of(@pieces) == all_words(@story)
   claim every piece in @pieces { has_headline_size(piece.lines, @headline_size) }
+  // A reader is never sent back to an earlier page.
+  claim every i in 1..@pieces.size { @pieces[i - 1].block.page <= @pieces[i].block.page }
 
 // The articles are in order of importance.
 pub type Edition {
@@ -47,10 +49,17 @@ pub type Edition {
   claim every rank in 0..@articles.size {
     @articles[rank].pieces.map(piece => piece.block) == blocks_of(rank, @pages)
   }
+  // The pages are numbered from 1, and every part of a story is on one of them.
+  claim every i, page in @pages { page.number == i + 1 }
+  claim every article in @articles { is_within(article.pieces, @pages.size) }
   // The lead begins on the front page, whatever else wants the space.
   claim if @articles.size > 0 and could_hold_lead(@pages[0]) {
     @articles[0].pieces[0].block.page == 1
   }
+
+spec fn is_within(pieces: [Piece], last_page: Int) -> Bool {
+  every piece in pieces { 1 <= piece.block.page <= last_page }
+}
 
 spec fn is_left_over(page: Page, rect: Rect) -> Bool {
   page.grid.is_free(page.taken, rect)
@@ -83,7 +92,11 @@ fn make_edition(stories: [Manuscript], paper: Paper, frame: Frame) -> Edition {
         and articles[done].pieces.map(piece => piece.block) == blocks_of(done, pages)
     }
 
+    invariant every article in articles { is_within(article.pieces, pages.size) }
+
     blocks = blocks_of(rank, pages)
+    proof pages_come_in_order(rank, pages)
+    prove blocks == given_to(rank, pages)
     pieces = pour(galley, needs[rank], blocks, frame, mark(broken))
     articles.push(Article { story: galley.story, headline_size: galley.headline.size, pieces })
     if blocks.size > 1 { broken += 1 }
@@ -107,6 +120,25 @@ proof fn lead_comes_first(pages: [Page]) {
 
   prove pages.flat_map(page => page.blocks)
     == pages[0].blocks + pages[1..].flat_map(page => page.blocks)
+}
+
+proof fn pages_come_in_order(story: Int, pages: [Page]) {
+  require every i, page in pages { page.number == i + 1 }
+
+  spec blocks = given_to(story, pages)
+  claim every block in blocks { 1 <= block.page <= pages.size }
+  claim every i in 1..blocks.size { blocks[i - 1].page <= blocks[i].page }
+
+  if pages.size > 0 {
+    spec last = pages.size - 1
+    pages_come_in_order(story, pages[..last])
+    prove given_to(story, pages)
+      == given_to(story, pages[..last]) + pages[last].blocks.filter(block => block.story == story)
+  }
+}
+
+spec fn given_to(story: Int, pages: [Page]) -> [Block] {
+  pages.flat_map(page => page.blocks).filter(block => block.story == story)
 }
 
 fn blocks_of(story: Int, pages: [Page]) -> List<Block> {

@@ -43,7 +43,7 @@ pub fn Page.front(grid: Grid, needs: List<Need>) -> Page {
 }
 
 pub fn Page.next(self, grid: Grid) -> Page {
-  claim result.needs == @needs and result.before == @printed
+  claim result.needs == @needs and result.before == @printed and result.number == @number + 1
 
   Page { ..self, number: @number + 1, grid, before: @printed, blocks: [], taken: [] }
 }

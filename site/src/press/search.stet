@@ -11,8 +11,9 @@ const drafts_of_inside = 40
 // `front` is the front page, with just the pinned stories on it.
 pub fn lay_out(front: Page, inside: Grid, seed: Int) -> List<Page> {
   spec needs = front.needs.value
-  require front.before.all(count => count == 0)
+  require front.number == 1 and front.before.all(count => count == 0)
   claim result.size > 0 and grew_from(result[0], front)
+  claim every i, page in result { page.number == i + 1 }
   claim every page in result { is_full(page) and page.needs.value == needs }
   claim every story in 0..needs.size {
     items_of(story, result.flat_map(page => page.blocks)) == needs[story].items()
@@ -23,6 +24,7 @@ pub fn lay_out(front: Page, inside: Grid, seed: Int) -> List<Page> {
   var pages = List<Page>()
   while page.has_waiting_story() {
     invariant grew_from(pages.first() else page, front)
+    invariant page.number == pages.size + 1 and every i, done in pages { done.number == i + 1 }
     invariant is_full(page) and page.needs.value == needs
     invariant every done in pages { is_full(done) and done.needs.value == needs }
     invariant every story in 0..needs.size {
