@@ -66,10 +66,27 @@ spec fn is_left_over(page: Page, rect: Rect) -> Bool {
     and every story in 0..page.needs.size { not page.rest(story).fits(rect) }
 }
 
+// Whatever the shuffle, a story that its pin holds begins in the block that `pinned_front` gave it,
+// and just those stories are said to be held.
+spec fn keeps_pins(edition: Edition, pins: [Pin]) -> Bool {
+  stories = edition.articles.map(article => article.story)
+  pinned = pinned_front(pins, stories, edition.pages[0].needs.value, edition.frame.grid())
+  edition.held == pinned.blocks.map(block => stories[block.story].id)
+    and begin_as_pinned(edition.articles, pinned.blocks)
+}
+
+spec fn begin_as_pinned(articles: [Article], pinned: [Block]) -> Bool {
+  opaque
+  every rank, article in articles {
+    pinned.filter(block => block.story == rank).is_prefix_of(article.pieces.map(it => it.block))
+  }
+}
+
 pub fn compose(paper: Paper) -> Edition {
   // Every story that has anything in it is printed, and they keep their ranks.
   claim result.articles.map(article => article.story.id)
     == paper.stories.filter(story => not story.is_blank()).map(story => story.id)
+  claim keeps_pins(result, paper.pins_in_force)
 
   stories = paper.stories.filter(story => not story.is_blank())
   frame = choose_frame(stories, paper.dials)
@@ -78,6 +95,7 @@ pub fn compose(paper: Paper) -> Edition {
 
 fn make_edition(stories: [Manuscript], paper: Paper, frame: Frame) -> Edition {
   claim result.articles.map(article => article.story) == stories
+  claim keeps_pins(result, paper.pins_in_force)
 
   galleys = set_all(stories, paper.dials, frame)
   needs = galleys.map(galley => need_of(galley, frame))
@@ -103,6 +121,7 @@ fn make_edition(stories: [Manuscript], paper: Paper, frame: Frame) -> Edition {
   }
 
   proof lead_comes_first(pages)
+  proof pinned_blocks_come_first(articles, front.blocks, pages)
   fillers = plug(pages, frame, paper.dials.era, paper.shuffle)
   Edition {
     frame,
@@ -120,6 +139,22 @@ proof fn lead_comes_first(pages: [Page]) {
 
   prove pages.flat_map(page => page.blocks)
     == pages[0].blocks + pages[1..].flat_map(page => page.blocks)
+}
+
+proof fn pinned_blocks_come_first(articles: [Article], pinned: [Block], pages: [Page]) {
+  require pages.size > 0 and pinned.is_prefix_of(pages[0].blocks)
+  require every rank, article in articles {
+    article.pieces.map(piece => piece.block) == given_to(rank, pages)
+  }
+
+  claim begin_as_pinned(articles, pinned)
+
+  spec others = pages[0].blocks[pinned.size..] + pages[1..].flat_map(page => page.blocks)
+  prove pages.flat_map(page => page.blocks) == pinned + others
+  prove every rank in 0..articles.size {
+    given_to(rank, pages)
+      == pinned.filter(block => block.story == rank) + others.filter(block => block.story == rank)
+  }
 }
 
 proof fn pages_come_in_order(story: Int, pages: [Page]) {
