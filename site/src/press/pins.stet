@@ -30,20 +30,56 @@ pub fn pinned_front(pins: [Pin], stories: [Manuscript], needs: List<Need>, grid:
   page
 }
 
+// The pin was made on this grid, for a story that took as much room as this one does.
+spec fn still_suits(pin: Pin, rest: Rest, grid: Grid) -> Bool {
+  whole = rest.whole_height(pin.rect.span) else return false
+  pin.grid == grid
+    and rest.fits(pin.rect)
+    and pin.rect.height <= whole + most_padding
+    and (pin.rect.height >= whole or not pin.is_whole)
+}
+
 // Returns the pinned block, if the story is as it was. After a change to it or to the dials,
 // returns the nearest block that the story fits, or none if other pins have left no room.
 fn place_for(pin: Pin, page: Page, story: Size) -> Rect? {
+  claim if result is some(place) { page.has_space(story, place) }
+  claim if still_suits(pin, page.rest(story), page.grid) and page.has_space(story, pin.rect) {
+    result == pin.rect
+  }
+
   (grid, rest) = (page.grid, page.rest(story))
   wanted = rescaled(pin.rect, pin.grid, grid)
-  for span in wanted.span..=grid.columns {
+  for span in wanted.span..grid.columns + 1 {
+    invariant span == wanted.span
+      or not (still_suits(pin, rest, grid) and page.has_space(story, pin.rect))
+
     height = height_for(pin, rest, span, grid) else continue
     column = min(wanted.column, grid.columns - span)
-    places = List.filled_by(grid.rows, top => Rect { column, span, top, height })
-    free = places.filter(place => page.has_space(story, place))
-    if free.min_by(place => (place.top - wanted.top).abs()) is some(place) { return place }
+    if slid(Rect { column, span, top: wanted.top, height }, page, story) is some(it) { return it }
   }
 
   none
+}
+
+// Moves a block up or down, no further than it has to, to where the story has space.
+fn slid(wanted: Rect, page: Page, story: Size) -> Rect? {
+  require story < page.needs.size
+  claim if result is some(place) { page.has_space(story, place) }
+  claim if page.has_space(story, wanted) { result == wanted }
+
+  var best: Rect? = none
+  for top in 0..page.grid.rows {
+    invariant if best is some(place) {
+      page.has_space(story, place) and place == Rect { ..wanted, top: place.top }
+    }
+
+    invariant if wanted.top < top and page.has_space(story, wanted) { best == wanted }
+
+    is_nearer = best is not some(it) or (top - wanted.top).abs() < (it.top - wanted.top).abs()
+    if is_nearer and page.has_space(story, Rect { ..wanted, top }) { best = Rect { ..wanted, top } }
+  }
+
+  best
 }
 
 // Returns the nearest block that leaves the lead room. The story changes its width only if it has
@@ -84,6 +120,8 @@ fn distance(a: Rect, b: Rect, grid: Grid) -> Int {
 
 // The height that a pin asks for, in a block of this many columns.
 fn height_for(pin: Pin, rest: Rest, span: Size, grid: Grid) -> Size? {
+  claim if still_suits(pin, rest, grid) and span == pin.rect.span { result == pin.rect.height }
+
   (least, whole) = (try rest.least_height(span), try rest.whole_height(span))
   wanted = rescaled(pin.rect, pin.grid, grid).height
   var height = if pin.is_whole { whole } else { wanted.clamp(least, whole) }
@@ -93,10 +131,16 @@ fn height_for(pin: Pin, rest: Rest, span: Size, grid: Grid) -> Size? {
 
 // The same part of the sheet, on another grid.
 fn rescaled(rect: Rect, from: Grid, to: Grid) -> Rect {
+  claim if from == to and from.holds(rect) { result == rect }
+
   column = min(scaled(rect.column, from.columns, to.columns), to.columns - 1)
   span = max(scaled(rect.right(), from.columns, to.columns) - column, 1)
   top = scaled(rect.top, from.rows, to.rows)
   Rect { column, span, top, height: scaled(rect.bottom(), from.rows, to.rows) - top }
 }
 
-fn scaled(place: Int, from: Int, to: Int) -> Int { (2 * place * to + from) / (2 * from) }
+fn scaled(place: Int, from: Int, to: Int) -> Int {
+  claim if from == to > 0 and place >= 0 { result == place }
+
+  (2 * place * to + from) / (2 * from)
+}
