@@ -51,13 +51,13 @@ pub type Edition {
   }
   // The pages are numbered from 1, and every part of a story is on one of them.
   claim every i, page in @pages { page.number == i + 1 }
-  claim every article in @articles { is_within(article.pieces, @pages.size) }
+  claim every article in @articles { are_on_pages(article.pieces, @pages.size) }
   // The lead begins on the front page, whatever else wants the space.
   claim if @articles.size > 0 and could_hold_lead(@pages[0]) {
     @articles[0].pieces[0].block.page == 1
   }
 
-spec fn is_within(pieces: [Piece], last_page: Int) -> Bool {
+spec fn are_on_pages(pieces: [Piece], last_page: Int) -> Bool {
   every piece in pieces { 1 <= piece.block.page <= last_page }
 }
 
@@ -110,7 +110,7 @@ fn make_edition(stories: [Manuscript], paper: Paper, frame: Frame) -> Edition {
         and articles[done].pieces.map(piece => piece.block) == blocks_of(done, pages)
     }
 
-    invariant every article in articles { is_within(article.pieces, pages.size) }
+    invariant every article in articles { are_on_pages(article.pieces, pages.size) }
 
     blocks = blocks_of(rank, pages)
     proof pages_come_in_order(rank, pages)

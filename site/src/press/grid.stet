@@ -12,6 +12,11 @@ pub fn are_apart(a: Rect, b: Rect) -> Bool {
   a.right() <= b.column or b.right() <= a.column or a.bottom() <= b.top or b.bottom() <= a.top
 }
 
+pub spec fn is_within(inner: Rect, outer: Rect) -> Bool {
+  outer.column <= inner.column < inner.right() <= outer.right()
+    and outer.top <= inner.top < inner.bottom() <= outer.bottom()
+}
+
 // The bottom left corner that a block leaves free: its first `span` columns, below `top` rows.
 pub data Notch { span: Size = 0, top: Size = 0 }
 

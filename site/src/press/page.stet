@@ -1,5 +1,5 @@
 // One page, as it's filled with blocks. Whatever the search proposes comes through `Page.place`.
-import ./grid { Grid, Notch, Rect, are_apart }
+import ./grid { Grid, Notch, Rect, are_apart, is_within }
 import ./need { Need, Rest }
 
 // A block holds the next `items` items of a story. Stories are numbered by rank, from 0.
@@ -21,6 +21,9 @@ pub type Page {
 }
   claim @before.size == @needs.size and @printed.size == @needs.size
   claim @taken == @blocks.flat_map(block => block.rect.without(block.notch))
+  claim every rect in @taken {
+    any block in @blocks { is_within(rect, block.rect) }
+  }
   // The blocks are all on the page, and none overlaps another.
   claim every rect in @taken { @grid.holds(rect) }
   claim every later in 0..@taken.size {
@@ -100,6 +103,15 @@ fn has_space(rest: Rest, grid: Grid, taken: [Rect], rect: Rect) -> Bool {
 
 // This block would take the last room in which the lead could begin on the front page.
 pub fn Page.crowds_out_lead(self, story: Size, rect: Rect) -> Bool {
+  // If this were too fussy, pins would give way for nothing.
+  claim if result {
+    story > 0 and every block in @blocks { block.story > 0 }
+  }
+
+  claim every room: Rect {
+    if result and @has_space(story, rect) and @has_space(0, room) { not are_apart(rect, room) }
+  }
+
   if @number > 1 or story == 0 or @has_lead() { return false }
   taken = @taken + rect.without(@rest(story).notch(rect.span))
   room_for(@rest(0), @grid, taken) is none and @has_room_for_lead()
@@ -114,6 +126,11 @@ pub fn Page.accepts(self, story: Size, rect: Rect) -> Bool {
 // Does nothing unless the page accepts the block.
 pub fn Page.place(edit self, story: Size, rect: Rect) {
   claim grew_from(self, old self)
+  claim if (old self).accepts(story, rect) {
+    @blocks.size == old @blocks.size + 1
+      and @blocks[@blocks.size - 1].rect == rect
+      and @blocks[@blocks.size - 1].story == story
+  }
 
   if not @accepts(story, rect) { return }
   (items, notch) = (@rest(story).items_held(rect), @rest(story).notch(rect.span))

@@ -1,9 +1,9 @@
 // Holds pinned stories in their places on the front page.
 import ./draft { most_padding }
-import ./grid { Grid, Rect }
+import ./grid { Grid, Rect, are_apart }
 import ./manuscript { Manuscript }
 import ./need { Need, Rest }
-import ./page { Page }
+import ./page { Block, Page }
 import ./paper { Pin }
 
 // A front page that has just the pinned stories. Where two pins clash, the older one has its way.
@@ -12,9 +12,23 @@ pub fn pinned_front(pins: [Pin], stories: [Manuscript], needs: List<Need>, grid:
   claim result.needs.value == needs and result.before.all(count => count == 0)
   claim result.number == 1
 
+  // No pin moves or gives way without a reason.
+  spec can_stay = can_all_stay(pins, stories, needs, grid)
+  claim if can_stay { are_as_pinned(result.blocks, pins, stories) }
+
   var page = Page.front(grid, needs), giving_way = List<(Pin, Size)>()
-  for pin in pins {
+  for at, pin in pins {
+    invariant page.number == 1 and page.grid == grid and page.needs.value == needs
+    invariant page.before.all(count => count == 0)
+    invariant if can_stay {
+      giving_way.is_empty() and are_as_pinned(page.blocks, pins[..at], stories)
+    }
+
     rank = stories.find_where(story => story.id == pin.id) else continue
+    prove if can_stay { stays(pin, rank, page) } by {
+      next_pin_stays(pins, at, rank, stories, page)
+    }
+
     rect = place_for(pin, page, rank) else continue
     if page.crowds_out_lead(rank, rect) {
       giving_way.push((pin, rank))
@@ -24,19 +38,12 @@ pub fn pinned_front(pins: [Pin], stories: [Manuscript], needs: List<Need>, grid:
   }
 
   for (pin, rank) in giving_way {
+    invariant if can_stay { are_as_pinned(page.blocks, pins, stories) }
+
     if place_clear_of_lead(pin, page, rank) is some(rect) { page.place(rank, rect) }
   }
 
   page
-}
-
-// The pin was made on this grid, for a story that took as much room as this one does.
-spec fn still_suits(pin: Pin, rest: Rest, grid: Grid) -> Bool {
-  whole = rest.whole_height(pin.rect.span) else return false
-  pin.grid == grid
-    and rest.fits(pin.rect)
-    and pin.rect.height <= whole + most_padding
-    and (pin.rect.height >= whole or not pin.is_whole)
 }
 
 // Returns the pinned block, if the story is as it was. After a change to it or to the dials,
@@ -143,4 +150,74 @@ fn scaled(place: Int, from: Int, to: Int) -> Int {
   claim if from == to > 0 and place >= 0 { result == place }
 
   (2 * place * to + from) / (2 * from)
+}
+
+// The pin was made on this grid, for a story that took as much room as this one does.
+spec fn still_suits(pin: Pin, rest: Rest, grid: Grid) -> Bool {
+  whole = rest.whole_height(pin.rect.span) else return false
+  pin.grid == grid
+    and rest.fits(pin.rect)
+    and pin.rect.height <= whole + most_padding
+    and (pin.rect.height >= whole or not pin.is_whole)
+}
+
+spec fn are_as_pinned(blocks: [Block], pins: [Pin], stories: [Manuscript]) -> Bool {
+  blocks.size == pins.size and every i, pin in pins {
+    blocks[i].rect == pin.rect and blocks[i].story == rank_of(pin, stories)
+  }
+}
+
+spec fn rank_of(pin: Pin, stories: [Manuscript]) -> Size? {
+  stories.find_where(story => story.id == pin.id)
+}
+
+// Each pin suits a story of its own, none overlaps another, and they leave a space for the lead.
+spec fn can_all_stay(pins: [Pin], stories: [Manuscript], needs: [Need], grid: Grid) -> Bool {
+  stories.size == needs.size
+    and (every pin in pins {
+      rank_of(pin, stories) is some(rank)
+        and still_suits(pin, Rest { need: needs[rank], printed: 0 }, grid)
+    })
+    and (every i, pin in pins {
+      every older in 0..i {
+        pins[older].id != pin.id and are_apart(pins[older].rect, pin.rect)
+      }
+    })
+    and needs.size > 0
+    and any room: Rect { is_left_for_lead(room, pins, stories[0].id, needs[0], grid) }
+}
+
+spec fn is_left_for_lead(room: Rect, pins: [Pin], lead: Int, need: Need, grid: Grid) -> Bool {
+  grid.holds(room)
+    and Rest { need, printed: 0 }.fits(room)
+    and every pin in pins { pin.id == lead or are_apart(pin.rect, room) }
+}
+
+// The page will give this pin its own block.
+spec fn stays(pin: Pin, rank: Size, page: Page) -> Bool {
+  still_suits(pin, page.rest(rank), page.grid)
+    and page.has_space(rank, pin.rect)
+    and if page.crowds_out_lead(rank, pin.rect) returns is_crowding { not is_crowding }
+}
+
+// The blocks so far are the older pins', and those keep clear of this pin and of the lead's room.
+proof fn next_pin_stays(pins: [Pin], at: Int, rank: Size, stories: [Manuscript], page: Page) {
+  require 0 <= at < pins.size and rank_of(pins[at], stories) == rank
+  require can_all_stay(pins, stories, page.needs.value, page.grid)
+  require page.before.all(count => count == 0) and are_as_pinned(page.blocks, pins[..at], stories)
+  claim stays(pins[at], rank, page)
+
+  prove every block in page.blocks { block.story != rank and are_apart(block.rect, pins[at].rect) }
+  prove page.printed[rank] == 0
+  prove page.has_space(rank, pins[at].rect)
+  prove every room: Rect {
+    if is_left_for_lead(room, pins, stories[0].id, page.needs[0], page.grid)
+        and rank > 0
+        and every block in page.blocks { block.story > 0 } {
+      page.has_space(0, room) and are_apart(pins[at].rect, room)
+    }
+  } by {
+    prove every block in page.blocks { are_apart(block.rect, room) }
+    prove page.printed[0] == 0
+  }
 }

@@ -1,5 +1,5 @@
 // Cuts the holes that the stories have left into slots, each of which takes one filler.
-import ./grid { Grid, Rect }
+import ./grid { Grid, Rect, is_within }
 import ./page { Page }
 
 // A strip only has room for one line. A guest book takes what's too large to fill with boxes.
@@ -38,11 +38,6 @@ fn guest_book(grid: Grid, taken: [Rect]) -> List<Rect> {
   }
 
   largest
-}
-
-spec fn is_within(inner: Rect, outer: Rect) -> Bool {
-  outer.column <= inner.column < inner.right() <= outer.right()
-    and outer.top <= inner.top < inner.bottom() <= outer.bottom()
 }
 
 fn divide(hole: Rect) -> List<Slot> {
