@@ -4,12 +4,13 @@ import ./frame { Frame }
 import ./galley { Galley, set_all }
 import ./grid { Rect }
 import ./head { need_of }
-import ./manuscript { Manuscript, all_words }
+import ./manuscript { Manuscript, all_words, is_copy_of }
 import ./page { Block, Page, could_hold_lead, is_full }
-import ./paper { Dials, Paper, Pin, Story }
+import ./paper { Dials, Paper, Pin, Story, story_reading }
 import ./piece { Piece, has_headline_size, pour, words_of }
 import ./pins { pinned_front }
 import ./search { lay_out }
+import ./words { spelling }
 
 pub type Article {
   pub readonly story: Manuscript,
@@ -84,8 +85,14 @@ spec fn begin_as_pinned(articles: [Article], pinned: [Block]) -> Bool {
 
 pub fn compose(paper: Paper) -> Edition {
   // Every story that has anything in it is printed, and they keep their ranks.
-  claim result.articles.map(article => article.story.id)
-    == paper.stories.filter(story => not story.is_blank()).map(story => story.id)
+  spec written = paper.stories.filter(story => not story.is_blank())
+  claim result.articles.map(article => article.story.id) == written.map(story => story.id)
+
+  // What's printed of each is just the words that were typed, each once and in order.
+  claim every rank, story in written {
+    spelling(words_of(result.articles[rank].pieces)) == story_reading(story)
+  }
+
   claim keeps_pins(result, paper.pins_in_force)
 
   stories = paper.stories.filter(story => not story.is_blank())
@@ -185,6 +192,8 @@ fn mark(number: Int) -> Text {
 }
 
 fn manuscripts(stories: [Story], dials: Dials, frame: Frame) -> List<Manuscript> {
+  claim result.size == stories.size and every i, story in stories { is_copy_of(result[i], story) }
+
   List.filled_by(stories.size, rank => Manuscript(stories[rank], rank, dials, frame))
 }
 

@@ -1,9 +1,10 @@
 // A story's words, measured in the fonts that they'll be printed in.
 import ./faces { Font, em }
 import ./frame { Frame }
-import ./paper { Dials, Shape, Story }
+import ./paper { Dials, Shape, Story, story_reading }
 import ./style
-import ./words { Word, measure }
+import ./typed { lines_of, nothing_reads_empty, reading }
+import ./words { Word, measure, spelling }
 
 pub const text_font = Font { face: :serif }
 pub const caption_font = Font { face: :serif_italic }
@@ -30,7 +31,18 @@ pub spec fn all_words(story: Manuscript) -> [Word] {
   head_words(story) + story.byline + story.paragraphs.flat_map(words => words)
 }
 
+// It has just the words that were typed, and its headline is the one that was typed.
+pub spec fn is_copy_of(measured: Manuscript, story: Story) -> Bool {
+  opaque
+  measured.id == story.id
+    and spelling(all_words(measured)) == story_reading(story)
+    and spelling(measured.headline) == reading(story.headline)
+}
+
 pub fn Manuscript.new(story: Story, rank: Int, dials: Dials, frame: Frame) -> Manuscript {
+  claim is_copy_of(result, story)
+
+  proof nothing_reads_empty()
   fonts = style.period(dials.era)
   widest_word = frame.width_of(1) * em / frame.text_size - em
   Manuscript {
@@ -40,6 +52,21 @@ pub fn Manuscript.new(story: Story, rank: Int, dials: Dials, frame: Frame) -> Ma
     picture_shape: story.picture?.shape,
     caption: measure(story.caption(), caption_font, widest_word),
     byline: measure(story.byline, fonts.label, widest_word),
-    paragraphs: story.body.lines().map(paragraph => measure(paragraph, text_font, widest_word)),
+    paragraphs: measure_paragraphs(story.body, widest_word),
   }
+}
+
+fn measure_paragraphs(body: Str, widest_word: Int) -> List<List<Word>> {
+  claim spelling(result.flat_map(words => words)) == reading(body)
+
+  lines = lines_of(body)
+  var paragraphs = List<List<Word>>()
+  for i, line in lines {
+    invariant spelling(paragraphs.flat_map(words => words))
+      == lines[..i].flat_map(it => reading(it))
+
+    paragraphs.push(measure(line, text_font, widest_word))
+  }
+
+  paragraphs
 }

@@ -2,6 +2,7 @@
 import json { Json }
 import unicode
 import ./grid { Grid, Rect }
+import ./typed { has_words, reading }
 
 // A story's head has to fit on one page, so its parts have a limit. Its text has none.
 pub const longest_heading = 140
@@ -67,5 +68,22 @@ pub fn Story.word_count(self) -> Int {
   [@headline[..], @subheading, @caption(), @byline, @body].sum(text => unicode.words(text).size)
 }
 
+// All that was typed for a story, in the order that it's to be read.
+pub spec fn story_reading(story: Story) -> [Int] {
+  reading(story.headline)
+    + reading(story.subheading)
+    + (if story.picture is some(picture) { reading(picture.caption) } else { [] })
+    + reading(story.byline)
+    + reading(story.body)
+}
+
 // A story that has only just been added takes no room on the page.
-pub fn Story.is_blank(self) -> Bool { @word_count() == 0 and @picture is none }
+pub fn Story.is_blank(self) -> Bool {
+  claim result == (story_reading(self).size == 0 and @picture is none)
+
+  @picture is none
+    and not (has_words(@headline)
+      or has_words(@subheading)
+      or has_words(@byline)
+      or has_words(@body))
+}

@@ -1,17 +1,38 @@
 // Text as a list of measured words, which is what the rest of the press works with.
 import unicode
 import ./faces { Font }
+import ./typed { reading, split }
 
 // `gap` is the space that follows. It's 0 only where a very long word goes on in the next part.
 pub data Word { text: Text, width: Int, gap: Int }
 
+// The characters that these words put on the page.
+pub spec fn spelling(words: [Word]) -> [Int] {
+  words.flat_map(word => if word.gap > 0 {
+    utf8_chars(word.text) + [32]
+  } else {
+    utf8_chars(word.text)
+  })
+}
+
 // A word that's wider than `widest`, such as a web address, is cut into parts that aren't.
 pub fn measure(text: Str, font: Font, widest: Int) -> List<Word> {
+  claim spelling(result) == reading(text)
+
+  (whole_words, space) = (split(text), max(font.space(), 1))
   var words = List<Word>()
-  for word in unicode.words(text) {
+  for at, word in whole_words {
+    invariant spelling(words) == whole_words[..at].flat_map(done => utf8_chars(done) + [32])
+
+    spec before = spelling(words)
     parts = cut_to_fit(word, font, widest)
     for i, part in parts {
-      gap = if i + 1 == parts.size { font.space() } else { 0 }
+      invariant spelling(words)
+        == before
+          + parts[..i].flat_map(done => utf8_chars(done))
+          + if i == parts.size { [32] } else { [] }
+
+      gap = if i + 1 == parts.size { space } else { 0 }
       words.push(Word { text: part, width: font.width(part), gap })
     }
   }
@@ -20,18 +41,25 @@ pub fn measure(text: Str, font: Font, widest: Int) -> List<Word> {
 }
 
 fn cut_to_fit(word: Str, font: Font, widest: Int) -> List<Text> {
+  claim result.size > 0 and result.flat_map(part => utf8_chars(part)) == utf8_chars(word)
+
   if font.width(word) <= widest { return [word] }
 
-  var parts = List<Text>(), part = ""
+  var parts = List<Text>(), rest = word, size = 0
   for letter in unicode.graphemes(word) {
-    if not part.is_empty() and font.width(part + letter) > widest {
-      parts.push(replace(edit part, ""))
+    invariant parts.flat_map(part => utf8_chars(part)) + utf8_chars(rest) == utf8_chars(word)
+
+    if size > 0 and font.width(rest[..size + letter.size]) > widest {
+      parts.push(rest[..size])
+      proof utf8_chars_cut(rest, size)
+      (rest, size) = (rest[size..], 0)
     }
 
-    part.add(letter)
+    size += letter.size
   }
 
-  parts + [part]
+  parts.push(rest)
+  parts
 }
 
 pub fn width_of(words: [Word]) -> Int {
@@ -41,5 +69,19 @@ pub fn width_of(words: [Word]) -> Int {
 
 // Each whole word is followed by a space, so that a run of lines reads as the text did.
 pub fn spell(words: [Word]) -> Text {
-  words.map(word => if word.gap > 0 { "{word.text} " } else { word.text }).join("")
+  claim utf8_chars(result) == spelling(words)
+
+  var text = ""
+  for i, word in words {
+    invariant utf8_chars(text) == spelling(words[..i])
+
+    proof utf8_chars_join(text, word.text)
+    text.add(word.text)
+    if word.gap > 0 {
+      proof utf8_push(text, 32)
+      text.push_char(' ')
+    }
+  }
+
+  text
 }
