@@ -1,6 +1,6 @@
 // The changes that can be made to a paper's stories and pins.
 import ./edition { Edition }
-import ./paper { Paper, Pin, Story }
+import ./paper { Paper, Pin, Story, story_reading }
 
 // Every change goes through here, so that the pins are in force before anything can move.
 pub fn apply(edit paper: Paper, change: fn(edit Paper)) {
@@ -41,14 +41,27 @@ pub fn rank_of(paper: Paper, id: Int) -> Size? { paper.stories.find_where(story 
 
 // Adds a story as the least important, with an id that no other has.
 pub fn add(edit paper: Paper, story: Story) {
+  claim paper.stories.last() is some(added)
+    and paper.stories == old paper.stories + [Story { ..story, id: added.id }]
+    and every other in old paper.stories { other.id != added.id }
+
   id = (paper.stories.map(other => other.id).max() else 0) + 1
   paper.stories.push(Story { ..story, id })
 }
 
 pub fn add_all(edit paper: Paper, stories: [Story], is_replacing: Bool) {
+  spec kept = if is_replacing { [] } else { readings(old paper.stories) }
+  claim readings(paper.stories) == kept + readings(stories)
+
   if is_replacing { (paper.stories, paper.pins) = ([], []) }
-  for story in stories { add(edit paper, story) }
+  for i, story in stories {
+    invariant readings(paper.stories) == kept + readings(stories[..i])
+
+    add(edit paper, story)
+  }
 }
+
+spec fn readings(stories: [Story]) -> [Int] { stories.flat_map(story => story_reading(story)) }
 
 // Does nothing if the story has gone, as it may have in another tab.
 pub fn revise(edit paper: Paper, id: Int, change: fn(edit Story)) {
@@ -56,6 +69,8 @@ pub fn revise(edit paper: Paper, id: Int, change: fn(edit Story)) {
 }
 
 pub fn move_to(edit paper: Paper, id: Int, rank: Size) {
+  claim is_permutation(paper.stories, old paper.stories)
+
   from = rank_of(paper, id) else return
   story = paper.stories.remove(from)
   paper.stories.insert(min(rank, paper.stories.size), story)

@@ -1,14 +1,21 @@
 // Finds the stories in a piece of pasted text. It only guesses what each line is for: every word
 // ends up in some story, in the order that it came.
 import unicode
-import ./paper { Heading, Story }
+import ./paper { Heading, Story, story_reading }
+import ./typed { joins_at_gap, lines_of, nothing_reads_empty, reading, trim }
 
 const most_headline_words = 12
 
 pub fn stories_in(text: Str) -> List<Story> {
-  lines = text.lines().map(line => unicode.trim(line))
+  claim result.flat_map(story => story_reading(story)) == reading(text)
+
+  lines = trimmed_lines(text)
   var stories = List<Story>(), story = Story { id: 0 }
+  proof nothing_reads_empty()
   for i, line in lines {
+    invariant stories.flat_map(done => story_reading(done)) + story_reading(story)
+      == lines[..i].flat_map(done => reading(done))
+
     if line.is_empty() { continue }
     may_begin = story.is_blank() or (lines[i - 1].is_empty() and not story.body.is_empty())
     if may_begin and as_heading(line, next: lines.get(i + 1) else "") is some(headline) {
@@ -23,8 +30,24 @@ pub fn stories_in(text: Str) -> List<Story> {
   stories
 }
 
+fn trimmed_lines(text: Str) -> List<Text> {
+  claim result.flat_map(line => reading(line)) == reading(text)
+
+  lines = lines_of(text)
+  var trimmed = List<Text>()
+  for i, line in lines {
+    invariant trimmed.flat_map(done => reading(done)) == lines[..i].flat_map(done => reading(done))
+
+    trimmed.push(trim(line))
+  }
+
+  trimmed
+}
+
 // A heading is short, and is neither a sentence nor the start of one that runs on to the next line.
 fn as_heading(line: Str, next: Str = "") -> Heading? {
+  claim if result is some(heading) { heading == line }
+
   is_sentence = [".", ",", ":", ";", ".”", ".\""].any(ending => line.ends_with(ending))
   if is_sentence or is_run_on(next) or unicode.words(line).size > most_headline_words {
     return none
@@ -39,12 +62,17 @@ fn is_run_on(line: Str) -> Bool {
 }
 
 fn add_line(edit story: Story, line: Str) {
+  claim story_reading(story) == story_reading(old story) + reading(line)
+
+  proof nothing_reads_empty()
   may_be_byline = story.body.is_empty() and story.byline.is_empty() and line.starts_with("By ")
   if may_be_byline and as_heading(line) is some(byline) {
     story.byline = byline
   } else if story.body.is_empty() {
     story.body = line
   } else {
+    proof joins_at_gap(story.body, ' ', line)
+    proof joins_at_gap(story.body, '\n', line)
     story.body += if is_run_on(line) { " {line}" } else { "\n{line}" }
   }
 }

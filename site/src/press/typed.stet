@@ -1,5 +1,5 @@
 // What the words of a typed text are. Each claim that words are kept goes back to `reading`.
-// `unicode.words` splits text in the same way, but makes no claim that a proof could use.
+// `unicode.words` and `unicode.trim` give the same answers, but no claim that a proof could use.
 
 // The characters that a text should have in print: each word in turn, with one space after it.
 pub spec fn reading(text: [u8]) -> [Int] { tidied(utf8_chars(text)) }
@@ -83,6 +83,35 @@ pub fn lines_of(text: Str) -> List<Str> {
   text.lines()
 }
 
+// Returns the text without the white space at either end.
+pub fn trim(text: Str) -> Text {
+  claim reading(result) == reading(text)
+
+  var kept = "", gaps = ""
+  for char in text.chars {
+    invariant every code in utf8_chars(gaps) { is_gap(code) }
+    invariant tidied(utf8_chars(kept) + utf8_chars(gaps) + utf8_chars(_rest)) == reading(text)
+    invariant kept.size > 0 or gaps.size == 0
+
+    if not parts_words(char) {
+      proof utf8_chars_join(kept, gaps)
+      kept.add(gaps)
+      proof utf8_push(kept, Int(char))
+      kept.push_char(char)
+      gaps = ""
+    } else if not kept.is_empty() {
+      proof utf8_push(gaps, Int(char))
+      gaps.push_char(char)
+    } else {
+      proof splits_at_gap([], Int(char), utf8_chars(_rest))
+      proof one_word([])
+    }
+  }
+
+  proof ignores_last_gaps(utf8_chars(kept), utf8_chars(gaps))
+  kept
+}
+
 // Two texts with white space between them read as one and then the other.
 pub proof fn joins_at_gap(before: [u8], gap: u8, after: [u8]) {
   require is_utf8(before) and gap is ' ' | '\n' | '\r'
@@ -125,6 +154,20 @@ proof fn splits_at_gap(before: [Int], gap: Int, after: [Int]) {
   claim tidied(before + [gap] + after) == tidied(before) + tidied(after)
 
   parts_join_at_gap(before, gap, after)
+}
+
+proof fn ignores_last_gaps(chars: [Int], gaps: [Int]) {
+  require every code in gaps { is_gap(code) }
+  decreases gaps.size
+  claim tidied(chars + gaps) == tidied(chars)
+
+  if gaps.last() is some(last) {
+    spec others = gaps[..gaps.size - 1]
+    ignores_last_gaps(chars, others)
+    splits_at_gap(chars + others, last, [])
+    one_word([])
+    prove chars + gaps == chars + others + [last] + []
+  }
 }
 
 proof fn parts_join_at_gap(before: [Int], gap: Int, after: [Int]) {

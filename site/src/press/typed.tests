@@ -15,8 +15,9 @@ table Token | text: Str {
 
 expect split(" Twins!\u{a0}\r\nBoth  well. ") == ["Twins!", "Both", "well."]
 
-test "words are split as the standard library splits them" (tokens: List<Token>, ending: Text) {
+test "text is split and trimmed as by the standard library" (tokens: List<Token>, ending: Text) {
   text = tokens.map(token => token.text).join("") + ending
   expect split(text) == unicode.words(text).map(word => Text(word))
+  expect trim(text) == unicode.trim(text)
   expect has_words(text) == (unicode.words(text).size > 0)
 }
