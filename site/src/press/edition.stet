@@ -7,9 +7,10 @@ import ./head { need_of }
 import ./manuscript { Manuscript, all_words, is_copy_of }
 import ./page { Block, Page, could_hold_lead, is_full }
 import ./paper { Dials, Paper, Pin, Story, story_reading }
-import ./piece { Piece, has_headline_size, pour, words_of }
+import ./piece { Piece, has_headline_size, headline_of, pour, words_of }
 import ./pins { pinned_front }
 import ./search { lay_out }
+import ./typed { reading }
 import ./words { spelling }
 
 pub type Article {
@@ -19,6 +20,8 @@ pub type Article {
 }
   // Every word is printed exactly once, and in order.
   claim words_of(@pieces) == all_words(@story)
+  // The headline's words, and no others, are set as a headline, and all at one size.
+  claim headline_of(@pieces) == @story.headline
   claim every piece in @pieces { has_headline_size(piece.lines, @headline_size) }
   // A reader is never sent back to an earlier page.
   claim every i in 1..@pieces.size { @pieces[i - 1].block.page <= @pieces[i].block.page }
@@ -91,6 +94,7 @@ pub fn compose(paper: Paper) -> Edition {
   // What's printed of each is just the words that were typed, each once and in order.
   claim every rank, story in written {
     spelling(words_of(result.articles[rank].pieces)) == story_reading(story)
+      and spelling(headline_of(result.articles[rank].pieces)) == reading(story.headline)
   }
 
   claim keeps_pins(result, paper.pins_in_force)

@@ -30,6 +30,14 @@ pub spec fn has_headline_size(lines: [PrintedLine], size: Int) -> Bool {
   every line in lines { line.look.role != :headline or line.look.size == size }
 }
 
+pub spec fn headline_in(lines: [PrintedLine]) -> [Word] {
+  words_printed(lines.filter(line => line.look.role == :headline))
+}
+
+pub spec fn headline_of(pieces: [Piece]) -> [Word] {
+  pieces.flat_map(piece => headline_in(piece.lines))
+}
+
 // The words of a story's first `items` items.
 spec fn words_before(galley: Galley, items: Int) -> [Word] {
   if items == 0 { return [] }
@@ -40,6 +48,7 @@ spec fn words_before(galley: Galley, items: Int) -> [Word] {
 pub fn pour(galley: Galley, need: Need, blocks: [Block], front: Frame, mark: Str) -> List<Piece> {
   proved require blocks.sum(block => block.items) == galley.lines.size + 1
   claim words_of(result) == all_words(galley.story)
+  claim headline_of(result) == galley.story.headline
   claim every piece in result { has_headline_size(piece.lines, galley.headline.size) }
   claim result.map(piece => piece.block) == blocks
 
@@ -48,6 +57,7 @@ pub fn pour(galley: Galley, need: Need, blocks: [Block], front: Frame, mark: Str
     invariant printed == blocks[..i].sum(earlier => earlier.items)
       and printed <= galley.lines.size + 1
     invariant words_of(pieces) == words_before(galley, printed)
+    invariant headline_of(pieces) == if printed == 0 { [] } else { galley.story.headline }
 
     frame = front.for_page(block.page)
     rest = Rest { need, printed }
@@ -73,6 +83,8 @@ fn fill_block(galley: Galley, rest: Rest, block: Block, frame: Frame) -> Piece {
   claim words_before(galley, rest.printed) + words_printed(result.lines)
     == words_before(galley, end)
   claim has_headline_size(result.lines, galley.headline.size) and result.block == block
+  claim headline_in(result.lines)
+    == if rest.printed == 0 and end > 0 { galley.story.headline } else { [] }
 
   head = proportions(rest, block.rect).0
   (area, span) = (frame.area(block.rect), block.rect.span)
@@ -112,6 +124,7 @@ fn proportions(rest: Rest, rect: Rect) -> (Head, Size) {
 fn print_head(galley: Galley, width: Int, depth: Int, frame: Frame) -> List<PrintedLine> {
   claim words_printed(result) == galley.story.headline + galley.story.subheading
   claim has_headline_size(result, galley.headline.size)
+  claim headline_in(result) == galley.story.headline
 
   head = break_head(galley, width)
   (large, small) = (galley.headline, galley.subheading)
@@ -131,7 +144,7 @@ fn picture_area(galley: Galley, head: Head, span: Size, frame: Frame) -> Area {
 
 fn print_caption(galley: Galley, picture: Area) -> List<PrintedLine> {
   claim words_printed(result) == galley.story.caption
-  claim has_headline_size(result, galley.headline.size)
+  claim every line in result { line.look.role == :caption }
 
   (lines, look) = (break_caption(galley, picture.width), galley.caption)
   baseline = picture.y + picture.height + leading_of(look)
