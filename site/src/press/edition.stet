@@ -3,9 +3,10 @@ import ./fillers { Filler, plug }
 import ./frame { Frame }
 import ./galley { Galley, set_all }
 import ./grid { Rect }
-import ./head { need_of }
+import ./head { are_modest, needs_of }
 import ./manuscript { Manuscript, all_words, is_copy_of }
-import ./page { Block, Page, could_hold_lead, is_full }
+import ./need { Need }
+import ./page { Block, Page, could_hold_lead, is_full, items_of }
 import ./paper { Dials, Paper, Pin, Story, story_reading }
 import ./piece { Piece, has_headline_size, headline_of, pour, words_of }
 import ./pins { pinned_front }
@@ -51,7 +52,7 @@ pub type Edition {
   }
   // A story is printed in just the blocks that the pages gave it.
   claim every rank in 0..@articles.size {
-    @articles[rank].pieces.map(piece => piece.block) == blocks_of(rank, @pages)
+    @articles[rank].pieces.map(piece => piece.block) == given_to(rank, @pages)
   }
   // The pages are numbered from 1, and every part of a story is on one of them.
   claim every i, page in @pages { page.number == i + 1 }
@@ -109,28 +110,10 @@ fn make_edition(stories: [Manuscript], paper: Paper, frame: Frame) -> Edition {
   claim keeps_pins(result, paper.pins_in_force)
 
   galleys = set_all(stories, paper.dials, frame)
-  needs = galleys.map(galley => need_of(galley, frame))
+  needs = needs_of(galleys, frame)
   front = pinned_front(paper.pins_in_force, stories, needs, frame.grid())
   pages = lay_out(front, frame.for_page(2).grid(), paper.shuffle)
-  var articles = List<Article>(), broken = 0
-  for rank, galley in galleys {
-    invariant articles.size == rank
-    invariant every done in 0..rank {
-      articles[done].story == galleys[done].story
-        and articles[done].headline_size == galleys[done].headline.size
-        and articles[done].pieces.map(piece => piece.block) == blocks_of(done, pages)
-    }
-
-    invariant every article in articles { are_on_pages(article.pieces, pages.size) }
-
-    blocks = blocks_of(rank, pages)
-    proof pages_come_in_order(rank, pages)
-    prove blocks == given_to(rank, pages)
-    pieces = pour(galley, needs[rank], blocks, frame, mark(broken))
-    articles.push(Article { story: galley.story, headline_size: galley.headline.size, pieces })
-    if blocks.size > 1 { broken += 1 }
-  }
-
+  articles = pour_all(galleys, needs, pages, frame)
   proof lead_comes_first(pages)
   proof pinned_blocks_come_first(articles, front.blocks, pages)
   fillers = plug(pages, frame, paper.dials.era, paper.shuffle)
@@ -143,10 +126,44 @@ fn make_edition(stories: [Manuscript], paper: Paper, frame: Frame) -> Edition {
   }
 }
 
+fn pour_all(galleys: [Galley], needs: [Need], pages: [Page], frame: Frame) -> List<Article> {
+  // The needs by which the pages were judged to be full are these stories' own, and not overstated.
+  proved require are_modest(needs, galleys, frame)
+  proved require every i, page in pages { page.number == i + 1 and page.needs.value == needs }
+  proved require every rank, galley in galleys {
+    items_of(rank, pages.flat_map(page => page.blocks)) == galley.lines.size + 1
+  }
+
+  claim result.size == galleys.size
+  claim every rank, article in result { is_poured(article, rank, galleys[rank], pages) }
+
+  var articles = List<Article>(), broken = 0
+  for rank, galley in galleys {
+    invariant articles.size == rank
+    invariant every done, article in articles { is_poured(article, done, galleys[done], pages) }
+
+    blocks = blocks_of(rank, pages)
+    proof pages_come_in_order(rank, pages)
+    prove blocks == given_to(rank, pages)
+    pieces = pour(galley, needs[rank], blocks, frame, mark(broken))
+    articles.push(Article { story: galley.story, headline_size: galley.headline.size, pieces })
+    if blocks.size > 1 { broken += 1 }
+  }
+
+  articles
+}
+
+spec fn is_poured(article: Article, rank: Int, galley: Galley, pages: [Page]) -> Bool {
+  article.story == galley.story
+    and article.headline_size == galley.headline.size
+    and article.pieces.map(piece => piece.block) == given_to(rank, pages)
+    and are_on_pages(article.pieces, pages.size)
+}
+
 // A full front page has no room for the lead, and it kept room until the lead had begun.
 proof fn lead_comes_first(pages: [Page]) {
   require pages.size > 0 and pages[0].number == 1 and is_full(pages[0])
-  claim if could_hold_lead(pages[0]) { blocks_of(0, pages).first()?.page == 1 }
+  claim if could_hold_lead(pages[0]) { given_to(0, pages).first()?.page == 1 }
 
   prove pages.flat_map(page => page.blocks)
     == pages[0].blocks + pages[1..].flat_map(page => page.blocks)
@@ -213,7 +230,7 @@ fn choose_frame(stories: [Story], dials: Dials) -> Frame {
   while low < high {
     frame.text_size = (low + high + 1) / 2
     galleys = set_all(manuscripts(stories, dials, frame), dials, frame)
-    front = Page.front(frame.grid(), galleys.map(galley => need_of(galley, frame)))
+    front = Page.front(frame.grid(), needs_of(galleys, frame))
     area = front.needs.sum(need => need.usual_area())
     if 100 * area <= 88 * frame.grid().area()
         and (stories.is_empty() or front.has_room_for_lead()) {

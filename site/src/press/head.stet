@@ -19,11 +19,64 @@ const most_fullness = 140
 // This is worse than sending the story to the next page, so a draft that can avoid it wins.
 const towering_cost = 2000
 
+pub fn needs_of(galleys: [Galley], frame: Frame) -> List<Need> {
+  claim result.size == galleys.size
+  claim every i, galley in galleys { result[i].lines == galley.lines.size }
+  claim are_modest(result, galleys, frame)
+
+  galleys.map(galley => need_of(galley, frame))
+}
+
+pub spec fn are_modest(needs: [Need], galleys: [Galley], frame: Frame) -> Bool {
+  opaque
+  needs.size == galleys.size and every i, galley in galleys { is_modest(needs[i], galley, frame) }
+}
+
 pub fn need_of(galley: Galley, frame: Frame) -> Need {
   claim result.lines == galley.lines.size
+  claim is_modest(result, galley, frame)
 
   heads = List.filled_by(frame.columns + 1, span => head_for(galley, span, frame))
   Need { lines: galley.lines.size, heads }
+}
+
+// Fillers get whatever a story is reckoned not to fit, so its need mustn't be overstated. It's only
+// refused a width that a word of its headline won't go in, and its head has no row to spare.
+spec fn is_modest(need: Need, galley: Galley, frame: Frame) -> Bool {
+  opaque
+  need.lines == galley.lines.size
+    and need.heads.size == frame.columns + 1
+    and every span in 1..need.heads.size { is_modest_head(need.heads[span], galley, span, frame) }
+}
+
+spec fn is_modest_head(found: Head?, galley: Galley, span: Size, frame: Frame) -> Bool {
+  opaque
+  (story, large, small) = (galley.story, galley.headline, galley.subheading)
+  (width, row) = (frame.width_of(span), frame.leading())
+  head = found
+    else return span < frame.columns
+      and any word in story.headline { word.width > large.measure_of(width) }
+
+  depth = balance(story.headline, large.measure_of(width)).size * leading_of(large)
+    + balance(story.subheading, small.measure_of(width)).size * leading_of(small)
+  (head.rows - 1) * row < depth + row * 5 / 4
+    and is_modest_picture(head.picture_span, head.picture_rows, galley, span, frame)
+}
+
+// A picture is at most a quarter taller than its shape, and never over 94 mm.
+spec fn is_modest_picture(
+  span: Size,
+  rows: Size,
+  galley: Galley,
+  block_span: Size,
+  frame: Frame,
+) -> Bool {
+  opaque
+  if span == 0 { return rows == 0 }
+  shape = galley.story.picture_shape else return false
+  (width, row) = (frame.width_of(span), frame.leading())
+  height = min(max(width * shape / 100, row) * 5 / 4, 940)
+  span <= block_span and (rows - 1) * row < height + caption_depth(galley, width)
 }
 
 pub data HeadLines { headline: List<Line>, subheading: List<Line> }
@@ -31,6 +84,8 @@ pub data HeadLines { headline: List<Line>, subheading: List<Line> }
 pub fn break_head(galley: Galley, width: Int) -> HeadLines {
   claim words_in(result.headline) == galley.story.headline
   claim words_in(result.subheading) == galley.story.subheading
+  claim result.headline == balance(galley.story.headline, galley.headline.measure_of(width))
+  claim result.subheading == balance(galley.story.subheading, galley.subheading.measure_of(width))
 
   HeadLines {
     headline: balance(galley.story.headline, galley.headline.measure_of(width)),
@@ -61,11 +116,17 @@ pub fn caption_depth(galley: Galley, width: Int) -> Int {
 }
 
 fn head_for(galley: Galley, span: Size, frame: Frame) -> Head? {
+  claim if span > 0 { is_modest_head(result, galley, span, frame) }
+
   if span == 0 { return none }
-  head = break_head(galley, frame.width_of(span))
   measure = galley.headline.measure_of(frame.width_of(span))
+  is_too_wide = galley.story.headline.any(
+    word => word.width > measure and 100 * word.width / measure > most_fullness
+  )
+  if is_too_wide and span < frame.columns { return none }
+
+  head = break_head(galley, frame.width_of(span))
   fullness = 100 * widest(head.headline) / measure
-  if fullness > most_fullness and span < frame.columns { return none }
   is_towering = head.headline.size > 2 * most_lines and span < frame.columns
 
   // A row and a bit is left for the rule above the head and the space round it.
@@ -109,6 +170,10 @@ fn widest_picture(height: Int, shape: Shape) -> Int { 150 * height / (shape + 1)
 data PictureFit { span: Size, rows: Size, awkwardness: Int }
 
 fn fit_picture(galley: Galley, block_span: Size, most_rows: Int, frame: Frame) -> PictureFit? {
+  claim if result is some(fit) {
+    is_modest_picture(fit.span, fit.rows, galley, block_span, frame)
+  }
+
   shape = try galley.story.picture_shape
   fits = List.filled_by(
     block_span,
@@ -125,6 +190,11 @@ fn picture_across(
   galley: Galley,
   frame: Frame,
 ) -> PictureFit? {
+  require 0 < span <= block_span and galley.story.picture_shape == shape
+  claim if result is some(fit) {
+    is_modest_picture(fit.span, fit.rows, galley, block_span, frame)
+  }
+
   width = frame.width_of(span)
   (natural, caption) = (max(width * shape / 100, frame.leading()), caption_depth(galley, width))
   tallest = (most_rows * frame.leading() - caption).clamp(shortest_picture, tallest_picture)

@@ -78,6 +78,11 @@ pub fn Rest.fits(self, rect: Rect) -> Bool {
 
   claim if @is_waiting() and @printed > 0 and rect.span > 0 and rect.height >= 7 { result }
 
+  // Nor does any story need more than five rows under its head and its picture.
+  claim if @is_waiting() and @head(rect.span) is some(head) and head.picture_span <= rect.span {
+    result or rect.span == 0 or rect.height < head.rows + head.picture_rows + 5
+  }
+
   @is_waiting() and @least_height(rect.span) is some(least) and rect.height >= least
 }
 
