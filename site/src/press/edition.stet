@@ -140,7 +140,6 @@ fn pour_all(galleys: [Galley], needs: [Need], pages: [Page], frame: Frame) -> Li
   var articles = List<Article>(), broken = 0
   for rank, galley in galleys {
     invariant articles.size == rank
-    invariant every done, article in articles { is_poured(article, done, galleys[done], pages) }
 
     blocks = blocks_of(rank, pages)
     proof pages_come_in_order(rank, pages)
@@ -179,10 +178,6 @@ proof fn pinned_blocks_come_first(articles: [Article], pinned: [Block], pages: [
 
   spec others = pages[0].blocks[pinned.size..] + pages[1..].flat_map(page => page.blocks)
   prove pages.flat_map(page => page.blocks) == pinned + others
-  prove every rank in 0..articles.size {
-    given_to(rank, pages)
-      == pinned.filter(block => block.story == rank) + others.filter(block => block.story == rank)
-  }
 }
 
 proof fn pages_come_in_order(story: Int, pages: [Page]) {

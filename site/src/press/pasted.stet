@@ -71,6 +71,7 @@ fn add_line(edit story: Story, line: Str) {
   } else if story.body.is_empty() {
     story.body = line
   } else {
+    // Either way there's white space between the lines, so no two words run together.
     proof joins_at_gap(story.body, ' ', line)
     proof joins_at_gap(story.body, '\n', line)
     story.body += if is_run_on(line) { " {line}" } else { "\n{line}" }

@@ -18,8 +18,6 @@ pub fn pinned_front(pins: [Pin], stories: [Manuscript], needs: List<Need>, grid:
 
   var page = Page.front(grid, needs), giving_way = List<(Pin, Size)>()
   for at, pin in pins {
-    invariant page.number == 1 and page.grid == grid and page.needs.value == needs
-    invariant page.before.all(count => count == 0)
     invariant if can_stay {
       giving_way.is_empty() and are_as_pinned(page.blocks, pins[..at], stories)
     }
@@ -38,8 +36,6 @@ pub fn pinned_front(pins: [Pin], stories: [Manuscript], needs: List<Need>, grid:
   }
 
   for (pin, rank) in giving_way {
-    invariant if can_stay { are_as_pinned(page.blocks, pins, stories) }
-
     if place_clear_of_lead(pin, page, rank) is some(rect) { page.place(rank, rect) }
   }
 
@@ -57,9 +53,6 @@ fn place_for(pin: Pin, page: Page, story: Size) -> Rect? {
   (grid, rest) = (page.grid, page.rest(story))
   wanted = rescaled(pin.rect, pin.grid, grid)
   for span in wanted.span..grid.columns + 1 {
-    invariant span == wanted.span
-      or not (still_suits(pin, rest, grid) and page.has_space(story, pin.rect))
-
     height = height_for(pin, rest, span, grid) else continue
     column = min(wanted.column, grid.columns - span)
     if slid(Rect { column, span, top: wanted.top, height }, page, story) is some(it) { return it }

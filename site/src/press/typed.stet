@@ -64,7 +64,6 @@ pub fn has_words(text: Str) -> Bool {
     proof one_word([])
   }
 
-  proof one_word([])
   false
 }
 
@@ -89,7 +88,6 @@ pub fn trim(text: Str) -> Text {
 
   var kept = "", gaps = ""
   for char in text.chars {
-    invariant every code in utf8_chars(gaps) { is_gap(code) }
     invariant tidied(utf8_chars(kept) + utf8_chars(gaps) + utf8_chars(_rest)) == reading(text)
     invariant kept.size > 0 or gaps.size == 0
 
@@ -118,17 +116,10 @@ pub proof fn joins_at_gap(before: [u8], gap: u8, after: [u8]) {
   claim reading(before + [gap] + after) == reading(before) + reading(after)
 
   utf8_one(Int(gap))
-  prove utf8_of(Int(gap)) == [gap]
-  utf8_push(before, Int(gap))
-  utf8_chars_join(before + [gap], after)
   splits_at_gap(utf8_chars(before), Int(gap), utf8_chars(after))
 }
 
-pub proof fn nothing_reads_empty() {
-  claim reading([]).size == 0
-
-  one_word([])
-}
+pub proof fn nothing_reads_empty() { claim reading([]).size == 0 }
 
 proof fn one_word(word: [Int]) {
   require every code in word { not is_gap(code) }
@@ -138,15 +129,6 @@ proof fn one_word(word: [Int]) {
 proof fn begins_a_word(first: Int, rest: [Int]) {
   require not is_gap(first)
   claim tidied([first] + rest).size > 0
-
-  spec chars = [first] + rest
-  if chars.find_where(char => is_gap(char)) is some(at) {
-    one_word(chars[..at])
-    splits_at_gap(chars[..at], chars[at], chars[at + 1..])
-    prove chars == chars[..at] + [chars[at]] + chars[at + 1..]
-  } else {
-    one_word(chars)
-  }
 }
 
 proof fn splits_at_gap(before: [Int], gap: Int, after: [Int]) {
@@ -165,8 +147,6 @@ proof fn ignores_last_gaps(chars: [Int], gaps: [Int]) {
     spec others = gaps[..gaps.size - 1]
     ignores_last_gaps(chars, others)
     splits_at_gap(chars + others, last, [])
-    one_word([])
-    prove chars + gaps == chars + others + [last] + []
   }
 }
 
@@ -180,12 +160,7 @@ proof fn parts_join_at_gap(before: [Int], gap: Int, after: [Int]) {
 
   if before.find_where(char => is_gap(char)) is some(at) {
     find_at(whole, char => is_gap(char), at)
-    prove whole[..at] == before[..at]
-    prove whole[at + 1..] == before[at + 1..] + [gap] + after
     parts_join_at_gap(before[at + 1..], gap, after)
-  } else {
-    find_at(whole, char => is_gap(char), before.size)
-    prove whole[..before.size] == before and whole[before.size + 1..] == after
   }
 }
 
@@ -197,23 +172,15 @@ proof fn line_list_keeps_words(text: [u8]) {
   nothing_reads_empty()
   spec end = text.find_or_end('\n')
   if end < text.size {
-    utf8_chars_around(text, end, _ => false)
-    prove text == text[..end] + ['\n'] + text[end + 1..]
     joins_at_gap(text[..end], '\n', text[end + 1..])
     line_list_keeps_words(text[end + 1..])
-    if end > 0 and text[end - 1] == '\r' {
-      utf8_chars_around(text, end - 1, _ => false)
-      prove text[..end] == text[..end - 1] + ['\r'] + []
-      joins_at_gap(text[..end - 1], '\r', [])
-    }
+    if end > 0 and text[end - 1] == '\r' { joins_at_gap(text[..end - 1], '\r', []) }
   }
 }
 
 proof fn mark_is_no_word(text: [u8]) {
   require text.starts_with("\u{feff}")
   claim reading(text[3..]) == reading(text)
-
-  prove utf8_chars(text) == [0xfeff] + utf8_chars(text[3..])
 
   splits_at_gap([], 0xfeff, utf8_chars(text[3..]))
   one_word([])

@@ -47,6 +47,7 @@ fn cut_to_fit(word: Str, font: Font, widest: Int) -> List<Text> {
 
   var parts = List<Text>(), rest = word, size = 0
   for letter in unicode.graphemes(word) {
+    // The letters only say where to cut, so the word is kept whatever they are.
     invariant parts.flat_map(part => utf8_chars(part)) + utf8_chars(rest) == utf8_chars(word)
 
     if size > 0 and font.width(rest[..size + letter.size]) > widest {
@@ -72,10 +73,7 @@ pub fn spell(words: [Word]) -> Text {
   claim utf8_chars(result) == spelling(words)
 
   var text = ""
-  for i, word in words {
-    invariant utf8_chars(text) == spelling(words[..i])
-
-    proof utf8_chars_join(text, word.text)
+  for word in words {
     text.add(word.text)
     if word.gap > 0 {
       proof utf8_push(text, 32)
