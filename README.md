@@ -24,21 +24,29 @@ reload. The **Paper** menu saves a copy as a file, which **Open** reads.
 
 **Every word appears exactly once and in order.** What doesn't fit is continued on page 2, and on
 further pages if there's that much. The parts are joined by a letter, as in "Continued on page 2
-(A)", since a repeated headline would repeat its words.
+(A)", since a repeated headline would repeat its words. If a story jumps more than once within a
+page, the later jumps are numbered, as in "(A-2)".
 
-- *Proved:* every story that isn't blank is printed, and the lines of its blocks, taken in turn, are
-  exactly its measured words: headline, subheading, caption, byline and then text. No two stories
+- *Proved:* every story that has a word or a picture is printed, and the lines of its blocks, taken
+  in turn, spell exactly the words that were typed: headline, subheading, caption, byline and then
+  text. A word is whatever lies between white space, and only the white space may change. Each block
+  is on one of the paper's pages, and never on an earlier one than the block before. No two stories
   take the same part of a page, and all are within its grid.
-- *Only tested:* that splitting and measuring the typed or pasted text keeps its words, that a
-  story's pages come in order, that lines don't collide inside a block, and that the SVG shows them.
+- *Proved:* the stories that are found in pasted text have exactly its words, in order. Adding them
+  to the paper keeps those and the words that were there, unless you ask to replace them, and
+  ranking loses no story.
+- *Only tested:* where the lines fall, and the notices. Each tested paper is read by position, down
+  one column and then the next, and each notice has to lead to just one block. No line or picture
+  may touch another, a filler, a margin, or a corner that its story gave up.
+- *Only tested:* that the controls pass on what's typed, and that the SVG draws each line once, at
+  its place. That's compared line by line on one two-page paper.
 
 **A less important story never gets a larger headline than a more important one.** This holds across
 pages and under pins. Larger means the size of the type, and not the width of the block.
 
-- *Proved:* the stories' headline sizes never rise down the ranking, and every line that's set as a
-  headline has its story's size.
-- *Only tested:* that it's the headline's words which are set as one, and that they're drawn at that
-  size.
+- *Proved:* the stories' headline sizes never rise down the ranking. The words of the typed
+  headline, and no others, are set as a headline, and all at their story's size.
+- *Only tested:* that the SVG draws them at that size.
 
 **Fillers use only space that no waiting story can fit.** A story is waiting if any of it is still to
 be printed. One that hasn't begun fits a space that holds its headline at the size it was given, its
@@ -47,8 +55,15 @@ begun fits any space that's seven lines deep, or that holds the rest of it.
 
 - *Proved:* when a page is finished, no waiting story fits any free rectangle on it, however the
   fillers divide that space up. No filler overlaps a story.
-- *Only tested:* how much room a headline and a picture are reckoned to need, and that the fillers
-  cover every hole without overlapping each other.
+- *Proved:* the room that a story is reckoned to need has these limits. It's refused a width only if
+  a word of its headline is wider. Its headline and subheading get just the rows for their lines,
+  with a row and a quarter of space. Its picture gets at most a quarter more height than its shape
+  asks for, and at most 94 mm, plus its caption. Each is rounded up to whole rows, and five rows
+  under them are always enough.
+- *Only tested:* what those limits start from, which is the widths of letters, the spacing of lines,
+  the depth of a caption, and that a heading is broken into as few lines as it can be. A separate,
+  plain model of the room that each story needs, begun or not, is held against the fillers of each
+  tested paper. It's also only tested that the fillers cover every hole without overlapping.
 
 **The lead story always begins on the front page.** The lead is the most important story that's
 printed. Where pins leave it no room they give way, the newest first, and no more of them than have
@@ -75,13 +90,20 @@ least two thirds of it shows.
 **A pinned story stays put when you reshuffle,** even if its pin has given way to a nearby place.
 Putting a pin in or taking it out moves nothing.
 
-- *Proved:* the search never moves a block that was on the front page before it began.
-- *Only tested:* that a pin gives the same block back, and that pinning moves nothing, over
-  generated runs of pinning, turning, ranking, rewriting and reshuffling.
+- *Proved:* whatever the shuffle, a story that's held by a pin begins in the block that the pins
+  alone gave it, and just those stories count as held. Each pin gets back exactly its own block if
+  the grid is the same, every pinned story still suits its block, and the pinned rectangles don't
+  overlap and leave a whole rectangle in which the lead could begin.
+- *Only tested:* that the pins which **Pin** and **Reshuffle** make do suit their stories, pins in a
+  corner that was given up, where a story goes once its pin no longer suits it, and that pinning
+  moves nothing. These are tried over generated runs of pinning, turning, ranking, rewriting and
+  reshuffling.
 
-The proofs are about calls that return. That a layout is always found is only tested, on generated
-papers and on the widest headings allowed. Balanced headlines are tested against trying every way to
-break them. Whether a page is handsome was judged by eye.
+The proofs are about calls that return, and end at the `Edition` that's handed to the drawing code.
+That a layout is always found is only tested, on generated papers and on the widest headings
+allowed. The limits on a heading, a dial and a pin are checked at run time, as a saved paper is
+read. Balanced headlines are tested against trying every way to break them. Whether a page is
+handsome was judged by eye.
 
 ## What was decided
 
@@ -97,7 +119,10 @@ break them. Whether a page is handsome was judged by eye.
   It doesn't displace another pin, even a newer one.
 - A tall photo takes fewer columns, or is narrowed within one, sooner than lose more than a third.
   One that's over 50 times as long as it's broad may lose more.
-- Now and then a story is continued lower on the same page, since it has first call on any hole.
+- Now and then a story is continued elsewhere on the same page, since it has first call on any hole.
+- A headline takes more than six lines in a narrow block only under a pin, or where fillers would
+  otherwise have that space while its story waits.
+- A picture's columns are chosen for the width of its block, and it isn't shrunk to fit a hole.
 - A hole too large for advertisements becomes a box for guests to sign.
 - Widths are known for Latin letters and estimated for others. Right-to-left text isn't catered for.
 - Photos are shrunk, since a browser gives the page only about 5 MB. Four that are no longer used are
@@ -107,7 +132,7 @@ break them. Whether a page is handsome was judged by eye.
 
 | Folder | What's in it |
 |-|-|
-| site/src/press | Plain functions from a `Paper` to an `Edition`. The rules are stated in edition.stet |
+| site/src/press | Plain functions from a `Paper` to an `Edition`. The rules are stated in edition.stet, and typed.stet says what a word is |
 | site/src/sheet | Draws an `Edition` in SVG |
 | site/src/desk | The saved state, and the controls |
 | fonts | The script that cut three display fonts from DejaVu, and wrote the table of letter widths |
@@ -115,6 +140,9 @@ break them. Whether a page is handsome was judged by eye.
 The search makes 160 quick drafts of the front page and keeps the one with the fewest faults. It
 needs no proof, because each block goes through `Page.place`, which also keeps room for the lead,
 and each page ends in `Page.fill_up`.
+
+The tests in edition.tests put their papers through reader.tests, ink.tests and room.tests, which
+judge an edition from the outside.
 
 The page uses Stet's look, icons, sortable list, undo, dialog, tabs, menus, toasts, tooltips,
 shortcuts and file button. It leaves out extra/zoomable, which shows one picture in a frame and takes
