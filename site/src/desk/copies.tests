@@ -8,7 +8,7 @@ fn choose(tab: BrowserTab, item: Str) {
   tab.click(item)
 }
 
-fn open_file(tab: BrowserTab, contents: [u8]) {
+pub fn open_file(tab: BrowserTab, contents: [u8]) {
   tab.add_file("paper.json", "application/json", contents)
   tab.type(css(".toolbar input"), "paper.json")
 }
