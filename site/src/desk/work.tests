@@ -44,3 +44,53 @@ test "photos that were refused, or are no longer used, leave room for others" {
   expect tab.texts(css(".summary strong")) == ["Story 2"]
   expect shows_photo(tab, 2)
 }
+
+table Weight | bytes: Int {
+  light      | 0
+  heavy      | 3_000_000
+  too_heavy  | 6_000_000
+}
+
+type PhotoCount = Int where 1 <= it <= 7
+type Step = open(PhotoCount, Weight) | remove_photo | undo | redo | reload
+type Steps = List<Step> where it.size <= 7
+
+test "the paper shows all its photos, and is refused only ones that can't fit" (steps: Steps) {
+  set_time_limit(300s)
+  tab = open_tab("/")
+
+  // These are the photos that each version of the paper has.
+  var versions: List<List<Int>> = [[]], at = 0
+  for i, step in [Step.open(6, :light)] + steps {
+    var next: List<Int>? = none
+    match step {
+      :open(count, weight) => {
+        ids = List.filled_by(count, it => 10 * i + it)
+        open_photos(tab, ids, bytes_each: weight.bytes / count)
+        if weight != :too_heavy { next = ids }
+      }
+      :remove_photo => if versions[at].first() is some(id) {
+        tab.click("Edit Story {id}")
+        tab.click("None")
+        tab.click("All stories")
+        next = versions[at][1..]
+      }
+      :undo => if at > 0 {
+        tab.click("Undo")
+        at -= 1
+      }
+      :redo => if at + 1 < versions.size {
+        tab.click("Redo")
+        at += 1
+      }
+      :reload => {
+        tab.reload()
+        (versions, at) = ([versions[at]], 0)
+      }
+    }
+
+    if next is some(ids) { (versions, at) = (versions[..at + 1] + [ids], at + 1) }
+    expect tab.count(css("image[href^='data:']")) == versions[at].size
+    expect versions[at].all(id => shows_photo(tab, id))
+  }
+}
