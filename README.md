@@ -125,8 +125,8 @@ handsome was judged by eye.
 - A picture's columns are chosen for the width of its block, and it isn't shrunk to fit a hole.
 - A hole too large for advertisements becomes a box for guests to sign.
 - Widths are known for Latin letters and estimated for others. Right-to-left text isn't catered for.
-- Photos are shrunk, since a browser gives the page only about 5 MB. Four that are no longer used are
-  kept for Undo.
+- Photos are shrunk, since a browser gives the page only about 5 MB. Ones that are no longer used
+  make way for new ones, and are kept in memory for Undo.
 
 ## The code
 

@@ -33,7 +33,7 @@ pub action open(file: File) {
   text = await Files.read_text(file) else ""
   match read_file(text) {
     none => toasts.show("That isn’t a paper that was saved from this page.", kind: :error)
-    some(found) => if found.album.photos.is_empty() or album.add(found.album, work.current) {
+    some(found) => if album.save_for(found.paper, found.album) {
       begin(found.paper, "Opened {Files.name(file)}.")
     } else {
       toasts.show("This browser has no room for that paper’s photos.", kind: :error)

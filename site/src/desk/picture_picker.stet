@@ -2,6 +2,7 @@
 import icons { Icon }
 import uploads { FileButton }
 import widgets/toasts
+import ../press/editing
 import ../press/paper { Engraving, Heading, Picture, Shape, Source, Story }
 import ../sheet/album { Album }
 import ./editor { HeadingField }
@@ -10,12 +11,12 @@ import ./work
 
 const engraving_shape = 66
 
+fn illustrate(edit story: Story, source: Source, shape: Shape) {
+  story.picture = Picture { source, shape, caption: story.picture?.caption else "" }
+}
+
 fn choose(id: Int, source: Source, shape: Shape) {
-  work.revise(id, story => story.picture = Picture {
-    source,
-    shape,
-    caption: story.picture?.caption else "",
-  })
+  work.revise(id, story => illustrate(edit story, source, shape))
 }
 
 fn write_caption(id: Int, caption: Heading) {
@@ -35,7 +36,9 @@ action add_photo(id: Int, file: File) {
   )
 
   key = "{Clock.now().ms()}-{Random.below(1_000_000)}"
-  if album.add(Album { photos: Map.of([key], it => (it, photo.address)) }, work.current) {
+  var illustrated = copy work.current
+  editing.revise(edit illustrated, id, story => illustrate(edit story, :photo(key), photo.shape))
+  if album.save_for(illustrated, Album { photos: Map.of([key], it => (it, photo.address)) }) {
     choose(id, :photo(key), photo.shape)
   } else {
     toasts.show("This browser has no room for another photo.", kind: :error)

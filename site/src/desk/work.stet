@@ -45,6 +45,10 @@ pub fn step_forward() {
 
 fn restore(paper: Paper) {
   @run = none
+  if not album.save_for(paper) {
+    toasts.show("This browser has no room to keep the photos. Save a copy as a file.", kind: :error)
+  }
+
   @saved.set(paper)
 }
 

@@ -1,4 +1,5 @@
 // Nothing that a person has made is lost: not by Undo, a full browser or another tab.
+import random
 import test_tabs { BrowserTab, css, open_tab }
 import ./copies { open_file }
 
@@ -51,17 +52,31 @@ table Weight | bytes: Int {
   too_heavy  | 6_000_000
 }
 
-type PhotoCount = Int where 1 <= it <= 7
-type Step = open(PhotoCount, Weight) | remove_photo | undo | redo | reload
-type Steps = List<Step> where it.size <= 7
+type Step = open(Int, Weight) | remove_photo | undo | redo | reload
 
-test "the paper shows all its photos, and is refused only ones that can't fit" (steps: Steps) {
+// Starting a browser is slow, so there are a few long runs in place of many short ones.
+fn drawn_steps(seed: Int) -> List<Step> {
+  var rng = random.new(seed), steps = List<Step>()
+  for _ in 0..30 {
+    steps.push(match rng.below(10) {
+      0..=3 => :open(1 + rng.below(7), Weight.all[rng.below(3)])
+      4 => :remove_photo
+      5..=7 => :undo
+      8 => :redo
+      else => :reload
+    })
+  }
+
+  steps
+}
+
+test "the paper shows all its photos, and is refused only ones that can't fit" {
   set_time_limit(300s)
   tab = open_tab("/")
 
   // These are the photos that each version of the paper has.
   var versions: List<List<Int>> = [[]], at = 0
-  for i, step in [Step.open(6, :light)] + steps {
+  for i, step in [Step.open(6, :light)] + drawn_steps(each(0..4)) {
     var next: List<Int>? = none
     match step {
       :open(count, weight) => {
@@ -93,4 +108,14 @@ test "the paper shows all its photos, and is refused only ones that can't fit" (
     expect tab.count(css("image[href^='data:']")) == versions[at].size
     expect versions[at].all(id => shows_photo(tab, id))
   }
+}
+
+test "if Undo can't save a paper's photos, it shows them and says so" {
+  set_time_limit(120s)
+  tab = open_tab("/")
+  open_photos(tab, [1])
+  open_photos(tab, [2])
+  tab.set_storage_full(true)
+  tab.click("Undo")
+  expect shows_photo(tab, 1) and tab.has_text(css(".toasts"), "no room to keep the photos")
 }

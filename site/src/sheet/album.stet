@@ -4,17 +4,19 @@ import json { Json }
 import storage
 import ../press/paper { Paper, Shape, Source, shape_of }
 
-// Each photo is a `data:` address, under its key. The oldest come first.
+// Each photo is a `data:` address, under its key.
 pub data Album is Json { photos: Map<Text, Text> = Map() }
-
-// A few photos that no story has any more are kept, so that Undo can bring them back.
-const spares = 4
 
 live saved = storage.slot("album", Album {}, shows_notice: false)
 
+// These have been taken out of the browser's store to make room. Undo may still want them.
+var set_aside = Album {}
+
+live known = joined(@set_aside, @saved.value)
+
 live addresses = Map.of(
-  @saved.value.photos.keys(),
-  key => (key, Url.picture(@saved.value.photos.get(key) else "")),
+  @known.photos.keys(),
+  key => (key, Url.picture(@known.photos.get(key) else "")),
 )
 
 pub fn address(source: Source) -> Url? {
@@ -43,7 +45,7 @@ pub fn with_true_shapes(take paper: Paper) -> Paper {
 // Reads a photo's shape from its JPEG header, which is in the first few kilobytes.
 fn measure(source: Source) -> Shape? {
   :photo(key) = source else return none
-  encoded = try (try @saved.value.photos.get(key)).strip_prefix("data:image/jpeg;base64,")
+  encoded = try (try @known.photos.get(key)).strip_prefix("data:image/jpeg;base64,")
   jpeg = try codec.from_base64(encoded.first_bytes(8000))
 
   // Each segment begins with a marker and a length, and the one that's marked ffc0 has the size.
@@ -57,20 +59,31 @@ fn has_photo(paper: Paper, key: Str) -> Bool {
   paper.stories.any(story => story.picture?.source == Source.photo(key))
 }
 
-pub fn photos_in(paper: Paper) -> Album {
-  var used = copy @saved.value
-  used.photos.retain((key, _) => has_photo(paper, key))
-  used
+fn joined(take album: Album, additions: Album) -> Album {
+  for key, photo in additions.photos { album.photos[key] = photo }
+  album
 }
 
-// Returns false if the browser has no room. The photos that `paper` has are all kept.
-pub fn add(additions: Album, paper: Paper) -> Bool {
-  @saved.change(album => {
-    unused = album.photos.keys().filter(key => not has_photo(paper, key))
-    dropped = unused[..max(unused.size - spares, 0)]
-    album.photos.retain((key, _) => not dropped.has(key))
-    for key, photo in additions.photos { album.photos[key] = photo }
-  })
+fn used_by(paper: Paper, take album: Album) -> Album {
+  album.photos.retain((key, _) => has_photo(paper, key))
+  album
+}
 
-  not @saved.has_failed
+pub fn photos_in(paper: Paper) -> Album { used_by(paper, @known) }
+
+// Sees that the photos which `paper` has are saved, in place of any others. Returns false, and
+// changes nothing, if the browser has no room for them.
+pub fn save_for(paper: Paper, additions: Album = Album {}) -> Bool {
+  (before, wanted) = (copy @saved.value, used_by(paper, joined(@known, additions)))
+  if wanted.photos.all((key, photo) => before.photos.get(key) == photo) { return true }
+
+  @saved.set(wanted)
+  if @saved.has_failed {
+    // A slot keeps what it couldn't save, which would then be taken for saved.
+    @saved.set(before)
+    return false
+  }
+
+  @set_aside = joined(@set_aside, before)
+  true
 }
