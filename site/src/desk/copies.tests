@@ -71,6 +71,20 @@ test "a file that isn't a sound paper is refused" {
   expect tab.count(css(".piece")) == 8
 }
 
+test "a copy that was saved just after pinning opens as the same page" {
+  set_time_limit(120s)
+  tab = open_tab("/")
+  tab.click("Edit Cat Not Consulted")
+  tab.paste("Byline", "By Me")
+  tab.click("All stories")
+  tab.click("Pin Giant Cake Crosses Town Under Escort")
+  choose(tab, "Save a copy as a file")
+
+  (other, all) = (open_tab("/", browser: "laptop"), [1, 2, 3, 4, 5, 6, 7, 8])
+  open_file(other, tab.downloads()[0].body)
+  expect places(other, all) == places(tab, all)
+}
+
 test "a copy opens with a story whose pin gave way still held where it was" {
   set_time_limit(120s)
   tab = open_tab("/")
