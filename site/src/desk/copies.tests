@@ -1,4 +1,6 @@
 import test_tabs { BrowserTab, css, open_tab }
+import ../press/edition { compose }
+import ../press/paper { Dials, Pin }
 import ../reading { places }
 
 with test_tabs
@@ -98,4 +100,32 @@ test "a copy opens with a story whose pin gave way still held where it was" {
   other = open_tab("/", browser: "laptop")
   open_file(other, tab.downloads()[0].body)
   expect places(other, [1, 2, 3, 4, 5]) == places(tab, [1, 2, 3, 4, 5])
+}
+
+// A pin may be waiting to come into force, or be out and still in force. The file is opened over a
+// paper that may have the same stories and pins, or others.
+test "a paper opens exactly as it was saved, whatever was there before" {
+  set_time_limit(120s)
+  pin = compose(sample.retirement()).pin_for(3) else panic("the cake isn't in front")
+  states: List<List<Pin>> = [[], [pin]]
+  (tab, there) = (open_tab("/"), Paper { ..sample.retirement(), pins_in_force: each(states) })
+  for pins in states {
+    for pins_in_force in states {
+      for (count, columns) in [(8, 5), (7, 5), (8, 4)] {
+        stories = there.stories[..count]
+        paper = Paper {
+          ..there,
+          stories,
+          dials: Dials { columns },
+          pins,
+          pins_in_force,
+          shuffle: 1,
+        }
+
+        tab.store(:local, "paper", json.encode(there))
+        open_file(tab, json.encode(PaperFile { paper, album: Album {} }).bytes)
+        expect tab.stored(:local, "paper") == json.encode(paper)
+      }
+    }
+  }
 }
