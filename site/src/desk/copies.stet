@@ -11,7 +11,7 @@ data PaperFile is Json { paper: Paper, album: Album }
 
 fn begin(paper: Paper, news: Str) {
   desk.show_list()
-  work.change(it => it = paper)
+  work.switch_to(paper)
   toasts.show("{news} Undo brings back what you had.")
 }
 

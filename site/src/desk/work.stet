@@ -22,8 +22,20 @@ pub live can_undo = @history.can_undo()
 pub live can_redo = @history.can_redo()
 
 pub fn change(make_change: pure fn(edit Paper), in_run: Str? = none) {
+  save_step(paper => editing.apply(edit paper, make_change), in_run)
+}
+
+// Another paper isn't an edit to this one, so its pins stay in force or waiting as they were.
+pub fn switch_to(other: Paper) {
+  save_step(paper => {
+    paper = other
+    editing.drop_stray_pins(edit paper)
+  })
+}
+
+fn save_step(make_change: pure fn(edit Paper), in_run: Str? = none) {
   before = copy @current
-  @saved.change(paper => editing.apply(edit paper, make_change))
+  @saved.change(make_change)
   if @current == before { return }
   if in_run is none or @run != in_run { @history.record(before) }
   @run = in_run.map(name => Text(name))

@@ -2,17 +2,18 @@
 import ./edition { Edition }
 import ./paper { Paper, Pin, Story, story_reading }
 
-// Every change goes through here, so that the pins are in force before anything can move.
+// Every edit goes through here, so that the pins are in force before anything can move.
 pub fn apply(edit paper: Paper, change: fn(edit Paper)) {
   before = copy paper
   change(edit paper)
-  paper.pins.retain(pin => paper.stories.any(story => story.id == pin.id))
-
-  // A reshuffle, or a copy that's opened, brings pins in force of its own.
-  if paper.pins_in_force != before.pins_in_force { return }
+  drop_stray_pins(edit paper)
   if (paper.stories, paper.dials) != (before.stories, before.dials) {
     paper.pins_in_force = copy paper.pins
   }
+}
+
+pub fn drop_stray_pins(edit paper: Paper) {
+  paper.pins.retain(pin => paper.stories.any(story => story.id == pin.id))
 }
 
 // Pinned stories are held where they're shown, which needn't be where they were pinned. Pins that
