@@ -119,3 +119,14 @@ test "if Undo can't save a paper's photos, it shows them and says so" {
   tab.click("Undo")
   expect shows_photo(tab, 1) and tab.has_text(css(".toasts"), "no room to keep the photos")
 }
+
+test "Undo brings back a story that was typed over on a later visit" {
+  tab = open_tab("/")
+  tab.click("Write a story")
+  tab.paste("Story", "An hour of work.")
+  tab.click("All stories")
+  tab.click("Edit Untitled story")
+  tab.type("Story", "x")
+  tab.click("Undo")
+  expect tab.value("Story") == "An hour of work."
+}
