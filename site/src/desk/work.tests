@@ -130,3 +130,32 @@ test "Undo brings back a story that was typed over on a later visit" {
   tab.click("Undo")
   expect tab.value("Story") == "An hour of work."
 }
+
+test "each visit to a field is one step to undo, and to redo" {
+  set_time_limit(120s)
+  (panel, field) = each(
+    ("Stories", "Headline"),
+    ("Stories", "Subheading"),
+    ("Stories", "Byline"),
+    ("Stories", "Story"),
+    ("Stories", "Caption"),
+    ("Masthead", "Name of the paper"),
+    ("Masthead", "Motto"),
+    ("Masthead", "Place"),
+    ("Masthead", "Date"),
+  )
+
+  tab = open_tab("/")
+  tab.click("Edit Giant Cake Crosses Town Under Escort")
+  tab.click(panel)
+  versions = [tab.value(field), "Aa", "Bb"]
+  for text in versions[1..] {
+    tab.type(field, text)
+    tab.focus("Print")
+  }
+
+  for (button, version) in [("Undo", 1), ("Undo", 0), ("Redo", 1), ("Redo", 2)] {
+    tab.click(button)
+    expect tab.value(field) == versions[version]
+  }
+}
