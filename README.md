@@ -17,8 +17,9 @@ It's written in Stet, whose pages are experimental, and it has only been tried i
 3. **Pin** the stories that you like where they are, and **Reshuffle** the rest.
 4. **Print** on A4 or US Letter, or to a PDF.
 
-The paper stays in your browser, and nothing is sent anywhere. Undo takes back changes until you
-reload. The **Paper** menu saves a copy as a file, which **Open** reads.
+The paper stays in your browser, and nothing is sent anywhere. Undo takes back the last 100 changes,
+until you reload or change the paper in another tab. Each visit to a field is one change. The
+**Paper** menu saves a copy as a file, which **Open** reads.
 
 ## The rules
 

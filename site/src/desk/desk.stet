@@ -2,6 +2,7 @@
 import widgets/tabs
 import ./editor { MastheadEditor, StoryEditor }
 import ./stories { StoryList }
+import ./work
 
 table Tab  | label: Str {
   stories  | "Stories"
@@ -23,7 +24,7 @@ pub fn show_list() {
 pub fn show_masthead() { @chosen = :masthead }
 
 pub view Desk() {
-  <section class="desk" aria-label="Your news">
+  <section class="desk" aria-label="Your news" on.focusin={work.end_run()}>
     <tabs.Tabs
       id="desk"
       aria-label="What to write"

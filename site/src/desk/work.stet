@@ -45,6 +45,9 @@ pub fn revise(id: Int, make_change: pure fn(edit Story), in_run: Str? = none) {
   change(paper => editing.revise(edit paper, id, make_change), in_run)
 }
 
+// What's typed next is a new step, even in the same field.
+pub fn end_run() { @run = none }
+
 pub fn step_back() {
   var paper = copy @current
   if @history.undo(edit paper) { restore(paper) }
