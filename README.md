@@ -108,7 +108,8 @@ handsome was judged by eye.
 
 ## What was decided
 
-- A heading of any kind holds 140 characters. A story's text has no limit.
+- A heading of any kind holds 140 characters, of which an emoji takes two or more. A story's text has
+  no limit.
 - Words aren't hyphenated. One that's wider than a column is cut across lines.
 - The text is set as large as lets the news fit the front page, from about 7 to 15 points.
 - If the dials or the words change under a pin, the story keeps to the nearest place that it fits.

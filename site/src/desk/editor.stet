@@ -120,7 +120,8 @@ pub view HeadingField(label: Str, text: Heading, on.write: Heading, ...input) {
       ...
     />
   </label>
-  if text.char_count() == longest_heading {
+  // A browser counts an emoji as two toward `maxlength`, so it may stop one short.
+  if text.utf16_size() >= longest_heading - 1 {
     <small class="warning" role="status">
       "There’s only room for {longest_heading} characters here."
     </small>
