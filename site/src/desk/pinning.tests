@@ -152,3 +152,14 @@ test "a story whose pin gave way stays put when the pin that it gave way to come
   tab.click("Reshuffle")
   expect place_of(tab, 3) == cake
 }
+
+test "a pinned story that's been emptied isn't said to have no room" {
+  set_time_limit(120s)
+  tab = open_tab("/")
+  tab.click("Pin Cat Not Consulted")
+  tab.click("Edit Cat Not Consulted")
+  tab.type("Headline", "")
+  tab.type("Story", "")
+  tab.click("All stories")
+  expect tab.has_text(css("#story-5"), "Not printed until") and not has_no_room(tab, 5)
+}
