@@ -293,6 +293,7 @@ type Step =
   | turn(Dials)
   | make_lead(Id)
   | rewrite(Id, Length, UsualShape?)
+  | erase(Id)
 
 type Steps = List<Step> where it.size <= 8
 
@@ -310,7 +311,23 @@ fn take_step(edit paper: Paper, step: Step, shown: Edition) {
       story.body = numbered("w", length)
       story.picture = size.map(shape => Picture { source: :photo(""), shape })
     })
+    :erase(id) => editing.revise(edit it, id, story => story = Story { id })
   })
+}
+
+// "No room for its pin" is only said of a story that wants room. Any other that's pinned stays put.
+fn check_warnings(paper: Paper, shown: Edition) {
+  var shuffled = paper
+  take_step(edit shuffled, :reshuffle, shown)
+  after = compose(shuffled)
+  for story in paper.stories {
+    is_pinned = editing.is_pinned(paper, story.id)
+    if editing.has_slipped(paper, shown, story.id) {
+      expect is_pinned and not story.is_blank()
+    } else if is_pinned and not story.is_blank() {
+      expect shown.pin_for(story.id) is some(pin) and after.pin_for(story.id)?.rect == pin.rect
+    }
+  }
 }
 
 test "the rules hold whatever is done to a paper that has pins" (
@@ -328,6 +345,7 @@ test "the rules hold whatever is done to a paper that has pins" (
 
     take_step(edit paper, step, shown)
     before = replace(edit shown, check(paper))
+    check_warnings(paper, shown)
     if step is :toggle_pin(_) { expect blocks(shown) == blocks(before) }
     if step is not :reshuffle { continue }
     for id in holding { expect shown.pin_for(id)?.rect == before.pin_for(id)?.rect }
