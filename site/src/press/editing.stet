@@ -27,7 +27,8 @@ pub fn reshuffle(edit paper: Paper, shown: Edition, shuffle: u32) {
 
 // After the dials or the stories change, there may be no room for a pin.
 pub fn has_slipped(paper: Paper, shown: Edition, id: Int) -> Bool {
-  paper.pins.any(pin => pin.id == id and paper.pins_in_force.has(pin)) and not shown.held.has(id)
+  is_in_force = paper.pins.any(pin => pin.id == id and paper.pins_in_force.has(pin))
+  is_in_force and shown.article(id) is not none and not shown.held.has(id)
 }
 
 pub fn is_pinned(paper: Paper, id: Int) -> Bool { paper.pins.any(pin => pin.id == id) }
