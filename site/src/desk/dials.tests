@@ -68,3 +68,14 @@ test "a change in one tab shows in another, whose Undo can't erase it" {
   expect one.is_visible("3 across") and other.is_visible("Victorian")
   expect one.is_disabled("Undo")
 }
+
+test "a right click doesn't turn a dial" {
+  set_time_limit(120s)
+  (tab, dial) = (open_tab("/"), css(".loudness svg"))
+  tab.point_at(dial, -60.0, 60.0)
+  tab.right_click(dial)
+  expect tab.is_visible("Lively") and tab.is_disabled("Undo")
+  tab.pointer_down()
+  tab.pointer_up()
+  expect tab.is_visible("Sober")
+}
