@@ -28,6 +28,7 @@ pub view Knob(label: Str, stops: [Text], at: Int, reading: Str, on.turn: Int, ..
       viewBox="-100 -100 200 200"
       aria-hidden="true"
       on.pointerdown={
+        if event.button != 0 { return }
         @is_held = true
         point(event)
       }
