@@ -65,6 +65,7 @@ test "a file that isn't a sound paper is refused" {
   contents = each(
     "Dear all,",
     `{"paper": {"stories": [{"id": 1}, {"id": 1}]}, "album": {}}`,
+    `{"paper": {"stories": [{"id": 9223372036854775807}]}, "album": {}}`,
     `{"paper": {"dials": {"columns": 0}}, "album": {}}`,
   )
 
