@@ -41,8 +41,11 @@ pub action open(file: File) {
   }
 }
 
+// Stories are numbered from 1, and a new one's id is above all the others.
+const largest_id = 1_000_000_000
+
 fn read_file(text: Str) -> PaperFile? {
   file = try json.try_decode<PaperFile>(text)
   ids = file.paper.stories.map(story => story.id)
-  if Set.of(ids).size == ids.size { file } else { none }
+  if Set.of(ids).size == ids.size and ids.all(id => id <= largest_id) { file } else { none }
 }
