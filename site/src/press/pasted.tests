@@ -31,3 +31,13 @@ test "no word is lost, repeated or moved" (tokens: List<Token>, ending: Text) {
   found = stories_in(text).map(story => "{story.headline} {story.byline} {story.body}").join(" ")
   expect unicode.words(found) == unicode.words(text)
 }
+
+test "a byline in small letters doesn't hide the headline above it" {
+  expect parts("Cat Wins\nHe did.\n\nTwins Arrive\nby Aunt Jo\nBoth are well.")
+    == [("Cat Wins", "", "He did."), ("Twins Arrive", "by Aunt Jo", "Both are well.")]
+}
+
+test "the first line of a wrapped sentence isn't taken for a byline" {
+  expect parts("News\nBy noon we had all\ngone home.")
+    == [("News", "", "By noon we had all gone home.")]
+}
