@@ -41,3 +41,38 @@ test "the first line of a wrapped sentence isn't taken for a byline" {
   expect parts("News\nBy noon we had all\ngone home.")
     == [("News", "", "By noon we had all gone home.")]
 }
+
+table Headline | text: Str {
+  short        | "Twins!"
+  question     | "Who Ate the Cake?"
+  longest      | "Man Who Said He Would Never Retire Is Seen Buying a Hammock"
+}
+
+table Byline | text: Str {
+  unsigned   | ""
+  usual      | "By Aunt Jo"
+  small      | "by our own reporter"
+  shouted    | "BY THE CAT"
+}
+
+// The text is given as it's pasted, and as it should be set.
+table Body   | typed: Str                               | text: Str {
+  sentence   | "It rained."                             | "It rained."
+  paragraphs | "It rained.\n\nIt stopped."              | "It rained.\nIt stopped."
+  wrapped    | "We left.\n\nThen we went\nto the lake." | "We left.\nThen we went to the lake."
+  by_noon    | "By noon we had all\ngone home."         | "By noon we had all gone home."
+  by_train   | "Hi.\n\nWe went\nby train to\nthe lake." | "Hi.\nWe went by train to the lake."
+  by_car     | "Hi.\n\nWe went\nby car."                | "Hi.\nWe went by car."
+}
+
+test "stories that are typed as the dialog asks are found as they were meant" (
+  stories: List<(Headline, Byline, Body)>,
+) {
+  typed = stories.map(((headline, byline, body)) => {
+    [headline.text, byline.text, body.typed].filter(line => not line.is_empty()).join("\n")
+  })
+
+  expect parts(typed.join("\n\n")) == stories.map(((headline, byline, body)) => {
+    (Text(headline.text), Text(byline.text), Text(body.text))
+  })
+}
