@@ -2,7 +2,7 @@
 import widgets/dialog { Dialog }
 import widgets/toasts
 import ../press/editing
-import ../press/pasted { stories_in }
+import ../press/pasted { most_headline_words, stories_in }
 import ../sample
 import ./stories { title_of }
 import ./work
@@ -46,6 +46,7 @@ pub view PasteDialog(on.close) {
         ></textarea>
         <small>
           "Put each headline on a line of its own, with a blank line before it and no period after it."
+          " It can have up to {most_headline_words} words."
         </small>
       </label>
       <ol class="found">

@@ -4,7 +4,7 @@ import unicode
 import ./paper { Heading, Story, story_reading }
 import ./typed { joins_at_gap, lines_of, nothing_reads_empty, reading, trim }
 
-const most_headline_words = 12
+pub const most_headline_words = 12
 
 pub fn stories_in(text: Str) -> List<Story> {
   claim result.flat_map(story => story_reading(story)) == reading(text)
@@ -18,11 +18,15 @@ pub fn stories_in(text: Str) -> List<Story> {
 
     if line.is_empty() { continue }
     may_begin = story.is_blank() or (lines[i - 1].is_empty() and not story.body.is_empty())
-    if may_begin and as_heading(line, next: lines.get(i + 1) else "") is some(headline) {
+    (next, after_next) = (lines.get(i + 1) else "", lines.get(i + 2) else "")
+
+    // A byline may begin with a small letter, without going on from the line above.
+    sequel = if as_byline(next, after_next) is none { next } else { "" }
+    if may_begin and as_heading(line, sequel) is some(headline) {
       if not story.is_blank() { stories.push(story) }
       story = Story { id: 0, headline }
     } else {
-      add_line(edit story, line)
+      add_line(edit story, line, next)
     }
   }
 
@@ -45,7 +49,7 @@ fn trimmed_lines(text: Str) -> List<Text> {
 }
 
 // A heading is short, and is neither a sentence nor the start of one that runs on to the next line.
-fn as_heading(line: Str, next: Str = "") -> Heading? {
+fn as_heading(line: Str, next: Str) -> Heading? {
   claim if result is some(heading) { heading == line }
 
   is_sentence = [".", ",", ":", ";", ".”", ".\""].any(ending => line.ends_with(ending))
@@ -56,17 +60,23 @@ fn as_heading(line: Str, next: Str = "") -> Heading? {
   Heading.of(line)
 }
 
+fn as_byline(line: Str, next: Str) -> Heading? {
+  claim if result is some(byline) { byline == line }
+
+  if line.first_bytes(3).equals_no_case_ascii("by ") { as_heading(line, next) } else { none }
+}
+
 fn is_run_on(line: Str) -> Bool {
   for first in line.chars { return unicode.is_lower(first) }
   false
 }
 
-fn add_line(edit story: Story, line: Str) {
+fn add_line(edit story: Story, line: Str, next: Str) {
   claim story_reading(story) == story_reading(old story) + reading(line)
 
   proof nothing_reads_empty()
-  may_be_byline = story.body.is_empty() and story.byline.is_empty() and line.starts_with("By ")
-  if may_be_byline and as_heading(line) is some(byline) {
+  may_be_byline = story.body.is_empty() and story.byline.is_empty()
+  if may_be_byline and as_byline(line, next) is some(byline) {
     story.byline = byline
   } else if story.body.is_empty() {
     story.body = line
