@@ -8,6 +8,7 @@ import ./frame { Area }
 import ./grid { Grid }
 import ./ink { check_ink, ink, moved, overlap, pieces_on }
 import ./paper { Heading, Picture, Shape }
+import ./printing { Role }
 import ./reader { check_reading }
 import ./room { check_room }
 import ./words { spell }
@@ -468,4 +469,19 @@ test "a story in the corner that the lead gave up is clear of the lead's text" {
   editing.add(edit paper, Story { id: 0, headline: "Hi", body: "Hello" })
   pieces = pieces_on(check(paper), 1)
   expect pieces[1..].any(other => overlap(other.area, pieces[0].area))
+}
+
+fn lines_as(role: Role, story: Story) -> List<Text> {
+  lines = check(Paper { stories: [story] }).articles[0].pieces[0].lines
+  lines.filter(line => line.look.role == role).map(line => Text(spell(line.words).trim()))
+}
+
+test "a long word in a headline is broken at a hyphen" {
+  story = Story { id: 1, headline: "Great-Great-Grandmother Turns 100" }
+  expect lines_as(:headline, story).any(line => line.contains("Grandmother"))
+}
+
+test "a surname that fits a line isn't cut in two" {
+  story = Story { id: 1, byline: "By Tom Montgomery-Smith" }
+  expect lines_as(:byline, story).any(line => line.contains("Smith"))
 }
