@@ -9,7 +9,7 @@ import ./grid { Grid }
 import ./ink { check_ink, ink, moved, overlap, pieces_on }
 import ./paper { Heading, Picture, Shape }
 import ./printing { Role }
-import ./reader { check_reading }
+import ./reader { check_cuts, check_reading }
 import ./room { check_room }
 import ./words { spell }
 
@@ -94,6 +94,7 @@ fn check(paper: Paper) -> Edition {
   expect edition.articles.first().map(lead => lead.pieces[0].block.page) is none | some(1)
   check_words(paper, edition)
   check_reading(paper, edition)
+  check_cuts(edition)
   check_headlines(edition)
   check_fillers_give_way(edition)
   check_room(edition)
@@ -484,4 +485,26 @@ test "a long word in a headline is broken at a hyphen" {
 test "a surname that fits a line isn't cut in two" {
   story = Story { id: 1, byline: "By Tom Montgomery-Smith" }
   expect lines_as(:byline, story).any(line => line.contains("Smith"))
+}
+
+table Joint | text: Str {
+  space     | " "
+  hyphen    | "-"
+  dash      | "—"
+  slash     | "/"
+}
+
+type Letters = Int where 1 <= it <= 33
+type LongWords = List<(Letters, Joint)> where it.size <= 4
+
+test "long words are only cut where they have to be, in any part of a story" (
+  words: LongWords,
+  dials: Dials,
+) {
+  set_time_limit(120s)
+  letters = "Wolfeschlegelsteinhausenbergerdorff"
+  text: Heading = words.map(((count, joint)) => "{letters.first_bytes(count)}{joint.text}").join("")
+  picture = Picture { source: :photo(""), caption: text }
+  story = Story { id: 1, headline: text, subheading: text, byline: text, body: text, picture }
+  _ = check(Paper { stories: [story, Story { ..story, id: 2, picture: none }], dials })
 }

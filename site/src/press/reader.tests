@@ -84,3 +84,37 @@ fn follow(piece: Piece, edition: Edition) -> Piece? {
   expect found.size == 1
   found[0]
 }
+
+// A line only ends between two letters if the word, or its part between hyphens, is too wide for any.
+pub fn check_cuts(edition: Edition) {
+  for article in edition.articles {
+    lines = article.pieces.flat_map(piece => piece.lines)
+    texts = lines.map(line => spell(line.words))
+    for i, line in lines {
+      if unbroken(texts[i]).last() == "" { continue }
+
+      before = unbroken(texts[..=i].join("")).last() else ""
+      after = unbroken(texts[i + 1..].join("")).first() else ""
+      width = line.look.font.width(before + after) * line.look.size / 1000
+      room = if line.look.role is :headline | :subheading {
+        article.pieces[0].area.width
+      } else {
+        edition.frame.width_of(1)
+      }
+
+      // The widths of a word's parts are each rounded.
+      expect width + 2 > room
+    }
+  }
+}
+
+// The stretches of a text that a reader doesn't expect to see broken.
+fn unbroken(text: Str) -> List<Text> {
+  var stretches: List<Text> = [""]
+  for char in text.chars {
+    if char != ' ' { stretches[stretches.size - 1].push_char(char) }
+    if char is ' ' | '-' | '–' | '—' | '/' { stretches.push("") }
+  }
+
+  stretches
+}
