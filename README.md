@@ -110,7 +110,8 @@ handsome was judged by eye.
 
 - A heading of any kind holds 140 characters, of which an emoji takes two or more. A story's text has
   no limit.
-- Words aren't hyphenated. One that's wider than a column is cut across lines.
+- Words aren't hyphenated. A very long one may be broken after a hyphen, dash or slash of its own.
+  It's only cut between two letters if what lies between those is wider than its line.
 - The text is set as large as lets the news fit the front page, from about 7 to 15 points.
 - If the dials or the words change under a pin, the story keeps to the nearest place that it fits.
   Where pins clash, the older wins, and the list says if one has no room. Only a story that begins on

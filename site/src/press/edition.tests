@@ -398,6 +398,11 @@ fn inks_on(edition: Edition, page: Int) -> List<Area> {
       }
 
       inks.push(moved(area, piece.area))
+
+      // What a ragged caption leaves is under its picture, and not beside it.
+      if line.look.role == :caption and piece.picture is some(picture) {
+        inks.push(moved(Area { ..area, x: picture.x, width: picture.width }, piece.area))
+      }
     }
 
     if piece.picture is some(picture) { inks.push(moved(picture, piece.area)) }
@@ -485,6 +490,20 @@ test "a long word in a headline is broken at a hyphen" {
 test "a surname that fits a line isn't cut in two" {
   story = Story { id: 1, byline: "By Tom Montgomery-Smith" }
   expect lines_as(:byline, story).any(line => line.contains("Smith"))
+}
+
+test "a caption of words that are each wider than a column keeps them whole" {
+  picture = Picture { source: :photo(""), shape: 98, caption: longest(13) }
+  story = Story {
+    id: 1,
+    headline: "Wow ".repeat(10),
+    subheading: longest(1),
+    body: numbered("w", 19),
+    picture,
+  }
+
+  paper = Paper { stories: [story], dials: Dials { columns: 4, era: :modern, loudness: 10 } }
+  expect check(paper).articles[0].pieces[0].lines.all(line => line.words.last()?.gap != 0)
 }
 
 table Joint | text: Str {

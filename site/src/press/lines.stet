@@ -41,21 +41,37 @@ fn cut_at(words: [Word], breaks: [Int]) -> List<Line> {
 // The best way to set the words from some point on, and where its first line ends.
 data Ending { lines: Int, raggedness: Int, first_break: Int }
 
+// Whether a line may end after each of these. The parts of a word stay together if they fit a line.
+fn may_break_after(words: [Word], width: Int) -> List<Bool> {
+  var allowed = List.filled(words.size, true), start = 0
+  for i, word in words {
+    if word.is_cut_short() { continue }
+    if i > start and width_of(words[start..=i]) <= width { allowed[start..i].fill(false) }
+    start = i + 1
+  }
+
+  allowed
+}
+
 fn best_breaks(words: [Word], width: Int, indent: Int, may_end_short: Bool) -> List<Int> {
+  may_break = may_break_after(words, width)
   var best = List.filled(words.size + 1, Ending { lines: 0, raggedness: 0, first_break: 0 })
   for start in reverse 0..words.size {
-    var room = if start == 0 { width - indent } else { width }
+    var room = if start == 0 { width - indent } else { width }, is_alone = true
     for end in start + 1..=words.size {
       slack = room - words[end - 1].width
-      is_alone = end == start + 1
       if slack < 0 and not is_alone { break }
 
       room = slack - words[end - 1].gap
+      if not may_break[end - 1] { continue }
+
       cost = if may_end_short and end == words.size { 0 } else { slack * slack }
       (lines, raggedness) = (best[end].lines + 1, best[end].raggedness + cost)
       if is_alone or (lines, raggedness) <= (best[start].lines, best[start].raggedness) {
         best[start] = Ending { lines, raggedness, first_break: end }
       }
+
+      is_alone = false
     }
   }
 

@@ -98,10 +98,24 @@ fn depth_of(article: Article, role: Role, width: Int) -> Int {
 // Each line takes as many words as fit.
 fn line_count(words: [Word], width: Int) -> Int {
   var count = 0, used = 0
-  for word in words {
+  for word in rejoined(words, width) {
     if count == 0 or used + word.width > width { (count, used) = (count + 1, 0) }
     used += word.width + word.gap
   }
 
   count
+}
+
+// A word that was cut between two letters counts as one again, if it fits a line.
+fn rejoined(words: [Word], width: Int) -> List<Word> {
+  var found = List<Word>(), parts = List<Word>()
+  for word in words {
+    parts.push(word)
+    if word.gap == 0 and word.text.chars.list().last() is not some('-' | '–' | '—' | '/') { continue }
+    whole = Word { ..word, width: parts.sum(part => part.width) }
+    if whole.width <= width { found.push(whole) } else { found += parts }
+    parts.clear()
+  }
+
+  found
 }

@@ -15,7 +15,13 @@ pub spec fn spelling(words: [Word]) -> [Int] {
   })
 }
 
-// A word that's wider than `widest`, such as a web address, is cut into parts that aren't.
+// The word goes on in the next part, and has no hyphen here to tell a reader so.
+pub fn Word.is_cut_short(self) -> Bool { @gap == 0 and not ends_at_joint(@text) }
+
+fn ends_at_joint(text: Str) -> Bool { ["-", "–", "—", "/"].any(joint => text.ends_with(joint)) }
+
+// A word that's wider than `widest`, such as a web address, is cut into parts that aren't. It's cut
+// after each hyphen, dash or slash, and between letters only if that isn't enough.
 pub fn measure(text: Str, font: Font, widest: Int) -> List<Word> {
   claim spelling(result) == reading(text)
 
@@ -50,7 +56,8 @@ fn cut_to_fit(word: Str, font: Font, widest: Int) -> List<Text> {
     // The letters only say where to cut, so the word is kept whatever they are.
     invariant parts.flat_map(part => utf8_chars(part)) + utf8_chars(rest) == utf8_chars(word)
 
-    if size > 0 and font.width(rest[..size + letter.size]) > widest {
+    is_full = size > 0 and font.width(rest[..size + letter.size]) > widest
+    if is_full or ends_at_joint(rest[..size]) {
       parts.push(rest[..size])
       proof utf8_chars_cut(rest, size)
       (rest, size) = (rest[size..], 0)
