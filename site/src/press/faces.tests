@@ -18,3 +18,9 @@ test "every face has a width for each character, and the characters are in order
   expect width_rows.all(row => row.size == width_rows[0].size)
   expect width_rows[0] == width_rows[0].sorted()
 }
+
+test "a family is as wide as any other emoji, and a soft hyphen takes no room" {
+  font = Font { face: :serif }
+  expect font.width("👨\u{200d}👩\u{200d}👧\u{200d}👦") == font.width("🎉")
+  expect font.width("fam\u{ad}i\u{ad}ly") == font.width("family")
+}
