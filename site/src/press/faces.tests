@@ -24,3 +24,26 @@ test "a family is as wide as any other emoji, and a soft hyphen takes no room" {
   expect font.width("👨\u{200d}👩\u{200d}👧\u{200d}👦") == font.width("🎉")
   expect font.width("fam\u{ad}i\u{ad}ly") == font.width("family")
 }
+
+table Glyph | text: Str           | plain: Str {
+  letter    | "a"                 | "a"
+  accented  | "e\u{301}"          | "e"
+  emoji     | "🎉"                | "🎉"
+  skin_tone | "👍🏽"                | "🎉"
+  joined    | "👩🏽\u{200d}🏫"      | "🎉"
+  heart     | "❤\u{fe0f}"         | "🎉"
+  keycap    | "1\u{fe0f}\u{20e3}" | "🎉"
+  flag      | "🇬🇧"                | "🎉"
+  soft      | "\u{ad}"            | ""
+  no_width  | "\u{200b}"          | ""
+}
+
+test "text is as wide as what shows of it, however many characters make that up" (
+  glyphs: List<Glyph>,
+  face: Face,
+  is_capitals: Bool,
+) {
+  font = Font { face, is_capitals }
+  expect font.width(glyphs.map(glyph => glyph.text).join(""))
+    == glyphs.sum(glyph => font.width(glyph.plain))
+}
