@@ -32,13 +32,28 @@ fn read_rows(text: Str) -> List<List<Int>> {
 pub fn Font.width(self, text: Str) -> Int {
   shown = if @is_capitals { unicode.upper(text) } else { Text(text) }
   var total = 0
-  for char in shown.chars { total += char_width(@face, char) }
+  for letter in unicode.graphemes(shown) { total += letter_width(@face, letter) }
   total * @stretch / 100
 }
 
 pub fn Font.space(self) -> Int { @width(" ") }
 
+// This is for an emoji, or a Chinese character.
+const wide_letter = 1050
+
+// An emoji may be made of several characters, and is drawn as one.
+fn letter_width(face: Face, letter: Str) -> Int {
+  if letter.size > 1 and unicode.display_width(letter) == 2 { return wide_letter }
+
+  var total = 0
+  for char in letter.chars { total += char_width(face, char) }
+  total
+}
+
 fn char_width(face: Face, char: Char) -> Int {
+  // A soft hyphen only shows where a browser breaks a line at it, and here it never does.
+  if char == '\u{ad}' { return 0 }
+
   codes = width_rows[0]
   at = codes.partition_point(code => code < Int(char))
   if codes.get(at) == Int(char) { return width_rows[Int(face) + 1][at] }
@@ -47,6 +62,6 @@ fn char_width(face: Face, char: Char) -> Int {
   match unicode.char_width(char) {
     0 => 0
     1 => if unicode.is_upper(char) { 700 } else { 540 }
-    else => 1050
+    else => wide_letter
   }
 }
