@@ -8,7 +8,7 @@ import ./frame { Area }
 import ./grid { Grid }
 import ./ink { check_ink, ink, moved, overlap, pieces_on }
 import ./paper { Heading, Picture, Shape }
-import ./printing { Role }
+import ./printing { PrintedLine, Role }
 import ./reader { check_cuts, check_reading }
 import ./room { check_room }
 import ./words { spell }
@@ -526,4 +526,20 @@ test "long words are only cut where they have to be, in any part of a story" (
   picture = Picture { source: :photo(""), caption: text }
   story = Story { id: 1, headline: text, subheading: text, byline: text, body: text, picture }
   _ = check(Paper { stories: [story, Story { ..story, id: 2, picture: none }], dials })
+}
+
+// How tall the capitals of a line are. These heights were read from the letter H in each font.
+fn capital_height(line: PrintedLine) -> Int {
+  line.look.size * match line.look.font.face.family {
+    "roman" => 655
+    "gothic" => 688
+    else => 729
+  }
+}
+
+test "the sample's fourth headline doesn't have taller letters than its third" {
+  dials = Dials { era: each(:victorian, :postwar), loudness: 3 }
+  articles = compose(Paper { ..sample.retirement(), dials }).articles
+  heights = articles.map(article => capital_height(article.pieces[0].lines[0]))
+  expect heights[3] <= heights[2]
 }
