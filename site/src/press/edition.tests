@@ -63,13 +63,13 @@ fn check_tiling(rects: [Rect], grid: Grid) {
 }
 
 fn check_headlines(edition: Edition) {
-  var largest_allowed = Int.max_value()
+  var largest_allowed = Int.max_value(), tallest_allowed = Int.max_value()
   for article in edition.articles {
     lines = article.pieces[0].lines.filter(line => line.look.role == :headline)
     expect lines.flat_map(line => line.words) == article.story.headline
     for line in lines {
-      expect line.look.size <= largest_allowed
-      largest_allowed = line.look.size
+      expect line.look.size <= largest_allowed and capital_height(line) <= tallest_allowed
+      (largest_allowed, tallest_allowed) = (line.look.size, capital_height(line))
     }
   }
 }

@@ -5,17 +5,18 @@ import unicode
 // Widths are in thousandths of the type's size.
 pub const em = 1000
 
-pub table Face      | family: Literal | is_bold: Bool | is_italic: Bool {
-  serif             | "roman"         | false         | false
-  serif_italic      | "roman"         | false         | true
-  serif_bold        | "roman"         | true          | false
-  serif_bold_italic | "roman"         | true          | true
-  sans              | "gothic"        | false         | false
-  sans_bold         | "gothic"        | true          | false
-  sans_bold_italic  | "gothic"        | true          | true
-  slab              | "slab"          | false         | false
-  poster            | "poster"        | false         | false
-  blackletter       | "blackletter"   | false         | false
+// `capital_height` is that of the letter H. At one size, it differs from face to face.
+pub table Face      | family: Literal | is_bold: Bool | is_italic: Bool | capital_height: Int {
+  serif             | "roman"         | false         | false           | 655
+  serif_italic      | "roman"         | false         | true            | 655
+  serif_bold        | "roman"         | true          | false           | 655
+  serif_bold_italic | "roman"         | true          | true            | 655
+  sans              | "gothic"        | false         | false           | 688
+  sans_bold         | "gothic"        | true          | false           | 688
+  sans_bold_italic  | "gothic"        | true          | true            | 688
+  slab              | "slab"          | false         | false           | 729
+  poster            | "poster"        | false         | false           | 729
+  blackletter       | "blackletter"   | false         | false           | 773
 }
 
 // A face as it's used. A `stretch` under 100 percent condenses it.

@@ -39,6 +39,14 @@ pub fn set_all(stories: [Manuscript], dials: Dials, frame: Frame) -> List<Galley
     }
   }
 
+  // Nor does a lesser headline look the larger by being in a face with taller letters.
+  claim every lesser in 0..result.size {
+    every greater in 0..lesser {
+      result[lesser].headline.font.face.capital_height
+        <= result[greater].headline.font.face.capital_height
+    }
+  }
+
   wishes = List.filled_by(stories.size, rank => wished_size(stories[rank], rank, dials, frame))
   sizes = headlines.in_order_of_rank(wishes)
   List.filled_by(stories.size, rank => Galley(stories[rank], rank, sizes[rank], dials, frame))
