@@ -43,11 +43,13 @@ page, the later jumps are numbered, as in "(A-2)".
   its place. That's compared line by line on one two-page paper.
 
 **A less important story never gets a larger headline than a more important one.** This holds across
-pages and under pins. Larger means the size of the type, and not the width of the block.
+pages and under pins. Larger means the size of the type and the height of its capitals, and not the
+width of the letters or the block.
 
 - *Proved:* the stories' headline sizes never rise down the ranking. The words of the typed
-  headline, and no others, are set as a headline, and all at their story's size.
-- *Only tested:* that the SVG draws them at that size.
+  headline, and no others, are set as a headline, and all at their story's size. No story is given a
+  face with taller capitals than one above it, going by the table of heights in faces.stet.
+- *Only tested:* that each line is set in its story's face, and that the SVG draws it at its size.
 
 **Fillers use only space that no waiting story can fit.** A story is waiting if any of it is still to
 be printed. One that hasn't begun fits a space that holds its headline at the size it was given, its

@@ -63,6 +63,7 @@ fn wished_size(story: Manuscript, rank: Int, dials: Dials, frame: Frame) -> Int 
 
 fn Galley.new(story: Manuscript, rank: Int, size: Int, dials: Dials, frame: Frame) -> Galley {
   claim result.story == story and result.headline.size == size
+  claim result.headline.font == style.headline_font(dials, rank)
 
   period = style.period(dials.era)
   (align, text_size) = (period.headline_align, frame.text_size)

@@ -85,7 +85,8 @@ fn follow(piece: Piece, edition: Edition) -> Piece? {
   found[0]
 }
 
-// A line only ends between two letters if the word, or its part between hyphens, is too wide for any.
+// A line only ends between two letters if the word, or its part between hyphens, is too wide for
+// any.
 pub fn check_cuts(edition: Edition) {
   for article in edition.articles {
     lines = article.pieces.flat_map(piece => piece.lines)

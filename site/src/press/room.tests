@@ -111,7 +111,10 @@ fn rejoined(words: [Word], width: Int) -> List<Word> {
   var found = List<Word>(), parts = List<Word>()
   for word in words {
     parts.push(word)
-    if word.gap == 0 and word.text.chars.list().last() is not some('-' | '–' | '—' | '/') { continue }
+    if word.gap == 0 and word.text.chars.list().last() is not some('-' | '–' | '—' | '/') {
+      continue
+    }
+
     whole = Word { ..word, width: parts.sum(part => part.width) }
     if whole.width <= width { found.push(whole) } else { found += parts }
     parts.clear()

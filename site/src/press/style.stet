@@ -9,7 +9,8 @@ pub data Period {
   title: Str,
   price: Str,
   nameplate: Font,
-  // Headlines take turns between the first two, until they're loud enough for the third.
+  // Headlines take turns between the first two, until they're loud enough for the third. So
+  // the two have letters of the same height, and the third's are no shorter.
   headline: Font,
   other_headline: Font,
   loud_headline: Font,
@@ -27,7 +28,7 @@ pub fn period(era: Era) -> Period {
       price: "One Penny",
       nameplate: Font { face: :blackletter },
       headline: Font { face: :slab, stretch: 78, is_capitals: true },
-      other_headline: Font { face: :serif_bold, stretch: 84, is_capitals: true },
+      other_headline: Font { face: :slab, stretch: 78, is_capitals: true },
       loud_headline: Font { face: :slab, stretch: 72 },
       subheading: Font { face: :serif_bold },
       label: Font { face: :serif, is_capitals: true },
@@ -49,7 +50,7 @@ pub fn period(era: Era) -> Period {
       price: "Five Cents",
       nameplate: Font { face: :slab, stretch: 92, is_capitals: true },
       headline: Font { face: :sans_bold, stretch: 84 },
-      other_headline: Font { face: :serif_bold_italic },
+      other_headline: Font { face: :sans_bold_italic, stretch: 84 },
       loud_headline: Font { face: :sans_bold_italic, stretch: 76 },
       subheading: Font { face: :sans },
       label: Font { face: :sans_bold, stretch: 90 },

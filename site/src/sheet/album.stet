@@ -14,10 +14,8 @@ var set_aside = Album {}
 
 live known = joined(@set_aside, @saved.value)
 
-live addresses = Map.of(
-  @known.photos.keys(),
-  key => (key, Url.picture(@known.photos.get(key) else "")),
-)
+live addresses =
+  Map.of(@known.photos.keys(), key => (key, Url.picture(@known.photos.get(key) else "")))
 
 pub fn address(source: Source) -> Url? {
   match source {
