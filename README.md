@@ -57,7 +57,8 @@ subheading and picture, and either all its text or four lines a column and a not
 begun fits any space that's seven lines deep, or that holds the rest of it.
 
 - *Proved:* when a page is finished, no waiting story fits any free rectangle on it, however the
-  fillers divide that space up. No filler overlaps a story.
+  fillers divide that space up. That's judged over the page's whole grid, and only what the pages so
+  far hold counts as printed. No filler's part of the grid overlaps a story's.
 - *Proved:* the room that a story is reckoned to need has these limits. It's refused a width only if
   a word of its headline is wider. Its headline and subheading get just the rows for their lines,
   with a row and a quarter of space. Its picture gets at most a quarter more height than its shape

@@ -10,7 +10,7 @@ import ./page { Block, Page, could_hold_lead, is_full, items_of }
 import ./paper { Dials, Paper, Pin, Story, story_reading }
 import ./piece { Piece, has_headline_size, headline_of, pour, words_of }
 import ./pins { pinned_front }
-import ./search { lay_out }
+import ./search { follow_on, lay_out }
 import ./typed { reading }
 import ./words { spelling }
 
@@ -45,6 +45,9 @@ pub type Edition {
   }
   // No page is finished while a waiting story would fit on it.
   claim every page in @pages { is_full(page) }
+  // That's judged over all the room that the page has, and with every story that's still waiting.
+  claim every page in @pages { page.grid == @frame.for_page(page.number).grid() }
+  claim follow_on(@pages)
   // So a filler only has space that no story has, and that no waiting story could use.
   claim @fillers.size == @pages.size
   claim every i, page in @pages {
@@ -106,6 +109,7 @@ pub fn compose(paper: Paper) -> Edition {
 }
 
 fn make_edition(stories: [Manuscript], paper: Paper, frame: Frame) -> Edition {
+  proved require frame.is_front
   claim result.articles.map(article => article.story) == stories
   claim keeps_pins(result, paper.pins_in_force)
 

@@ -10,7 +10,7 @@ import ./paper { Pin }
 // A pin that would crowd out the lead gives way, and has what's left when the others are in place.
 pub fn pinned_front(pins: [Pin], stories: [Manuscript], needs: List<Need>, grid: Grid) -> Page {
   claim result.needs.value == needs and result.before.all(count => count == 0)
-  claim result.number == 1
+  claim result.number == 1 and result.grid == grid
 
   // No pin moves or gives way without a reason.
   spec can_stay = can_all_stay(pins, stories, needs, grid)

@@ -8,6 +8,13 @@ import ./page { Block, Page, grew_from, is_full, items_of }
 const drafts_of_front = 160
 const drafts_of_inside = 40
 
+// Nothing counts as printed before the first page, and each page goes on from where the last ended.
+pub spec fn follow_on(pages: [Page]) -> Bool {
+  every i, page in pages {
+    if i == 0 { page.before.all(count => count == 0) } else { page.before == pages[i - 1].printed }
+  }
+}
+
 // `front` is the front page, with just the pinned stories on it.
 pub fn lay_out(front: Page, inside: Grid, seed: Int) -> List<Page> {
   spec needs = front.needs.value
@@ -15,6 +22,7 @@ pub fn lay_out(front: Page, inside: Grid, seed: Int) -> List<Page> {
   claim result.size > 0 and grew_from(result[0], front)
   claim every i, page in result { page.number == i + 1 }
   claim every page in result { is_full(page) and page.needs.value == needs }
+  claim follow_on(result) and every i in 1..result.size { result[i].grid == inside }
   claim every story in 0..needs.size {
     items_of(story, result.flat_map(page => page.blocks)) == needs[story].items()
   }
@@ -26,6 +34,10 @@ pub fn lay_out(front: Page, inside: Grid, seed: Int) -> List<Page> {
     invariant grew_from(pages.first() else page, front)
     invariant page.number == pages.size + 1 and every i, done in pages { done.number == i + 1 }
     invariant is_full(page) and page.needs.value == needs
+    invariant follow_on(pages)
+      and if pages.last() is some(last) { page.before == last.printed and page.grid == inside }
+
+    invariant every i in 1..pages.size { pages[i].grid == inside }
     invariant every done in pages { is_full(done) and done.needs.value == needs }
     invariant every story in 0..needs.size {
       items_of(story, pages.flat_map(done => done.blocks)) == page.before[story]
