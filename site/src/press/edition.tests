@@ -543,3 +543,64 @@ test "the sample's fourth headline doesn't have taller letters than its third" {
   heights = articles.map(article => capital_height(article.pieces[0].lines[0]))
   expect heights[3] <= heights[2]
 }
+
+// Words of any length, made of letters that are very wide, very narrow or not drawn at all.
+fn odd_text(edit rng: random.Rng, most: Int) -> Text {
+  letters = ["W", "i", "家", "\u{fb03}", "ß", "e\u{301}", "—", "👩\u{200d}👧", "\u{200b}", "\u{ad}"]
+  (usual, other) = (letters[rng.below(letters.size)], letters[rng.below(letters.size)])
+  word_length = 1 + rng.below(if rng.below(2) == 0 { 16 } else { 140 })
+  length = if rng.below(2) == 0 { most } else { rng.below(most) }
+  var text = ""
+  loop {
+    letter = if rng.below(4) == 0 { other } else { usual }
+    next = if rng.below(word_length + 1) == 0 { " " } else { letter }
+    if text.char_count() + next.char_count() > length { return text }
+    text.add(next)
+  }
+}
+
+test "a layout is found for the oddest text, and keeps it apart" (seed: u32, dials: Dials) {
+  set_time_limit(120s)
+  var rng = random.new(seed), paper = Paper { dials }
+  for id in 0..=rng.below(4) {
+    shape = [2, 10, 66, 135, 400, 5000][rng.below(6)]
+    picture = Picture { source: :photo(""), shape, caption: odd_text(edit rng, 140) }
+    paper.stories.push(Story {
+      id,
+      headline: odd_text(edit rng, 140),
+      subheading: odd_text(edit rng, 140),
+      byline: odd_text(edit rng, 140),
+      body: odd_text(edit rng, 600),
+      picture: if rng.below(2) == 0 { picture } else { none },
+    })
+  }
+
+  edition = compose(paper)
+  expect edition.articles[0].pieces[0].block.page == 1
+  check_words(paper, edition)
+  check_ink(edition)
+}
+
+// A file may have any pins: on other grids, for stories that have gone, or several for one story.
+fn with_any_pins(seed: u32, dials: Dials) -> Paper {
+  var rng = random.new(seed), paper = Paper { ..sample.retirement(), dials }
+  for _ in 0..rng.below(10) {
+    grid = Grid { columns: 1 + rng.below(9), rows: 1 + rng.below(200) }
+    (column, top) = (rng.below(grid.columns), rng.below(grid.rows))
+    (id, is_whole) = (rng.below(9), rng.below(2) == 0)
+    (span, height) = (1 + rng.below(grid.columns - column), 1 + rng.below(grid.rows - top))
+    paper.pins_in_force.push(Pin { id, rect: Rect { column, span, top, height }, grid, is_whole })
+  }
+
+  paper
+}
+
+test "the rules hold under any pins" (seed: u32, dials: Dials) {
+  set_time_limit(120s)
+  _ = check(with_any_pins(seed, dials))
+}
+
+test "a reader can follow a story whose last two lines are under a notice six columns wide" {
+  pieces = check(with_any_pins(25, Dials { columns: 6, loudness: 10 })).articles[0].pieces
+  expect pieces.last().map(piece => (piece.block.rect.span, piece.block.items)) == (6, 2)
+}

@@ -55,10 +55,11 @@ fn notice_above(piece: Piece) -> Text? {
   if piece.lines.is_empty() { none } else { spell(notice.words).trim() }
 }
 
-// A notice that's after all of a block's text says where it goes.
+// A notice that's after all of a block's text, and not over it, says where it goes.
 fn notice_after(piece: Piece, frame: Frame) -> Text? {
   text = piece.lines.filter(line => line.look.role is :byline | :text)
-  notice = try piece.notices.first_where(it => text.all(line => {
+  lower = piece.notices.filter(it => piece.lines.any(line => line.y <= it.y))
+  notice = try lower.first_where(it => text.all(line => {
     (column_of(line, frame), line.y) < (column_of(it, frame), it.y)
   }))
 
