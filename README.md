@@ -8,6 +8,25 @@ around it. It's for a retirement, a reunion or anything else that deserves a kee
 
 It's written in Stet, whose pages are experimental, and it has only been tried in Chromium.
 
+## Open questions
+
+The spec doesn't settle these. Each says what the page does today, and then what it could do.
+
+- **May a story go on elsewhere on the same page?** It has first call on any hole, so under pins it
+  can be in several parts, and a later one may be above the first. It could always go to the next
+  page, which would leave fillers some space that it fits.
+- **Should a picture shrink so that its story fits a hole?** It doesn't, so fillers may have up to a
+  seventh of the sample's front page while there's more on page 2. Smaller pictures might use that.
+- **Should a headline shrink to keep a very long word whole?** A word of over 20 letters or so, with
+  no hyphen, may be cut as in "GEBURTSTAGSÜBERRASCHUN / G". Shrinking would shrink the headlines
+  below it too.
+- **Should a pin hold more than a story's first block on the front page?** Its later parts move in a
+  reshuffle, and a story that begins inside can't be pinned.
+- **Should the page ask before it replaces a paper?** Open, a blank paper and the sample don't ask.
+  Undo brings the old one back, but only until a reload.
+- **Is a pasted headline with no text a story?** The next headline is taken for its first paragraph,
+  since a short first paragraph looks the same. Every such line could begin a story.
+
 ## Using it
 
 1. **Paste in news** or **Write a story**. Drag the stories into order of importance. Each can have
@@ -39,6 +58,8 @@ page, the later jumps are numbered, as in "(A-2)".
 - *Only tested:* where the lines fall, and the notices. Each tested paper is read by position, down
   one column and then the next, and each notice has to lead to just one block. No line or picture
   may touch another, a filler, a margin, or a corner that its story gave up.
+- *Only tested:* which pasted lines are taken for headlines and bylines, and that a word is only cut
+  between two letters where it's too wide for its line.
 - *Only tested:* that the controls pass on what's typed, and that the SVG draws each line once, at
   its place. That's compared line by line on one two-page paper.
 
@@ -103,6 +124,11 @@ Putting a pin in or taking it out moves nothing.
   moves nothing. These are tried over generated runs of pinning, turning, ranking, rewriting and
   reshuffling.
 
+**Undo and saved copies give back what there was.** That covers photos, and where each story is.
+
+- *Only tested,* in a browser: over drawn runs of opening, removing, undoing and reloading, with
+  photos that fill its store, and for each state that a pin can be saved in.
+
 The proofs are about calls that return, and end at the `Edition` that's handed to the drawing code.
 That a layout is always found is only tested, on generated papers and on the widest headings
 allowed. The limits on a heading, a dial and a pin are checked at run time, as a saved paper is
@@ -111,8 +137,8 @@ handsome was judged by eye.
 
 ## What was decided
 
-- A heading of any kind holds 140 characters, of which an emoji takes two or more. A story's text has
-  no limit.
+- A heading of any kind holds 140 characters, of which an emoji takes two or more. A story's text
+  has no limit.
 - Words aren't hyphenated. A very long one may be broken after a hyphen, dash or slash of its own.
   It's only cut between two letters if what lies between those is wider than its line.
 - The text is set as large as lets the news fit the front page, from about 7 to 15 points.
@@ -130,7 +156,8 @@ handsome was judged by eye.
   otherwise have that space while its story waits.
 - A picture's columns are chosen for the width of its block, and it isn't shrunk to fit a hole.
 - A hole too large for advertisements becomes a box for guests to sign.
-- Widths are known for Latin letters and estimated for others. Right-to-left text isn't catered for.
+- Widths are known for Latin letters and estimated for others. An emoji is taller than a capital, so
+  in a headline of capitals it may touch the next line. Right-to-left text isn't catered for.
 - Photos are shrunk, since a browser gives the page only about 5 MB. Ones that are no longer used
   make way for new ones, and are kept in memory for Undo.
 
