@@ -8,25 +8,6 @@ around it. It's for a retirement, a reunion or anything else that deserves a kee
 
 It's written in Stet, whose pages are experimental, and it has only been tried in Chromium.
 
-## Open questions
-
-The spec doesn't settle these. Each says what the page does today, and then what it could do.
-
-- **May a story go on elsewhere on the same page?** It has first call on any hole, so under pins it
-  can be in several parts, and a later one may be above the first. It could always go to the next
-  page, which would leave fillers some space that it fits.
-- **Should a picture shrink so that its story fits a hole?** It doesn't, so fillers may have up to a
-  seventh of the sample's front page while there's more on page 2. Smaller pictures might use that.
-- **Should a headline shrink to keep a very long word whole?** A word of over 20 letters or so, with
-  no hyphen, may be cut as in "GEBURTSTAGSÜBERRASCHUN / G". Shrinking would shrink the headlines
-  below it too.
-- **Should a pin hold more than a story's first block on the front page?** Its later parts move in a
-  reshuffle, and a story that begins inside can't be pinned.
-- **Should the page ask before it replaces a paper?** Open, a blank paper and the sample don't ask.
-  Undo brings the old one back, but only until a reload.
-- **Is a pasted headline with no text a story?** The next headline is taken for its first paragraph,
-  since a short first paragraph looks the same. Every such line could begin a story.
-
 ## Using it
 
 1. **Paste in news** or **Write a story**. Drag the stories into order of importance. Each can have
@@ -145,6 +126,7 @@ handsome was judged by eye.
 - If the dials or the words change under a pin, the story keeps to the nearest place that it fits.
   Where pins clash, the older wins, and the list says if one has no room. Only a story that begins on
   the front page can be pinned.
+- A pin holds only a story's first block, on the front page. Its later parts move in a reshuffle.
 - The lead has room if it can begin, with its head and four lines a column. So pins may still make
   it go on elsewhere, or leave no room for its own pin.
 - A story that gives way to the lead keeps its width if it can, and is cut short only if it must be.
@@ -154,7 +136,11 @@ handsome was judged by eye.
 - Now and then a story is continued elsewhere on the same page, since it has first call on any hole.
 - A headline takes more than six lines in a narrow block only under a pin, or where fillers would
   otherwise have that space while its story waits.
-- A picture's columns are chosen for the width of its block, and it isn't shrunk to fit a hole.
+- A picture's columns are chosen for the width of its block, and it isn't shrunk to fit a hole. So
+  fillers may have up to a seventh of the sample's front page while there's more on page 2.
+- A pasted headline with no text takes the next line as its first paragraph, since a short first
+  paragraph looks the same.
+- A lesser headline may be wider than a greater one.
 - A hole too large for advertisements becomes a box for guests to sign.
 - Widths are known for Latin letters and estimated for others. An emoji is taller than a capital, so
   in a headline of capitals it may touch the next line. Right-to-left text isn't catered for.
