@@ -388,6 +388,7 @@ fn most_bare_rows(edition: Edition) -> Int {
 fn inks_on(edition: Edition, page: Int) -> List<Area> {
   var inks = edition.fillers[page - 1].map(filler => filler.area)
   for piece in pieces_on(edition, page) {
+    has_wide_word = widest_caption_word(piece) > edition.frame.width_of(1)
     for line in piece.lines + piece.notices {
       // A heading has the whole width of its block, even where it's ragged.
       is_heading = line.look.role is :headline | :subheading
@@ -399,8 +400,8 @@ fn inks_on(edition: Edition, page: Int) -> List<Area> {
 
       inks.push(moved(area, piece.area))
 
-      // What a ragged caption leaves is under its picture, and not beside it.
-      if line.look.role == :caption and piece.picture is some(picture) {
+      // Words that are wider than a column are kept whole, and may leave a caption very ragged.
+      if line.look.role == :caption and has_wide_word and piece.picture is some(picture) {
         inks.push(moved(Area { ..area, x: picture.x, width: picture.width }, piece.area))
       }
     }
@@ -409,6 +410,13 @@ fn inks_on(edition: Edition, page: Int) -> List<Area> {
   }
 
   inks
+}
+
+fn widest_caption_word(piece: Piece) -> Int {
+  lines = piece.lines.filter(line => line.look.role == :caption)
+  look = lines.first()?.look else return 0
+  caption = lines.map(line => spell(line.words)).join("")
+  unicode.words(caption).map(word => look.font.width(word) * look.size / 1000).max() else 0
 }
 
 // The sample, with the lead cut to its first paragraph.
