@@ -1,4 +1,4 @@
-"""Just enough of the TrueType format to read a font's widths and write a subset of it."""
+"""Just enough of the TrueType format to measure a font's letters and write a subset of it."""
 import struct
 
 
@@ -38,6 +38,12 @@ class Font:
         listed = unpack("H", self.tables["hhea"], 34)[0]
         width = unpack("H", self.tables["hmtx"], 4 * min(glyph, listed - 1))[0]
         return max(width - self.tightening, 0)
+
+    def reach(self, glyph):
+        """Returns how far a glyph's ink goes above the baseline, and how far below it."""
+        outline = self.outline(glyph)
+        bottom, _, top = unpack("3h", outline, 4) if outline else (0, 0, 0)
+        return max(top, 0), max(-bottom, 0)
 
     def outline(self, glyph):
         if unpack("H", self.tables["head"], 50)[0]:

@@ -7,7 +7,7 @@ import ./editing
 import ./frame { Area }
 import ./grid { Grid }
 import ./ink { check_ink, ink, moved, overlap, pieces_on }
-import ./paper { Heading, Picture, Shape }
+import ./paper { Era, Heading, Picture, Shape }
 import ./printing { PrintedLine, Role }
 import ./reader { check_cuts, check_reading }
 import ./room { check_room }
@@ -611,4 +611,43 @@ test "the rules hold under any pins" (seed: u32, dials: Dials) {
 test "a reader can follow a story whose last two lines are under a notice six columns wide" {
   pieces = check(with_any_pins(25, Dials { columns: 6, loudness: 10 })).articles[0].pieces
   expect pieces.last().map(piece => (piece.block.rect.span, piece.block.items)) == (6, 2)
+}
+
+fn sample_with(rank: Size, headline: Heading, dials: Dials) -> Paper {
+  var paper = Paper { ..sample.retirement(), dials }
+  paper.stories[rank].headline = headline
+  paper
+}
+
+test "the sample's lead has clear paper between its lines, in every period and at any loudness" {
+  set_time_limit(120s)
+  headline: Heading = each(
+    "John and June Mark Fifty Happy Years",
+    "Grandma Renée Weds Émile Müller",
+    "Happy 🎂 Birthday 🎉 Grandma 🎈 Jo",
+  )
+
+  _ = check(sample_with(0, headline, Dials { era: each(Era.all), loudness: each(1..=11) }))
+}
+
+// Words of plain letters, among which are a few kinds of accented letter, punctuation or emoji.
+fn spiky_text(edit rng: random.Rng, rare: [Str]) -> Text {
+  var kinds: List<Text> = ["a", "H", "g", "J", " ", " "]
+  for _ in 0..rng.below(4) {
+    code = if rng.below(2) == 0 { 0x21 + rng.below(0x5e) } else { 0xa1 + rng.below(0xdf) }
+    kinds.push(if rng.below(3) == 0 { rare[rng.below(rare.size)] } else { "{Char(code)}" })
+  }
+
+  List.filled_by(rng.below(60), _ => copy kinds[rng.below(kinds.size)]).join("")
+}
+
+test "no headline touches another line, whatever letters it has" (seed: u32, dials: Dials) {
+  set_time_limit(120s)
+  var rng = random.new(seed), paper = Paper { ..sample.retirement(), dials }
+  for edit story in paper.stories {
+    story.headline = spiky_text(edit rng, ["🎂", "👍🏽", "ș", "ệ", "ẳ", "„", "q\u{301}"])
+    story.subheading = if rng.below(2) == 0 { spiky_text(edit rng, ["🎂", "ș"]) } else { "" }
+  }
+
+  _ = check(paper)
 }

@@ -1,8 +1,8 @@
-// The typefaces, and how wide text is in each. The page is laid out from these tables and not by
+// The typefaces, and how large text is in each. The page is laid out from these tables and not by
 // asking the browser, so the same news gives the same page everywhere.
 import unicode
 
-// Widths are in thousandths of the type's size.
+// Lengths are in thousandths of the type's size.
 pub const em = 1000
 
 // `capital_height` is that of the letter H. At one size, it differs from face to face.
@@ -26,14 +26,31 @@ pub data Font { face: Face, stretch: Int = 100, is_capitals: Bool = false }
 const widths_file: [u8] = embed "widths.txt"
 const width_rows: List<List<Int>> = read_rows(widths_file.utf8_lossy())
 
+// Each face has a row of heights and a row of depths, for those same characters.
+const reaches_file: [u8] = embed "reaches.txt"
+const reach_rows: List<List<Int>> = read_rows(reaches_file.utf8_lossy())
+
+// A browser may take rarer letters from any font. These are their codes, and then the greatest
+// heights and depths that they have in any of the fonts that were measured.
+const borrowed_file: [u8] = embed "borrowed.txt"
+const borrowed_rows: List<List<Int>> = read_rows(borrowed_file.utf8_lossy())
+
+fn position_in(codes: [Int], char: Char) -> Size? {
+  at = codes.partition_point(code => code < Int(char))
+  if codes.get(at) == Int(char) { at } else { none }
+}
+
 fn read_rows(text: Str) -> List<List<Int>> {
   text.lines().map(line => line.words().list().filter_map(number => number.to_int()))
 }
 
+fn Font.shown(self, text: Str) -> Text {
+  if @is_capitals { unicode.upper(text) } else { Text(text) }
+}
+
 pub fn Font.width(self, text: Str) -> Int {
-  shown = if @is_capitals { unicode.upper(text) } else { Text(text) }
   var total = 0
-  for letter in unicode.graphemes(shown) { total += letter_width(@face, letter) }
+  for letter in unicode.graphemes(@shown(text)) { total += letter_width(@face, letter) }
   total * @stretch / 100
 }
 
@@ -55,9 +72,7 @@ fn char_width(face: Face, char: Char) -> Int {
   // A soft hyphen only shows where a browser breaks a line at it, and here it never does.
   if char == '\u{ad}' { return 0 }
 
-  codes = width_rows[0]
-  at = codes.partition_point(code => code < Int(char))
-  if codes.get(at) == Int(char) { return width_rows[Int(face) + 1][at] }
+  if position_in(width_rows[0], char) is some(at) { return width_rows[Int(face) + 1][at] }
 
   // Other scripts get an estimate, and each line is drawn at exactly the width that was estimated.
   match unicode.char_width(char) {
@@ -65,4 +80,41 @@ fn char_width(face: Face, char: Char) -> Int {
     1 => if unicode.is_upper(char) { 700 } else { 540 }
     else => wide_letter
   }
+}
+
+// How far ink goes above the baseline, and how far below it.
+pub data Reach { height: Size = 0, depth: Size = 0 }
+
+pub fn Font.reach(self, text: Str) -> Reach {
+  var most = Reach {}
+  for letter in unicode.graphemes(unicode.nfc(@shown(text))) {
+    reach = letter_reach(@face, letter.chars.list())
+    most = Reach { height: max(most.height, reach.height), depth: max(most.depth, reach.depth) }
+  }
+
+  most
+}
+
+// These are estimates, for what isn't in the tables.
+const emoji_reach = Reach { height: 950, depth: 250 }
+const accented_reach = Reach { height: 1150, depth: 290 }
+
+fn letter_reach(face: Face, chars: [Char]) -> Reach {
+  if chars.all(unicode.is_default_ignorable) { return Reach {} }
+  if chars is [char] and char_reach(face, char) is some(reach) { return reach }
+
+  match unicode.script(chars[0]) {
+    :latin | :inherited => accented_reach
+    :common => emoji_reach
+    else => Reach { height: face.capital_height }
+  }
+}
+
+fn char_reach(face: Face, char: Char) -> Reach? {
+  if position_in(width_rows[0], char) is some(at) {
+    return Reach { height: reach_rows[2 * Int(face)][at], depth: reach_rows[2 * Int(face) + 1][at] }
+  }
+
+  at = try position_in(borrowed_rows[0], char)
+  Reach { height: borrowed_rows[1][at], depth: borrowed_rows[2][at] }
 }

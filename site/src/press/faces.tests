@@ -47,3 +47,29 @@ test "text is as wide as what shows of it, however many characters make that up"
   expect font.width(glyphs.map(glyph => glyph.text).join(""))
     == glyphs.sum(glyph => font.width(glyph.plain))
 }
+
+test "every face has a height and a depth for each character, and so has each that's borrowed" {
+  expect reach_rows.size == 2 * Face.all.size
+  expect reach_rows.all(row => row.size == width_rows[0].size)
+  expect borrowed_rows.map(row => row.size) == List.filled(3, borrowed_rows[0].size)
+  expect borrowed_rows[0] == borrowed_rows[0].sorted()
+}
+
+test "text reaches as far as its tallest and deepest letters, as they're drawn" {
+  (poster, roman) = (Font { face: :poster, is_capitals: true }, Font { face: :serif_bold })
+  expect poster.reach("tell") == Reach { height: 730, depth: 0 }
+  expect poster.reach("jé") == Reach { height: 928, depth: 201 }
+  expect poster.reach("je\u{301}") == poster.reach("jé")
+  expect roman.reach("J").depth < 20 and roman.reach("y").depth > 200
+  expect roman.reach("\u{200b}\u{ad}") == Reach {}
+}
+
+test "rare letters and emoji are given room, and other scripts are taken for plain capitals" {
+  font = Font { face: :slab }
+  expect font.reach("Ș").height < 760 and font.reach("Ș").depth > 240
+  expect font.reach("Ẳ").height > 1140 and font.reach("Q\u{301}").height > 930
+  expect font.reach("ДА家") == Reach { height: 729, depth: 0 }
+  for emoji in ["🎂", "👩🏽\u{200d}🏫", "❤", "©\u{fe0f}", "‼", "1\u{fe0f}\u{20e3}", "🇬🇧"] {
+    expect font.reach(emoji) == Reach { height: 950, depth: 250 }
+  }
+}

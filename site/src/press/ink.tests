@@ -5,6 +5,7 @@ import ./grid { Rect }
 import ./masthead { dateline, folio }
 import ./piece { Piece }
 import ./printing { PrintedLine }
+import ./words { spell }
 
 // The ink of a line reaches about seven tenths of its size above the baseline.
 pub fn ink(line: PrintedLine) -> Area {
@@ -33,6 +34,7 @@ pub fn check_ink(edition: Edition) {
     for filler in fillers { check_within(filler.lines, filler.emblem?.1, filler.area) }
     for at, piece in pieces {
       check_within(piece.lines + piece.notices, piece.picture, piece.area)
+      check_headline_is_clear(piece, frame)
 
       // This goes by where the others are, so it doesn't rely on the corner's being recorded.
       neighbors = pieces[..at].filter(other => overlap(other.area, piece.area))
@@ -42,6 +44,28 @@ pub fn check_ink(edition: Edition) {
       if corner_of(piece, frame) is some(corner) { expect not inks.any(it => overlap(it, corner)) }
     }
   }
+}
+
+// The top and the foot of a line's own letters, in thousandths of a unit.
+fn extent(line: PrintedLine) -> (Int, Int) {
+  reach = line.look.font.reach(spell(line.words))
+  (1000 * line.y - reach.height * line.look.size, 1000 * line.y + reach.depth * line.look.size)
+}
+
+// There's clear paper between the rule at the top of a block, each line of its headline in turn,
+// and all that's under that.
+fn check_headline_is_clear(piece: Piece, frame: Frame) {
+  headline = piece.lines.filter(line => line.look.role == :headline)
+  if headline.is_empty() { return }
+
+  var floor = 1000 * (frame.leading() / 4 + 3)
+  for (top, foot) in headline.map(extent) {
+    expect top > floor
+    floor = foot
+  }
+
+  for line in piece.lines[headline.size..] + piece.notices { expect extent(line).0 > floor }
+  expect 1000 * (piece.picture?.y else piece.area.height) > floor
 }
 
 fn check_margins(area: Area, page: Int) {
