@@ -53,6 +53,17 @@ width of the letters or the block.
   face with taller capitals than one above it, going by the table of heights in faces.stet.
 - *Only tested:* that each line is set in its story's face, and that the SVG draws it at its size.
 
+**No Latin letter, accent, punctuation mark or emoji of a headline touches another line,** or reaches
+above its block. A headline is set tight unless its tallest and its deepest letter could then come
+within 2% of its size of each other. If so, all its lines are opened until that's 6%.
+
+- *Proved:* the spacing that's worked out for a height and a depth is more than the two together.
+- *Only tested:* finding a headline's height and depth, and that its lines are printed clear of each
+  other, the rule above and what's below. That goes by tables that were read from the fonts.
+- *Limits:* two accents on a letter are allowed for, but not three, nor two at the top of a
+  subheading. Other scripts are spaced as plain capitals are. Emoji are taken to be the size of
+  Noto's, and a reader's own fonts may differ a little from those that were measured.
+
 **Fillers use only space that no waiting story can fit.** A story is waiting if any of it is still to
 be printed. One that hasn't begun fits a space that holds its headline at the size it was given, its
 subheading and picture, and either all its text or four lines a column and a notice. One that has
@@ -142,8 +153,7 @@ handsome was judged by eye.
   paragraph looks the same.
 - A lesser headline may be wider than a greater one.
 - A hole too large for advertisements becomes a box for guests to sign.
-- Widths are known for Latin letters and estimated for others. An emoji is taller than a capital, so
-  in a headline of capitals it may touch the next line. Right-to-left text isn't catered for.
+- Widths are known for Latin letters and estimated for others. Right-to-left text isn't catered for.
 - Photos are shrunk, since a browser gives the page only about 5 MB. Ones that are no longer used
   make way for new ones, and are kept in memory for Undo.
 
@@ -154,7 +164,7 @@ handsome was judged by eye.
 | site/src/press | Plain functions from a `Paper` to an `Edition`. The rules are stated in edition.stet, and typed.stet says what a word is |
 | site/src/sheet | Draws an `Edition` in SVG |
 | site/src/desk | The saved state, and the controls |
-| fonts | The script that cut three display fonts from DejaVu, and wrote the table of letter widths |
+| fonts | The script that cut three display fonts from DejaVu, and wrote the tables of letter sizes |
 
 The search makes 160 quick drafts of the front page and keeps the one with the fewest faults. It
 needs no proof, because each block goes through `Page.place`, which also keeps room for the lead,

@@ -217,7 +217,7 @@ test "a short, loud headline over any long subheading and caption fits the front
   set_time_limit(120s)
   story = Story {
     id: 1,
-    headline: "Wow ".repeat(headline),
+    headline: each("Wow ", "Ẳ🎂 ").repeat(headline),
     subheading: longest(word_lengths.0),
     body: numbered("w", body),
     picture: shape.map(it => Picture {

@@ -2,13 +2,13 @@
 // equally wide, so its text is broken into lines just once. Its head depends on its block's width.
 import ./faces { em }
 import ./frame { Frame }
-import ./headlines
+import ./headlines { Spacing, spacing_for }
 import ./lines { words_in, wrap }
 import ./manuscript { Manuscript, caption_font, text_font }
 import ./paper { Dials }
 import ./printing { Look }
 import ./style
-import ./words { Word, width_of }
+import ./words { Word, spell, width_of }
 
 pub data TextLine { words: List<Word>, look: Look, indent: Int = 0 }
 
@@ -17,6 +17,7 @@ pub spec fn words_set(lines: [TextLine]) -> [Word] { lines.flat_map(line => line
 pub type Galley {
   pub readonly story: Manuscript,
   pub readonly headline: Look,
+  pub readonly headline_spacing: Spacing,
   pub readonly subheading: Look,
   pub readonly caption: Look,
   pub readonly lines: List<TextLine>,
@@ -67,6 +68,7 @@ fn Galley.new(story: Manuscript, rank: Int, size: Int, dials: Dials, frame: Fram
 
   period = style.period(dials.era)
   (align, text_size) = (period.headline_align, frame.text_size)
+  font = style.headline_font(dials, rank)
   subheading_size = min(text_size * 9 / 8 + size / 14, size * 3 / 4)
   byline = Look { role: :byline, font: period.label, size: text_size * 3 / 4, align }
   text = Look { role: :text, font: text_font, size: text_size, align: period.text_align }
@@ -76,7 +78,8 @@ fn Galley.new(story: Manuscript, rank: Int, size: Int, dials: Dials, frame: Fram
   columns_filled = lines.size / 5 + if story.picture_shape is none { 1 } else { 3 }
   Galley {
     story,
-    headline: Look { role: :headline, font: style.headline_font(dials, rank), size, align },
+    headline: Look { role: :headline, font, size, align },
+    headline_spacing: spacing_for(font.reach(spell(story.headline)), size, font.is_capitals),
     subheading: Look { role: :subheading, font: period.subheading, size: subheading_size, align },
     caption: Look { role: :caption, font: caption_font, size: text_size * 9 / 10, align },
     lines,

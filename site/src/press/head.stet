@@ -57,7 +57,7 @@ spec fn is_modest_head(found: Head?, galley: Galley, span: Size, frame: Frame) -
     else return span < frame.columns
       and any word in story.headline { word.width > large.measure_of(width) }
 
-  depth = balance(story.headline, large.measure_of(width)).size * leading_of(large)
+  depth = balance(story.headline, large.measure_of(width)).size * galley.headline_spacing.leading
     + balance(story.subheading, small.measure_of(width)).size * leading_of(small)
   (head.rows - 1) * row < depth + row * 5 / 4
     and is_modest_picture(head.picture_span, head.picture_rows, galley, span, frame)
@@ -99,14 +99,11 @@ pub fn break_caption(galley: Galley, width: Int) -> List<Line> {
   balance(galley.story.caption, galley.caption.measure_of(width))
 }
 
-// Capitals have no tails, so their lines can be closer.
-pub fn leading_of(look: Look) -> Int {
-  if look.role != :headline { return look.size * 6 / 5 }
-  if look.font.is_capitals { look.size * 23 / 25 } else { look.size * 21 / 20 }
-}
+// This is for a subheading or a caption. A headline has its own spacing.
+pub fn leading_of(look: Look) -> Int { look.size * 6 / 5 }
 
 pub fn height_of(galley: Galley, head: HeadLines) -> Int {
-  head.headline.size * leading_of(galley.headline)
+  head.headline.size * galley.headline_spacing.leading
     + head.subheading.size * leading_of(galley.subheading)
 }
 

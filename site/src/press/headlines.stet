@@ -1,11 +1,11 @@
-// Chooses the size of each headline.
-import ./faces { em }
+// Chooses the size of each headline, and the spacing of its lines.
+import ./faces { Reach, em }
 import ./lines { balance, widest }
 import ./words { Word, width_of }
 
 pub const most_lines = 3
 
-// A headline and all its lines take no more than this much of the page's height.
+// A headline's size, times its count of lines, is no more than this.
 const tallest = 780
 
 // Each headline gets the size that it asks for, unless a more important one is smaller than that.
@@ -48,4 +48,36 @@ fn narrowest(words: [Word], count: Int) -> Int {
   }
 
   low
+}
+
+// Each line has a strip that's `leading` deep, and stands `baseline` below the top of that.
+pub data Spacing { leading: Int, baseline: Int }
+
+// Lines that could come closer than the first of these are opened to the second.
+const narrowest_gap = 20
+const opened_gap = 60
+
+// `reach` is that of the whole headline, so its lines are evenly spaced wherever they're broken.
+pub fn spacing_for(reach: Reach, size: Int, is_capitals: Bool) -> Spacing {
+  require size > 0
+
+  // There's clear paper between the deepest letter of one line and the tallest of the next.
+  claim (reach.depth + reach.height) * size < result.leading * em
+
+  // Capitals have no tails, so their lines can be closer.
+  tight = if is_capitals { size * 23 / 25 } else { size * 21 / 20 }
+  (above, below) = (reach.height * size, reach.depth * size)
+  leading = if above + below + narrowest_gap * size <= tight * em {
+    tight
+  } else {
+    (above + below + opened_gap * size).ceil_div(em)
+  }
+
+  // Letters that would stick out of their strip are put in the middle of it.
+  usual = size * 41 / 50
+  sticks_out = above / em > usual or below / em > leading - usual
+  Spacing {
+    leading,
+    baseline: if sticks_out { (leading + (above - below) / em) / 2 } else { usual },
+  }
 }

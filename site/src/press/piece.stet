@@ -127,11 +127,10 @@ fn print_head(galley: Galley, width: Int, depth: Int, frame: Frame) -> List<Prin
   claim headline_in(result) == galley.story.headline
 
   head = break_head(galley, width)
-  (large, small) = (galley.headline, galley.subheading)
+  (large, spacing, small) = (galley.headline, galley.headline_spacing, galley.subheading)
   top = (depth - height_of(galley, head)) / 2 + frame.leading() / 5
-  below = top + head.headline.size * leading_of(large)
-  headline =
-    print_lines(head.headline, large, 0, top + large.size * 41 / 50, width, leading_of(large))
+  below = top + head.headline.size * spacing.leading
+  headline = print_lines(head.headline, large, 0, top + spacing.baseline, width, spacing.leading)
   headline + print_lines(head.subheading, small, 0, below + small.size, width, leading_of(small))
 }
 

@@ -6,7 +6,7 @@ import ./frame { Frame }
 import ./grid { Rect }
 import ./need { Rest }
 import ./printing { Look, Role }
-import ./words { Word }
+import ./words { Word, spell }
 
 // No story, begun or not, is kept waiting by fillers that have room for it.
 pub fn check_room(edition: Edition) {
@@ -89,10 +89,17 @@ fn look_of(article: Article, role: Role) -> Look? {
 
 fn depth_of(article: Article, role: Role, width: Int) -> Int {
   look = look_of(article, role) else return 0
-  lines = article.pieces[0].lines.filter(line => line.look.role == role)
-  percent = if role != :headline { 120 } else if look.font.is_capitals { 92 } else { 105 }
-  count = line_count(lines.flat_map(line => line.words), width * 1000 / look.size)
-  count * (look.size * percent / 100)
+  words = article.pieces[0].lines.filter(line => line.look.role == role).flat_map(line => line.words)
+  leading = if role == :headline { headline_leading(words, look) } else { look.size * 120 / 100 }
+  line_count(words, width * 1000 / look.size) * leading
+}
+
+// Lines that would be less than 2% of their size apart are opened to 6%.
+fn headline_leading(words: [Word], look: Look) -> Int {
+  tight = look.size * (if look.font.is_capitals { 92 } else { 105 }) / 100
+  reach = look.font.reach(spell(words))
+  ink = (reach.height + reach.depth) * look.size
+  if 1000 * tight - ink < 20 * look.size { (ink + 60 * look.size).ceil_div(1000) } else { tight }
 }
 
 // Each line takes as many words as fit.
