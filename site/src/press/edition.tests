@@ -651,3 +651,36 @@ test "no headline touches another line, whatever letters it has" (seed: u32, dia
 
   _ = check(paper)
 }
+
+fn headline_lines(edition: Edition, rank: Size) -> List<PrintedLine> {
+  edition.articles[rank].pieces[0].lines.filter(line => line.look.role == :headline)
+}
+
+fn all_settings() -> List<Dials> {
+  var settings = List<Dials>()
+  for era in Era.all {
+    for columns in 2..=6 {
+      for loudness in 1..=11 { settings.push(Dials { columns, era, loudness }) }
+    }
+  }
+
+  settings
+}
+
+test "a lead's headline that's one long word is on one line, at every setting" {
+  set_time_limit(120s)
+  for word in ["#MargaretRetiresAtLast2027", "Supercalifragilisticexpialidocious!"] {
+    for dials in all_settings() {
+      lines = headline_lines(check(sample_with(0, word, dials)), 0)
+      expect lines.map(line => spell(line.words)) == ["{word} "]
+    }
+  }
+}
+
+test "a long word in the second headline is whole, at every setting" {
+  set_time_limit(120s)
+  for dials in all_settings() {
+    lines = headline_lines(check(sample_with(1, "Geburtstagsüberraschung für Oma", dials)), 1)
+    expect spell(lines[0].words).starts_with("Geburtstagsüberraschung ")
+  }
+}
