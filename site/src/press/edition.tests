@@ -4,7 +4,7 @@ import random
 import unicode
 import ../sample
 import ./editing
-import ./frame { Area }
+import ./frame { Area, page_width }
 import ./grid { Grid }
 import ./ink { check_ink, ink, moved, overlap, pieces_on }
 import ./paper { Era, Heading, Picture, Shape }
@@ -683,4 +683,22 @@ test "a long word in the second headline is whole, at every setting" {
     lines = headline_lines(check(sample_with(1, "Geburtstagsüberraschung für Oma", dials)), 1)
     expect spell(lines[0].words).starts_with("Geburtstagsüberraschung ")
   }
+}
+
+test "a headline shrinks to keep a word whole, whatever its letters and its rank" (
+  seed: u32,
+  dials: Dials,
+) {
+  set_time_limit(120s)
+  var rng = random.new(seed)
+  letters = ["W", "i", "o", "ß", "\u{fb04}", "e\u{301}", "家", "👍🏽"]
+  (usual, other) = (letters[rng.below(letters.size)], letters[rng.below(letters.size)])
+  word =
+    List.filled_by(35 - rng.below(3) * rng.below(10), i => if i % 4 == 0 { other } else { usual })
+  (rank, more) = (rng.below(8), " for Oma".repeat(rng.below(4)))
+  edition = check(sample_with(rank, "{word.join("")}{more}", dials))
+
+  // It isn't just squeezed into the size that it would have had.
+  line = headline_lines(edition, rank)[0]
+  expect line.look.font.width(word.join("")) * line.look.size / 1000 <= page_width
 }

@@ -87,7 +87,7 @@ fn follow(piece: Piece, edition: Edition) -> Piece? {
 }
 
 // A line only ends between two letters if the word, or its part between hyphens, is too wide for
-// any.
+// any. In a headline, the word has to have more than 35 characters too.
 pub fn check_cuts(edition: Edition) {
   for article in edition.articles {
     lines = article.pieces.flat_map(piece => piece.lines)
@@ -106,6 +106,10 @@ pub fn check_cuts(edition: Edition) {
 
       // The widths of a word's parts are each rounded.
       expect width + 2 > room
+
+      start = unicode.words(texts[..=i].join("")).last() else ""
+      whole = start + (unicode.words(texts[i + 1..].join("")).first() else "")
+      expect line.look.role != :headline or unicode.grapheme_count(whole) > 35
     }
   }
 }
