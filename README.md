@@ -40,7 +40,8 @@ page, the later jumps are numbered, as in "(A-2)".
   one column and then the next, and each notice has to lead to just one block. No line or picture
   may touch another, a filler, a margin, or a corner that its story gave up.
 - *Only tested:* which pasted lines are taken for headlines and bylines, and that a word is only cut
-  between two letters where it's too wide for its line.
+  between two letters where it's too wide for its line, and in a headline never if it has 35
+  characters or fewer.
 - *Only tested:* that the controls pass on what's typed, and that the SVG draws each line once, at
   its place. That's compared line by line on one two-page paper.
 
@@ -133,6 +134,9 @@ handsome was judged by eye.
   has no limit.
 - Words aren't hyphenated. A very long one may be broken after a hyphen, dash or slash of its own.
   It's only cut between two letters if what lies between those is wider than its line.
+- A headline's word of up to 35 characters is never cut between two letters. The headline takes a
+  wider block or shrinks, and lesser ones shrink with it if they must. An emoji, or a letter with its
+  accents, counts as one here, and a run of Chinese with no spaces is one word.
 - The text is set as large as lets the news fit the front page, from about 7 to 15 points.
 - If the dials or the words change under a pin, the story keeps to the nearest place that it fits.
   Where pins clash, the older wins, and the list says if one has no room. Only a story that begins on

@@ -4,7 +4,7 @@ import ./faces { em }
 import ./frame { Frame }
 import ./headlines { Spacing, spacing_for }
 import ./lines { words_in, wrap }
-import ./manuscript { Manuscript, caption_font, text_font }
+import ./manuscript { Manuscript, caption_font, text_font, widest_heading_word }
 import ./paper { Dials }
 import ./printing { Look }
 import ./style
@@ -53,12 +53,15 @@ pub fn set_all(stories: [Manuscript], dials: Dials, frame: Frame) -> List<Galley
   List.filled_by(stories.size, rank => Galley(stories[rank], rank, sizes[rank], dials, frame))
 }
 
-// A headline is sized for the narrowest block in which it would take about two lines.
+// A headline is sized for the narrowest block in which it would take about two lines. A very
+// long word gets a wider block, or it would shrink this headline and the lesser ones for nothing.
 fn wished_size(story: Manuscript, rank: Int, dials: Dials, frame: Frame) -> Int {
   target = style.headline_target(dials, rank, frame.text_size)
   width = width_of(story.headline) * target / em
+  long_word = story.headline.map(word => word.width).filter(it => it > widest_heading_word).max()
+  wanted = max((5 * width).ceil_div(12), (long_word else 0) * target / em)
   var span = style.least_span(dials, rank)
-  while span < frame.columns and frame.width_of(span) * 12 / 5 < width { span += 1 }
+  while span < frame.columns and frame.width_of(span) < wanted { span += 1 }
   headlines.size_to_fill(story.headline, frame.width_of(span), target)
 }
 

@@ -9,8 +9,11 @@ import ./words { Word, measure, spelling }
 pub const text_font = Font { face: :serif }
 pub const caption_font = Font { face: :serif_italic }
 
-// A longer word than this in a heading is cut, so that it can't shrink every headline below it.
-const widest_heading_word = 14 * em
+// A wider word than this in a heading is cut, so that it can't shrink every headline below it.
+pub const widest_heading_word = 14 * em
+
+// But a headline shrinks sooner than have a word of up to this many characters cut.
+const longest_whole = 35
 
 pub data Manuscript {
   id: Int,
@@ -43,11 +46,11 @@ pub fn Manuscript.new(story: Story, rank: Int, dials: Dials, frame: Frame) -> Ma
   claim is_copy_of(result, story)
 
   proof nothing_reads_empty()
-  fonts = style.period(dials.era)
+  (fonts, headline_font) = (style.period(dials.era), style.headline_font(dials, rank))
   widest_word = frame.width_of(1) * em / frame.text_size - em
   Manuscript {
     id: story.id,
-    headline: measure(story.headline, style.headline_font(dials, rank), widest_heading_word),
+    headline: measure(story.headline, headline_font, widest_heading_word, longest_uncut: longest_whole),
     subheading: measure(story.subheading, fonts.subheading, widest_heading_word),
     picture_shape: story.picture?.shape,
     caption: measure(story.caption(), caption_font, widest_word),

@@ -21,8 +21,9 @@ pub fn Word.is_cut_short(self) -> Bool { @gap == 0 and not ends_at_joint(@text) 
 fn ends_at_joint(text: Str) -> Bool { ["-", "–", "—", "/"].any(joint => text.ends_with(joint)) }
 
 // A word that's wider than `widest`, such as a web address, is cut into parts that aren't. It's cut
-// after each hyphen, dash or slash, and between letters only if that isn't enough.
-pub fn measure(text: Str, font: Font, widest: Int) -> List<Word> {
+// after each hyphen, dash or slash, and between letters only if that isn't enough and it has more
+// characters than `longest_uncut`.
+pub fn measure(text: Str, font: Font, widest: Int, longest_uncut: Int = 0) -> List<Word> {
   claim spelling(result) == reading(text)
 
   (whole_words, space) = (split(text), max(font.space(), 1))
@@ -31,7 +32,7 @@ pub fn measure(text: Str, font: Font, widest: Int) -> List<Word> {
     invariant spelling(words) == whole_words[..at].flat_map(done => utf8_chars(done) + [32])
 
     spec before = spelling(words)
-    parts = cut_to_fit(word, font, widest)
+    parts = cut_to_fit(word, font, widest, longest_uncut)
     for i, part in parts {
       invariant spelling(words)
         == before
@@ -46,18 +47,19 @@ pub fn measure(text: Str, font: Font, widest: Int) -> List<Word> {
   words
 }
 
-fn cut_to_fit(word: Str, font: Font, widest: Int) -> List<Text> {
+fn cut_to_fit(word: Str, font: Font, widest: Int, longest_uncut: Int) -> List<Text> {
   claim result.size > 0 and result.flat_map(part => utf8_chars(part)) == utf8_chars(word)
 
   if font.width(word) <= widest { return [word] }
 
+  may_cut = unicode.grapheme_count(word) > longest_uncut
   var parts = List<Text>(), rest = word, size = 0
   for letter in unicode.graphemes(word) {
     // The letters only say where to cut, so the word is kept whatever they are.
     invariant parts.flat_map(part => utf8_chars(part)) + utf8_chars(rest) == utf8_chars(word)
 
     is_full = size > 0 and font.width(rest[..size + letter.size]) > widest
-    if is_full or ends_at_joint(rest[..size]) {
+    if (is_full and may_cut) or ends_at_joint(rest[..size]) {
       parts.push(rest[..size])
       proof utf8_chars_cut(rest, size)
       (rest, size) = (rest[size..], 0)

@@ -20,3 +20,8 @@ test "measuring keeps every word, in order" (text: Text, widest: u16) {
   expected = unicode.words(text).map(word => "{word} ").join("")
   expect spell(measure(text, roman, widest)) == expected
 }
+
+test "a word that's short enough is only cut at its hyphens, however wide it is" {
+  words = measure("oo-oooo oooooooo", roman, 1500, longest_uncut: 7)
+  expect words.map(word => word.text) == ["oo-", "oooo", "ooo", "ooo", "oo"]
+}
