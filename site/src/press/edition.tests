@@ -364,6 +364,21 @@ test "a reader can follow a lead that pins have broken into three parts on one p
   expect check(paper).articles[0].pieces.map(piece => piece.block.page) == [1, 1, 1]
 }
 
+test "a lead that pins have broken up goes on lower or to the right, and the pins go back" {
+  var paper = sample.retirement()
+  pinned = compose(paper)
+  for id in reverse 1..=8 { take_step(edit paper, :toggle_pin(id), pinned) }
+  for loudness in [9, 11] {
+    take_step(edit paper, :turn(Dials { loudness }), compose(paper))
+    places = check(paper).articles[0].pieces.map(it => (it.block.page, it.area.y, it.area.x))
+    expect places.size > 1 and places == places.sorted()
+  }
+
+  take_step(edit paper, :turn(Dials {}), compose(paper))
+  edition = check(paper)
+  for id in 1..=8 { expect edition.pin_for(id) == pinned.pin_for(id) }
+}
+
 // The most rows in a run that have nothing printed in them, in a column beside any picture.
 fn most_bare_rows(edition: Edition) -> Int {
   var most = 0
