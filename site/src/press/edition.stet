@@ -24,8 +24,14 @@ pub type Article {
   // The headline's words, and no others, are set as a headline, and all at one size.
   claim headline_of(@pieces) == @story.headline
   claim every piece in @pieces { has_headline_size(piece.lines, @headline_size) }
-  // A reader is never sent back to an earlier page.
-  claim every i in 1..@pieces.size { @pieces[i - 1].block.page <= @pieces[i].block.page }
+  // A reader is never sent back: to an earlier page, up this one, or to the left.
+  claim every i in 1..@pieces.size { is_further_on(@pieces[i].block, @pieces[i - 1].block) }
+
+spec fn is_further_on(next: Block, block: Block) -> Bool {
+  if next.page != block.page { return next.page > block.page }
+  next.rect.top > block.rect.top
+    or (next.rect.top == block.rect.top and next.rect.column > block.rect.column)
+}
 
 // The articles are in order of importance.
 pub type Edition {

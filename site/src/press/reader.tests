@@ -83,6 +83,10 @@ fn follow(piece: Piece, edition: Edition) -> Piece? {
 
   found = pieces_on(edition, page).filter(it => it != piece and notice_above(it) == heading)
   expect found.size == 1
+
+  // On the same page it's lower, or else level and wholly to the right.
+  (from, to) = (piece.area, found[0].area)
+  expect page > here or to.y > from.y or (to.y == from.y and to.x > from.x + from.width)
   found[0]
 }
 
