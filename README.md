@@ -28,11 +28,15 @@ further pages if there's that much. The parts are joined by a letter, as in "Con
 (A)", since a repeated headline would repeat its words. If a story jumps more than once within a
 page, the later jumps are numbered, as in "(A-2)".
 
+On one page, each part of a story begins lower than the part before, or level with it and to its
+right, whatever is pinned.
+
 - *Proved:* every story that has a word or a picture is printed, and the lines of its blocks, taken
   in turn, spell exactly the words that were typed: headline, subheading, caption, byline and then
   text. A word is whatever lies between white space, and only the white space may change. Each block
-  is on one of the paper's pages, and never on an earlier one than the block before. No two stories
-  take the same part of a page, and all are within its grid.
+  is on one of the paper's pages. It's on a later one than the block before, or else its top is
+  lower, or level and to the right. No two stories take the same part of a page, and all are within
+  its grid.
 - *Proved:* the stories that are found in pasted text have exactly its words, in order. Adding them
   to the paper keeps those and the words that were there, unless you ask to replace them, and
   ranking loses no story.
@@ -68,7 +72,9 @@ within 2% of its size of each other. If so, all its lines are opened until that'
 **Fillers use only space that no waiting story can fit.** A story is waiting if any of it is still to
 be printed. One that hasn't begun fits a space that holds its headline at the size it was given, its
 subheading and picture, and either all its text or four lines a column and a notice. One that has
-begun fits any space that's seven lines deep, or that holds the rest of it.
+begun fits any space that's seven lines deep, or that holds the rest of it. But on a page where it
+has a part, the space has to begin lower than its last, or level with that and to its right. The
+lower end of a tall hole will do. Other spaces go to other stories, or else to fillers.
 
 - *Proved:* when a page is finished, no waiting story fits any free rectangle on it, however the
   fillers divide that space up. That's judged over the page's whole grid, and only what the pages so
@@ -81,7 +87,8 @@ begun fits any space that's seven lines deep, or that holds the rest of it.
 - *Only tested:* what those limits start from, which is the widths of letters, the spacing of lines,
   the depth of a caption, and that a heading is broken into as few lines as it can be. A separate,
   plain model of the room that each story needs, begun or not, is held against the fillers of each
-  tested paper. It's also only tested that the fillers cover every hole without overlapping.
+  tested paper. It's also only tested that the fillers cover every hole without overlapping, and
+  that a story passes over no space of seven lines between one of its parts and the next.
 
 **The lead story always begins on the front page.** The lead is the most important story that's
 printed. Where pins leave it no room they give way, the newest first, and no more of them than have
@@ -148,7 +155,8 @@ handsome was judged by eye.
   It doesn't displace another pin, even a newer one.
 - A tall photo takes fewer columns, or is narrowed within one, sooner than lose more than a third.
   One that's over 50 times as long as it's broad may lose more.
-- Now and then a story is continued elsewhere on the same page, since it has first call on any hole.
+- Now and then a story is continued further on in the same page. It takes the next space that it
+  fits, even if there's a wider one lower down.
 - A headline takes more than six lines in a narrow block only under a pin, or where fillers would
   otherwise have that space while its story waits.
 - A picture's columns are chosen for the width of its block, and it isn't shrunk to fit a hole. So

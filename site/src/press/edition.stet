@@ -28,9 +28,11 @@ pub type Article {
   claim every i in 1..@pieces.size { is_further_on(@pieces[i].block, @pieces[i - 1].block) }
 
 spec fn is_further_on(next: Block, block: Block) -> Bool {
-  if next.page != block.page { return next.page > block.page }
-  next.rect.top > block.rect.top
-    or (next.rect.top == block.rect.top and next.rect.column > block.rect.column)
+  next.page > block.page or (next.page == block.page and is_lower_or_right(next.rect, block.rect))
+}
+
+spec fn is_lower_or_right(rect: Rect, other: Rect) -> Bool {
+  rect.top > other.top or (rect.top == other.top and rect.column > other.column)
 }
 
 // The articles are in order of importance.
@@ -76,8 +78,15 @@ spec fn are_on_pages(pieces: [Piece], last_page: Int) -> Bool {
 }
 
 spec fn is_left_over(page: Page, rect: Rect) -> Bool {
-  page.grid.is_free(page.taken, rect)
-    and every story in 0..page.needs.size { not page.rest(story).fits(rect) }
+  page.grid.is_free(page.taken, rect) and every story in 0..page.needs.size {
+    not page.rest(story).fits(rect) or would_go_back(story, page, rect)
+  }
+}
+
+spec fn would_go_back(story: Int, page: Page, rect: Rect) -> Bool {
+  any block in page.blocks {
+    block.story == story and not is_lower_or_right(rect, block.rect)
+  }
 }
 
 // Whatever the shuffle, a story that its pin holds begins in the block that `pinned_front` gave it,
@@ -127,6 +136,12 @@ fn make_edition(stories: [Manuscript], paper: Paper, frame: Frame) -> Edition {
   proof lead_comes_first(pages)
   proof pinned_blocks_come_first(articles, front.blocks, pages)
   fillers = plug(pages, frame, paper.dials.era, paper.shuffle)
+  prove every i, page in pages {
+    every filler in fillers[i] { is_left_over(page, filler.slot.rect) }
+  } by {
+    free_is_left_over(page, filler.slot.rect)
+  }
+
   Edition {
     frame,
     articles,
@@ -152,7 +167,7 @@ fn pour_all(galleys: [Galley], needs: [Need], pages: [Page], frame: Frame) -> Li
     invariant articles.size == rank
 
     blocks = blocks_of(rank, pages)
-    proof pages_come_in_order(rank, pages)
+    proof parts_come_in_order(rank, pages)
     prove blocks == given_to(rank, pages)
     pieces = pour(galley, needs[rank], blocks, frame, mark(broken))
     articles.push(Article { story: galley.story, headline_size: galley.headline.size, pieces })
@@ -178,6 +193,15 @@ proof fn lead_comes_first(pages: [Page]) {
     == pages[0].blocks + pages[1..].flat_map(page => page.blocks)
 }
 
+// This holds of any free rectangle, such as the lower end of a tall hole, and not just of a
+// filler's.
+proof fn free_is_left_over(page: Page, rect: Rect) {
+  require is_full(page) and page.grid.is_free(page.taken, rect)
+  claim is_left_over(page, rect)
+
+  prove every story in 0..page.needs.size { not page.has_space(story, rect) }
+}
+
 proof fn pinned_blocks_come_first(articles: [Article], pinned: [Block], pages: [Page]) {
   require pages.size > 0 and pinned.is_prefix_of(pages[0].blocks)
   require every rank, article in articles {
@@ -190,16 +214,16 @@ proof fn pinned_blocks_come_first(articles: [Article], pinned: [Block], pages: [
   prove pages.flat_map(page => page.blocks) == pinned + others
 }
 
-proof fn pages_come_in_order(story: Int, pages: [Page]) {
+proof fn parts_come_in_order(story: Int, pages: [Page]) {
   require every i, page in pages { page.number == i + 1 }
 
   spec blocks = given_to(story, pages)
   claim every block in blocks { 1 <= block.page <= pages.size }
-  claim every i in 1..blocks.size { blocks[i - 1].page <= blocks[i].page }
+  claim every i in 1..blocks.size { is_further_on(blocks[i], blocks[i - 1]) }
 
   if pages.size > 0 {
     spec last = pages.size - 1
-    pages_come_in_order(story, pages[..last])
+    parts_come_in_order(story, pages[..last])
     prove given_to(story, pages)
       == given_to(story, pages[..last]) + pages[last].blocks.filter(block => block.story == story)
   }

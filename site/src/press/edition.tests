@@ -74,14 +74,17 @@ fn check_headlines(edition: Edition) {
   }
 }
 
-// Fillers never have seven rows of a column, one under another, on a page that sends a reader on.
+// On a page that sends a reader on, fillers never have seven rows of a column, one under another,
+// anywhere lower than the story's first part there, or level with it and to its right.
 fn check_fillers_give_way(edition: Edition) {
   for article in edition.articles {
     pages = article.pieces.map(piece => piece.block.page)
     for number in pages[0]..pages[pages.size - 1] {
       page = edition.pages[number - 1]
+      first = article.pieces.first_where(piece => piece.block.page == number)?.block.rect
       for column in 0..page.grid.columns {
         for top in 0..page.grid.rows {
+          if first is some(it) and (top, column) < (it.top, it.column) { continue }
           expect not page.grid.is_free(page.taken, Rect { column, span: 1, top, height: 7 })
         }
       }
@@ -356,7 +359,7 @@ test "the rules hold whatever is done to a paper that has pins" (
 
 test "a reader can follow a lead that pins have broken into three parts on one page" {
   var paper = sample.retirement()
-  dials = Dials { columns: 6, era: :modern, loudness: 5 }
+  dials = Dials { columns: 5, era: :modern, loudness: 6 }
   for step in [Step.toggle_pin(2), :toggle_pin(3), :toggle_pin(4), :turn(dials)] {
     take_step(edit paper, step, compose(paper))
   }
@@ -492,12 +495,15 @@ test "a photo of any shape shows, and leaves no hole" (shape: Shape, words: Leng
 
 test "a story in the corner that the lead gave up is clear of the lead's text" {
   set_time_limit(120s)
-  (columns, loudness) = each((2, 6), (3, 9), (4, 6), (4, 9))
+
+  // At (4, 6) only the long story fits the corner, and that begins lower down.
+  (columns, loudness) = each((2, 6), (3, 9), (4, 6), (4, 7), (4, 9))
   var paper = brief_sample(Dials { columns, loudness })
   editing.add(edit paper, Story { id: 0, body: numbered("w", 600) })
   editing.add(edit paper, Story { id: 0, headline: "Hi", body: "Hello" })
   pieces = pieces_on(check(paper), 1)
-  expect pieces[1..].any(other => overlap(other.area, pieces[0].area))
+  is_used = pieces[1..].any(other => overlap(other.area, pieces[0].area))
+  expect is_used == ((columns, loudness) != (4, 6))
 }
 
 fn lines_as(role: Role, story: Story) -> List<Text> {
@@ -624,7 +630,15 @@ test "the rules hold under any pins" (seed: u32, dials: Dials) {
 }
 
 test "a reader can follow a story whose last two lines are under a notice six columns wide" {
-  pieces = check(with_any_pins(25, Dials { columns: 6, loudness: 10 })).articles[0].pieces
+  // The pin has two rows for the head and ten for text, which hold 59 lines and a notice.
+  var paper = Paper {
+    stories: [Story { id: 1, body: "a\n".repeat(61) }],
+    dials: Dials { columns: 6 },
+  }
+
+  (rect, grid) = (Rect { column: 0, span: 6, top: 0, height: 12 }, compose(paper).frame.grid())
+  paper.pins_in_force = [Pin { id: 1, rect, grid, is_whole: false }]
+  pieces = check(paper).articles[0].pieces
   expect pieces.last().map(piece => (piece.block.rect.span, piece.block.items)) == (6, 2)
 }
 

@@ -8,6 +8,11 @@ pub fn Rect.right(self) -> Int { @column + @span }
 pub fn Rect.bottom(self) -> Int { @top + @height }
 pub fn Rect.area(self) -> Int { @span * @height }
 
+// It begins lower than the other, or level with it and to its right.
+pub fn Rect.is_after(self, other: Rect) -> Bool {
+  @top > other.top or (@top == other.top and @column > other.column)
+}
+
 pub fn are_apart(a: Rect, b: Rect) -> Bool {
   a.right() <= b.column or b.right() <= a.column or a.bottom() <= b.top or b.bottom() <= a.top
 }
@@ -52,7 +57,7 @@ pub fn Grid.is_free_around(self, taken: [Rect], rect: Rect, notch: Notch) -> Boo
   @holds(rect) and taken.all(other => are_apart(other, rect) or keeps_to_notch(other, rect, notch))
 }
 
-// Returns the highest free place of this size in these columns.
+// Returns the highest free place of this size in these columns, from `first_row` down.
 pub fn Grid.highest_gap(
   self,
   taken: [Rect],
@@ -60,9 +65,12 @@ pub fn Grid.highest_gap(
   span: Size,
   height: Size,
   notch: Notch = Notch {},
+  first_row: Size = 0,
 ) -> Rect? {
   claim if result is some(gap) {
-    @is_free_around(taken, gap, notch) and gap == Rect { column, span, top: gap.top, height }
+    @is_free_around(taken, gap, notch)
+      and gap == Rect { column, span, top: gap.top, height }
+      and gap.top >= first_row
   }
 
   // If there's none, then nothing as tall or taller is free in these columns either.
@@ -70,15 +78,20 @@ pub fn Grid.highest_gap(
     if result is none
         and rect.column == column
         and rect.span == span
+        and rect.top >= first_row
         and rect.height >= height > 0 {
       not @is_free_around(taken, rect, notch)
     }
   }
 
-  var top = 0
+  var top: Int = first_row
   loop {
+    invariant top >= first_row
     invariant every rect: Rect {
-      if rect.column == column and rect.span == span and rect.height >= height and rect.top < top {
+      if rect.column == column
+          and rect.span == span
+          and rect.height >= height
+          and first_row <= rect.top < top {
         not @is_free_around(taken, rect, notch)
       }
     }

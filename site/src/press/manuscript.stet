@@ -50,7 +50,12 @@ pub fn Manuscript.new(story: Story, rank: Int, dials: Dials, frame: Frame) -> Ma
   widest_word = frame.width_of(1) * em / frame.text_size - em
   Manuscript {
     id: story.id,
-    headline: measure(story.headline, headline_font, widest_heading_word, longest_uncut: longest_whole),
+    headline: measure(
+      story.headline,
+      headline_font,
+      widest_heading_word,
+      longest_uncut: longest_whole,
+    ),
     subheading: measure(story.subheading, fonts.subheading, widest_heading_word),
     picture_shape: story.picture?.shape,
     caption: measure(story.caption(), caption_font, widest_word),

@@ -9,6 +9,10 @@ pub spec fn items_of(story: Int, blocks: [Block]) -> Int {
   blocks.filter(block => block.story == story).sum(block => block.items)
 }
 
+spec fn run_on(parts: [Block]) -> Bool {
+  every i in 1..parts.size { parts[i].rect.is_after(parts[i - 1].rect) }
+}
+
 // `before` and `printed` count each story's items, up to the start and to the end of this page.
 pub type Page {
   pub readonly number: Size,
@@ -34,6 +38,8 @@ pub type Page {
     @printed[story] == @before[story] + items_of(story, @blocks)
   }
   claim every story in 0..@needs.size { @printed[story] <= @needs[story].items() }
+  // Each part of a story is after the one before.
+  claim every story: Int { run_on(@blocks.filter(block => block.story == story)) }
   claim @number > 0 and every block in @blocks { block.page == @number }
   // The front page keeps room for the lead until it has begun.
   claim if @number == 1 and could_hold_lead(self) { @has_lead() or has_room(self, 0) }
@@ -71,7 +77,9 @@ pub spec fn is_full(page: Page) -> Bool {
 }
 
 spec fn has_room(page: Page, story: Size) -> Bool {
-  any rect: Rect { page.has_space(story, rect) }
+  any rect: Rect {
+    has_space(page.rest(story), page.grid, page.taken, last_part_of(story, page.blocks), rect)
+  }
 }
 
 // The lead would fit the page, if nothing else were on it.
@@ -92,13 +100,22 @@ pub spec fn grew_from(page: Page, start: Page) -> Bool {
 
 fn Page.has_lead(self) -> Bool { @blocks.any(block => block.story == 0) }
 
-// The story fits a block, and all that it would take of it is free.
-pub fn Page.has_space(self, story: Size, rect: Rect) -> Bool {
-  has_space(@rest(story), @grid, @taken, rect)
+fn last_part_of(story: Size, blocks: [Block]) -> Rect? {
+  claim (result is none) == every block in blocks { block.story != story }
+
+  blocks.last_where(block => block.story == story)?.rect
 }
 
-fn has_space(rest: Rest, grid: Grid, taken: [Rect], rect: Rect) -> Bool {
-  rest.fits(rect) and grid.is_free_around(taken, rect, rest.notch(rect.span))
+// The story fits a block, all that it would take of it is free, and it's after any part that the
+// story has on this page.
+pub fn Page.has_space(self, story: Size, rect: Rect) -> Bool {
+  has_space(@rest(story), @grid, @taken, last_part_of(story, @blocks), rect)
+}
+
+fn has_space(rest: Rest, grid: Grid, taken: [Rect], last_part: Rect?, rect: Rect) -> Bool {
+  rest.fits(rect)
+    and grid.is_free_around(taken, rect, rest.notch(rect.span))
+    and (last_part is not some(last) or rect.is_after(last))
 }
 
 // This block would take the last room in which the lead could begin on the front page.
@@ -114,10 +131,10 @@ pub fn Page.crowds_out_lead(self, story: Size, rect: Rect) -> Bool {
 
   if @number > 1 or story == 0 or @has_lead() { return false }
   taken = @taken + rect.without(@rest(story).notch(rect.span))
-  room_for(@rest(0), @grid, taken) is none and @has_room_for_lead()
+  room_for(@rest(0), @grid, taken, none) is none and @has_room_for_lead()
 }
 
-pub fn Page.has_room_for_lead(self) -> Bool { room_for(@rest(0), @grid, @taken) is not none }
+pub fn Page.has_room_for_lead(self) -> Bool { @room_for(0) is not none }
 
 pub fn Page.accepts(self, story: Size, rect: Rect) -> Bool {
   @has_space(story, rect) and not @crowds_out_lead(story, rect)
@@ -154,37 +171,54 @@ fn Page.first_with_room(self) -> (Size, Rect)? {
   claim if result is none { is_full(self) }
 
   for story in 0..@needs.size {
-    if room_for(@rest(story), @grid, @taken) is some(gap) { return (story, gap) }
+    if @room_for(story) is some(gap) { return (story, gap) }
   }
 
   none
 }
 
-fn room_for(rest: Rest, grid: Grid, taken: [Rect]) -> Rect? {
+fn Page.room_for(self, story: Size) -> Rect? {
+  room_for(@rest(story), @grid, @taken, last_part_of(story, @blocks))
+}
+
+// Returns the widest space. But a story that has a part on the page takes the next space after
+// that, since it couldn't come back for any that it passed over.
+fn room_for(rest: Rest, grid: Grid, taken: [Rect], last_part: Rect?) -> Rect? {
   claim every rect: Rect {
-    if result is none { not has_space(rest, grid, taken, rect) }
+    if result is none { not has_space(rest, grid, taken, last_part, rect) }
   }
 
-  claim if result is some(gap) { has_space(rest, grid, taken, gap) }
+  claim if result is some(gap) { has_space(rest, grid, taken, last_part, gap) }
 
   if not rest.is_waiting() { return none }
+  var next: Rect? = none
   for span in reverse 1..grid.columns + 1 {
+    invariant if next is some(gap) { has_space(rest, grid, taken, last_part, gap) }
     invariant every rect: Rect {
-      if rect.span >= span { not has_space(rest, grid, taken, rect) }
+      if next is none and rect.span >= span { not has_space(rest, grid, taken, last_part, rect) }
     }
 
     least = rest.least_height(span) else continue
     notch = rest.notch(span)
     for column in 0..grid.columns {
+      invariant if next is some(gap) { has_space(rest, grid, taken, last_part, gap) }
       invariant every rect: Rect {
-        if rect.span == span and rect.column < column and rect.height >= least {
-          not grid.is_free_around(taken, rect, notch)
+        if next is none and (rect.span > span or (rect.span == span and rect.column < column)) {
+          not has_space(rest, grid, taken, last_part, rect)
         }
       }
 
-      if grid.highest_gap(taken, column, span, max(least, 1), notch) is some(gap) { return gap }
+      first_row = first_row_after(last_part, column)
+      gap = grid.highest_gap(taken, column, span, max(least, 1), notch, first_row) else continue
+      if last_part is none { return gap }
+      if next is not some(it) or it.is_after(gap) { next = gap }
     }
   }
 
-  none
+  next
+}
+
+fn first_row_after(last_part: Rect?, column: Size) -> Size {
+  last = last_part else return 0
+  if column > last.column { last.top } else { last.top + 1 }
 }

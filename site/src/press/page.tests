@@ -63,3 +63,31 @@ test "a story with a picture can close round one that's already there" {
   page.fill_up()
   expect page.printed == [3, 10]
 }
+
+fn rects(page: Page, story: Size) -> List<(Int, Int, Int)> {
+  parts = page.blocks.filter(block => block.story == story)
+  parts.map(it => (Int(it.rect.column), Int(it.rect.top), Int(it.rect.height)))
+}
+
+test "a story's next part is refused above the last, or level and to its left" {
+  var page = empty_page([need(50)])
+  page.place(0, Rect { column: 1, span: 1, top: 8, height: 12 })
+  for top in [0, 8, 9] { page.place(0, Rect { column: 0, span: 1, top, height: 7 }) }
+  expect rects(page, 0) == [(1, 8, 12), (0, 9, 7)]
+}
+
+test "a story goes on in the lower end of a tall hole, and another may have the top" {
+  var page = empty_page([need(50), need(2)])
+  page.place(0, Rect { column: each(0, 1), span: 1, top: 8, height: 12 })
+  page.fill_up()
+  expect rects(page, 0) is [(0, 8, 12), (1, 8, 12)] | [(1, 8, 12), (0, 9, 11)]
+  expect rects(page, 1) == [(0, 0, 3)] and page.has_waiting_story()
+}
+
+test "a story doesn't pass over a narrow space for a wider one that's lower" {
+  var page = empty_page([need(50), need(1)])
+  page.place(0, Rect { column: 0, span: 1, top: 0, height: 8 })
+  page.place(1, Rect { column: 0, span: 2, top: 8, height: 3 })
+  page.fill_up()
+  expect rects(page, 0) == [(0, 0, 8), (1, 0, 8), (0, 11, 9)]
+}

@@ -9,7 +9,7 @@ fn page_of(grid: Grid, lines: Size) -> Page {
     heads: List.filled_by(grid.columns + 1, span => if span < 2 { none } else { Head { rows: 4 } }),
   }
 
-  Page.front(grid, [need, need])
+  Page.front(grid, [need, need, need])
 }
 
 const corner = Pin {
@@ -35,7 +35,7 @@ test "a pin gives way to an older one, and lets go if there's no room" {
   var page = page_of(six, 20)
   page.place(1, Rect { column: 4, span: 2, top: 50, height: 10 })
   expect place_for(corner, page, 0)?.top == 36
-  page.place(1, Rect { column: 4, span: 2, top: 0, height: 50 })
+  page.place(2, Rect { column: 4, span: 2, top: 0, height: 50 })
   expect place_for(corner, page, 0) is none
 }
 

@@ -10,12 +10,15 @@ import ./words { Word, spell }
 
 // No story, begun or not, is kept waiting by fillers that have room for it.
 pub fn check_room(edition: Edition) {
+  slots = edition.fillers.map(fillers => fillers.map(filler => filler.slot.rect))
   for span in 1..=edition.frame.columns {
-    depths = edition.fillers.map(it => deepest(it.map(filler => filler.slot.rect), span))
+    depths = slots.map(it => deepest(it, span, none))
     for rank, article in edition.articles {
       pages = article.pieces.map(piece => piece.block.page)
       for page in pages[0]..pages[pages.size - 1] {
-        expect depths[page - 1] < min(7, 2 + lines_after(article, page).ceil_div(span))
+        last_part = article.pieces.last_where(piece => piece.block.page == page)?.block.rect
+        expect deepest(slots[page - 1], span, last_part)
+          < min(7, 2 + lines_after(article, page).ceil_div(span))
       }
 
       height = rows_to_begin(article, span, edition.frame) else continue
@@ -28,14 +31,17 @@ pub fn check_room(edition: Edition) {
   }
 }
 
-// The height of the tallest rectangle of this width that the slots cover between them.
-fn deepest(slots: [Rect], span: Size) -> Int {
+// The height of the tallest rectangle of this width that the slots cover between them. It has to
+// begin lower than `last_part`, or level with it and to its right, and may do so within a slot.
+fn deepest(slots: [Rect], span: Size, last_part: Rect?) -> Int {
   var most = 0
   for corner in slots {
     for left in corner.column..corner.right() {
       for first in max(left - span + 1, 0)..=left {
-        floors = List.filled_by(span, i => floor_under(slots, first + i, corner.top))
-        most = max(most, (floors.min() else 0) - corner.top)
+        var top = corner.top
+        while last_part is some(part) and (top, first) <= (part.top, part.column) { top += 1 }
+        floors = List.filled_by(span, i => floor_under(slots, first + i, top))
+        most = max(most, (floors.min() else 0) - top)
       }
     }
   }
@@ -89,7 +95,8 @@ fn look_of(article: Article, role: Role) -> Look? {
 
 fn depth_of(article: Article, role: Role, width: Int) -> Int {
   look = look_of(article, role) else return 0
-  words = article.pieces[0].lines.filter(line => line.look.role == role).flat_map(line => line.words)
+  words =
+    article.pieces[0].lines.filter(line => line.look.role == role).flat_map(line => line.words)
   leading = if role == :headline { headline_leading(words, look) } else { look.size * 120 / 100 }
   line_count(words, width * 1000 / look.size) * leading
 }
