@@ -1,6 +1,6 @@
 // Nothing that a person has made is lost: not by Undo, a full browser or another tab.
 import random
-import test_tabs { BrowserTab, css, open_tab }
+import test_tabs { BrowserTab, css, open_tab, wait }
 import ./copies { open_file }
 
 with test_tabs
@@ -158,4 +158,28 @@ test "each visit to a field is one step to undo, and to redo" {
     tab.click(button)
     expect tab.value(field) == versions[version]
   }
+}
+
+const unreadable = "The paper that this browser had stored couldn’t be read, so this is the sample."
+
+test "a stored paper that can't be read is said to be, until that's dismissed" {
+  set_time_limit(120s)
+  tab = open_tab("/")
+  expect not tab.is_visible(unreadable)
+  open_photos(tab, [1])
+  whole = tab.stored(:local, "paper") else panic("nothing was stored")
+  damaged = whole[..whole.size - 40]
+  tab.store(:local, "paper", damaged, is_heard: false)
+  tab.reload()
+  expect tab.count(css(".piece")) == 8 and tab.is_visible(unreadable)
+
+  wait(1m)
+  tab.type("Period", "0")
+  expect tab.is_visible(unreadable) and tab.stored(:local, "paper.unread") == damaged
+  tab.set_printing(true)
+  expect not tab.is_visible(unreadable) and tab.is_visible(css(".page-1"))
+  tab.set_printing(false)
+  tab.click("Dismiss")
+  wait(1s)
+  expect not tab.is_visible(unreadable)
 }
