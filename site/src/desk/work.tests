@@ -183,3 +183,31 @@ test "a stored paper that can't be read is said to be, until that's dismissed" {
   wait(1s)
   expect not tab.is_visible(unreadable)
 }
+
+table Damage | text: Str {
+  emptied    | ""
+  cut_short  | `{"stories": [{"id": 1, "headl`
+  not_json   | "hello"
+  mistyped   | `{"stories": 7, "photos": 7}`
+  off_limits | `{"dials": {"columns": 0}, "photos": {"1": 2}}`
+}
+
+// This goes through all that the page stores, and the damage may come while the page is open.
+test "whatever is stored and can't be read, the page says so once" {
+  set_time_limit(120s)
+  (tab, is_open) = (open_tab("/"), each(false, true))
+  open_photos(tab, [1])
+  expect tab.stored_keys(:local).size >= 2
+  for key in tab.stored_keys(:local) {
+    sound = tab.stored(:local, key) else panic("a key has gone")
+    for damage in Damage.all {
+      tab.store(:local, key, damage.text, is_heard: is_open)
+      if not is_open { tab.reload() }
+      expect tab.texts(css(".toasts")).join(" ").split_text("couldn’t be read").list().size == 2
+
+      tab.store(:local, key, sound, is_heard: false)
+      tab.reload()
+      expect shows_photo(tab, 1) and not tab.screen().contains("couldn’t be read")
+    }
+  }
+}
