@@ -21,6 +21,10 @@ The paper stays in your browser, and nothing is sent anywhere. Undo takes back t
 until you reload or change the paper in another tab. Each visit to a field is one change. The
 **Paper** menu saves a copy as a file, which **Open** reads.
 
+If the stored paper can't be read, the page shows the sample, with a notice that stays until it's
+dismissed and isn't printed. The unreadable text is kept, and moves to the key `paper.unread` at the
+next change. There's a like notice if the paper's photos can't be read.
+
 ## The rules
 
 **Every word appears exactly once and in order.** What doesn't fit is continued on page 2, and on

@@ -21,6 +21,22 @@ pub live printed = compose(album.with_true_shapes(@current))
 pub live can_undo = @history.can_undo()
 pub live can_redo = @history.can_redo()
 
+// The slot keeps a text that it can't read, under "paper.unread".
+task tell_of_unreadable_paper {
+  run while @saved.is_unreadable
+
+  warn("The paper that this browser had stored couldn’t be read, so this is the sample.")
+}
+
+task tell_of_unreadable_photos {
+  run while album.is_unreadable_for(@current)
+
+  warn("The photos that this browser had stored couldn’t be read, so their frames are empty.")
+}
+
+// This stays until it's dismissed.
+fn warn(text: Str) { toasts.show(text, kind: :warning, duration: 0s) }
+
 pub fn change(make_change: pure fn(edit Paper), in_run: Str? = none) {
   save_step(paper => editing.apply(edit paper, make_change), in_run)
 }

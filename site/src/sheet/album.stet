@@ -67,6 +67,11 @@ fn used_by(paper: Paper, take album: Album) -> Album {
   album
 }
 
+// A paper that has no photos loses nothing by an album that can't be read.
+pub fn is_unreadable_for(paper: Paper) -> Bool {
+  @saved.is_unreadable and paper.stories.any(story => story.picture?.source is some(:photo(_)))
+}
+
 pub fn photos_in(paper: Paper) -> Album { used_by(paper, @known) }
 
 // Sees that the photos which `paper` has are saved, in place of any others. Returns false, and
