@@ -21,6 +21,11 @@ The paper stays in your browser, and nothing is sent anywhere. Undo takes back t
 until you reload or change the paper in another tab. Each visit to a field is one change. The
 **Paper** menu saves a copy as a file, which **Open** reads.
 
+**Open**, **Start a blank paper** and **Bring back the sample** ask before they replace a paper, and
+offer to save a copy of it first. Cancel or Escape changes nothing, photos included, and Undo takes
+back a replacement. They don't ask if the paper has no stories, or if its stories and masthead are
+just the sample's, whatever its dials and pins. A file that isn't a paper is refused without asking.
+
 If the stored paper can't be read, the page shows the sample, with a notice that stays until it's
 dismissed and isn't printed. The unreadable text is kept, and moves to the key `paper.unread` at the
 next change. There's a like notice if the paper's photos can't be read.
@@ -132,6 +137,8 @@ Putting a pin in or taking it out moves nothing.
 
 - *Only tested,* in a browser: over drawn runs of opening, removing, undoing and reloading, with
   photos that fill its store, and for each state that a pin can be saved in.
+- *Only tested* too: when the page asks before replacing a paper, what each answer does, and the
+  notices about what can't be read.
 
 The proofs are about calls that return, and end at the `Edition` that's handed to the drawing code.
 That a layout is always found is only tested, on generated papers and on the widest headings

@@ -40,6 +40,13 @@
   textarea { min-height: 13rem; max-height: 40dvh }
 }
 
+.replace {
+  width: min(30rem, 100vw - 2rem);
+  max-width: none;
+
+  p { overflow-wrap: anywhere }
+}
+
 .found {
   margin: 0;
   overflow-wrap: anywhere;

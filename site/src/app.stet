@@ -2,6 +2,7 @@
 import widgets/shortcuts { Command }
 import widgets/toasts { ToastList }
 import widgets/tooltips { Tooltips }
+import ./desk/copies { ReplaceDialog }
 import ./desk/desk { Desk }
 import ./desk/dials { DialPanel }
 import ./desk/proofs { Proofs }
@@ -21,8 +22,8 @@ view Page() {
   var listener = shortcuts.Listener()
 
   fn press(key: KeyEvent) {
-    // A field has an undo of its own.
-    if key.in_text_field { return }
+    // A field has an undo of its own, and the paper mustn't change behind a question about it.
+    if key.in_text_field or copies.is_asking { return }
     step = @listener.press(key, commands) else return
     match step {
       :back => work.step_back()
@@ -35,6 +36,7 @@ view Page() {
     <DialPanel/>
     <Proofs is_whole_page={@is_whole_page}/>
     <Desk/>
+    <ReplaceDialog/>
     <Tooltips/>
     <ToastList/>
   </div>

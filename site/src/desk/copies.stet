@@ -1,5 +1,7 @@
-// Starts a paper afresh, saves it as a file with its photos, and opens such a file.
+// Starts a paper afresh, saves it as a file with its photos, and opens such a file. It asks before
+// it replaces someone's work.
 import json { Json }
+import widgets/dialog { AlertDialog }
 import widgets/toasts
 import ../press/paper { Masthead, Paper }
 import ../sample
@@ -9,18 +11,16 @@ import ./work
 
 data PaperFile is Json { paper: Paper, album: Album }
 
-fn begin(paper: Paper, news: Str) {
-  desk.show_list()
-  work.switch_to(paper)
-  toasts.show("{news} Undo brings back what you had.")
-}
+type Replacement = blank_paper | sample_paper | opened(name: Text, file: PaperFile)
 
-pub fn begin_blank() {
-  masthead = Masthead { name: "The Family Times" }
-  begin(Paper { masthead, dials: work.current.dials }, "Here’s a blank paper.")
-}
+// Nothing of this is saved, not even its photos, until the question has been answered.
+var asked: Replacement? = none
 
-pub fn begin_sample() { begin(sample.retirement(), "Here’s the sample.") }
+pub live is_asking = @asked is not none
+
+pub fn begin_blank() { offer(:blank_paper) }
+
+pub fn begin_sample() { offer(:sample_paper) }
 
 pub fn save() {
   contents = json.encode(PaperFile { paper: work.current, album: album.photos_in(work.current) })
@@ -33,11 +33,65 @@ pub action open(file: File) {
   text = await Files.read_text(file) else ""
   match read_file(text) {
     none => toasts.show("That isn’t a paper that was saved from this page.", kind: :error)
-    some(found) => if album.save_for(found.paper, found.album) {
-      begin(found.paper, "Opened {Files.name(file)}.")
+    some(found) => offer(:opened(Files.name(file), found))
+  }
+}
+
+fn offer(take replacement: Replacement) {
+  if has_own_work(work.current) { @asked = replacement } else { replace_with(replacement) }
+}
+
+fn has_own_work(paper: Paper) -> Bool {
+  given = sample.retirement()
+  not paper.stories.is_empty()
+    and (paper.stories != given.stories or paper.masthead != given.masthead)
+}
+
+fn replace_with(replacement: Replacement) {
+  match replacement {
+    :blank_paper => {
+      masthead = Masthead { name: "The Family Times" }
+      begin(Paper { masthead, dials: work.current.dials }, "Here’s a blank paper.")
+    }
+    :sample_paper => begin(sample.retirement(), "Here’s the sample.")
+    :opened(name, file) => if album.save_for(file.paper, file.album) {
+      begin(file.paper, "Opened {name}.")
     } else {
       toasts.show("This browser has no room for that paper’s photos.", kind: :error)
     }
+  }
+}
+
+fn begin(paper: Paper, news: Str) {
+  desk.show_list()
+  work.switch_to(paper)
+  toasts.show("{news} Undo brings back what you had.")
+}
+
+pub view ReplaceDialog() {
+  fn accept(saves_copy: Bool) {
+    replacement = @asked.take() else return
+    if saves_copy { save() }
+    replace_with(replacement)
+  }
+
+  if @asked is some(asked) {
+    <AlertDialog class="replace" aria-label="Replace your paper?" on.close={@asked = none}>
+      <h2>"Replace your paper?"</h2>
+      <p>
+        match asked {
+          :blank_paper => "A blank paper"
+          :sample_paper => "The sample"
+          :opened(name, _) => "The one in {name}"
+        }
+        " will take its place. Undo can bring yours back, but only until you leave or reload this page."
+      </p>
+      <footer>
+        <button autofocus on.click={@asked = none}>"Cancel"</button>
+        <button on.click={accept(false)}>"Replace"</button>
+        <button class="primary" on.click={accept(true)}>"Save a copy and replace"</button>
+      </footer>
+    </AlertDialog>
   }
 }
 

@@ -1,7 +1,9 @@
-import test_tabs { BrowserTab, css, open_tab }
+import codec
+import test_tabs { BrowserTab, becomes_true, css, open_tab }
 import ../press/edition { compose }
-import ../press/paper { Dials, Pin }
-import ../reading { places }
+import ../press/paper { Dials, Pin, Story }
+import ../reading { places, printed }
+import ./picture_picker { tiny_png }
 
 with test_tabs
 
@@ -10,9 +12,17 @@ fn choose(tab: BrowserTab, item: Str) {
   tab.click(item)
 }
 
-pub fn open_file(tab: BrowserTab, contents: [u8]) {
+fn open_file(tab: BrowserTab, contents: [u8]) {
   tab.add_file("paper.json", "application/json", contents)
   tab.type(css(".toolbar input"), "paper.json")
+}
+
+const question = "Replace your paper?"
+
+// Opens a file in place of whatever is there.
+pub fn replace_with_file(tab: BrowserTab, contents: [u8]) {
+  open_file(tab, contents)
+  if tab.is_visible(question) { tab.click("Replace") }
 }
 
 test "a blank paper says what to do, and Undo's keys bring the last one back" {
@@ -129,4 +139,131 @@ test "a paper opens exactly as it was saved, whatever was there before" {
       }
     }
   }
+}
+
+const other_paper = `{"paper": {"stories": [{"id": 1, "headline": "Other News", "picture": {"source": {"photo": "other"}}}]}, "album": {"photos": {"other": "data:image/png;base64,AAAA"}}}`
+
+// Changes a word of the lead and gives it a photo. Returns what the lead then shows.
+fn write_own_lead(tab: BrowserTab) -> (Text, Text?) {
+  tab.click("Edit Margaret Retires at Last")
+  tab.type("Headline", "Peggy Retires at Last")
+  tab.add_file("peggy.png", "image/png", codec.from_base64(tiny_png) else [])
+  tab.type(css(".picker input"), "peggy.png")
+  expect becomes_true(5s, () => tab.count(css("image[href^='data:image/jpeg']")) == 1)
+  expect lead(tab).0 == "Peggy Retires at Last"
+  lead(tab)
+}
+
+fn lead(tab: BrowserTab) -> (Text, Text?) {
+  (printed(tab, 1, "headline"), tab.attribute(css(".story-1 image"), "href"))
+}
+
+fn all_stored(tab: BrowserTab) -> List<(Text, Text?)> {
+  tab.stored_keys(:local).sorted().map(key => (key, tab.stored(:local, key)))
+}
+
+table Way | stories_after: Int {
+  blank   | 0
+  sample  | 8
+  file    | 1
+}
+
+fn start(tab: BrowserTab, way: Way) {
+  match way {
+    :blank => choose(tab, "Start a blank paper")
+    :sample => choose(tab, "Bring back the sample")
+    :file => open_file(tab, other_paper.bytes)
+  }
+}
+
+test "Cancel and Escape change nothing, not even the photos" {
+  set_time_limit(120s)
+  tab = open_tab("/")
+  own = write_own_lead(tab)
+  before = all_stored(tab)
+  for way in Way.all {
+    for escapes in [false, true] {
+      start(tab, way)
+      expect tab.is_visible(question) and tab.is_focused("Cancel")
+      tab.press("ctrl+z")
+      if escapes { tab.press("escape") } else { tab.click("Cancel") }
+      expect not tab.is_visible(question) and lead(tab) == own and all_stored(tab) == before
+    }
+  }
+
+  tab.reload()
+  expect lead(tab) == own and tab.downloads().is_empty()
+}
+
+test "a paper is replaced once that's agreed, with a copy if one is asked for, and Undo takes it back" {
+  set_time_limit(120s)
+  tab = open_tab("/")
+  own = write_own_lead(tab)
+  for i, way in Way.all {
+    for (answer, copies) in [("Replace", i), ("Save a copy and replace", i + 1)] {
+      start(tab, way)
+      tab.click(answer)
+      expect not tab.is_visible(question) and tab.count(css(".summary")) == way.stories_after
+      expect printed(tab, 1, "headline") != own.0 and tab.downloads().size == copies
+      tab.click("Undo")
+      expect lead(tab) == own
+    }
+  }
+
+  tab.reload()
+  expect lead(tab) == own
+  expect tab.downloads().all(it => it.text().contains(own.0) and it.text().contains(own.1 else "?"))
+}
+
+test "the copy that was saved on the way to a blank paper opens with no question" {
+  set_time_limit(120s)
+  tab = open_tab("/")
+  own = write_own_lead(tab)
+  start(tab, :blank)
+  tab.click("Save a copy and replace")
+  expect tab.count(css(".piece")) == 0
+  open_file(tab, tab.downloads()[0].body)
+  expect not tab.is_visible(question) and lead(tab) == own
+}
+
+test "dials and pins aren't asked about, and nor is a file that isn't a paper" {
+  set_time_limit(120s)
+  tab = open_tab("/")
+  tab.type("Period", "3")
+  tab.click("Pin Cat Not Consulted")
+  tab.click("Reshuffle")
+  start(tab, :blank)
+  expect not tab.is_visible(question) and tab.count(css(".piece")) == 0
+
+  tab.click("Write a story")
+  tab.paste("Headline", "Mine")
+  open_file(tab, "hello".bytes)
+  expect tab.is_visible("That isn’t a paper that was saved from this page.")
+  expect not tab.is_visible(question) and printed(tab, 1, "headline") == "Mine"
+}
+
+test "any change to the sample's stories or masthead is someone's work, while it has a story" {
+  var paper = sample.retirement()
+  expect not has_own_work(paper)
+  match each(0..6) {
+    0 => paper.masthead.date = "Sunday"
+    1 => paper.stories[7].body += "!"
+    2 => paper.stories[2].picture = none
+    3 => paper.stories.swap(0, 1)
+    4 => paper.stories.truncate(7)
+    else => paper.stories.push(Story { id: 9 })
+  }
+
+  expect has_own_work(paper) and not has_own_work(Paper { ..paper, stories: [] })
+}
+
+test "the copy has what another tab wrote while the question was up" {
+  set_time_limit(120s)
+  (tab, other) = (open_tab("/"), open_tab("/"))
+  other.click("Edit Cat Not Consulted")
+  other.type("Byline", "By Me")
+  start(tab, :blank)
+  other.type("Headline", "Cat Furious")
+  tab.click("Save a copy and replace")
+  expect tab.downloads()[0].text().contains("Cat Furious") and other.count(css(".piece")) == 0
 }

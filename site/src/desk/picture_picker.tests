@@ -7,7 +7,7 @@ with test_tabs
 const cat_picture = ".story-5 image"
 
 // This is a PNG that's two pixels wide and one high.
-const tiny_png =
+pub const tiny_png =
   "iVBORw0KGgoAAAANSUhEUgAAAAIAAAABCAIAAAB7QOjdAAAAD0lEQVR4nGM4YKCgkHAAAAfXAlF8mPV5AAAAAElFTkSuQmCC"
 
 fn choose_file(tab: BrowserTab, name: Str, bytes: [u8]) {

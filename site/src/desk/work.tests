@@ -1,7 +1,7 @@
 // Nothing that a person has made is lost: not by Undo, a full browser or another tab.
 import random
 import test_tabs { BrowserTab, css, open_tab, wait }
-import ./copies { open_file }
+import ./copies { replace_with_file }
 
 with test_tabs
 
@@ -15,7 +15,7 @@ fn open_photos(tab: BrowserTab, ids: [Int], bytes_each: Int = 0) {
   stories = ids.map(id => story.replace("ID", "{id}")).join(",")
   photos = ids.map(id => "\"{id}\": \"{photo(id, bytes_each)}\"").join(",")
   file = `{"paper": {"stories": [STORIES]}, "album": {"photos": {PHOTOS}}}`
-  open_file(tab, file.replace("STORIES", stories).replace("PHOTOS", photos).bytes)
+  replace_with_file(tab, file.replace("STORIES", stories).replace("PHOTOS", photos).bytes)
 }
 
 fn shows_photo(tab: BrowserTab, id: Int) -> Bool {
