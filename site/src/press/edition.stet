@@ -189,6 +189,7 @@ proof fn lead_comes_first(pages: [Page]) {
   require pages.size > 0 and pages[0].number == 1 and is_full(pages[0])
   claim if could_hold_lead(pages[0]) { given_to(0, pages).first()?.page == 1 }
 
+  // The front page's blocks come before all the others.
   prove pages.flat_map(page => page.blocks)
     == pages[0].blocks + pages[1..].flat_map(page => page.blocks)
 }
@@ -224,6 +225,8 @@ proof fn parts_come_in_order(story: Int, pages: [Page]) {
   if pages.size > 0 {
     spec last = pages.size - 1
     parts_come_in_order(story, pages[..last])
+
+    // The last page's parts follow the earlier ones, and that page keeps its own in order.
     prove given_to(story, pages)
       == given_to(story, pages[..last]) + pages[last].blocks.filter(block => block.story == story)
   }

@@ -86,7 +86,6 @@ pub fn Grid.highest_gap(
 
   var top: Int = first_row
   loop {
-    invariant top >= first_row
     invariant every rect: Rect {
       if rect.column == column
           and rect.span == span

@@ -76,6 +76,7 @@ pub spec fn is_full(page: Page) -> Bool {
   every story in 0..page.needs.size { not has_room(page, story) }
 }
 
+// One of Page's own claims uses this, and its proof goes in a circle through `Page.has_space`.
 spec fn has_room(page: Page, story: Size) -> Bool {
   any rect: Rect {
     has_space(page.rest(story), page.grid, page.taken, last_part_of(story, page.blocks), rect)
@@ -201,7 +202,6 @@ fn room_for(rest: Rest, grid: Grid, taken: [Rect], last_part: Rect?) -> Rect? {
     least = rest.least_height(span) else continue
     notch = rest.notch(span)
     for column in 0..grid.columns {
-      invariant if next is some(gap) { has_space(rest, grid, taken, last_part, gap) }
       invariant every rect: Rect {
         if next is none and (rect.span > span or (rect.span == span and rect.column < column)) {
           not has_space(rest, grid, taken, last_part, rect)

@@ -202,7 +202,6 @@ proof fn next_pin_stays(pins: [Pin], at: Int, rank: Size, stories: [Manuscript],
 
   prove every block in page.blocks { block.story != rank and are_apart(block.rect, pins[at].rect) }
   prove page.printed[rank] == 0
-  prove page.has_space(rank, pins[at].rect)
   prove every room: Rect {
     if is_left_for_lead(room, pins, stories[0].id, page.needs[0], page.grid)
         and rank > 0
