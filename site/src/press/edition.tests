@@ -629,6 +629,10 @@ test "the rules hold under any pins" (seed: u32, dials: Dials) {
   _ = check(with_any_pins(seed, dials))
 }
 
+test "a story that a file pins twice passes over no space" {
+  _ = check(with_any_pins(5400, Dials { era: :tabloid, loudness: 1 }))
+}
+
 test "a reader can follow a story whose last two lines are under a notice six columns wide" {
   // The pin has two rows for the head and ten for text, which hold 59 lines and a notice.
   var paper = Paper {

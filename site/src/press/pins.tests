@@ -96,3 +96,9 @@ test "a pin that's older than the lead's gives way too" {
   expect held([rigid(6, 40), rigid(2, 10)], [pin_at(1, 0, 2, 20, 10), pin_at(0, 0, 6, 0, 40)])
     == [(0, 0, 0, 40), (1, 0, 40, 10)]
 }
+
+test "a second pin for a story doesn't hold its next part" {
+  long = Need { ..rigid(2, 4), lines: 99 }
+  pins = [0, 40].map(top => Pin { ..pin_at(0, 0, 2, top, 10), is_whole: false })
+  expect held([long], pins) == [(0, 0, 0, 10)]
+}
