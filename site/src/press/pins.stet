@@ -22,6 +22,9 @@ pub fn pinned_front(pins: [Pin], stories: [Manuscript], needs: List<Need>, grid:
       giving_way.is_empty() and are_as_pinned(page.blocks, pins[..at], stories)
     }
 
+    // A pin only holds a story's first block, though a file may have several for one story.
+    if pins[..at].any(older => older.id == pin.id) { continue }
+
     rank = stories.find_where(story => story.id == pin.id) else continue
     prove if can_stay { stays(pin, rank, page) } by {
       next_pin_stays(pins, at, rank, stories, page)
