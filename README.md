@@ -27,8 +27,8 @@ back a replacement. They don't ask if the paper has no stories, or if its storie
 just the sample's, whatever its dials and pins. A file that isn't a paper is refused without asking.
 
 If the stored paper can't be read, the page shows the sample, with a notice that stays until it's
-dismissed and isn't printed. The unreadable text is kept, and moves to the key `paper.unread` at the
-next change. There's a like notice if the paper's photos can't be read.
+dismissed and isn't printed. The unreadable text is kept, and is copied to the key `paper.unread` at
+the next change. There's a like notice if the paper's photos can't be read.
 
 ## The rules
 
@@ -67,9 +67,9 @@ width of the letters or the block.
   face with taller capitals than one above it, going by the table of heights in faces.stet.
 - *Only tested:* that each line is set in its story's face, and that the SVG draws it at its size.
 
-**No Latin letter, accent, punctuation mark or emoji of a headline touches another line,** or reaches
-above its block. A headline is set tight unless its tallest and its deepest letter could then come
-within 2% of its size of each other. If so, all its lines are opened until that's 6%.
+**No Latin letter, accent, punctuation mark or emoji of a headline touches another line,** or
+reaches above its block. A headline is set tight unless its tallest and its deepest letter could
+then come within 2% of its size of each other. If so, all its lines are opened until that's 6%.
 
 - *Proved:* the spacing that's worked out for a height and a depth is more than the two together.
 - *Only tested:* finding a headline's height and depth, and that its lines are printed clear of each
@@ -78,16 +78,17 @@ within 2% of its size of each other. If so, all its lines are opened until that'
   subheading. Other scripts are spaced as plain capitals are. Emoji are taken to be the size of
   Noto's, and a reader's own fonts may differ a little from those that were measured.
 
-**Fillers use only space that no waiting story can fit.** A story is waiting if any of it is still to
-be printed. One that hasn't begun fits a space that holds its headline at the size it was given, its
-subheading and picture, and either all its text or four lines a column and a notice. One that has
-begun fits any space that's seven lines deep, or that holds the rest of it. But on a page where it
-has a part, the space has to begin lower than its last, or level with that and to its right. The
+**Fillers use only space that no waiting story can fit.** A story is waiting if any of it is still
+to be printed. One that hasn't begun fits a space that holds its headline at the size it was given,
+its subheading and picture, and either all its text or four lines a column and a notice. One that
+has begun fits any space that's seven lines deep, or that holds the rest of it. But on a page where
+it has a part, the space has to begin lower than its last, or level with that and to its right. The
 lower end of a tall hole will do. Other spaces go to other stories, or else to fillers.
 
-- *Proved:* when a page is finished, no waiting story fits any free rectangle on it, however the
-  fillers divide that space up. That's judged over the page's whole grid, and only what the pages so
-  far hold counts as printed. No filler's part of the grid overlaps a story's.
+- *Proved:* when a page is finished, no waiting story fits any free rectangle on it that's so
+  placed, however the fillers divide that space up. That's judged over the page's whole grid, and
+  only what the pages so far hold counts as printed. No filler's part of the grid overlaps a
+  story's.
 - *Proved:* the room that a story is reckoned to need has these limits. It's refused a width only if
   a word of its headline is wider. Its headline and subheading get just the rows for their lines,
   with a row and a quarter of space. Its picture gets at most a quarter more height than its shape
@@ -153,12 +154,12 @@ handsome was judged by eye.
 - Words aren't hyphenated. A very long one may be broken after a hyphen, dash or slash of its own.
   It's only cut between two letters if what lies between those is wider than its line.
 - A headline's word of up to 35 characters is never cut between two letters. The headline takes a
-  wider block or shrinks, and lesser ones shrink with it if they must. An emoji, or a letter with its
-  accents, counts as one here, and a run of Chinese with no spaces is one word.
+  wider block or shrinks, and lesser ones shrink with it if they must. An emoji, or a letter with
+  its accents, counts as one here, and a run of Chinese with no spaces is one word.
 - The text is set as large as lets the news fit the front page, from about 7 to 15 points.
 - If the dials or the words change under a pin, the story keeps to the nearest place that it fits.
-  Where pins clash, the older wins, and the list says if one has no room. Only a story that begins on
-  the front page can be pinned.
+  Where pins clash, the older wins, and the list says if one has no room. Only a story that begins
+  on the front page can be pinned.
 - A pin holds only a story's first block, on the front page. Its later parts move in a reshuffle.
 - The lead has room if it can begin, with its head and four lines a column. So pins may still make
   it go on elsewhere, or leave no room for its own pin.
@@ -167,11 +168,11 @@ handsome was judged by eye.
 - A tall photo takes fewer columns, or is narrowed within one, sooner than lose more than a third.
   One that's over 50 times as long as it's broad may lose more.
 - Now and then a story is continued further on in the same page. It takes the next space that it
-  fits, even if there's a wider one lower down.
+  fits, even if there's a wider one lower down. One line lower is enough, even on the left.
 - A headline takes more than six lines in a narrow block only under a pin, or where fillers would
   otherwise have that space while its story waits.
 - A picture's columns are chosen for the width of its block, and it isn't shrunk to fit a hole. So
-  fillers may have up to a seventh of the sample's front page while there's more on page 2.
+  fillers may have up to a sixth of the sample's front page while there's more on page 2.
 - A pasted headline with no text takes the next line as its first paragraph, since a short first
   paragraph looks the same.
 - A lesser headline may be wider than a greater one.
@@ -197,7 +198,7 @@ The tests in edition.tests put their papers through reader.tests, ink.tests and 
 judge an edition from the outside.
 
 The page uses Stet's look, icons, sortable list, undo, dialog, tabs, menus, toasts, tooltips,
-shortcuts and file button. It leaves out extra/zoomable, which shows one picture in a frame and takes
-its drags and double clicks: here the pages scroll in a column, are clicked to edit, and all have to
-print. **Whole page** and the browser's own zoom do that job. It leaves out extra/panes too, since
-the panels are rearranged on a narrow screen and there's little to gain by resizing them.
+shortcuts and file button. It leaves out extra/zoomable, which shows one picture in a frame and
+takes its drags and double clicks: here the pages scroll in a column, are clicked to edit, and all
+have to print. **Whole page** and the browser's own zoom do that job. It leaves out extra/panes too,
+since the panels are rearranged on a narrow screen and there's little to gain by resizing them.

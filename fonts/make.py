@@ -18,7 +18,8 @@ BOLD_FRAKTUR_A = 0x1D56C
 
 # A browser may borrow these from another font: rarer Latin letters, punctuation and signs. The two
 # marks that may be drawn as emoji are left out.
-BORROWED = [*range(0x180, 0x2BD), *range(0x1E00, 0x1F00), *range(0x2010, 0x20C0), *map(ord, "™ﬀﬁﬂﬃﬄ")]
+BORROWED = [*range(0x180, 0x2BD), *range(0x1E00, 0x1F00), *range(0x2010, 0x20C0)]
+BORROWED += map(ord, "™ﬀﬁﬂﬃﬄ")
 BORROWED = [code for code in BORROWED if code not in CODES and chr(code) not in "‼⁉"]
 
 # These are in the order of the Face table in site/src/press/faces.stet.
