@@ -535,6 +535,18 @@ test "a caption of words that are each wider than a column keeps them whole" {
   expect check(paper).articles[0].pieces[0].lines.all(line => line.words.last()?.gap != 0)
 }
 
+test "text that ends under a ragged caption doesn't leave the last column bare" {
+  story = Story {
+    id: 1,
+    headline: "Ẳ🎂 ".repeat(13),
+    subheading: longest(4),
+    body: numbered("w", 163),
+    picture: Picture { source: :photo(""), shape: 75, caption: longest(4) },
+  }
+
+  _ = check(Paper { stories: [story], dials: Dials { columns: 5, era: :modern, loudness: 10 } })
+}
+
 table Joint | text: Str {
   space     | " "
   hyphen    | "-"
