@@ -176,6 +176,8 @@ handsome was judged by eye.
 - A pasted headline with no text takes the next line as its first paragraph, since a short first
   paragraph looks the same.
 - A lesser headline may be wider than a greater one.
+- Text under a picture is shared evenly among its columns if the last could otherwise be bare for
+  seven lines, counting those beside the caption.
 - A hole too large for advertisements becomes a box for guests to sign.
 - Widths are known for Latin letters and estimated for others. Right-to-left text isn't catered for.
 - Photos are shrunk, since a browser gives the page only about 5 MB. Ones that are no longer used

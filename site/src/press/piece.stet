@@ -97,7 +97,8 @@ fn fill_block(galley: Galley, rest: Rest, block: Block, frame: Frame) -> Piece {
   }
 
   (from, to) = (max(rest.printed - 1, 0), max(rest.printed + block.items - 1, 0))
-  text = print_text(galley.lines[from..to], places(rest, block.rect, frame), frame)
+  caption_rows = frame.rows_for(caption_depth(galley, picture.width))
+  text = print_text(galley.lines[from..to], places(rest, block.rect, frame, caption_rows), frame)
   Piece {
     block,
     area,
@@ -154,15 +155,30 @@ fn first_row(head: Head, span: Size, column: Int) -> Int {
   if column < span - head.picture_span { head.rows } else { head.rows + head.picture_rows }
 }
 
+const most_bare_rows = 6
+
 // Where each line of text begins, down one column and then down the next. Text that ends beside
-// its picture is shared evenly among the columns there.
-fn places(rest: Rest, rect: Rect, frame: Frame) -> List<(Int, Int)> {
+// its picture is shared evenly among the columns there. So is text that ends under it, if the last
+// column could otherwise be bare too far down from the picture's foot.
+fn places(rest: Rest, rect: Rect, frame: Frame, caption_rows: Int = 0) -> List<(Int, Int)> {
   (head, height) = proportions(rest, rect)
   (lines, beside) = (rest.need.lines, rect.span - head.picture_span)
   ends_beside = lines < beside * head.picture_rows
+  (foot, lines_under) = (head.rows + head.picture_rows, lines - beside * head.picture_rows)
+  leaves_bare = head.picture_span > 0
+    and lines_under <= (rect.span - 1) * (height - foot)
+    and caption_rows + rect.height - foot > most_bare_rows
+
   var found = List<(Int, Int)>()
   for column in 0..rect.span {
-    end = if ends_beside { head.rows + (lines - column).ceil_div(beside) } else { height }
+    end = if ends_beside {
+      head.rows + (lines - column).ceil_div(beside)
+    } else if leaves_bare {
+      foot + (lines_under - column).ceil_div(rect.span)
+    } else {
+      height
+    }
+
     for row in first_row(head, rect.span, column)..end {
       found.push((frame.left_of(column), frame.baseline(row)))
     }
