@@ -12,10 +12,13 @@ It's written in Stet, whose pages are experimental, and it has only been tried i
 
 1. **Paste in news** or **Write a story**. Drag the stories into order of importance. Each can have
    a subheading, a byline, and an engraving or a photo. Name the paper under **Masthead**.
-2. Turn the dials: how loudly the headlines shout (1 to 11), the period (1888 to 2020) and the
+2. Under **Greetings**, add the family's good wishes and snapshots, which fill the holes. Click an
+   advertisement or the weather, or Tab to it, to **Strike out** or **Make it ours**. The switches
+   for the invented fillers are under the greetings.
+3. Turn the dials: how loudly the headlines shout (1 to 11), the period (1888 to 2020) and the
    columns (2 to 6).
-3. **Pin** the stories that you like where they are, and **Reshuffle** the rest.
-4. **Print** on A4 or US Letter, or to a PDF.
+4. **Pin** the stories that you like where they are, and **Reshuffle** the rest.
+5. **Print** on A4 or US Letter, or to a PDF.
 
 The paper stays in your browser, and nothing is sent anywhere. Undo takes back the last 100 changes,
 until you reload or change the paper in another tab. Each visit to a field is one change. The
@@ -23,8 +26,12 @@ until you reload or change the paper in another tab. Each visit to a field is on
 
 **Open**, **Start a blank paper** and **Bring back the sample** ask before they replace a paper, and
 offer to save a copy of it first. Cancel or Escape changes nothing, photos included, and Undo takes
-back a replacement. They don't ask if the paper has no stories, or if its stories and masthead are
-just the sample's, whatever its dials and pins. A file that isn't a paper is refused without asking.
+back a replacement. They always ask if the paper has a greeting. Otherwise they don't if it has no
+stories, or if its stories and masthead are just the sample's, whatever its dials, pins and choices
+of fillers. A file that isn't a paper is refused without asking.
+
+Greetings, their photos and the choices of fillers belong to the paper. A blank paper and the sample
+have no greetings and every choice as at first, and pasting news leaves them alone.
 
 If the stored paper can't be read, the page shows the sample, with a notice that stays until it's
 dismissed and isn't printed. The unreadable text is kept, and is copied to the key `paper.unread` at
@@ -100,6 +107,20 @@ lower end of a tall hole will do. Other spaces go to other stories, or else to f
   tested paper. It's also only tested that the fillers cover every hole without overlapping, and
   that a story passes over no space of seven lines between one of its parts and the next.
 
+**Every greeting is printed exactly once and whole, in one box:** picture, title, message and
+signature. One with no words and no photo isn't printed. Its message is the size of the stories'
+text, and its title is never larger than any story's headline. Its photo is never dropped or
+stretched, but its emblem may be dropped for room.
+
+**Space goes to stories first, then to greetings, and then to what's invented.** Greetings are
+fillers, so the rule above holds of them. No greeting waits for a later page while it would fit
+space that's given to invented fillers, ornaments, or greetings lower in the list. Those left over
+go on further pages, even if the news has ended.
+
+**What's struck out or switched off is never printed,** and no advertisement appears twice on a
+page. A hole that nothing is left for gets a wordless ornament. These choices never move a story or
+a greeting.
+
 **The lead story always begins on the front page.** The lead is the most important story that's
 printed. Where pins leave it no room they give way, the newest first, and no more of them than have
 to. A story whose pin gives way takes the nearest place that leaves the lead room. If there's none,
@@ -156,7 +177,10 @@ handsome was judged by eye.
 - A headline's word of up to 35 characters is never cut between two letters. The headline takes a
   wider block or shrinks, and lesser ones shrink with it if they must. An emoji, or a letter with
   its accents, counts as one here, and a run of Chinese with no spaces is one word.
-- The text is set as large as lets the news fit the front page, from about 7 to 15 points.
+- A greeting's title and signature, and the guest book's title, hold 40 characters, and a message
+  holds 280. They're counted as a heading's are.
+- The text is set as large as lets the news and the greetings fit the front page, from about 7 to 15
+  points. So to a pin, a change to the greetings is like any change of words.
 - If the dials or the words change under a pin, the story keeps to the nearest place that it fits.
   Where pins clash, the older wins, and the list says if one has no room. Only a story that begins
   on the front page can be pinned.
