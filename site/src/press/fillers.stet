@@ -2,10 +2,10 @@
 import random
 import ./faces { Font }
 import ./frame { Area, Frame }
-import ./inventions { Blurb, Emblem }
+import ./inventions { Blurb }
 import ./lines { balance }
 import ./page { Page }
-import ./paper { Era }
+import ./paper { Emblem, Era }
 import ./printing { Look, PrintedLine, print_line, print_lines }
 import ./slots { Slot, slots }
 import ./style

@@ -1,31 +1,6 @@
 // The weather and the advertisements, which are all made up.
 import random { Rng }
-import ./paper { Era }
-
-pub type Emblem =
-  | sun
-  | cloud
-  | rain
-  | wind
-  | snow
-  | teapot
-  | armchair
-  | spectacles
-  | scissors
-  | clock
-  | cake
-  | umbrella
-  | bicycle
-  | key
-  | music
-  | camera
-  | flower
-  | dog
-  | ship
-  | radio
-  | car
-  | phone
-  | book
+import ./paper { Emblem, Era }
 
 pub data Blurb { title: Text, text: Text, sign_off: Text, emblem: Emblem }
 

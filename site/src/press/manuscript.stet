@@ -64,7 +64,7 @@ pub fn Manuscript.new(story: Story, rank: Int, dials: Dials, frame: Frame) -> Ma
   }
 }
 
-fn measure_paragraphs(body: Str, widest_word: Int) -> List<List<Word>> {
+pub fn measure_paragraphs(body: Str, widest_word: Int) -> List<List<Word>> {
   claim spelling(result.flat_map(words => words)) == reading(body)
 
   lines = lines_of(body)

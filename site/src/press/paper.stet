@@ -34,6 +34,48 @@ pub data Story {
   picture: Picture? = none,
 }
 
+pub type Emblem =
+  | sun
+  | cloud
+  | rain
+  | wind
+  | snow
+  | teapot
+  | armchair
+  | spectacles
+  | scissors
+  | clock
+  | cake
+  | umbrella
+  | bicycle
+  | key
+  | music
+  | camera
+  | flower
+  | dog
+  | ship
+  | radio
+  | car
+  | phone
+  | book
+
+pub const longest_label = 40
+pub const longest_message = 280
+
+pub type Label = Text where it.char_count() <= longest_label, "That's too long for a title or a name."
+pub type Message = Text where it.char_count() <= longest_message, "That's too long for a message."
+
+pub data Snapshot { photo: Text, shape: Shape }
+pub type Decoration = emblem(Emblem) | snapshot(Snapshot)
+
+pub data Greeting {
+  key id: Int,
+  title: Label = "",
+  message: Message = "",
+  signature: Label = "",
+  picture: Decoration? = none,
+}
+
 pub data Masthead {
   name: Heading = "",
   motto: Heading = "",
@@ -86,4 +128,23 @@ pub fn Story.is_blank(self) -> Bool {
       or has_words(@subheading)
       or has_words(@byline)
       or has_words(@body))
+}
+
+pub fn Greeting.snapshot(self) -> Snapshot? {
+  if @picture is some(:snapshot(snapshot)) { snapshot } else { none }
+}
+
+pub fn Greeting.emblem(self) -> Emblem? {
+  if @picture is some(:emblem(emblem)) { emblem } else { none }
+}
+
+pub spec fn greeting_reading(greeting: Greeting) -> [Int] {
+  reading(greeting.title) + reading(greeting.message) + reading(greeting.signature)
+}
+
+// An emblem alone isn't worth a box.
+pub fn Greeting.is_blank(self) -> Bool {
+  claim result == (greeting_reading(self).size == 0 and @picture is not some(:snapshot(_)))
+
+  @snapshot() is none and not (has_words(@title) or has_words(@message) or has_words(@signature))
 }

@@ -3,7 +3,7 @@ import icons { Icon }
 import ../press/fillers { Filler }
 import ../press/frame { Area, Frame, gutter }
 import ../press/grid { Rect }
-import ../press/inventions { Emblem }
+import ../press/paper { Emblem }
 import ../press/piece { Piece }
 import ./ink { Lines, Rule }
 

@@ -1,0 +1,162 @@
+// A card is a greeting that's been set in type, but hasn't yet been given a box.
+import ./faces { Font, em }
+import ./frame { Area, Frame }
+import ./head { leading_of }
+import ./lines { balance }
+import ./manuscript { measure_paragraphs, text_font }
+import ./paper { Era, Greeting, greeting_reading }
+import ./printing { Look, PrintedLine, print_lines, words_printed }
+import ./style
+import ./words { Word, measure, spelling }
+
+// The title, a paragraph of the message, or the signature.
+pub data Part { words: List<Word>, look: Look }
+
+pub type Card { pub readonly greeting: Greeting, pub readonly parts: List<Part> }
+  claim spelling(@parts.flat_map(part => part.words)) == greeting_reading(@greeting)
+
+const signature_font = Font { face: :serif_bold_italic }
+
+// A verse keeps its lines. A message with more than this is run together, or it mightn't fit a
+// page.
+const most_paragraphs = 8
+
+const tallest_photo = 500
+
+// A box that leaves a photo lower than this is a last resort.
+const cramped_photo = 150
+
+pub fn Card.new(greeting: Greeting, largest_title: Int, era: Era, frame: Frame) -> Card {
+  width = inner_width(frame, 1)
+  title = title_look(greeting.title, largest_title, era, frame)
+  message = Look { role: :message, font: text_font, size: frame.text_size }
+  signature = Look { role: :signature, font: signature_font, size: frame.text_size * 9 / 10 }
+  paragraphs = measure_paragraphs(greeting.message, message.measure_of(width))
+  text = if paragraphs.count(words => not words.is_empty()) > most_paragraphs {
+    [part_of(greeting.message, message, width)]
+  } else {
+    paragraphs.map(words => Part { words, look: message })
+  }
+
+  parts =
+    [part_of(greeting.title, title, width)] + text + [part_of(greeting.signature, signature, width)]
+  Card { greeting, parts }
+}
+
+fn part_of(text: Str, look: Look, width: Int) -> Part {
+  Part { words: measure(text, look.font, look.measure_of(width)), look }
+}
+
+// A title is in the face of the quietest headlines. It shrinks by up to a third if that keeps a
+// word such as "Congratulations" whole in one column.
+fn title_look(title: Str, largest: Int, era: Era, frame: Frame) -> Look {
+  (font, usual) = (style.period(era).headline, min(frame.text_size * 6 / 5, largest))
+  widest_word = measure(title, font, 99_000).map(word => word.width).max() else 0
+  whole = inner_width(frame, 1) * em / max(widest_word, 1)
+  Look { role: :title, font, size: if 2 * usual <= 3 * whole { min(usual, whole) } else { usual } }
+}
+
+fn inset(frame: Frame) -> Int { frame.text_size * 3 / 4 }
+
+fn inner_width(frame: Frame, span: Int) -> Int { frame.width_of(span) - 2 * inset(frame) }
+
+// A filler's border begins a third of a row down.
+fn top_inset(frame: Frame) -> Int { frame.leading() / 3 + inset(frame) }
+
+fn space_under(part: Part) -> Int {
+  if part.words.is_empty() { 0 } else { part.look.size / 5 }
+}
+
+fn Card.depth_of_words(self, width: Int) -> Int {
+  @parts.sum(part => {
+    lines = balance(part.words, part.look.measure_of(width))
+    lines.size * leading_of(part.look) + space_under(part)
+  })
+}
+
+// All of a photo shows, so a tall one is narrower than its box.
+fn Card.photo_size(self, width: Int) -> (Int, Int)? {
+  shape = (try @greeting.snapshot()).shape
+  height = width * shape / 100
+  if height <= tallest_photo {
+    (width, height)
+  } else {
+    (tallest_photo * 100 / shape, tallest_photo)
+  }
+}
+
+// The space between a picture and the words under it.
+fn Card.picture_gap(self, frame: Frame) -> Int {
+  if @parts.all(part => part.words.is_empty()) { 0 } else { frame.text_size / 4 }
+}
+
+// The least height for a box of this many columns. It has no room for an emblem.
+fn Card.least_height(self, span: Int, frame: Frame) -> Int {
+  width = inner_width(frame, span)
+  photo = if @photo_size(width) is some((_, height)) { height + @picture_gap(frame) } else { 0 }
+  top_inset(frame) + photo + @depth_of_words(width) + inset(frame)
+}
+
+fn smallest_emblem(frame: Frame) -> Int { 2 * frame.text_size }
+
+// At this width a word would be cut between two letters, or the photo would be very small.
+fn Card.is_cramped(self, span: Int, frame: Frame) -> Bool {
+  width = inner_width(frame, span)
+  if @photo_size(width) is some((_, height)) and height < cramped_photo { return true }
+  @parts.filter(part => part.words.any(word => word.is_cut_short())).any(part => {
+    lines = balance(part.words, part.look.measure_of(width))
+    lines.any(line => line.words.last() is some(word) and word.is_cut_short())
+  })
+}
+
+// A size of box, in columns and rows.
+pub data Format { span: Size, height: Size }
+
+// The boxes that would hold the greeting, at every width, with the best first.
+pub fn Card.formats(self, frame: Frame) -> List<Format> {
+  var found = List<(Bool, Bool, Format)>()
+  for span in 1..=frame.columns {
+    (least, is_cramped) = (@least_height(span, frame), @is_cramped(span, frame))
+    found.push((is_cramped, true, Format { span, height: frame.rows_for(least) }))
+    if @greeting.emblem() is not none {
+      height = frame.rows_for(least + smallest_emblem(frame) + @picture_gap(frame))
+      found.push((is_cramped, false, Format { span, height }))
+    }
+  }
+
+  found.sort_by(((is_cramped, is_plain, it)) => (is_cramped, is_plain, it.span * it.height))
+  found.map(choice => choice.2)
+}
+
+// What's in a greeting's box, placed from its corner.
+pub data Contents { picture: Area?, lines: List<PrintedLine> }
+
+pub fn Card.print(self, span: Int, rows: Int, frame: Frame) -> Contents {
+  (width, gap) = (inner_width(frame, span), @picture_gap(frame))
+  var spare = rows * frame.leading() - @least_height(span, frame), size = @photo_size(width)
+  if @greeting.emblem() is not none and spare - gap >= smallest_emblem(frame) {
+    side = min(spare - gap, 2 * smallest_emblem(frame))
+    (size, spare) = ((side, side), spare - gap - side)
+  }
+
+  var y = top_inset(frame) + spare / 2, picture: Area? = none
+  if size is some((across, height)) {
+    picture = Area { x: inset(frame) + (width - across) / 2, y, width: across, height }
+    y += height + gap
+  }
+
+  Contents { picture, lines: print_parts(@parts, inset(frame), y, width) }
+}
+
+fn print_parts(parts: [Part], x: Int, top: Int, width: Int) -> List<PrintedLine> {
+  claim words_printed(result) == parts.flat_map(part => part.words)
+
+  var printed = List<PrintedLine>(), y = top
+  for part in parts {
+    (look, lines) = (part.look, balance(part.words, part.look.measure_of(width)))
+    printed += print_lines(lines, look, x, y + look.size, width, leading_of(look))
+    y += lines.size * leading_of(look) + space_under(part)
+  }
+
+  printed
+}
