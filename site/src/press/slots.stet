@@ -7,7 +7,7 @@ pub type Kind = strip | box | guest_book
 
 pub data Slot { kind: Kind, rect: Rect }
 
-const shallowest_box = 4
+pub const shallowest_box = 4
 const usual_box = 9
 
 pub fn slots(page: Page) -> List<Slot> {
