@@ -1,6 +1,7 @@
 // A card is a greeting that's been set in type, but hasn't yet been given a box.
 import ./faces { Font, em }
 import ./frame { Area, Frame }
+import ./galley { Galley }
 import ./head { leading_of }
 import ./lines { balance }
 import ./manuscript { measure_paragraphs, text_font }
@@ -26,7 +27,14 @@ const tallest_photo = 500
 // A box that leaves a photo lower than this is a last resort.
 const cramped_photo = 150
 
-pub fn Card.new(greeting: Greeting, largest_title: Int, era: Era, frame: Frame) -> Card {
+// `galleys` are the stories, whose headlines no title may be larger than.
+pub fn set_cards(greetings: [Greeting], galleys: [Galley], era: Era, frame: Frame) -> List<Card> {
+  var largest_title = frame.text_size * 6 / 5
+  for galley in galleys { largest_title = min(largest_title, galley.headline.size) }
+  greetings.map(greeting => Card(greeting, largest_title, era, frame))
+}
+
+fn Card.new(greeting: Greeting, largest_title: Int, era: Era, frame: Frame) -> Card {
   width = inner_width(frame, 1)
   title = title_look(greeting.title, largest_title, era, frame)
   message = Look { role: :message, font: text_font, size: frame.text_size }
@@ -50,10 +58,14 @@ fn part_of(text: Str, look: Look, width: Int) -> Part {
 // A title is in the face of the quietest headlines. It shrinks by up to a third if that keeps a
 // word such as "Congratulations" whole in one column.
 fn title_look(title: Str, largest: Int, era: Era, frame: Frame) -> Look {
-  (font, usual) = (style.period(era).headline, min(frame.text_size * 6 / 5, largest))
+  font = style.period(era).headline
   widest_word = measure(title, font, 99_000).map(word => word.width).max() else 0
   whole = inner_width(frame, 1) * em / max(widest_word, 1)
-  Look { role: :title, font, size: if 2 * usual <= 3 * whole { min(usual, whole) } else { usual } }
+  Look {
+    role: :title,
+    font,
+    size: if 2 * largest <= 3 * whole { min(largest, whole) } else { largest },
+  }
 }
 
 fn inset(frame: Frame) -> Int { frame.text_size * 3 / 4 }
@@ -126,6 +138,12 @@ pub fn Card.formats(self, frame: Frame) -> List<Format> {
 
   found.sort_by(((is_cramped, is_plain, it)) => (is_cramped, is_plain, it.span * it.height))
   found.map(choice => choice.2)
+}
+
+// How many cells of the grid the greeting takes, in the box that suits it best.
+pub fn Card.usual_area(self, frame: Frame) -> Int {
+  best = @formats(frame)[0]
+  best.span * best.height
 }
 
 // What's in a greeting's box, placed from its corner.

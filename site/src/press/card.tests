@@ -10,7 +10,7 @@ const from_jo = Greeting {
   signature: "Love, Jo",
 }
 
-fn card_of(greeting: Greeting, era: Era = :jazz_age) -> Card { Card(greeting, 60, era, front) }
+fn card_of(greeting: Greeting, era: Era = :jazz_age) -> Card { Card(greeting, 36, era, front) }
 
 fn texts(contents: Contents) -> List<Text> {
   contents.lines.map(line => Text(spell(line.words).trim()))

@@ -7,7 +7,8 @@ pub fn apply(edit paper: Paper, change: fn(edit Paper)) {
   before = copy paper
   change(edit paper)
   drop_stray_pins(edit paper)
-  if (paper.stories, paper.dials) != (before.stories, before.dials) {
+  if (paper.stories, paper.dials) != (before.stories, before.dials)
+      or paper.written_greetings() != before.written_greetings() {
     paper.pins_in_force = copy paper.pins
   }
 }

@@ -1,16 +1,18 @@
 // Turns a Paper into an Edition, which has everything that's drawn. The rules are stated here.
+import ./card { Card, Contents, Format, set_cards }
 import ./fillers { Filler, plug }
-import ./frame { Frame }
+import ./frame { Area, Frame }
 import ./galley { Galley, set_all }
 import ./grid { Rect }
 import ./head { are_modest, needs_of }
 import ./manuscript { Manuscript, all_words, is_copy_of }
 import ./need { Need }
 import ./page { Block, Page, could_hold_lead, is_full, items_of }
-import ./paper { Dials, Paper, Pin, Story, story_reading }
+import ./paper { Dials, Greeting, Paper, Pin, Story, story_reading }
 import ./piece { Piece, has_headline_size, headline_of, pour, words_of }
 import ./pins { pinned_front }
-import ./search { follow_on, lay_out }
+import ./search { follow_on, lay_out, with_spare_pages }
+import ./seats { Seat, seat_all }
 import ./typed { reading }
 import ./words { spelling }
 
@@ -35,10 +37,20 @@ spec fn is_lower_or_right(rect: Rect, other: Rect) -> Bool {
   rect.top > other.top or (rect.top == other.top and rect.column > other.column)
 }
 
-// The articles are in order of importance.
+// `formats` are the boxes that would have held it.
+pub data PrintedGreeting {
+  greeting: Greeting,
+  formats: List<Format>,
+  seat: Seat,
+  area: Area,
+  contents: Contents,
+}
+
+// The articles are in order of importance, and the greetings are in the order of their list.
 pub type Edition {
   pub readonly frame: Frame,
   pub readonly articles: List<Article>,
+  pub readonly greetings: List<PrintedGreeting>,
   pub readonly pages: List<Page>,
   // There's a list of these for each page.
   pub readonly fillers: List<List<Filler>>,
@@ -119,7 +131,7 @@ pub fn compose(paper: Paper) -> Edition {
   claim keeps_pins(result, paper.pins_in_force)
 
   stories = paper.stories.filter(story => not story.is_blank())
-  frame = choose_frame(stories, paper.dials)
+  frame = choose_frame(stories, paper.written_greetings(), paper.dials)
   make_edition(manuscripts(stories, paper.dials, frame), paper, frame)
 }
 
@@ -131,11 +143,16 @@ fn make_edition(stories: [Manuscript], paper: Paper, frame: Frame) -> Edition {
   galleys = set_all(stories, paper.dials, frame)
   needs = needs_of(galleys, frame)
   front = pinned_front(paper.pins_in_force, stories, needs, frame.grid())
-  pages = lay_out(front, frame.for_page(2).grid(), paper.shuffle)
+  inside = frame.for_page(2).grid()
+  news = lay_out(front, inside, paper.shuffle)
+  cards = set_cards(paper.written_greetings(), galleys, paper.dials.era, frame)
+  greetings = print_greetings(cards, news, frame)
+  seats = greetings.map(greeting => greeting.seat)
+  pages = with_spare_pages(news, inside, seats.map(seat => seat.page).max() else 0)
   articles = pour_all(galleys, needs, pages, frame)
   proof lead_comes_first(pages)
   proof pinned_blocks_come_first(articles, front.blocks, pages)
-  fillers = plug(pages, frame, paper.dials.era, paper.shuffle)
+  fillers = plug(pages, seats, frame, paper.dials.era, paper.shuffle)
   prove every i, page in pages {
     every filler in fillers[i] { is_left_over(page, filler.slot.rect) }
   } by {
@@ -145,10 +162,23 @@ fn make_edition(stories: [Manuscript], paper: Paper, frame: Frame) -> Edition {
   Edition {
     frame,
     articles,
+    greetings,
     pages,
     fillers,
     held: front.blocks.map(block => stories[block.story].id),
   }
+}
+
+fn print_greetings(cards: [Card], news: [Page], frame: Frame) -> List<PrintedGreeting> {
+  wanted = cards.map(card => card.formats(frame))
+  seats = seat_all(wanted, news, frame)
+  List.filled_by(cards.size, i => PrintedGreeting {
+    greeting: cards[i].greeting,
+    formats: wanted[i],
+    seat: seats[i],
+    area: frame.for_page(seats[i].page).area(seats[i].rect),
+    contents: cards[i].print(seats[i].rect.span, seats[i].rect.height, frame),
+  })
 }
 
 fn pour_all(galleys: [Galley], needs: [Need], pages: [Page], frame: Frame) -> List<Article> {
@@ -254,9 +284,9 @@ fn manuscripts(stories: [Story], dials: Dials, frame: Frame) -> List<Manuscript>
 const smallest_text = 28
 const largest_text = 52
 
-// Picks the largest text at which the news leaves a tenth of the front page for fillers, and the
-// lead can begin there.
-fn choose_frame(stories: [Story], dials: Dials) -> Frame {
+// Picks the largest text at which the news and the greetings leave a tenth of the front page for
+// invented fillers, and the lead can begin there.
+fn choose_frame(stories: [Story], greetings: [Greeting], dials: Dials) -> Frame {
   var frame = Frame { columns: dials.columns, text_size: largest_text }
   var high = min(frame.width_of(1) / 11, largest_text), low = min(smallest_text, high)
   while low < high {
@@ -264,6 +294,7 @@ fn choose_frame(stories: [Story], dials: Dials) -> Frame {
     galleys = set_all(manuscripts(stories, dials, frame), dials, frame)
     front = Page.front(frame.grid(), needs_of(galleys, frame))
     area = front.needs.sum(need => need.usual_area())
+      + set_cards(greetings, galleys, dials.era, frame).sum(card => card.usual_area(frame))
     if 100 * area <= 88 * frame.grid().area()
         and (stories.is_empty() or front.has_room_for_lead()) {
       low = frame.text_size
@@ -277,6 +308,10 @@ fn choose_frame(stories: [Story], dials: Dials) -> Frame {
 
 pub fn Edition.article(self, id: Int) -> read Article? {
   @articles.first_where(article => article.story.id == id)
+}
+
+pub fn Edition.page_of_greeting(self, id: Int) -> Size? {
+  @greetings.first_where(it => it.greeting.id == id)?.seat.page
 }
 
 // A pin for a story where it is now. Only a story that begins on the front page can have one.

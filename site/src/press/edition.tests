@@ -5,12 +5,13 @@ import unicode
 import ../sample
 import ./editing
 import ./frame { Area, page_width }
+import ./greetings { check_greetings }
 import ./grid { Grid }
 import ./ink { check_ink, ink, moved, overlap, pieces_on }
 import ./paper { Era, Heading, Picture, Shape }
 import ./printing { PrintedLine, Role }
 import ./reader { check_cuts, check_reading }
-import ./room { check_room }
+import ./room { check_room, filled_on }
 import ./words { spell }
 
 type Length = Int where 0 <= it <= 260
@@ -20,7 +21,7 @@ type UsualShape = Int where 40 <= it <= 135
 data Sketch { headline: ShortLength, subheading: ShortLength, body: Length, shape: UsualShape? }
 
 // Every word is different, so that one out of place can't pass for another.
-fn numbered(prefix: Str, count: Int) -> Text {
+pub fn numbered(prefix: Str, count: Int) -> Text {
   words = List.filled_by(
     count,
     i => "{prefix}{"mil".first_bytes(i % 4)}{i}{if i % 41 == 40 { "\n" } else { "" }}",
@@ -92,7 +93,7 @@ fn check_fillers_give_way(edition: Edition) {
   }
 }
 
-fn check(paper: Paper) -> Edition {
+pub fn check(paper: Paper) -> Edition {
   edition = compose(paper)
   expect edition.articles.first().map(lead => lead.pieces[0].block.page) is none | some(1)
   check_words(paper, edition)
@@ -104,8 +105,9 @@ fn check(paper: Paper) -> Edition {
   expect most_bare_rows(edition) < 7
   for article in edition.articles { check_picture_shows(article) }
   check_ink(edition)
+  check_greetings(paper, edition)
   for i, page in edition.pages {
-    check_tiling(page.taken + edition.fillers[i].map(filler => filler.slot.rect), page.grid)
+    check_tiling(page.taken + filled_on(edition, i + 1), page.grid)
   }
 
   edition
@@ -121,7 +123,7 @@ test "any paper keeps its words, each in its own space" (
 }
 
 // Generated sketches are mostly small. These are long and short stories that run to several pages.
-fn crowded_paper(seed: u32, dials: Dials) -> Paper {
+pub fn crowded_paper(seed: u32, dials: Dials) -> Paper {
   var rng = random.new(seed), sketches = List<Sketch>()
   for _ in 0..9 {
     sketches.push(Sketch {
@@ -405,6 +407,7 @@ fn most_bare_rows(edition: Edition) -> Int {
 
 fn inks_on(edition: Edition, page: Int) -> List<Area> {
   var inks = edition.fillers[page - 1].map(filler => filler.area)
+    + edition.greetings.filter(it => it.seat.page == page).map(it => it.area)
   for piece in pieces_on(edition, page) {
     has_wide_word = widest_caption_word(piece) > edition.frame.width_of(1)
     for line in piece.lines + piece.notices {
@@ -570,7 +573,7 @@ test "long words are only cut where they have to be, in any part of a story" (
 }
 
 // How tall the capitals of a line are. These heights were read from the letter H in each font.
-fn capital_height(line: PrintedLine) -> Int {
+pub fn capital_height(line: PrintedLine) -> Int {
   line.look.size * match line.look.font.face.family {
     "roman" => 655
     "gothic" => 688
@@ -586,7 +589,7 @@ test "the sample's fourth headline doesn't have taller letters than its third" {
 }
 
 // Words of any length, made of letters that are very wide, very narrow or not drawn at all.
-fn odd_text(edit rng: random.Rng, most: Int) -> Text {
+pub fn odd_text(edit rng: random.Rng, most: Int) -> Text {
   letters = ["W", "i", "家", "\u{fb03}", "ß", "e\u{301}", "—", "👩\u{200d}👧", "\u{200b}", "\u{ad}"]
   (usual, other) = (letters[rng.below(letters.size)], letters[rng.below(letters.size)])
   word_length = 1 + rng.below(if rng.below(2) == 0 { 16 } else { 140 })
@@ -623,7 +626,7 @@ test "a layout is found for the oddest text, and keeps it apart" (seed: u32, dia
 }
 
 // A file may have any pins: on other grids, for stories that have gone, or several for one story.
-fn with_any_pins(seed: u32, dials: Dials) -> Paper {
+pub fn with_any_pins(seed: u32, dials: Dials) -> Paper {
   var rng = random.new(seed), paper = Paper { ..sample.retirement(), dials }
   for _ in 0..rng.below(10) {
     grid = Grid { columns: 1 + rng.below(9), rows: 1 + rng.below(200) }

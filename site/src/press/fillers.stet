@@ -2,11 +2,13 @@
 import random
 import ./faces { Font }
 import ./frame { Area, Frame }
+import ./grid { Rect }
 import ./inventions { Blurb }
 import ./lines { balance }
 import ./page { Page }
 import ./paper { Emblem, Era }
 import ./printing { Look, PrintedLine, print_line, print_lines }
+import ./seats { Seat, seats_on }
 import ./slots { Slot, slots }
 import ./style
 import ./words { measure, width_of }
@@ -15,10 +17,12 @@ import ./words { measure, width_of }
 pub data Filler { slot: Slot, area: Area, lines: List<PrintedLine>, emblem: (Emblem, Area)? = none }
 
 // Returns each page's fillers.
-pub fn plug(pages: [Page], front: Frame, era: Era, seed: Int) -> List<List<Filler>> {
+pub fn plug(pages: [Page], seats: [Seat], front: Frame, era: Era, seed: Int) -> List<List<Filler>> {
   claim result.size == pages.size
   claim every i, page in pages {
-    every filler in result[i] { page.grid.is_free(page.taken, filler.slot.rect) }
+    every filler in result[i] {
+      page.grid.is_free(page.taken + seats_on(page.number, seats), filler.slot.rect)
+    }
   }
 
   var rng = random.new(seed)
@@ -29,7 +33,8 @@ pub fn plug(pages: [Page], front: Frame, era: Era, seed: Int) -> List<List<Fille
 
   var plugged = List<List<Filler>>()
   for page in pages {
-    plugged.push(plug_page(page, front.for_page(page.number), era, edit supply))
+    greetings = seats_on(page.number, seats)
+    plugged.push(plug_page(page, greetings, front.for_page(page.number), era, edit supply))
   }
 
   plugged
@@ -46,10 +51,19 @@ fn Supply.next(edit self, suits_weather: Bool) -> Blurb {
 // The weather needs this many rows to show its forecast.
 const weather_rows = 7
 
-fn plug_page(page: Page, frame: Frame, era: Era, edit supply: Supply) -> List<Filler> {
-  claim every filler in result { page.grid.is_free(page.taken, filler.slot.rect) }
+fn plug_page(
+  page: Page,
+  greetings: [Rect],
+  frame: Frame,
+  era: Era,
+  edit supply: Supply,
+) -> List<Filler> {
+  claim every filler in result { page.grid.is_free(page.taken + greetings, filler.slot.rect) }
 
-  open = slots(page)
+  open = slots(page.grid, page.taken + greetings)
+
+  // Greetings take the turns of the advertisements that they displace, so that the rest stay.
+  supply.used += max(slots(page.grid, page.taken).size - open.size, 0)
   best_rows = min(open.map(slot => slot.rect.height).max() else 0, weather_rows)
   var fillers = List<Filler>()
   for slot in open {

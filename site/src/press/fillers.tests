@@ -30,7 +30,7 @@ expect text_of(one_liner(lost, area(900, 1), front)) == "Lost: One hat, last see
 expect text_of(one_liner(lost, area(300, 1), front)) == "Lost: Reward"
 
 test "an empty page has the weather once, advertisements that differ, and a guest book" {
-  fillers = plug([Page.front(front.grid(), [])], front, :postwar, each(0..5))[0]
+  fillers = plug([Page.front(front.grid(), [])], [], front, :postwar, each(0..5))[0]
   texts = fillers.map(filler => text_of(filler.lines))
   expect texts.count(text => text.starts_with("The Weather")) == 1
   expect Set.of(texts).size == texts.size

@@ -29,8 +29,10 @@ pub fn pieces_on(edition: Edition, page: Int) -> List<Piece> {
 pub fn check_ink(edition: Edition) {
   for i, fillers in edition.fillers {
     (pieces, frame) = (pieces_on(edition, i + 1), edition.frame.for_page(i + 1))
-    areas = pieces.map(piece => piece.area) + fillers.map(filler => filler.area)
-    for area in areas { check_margins(area, i + 1) }
+    greetings = edition.greetings.filter(it => it.seat.page == i + 1)
+    boxes = fillers.map(filler => filler.area) + greetings.map(it => it.area)
+    for area in pieces.map(piece => piece.area) + boxes { check_margins(area, i + 1) }
+    for at, box in boxes { expect not boxes[..at].any(other => overlap(box, other)) }
     for filler in fillers { check_within(filler.lines, filler.emblem?.1, filler.area) }
     for at, piece in pieces {
       check_within(piece.lines + piece.notices, piece.picture, piece.area)
@@ -38,7 +40,7 @@ pub fn check_ink(edition: Edition) {
 
       // This goes by where the others are, so it doesn't rely on the corner's being recorded.
       neighbors = pieces[..at].filter(other => overlap(other.area, piece.area))
-      not_its_own = fillers.map(filler => filler.area) + neighbors.flat_map(inks_of)
+      not_its_own = boxes + neighbors.flat_map(inks_of)
       inks = inks_of(piece)
       for area in not_its_own { expect not inks.any(it => overlap(it, area)) }
       if corner_of(piece, frame) is some(corner) { expect not inks.any(it => overlap(it, corner)) }
@@ -47,7 +49,7 @@ pub fn check_ink(edition: Edition) {
 }
 
 // The top and the foot of a line's own letters, in thousandths of a unit.
-fn extent(line: PrintedLine) -> (Int, Int) {
+pub fn extent(line: PrintedLine) -> (Int, Int) {
   reach = line.look.font.reach(spell(line.words))
   (1000 * line.y - reach.height * line.look.size, 1000 * line.y + reach.depth * line.look.size)
 }

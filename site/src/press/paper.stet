@@ -91,6 +91,7 @@ pub data Pin { id: Int, rect: Rect, grid: Grid, is_whole: Bool }
 pub data Paper {
   masthead: Masthead = Masthead {},
   stories: List<Story> = [],
+  greetings: List<Greeting> = [],
   dials: Dials = Dials {},
   shuffle: u32 = 0,
   pins: List<Pin> = [],
@@ -147,4 +148,8 @@ pub fn Greeting.is_blank(self) -> Bool {
   claim result == (greeting_reading(self).size == 0 and @picture is not some(:snapshot(_)))
 
   @snapshot() is none and not (has_words(@title) or has_words(@message) or has_words(@signature))
+}
+
+pub fn Paper.written_greetings(self) -> List<Greeting> {
+  @greetings.filter(greeting => not greeting.is_blank())
 }

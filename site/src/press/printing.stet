@@ -6,7 +6,16 @@ import ./words { Word, width_of }
 
 // A `notice` is anything that the press wrote itself, such as "Continued on page 2". The last three
 // are a greeting's.
-pub type Role = headline | subheading | caption | byline | text | notice | title | message | signature
+pub type Role =
+  | headline
+  | subheading
+  | caption
+  | byline
+  | text
+  | notice
+  | title
+  | message
+  | signature
 
 pub data Look { role: Role, font: Font, size: Int, align: Align = :center }
 

@@ -8,9 +8,9 @@ import ./need { Rest }
 import ./printing { Look, Role }
 import ./words { Word, spell }
 
-// No story, begun or not, is kept waiting by fillers that have room for it.
+// No story, begun or not, is kept waiting by fillers or greetings that have room for it.
 pub fn check_room(edition: Edition) {
-  slots = edition.fillers.map(fillers => fillers.map(filler => filler.slot.rect))
+  slots = List.filled_by(edition.pages.size, i => filled_on(edition, i + 1))
   for span in 1..=edition.frame.columns {
     depths = slots.map(it => deepest(it, span, none))
     for rank, article in edition.articles {
@@ -31,9 +31,15 @@ pub fn check_room(edition: Edition) {
   }
 }
 
+// The space on a page that went to invented fillers, ornaments, and the greetings from `first` on.
+pub fn filled_on(edition: Edition, page: Int, first: Size = 0) -> List<Rect> {
+  edition.fillers[page - 1].map(filler => filler.slot.rect)
+    + edition.greetings[first..].filter(it => it.seat.page == page).map(it => it.seat.rect)
+}
+
 // The height of the tallest rectangle of this width that the slots cover between them. It has to
 // begin lower than `last_part`, or level with it and to its right, and may do so within a slot.
-fn deepest(slots: [Rect], span: Size, last_part: Rect?) -> Int {
+pub fn deepest(slots: [Rect], span: Size, last_part: Rect?) -> Int {
   var most = 0
   for corner in slots {
     for left in corner.column..corner.right() {
@@ -110,7 +116,7 @@ fn headline_leading(words: [Word], look: Look) -> Int {
 }
 
 // Each line takes as many words as fit.
-fn line_count(words: [Word], width: Int) -> Int {
+pub fn line_count(words: [Word], width: Int) -> Int {
   var count = 0, used = 0
   for word in rejoined(words, width) {
     if count == 0 or used + word.width > width { (count, used) = (count + 1, 0) }

@@ -52,6 +52,12 @@ pub fn lay_out(front: Page, inside: Grid, seed: Int) -> List<Page> {
   pages
 }
 
+// Adds pages with no news on them, until there are `count`.
+pub fn with_spare_pages(take pages: List<Page>, inside: Grid, count: Int) -> List<Page> {
+  while pages.size < count { pages.push(pages[pages.size - 1].next(inside)) }
+  pages
+}
+
 // A point on the page, in percentages of its width and its height.
 data Spot { across: Int, down: Int }
 

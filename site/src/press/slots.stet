@@ -1,6 +1,5 @@
-// Cuts the holes that the stories have left into slots, each of which takes one filler.
+// Cuts the holes that the stories and greetings have left into slots, which each take one filler.
 import ./grid { Grid, Rect, is_within }
-import ./page { Page }
 
 // A strip only has room for one line. A guest book takes what's too large to fill with boxes.
 pub type Kind = strip | box | guest_book
@@ -10,12 +9,12 @@ pub data Slot { kind: Kind, rect: Rect }
 pub const shallowest_box = 4
 const usual_box = 9
 
-pub fn slots(page: Page) -> List<Slot> {
-  claim every slot in result { page.grid.is_free(page.taken, slot.rect) }
+pub fn slots(grid: Grid, taken: [Rect]) -> List<Slot> {
+  claim every slot in result { grid.is_free(taken, slot.rect) }
 
-  book = guest_book(page.grid, page.taken)
+  book = guest_book(grid, taken)
   var found = book.map(rect => Slot { kind: :guest_book, rect })
-  for hole in page.grid.holes(page.taken + book) { found += divide(hole) }
+  for hole in grid.holes(taken + book) { found += divide(hole) }
 
   found
 }
