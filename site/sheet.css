@@ -31,6 +31,9 @@
   .pattern-0 { stroke-width: 6 }
   .pattern-2 { stroke-width: 6; stroke-dasharray: 0 12; stroke-linecap: round }
   .pattern-3 { stroke-width: 4 }
+  .mount, .inlay { fill: none; stroke: var(--spot) }
+  .mount { stroke-width: 4 }
+  .inlay { stroke-width: 1.5 }
   .writing-line { stroke: var(--ink); stroke-width: 2; stroke-dasharray: 2 8 }
   .emblem svg { width: 24px; height: 24px; stroke-width: 1.3; color: var(--spot) }
 
@@ -70,4 +73,16 @@
   .as-subheading { fill: #4b5158 }
   .ear .box { stroke: none }
   .rule { fill: #9aa1a8 }
+}
+
+/* Each period mounts its greetings in its own way. */
+.sheet.era-victorian .inlay { stroke-width: 4; stroke-dasharray: 0 8; stroke-linecap: round; rx: 16px }
+.sheet.era-jazz_age .inlay { rx: 22px }
+.sheet.era-postwar .mount { rx: 22px }
+.sheet.era-tabloid .mount { stroke-width: 7 }
+.sheet.era-modern .mount { stroke-width: 2; fill: #14507e0d }
+
+.era-postwar, .era-tabloid, .era-modern {
+  .inlay { display: none }
+  .as-title { fill: var(--spot) }
 }

@@ -1,5 +1,17 @@
 // Helpers that read the drawn paper back, for the page tests.
-import test_tabs { BrowserTab, css }
+import json
+import test_tabs { BrowserTab, css, open_tab }
+import ./press/paper { Paper }
+
+pub fn open_paper(paper: Paper) -> BrowserTab {
+  tab = open_tab("/")
+  tab.store(:local, "paper", json.encode(paper))
+  tab
+}
+
+pub fn greeting_words(tab: BrowserTab, id: Int) -> Text {
+  tab.texts(css(".greeting-{id} text")).join(" ")
+}
 
 pub fn printed(tab: BrowserTab, story: Int, role: Str) -> Text {
   tab.texts(css(".story-{story} .as-{role}")).join(" ")

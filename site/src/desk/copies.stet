@@ -43,15 +43,15 @@ fn offer(take replacement: Replacement) {
 
 fn has_own_work(paper: Paper) -> Bool {
   given = sample.retirement()
-  not paper.stories.is_empty()
-    and (paper.stories != given.stories or paper.masthead != given.masthead)
+  is_changed = paper.stories != given.stories or paper.masthead != given.masthead
+  not paper.greetings.is_empty() or (is_changed and not paper.stories.is_empty())
 }
 
 fn replace_with(replacement: Replacement) {
   match replacement {
     :blank_paper => {
       masthead = Masthead { name: "The Family Times" }
-      begin(Paper { masthead, dials: work.current.dials }, "Here’s a blank paper.")
+      begin(Paper { masthead, greetings: [], dials: work.current.dials }, "Here’s a blank paper.")
     }
     :sample_paper => begin(sample.retirement(), "Here’s the sample.")
     :opened(name, file) => if album.save_for(file.paper, file.album) {
@@ -95,11 +95,16 @@ pub view ReplaceDialog() {
   }
 }
 
-// Stories are numbered from 1, and a new one's id is above all the others.
+// Stories and greetings are each numbered from 1, and a new one's id is above all the others.
 const largest_id = 1_000_000_000
 
 fn read_file(text: Str) -> PaperFile? {
   file = try json.try_decode<PaperFile>(text)
-  ids = file.paper.stories.map(story => story.id)
-  if Set.of(ids).size == ids.size and ids.all(id => id <= largest_id) { file } else { none }
+  (stories, greetings) =
+    (file.paper.stories.map(it => it.id), file.paper.greetings.map(it => it.id))
+  if are_sound(stories) and are_sound(greetings) { file } else { none }
+}
+
+fn are_sound(ids: [Int]) -> Bool {
+  Set.of(ids).size == ids.size and ids.all(id => id <= largest_id)
 }

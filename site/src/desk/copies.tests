@@ -1,7 +1,7 @@
 import codec
 import test_tabs { BrowserTab, becomes_true, css, open_tab }
 import ../press/edition { compose }
-import ../press/paper { Dials, Pin, Story }
+import ../press/paper { Dials, Greeting, Pin, Story }
 import ../reading { places, printed }
 import ./picture_picker { tiny_png }
 
@@ -77,6 +77,9 @@ test "a file that isn't a sound paper is refused" {
     `{"paper": {"stories": [{"id": 1}, {"id": 1}]}, "album": {}}`,
     `{"paper": {"stories": [{"id": 9223372036854775807}]}, "album": {}}`,
     `{"paper": {"dials": {"columns": 0}}, "album": {}}`,
+    `{"paper": {"greetings": [{"id": 1}, {"id": 1}]}, "album": {}}`,
+    `{"paper": {"greetings": [{"id": 9223372036854775807}]}, "album": {}}`,
+    `{"paper": {"greetings": [{"id": 1, "title": "Forty-one characters are just one too many"}]}, "album": {}}`,
   )
 
   open_file(tab, contents.bytes)
@@ -255,6 +258,13 @@ test "any change to the sample's stories or masthead is someone's work, while it
   }
 
   expect has_own_work(paper) and not has_own_work(Paper { ..paper, stories: [] })
+}
+
+test "any greeting is someone's work, even a blank one" {
+  expect has_own_work(Paper {
+    ..each(sample.retirement(), Paper {}),
+    greetings: [Greeting { id: 1 }],
+  })
 }
 
 test "the copy has what another tab wrote while the question was up" {

@@ -62,7 +62,9 @@ pub type Emblem =
 pub const longest_label = 40
 pub const longest_message = 280
 
-pub type Label = Text where it.char_count() <= longest_label, "That's too long for a title or a name."
+pub type Label = Text
+  where it.char_count() <= longest_label, "That's too long for a title or a name."
+
 pub type Message = Text where it.char_count() <= longest_message, "That's too long for a message."
 
 pub data Snapshot { photo: Text, shape: Shape }

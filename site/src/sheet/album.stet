@@ -2,7 +2,7 @@
 import codec
 import json { Json }
 import storage
-import ../press/paper { Paper, Shape, Source, shape_of }
+import ../press/paper { Greeting, Paper, Shape, Source, shape_of }
 
 // Each photo is a `data:` address, under its key.
 pub data Album is Json { photos: Map<Text, Text> = Map() }
@@ -23,6 +23,8 @@ pub fn address(source: Source) -> Url? {
     :photo(key) => try @addresses.get(key)
   }
 }
+
+pub fn of_greeting(greeting: Greeting) -> Url? { address(:photo((try greeting.snapshot()).photo)) }
 
 pub fn of_story(paper: Paper, id: Int) -> Url? {
   story = try paper.stories.first_where(story => story.id == id)
@@ -55,6 +57,7 @@ fn measure(source: Source) -> Shape? {
 
 fn has_photo(paper: Paper, key: Str) -> Bool {
   paper.stories.any(story => story.picture?.source == Source.photo(key))
+    or paper.greetings.any(greeting => greeting.snapshot()?.photo == key)
 }
 
 fn joined(take album: Album, additions: Album) -> Album {
@@ -69,7 +72,9 @@ fn used_by(paper: Paper, take album: Album) -> Album {
 
 // A paper that has no photos loses nothing by an album that can't be read.
 pub fn is_unreadable_for(paper: Paper) -> Bool {
-  @saved.is_unreadable and paper.stories.any(story => story.picture?.source is some(:photo(_)))
+  @saved.is_unreadable
+    and (paper.stories.any(story => story.picture?.source is some(:photo(_)))
+      or paper.greetings.any(greeting => greeting.snapshot() is not none))
 }
 
 pub fn photos_in(paper: Paper) -> Album { used_by(paper, @known) }

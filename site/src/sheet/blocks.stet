@@ -1,5 +1,6 @@
-// Draws the rectangles of a page: a story's pieces, and the fillers.
+// Draws the rectangles of a page: a story's pieces, the greetings and the fillers.
 import icons { Icon }
+import ../press/edition { PrintedGreeting }
 import ../press/fillers { Filler }
 import ../press/frame { Area, Frame, gutter }
 import ../press/grid { Rect }
@@ -32,13 +33,13 @@ pub view StoryPiece(piece: Piece, frame: Frame, picture: Url?) {
 }
 
 // A tall photo is cropped from the bottom, since faces are usually near the top.
-view Illustration(place: Area, address: Url?) {
+view Illustration(place: Area, address: Url?, is_whole: Bool = false) {
   <g transform="translate({place.x} {place.y})">
     <image
       href={address}
       width={place.width}
       height={place.height}
-      preserveAspectRatio="xMidYMin slice"
+      preserveAspectRatio={if is_whole { "xMidYMid meet" } else { "xMidYMin slice" }}
     />
     <rect class="border" width={place.width} height={place.height}/>
   </g>
@@ -66,12 +67,38 @@ pub view FillerBox(filler: Filler, frame: Frame, pattern: Int) {
     if filler.slot.kind == :guest_book {
       <WritingLines width={area.width} height={area.height} frame={frame}/>
     }
-    if filler.emblem is some((emblem, place)) {
-      <g class="emblem" transform="translate({place.x} {place.y}) scale({F64(place.width) / 24.0})">
-        <Icon name={drawing(emblem)}/>
-      </g>
-    }
+    if filler.emblem is some((emblem, place)) { <EmblemAt emblem={emblem} place={place}/> }
     <Lines lines={filler.lines}/>
+  </g>
+}
+
+pub view GreetingBox(printed: PrintedGreeting, frame: Frame, photo: Url?) {
+  (greeting, area, top) = (printed.greeting, printed.area, frame.leading() / 3)
+
+  <g class="greeting greeting-{greeting.id}" transform="translate({area.x} {area.y})">
+    <Divider rect={printed.seat.rect} height={area.height} frame={frame}/>
+    <rect class="mount" x="3" y={top + 3} width={area.width - 6} height={area.height - top - 6}/>
+    <rect
+      class="inlay"
+      x="10"
+      y={top + 10}
+      width={area.width - 20}
+      height={area.height - top - 20}
+    />
+    if printed.contents.picture is some(place) {
+      if greeting.emblem() is some(emblem) {
+        <EmblemAt emblem={emblem} place={place}/>
+      } else {
+        <Illustration place={place} address={photo} is_whole={true}/>
+      }
+    }
+    <Lines lines={printed.contents.lines}/>
+  </g>
+}
+
+view EmblemAt(emblem: Emblem, place: Area) {
+  <g class="emblem" transform="translate({place.x} {place.y}) scale({F64(place.width) / 24.0})">
+    <Icon name={drawing(emblem)}/>
   </g>
 }
 
@@ -89,7 +116,7 @@ view WritingLines(width: Int, height: Int, frame: Frame) {
   }
 }
 
-table drawing(emblem: Emblem) -> icons.Drawing {
+pub table drawing(emblem: Emblem) -> icons.Drawing {
   :sun        => icons.sun
   :cloud      => icons.cloud_sun
   :rain       => icons.cloud_rain

@@ -3,7 +3,7 @@ import ../press/edition { Edition }
 import ../press/frame { sheet_height, sheet_width }
 import ../press/paper { Paper }
 import ./album
-import ./blocks { FillerBox, StoryPiece }
+import ./blocks { FillerBox, GreetingBox, StoryPiece }
 import ./tops { FrontTop, InsideTop }
 
 pub view Sheet(edition: Edition, index: Size, paper: Paper) {
@@ -38,6 +38,14 @@ pub view Sheet(edition: Edition, index: Size, paper: Paper) {
           />
         </g>
       }
+    }
+    for printed in edition.greetings key printed.greeting.id {
+      if printed.seat.page != number { continue }
+      <GreetingBox
+        printed={printed}
+        frame={edition.frame}
+        photo={album.of_greeting(printed.greeting)}
+      />
     }
     for i, filler in edition.fillers.get(index) else [] key i {
       <FillerBox filler={filler} frame={edition.frame} pattern={i % 4}/>

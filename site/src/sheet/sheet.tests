@@ -1,9 +1,12 @@
 import test_tabs { BrowserTab, css, open_tab }
 import ../press/edition { compose }
 import ../press/fillers { Filler }
-import ../press/paper { Dials }
+import ../press/greetings { tables, widest_greetings }
+import ../press/paper { Dials, Era }
 import ../press/piece { Piece }
+import ../press/printing { PrintedLine }
 import ../press/words { spell }
+import ../reading { open_paper }
 import ../sample
 
 with test_tabs
@@ -11,7 +14,10 @@ with test_tabs
 fn check_drawn(tab: BrowserTab, piece: Piece, story: Int) {
   group =
     ".page-{piece.block.page} .story-{story}[transform='translate({piece.area.x} {piece.area.y})']"
-  lines = piece.lines + piece.notices
+  check_lines(tab, group, piece.lines + piece.notices)
+}
+
+fn check_lines(tab: BrowserTab, group: Str, lines: [PrintedLine]) {
   expect tab.texts(css("{group} text")) == lines.map(line => Text(spell(line.words).trim()))
   for i, line in lines {
     place = "[x='{line.x}'][y='{line.y}'][font-size='{line.look.size}'][textLength='{line.width}']"
@@ -35,5 +41,35 @@ test "every line is drawn once, on its own page, and at its own place and size" 
     for Filler { area, .. } in fillers {
       expect tab.count(css(".page-{i + 1} .filler[transform='translate({area.x} {area.y})']")) == 1
     }
+  }
+}
+
+test "every line of a greeting is drawn once, on its own page, and at its own place and size" {
+  set_time_limit(120s)
+  paper = Paper { ..sample.retirement(), greetings: tables(14) }
+  (tab, edition) = (open_paper(paper), compose(paper))
+  expect edition.pages.size == 2 and tab.count(css(".sheet")) == 2
+  expect tab.count(css(".greeting")) == 14
+  for it in edition.greetings {
+    place = "[transform='translate({it.area.x} {it.area.y})']"
+    check_lines(tab, ".page-{it.seat.page} .greeting-{it.greeting.id}{place}", it.contents.lines)
+  }
+}
+
+test "as the browser draws them, 360 Ws are inside their box, and the photos are whole" {
+  set_time_limit(300s)
+  tab = open_paper(Paper { ..sample.retirement(), greetings: widest_greetings("W") })
+  tab.type("Columns", each("0", "4"))
+  tab.type("Headlines", each("0", "10"))
+  for era in Era.all {
+    tab.type("Period", "{Int(era)}")
+    expect tab.texts(css(".greeting-1 text")).join("") == "W".repeat(360)
+    box = tab.bounding_box(css(".greeting-1 .mount"))
+    for line in tab.bounding_boxes(css(".greeting-1 text")) {
+      expect box.x < line.x and line.x + line.width < box.x + box.width
+      expect box.y < line.y and line.y + line.height < box.y + box.height
+    }
+
+    expect tab.count(css(".greeting image[preserveAspectRatio='xMidYMid meet']")) == 2
   }
 }
