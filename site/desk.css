@@ -66,3 +66,10 @@
   .thumbnail img { display: block; width: 100%; mix-blend-mode: multiply }
   [aria-pressed=true] { box-shadow: 0 0 0 2px var(--card), 0 0 0 4px var(--brass) }
 }
+
+.emblems {
+  grid-template-columns: repeat(7, minmax(0, 1fr));
+
+  .small { grid-column: span 2 }
+  .icon { width: auto; min-height: 2.3rem }
+}

@@ -1,11 +1,14 @@
 // The panel where the news is written.
 import widgets/tabs
 import ./editor { MastheadEditor, StoryEditor }
+import ./greeting_editor { GreetingEditor }
+import ./greetings { GreetingList }
 import ./stories { StoryList }
 import ./work
 
 table Tab  | label: Str {
   stories  | "Stories"
+  greetings | "Greetings"
   masthead | "Masthead"
 }
 
@@ -16,8 +19,14 @@ pub fn show_story(id: Int) {
   stories.open(id)
 }
 
+pub fn show_greeting(id: Int) {
+  @chosen = :greetings
+  greetings.open(id)
+}
+
 pub fn show_list() {
   @chosen = :stories
+  greetings.leave()
   stories.leave()
 }
 
@@ -37,6 +46,12 @@ pub view Desk() {
     <tabs.Panel id="desk">
       if @chosen == :masthead {
         <MastheadEditor/>
+      } else if @chosen == :greetings {
+        if greetings.open_greeting is some(greeting) {
+          <GreetingEditor key={greeting.id} greeting={greeting}/>
+        } else {
+          <GreetingList/>
+        }
       } else if stories.open_story is some(story) {
         <StoryEditor key={story.id} story={story}/>
       } else {

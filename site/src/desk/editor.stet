@@ -2,7 +2,7 @@
 import icons { Icon }
 import widgets/toasts
 import ../press/editing
-import ../press/paper { Heading, Masthead, Story, longest_heading }
+import ../press/paper { Heading, Label, Masthead, Story, longest_heading, longest_label }
 import ./picture_picker { PicturePicker }
 import ./stories
 import ./work
@@ -120,10 +120,26 @@ pub view HeadingField(label: Str, text: Heading, on.write: Heading, ...input) {
       ...
     />
   </label>
+  <FullWarning text={text} limit={longest_heading}/>
+}
+
+pub view LabelField(label: Str, text: Label, on.write: Label, ...input) {
+  <label>
+    {label}
+    <input
+      autocomplete="off"
+      maxlength={longest_label}
+      value={text}
+      on.input={on.write(value)}
+      ...
+    />
+  </label>
+  <FullWarning text={text} limit={longest_label}/>
+}
+
+pub view FullWarning(text: Str, limit: Int) {
   // A browser counts an emoji as two toward `maxlength`, so it may stop one short.
-  if text.utf16_size() >= longest_heading - 1 {
-    <small class="warning" role="status">
-      "There’s only room for {longest_heading} characters here."
-    </small>
+  if text.utf16_size() >= limit - 1 {
+    <small class="warning" role="status">"There’s only room for {limit} characters here."</small>
   }
 }

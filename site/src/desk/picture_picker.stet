@@ -1,10 +1,13 @@
-// Chooses a story's picture: one of the engravings, or a photo of one's own.
+// Chooses a picture: an engraving for a story or an emblem for a greeting, or a photo of one's own.
 import icons { Icon }
 import uploads { FileButton }
 import widgets/toasts
 import ../press/editing
-import ../press/paper { Engraving, Heading, Picture, Shape, Source, Story }
+import ../press/paper {
+  Emblem, Engraving, Greeting, Heading, Paper, Picture, Shape, Snapshot, Source, Story,
+}
 import ../sheet/album { Album }
+import ../sheet/blocks
 import ./editor { HeadingField }
 import ./photos
 import ./work
@@ -27,7 +30,19 @@ fn write_caption(id: Int, caption: Heading) {
   )
 }
 
-action add_photo(id: Int, file: File) {
+type Owner = story(id: Int) | greeting(id: Int)
+
+fn attach(edit paper: Paper, owner: Owner, key: Str, shape: Shape) {
+  match owner {
+    :story(id) =>
+      editing.revise(edit paper, id, story => illustrate(edit story, :photo(key), shape))
+    :greeting(id) => editing.revise_greeting(edit paper, id, greeting => {
+      greeting.picture = :snapshot(Snapshot { photo: key, shape })
+    })
+  }
+}
+
+action add_photo(owner: Owner, file: File) {
   queue if running
 
   photo = await photos.shrink(file) else return toasts.show(
@@ -37,9 +52,9 @@ action add_photo(id: Int, file: File) {
 
   key = "{Clock.now().ms()}-{Random.below(1_000_000)}"
   var illustrated = copy work.current
-  editing.revise(edit illustrated, id, story => illustrate(edit story, :photo(key), photo.shape))
+  attach(edit illustrated, owner, key, photo.shape)
   if album.save_for(illustrated, Album { photos: Map.of([key], it => (it, photo.address)) }) {
-    choose(id, :photo(key), photo.shape)
+    work.change(paper => attach(edit paper, owner, key, photo.shape))
   } else {
     toasts.show("This browser has no room for another photo.", kind: :error)
   }
@@ -67,17 +82,45 @@ pub view PicturePicker(story: Story) {
         <img src={album.address(source)} alt="Engraving of a {engraving.name}"/>
       </button>
     }
-    <FileButton
-      class="photo"
-      accept="image/*"
-      multiple={false}
-      on.files={for file in value { add_photo(story.id, file) }}
-    >
-      <Icon name={icons.image_plus}/>
-      if @chosen is some(:photo(_)) { "Use a different photo" } else { "Use a photo of your own" }
-    </FileButton>
+    <PhotoButton owner={:story(story.id)} has_photo={@chosen is some(:photo(_))}/>
   </div>
   if story.picture is some(picture) {
     <HeadingField label="Caption" text={picture.caption} on.write={write_caption(story.id, value)}/>
   }
+}
+
+pub view EmblemPicker(greeting: Greeting) {
+  <div class="picker emblems" role="group" aria-label="Picture">
+    <span class="title">"Picture"</span>
+    <button
+      class="small"
+      aria-pressed={greeting.picture is none}
+      on.click={work.revise_greeting(greeting.id, it => it.picture = none)}
+    >
+      "None"
+    </button>
+    for emblem in Emblem.all {
+      <button
+        class="icon"
+        aria-label="Emblem: {emblem.name}"
+        aria-pressed={greeting.emblem() == emblem}
+        on.click={work.revise_greeting(greeting.id, it => it.picture = :emblem(emblem))}
+      >
+        <Icon name={blocks.drawing(emblem)}/>
+      </button>
+    }
+    <PhotoButton owner={:greeting(greeting.id)} has_photo={greeting.snapshot() is not none}/>
+  </div>
+}
+
+view PhotoButton(owner: Owner, has_photo: Bool) {
+  <FileButton
+    class="photo"
+    accept="image/*"
+    multiple={false}
+    on.files={for file in value { add_photo(owner, file) }}
+  >
+    <Icon name={icons.image_plus}/>
+    if has_photo { "Use a different photo" } else { "Use a photo of your own" }
+  </FileButton>
 }

@@ -1,4 +1,4 @@
-// The pages, with a place to click over each story.
+// The pages, with a place to click over each story and greeting.
 import ../press/frame { Area, margin, page_width, sheet_height, sheet_width }
 import ../sheet/sheet { Sheet }
 import ./desk
@@ -18,7 +18,7 @@ pub view Proofs(is_whole_page: Bool) {
   </main>
 }
 
-// These are shortcuts for a pointer. The list of stories has the same controls for a keyboard.
+// These are shortcuts for a pointer. The lists have the same controls for a keyboard.
 view Handles(page: Int) {
   <div class="handles" aria-hidden="true">
     if page == 1 {
@@ -42,6 +42,11 @@ view Handles(page: Int) {
           }
         </Handle>
       }
+    }
+    for printed in work.printed.greetings key printed.greeting.id {
+      if printed.seat.page != page { continue }
+      id = printed.greeting.id
+      <Handle area={printed.area} data-greeting={id} on.open={desk.show_greeting(id)}></Handle>
     }
   </div>
 }

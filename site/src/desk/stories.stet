@@ -46,9 +46,10 @@ pub fn whereabouts(id: Int) -> Text {
   article = work.printed.article(id) else return "Not printed until it has some words"
   pages = article.pieces.map(piece => piece.block.page)
   (first, last) = (pages.first() else 1, pages.last() else 1)
-  start = if first == 1 { "Front page" } else { "Page {first}" }
-  if last == first { start } else { "{start}, ends on page {last}" }
+  if last == first { page_name(first) } else { "{page_name(first)}, ends on page {last}" }
 }
+
+pub fn page_name(number: Int) -> Text { if number == 1 { "Front page" } else { "Page {number}" } }
 
 pub view StoryList() {
   var is_pasting = false

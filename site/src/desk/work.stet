@@ -5,7 +5,7 @@ import widgets/toasts
 import ../press/editing
 import ../press/edition { Edition, compose }
 import ../press/frame { Area }
-import ../press/paper { Dials, Paper, Story }
+import ../press/paper { Dials, Greeting, Paper, Story }
 import ../sample
 import ../sheet/album
 
@@ -59,6 +59,10 @@ fn save_step(make_change: pure fn(edit Paper), in_run: Str? = none) {
 
 pub fn revise(id: Int, make_change: pure fn(edit Story), in_run: Str? = none) {
   change(paper => editing.revise(edit paper, id, make_change), in_run)
+}
+
+pub fn revise_greeting(id: Int, make_change: pure fn(edit Greeting), in_run: Str? = none) {
+  change(paper => editing.revise_greeting(edit paper, id, make_change), in_run)
 }
 
 // What's typed next is a new step, even in the same field.

@@ -1,6 +1,6 @@
-// The changes that can be made to a paper's stories and pins.
+// The changes that can be made to a paper's stories, greetings and pins.
 import ./edition { Edition }
-import ./paper { Paper, Pin, Story, story_reading }
+import ./paper { Greeting, Paper, Pin, Story, story_reading }
 
 // Every edit goes through here, so that the pins are in force before anything can move.
 pub fn apply(edit paper: Paper, change: fn(edit Paper)) {
@@ -55,6 +55,7 @@ pub fn add(edit paper: Paper, story: Story) {
 pub fn add_all(edit paper: Paper, stories: [Story], is_replacing: Bool) {
   spec kept = if is_replacing { [] } else { readings(old paper.stories) }
   claim readings(paper.stories) == kept + readings(stories)
+  claim paper.greetings == old paper.greetings
 
   if is_replacing { (paper.stories, paper.pins) = ([], []) }
   for i, story in stories {
@@ -77,4 +78,26 @@ pub fn move_to(edit paper: Paper, id: Int, rank: Size) {
   from = rank_of(paper, id) else return
   story = paper.stories.remove(from)
   paper.stories.insert(min(rank, paper.stories.size), story)
+}
+
+// Adds a greeting as the last, with an id that no other has.
+pub fn add_greeting(edit paper: Paper, greeting: Greeting) {
+  claim paper.greetings.last() is some(added)
+    and paper.greetings == old paper.greetings + [Greeting { ..greeting, id: added.id }]
+    and every other in old paper.greetings { other.id != added.id }
+
+  id = (paper.greetings.map(other => other.id).max() else 0) + 1
+  paper.greetings.push(Greeting { ..greeting, id })
+}
+
+pub fn revise_greeting(edit paper: Paper, id: Int, change: fn(edit Greeting)) {
+  if paper.greetings.find_where(it => it.id == id) is some(at) { change(edit paper.greetings[at]) }
+}
+
+pub fn move_greeting(edit paper: Paper, id: Int, to: Size) {
+  claim is_permutation(paper.greetings, old paper.greetings)
+
+  from = paper.greetings.find_where(it => it.id == id) else return
+  greeting = paper.greetings.remove(from)
+  paper.greetings.insert(min(to, paper.greetings.size), greeting)
 }

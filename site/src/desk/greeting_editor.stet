@@ -1,0 +1,55 @@
+// The form for a greeting.
+import icons { Icon }
+import widgets/toasts
+import ../press/paper { Greeting, longest_message }
+import ./editor { FullWarning, LabelField }
+import ./greetings
+import ./picture_picker { EmblemPicker }
+import ./work
+
+pub view GreetingEditor(greeting: Greeting) {
+  fn revise(field: Str, revised: Greeting) {
+    work.revise_greeting(greeting.id, it => it = revised, in_run: "{field} {greeting.id}")
+  }
+
+  <div class="stack editor">
+    <div class="row">
+      <button class="small" on.click={greetings.close()}>
+        <Icon name={icons.arrow_left}/>"All greetings"
+      </button>
+      <button class="small ghost danger end" on.click={delete(greeting)}>
+        <Icon name={icons.trash_2}/>"Delete"
+      </button>
+    </div>
+    <LabelField
+      id="greeting-title"
+      label="Title"
+      text={greeting.title}
+      on.write={revise("title", Greeting { ..greeting, title: value })}
+    />
+    <label>
+      "Message"
+      <textarea
+        maxlength={longest_message}
+        value={greeting.message}
+        on.input={revise("message", Greeting { ..greeting, message: value })}
+      ></textarea>
+    </label>
+    <FullWarning text={greeting.message} limit={longest_message}/>
+    <LabelField
+      label="Signature"
+      text={greeting.signature}
+      on.write={revise("signature", Greeting { ..greeting, signature: value })}
+    />
+    <p class="muted">{greetings.whereabouts(greeting.id)}</p>
+    <EmblemPicker greeting={greeting}/>
+  </div>
+}
+
+fn delete(greeting: Greeting) {
+  id = greeting.id
+  toasts.show("Deleted “{greetings.title_of(greeting)}”. Undo brings it back.")
+  greetings.leave()
+  Window.focus("write-greeting")
+  work.change(paper => paper.greetings.retain(other => other.id != id))
+}
