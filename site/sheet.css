@@ -34,6 +34,9 @@
   .mount, .inlay { fill: none; stroke: var(--spot) }
   .mount { stroke-width: 4 }
   .inlay { stroke-width: 1.5 }
+  .motif { fill: var(--spot); fill-rule: evenodd }
+  .motif.ground { opacity: 0.25 }
+  .ring { fill: none; stroke: var(--spot); stroke-width: 2 }
   .writing-line { stroke: var(--ink); stroke-width: 2; stroke-dasharray: 2 8 }
   .emblem svg { width: 24px; height: 24px; stroke-width: 1.3; color: var(--spot) }
 
@@ -75,12 +78,13 @@
   .rule { fill: #9aa1a8 }
 }
 
-/* Each period mounts its greetings in its own way. */
+/* Each period mounts its greetings and ornaments in its own way. */
 .sheet.era-victorian .inlay { stroke-width: 4; stroke-dasharray: 0 8; stroke-linecap: round; rx: 16px }
 .sheet.era-jazz_age .inlay { rx: 22px }
 .sheet.era-postwar .mount { rx: 22px }
 .sheet.era-tabloid .mount { stroke-width: 7 }
-.sheet.era-modern .mount { stroke-width: 2; fill: #14507e0d }
+.sheet.era-modern .mount { stroke-width: 2 }
+.sheet.era-modern .greeting .mount { fill: #14507e0d }
 
 .era-postwar, .era-tabloid, .era-modern {
   .inlay { display: none }

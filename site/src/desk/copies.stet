@@ -3,7 +3,7 @@
 import json { Json }
 import widgets/dialog { AlertDialog }
 import widgets/toasts
-import ../press/paper { Masthead, Paper }
+import ../press/paper { Choices, Masthead, Paper }
 import ../sample
 import ../sheet/album { Album }
 import ./desk
@@ -51,7 +51,8 @@ fn replace_with(replacement: Replacement) {
   match replacement {
     :blank_paper => {
       masthead = Masthead { name: "The Family Times" }
-      begin(Paper { masthead, greetings: [], dials: work.current.dials }, "Here’s a blank paper.")
+      blank = Paper { masthead, greetings: [], choices: Choices {}, dials: work.current.dials }
+      begin(blank, "Here’s a blank paper.")
     }
     :sample_paper => begin(sample.retirement(), "Here’s the sample.")
     :opened(name, file) => if album.save_for(file.paper, file.album) {

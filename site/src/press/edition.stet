@@ -152,7 +152,7 @@ fn make_edition(stories: [Manuscript], paper: Paper, frame: Frame) -> Edition {
   articles = pour_all(galleys, needs, pages, frame)
   proof lead_comes_first(pages)
   proof pinned_blocks_come_first(articles, front.blocks, pages)
-  fillers = plug(pages, seats, frame, paper.dials.era, paper.shuffle)
+  fillers = plug(pages, seats, frame, paper.dials.era, paper.choices, paper.shuffle)
   prove every i, page in pages {
     every filler in fillers[i] { is_left_over(page, filler.slot.rect) }
   } by {

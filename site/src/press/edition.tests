@@ -3,6 +3,7 @@
 import random
 import unicode
 import ../sample
+import ./choices { check_fillers }
 import ./editing
 import ./frame { Area, page_width }
 import ./greetings { check_greetings }
@@ -106,6 +107,7 @@ pub fn check(paper: Paper) -> Edition {
   for article in edition.articles { check_picture_shows(article) }
   check_ink(edition)
   check_greetings(paper, edition)
+  check_fillers(paper, edition)
   for i, page in edition.pages {
     check_tiling(page.taken + filled_on(edition, i + 1), page.grid)
   }

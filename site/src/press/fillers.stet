@@ -3,21 +3,35 @@ import random
 import ./faces { Font }
 import ./frame { Area, Frame }
 import ./grid { Rect }
-import ./inventions { Blurb }
+import ./inventions { Blurb, is_wanted }
 import ./lines { balance }
 import ./page { Page }
-import ./paper { Emblem, Era }
+import ./paper { Choices, Emblem, Era }
 import ./printing { Look, PrintedLine, print_line, print_lines }
 import ./seats { Seat, seats_on }
-import ./slots { Slot, slots }
+import ./slots { Slot, panels, slots }
 import ./style
+import ./typed { has_words }
 import ./words { measure, width_of }
 
-// What's in a filler is placed from the corner of its `area`.
-pub data Filler { slot: Slot, area: Area, lines: List<PrintedLine>, emblem: (Emblem, Area)? = none }
+// What's in a filler is placed from the corner of its `area`. It may only have part of its blurb.
+pub data Filler {
+  slot: Slot,
+  area: Area,
+  blurb: Blurb? = none,
+  lines: List<PrintedLine> = [],
+  emblem: (Emblem, Area)? = none,
+}
 
 // Returns each page's fillers.
-pub fn plug(pages: [Page], seats: [Seat], front: Frame, era: Era, seed: Int) -> List<List<Filler>> {
+pub fn plug(
+  pages: [Page],
+  seats: [Seat],
+  front: Frame,
+  era: Era,
+  choices: Choices,
+  seed: Int,
+) -> List<List<Filler>> {
   claim result.size == pages.size
   claim every i, page in pages {
     every filler in result[i] {
@@ -27,14 +41,14 @@ pub fn plug(pages: [Page], seats: [Seat], front: Frame, era: Era, seed: Int) -> 
 
   var rng = random.new(seed)
   var supply = Supply {
-    weather: inventions.weather(edit rng),
+    weather: inventions.weather(choices.scale, edit rng),
     advertisements: inventions.advertisements(era, edit rng),
   }
 
   var plugged = List<List<Filler>>()
   for page in pages {
-    greetings = seats_on(page.number, seats)
-    plugged.push(plug_page(page, greetings, front.for_page(page.number), era, edit supply))
+    (greetings, frame) = (seats_on(page.number, seats), front.for_page(page.number))
+    plugged.push(plug_page(page, greetings, frame, era, choices, edit supply))
   }
 
   plugged
@@ -42,10 +56,22 @@ pub fn plug(pages: [Page], seats: [Seat], front: Frame, era: Era, seed: Int) -> 
 
 data Supply { weather: Blurb?, advertisements: List<Blurb>, used: Size = 0 }
 
-fn Supply.next(edit self, suits_weather: Bool) -> Blurb {
+// A blurb that can't be printed still has its turn, and a spare from the end stands in for it. So
+// striking one out leaves the others where they were.
+fn Supply.next(edit self, suits_weather: Bool, choices: Choices, on_page: [Filler]) -> Blurb? {
+  due = @next_in_turn(suits_weather)
+  if may_print(due, choices, on_page) { return due }
+  @advertisements.last_where(spare => may_print(spare, choices, on_page))
+}
+
+fn Supply.next_in_turn(edit self, suits_weather: Bool) -> Blurb {
   if suits_weather and @weather.take() is some(weather) { return weather }
   @used += 1
   @advertisements[(@used - 1) % @advertisements.size]
+}
+
+fn may_print(blurb: Blurb, choices: Choices, on_page: [Filler]) -> Bool {
+  is_wanted(blurb.title, choices) and on_page.all(other => other.blurb?.title != blurb.title)
 }
 
 // The weather needs this many rows to show its forecast.
@@ -56,29 +82,38 @@ fn plug_page(
   greetings: [Rect],
   frame: Frame,
   era: Era,
+  choices: Choices,
   edit supply: Supply,
 ) -> List<Filler> {
   claim every filler in result { page.grid.is_free(page.taken + greetings, filler.slot.rect) }
 
-  open = slots(page.grid, page.taken + greetings)
+  taken = page.taken + greetings
+  open = slots(page.grid, taken, choices.has_guest_book)
 
   // Greetings take the turns of the advertisements that they displace, so that the rest stay.
-  supply.used += max(slots(page.grid, page.taken).size - open.size, 0)
+  supply.used += max(slots(page.grid, page.taken, choices.has_guest_book).size - open.size, 0)
   best_rows = min(open.map(slot => slot.rect.height).max() else 0, weather_rows)
   var fillers = List<Filler>()
   for slot in open {
     area = frame.area(slot.rect)
-    suits_weather = slot.rect.height >= best_rows
-    (lines, emblem) = match slot.kind {
-      :guest_book => (guest_book(area, frame, era), none)
-      :strip => (one_liner(supply.next(suits_weather), area, frame), none)
-      :box => display(supply.next(suits_weather), area, frame, title_font(era, supply.used))
+    if slot.kind == :guest_book {
+      lines = guest_book(choices.guest_book_title, area, frame, era)
+      fillers.push(Filler { slot, area, lines })
+      continue
     }
 
-    fillers.push(Filler { slot, area, lines, emblem })
+    blurb = supply.next(slot.rect.height >= best_rows, choices, fillers) else continue
+    (lines, emblem) = if slot.kind == :strip {
+      (one_liner(blurb, area, frame), none)
+    } else {
+      display(blurb, area, frame, title_font(era, supply.used))
+    }
+
+    fillers.push(Filler { slot, area, blurb, lines, emblem })
   }
 
-  fillers
+  left_over = panels(page.grid, taken + fillers.map(filler => filler.slot.rect))
+  fillers + left_over.map(slot => Filler { slot, area: frame.area(slot.rect) })
 }
 
 fn title_font(era: Era, turn: Int) -> Font {
@@ -103,7 +138,7 @@ fn part(text: Str, font: Font, size: Int) -> Part {
 fn print_parts(parts: [Part], x: Int, top: Int, width: Int) -> (List<PrintedLine>, Int) {
   var printed = List<PrintedLine>(), y = top
   for Part { text, look } in parts {
-    lines = balance(measure(text, look.font, 99_000), look.measure_of(width))
+    lines = balance(measure(text, look.font, look.measure_of(width)), look.measure_of(width))
     leading = look.size * 23 / 20
     printed += print_lines(lines, look, x, y + look.size, width, leading)
     y += lines.size * leading + look.size / 5
@@ -170,15 +205,22 @@ fn one_liner(blurb: Blurb, area: Area, frame: Frame) -> List<PrintedLine> {
   []
 }
 
-fn guest_book(area: Area, frame: Frame, era: Era) -> List<PrintedLine> {
-  parts = [
-    part("Signed by Those Present", style.period(era).other_headline, frame.text_size * 7 / 4),
-    part(
-      "Readers are invited to leave a name and a kind word.",
-      Font { face: :serif_italic },
-      frame.text_size,
-    ),
-  ]
+pub const usual_book_title = "Signed by Those Present"
 
-  print_parts(parts, frame.text_size, frame.leading() * 3 / 2, area.width - 2 * frame.text_size).0
+fn guest_book(chosen_title: Str, area: Area, frame: Frame, era: Era) -> List<PrintedLine> {
+  width = area.width - 2 * frame.text_size
+  var title = part(usual_book_title, style.period(era).other_headline, frame.text_size * 7 / 4)
+
+  // A long title shrinks to the depth of the usual one, which is clear of the lines to write on.
+  room = print_parts([copy title], 0, 0, width).1
+  if has_words(chosen_title) { title.text = chosen_title }
+  while print_parts([copy title], 0, 0, width).1 > room { title.look.size -= 1 }
+
+  invitation = part(
+    "Readers are invited to leave a name and a kind word.",
+    Font { face: :serif_italic },
+    frame.text_size,
+  )
+
+  print_parts([title, invitation], frame.text_size, frame.leading() * 3 / 2, width).0
 }

@@ -141,7 +141,7 @@ pub fn short_paper() -> Paper {
   Paper { ..sample.retirement(), stories: sample.retirement().stories[3..] }
 }
 
-fn drawn_greetings(seed: u32, most: Int) -> List<Greeting> {
+pub fn drawn_greetings(seed: u32, most: Int) -> List<Greeting> {
   var rng = random.new(seed), greetings = List<Greeting>()
   for id in 0..=rng.below(most) {
     is_odd = rng.below(4) == 0

@@ -129,6 +129,24 @@ pub fn Grid.holes(self, taken: [Rect]) -> List<Rect> {
   holes
 }
 
+pub fn Grid.largest_hole(self, taken: [Rect]) -> Rect? {
+  claim if result is some(hole) { @is_free(taken, hole) }
+
+  var largest: Rect? = none
+  for top in [0] + taken.map(other => other.bottom()) {
+    for column in 0..@columns {
+      for span in 1..=@columns - column {
+        row = Rect { column, span, top, height: 1 }
+        if not @is_free(taken, row) { break }
+        hole = Rect { ..row, height: 1 + @rows_below(taken, row) }
+        if largest is not some(it) or hole.area() > it.area() { largest = hole }
+      }
+    }
+  }
+
+  largest
+}
+
 fn Grid.next_hole(self, taken: [Rect]) -> Rect? {
   claim if result is some(hole) { @is_free(taken, hole) }
 

@@ -1,10 +1,19 @@
 // The weather and the advertisements, which are all made up.
 import random { Rng }
-import ./paper { Emblem, Era }
+import ./paper { Choices, Emblem, Era, Label, Message, Scale }
 
-pub data Blurb { title: Text, text: Text, sign_off: Text, emblem: Emblem }
+// Papers are saved with the titles that were struck out, so a title mustn't be changed or shared.
+pub data Blurb { title: Label, text: Message, sign_off: Label, emblem: Emblem }
 
-fn blurb(emblem: Emblem, title: Str, text: Str, sign_off: Str) -> Blurb {
+pub const weather_title: Label = "The Weather"
+
+// It hasn't been struck out or switched off.
+pub fn is_wanted(title: Str, choices: Choices) -> Bool {
+  is_on = if title == weather_title { choices.has_weather } else { choices.has_advertisements }
+  is_on and not choices.struck_out.has(title)
+}
+
+fn blurb(emblem: Emblem, title: Label, text: Message, sign_off: Label) -> Blurb {
   Blurb { title, text, sign_off, emblem }
 }
 
@@ -25,16 +34,23 @@ const outlooks: List<Text> = [
   "Pressure is falling steadily.",
 ]
 
-pub fn weather(edit rng: Rng) -> Blurb {
+pub fn weather(scale: Scale, edit rng: Rng) -> Blurb {
   (emblem, sky, usual) = skies[rng.below(skies.size)]
   outlook = outlooks[rng.below(outlooks.size)]
   high = usual + rng.between(-3, 3)
-  blurb(
-    emblem,
-    "The Weather",
-    "{sky} {outlook}",
-    "High {high}°F, low {high - rng.between(8, 15)}°F",
-  )
+  low = high - rng.between(8, 15)
+
+  // allow(slow-guard): it counts twenty characters, once for each edition.
+  temperatures: Label = "High {degrees(high, scale)}, low {degrees(low, scale)}"
+  blurb(emblem, weather_title, "{sky} {outlook}", temperatures)
+}
+
+// Rounds to the nearest degree.
+fn degrees(fahrenheit: Int, scale: Scale) -> Text {
+  match scale {
+    :fahrenheit => "{fahrenheit}°F"
+    :celsius => "{(10 * (fahrenheit - 32) + 9).floor_div(18)}°C"
+  }
 }
 
 // The period's own advertisements come first, and none comes twice.

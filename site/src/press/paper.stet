@@ -85,6 +85,19 @@ pub data Masthead {
   date: Heading = "",
 }
 
+pub type Scale = fahrenheit | celsius
+
+// What may be invented to fill the holes.
+pub data Choices {
+  has_weather: Bool = true,
+  has_advertisements: Bool = true,
+  has_guest_book: Bool = true,
+  scale: Scale = :fahrenheit,
+  guest_book_title: Label = "",
+  // The titles of the advertisements that are barred, and perhaps the weather's.
+  struck_out: List<Text> = [],
+}
+
 // The block that a story had when it was pinned. `is_whole` says that all of the story was in it.
 pub data Pin { id: Int, rect: Rect, grid: Grid, is_whole: Bool }
   where grid.holds(rect) and grid.columns < 10 and grid.rows < 1000
@@ -94,6 +107,7 @@ pub data Paper {
   masthead: Masthead = Masthead {},
   stories: List<Story> = [],
   greetings: List<Greeting> = [],
+  choices: Choices = Choices {},
   dials: Dials = Dials {},
   shuffle: u32 = 0,
   pins: List<Pin> = [],

@@ -12,11 +12,6 @@ pub spec fn fits(formats: [Format], rect: Rect) -> Bool {
   any format in formats { rect.span == format.span and rect.height >= format.height }
 }
 
-// There are no stories on the pages after the news has ended.
-spec fn news_on(number: Int, pages: [Page]) -> [Rect] {
-  if pages.get(number - 1) is some(page) { page.taken } else { [] }
-}
-
 pub fn seats_on(number: Int, seats: [Seat]) -> List<Rect> {
   seats.filter(seat => seat.page == number).map(seat => seat.rect)
 }

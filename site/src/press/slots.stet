@@ -1,22 +1,38 @@
 // Cuts the holes that the stories and greetings have left into slots, which each take one filler.
 import ./grid { Grid, Rect, is_within }
 
-// A strip only has room for one line. A guest book takes what's too large to fill with boxes.
-pub type Kind = strip | box | guest_book
+// A strip only has room for one line. A guest book takes what's too large to fill with boxes. An
+// ornament has no words, and takes what nothing else is left for.
+pub type Kind = strip | box | guest_book | ornament
 
 pub data Slot { kind: Kind, rect: Rect }
 
 pub const shallowest_box = 4
 const usual_box = 9
 
-pub fn slots(grid: Grid, taken: [Rect]) -> List<Slot> {
+pub fn slots(grid: Grid, taken: [Rect], has_guest_book: Bool) -> List<Slot> {
   claim every slot in result { grid.is_free(taken, slot.rect) }
 
   book = guest_book(grid, taken)
-  var found = book.map(rect => Slot { kind: :guest_book, rect })
+  var found = List<Slot>()
+  if has_guest_book { found += book.map(rect => Slot { kind: :guest_book, rect }) }
   for hole in grid.holes(taken + book) { found += divide(hole) }
 
+  // These come last, so that the others are the same with a guest book or without.
+  if not has_guest_book {
+    for hole in book { found += divide(hole) }
+  }
+
   found
+}
+
+// Covers all that's still free, with the largest panels that it can.
+pub fn panels(grid: Grid, taken: [Rect]) -> List<Slot> {
+  claim every slot in result { slot.kind == :ornament and grid.is_free(taken, slot.rect) }
+
+  var found = List<Rect>()
+  while grid.largest_hole(taken + copy found) is some(hole) { found.push(hole) }
+  found.map(rect => Slot { kind: :ornament, rect })
 }
 
 // Returns the largest space at the foot of the page, if that's a sixth of it or more. A row of

@@ -4,9 +4,10 @@ import ../press/edition { PrintedGreeting }
 import ../press/fillers { Filler }
 import ../press/frame { Area, Frame, gutter }
 import ../press/grid { Rect }
-import ../press/paper { Emblem }
+import ../press/paper { Emblem, Era }
 import ../press/piece { Piece }
 import ./ink { Lines, Rule }
+import ./ornaments { Ornament }
 
 pub view StoryPiece(piece: Piece, frame: Frame, picture: Url?) {
   (rect, notch, area) = (piece.block.rect, piece.block.notch, piece.area)
@@ -54,12 +55,14 @@ view Divider(rect: Rect, height: Int, frame: Frame) {
   }
 }
 
-pub view FillerBox(filler: Filler, frame: Frame, pattern: Int) {
+pub view FillerBox(filler: Filler, frame: Frame, era: Era, pattern: Int) {
   (area, top) = (filler.area, frame.leading() / 3)
 
   <g class="filler" transform="translate({area.x} {area.y})">
     <Divider rect={filler.slot.rect} height={area.height} frame={frame}/>
-    if filler.slot.kind == :strip {
+    if filler.slot.kind == :ornament {
+      <Ornament era={era} top={top} width={area.width} height={area.height - top}/>
+    } else if filler.slot.kind == :strip {
       <Rule x={0} y={4} width={area.width}/>
     } else {
       <Border y={top} width={area.width} height={area.height - top} pattern={pattern}/>

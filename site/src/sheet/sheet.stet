@@ -48,7 +48,7 @@ pub view Sheet(edition: Edition, index: Size, paper: Paper) {
       />
     }
     for i, filler in edition.fillers.get(index) else [] key i {
-      <FillerBox filler={filler} frame={edition.frame} pattern={i % 4}/>
+      <FillerBox filler={filler} frame={edition.frame} era={dials.era} pattern={i % 4}/>
     }
   </svg>
 }

@@ -1,8 +1,8 @@
 import test_tabs { BrowserTab, css, open_tab }
 import ../press/edition { compose }
 import ../press/fillers { Filler }
-import ../press/greetings { tables, widest_greetings }
-import ../press/paper { Dials, Era }
+import ../press/greetings { short_paper, tables, widest_greetings }
+import ../press/paper { Choices, Dials, Era }
 import ../press/piece { Piece }
 import ../press/printing { PrintedLine }
 import ../press/words { spell }
@@ -71,5 +71,27 @@ test "as the browser draws them, 360 Ws are inside their box, and the photos are
     }
 
     expect tab.count(css(".greeting image[preserveAspectRatio='xMidYMid meet']")) == 2
+  }
+}
+
+test "an ornament has no words, and keeps to its hole" {
+  set_time_limit(120s)
+  choices = Choices { has_weather: false, has_advertisements: false, has_guest_book: false }
+  paper = Paper {
+    ..short_paper(),
+    greetings: tables(2),
+    choices,
+    dials: Dials { era: each(Era.all) },
+  }
+
+  (tab, fillers) = (open_paper(paper), compose(paper).fillers[0])
+  (sheet, drawn) = (tab.bounding_box(css(".sheet")), tab.bounding_boxes(css(".ornament")))
+  expect drawn.size == fillers.size and tab.count(css(".filler text")) == 0
+  scale = 2100.0 / sheet.width
+  for i, box in drawn {
+    (area, top) = (fillers[i].area, (box.y - sheet.y) * scale)
+    expect ((box.x - sheet.x) * scale - F64(area.x)).abs() < 8.0
+    expect (box.width * scale - F64(area.width)).abs() < 8.0
+    expect F64(area.y) < top and top + box.height * scale < F64(area.y + area.height + 8)
   }
 }
