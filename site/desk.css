@@ -73,3 +73,16 @@
   .small { grid-column: span 2 }
   .icon { width: auto; min-height: 2.3rem }
 }
+
+/* A greeting that has only a message goes by that. */
+.greetings .summary strong { display: -webkit-box; -webkit-box-orient: vertical; -webkit-line-clamp: 2; overflow: hidden }
+
+.choices {
+  --gap: 0.7rem;
+  margin-top: 1.25rem;
+  padding-top: 1rem;
+  border-top: 1px solid var(--border);
+
+  h2 { margin: 0; font-size: 1rem }
+  p { overflow-wrap: anywhere }
+}

@@ -3,7 +3,7 @@
 @media print {
   body { margin: 0 }
   .newsroom { display: block; height: auto; background: none }
-  .newsroom > :not(.proofs), .handles { display: none }
+  .newsroom > :not(.proofs), .handles, .invention { display: none }
   .proofs { overflow: visible; padding: 0; background: none }
   .proofs .proof { max-width: none; margin: 0; box-shadow: none; break-inside: avoid }
   .proof + .proof { break-before: page }

@@ -43,6 +43,13 @@
   }
 }
 
+.invention {
+  position: absolute;
+
+  > .offer { position: absolute; inset: 0; width: 100%; height: 100%; min-height: 0; border-radius: 3px; cursor: pointer }
+  > .offer:is(:hover, :focus-visible, [aria-expanded=true]) { background: #d9a44124; outline: 2px solid var(--brass) }
+}
+
 .tack {
   position: absolute;
   top: -0.85rem;

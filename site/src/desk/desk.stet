@@ -1,15 +1,16 @@
 // The panel where the news is written.
 import widgets/tabs
+import ./choices { FillerChoices }
 import ./editor { MastheadEditor, StoryEditor }
 import ./greeting_editor { GreetingEditor }
 import ./greetings { GreetingList }
 import ./stories { StoryList }
 import ./work
 
-table Tab  | label: Str {
-  stories  | "Stories"
+table Tab   | label: Str {
+  stories   | "Stories"
   greetings | "Greetings"
-  masthead | "Masthead"
+  masthead  | "Masthead"
 }
 
 var chosen = Tab.stories
@@ -51,6 +52,7 @@ pub view Desk() {
           <GreetingEditor key={greeting.id} greeting={greeting}/>
         } else {
           <GreetingList/>
+          <FillerChoices/>
         }
       } else if stories.open_story is some(story) {
         <StoryEditor key={story.id} story={story}/>

@@ -63,7 +63,7 @@ pub view GreetingList() {
       }
     </p>
     <Sortable
-      class="ranking"
+      class="ranking greetings"
       items={@greetings}
       id={greeting => greeting.id}
       name={greeting => title_of(greeting)}

@@ -1,6 +1,7 @@
-// The pages, with a place to click over each story and greeting.
+// The pages, with a place to click over each story, greeting and invention.
 import ../press/frame { Area, margin, page_width, sheet_height, sheet_width }
 import ../sheet/sheet { Sheet }
+import ./choices { InventionMenu }
 import ./desk
 import ./pinning { PinButton }
 import ./work
@@ -13,6 +14,7 @@ pub view Proofs(is_whole_page: Bool) {
       <div class="proof">
         <Sheet edition={work.printed} index={index} paper={work.current}/>
         <Handles page={index + 1}/>
+        <Inventions index={index}/>
       </div>
     }
   </main>
@@ -51,16 +53,30 @@ view Handles(page: Int) {
   </div>
 }
 
+// No list has these, so the keyboard reaches them here.
+view Inventions(index: Size) {
+  for filler in work.printed.fillers.get(index) else []
+      key (filler.blurb?.title, filler.slot.rect) {
+    blurb = filler.shown_blurb() else continue
+    <Over class="invention" area={filler.area}><InventionMenu blurb={blurb}/></Over>
+  }
+}
+
 view Handle(area: Area, on.open, children: view(), ...div) {
+  <Over class="handle" area={area} ...>
+    <div class="opener" role="presentation" on.click={on.open()}></div>
+    children()
+  </Over>
+}
+
+view Over(area: Area, children: view(), ...div) {
   <div
-    class="handle"
     style.left="{percent(area.x, sheet_width)}%"
     style.top="{percent(area.y, sheet_height)}%"
     style.width="{percent(area.width, sheet_width)}%"
     style.height="{percent(area.height, sheet_height)}%"
     ...
   >
-    <div class="opener" role="presentation" on.click={on.open()}></div>
     children()
   </div>
 }

@@ -75,5 +75,9 @@ test "a click in the space that a story gave up doesn't open it" {
     tab.pointer_down()
     tab.pointer_up()
     expect tab.is_visible("All stories") == opens
+
+    // The filler there has a menu, which would take the next click to close.
+    expect tab.is_visible("Strike out") == not opens
+    tab.press("escape")
   }
 }

@@ -49,7 +49,9 @@ pub fn whereabouts(id: Int) -> Text {
   if last == first { page_name(first) } else { "{page_name(first)}, ends on page {last}" }
 }
 
-pub fn page_name(number: Int) -> Text { if number == 1 { "Front page" } else { "Page {number}" } }
+pub fn page_name(number: Int) -> Text {
+  if number == 1 { "Front page" } else { "Page {number}" }
+}
 
 pub view StoryList() {
   var is_pasting = false

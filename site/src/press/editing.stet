@@ -1,6 +1,7 @@
-// The changes that can be made to a paper's stories, greetings and pins.
+// The changes that can be made to a paper's stories, greetings, pins and choices.
 import ./edition { Edition }
-import ./paper { Greeting, Paper, Pin, Story, story_reading }
+import ./inventions { Blurb, is_wanted, weather_title }
+import ./paper { Choices, Greeting, Paper, Pin, Story, story_reading }
 
 // Every edit goes through here, so that the pins are in force before anything can move.
 pub fn apply(edit paper: Paper, change: fn(edit Paper)) {
@@ -100,4 +101,30 @@ pub fn move_greeting(edit paper: Paper, id: Int, to: Size) {
   from = paper.greetings.find_where(it => it.id == id) else return
   greeting = paper.greetings.remove(from)
   paper.greetings.insert(min(to, paper.greetings.size), greeting)
+}
+
+pub fn strike_out(edit choices: Choices, title: Str) {
+  claim not is_wanted(title, choices)
+  claim every other in old choices.struck_out { choices.struck_out.has(other) }
+
+  if not choices.struck_out.has(title) { choices.struck_out.push(title) }
+}
+
+// Striking out the weather turns its switch off, so the switch brings it back too.
+pub fn switch_weather(edit choices: Choices, is_on: Bool) {
+  claim is_wanted(weather_title, choices) == is_on
+
+  choices.has_weather = is_on
+  choices.struck_out.retain(title => title != weather_title)
+}
+
+pub fn make_ours(edit paper: Paper, blurb: Blurb) {
+  strike_out(edit paper.choices, blurb.title)
+  add_greeting(edit paper, Greeting {
+    id: 0,
+    title: blurb.title,
+    message: blurb.text,
+    signature: blurb.sign_off,
+    picture: :emblem(blurb.emblem),
+  })
 }

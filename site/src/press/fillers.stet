@@ -12,7 +12,7 @@ import ./seats { Seat, seats_on }
 import ./slots { Slot, panels, slots }
 import ./style
 import ./typed { has_words }
-import ./words { measure, width_of }
+import ./words { measure, spell, width_of }
 
 // What's in a filler is placed from the corner of its `area`. It may only have part of its blurb.
 pub data Filler {
@@ -22,6 +22,13 @@ pub data Filler {
   lines: List<PrintedLine> = [],
   emblem: (Emblem, Area)? = none,
 }
+
+// A strip that has no room for its blurb only has stars, which a reader doesn't take for one.
+pub fn Filler.shown_blurb(self) -> Blurb? {
+  if @lines.all(line => spell(line.words).trim() == stars) { none } else { @blurb }
+}
+
+const stars = "* * *"
 
 // Returns each page's fillers.
 pub fn plug(
@@ -195,7 +202,7 @@ fn parts_that_fit(blurb: Blurb, font: Font, text_size: Int, width: Int, height: 
 fn one_liner(blurb: Blurb, area: Area, frame: Frame) -> List<PrintedLine> {
   look = Look { role: :notice, font: Font { face: :serif_italic }, size: frame.text_size * 17 / 20 }
   y = (area.height + look.size) / 2
-  for text in ["{blurb.title}: {blurb.text}", "{blurb.title}: {blurb.sign_off}", "* * *"] {
+  for text in ["{blurb.title}: {blurb.text}", "{blurb.title}: {blurb.sign_off}", stars] {
     words = measure(text, look.font, 99_000)
     if width_of(words) <= look.measure_of(area.width) {
       return [print_line(words, look, 0, y, area.width)]

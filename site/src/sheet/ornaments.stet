@@ -39,7 +39,12 @@ view Flourish(era: Era, width: Int, height: Int) {
   <Rule x={0} y={y - 1} width={arm}/>
   <Rule x={width - arm} y={y - 1} width={arm}/>
   for step in -1..=1 {
-    <Motif era={era} x={width / 2 + step * size * 6 / 5} y={y} size={if step == 0 { size } else { size * 2 / 3 }}/>
+    <Motif
+      era={era}
+      x={width / 2 + step * size * 6 / 5}
+      y={y}
+      size={if step == 0 { size } else { size * 2 / 3 }}
+    />
   }
 }
 
@@ -58,8 +63,8 @@ view Panel(era: Era, width: Int, height: Int) {
 
 const ground_size = 52
 
-// The centers of the small figures, which are set like the black squares of a chessboard. They reach
-// each corner, and keep clear of the medallion.
+// The centers of the small figures, which are set like the black squares of a chessboard. They
+// reach each corner, and keep clear of the medallion.
 fn ground(width: Int, height: Int, radius: Int) -> List<(Int, Int)> {
   (edge, clear) = (border + ground_size / 2, radius + ground_size * 3 / 4)
   (across, down) = (width - 2 * edge, height - 2 * edge)
