@@ -6,7 +6,7 @@ with test_tabs
 
 const bring_back = "Bring back all that’s struck out"
 
-pub fn offer(tab: BrowserTab, title: Str, item: Str) {
+pub fn pick(tab: BrowserTab, title: Str, item: Str) {
   tab.click(css(".offer[aria-label='{title}']"))
   tab.click(item)
 }
@@ -19,13 +19,13 @@ test "what's struck out stays out, after a reload, reshuffles and a turn of the 
   set_time_limit(120s)
   (tab, all) = (open_tab("/"), [1, 2, 3, 4, 5, 6, 7, 8])
   before = places(tab, all)
-  offer(tab, "The Marvel Six", "Strike out")
+  pick(tab, "The Marvel Six", "Strike out")
   expect times_printed(tab, "The Marvel Six") == 0 and places(tab, all) == before
   expect tab.count(css(".filler:has(text)")) == 7
   tab.click("Undo")
   expect times_printed(tab, "The Marvel Six") == 1
 
-  offer(tab, "The Marvel Six", "Strike out")
+  pick(tab, "The Marvel Six", "Strike out")
   tab.reload()
   for _ in 0..20 {
     expect times_printed(tab, "The Marvel Six") == 0
@@ -51,8 +51,8 @@ test "Make it ours opens a greeting with the same words, and is one step to undo
     "Hear an orchestra without having to feed it.",
     "Easy terms at Bixby’s",
   ]
-  offer(tab, "The Marvel Six", "Strike out")
-  offer(tab, words[0], "Make it ours")
+  pick(tab, "The Marvel Six", "Strike out")
+  pick(tab, words[0], "Make it ours")
   expect tab.is_focused("Title") and tab.attribute("Emblem: radio", "aria-pressed") == "true"
   for i, field in ["Title", "Message", "Signature"] {
     expect tab.value(field) == words[i] and times_printed(tab, words[i]) == 1
@@ -87,7 +87,7 @@ test "striking out the weather switches it off, and either control brings it bac
   set_time_limit(120s)
   tab = open_tab("/")
   tab.click("Greetings")
-  offer(tab, "The Weather", "Strike out")
+  pick(tab, "The Weather", "Strike out")
   expect not tab.is_checked("Weather") and times_printed(tab, "The Weather") == 0
   tab.click(each("Weather", bring_back))
   expect tab.is_checked("Weather") and times_printed(tab, "The Weather") == 1
@@ -133,7 +133,7 @@ test "a choice moves nothing, even just after a pin was put in or taken out" {
   (tab, all) = (open_tab("/"), [1, 2, 3, 4, 5, 6, 7, 8])
   before = places(tab, all)
   tab.click("Pin Giant Cake Crosses Town Under Escort")
-  offer(tab, "Barber", "Strike out")
+  pick(tab, "Barber", "Strike out")
   tab.click("Greetings")
   for control in ["°C", "Weather", "Guest book", bring_back, "Advertisements"] {
     tab.click(control)

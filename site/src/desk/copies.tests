@@ -3,6 +3,8 @@ import test_tabs { BrowserTab, becomes_true, css, open_tab }
 import ../press/edition { compose }
 import ../press/paper { Dials, Greeting, Pin, Story }
 import ../reading { places, printed }
+import ./choices { pick, times_printed }
+import ./greetings { give_photo, photo_count, write_greeting }
 import ./picture_picker { tiny_png }
 
 with test_tabs
@@ -276,4 +278,99 @@ test "the copy has what another tab wrote while the question was up" {
   other.type("Headline", "Cat Furious")
   tab.click("Save a copy and replace")
   expect tab.downloads()[0].text().contains("Cat Furious") and other.count(css(".piece")) == 0
+}
+
+// Whether the paper is in °C, and whether anything is struck out.
+fn choices_made(tab: BrowserTab) -> (Bool, Bool) {
+  tab.click("Greetings")
+  is_celsius = tab.attribute("°C", "aria-pressed") == "true"
+  (is_celsius, not tab.is_disabled("Bring back all that’s struck out"))
+}
+
+test "greetings, their photos and the choices go with the paper" {
+  set_time_limit(120s)
+  (tab, all) = (open_tab("/"), [1, 2, 3, 4, 5, 6, 7, 8])
+  write_greeting(tab, "From Table 1")
+  give_photo(tab)
+  tab.click("All greetings")
+  tab.click("°C")
+  pick(tab, "Barber", "Strike out")
+  tab.click("Stories")
+  tab.click("Edit Giant Cake Crosses Town Under Escort")
+  give_photo(tab)
+  tab.reload()
+  expect photo_count(tab) == 2
+  before = (tab.texts(css(".sheet")), places(tab, all))
+
+  start(tab, :blank)
+  tab.click("Save a copy and replace")
+  expect choices_made(tab) == (false, false) and tab.count(css(".summary")) == 0
+
+  // Another browser has only the file to get the photos from.
+  for it in [tab, open_tab("/", browser: "laptop")] {
+    open_file(it, tab.downloads()[0].body)
+    expect choices_made(it) == (true, true) and times_printed(it, "Barber") == 0
+    expect photo_count(it) == 2 and (it.texts(css(".sheet")), places(it, all)) == before
+  }
+
+  tab.click("Edit From Table 1")
+  tab.click("Delete")
+  expect photo_count(tab) == 1
+  tab.click("Undo")
+  tab.reload()
+  expect photo_count(tab) == 2 and tab.count(css(".greeting image[href]")) == 1
+}
+
+// This is how the sample was saved before there were greetings, with two pins and one reshuffle.
+fn older_copy() -> Text {
+  pins = """
+    [\{"id":3,"rect":\{"column":2,"span":2,"top":45,"height":26},"grid":GRID,"is_whole":true},
+    \{"id":5,"rect":\{"column":4,"span":1,"top":30,"height":10},"grid":GRID,"is_whole":true}]
+    """
+
+  `{"paper":NEWS,"dials":DIALS,"shuffle":1,"pins":PINS,"pins_in_force":PINS},"album":{"photos":{}}}`
+    .replace("PINS", pins.replace("GRID", `{"columns":5,"rows":71}`))
+    .replace("DIALS", `{"columns":5,"era":"jazz_age","loudness":6}`)
+    .replace("NEWS", json.encode(sample.retirement()).cut_text(`,"greetings"`).0)
+}
+
+// These are where the program that saved that copy put each story and filler.
+const older_places: List<(Text, Text)> = [
+  ("Margaret", "90 451"),
+  ("Husband", "480 1471"),
+  ("Giant", "871 1981"),
+  ("Cousins", "90 1471"),
+  ("Cat", "1653 1471"),
+  ("Granddaughter", "1262 1471"),
+  ("Missing", "1653 2151"),
+  ("A Letter", "1653 1811"),
+  ("Learn to Charleston", "1262 1845"),
+  ("The Weather", "90 1981"),
+  ("Own a Wireless!", "90 2253"),
+  ("The Marvel Six", "90 2559"),
+  ("Wanted", "480 1981"),
+  ("Crumb’s Bakery", "480 2253"),
+  ("Family Portraits", "480 2559"),
+  ("Found", "1653 2423"),
+]
+
+test "an older copy opens as it was, and a choice isn't asked about but a greeting is" {
+  set_time_limit(120s)
+  tab = open_tab("/")
+  open_file(tab, older_copy().bytes)
+  expect tab.count(css(".piece, .filler, .greeting")) == older_places.size
+  for (words, place) in older_places {
+    expect tab.texts(css("g[transform='translate({place})']"))[0].starts_with(words)
+  }
+
+  tab.click("Greetings")
+  expect tab.has_text(css(".desk"), "No greetings yet.")
+  expect ["Weather", "Advertisements", "Guest book"].all(switch => tab.is_checked(switch))
+  tab.click("Weather")
+  start(tab, :blank)
+  expect not tab.is_visible(question) and tab.count(css(".piece")) == 0
+
+  write_greeting(tab, "From Table 1")
+  start(tab, :sample)
+  expect tab.is_visible(question)
 }

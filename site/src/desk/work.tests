@@ -211,3 +211,15 @@ test "whatever is stored and can't be read, the page says so once" {
     }
   }
 }
+
+test "the page says so if a greeting's photo can't be read" {
+  set_time_limit(120s)
+  tab = open_tab("/")
+  tab.store(
+    :local,
+    "paper",
+    `{"greetings": [{"id": 1, "picture": {"snapshot": {"photo": "a", "shape": 66}}}]}`,
+  )
+  tab.store(:local, "album", "hello")
+  expect tab.count(css(".greeting")) == 1 and tab.has_text(css(".toasts"), "frames are empty")
+}
