@@ -6,8 +6,9 @@ import ./head { leading_of }
 import ./lines { balance }
 import ./manuscript { measure_paragraphs, text_font }
 import ./paper { Era, Greeting, greeting_reading }
-import ./printing { Look, PrintedLine, print_lines, words_printed }
+import ./printing { Look, PrintedLine, Role, print_lines, words_printed }
 import ./style
+import ./typed { reading }
 import ./words { Word, measure, spelling }
 
 // The title, a paragraph of the message, or the signature.
@@ -15,6 +16,22 @@ pub data Part { words: List<Word>, look: Look }
 
 pub type Card { pub readonly greeting: Greeting, pub readonly parts: List<Part> }
   claim spelling(@parts.flat_map(part => part.words)) == greeting_reading(@greeting)
+  claim spelling(words_set_as(:title, @parts)) == reading(@greeting.title)
+  claim spelling(words_set_as(:message, @parts)) == reading(@greeting.message)
+
+spec fn words_set_as(role: Role, parts: [Part]) -> [Word] {
+  parts.filter(part => part.look.role == role).flat_map(part => part.words)
+}
+
+spec fn words_printed_as(role: Role, lines: [PrintedLine]) -> [Word] {
+  words_printed(lines.filter(line => line.look.role == role))
+}
+
+// A message is the size of the stories' text, and a title is no larger than any of their headlines.
+pub spec fn is_sized(look: Look, text_size: Int, headline_sizes: [Int]) -> Bool {
+  (look.role != :message or look.size == text_size)
+    and (look.role != :title or every size in headline_sizes { look.size <= size })
+}
 
 const signature_font = Font { face: :serif_bold_italic }
 
@@ -29,29 +46,62 @@ const cramped_photo = 150
 
 // `galleys` are the stories, whose headlines no title may be larger than.
 pub fn set_cards(greetings: [Greeting], galleys: [Galley], era: Era, frame: Frame) -> List<Card> {
+  spec headline_sizes = galleys.map(galley => galley.headline.size)
+  claim result.map(card => card.greeting) == greetings
+  claim every card in result {
+    every part in card.parts { is_sized(part.look, frame.text_size, headline_sizes) }
+  }
+
   var largest_title = frame.text_size * 6 / 5
-  for galley in galleys { largest_title = min(largest_title, galley.headline.size) }
+  for at, galley in galleys {
+    invariant every i in 0..at { largest_title <= galleys[i].headline.size }
+
+    largest_title = min(largest_title, galley.headline.size)
+  }
+
   greetings.map(greeting => Card(greeting, largest_title, era, frame))
 }
 
 fn Card.new(greeting: Greeting, largest_title: Int, era: Era, frame: Frame) -> Card {
+  claim result.greeting == greeting
+  claim every part in result.parts { is_sized(part.look, frame.text_size, [largest_title]) }
+
   width = inner_width(frame, 1)
   title = title_look(greeting.title, largest_title, era, frame)
   message = Look { role: :message, font: text_font, size: frame.text_size }
   signature = Look { role: :signature, font: signature_font, size: frame.text_size * 9 / 10 }
-  paragraphs = measure_paragraphs(greeting.message, message.measure_of(width))
-  text = if paragraphs.count(words => not words.is_empty()) > most_paragraphs {
-    [part_of(greeting.message, message, width)]
-  } else {
-    paragraphs.map(words => Part { words, look: message })
-  }
-
+  text = paragraphs_of(greeting.message, message, width)
+  spec message_parts = text
   parts =
     [part_of(greeting.title, title, width)] + text + [part_of(greeting.signature, signature, width)]
+  prove parts.filter(part => part.look.role == :message) == message_parts
   Card { greeting, parts }
 }
 
+fn paragraphs_of(text: Str, look: Look, width: Int) -> List<Part> {
+  claim spelling(result.flat_map(part => part.words)) == reading(text)
+  claim every part in result { part.look == look }
+
+  paragraphs = measure_paragraphs(text, look.measure_of(width))
+  if paragraphs.count(words => not words.is_empty()) > most_paragraphs {
+    [part_of(text, look, width)]
+  } else {
+    parts = paragraphs.map(words => Part { words, look })
+    proof same_words(parts, paragraphs)
+    parts
+  }
+}
+
+proof fn same_words(parts: [Part], paragraphs: [List<Word>]) {
+  require parts.size == paragraphs.size and every i, part in parts { part.words == paragraphs[i] }
+  claim parts.flat_map(part => part.words) == paragraphs.flat_map(words => words)
+
+  if parts.size > 0 { same_words(parts[1..], paragraphs[1..]) }
+}
+
 fn part_of(text: Str, look: Look, width: Int) -> Part {
+  claim spelling(result.words) == reading(text) and result.look == look
+
   Part { words: measure(text, look.font, look.measure_of(width)), look }
 }
 
@@ -149,7 +199,21 @@ pub fn Card.usual_area(self, frame: Frame) -> Int {
 // What's in a greeting's box, placed from its corner.
 pub data Contents { picture: Area?, lines: List<PrintedLine> }
 
+// It has just the words that were typed, each once and in order, and a place for any photo.
+pub spec fn is_whole(contents: Contents, greeting: Greeting) -> Bool {
+  opaque
+  spelling(words_printed(contents.lines)) == greeting_reading(greeting)
+    and spelling(words_printed_as(:title, contents.lines)) == reading(greeting.title)
+    and spelling(words_printed_as(:message, contents.lines)) == reading(greeting.message)
+    and (greeting.picture is not some(:snapshot(_)) or contents.picture is not none)
+}
+
 pub fn Card.print(self, span: Int, rows: Int, frame: Frame) -> Contents {
+  claim is_whole(result, @greeting)
+  claim every line in result.lines {
+    any part in @parts { line.look == part.look }
+  }
+
   (width, gap) = (inner_width(frame, span), @picture_gap(frame))
   var spare = rows * frame.leading() - @least_height(span, frame), size = @photo_size(width)
   if @greeting.emblem() is not none and spare - gap >= smallest_emblem(frame) {
@@ -168,6 +232,10 @@ pub fn Card.print(self, span: Int, rows: Int, frame: Frame) -> Contents {
 
 fn print_parts(parts: [Part], x: Int, top: Int, width: Int) -> List<PrintedLine> {
   claim words_printed(result) == parts.flat_map(part => part.words)
+  claim every role: Role { words_printed_as(role, result) == words_set_as(role, parts) }
+  claim every line in result {
+    any part in parts { line.look == part.look }
+  }
 
   var printed = List<PrintedLine>(), y = top
   for part in parts {

@@ -119,6 +119,8 @@ pub fn switch_weather(edit choices: Choices, is_on: Bool) {
 }
 
 pub fn make_ours(edit paper: Paper, blurb: Blurb) {
+  claim not is_wanted(blurb.title, paper.choices)
+
   strike_out(edit paper.choices, blurb.title)
   add_greeting(edit paper, Greeting {
     id: 0,

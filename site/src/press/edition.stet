@@ -1,9 +1,9 @@
 // Turns a Paper into an Edition, which has everything that's drawn. The rules are stated here.
-import ./card { Card, Contents, Format, set_cards }
-import ./fillers { Filler, plug }
+import ./card { Contents, Format, is_sized, is_whole, set_cards }
+import ./fillers { Filler, are_in_holes, keep_to, plug }
 import ./frame { Area, Frame }
 import ./galley { Galley, set_all }
-import ./grid { Rect }
+import ./grid { Rect, are_apart }
 import ./head { are_modest, needs_of }
 import ./manuscript { Manuscript, all_words, is_copy_of }
 import ./need { Need }
@@ -12,7 +12,7 @@ import ./paper { Dials, Greeting, Paper, Pin, Story, story_reading }
 import ./piece { Piece, has_headline_size, headline_of, pour, words_of }
 import ./pins { pinned_front }
 import ./search { follow_on, lay_out, with_spare_pages }
-import ./seats { Seat, seat_all }
+import ./seats { Seat, is_fair, news_on, seat_all }
 import ./typed { reading }
 import ./words { spelling }
 
@@ -73,6 +73,11 @@ pub type Edition {
   claim every i, page in @pages {
     every filler in @fillers[i] { is_left_over(page, filler.slot.rect) }
   }
+  // The same goes for a greeting, which no filler overlaps.
+  claim every it in @greetings { is_in_a_hole(it.seat, @fillers, @pages) }
+  // No greeting waits while it would fit space that neither a story nor an earlier greeting has.
+  claim are_seated_fairly(@greetings, @pages, @frame)
+  claim are_sized(@greetings, @frame.text_size, @articles.map(article => article.headline_size))
   // A story is printed in just the blocks that the pages gave it.
   claim every rank in 0..@articles.size {
     @articles[rank].pieces.map(piece => piece.block) == given_to(rank, @pages)
@@ -84,6 +89,32 @@ pub type Edition {
   claim if @articles.size > 0 and could_hold_lead(@pages[0]) {
     @articles[0].pieces[0].block.page == 1
   }
+
+spec fn is_in_a_hole(seat: Seat, fillers: [List<Filler>], pages: [Page]) -> Bool {
+  opaque
+  1 <= seat.page <= pages.size
+    and is_left_over(pages[seat.page - 1], seat.rect)
+    and every filler in fillers[seat.page - 1] { are_apart(seat.rect, filler.slot.rect) }
+}
+
+spec fn are_seated_fairly(greetings: [PrintedGreeting], pages: [Page], frame: Frame) -> Bool {
+  opaque
+  seats = greetings.map(it => it.seat)
+  every i, it in greetings { is_fair(it.seat, it.formats, seats[..i], pages, frame) }
+}
+
+spec fn are_sized(greetings: [PrintedGreeting], text_size: Int, headline_sizes: [Int]) -> Bool {
+  opaque
+  every it in greetings {
+    every line in it.contents.lines { is_sized(line.look, text_size, headline_sizes) }
+  }
+}
+
+// Each greeting that has words or a photo is printed once, and whole.
+spec fn prints_all(printed: [PrintedGreeting], greetings: [Greeting]) -> Bool {
+  printed.map(it => it.greeting) == greetings.filter(greeting => not greeting.is_blank())
+    and every it in printed { is_whole(it.contents, it.greeting) }
+}
 
 spec fn are_on_pages(pieces: [Piece], last_page: Int) -> Bool {
   every piece in pieces { 1 <= piece.block.page <= last_page }
@@ -129,6 +160,8 @@ pub fn compose(paper: Paper) -> Edition {
   }
 
   claim keeps_pins(result, paper.pins_in_force)
+  claim prints_all(result.greetings, paper.greetings)
+  claim every fillers in result.fillers { keep_to(paper.choices, fillers) }
 
   stories = paper.stories.filter(story => not story.is_blank())
   frame = choose_frame(stories, paper.written_greetings(), paper.dials)
@@ -139,25 +172,23 @@ fn make_edition(stories: [Manuscript], paper: Paper, frame: Frame) -> Edition {
   proved require frame.is_front
   claim result.articles.map(article => article.story) == stories
   claim keeps_pins(result, paper.pins_in_force)
+  claim prints_all(result.greetings, paper.greetings)
+  claim every fillers in result.fillers { keep_to(paper.choices, fillers) }
 
   galleys = set_all(stories, paper.dials, frame)
   needs = needs_of(galleys, frame)
   front = pinned_front(paper.pins_in_force, stories, needs, frame.grid())
   inside = frame.for_page(2).grid()
   news = lay_out(front, inside, paper.shuffle)
-  cards = set_cards(paper.written_greetings(), galleys, paper.dials.era, frame)
-  greetings = print_greetings(cards, news, frame)
+  greetings = print_greetings(paper, galleys, news, frame)
   seats = greetings.map(greeting => greeting.seat)
   pages = with_spare_pages(news, inside, seats.map(seat => seat.page).max() else 0)
   articles = pour_all(galleys, needs, pages, frame)
   proof lead_comes_first(pages)
   proof pinned_blocks_come_first(articles, front.blocks, pages)
   fillers = plug(pages, seats, frame, paper.dials.era, paper.choices, paper.shuffle)
-  prove every i, page in pages {
-    every filler in fillers[i] { is_left_over(page, filler.slot.rect) }
-  } by {
-    free_is_left_over(page, filler.slot.rect)
-  }
+  proof fillers_are_left_over(fillers, seats, pages)
+  proof greetings_are_left_over(greetings, fillers, news, pages, frame)
 
   Edition {
     frame,
@@ -169,7 +200,16 @@ fn make_edition(stories: [Manuscript], paper: Paper, frame: Frame) -> Edition {
   }
 }
 
-fn print_greetings(cards: [Card], news: [Page], frame: Frame) -> List<PrintedGreeting> {
+fn print_greetings(
+  paper: Paper,
+  galleys: [Galley],
+  news: [Page],
+  frame: Frame,
+) -> List<PrintedGreeting> {
+  claim prints_all(result, paper.greetings) and are_seated_fairly(result, news, frame)
+  claim are_sized(result, frame.text_size, galleys.map(galley => galley.headline.size))
+
+  cards = set_cards(paper.written_greetings(), galleys, paper.dials.era, frame)
   wanted = cards.map(card => card.formats(frame))
   seats = seat_all(wanted, news, frame)
   List.filled_by(cards.size, i => PrintedGreeting {
@@ -222,6 +262,44 @@ proof fn lead_comes_first(pages: [Page]) {
   // The front page's blocks come before all the others.
   prove pages.flat_map(page => page.blocks)
     == pages[0].blocks + pages[1..].flat_map(page => page.blocks)
+}
+
+proof fn fillers_are_left_over(fillers: [List<Filler>], seats: [Seat], pages: [Page]) {
+  require fillers.size == pages.size and every page in pages { is_full(page) }
+  require are_in_holes(fillers, seats, pages)
+  claim every i, page in pages {
+    every filler in fillers[i] { is_left_over(page, filler.slot.rect) }
+  }
+
+  prove every i, page in pages {
+    every filler in fillers[i] { is_left_over(page, filler.slot.rect) }
+  } by {
+    free_is_left_over(page, filler.slot.rect)
+  }
+}
+
+// The greetings were seated among the pages of news, to which only empty ones have been added.
+proof fn greetings_are_left_over(
+  greetings: [PrintedGreeting],
+  fillers: [List<Filler>],
+  news: [Page],
+  pages: [Page],
+  frame: Frame,
+) {
+  require are_seated_fairly(greetings, news, frame)
+  require every it in greetings { it.seat.page <= pages.size }
+  require every number: Int { news_on(number, pages) == news_on(number, news) }
+  require every i, page in pages {
+    is_full(page) and page.number == i + 1 and page.grid == frame.for_page(i + 1).grid()
+  }
+
+  require fillers.size == pages.size and are_in_holes(fillers, greetings.map(it => it.seat), pages)
+  claim are_seated_fairly(greetings, pages, frame)
+  claim every it in greetings { is_in_a_hole(it.seat, fillers, pages) }
+
+  prove every it in greetings { is_in_a_hole(it.seat, fillers, pages) } by {
+    free_is_left_over(pages[it.seat.page - 1], it.seat.rect)
+  }
 }
 
 // This holds of any free rectangle, such as the lower end of a tall hole, and not just of a

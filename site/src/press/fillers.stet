@@ -2,8 +2,8 @@
 import random
 import ./faces { Font }
 import ./frame { Area, Frame }
-import ./grid { Rect }
-import ./inventions { Blurb, is_wanted }
+import ./grid { Rect, are_apart }
+import ./inventions { Blurb, is_wanted, weather_title }
 import ./lines { balance }
 import ./page { Page }
 import ./paper { Choices, Emblem, Era }
@@ -30,6 +30,42 @@ pub fn Filler.shown_blurb(self) -> Blurb? {
 
 const stars = "* * *"
 
+// No filler has space that a story or a greeting has.
+pub spec fn are_in_holes(fillers: [List<Filler>], seats: [Seat], pages: [Page]) -> Bool {
+  every i, page in pages {
+    every filler in fillers[i] {
+      page.grid.is_free(page.taken, filler.slot.rect) and every seat in seats {
+        seat.page != page.number or are_apart(seat.rect, filler.slot.rect)
+      }
+    }
+  }
+}
+
+// Nothing on a page is struck out or switched off, and nothing is there twice.
+pub spec fn keep_to(choices: Choices, fillers: [Filler]) -> Bool {
+  (every filler in fillers { is_allowed(filler, choices) }) and every later in 0..fillers.size {
+    every earlier in 0..later {
+      fillers[later].blurb is none or fillers[later].blurb?.title != fillers[earlier].blurb?.title
+    }
+  }
+}
+
+spec fn is_allowed(filler: Filler, choices: Choices) -> Bool {
+  match filler.blurb {
+    some(blurb) => not choices.struck_out.has(blurb.title)
+      and if blurb.title == weather_title {
+        choices.has_weather
+      } else {
+        choices.has_advertisements
+      }
+    none => if filler.slot.kind == :guest_book {
+      choices.has_guest_book
+    } else {
+      filler.lines.is_empty()
+    }
+  }
+}
+
 // Returns each page's fillers.
 pub fn plug(
   pages: [Page],
@@ -40,11 +76,8 @@ pub fn plug(
   seed: Int,
 ) -> List<List<Filler>> {
   claim result.size == pages.size
-  claim every i, page in pages {
-    every filler in result[i] {
-      page.grid.is_free(page.taken + seats_on(page.number, seats), filler.slot.rect)
-    }
-  }
+  claim are_in_holes(result, seats, pages)
+  claim every fillers in result { keep_to(choices, fillers) }
 
   var rng = random.new(seed)
   var supply = Supply {
@@ -53,7 +86,9 @@ pub fn plug(
   }
 
   var plugged = List<List<Filler>>()
-  for page in pages {
+  for i, page in pages {
+    invariant plugged.size == i and are_in_holes(plugged, seats, pages[..i])
+
     (greetings, frame) = (seats_on(page.number, seats), front.for_page(page.number))
     plugged.push(plug_page(page, greetings, frame, era, choices, edit supply))
   }
@@ -66,6 +101,8 @@ data Supply { weather: Blurb?, advertisements: List<Blurb>, used: Size = 0 }
 // A blurb that can't be printed still has its turn, and a spare from the end stands in for it. So
 // striking one out leaves the others where they were.
 fn Supply.next(edit self, suits_weather: Bool, choices: Choices, on_page: [Filler]) -> Blurb? {
+  claim if result is some(blurb) { may_print(blurb, choices, on_page) }
+
   due = @next_in_turn(suits_weather)
   if may_print(due, choices, on_page) { return due }
   @advertisements.last_where(spare => may_print(spare, choices, on_page))
@@ -93,6 +130,7 @@ fn plug_page(
   edit supply: Supply,
 ) -> List<Filler> {
   claim every filler in result { page.grid.is_free(page.taken + greetings, filler.slot.rect) }
+  claim keep_to(choices, result)
 
   taken = page.taken + greetings
   open = slots(page.grid, taken, choices.has_guest_book)

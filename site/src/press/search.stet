@@ -22,6 +22,7 @@ pub fn lay_out(front: Page, inside: Grid, seed: Int) -> List<Page> {
   claim result.size > 0 and grew_from(result[0], front)
   claim every i, page in result { page.number == i + 1 }
   claim every page in result { is_full(page) and page.needs.value == needs }
+  claim not result[result.size - 1].has_waiting_story()
   claim follow_on(result) and every i in 1..result.size { result[i].grid == inside }
   claim every story in 0..needs.size {
     items_of(story, result.flat_map(page => page.blocks)) == needs[story].items()
@@ -53,7 +54,21 @@ pub fn lay_out(front: Page, inside: Grid, seed: Int) -> List<Page> {
 }
 
 // Adds pages with no news on them, until there are `count`.
-pub fn with_spare_pages(take pages: List<Page>, inside: Grid, count: Int) -> List<Page> {
+pub fn with_spare_pages(news: [Page], inside: Grid, count: Int) -> List<Page> {
+  proved require news.size > 0 and not news[news.size - 1].has_waiting_story()
+  proved require follow_on(news)
+    and every i, page in news { page.number == i + 1 and is_full(page) }
+  claim result.size == max(news.size, count) and news.is_prefix_of(result)
+  claim follow_on(result) and every i, page in result { page.number == i + 1 and is_full(page) }
+  claim every i in news.size..result.size {
+    result[i].grid == inside
+      and result[i].needs == news[news.size - 1].needs
+      and result[i].taken.is_empty()
+  }
+
+  claim result.flat_map(page => page.blocks) == news.flat_map(page => page.blocks)
+
+  var pages: List<Page> = news
   while pages.size < count { pages.push(pages[pages.size - 1].next(inside)) }
   pages
 }

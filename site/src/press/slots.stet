@@ -12,6 +12,7 @@ const usual_box = 9
 
 pub fn slots(grid: Grid, taken: [Rect], has_guest_book: Bool) -> List<Slot> {
   claim every slot in result { grid.is_free(taken, slot.rect) }
+  claim every slot in result { has_guest_book or slot.kind != :guest_book }
 
   book = guest_book(grid, taken)
   var found = List<Slot>()
@@ -57,7 +58,7 @@ fn guest_book(grid: Grid, taken: [Rect]) -> List<Rect> {
 
 fn divide(hole: Rect) -> List<Slot> {
   require hole.span > 0 and hole.height > 0
-  claim every slot in result { is_within(slot.rect, hole) }
+  claim every slot in result { is_within(slot.rect, hole) and slot.kind != :guest_book }
 
   if hole.height < shallowest_box { [Slot { kind: :strip, rect: hole }] } else { boxes(hole) }
 }
