@@ -8,7 +8,7 @@ import ./head { are_modest, needs_of }
 import ./manuscript { Manuscript, all_words, is_copy_of }
 import ./need { Need }
 import ./page { Block, Page, could_hold_lead, is_full, items_of }
-import ./paper { Dials, Greeting, Paper, Pin, Story, story_reading }
+import ./paper { Choices, Dials, Greeting, Paper, Pin, Story, story_reading }
 import ./piece { Piece, has_headline_size, headline_of, pour, words_of }
 import ./pins { pinned_front }
 import ./search { follow_on, lay_out, with_spare_pages }
@@ -398,4 +398,13 @@ pub fn Edition.pin_for(self, id: Int) -> Pin? {
   block = (try pieces.first()).block
   if block.page > 1 { return none }
   Pin { id, rect: block.rect, grid: @frame.grid(), is_whole: pieces.size == 1 }
+}
+
+// The choices of fillers, which include what's struck out, move no story and no greeting.
+pub proof fn choices_move_nothing(paper: Paper, choices: Choices) {
+  claim if compose(paper) returns before {
+    if compose(Paper { ..paper, choices }) returns after {
+      after.articles == before.articles and after.greetings == before.greetings
+    }
+  }
 }
