@@ -3,13 +3,14 @@ import browser
 import codec
 import ../press/paper { Shape, shape_of }
 
-// This is about 250 dots an inch, for a lead story's picture on A4.
-const longest_side = 1100.0
+// These are about 250 dots an inch on A4, for a lead story's picture and for a greeting's.
+pub const story_side = 1100.0
+pub const greeting_side = 750.0
 
 pub data Photo { address: Text, shape: Shape }
 
 // Returns none if the browser can't read the file as a picture.
-pub fn shrink(file: File) -> Photo? {
+pub fn shrink(file: File, longest_side: F64) -> Photo? {
   bytes = try await Files.read_bytes(file)
   bitmap = await window.create_image_bitmap(Blob([Uint8Array(bytes)])) catch _ { return none }
   scale = min(longest_side / F64(max(bitmap.width, bitmap.height)), 1.0)

@@ -45,7 +45,8 @@ fn attach(edit paper: Paper, owner: Owner, key: Str, shape: Shape) {
 action add_photo(owner: Owner, file: File) {
   queue if running
 
-  photo = await photos.shrink(file) else return toasts.show(
+  side = if owner is :story(_) { photos.story_side } else { photos.greeting_side }
+  photo = await photos.shrink(file, side) else return toasts.show(
     "That file couldn’t be read as a picture. Try a JPEG or a PNG.",
     kind: :error,
   )
