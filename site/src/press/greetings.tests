@@ -12,6 +12,7 @@ import ./frame { Frame }
 import ./ink { extent }
 import ./paper { Dials, Emblem, Era, Greeting, Message, Paper, Snapshot }
 import ./printing { PrintedLine, Role }
+import ./reader { unbroken }
 import ./room { deepest, filled_on, line_count }
 import ./words { spell }
 
@@ -26,6 +27,7 @@ pub fn check_greetings(paper: Paper, edition: Edition) {
     printed = edition.greetings[i]
     check_words(greeting, printed)
     check_type(printed, edition)
+    check_cuts(printed, edition.frame)
     check_box(greeting, printed)
     for span in 1..=edition.frame.columns {
       rows = rows_needed(greeting, printed, span, edition.frame)
@@ -70,6 +72,21 @@ fn check_type(printed: PrintedGreeting, edition: Edition) {
       article.pieces[0].lines.first_where(line => line.look.role == :headline) else continue
     expect title.look.size <= headline.look.size
     expect capital_height(title) <= capital_height(headline)
+  }
+}
+
+// A line only ends between two letters if the word, or its part between hyphens, is too wide for
+// any.
+fn check_cuts(printed: PrintedGreeting, frame: Frame) {
+  lines = printed.contents.lines
+  texts = lines.map(line => spell(line.words))
+  for i, line in lines {
+    if unbroken(texts[i]).last() == "" { continue }
+
+    before = unbroken(texts[..=i].join("")).last() else ""
+    after = unbroken(texts[i + 1..].join("")).first() else ""
+    width = line.look.font.width(before + after) * line.look.size / 1000
+    expect width + 2 > printed.area.width - 2 * (frame.text_size * 3 / 4)
   }
 }
 

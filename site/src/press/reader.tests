@@ -119,7 +119,7 @@ pub fn check_cuts(edition: Edition) {
 }
 
 // The stretches of a text that a reader doesn't expect to see broken.
-fn unbroken(text: Str) -> List<Text> {
+pub fn unbroken(text: Str) -> List<Text> {
   var stretches: List<Text> = [""]
   for char in text.chars {
     if char != ' ' { stretches[stretches.size - 1].push_char(char) }
