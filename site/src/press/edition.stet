@@ -75,6 +75,7 @@ pub type Edition {
   }
   // The same goes for a greeting, which no filler overlaps.
   claim every it in @greetings { is_in_a_hole(it.seat, @fillers, @pages) }
+  claim every it in @greetings { is_left_over(@pages[it.seat.page - 1], it.seat.rect) }
   // No greeting waits while it would fit space that neither a story nor an earlier greeting has.
   claim are_seated_fairly(@greetings, @pages, @frame)
   claim are_sized(@greetings, @frame.text_size, @articles.map(article => article.headline_size))
@@ -91,9 +92,8 @@ pub type Edition {
   }
 
 spec fn is_in_a_hole(seat: Seat, fillers: [List<Filler>], pages: [Page]) -> Bool {
-  opaque
   1 <= seat.page <= pages.size
-    and is_left_over(pages[seat.page - 1], seat.rect)
+    and pages[seat.page - 1].grid.is_free(pages[seat.page - 1].taken, seat.rect)
     and every filler in fillers[seat.page - 1] { are_apart(seat.rect, filler.slot.rect) }
 }
 
@@ -188,7 +188,10 @@ fn make_edition(stories: [Manuscript], paper: Paper, frame: Frame) -> Edition {
   proof pinned_blocks_come_first(articles, front.blocks, pages)
   fillers = plug(pages, seats, frame, paper.dials.era, paper.choices, paper.shuffle)
   proof fillers_are_left_over(fillers, seats, pages)
-  proof greetings_are_left_over(greetings, fillers, news, pages, frame)
+  proof greetings_are_in_holes(greetings, fillers, news, pages, frame)
+  prove every it in greetings { is_left_over(pages[it.seat.page - 1], it.seat.rect) } by {
+    free_is_left_over(pages[it.seat.page - 1], it.seat.rect)
+  }
 
   Edition {
     frame,
@@ -279,7 +282,7 @@ proof fn fillers_are_left_over(fillers: [List<Filler>], seats: [Seat], pages: [P
 }
 
 // The greetings were seated among the pages of news, to which only empty ones have been added.
-proof fn greetings_are_left_over(
+proof fn greetings_are_in_holes(
   greetings: [PrintedGreeting],
   fillers: [List<Filler>],
   news: [Page],
@@ -290,16 +293,12 @@ proof fn greetings_are_left_over(
   require every it in greetings { it.seat.page <= pages.size }
   require every number: Int { news_on(number, pages) == news_on(number, news) }
   require every i, page in pages {
-    is_full(page) and page.number == i + 1 and page.grid == frame.for_page(i + 1).grid()
+    page.number == i + 1 and page.grid == frame.for_page(i + 1).grid()
   }
 
   require fillers.size == pages.size and are_in_holes(fillers, greetings.map(it => it.seat), pages)
   claim are_seated_fairly(greetings, pages, frame)
   claim every it in greetings { is_in_a_hole(it.seat, fillers, pages) }
-
-  prove every it in greetings { is_in_a_hole(it.seat, fillers, pages) } by {
-    free_is_left_over(pages[it.seat.page - 1], it.seat.rect)
-  }
 }
 
 // This holds of any free rectangle, such as the lower end of a tall hole, and not just of a

@@ -32,13 +32,16 @@ const stars = "* * *"
 
 // No filler has space that a story or a greeting has.
 pub spec fn are_in_holes(fillers: [List<Filler>], seats: [Seat], pages: [Page]) -> Bool {
+  opaque
   every i, page in pages {
-    every filler in fillers[i] {
-      page.grid.is_free(page.taken, filler.slot.rect) and every seat in seats {
-        seat.page != page.number or are_apart(seat.rect, filler.slot.rect)
-      }
-    }
+    every filler in fillers[i] { is_vacant(filler.slot.rect, seats, page) }
   }
+}
+
+spec fn is_vacant(rect: Rect, seats: [Seat], page: Page) -> Bool {
+  opaque
+  page.grid.is_free(page.taken, rect)
+    and every seat in seats { seat.page != page.number or are_apart(seat.rect, rect) }
 }
 
 // Nothing on a page is struck out or switched off, and nothing is there twice.
@@ -86,11 +89,8 @@ pub fn plug(
   }
 
   var plugged = List<List<Filler>>()
-  for i, page in pages {
-    invariant plugged.size == i and are_in_holes(plugged, seats, pages[..i])
-
-    (greetings, frame) = (seats_on(page.number, seats), front.for_page(page.number))
-    plugged.push(plug_page(page, greetings, frame, era, choices, edit supply))
+  for page in pages {
+    plugged.push(plug_page(page, seats, front.for_page(page.number), era, choices, edit supply))
   }
 
   plugged
@@ -123,16 +123,16 @@ const weather_rows = 7
 
 fn plug_page(
   page: Page,
-  greetings: [Rect],
+  seats: [Seat],
   frame: Frame,
   era: Era,
   choices: Choices,
   edit supply: Supply,
 ) -> List<Filler> {
-  claim every filler in result { page.grid.is_free(page.taken + greetings, filler.slot.rect) }
+  claim every filler in result { is_vacant(filler.slot.rect, seats, page) }
   claim keep_to(choices, result)
 
-  taken = page.taken + greetings
+  taken = page.taken + seats_on(page.number, seats)
   open = slots(page.grid, taken, choices.has_guest_book)
 
   // Greetings take the turns of the advertisements that they displace, so that the rest stay.
@@ -140,6 +140,9 @@ fn plug_page(
   best_rows = min(open.map(slot => slot.rect.height).max() else 0, weather_rows)
   var fillers = List<Filler>()
   for slot in open {
+    // Each blurb is tested against the choices and the page so far.
+    invariant keep_to(choices, fillers)
+
     area = frame.area(slot.rect)
     if slot.kind == :guest_book {
       lines = guest_book(choices.guest_book_title, area, frame, era)
