@@ -112,14 +112,50 @@ signature. One with no words and no photo isn't printed. Its message is the size
 text, and its title is never larger than any story's headline. Its photo is never dropped or
 stretched, but its emblem may be dropped for room.
 
+- *Proved:* whatever the dials and pins, each greeting that has a word or a photo gets one box, on
+  one of the paper's pages. Its lines, taken in turn, spell exactly the words that were typed. Just
+  the message's words are set as a message, at the size that was chosen for the text. Just the
+  title's are set as a title, in type no larger than any story's headline. A photo is given a place.
+- *Only tested:* that the lines and the picture fall inside the box and clear of each other, that a
+  photo keeps its shape and all of it shows, that a title's capitals are no taller than a
+  headline's, where a long word is cut, and that the SVG draws each line once, at its place.
+
 **Space goes to stories first, then to greetings, and then to what's invented.** Greetings are
 fillers, so the rule above holds of them. No greeting waits for a later page while it would fit
 space that's given to invented fillers, ornaments, or greetings lower in the list. Those left over
 go on further pages, even if the news has ended.
 
+A greeting fits a free rectangle, of any number of columns, that's as deep as all of these together,
+rounded up to whole lines of the stories' text. Its emblem doesn't count.
+
+| Part | The room that it needs |
+|-|-|
+| The box | A margin all round of three quarters of the text's size, and a third of a line above that |
+| A photo | Its height at the width inside the margins, but at most 50 mm, and a quarter of the text's size if there are words under it |
+| The title, each paragraph of the message, and the signature | As few lines as it goes in, each 1.2 times its size, and a fifth of its size under them |
+
+A title is 1.2 times the text's size, unless a headline is smaller, and a signature is 0.9 times. A
+word that's too wide for one column is cut into lengths that aren't, and a wider box joins them up.
+So a title, a message of two or three lines and a signature need seven or eight lines of one column.
+
+- *Proved:* a greeting's box is clear of the stories, the other greetings and the fillers, and no
+  waiting story fits it. The box is one that the greeting is reckoned to fit, and no earlier page
+  has such a rectangle that's clear of the stories and of the greetings higher in the list.
+- *Only tested:* that reckoning. A separate, plain model of the table above is held against each
+  tested paper. It's also only tested that any greeting fits an empty page, that no page is added
+  for nothing, and that greetings count toward the size of the text.
+
 **What's struck out or switched off is never printed,** and no advertisement appears twice on a
 page. A hole that nothing is left for gets a wordless ornament. These choices never move a story or
 a greeting.
+
+- *Proved:* no filler is given the weather or an advertisement that's struck out or switched off, or
+  one that another filler on its page has. There's no guest book while that's off, and any other
+  filler has no words. Two papers that differ only in these choices have the same stories and
+  greetings in the same places.
+- *Only tested:* that a filler prints what it was given, that there's only an ornament where the
+  advertisements have run out, °C, the guest book's title, and that the controls change just the
+  choices.
 
 **The lead story always begins on the front page.** The lead is the most important story that's
 printed. Where pins leave it no room they give way, the newest first, and no more of them than have
@@ -155,7 +191,8 @@ Putting a pin in or taking it out moves nothing.
   moves nothing. These are tried over generated runs of pinning, turning, ranking, rewriting and
   reshuffling.
 
-**Undo and saved copies give back what there was.** That covers photos, and where each story is.
+**Undo and saved copies give back what there was.** That covers photos, greetings, the choices of
+fillers, and where each story is.
 
 - *Only tested,* in a browser: over drawn runs of opening, removing, undoing and reloading, with
   photos that fill its store, and for each state that a pin can be saved in.
@@ -164,8 +201,8 @@ Putting a pin in or taking it out moves nothing.
 
 The proofs are about calls that return, and end at the `Edition` that's handed to the drawing code.
 That a layout is always found is only tested, on generated papers and on the widest headings
-allowed. The limits on a heading, a dial and a pin are checked at run time, as a saved paper is
-read. Balanced headlines are tested against trying every way to break them. Whether a page is
+allowed. The limits on a heading, a greeting, a dial and a pin are checked at run time, as a saved
+paper is read. Balanced headlines are tested against trying every way to break them. Whether a page is
 handsome was judged by eye.
 
 ## What was decided
@@ -202,10 +239,22 @@ handsome was judged by eye.
 - A lesser headline may be wider than a greater one.
 - Text under a picture is shared evenly among its columns if the last could otherwise be bare for
   seven lines, counting those beside the caption.
-- A hole too large for advertisements becomes a box for guests to sign.
+- A hole too large for advertisements becomes a box for guests to sign. If that's switched off, the
+  hole gets advertisements until they run out, and the dials don't say that there's room to spare.
+  A long title shrinks to the depth of the usual one.
+- Stories are laid out first, without regard to greetings. Each greeting then takes the highest
+  place for its smallest box, on the first page that has room. If it can, it has one that holds its
+  emblem, cuts no word and leaves its photo 15 mm high. It takes up to three spare lines under it.
+- A message keeps its line breaks if it has eight paragraphs or fewer. Otherwise it's run together.
+- A greeting's title shrinks by up to a third if that keeps a word whole in one column.
+- A greeting's photo isn't cropped, so a tall one is narrower than its box.
+- Another advertisement stands in for one that's struck out, and the rest stay. One may appear again
+  on another page. A strip that only has room for stars can't be clicked.
+- **Bring back all that's struck out** brings back the weather if it was struck out, but not if its
+  switch was used. It leaves any greeting that **Make it ours** added.
 - Widths are known for Latin letters and estimated for others. Right-to-left text isn't catered for.
-- Photos are shrunk, since a browser gives the page only about 5 MB. Ones that are no longer used
-  make way for new ones, and are kept in memory for Undo.
+- Photos are shrunk, a greeting's more than a story's, since a browser gives the page only about
+  5 MB. Ones that are no longer used make way for new ones, and are kept in memory for Undo.
 
 ## The code
 
@@ -220,8 +269,8 @@ The search makes 160 quick drafts of the front page and keeps the one with the f
 needs no proof, because each block goes through `Page.place`, which also keeps room for the lead,
 and each page ends in `Page.fill_up`.
 
-The tests in edition.tests put their papers through reader.tests, ink.tests and room.tests, which
-judge an edition from the outside.
+The tests in edition.tests put their papers through reader.tests, ink.tests, room.tests,
+greetings.tests and choices.tests, which judge an edition from the outside.
 
 The page uses Stet's look, icons, sortable list, undo, dialog, tabs, menus, toasts, tooltips,
 shortcuts and file button. It leaves out extra/zoomable, which shows one picture in a frame and
