@@ -202,8 +202,8 @@ fillers, and where each story is.
 The proofs are about calls that return, and end at the `Edition` that's handed to the drawing code.
 That a layout is always found is only tested, on generated papers and on the widest headings
 allowed. The limits on a heading, a greeting, a dial and a pin are checked at run time, as a saved
-paper is read. Balanced headlines are tested against trying every way to break them. Whether a page is
-handsome was judged by eye.
+paper is read. Balanced headlines are tested against trying every way to break them. Whether a page
+is handsome was judged by eye.
 
 ## What was decided
 
@@ -248,8 +248,8 @@ handsome was judged by eye.
 - A message keeps its line breaks if it has eight paragraphs or fewer. Otherwise it's run together.
 - A greeting's title shrinks by up to a third if that keeps a word whole in one column.
 - A greeting's photo isn't cropped, so a tall one is narrower than its box.
-- Another advertisement stands in for one that's struck out, and the rest stay. One may appear again
-  on another page. A strip that only has room for stars can't be clicked.
+- A spare advertisement stands in for one that's struck out, so that the others needn't move. One
+  may appear again on another page. A strip that only has room for stars can't be clicked.
 - **Bring back all that's struck out** brings back the weather if it was struck out, but not if its
   switch was used. It leaves any greeting that **Make it ours** added.
 - Widths are known for Latin letters and estimated for others. Right-to-left text isn't catered for.
