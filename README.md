@@ -16,7 +16,7 @@ It's written in Stet, whose pages are experimental, and it has only been tried i
    advertisement or the weather, or Tab to it, to **Strike out** or **Make it ours**. The switches
    for the invented fillers are under the greetings.
 3. Turn the dials: how loudly the headlines shout (1 to 11), the period (1888 to 2020) and the
-   columns (2 to 6).
+   columns (2 to 6). A story follows the Headlines dial unless its form gives it a **Loudness**.
 4. **Pin** the stories that you like where they are, and **Reshuffle** the rest.
 5. **Print** on A4 or US Letter, or to a PDF.
 
@@ -28,7 +28,8 @@ until you reload or change the paper in another tab. Each visit to a field is on
 offer to save a copy of it first. Cancel or Escape changes nothing, photos included, and Undo takes
 back a replacement. They always ask if the paper has a greeting. Otherwise they don't if it has no
 stories, or if its stories and masthead are just the sample's, whatever its dials, pins and choices
-of fillers. A file that isn't a paper is refused without asking.
+of fillers. A story with a Loudness is no longer just the sample's. A file that isn't a paper is
+refused without asking.
 
 Greetings, their photos and the choices of fillers belong to the paper. A blank paper and the sample
 have no greetings and every choice as at first, and pasting news leaves them alone.
@@ -73,6 +74,16 @@ width of the letters or the block.
   headline, and no others, are set as a headline, and all at their story's size. No story is given a
   face with taller capitals than one above it, going by the table of heights in faces.stet.
 - *Only tested:* that each line is set in its story's face, and that the SVG draws it at its size.
+
+**A story with a Loudness asks for the headline that it would at that stop of the Headlines dial:**
+its size, face and capitals, and for the lead, its width and color. The rule above still holds, so a
+loud story gets no larger than those above it, and a quiet one holds down those below it. The dial
+sets the masthead and the stories that follow it, and Period and Columns apply to all.
+
+**A story's number changes only when you change it.** The list shows it, as in "Loudness 9". It's
+saved and undone with its story, and to a pin, changing it is like turning a dial. New and pasted
+stories follow the dial, as do the sample's and those of older papers. A file with a number outside
+1 to 11 is refused.
 
 **No Latin letter, accent, punctuation mark or emoji of a headline touches another line,** or
 reaches above its block. A headline is set tight unless its tallest and its deepest letter could
