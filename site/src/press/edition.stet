@@ -175,7 +175,7 @@ fn make_edition(stories: [Manuscript], paper: Paper, frame: Frame) -> Edition {
   claim prints_all(result.greetings, paper.greetings)
   claim every fillers in result.fillers { keep_to(paper.choices, fillers) }
 
-  galleys = set_all(stories, paper.dials, frame)
+  galleys = set_all(stories, frame)
   needs = needs_of(galleys, frame)
   front = pinned_front(paper.pins_in_force, stories, needs, frame.grid())
   inside = frame.for_page(2).grid()
@@ -368,7 +368,7 @@ fn choose_frame(stories: [Story], greetings: [Greeting], dials: Dials) -> Frame 
   var high = min(frame.width_of(1) / 11, largest_text), low = min(smallest_text, high)
   while low < high {
     frame.text_size = (low + high + 1) / 2
-    galleys = set_all(manuscripts(stories, dials, frame), dials, frame)
+    galleys = set_all(manuscripts(stories, dials, frame), frame)
     front = Page.front(frame.grid(), needs_of(galleys, frame))
     area = front.needs.sum(need => need.usual_area())
       + set_cards(greetings, galleys, dials.era, frame).sum(card => card.usual_area(frame))

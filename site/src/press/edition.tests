@@ -9,7 +9,7 @@ import ./frame { Area, page_width }
 import ./greetings { check_greetings }
 import ./grid { Grid }
 import ./ink { check_ink, ink, moved, overlap, pieces_on }
-import ./paper { Era, Heading, Picture, Shape }
+import ./paper { Era, Heading, Loudness, Picture, Shape }
 import ./printing { PrintedLine, Role }
 import ./reader { check_cuts, check_reading }
 import ./room { check_room, filled_on }
@@ -300,6 +300,7 @@ type Step =
   | toggle_pin(Id)
   | reshuffle
   | turn(Dials)
+  | set_loudness(Id, Loudness?)
   | make_lead(Id)
   | rewrite(Id, Length, UsualShape?)
   | erase(Id)
@@ -315,6 +316,7 @@ fn take_step(edit paper: Paper, step: Step, shown: Edition) {
     }
     :reshuffle => editing.reshuffle(edit it, shown, it.shuffle + 1)
     :turn(dials) => it.dials = dials
+    :set_loudness(id, loudness) => editing.revise(edit it, id, story => story.loudness = loudness)
     :make_lead(id) => editing.move_to(edit it, id, 0)
     :rewrite(id, length, size) => editing.revise(edit it, id, story => {
       story.body = numbered("w", length)

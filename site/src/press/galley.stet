@@ -2,10 +2,9 @@
 // equally wide, so its text is broken into lines just once. Its head depends on its block's width.
 import ./faces { em }
 import ./frame { Frame }
-import ./headlines { Spacing, spacing_for }
+import ./headlines { Spacing, Wish, spacing_for }
 import ./lines { words_in, wrap }
 import ./manuscript { Manuscript, caption_font, text_font, widest_heading_word }
-import ./paper { Dials }
 import ./printing { Look }
 import ./style
 import ./words { Word, spell, width_of }
@@ -32,7 +31,7 @@ pub type Galley {
   claim every line in @lines { line.look.role != :headline }
 
 // Sets the stories, which come in order of importance.
-pub fn set_all(stories: [Manuscript], dials: Dials, frame: Frame) -> List<Galley> {
+pub fn set_all(stories: [Manuscript], frame: Frame) -> List<Galley> {
   claim result.map(galley => galley.story) == stories
   claim every lesser in 0..result.size {
     every greater in 0..lesser {
@@ -43,35 +42,49 @@ pub fn set_all(stories: [Manuscript], dials: Dials, frame: Frame) -> List<Galley
   // Nor does a lesser headline look the larger by being in a face with taller letters.
   claim every lesser in 0..result.size {
     every greater in 0..lesser {
-      result[lesser].headline.font.face.capital_height
-        <= result[greater].headline.font.face.capital_height
+      capitals_of(result[lesser].headline) <= capitals_of(result[greater].headline)
     }
   }
 
-  wishes = List.filled_by(stories.size, rank => wished_size(stories[rank], rank, dials, frame))
+  // Of two stories that have the same dials, the lesser isn't even given such a face.
+  claim every lesser in 0..result.size {
+    every greater in 0..lesser {
+      stories[lesser].dials != stories[greater].dials
+        or result[lesser].headline.font.face.capital_height
+          <= result[greater].headline.font.face.capital_height
+    }
+  }
+
+  wishes = List.filled_by(stories.size, rank => Wish {
+    size: wished_size(stories[rank], rank, frame),
+    face: style.headline_font(stories[rank].dials, rank).face,
+  })
+
   sizes = headlines.in_order_of_rank(wishes)
-  List.filled_by(stories.size, rank => Galley(stories[rank], rank, sizes[rank], dials, frame))
+  List.filled_by(stories.size, rank => Galley(stories[rank], rank, sizes[rank], frame))
 }
+
+spec fn capitals_of(look: Look) -> Int { look.size * look.font.face.capital_height }
 
 // A headline is sized for the narrowest block in which it would take about two lines. A very
 // long word gets a wider block, or it would shrink this headline and the lesser ones for nothing.
-fn wished_size(story: Manuscript, rank: Int, dials: Dials, frame: Frame) -> Int {
-  target = style.headline_target(dials, rank, frame.text_size)
+fn wished_size(story: Manuscript, rank: Int, frame: Frame) -> Int {
+  target = style.headline_target(story.dials, rank, frame.text_size)
   width = width_of(story.headline) * target / em
   long_word = story.headline.map(word => word.width).filter(it => it > widest_heading_word).max()
   wanted = max((5 * width).ceil_div(12), (long_word else 0) * target / em)
-  var span = style.least_span(dials, rank)
+  var span = style.least_span(story.dials, rank)
   while span < frame.columns and frame.width_of(span) < wanted { span += 1 }
   headlines.size_to_fill(story.headline, frame.width_of(span), target)
 }
 
-fn Galley.new(story: Manuscript, rank: Int, size: Int, dials: Dials, frame: Frame) -> Galley {
+fn Galley.new(story: Manuscript, rank: Int, size: Int, frame: Frame) -> Galley {
   claim result.story == story and result.headline.size == size
-  claim result.headline.font == style.headline_font(dials, rank)
+  claim result.headline.font == style.headline_font(story.dials, rank)
 
-  period = style.period(dials.era)
+  period = style.period(story.dials.era)
   (align, text_size) = (period.headline_align, frame.text_size)
-  font = style.headline_font(dials, rank)
+  font = style.headline_font(story.dials, rank)
   subheading_size = min(text_size * 9 / 8 + size / 14, size * 3 / 4)
   byline = Look { role: :byline, font: period.label, size: text_size * 3 / 4, align }
   text = Look { role: :text, font: text_font, size: text_size, align: period.text_align }
@@ -86,7 +99,7 @@ fn Galley.new(story: Manuscript, rank: Int, size: Int, dials: Dials, frame: Fram
     subheading: Look { role: :subheading, font: period.subheading, size: subheading_size, align },
     caption: Look { role: :caption, font: caption_font, size: text_size * 9 / 10, align },
     lines,
-    least_span: min(style.least_span(dials, rank), columns_filled),
+    least_span: min(style.least_span(story.dials, rank), columns_filled),
     picture_width: if rank == 0 { 1000 } else { 560 },
   }
 }

@@ -1,5 +1,5 @@
 import ./head { need_of }
-import ./paper { Story }
+import ./paper { Dials, Story }
 import ./words { spell }
 
 const five_columns = Frame { columns: 5, text_size: 30 }
@@ -7,7 +7,7 @@ const five_columns = Frame { columns: 5, text_size: 30 }
 fn galleys(stories: [Story], dials: Dials) -> List<Galley> {
   measured =
     List.filled_by(stories.size, rank => Manuscript(stories[rank], rank, dials, five_columns))
-  set_all(measured, dials, five_columns)
+  set_all(measured, five_columns)
 }
 
 test "the byline comes first, and each paragraph after the first is indented" {

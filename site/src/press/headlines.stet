@@ -1,5 +1,5 @@
 // Chooses the size of each headline, and the spacing of its lines.
-import ./faces { Reach, em }
+import ./faces { Face, Reach, em }
 import ./lines { balance, widest }
 import ./words { Word, width_of }
 
@@ -8,20 +8,43 @@ pub const most_lines = 3
 // A headline's size, times its count of lines, is no more than this.
 const tallest = 780
 
-// Each headline gets the size that it asks for, unless a more important one is smaller than that.
-pub fn in_order_of_rank(wishes: [Int]) -> List<Int> {
+pub data Wish { size: Int, face: Face }
+
+// Each headline gets the size that it asks for, unless a more important one would then be smaller,
+// or have shorter capitals. If so, it shrinks no more than it has to.
+pub fn in_order_of_rank(wishes: [Wish]) -> List<Int> {
   claim result.size == wishes.size
   claim every lesser in 0..result.size {
     every greater in 0..lesser { result[lesser] <= result[greater] }
   }
 
-  claim every rank in 0..result.size { result[rank] <= wishes[rank] }
+  claim every lesser in 0..result.size {
+    every greater in 0..lesser {
+      result[lesser] * wishes[lesser].face.capital_height
+        <= result[greater] * wishes[greater].face.capital_height
+    }
+  }
+
+  claim every rank in 0..result.size { result[rank] <= wishes[rank].size }
   claim every rank in 0..result.size {
-    result[rank] == wishes[rank] or (rank > 0 and result[rank] == result[rank - 1])
+    result[rank] == wishes[rank].size
+      or (rank > 0 and result[rank] == result[rank - 1])
+      or (rank > 0
+        and (result[rank] + 1) * wishes[rank].face.capital_height
+          > result[rank - 1] * wishes[rank - 1].face.capital_height)
   }
 
   var sizes = List<Int>()
-  for wish in wishes { sizes.push(min(wish, sizes.last() else wish)) }
+  for rank, wish in wishes {
+    var size = wish.size
+    if sizes.last() is some(above) {
+      as_tall = above * wishes[rank - 1].face.capital_height / wish.face.capital_height
+      size = min(size, min(above, as_tall))
+    }
+
+    sizes.push(size)
+  }
+
   sizes
 }
 

@@ -3,7 +3,18 @@ fn words_of_width(widths: [Int]) -> List<Word> {
 }
 
 expect in_order_of_rank([]).is_empty()
-expect in_order_of_rank([90, 120, 60, 60, 70, 40]) == [90, 90, 60, 60, 60, 40]
+
+expect in_order_of_rank([90, 120, 60, 60, 70, 40].map(size => Wish { size, face: :serif }))
+  == [90, 90, 60, 60, 60, 40]
+
+test "a face with taller capitals only shrinks if they'd be taller than those above" {
+  // At a size of 100 the serif's capitals are 65.5 tall. The poster's are 64.9 at 89, and 65.6
+  // at 90.
+  for (size, given) in [(80, 80), (89, 89), (90, 89), (200, 89)] {
+    serif = Wish { size: 100, face: :serif }
+    expect in_order_of_rank([serif, Wish { size, face: :poster }, serif]) == [100, given, given]
+  }
+}
 
 test "a headline takes whichever count of lines is nearest to its target size" {
   // These are 10 ems wide in one line, 6.5 in two and 3 in three.

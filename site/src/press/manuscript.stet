@@ -17,6 +17,8 @@ const longest_whole = 35
 
 pub data Manuscript {
   id: Int,
+  // These are the paper's, but with Headlines at the story's own number if it has one.
+  dials: Dials,
   headline: List<Word>,
   subheading: List<Word>,
   picture_shape: Shape?,
@@ -42,14 +44,16 @@ pub spec fn is_copy_of(measured: Manuscript, story: Story) -> Bool {
     and spelling(measured.headline) == reading(story.headline)
 }
 
-pub fn Manuscript.new(story: Story, rank: Int, dials: Dials, frame: Frame) -> Manuscript {
+pub fn Manuscript.new(story: Story, rank: Int, paper_dials: Dials, frame: Frame) -> Manuscript {
   claim is_copy_of(result, story)
 
   proof nothing_reads_empty()
+  dials = Dials { ..paper_dials, loudness: story.loudness else paper_dials.loudness }
   (fonts, headline_font) = (style.period(dials.era), style.headline_font(dials, rank))
   widest_word = frame.width_of(1) * em / frame.text_size - em
   Manuscript {
     id: story.id,
+    dials,
     headline: measure(
       story.headline,
       headline_font,

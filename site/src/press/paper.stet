@@ -32,6 +32,8 @@ pub data Story {
   byline: Heading = "",
   body: Text = "",
   picture: Picture? = none,
+  // With none, the story follows the Headlines dial.
+  loudness: Loudness? = none,
 }
 
 pub type Emblem =

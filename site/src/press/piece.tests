@@ -10,7 +10,7 @@ const front = Frame { columns: 4, text_size: 30 }
 fn poured(blocks: [Block], body: Str = "a\nb\nc\nd\ne\nf") -> List<Piece> {
   dials = Dials { loudness: 1 }
   story = Story { id: 1, headline: "Cat Found", body }
-  galley = set_all([Manuscript(story, 0, dials, front)], dials, front).first() else panic("lost")
+  galley = set_all([Manuscript(story, 0, dials, front)], front).first() else panic("lost")
   if blocks.sum(block => block.items) != galley.lines.size + 1 { panic("the blocks don't add up") }
   pour(galley, need_of(galley, front), blocks, front, "A")
 }

@@ -1,4 +1,5 @@
 import ./need { Head }
+import ./paper { Dials }
 
 const six = Grid { columns: 6, rows: 60 }
 
@@ -42,6 +43,7 @@ test "a pin gives way to an older one, and lets go if there's no room" {
 fn manuscript(id: Int) -> Manuscript {
   Manuscript {
     id,
+    dials: Dials {},
     headline: [],
     subheading: [],
     picture_shape: none,

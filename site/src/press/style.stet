@@ -85,7 +85,7 @@ pub fn period(era: Era) -> Period {
 }
 
 // As the dial turns, capitals and then the loud face spread down from the lead story. So a lesser
-// headline never looks the larger by being the only one in capitals.
+// headline is never the only one in capitals, unless a story has been given its own loudness.
 pub fn headline_font(dials: Dials, rank: Int) -> Font {
   fonts = period(dials.era)
   font = if rank < dials.loudness - 7 {
