@@ -40,7 +40,7 @@
   .writing-line { stroke: var(--ink); stroke-width: 2; stroke-dasharray: 2 8 }
   .emblem svg { width: 24px; height: 24px; stroke-width: 1.3; color: var(--spot) }
 
-  &.is-loud .is-lead .as-headline { fill: var(--spot) }
+  .is-loud-lead .as-headline { fill: var(--spot) }
 
   &.is-loud .flash {
     .box { fill: var(--spot); stroke: none }
@@ -49,7 +49,7 @@
 }
 
 .era-victorian { --ink: #2b2015; --stock: #efe2c2; --film: sepia(1) saturate(0.6) }
-.era-jazz_age.is-loud { --spot: #a8281e }
+.era-jazz_age.is-loud, .era-jazz_age .is-loud-lead { --spot: #a8281e }
 .era-postwar .column-rule, .era-tabloid .column-rule, .era-modern .column-rule { display: none }
 .era-postwar { --stock: #f4f1e8; --spot: #b3261e }
 
@@ -59,7 +59,7 @@
   --spot: #d8161d;
   --film: saturate(1.2);
 
-  &.is-loud .is-lead .as-headline { fill: var(--ink) }
+  .is-loud-lead .as-headline { fill: var(--ink) }
   .nameplate .box { fill: var(--spot) }
   .nameplate text, .dateline text { fill: white }
   .dateline .box { fill: var(--ink) }
@@ -71,7 +71,7 @@
   --spot: #14507e;
   --film: none;
 
-  &.is-loud .is-lead .as-headline { fill: var(--ink) }
+  .is-loud-lead .as-headline { fill: var(--ink) }
   .nameplate text, .as-byline { fill: var(--spot) }
   .as-subheading { fill: #4b5158 }
   .ear .box { stroke: none }

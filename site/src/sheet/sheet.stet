@@ -1,17 +1,20 @@
 // Draws one page of an edition.
 import ../press/edition { Edition }
 import ../press/frame { sheet_height, sheet_width }
-import ../press/paper { Paper }
+import ../press/paper { Dials, Paper }
 import ./album
 import ./blocks { FillerBox, GreetingBox, StoryPiece }
 import ./tops { FrontTop, InsideTop }
+
+// This is loud enough for color, in the masthead's corner or the lead's headline.
+fn is_loud(dials: Dials) -> Bool { dials.loudness > 7 }
 
 pub view Sheet(edition: Edition, index: Size, paper: Paper) {
   (number, masthead, dials) = (index + 1, paper.masthead, paper.dials)
 
   <svg
     class="sheet era-{dials.era.name} page-{number}"
-    class.is-loud={dials.loudness > 7}
+    class.is-loud={is_loud(dials)}
     viewBox="0 0 {sheet_width} {sheet_height}"
     role="group"
     aria-label="Page {number}"
@@ -28,7 +31,7 @@ pub view Sheet(edition: Edition, index: Size, paper: Paper) {
         if piece.block.page != number { continue }
         <g
           class="piece story-{article.story.id}"
-          class.is-lead={piece.block.story == 0}
+          class.is-loud-lead={piece.block.story == 0 and is_loud(article.story.dials)}
           transform="translate({piece.area.x} {piece.area.y})"
         >
           <StoryPiece

@@ -2,7 +2,8 @@ import test_tabs { BrowserTab, css, open_tab }
 import ../press/edition { compose }
 import ../press/fillers { Filler }
 import ../press/greetings { short_paper, tables, widest_greetings }
-import ../press/paper { Choices, Dials, Era }
+import ../press/loudness { sample_at }
+import ../press/paper { Choices, Dials, Era, Story }
 import ../press/piece { Piece }
 import ../press/printing { PrintedLine }
 import ../press/words { spell }
@@ -94,4 +95,21 @@ test "an ornament has no words, and keeps to its hole" {
     expect (box.width * scale - F64(area.width)).abs() < 8.0
     expect F64(area.y) < top and top + box.height * scale < F64(area.y + area.height + 8)
   }
+}
+
+test "the lead's color goes by its own number, and the masthead's by the dial" {
+  set_time_limit(120s)
+  (dial, number) = (each(7, 8), each(7, 8))
+  tab = open_paper(sample_at(dial, [(1, number), (2, 11)]))
+  expect tab.count(css(".sheet.page-1.is-loud")) == if dial == 8 { 1 } else { 0 }
+  expect tab.texts(css(".is-loud-lead .as-headline")).join(" ")
+    == if number == 8 { "Margaret Retires at Last" } else { "" }
+}
+
+test "a lead that follows the dial takes its color from that, and not from a blank story above" {
+  set_time_limit(120s)
+  (dial, number) = each((7, 11), (8, 1))
+  var paper = sample_at(dial, [])
+  paper.stories.insert(0, Story { id: 9, loudness: number })
+  expect (open_paper(paper).count(css(".story-1.is-loud-lead")) > 0) == (dial == 8)
 }
