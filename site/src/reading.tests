@@ -1,7 +1,9 @@
 // Helpers that read the drawn paper back, for the page tests.
 import json
 import test_tabs { BrowserTab, css, open_tab }
+import unicode
 import ./press/paper { Paper }
+import ./sample
 
 pub fn open_paper(paper: Paper) -> BrowserTab {
   tab = open_tab("/")
@@ -30,4 +32,13 @@ pub fn place_of(tab: BrowserTab, story: Int) -> Text {
 
 pub fn places(tab: BrowserTab, stories: [Int]) -> List<Text> {
   stories.map(story => place_of(tab, story))
+}
+
+// Every word of the sample is drawn once, and in order.
+pub fn check_sample_words(tab: BrowserTab) {
+  for story in sample.retirement().stories {
+    typed = "{story.headline} {story.subheading} {story.caption()} {story.byline} {story.body}"
+    drawn = tab.texts(css(".story-{story.id} text:not(.as-notice)")).join(" ")
+    expect unicode.words(drawn) == unicode.words(typed)
+  }
 }

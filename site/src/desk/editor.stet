@@ -2,7 +2,7 @@
 import icons { Icon }
 import widgets/toasts
 import ../press/editing
-import ../press/paper { Heading, Label, Masthead, Story, longest_heading, longest_label }
+import ../press/paper { Heading, Label, Loudness, Masthead, Story, longest_heading, longest_label }
 import ./picture_picker { PicturePicker }
 import ./stories
 import ./work
@@ -46,6 +46,10 @@ pub view StoryEditor(story: Story) {
       ></textarea>
     </label>
     <Importance id={story.id}/>
+    <LoudnessField
+      loudness={story.loudness}
+      on.choose={revise("loudness", Story { ..story, loudness: value })}
+    />
     <p class="muted">{stories.whereabouts(story.id)}</p>
     <PicturePicker story={story}/>
   </div>
@@ -76,6 +80,21 @@ view Importance(id: Int) {
       }
     </select>
   </label>
+}
+
+view LoudnessField(loudness: Loudness?, on.choose: Loudness?) {
+  <label>
+    "Loudness"
+    <select value={loudness} on.change={on.choose(value)}>
+      <option value="">"Follows the dial"</option>
+      for number in 1..=11 { <option value="{number}">"{number}"</option> }
+    </select>
+  </label>
+  if loudness is not none {
+    <small class="muted">
+      "This headline is never larger than those above it in the list, and those below it shrink if they must."
+    </small>
+  }
 }
 
 pub view MastheadEditor() {

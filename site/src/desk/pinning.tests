@@ -1,7 +1,5 @@
 import test_tabs { BrowserTab, css, open_tab }
-import unicode
-import ../reading { place_of, places }
-import ../sample
+import ../reading { check_sample_words, place_of, places }
 
 with test_tabs
 
@@ -115,11 +113,7 @@ test "pins that are older than the lead's own give way to it, and no word is los
   for story in reverse 1..=8 { tab.click(css("[data-story='{story}'] .tack")) }
   tab.type("Headlines", "10")
   expect begins_in_front(tab, 1)
-  for story in sample.retirement().stories {
-    typed = "{story.headline} {story.subheading} {story.caption()} {story.byline} {story.body}"
-    printed = tab.texts(css(".story-{story.id} text:not(.as-notice)")).join(" ")
-    expect unicode.words(printed) == unicode.words(typed)
-  }
+  check_sample_words(tab)
 }
 
 test "after a pin has given way, another moves nothing, and both hold through reshuffles" {

@@ -28,13 +28,16 @@ pub fn leave() {
   Window.focus("paste")
 }
 
+// A blank story that was left behind is used again, so that they don't pile up. One that was given
+// a loudness isn't, since it has to keep that, and a new story follows the dial.
+fn is_like_new(story: Story) -> Bool { story.is_blank() and story.loudness is none }
+
 fn write_another() {
-  // A blank story that was left behind is used again, so that they don't pile up.
-  if not work.current.stories.any(story => story.is_blank()) {
+  if not work.current.stories.any(is_like_new) {
     work.change(paper => editing.add(edit paper, Story { id: 0 }))
   }
 
-  if work.current.stories.last_where(story => story.is_blank()) is some(story) { open(story.id) }
+  if work.current.stories.last_where(is_like_new) is some(story) { open(story.id) }
 }
 
 pub fn title_of(story: Story) -> Text {
@@ -105,6 +108,7 @@ view StoryRow(story: Story) {
     <small class="muted">
       "{story.word_count().with_noun("word", "words")} · {whereabouts(story.id)}"
     </small>
+    if story.loudness is some(number) { <small class="muted">"Loudness {number}"</small> }
     if pinning.has_slipped(story.id) { <small class="warning">"No room for its pin"</small> }
   </button>
   <PinButton class="ghost icon pin" label="Pin {title_of(story)}" id={story.id}/>
