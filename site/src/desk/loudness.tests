@@ -1,5 +1,5 @@
 // Tests a story's Loudness, from its form to the list and the page.
-import test_tabs { BrowserTab, browser_only, css, open_tab }
+import test_tabs { BrowserTab, css, open_tab }
 import ../reading { check_sample_words, headline_size, place_of, places }
 
 with test_tabs
@@ -116,7 +116,6 @@ test "a pin leaves a loud lead its place in front, and goes back with the number
 
 test "the keyboard reaches Loudness, and one visit to it is one change to undo" {
   set_time_limit(120s)
-  browser_only()
   tab = open_tab("/")
   tab.click("Edit Margaret Retires at Last")
   tab.press_in("Importance", "tab")
