@@ -5,6 +5,7 @@ import ../press/paper { Dials, Greeting, Pin, Story }
 import ../reading { places, printed }
 import ./choices { pick, times_printed }
 import ./greetings { give_photo, photo_count, write_greeting }
+import ./loudness { layout, listed, set_loudness }
 import ./picture_picker { tiny_png }
 
 with test_tabs
@@ -250,12 +251,13 @@ test "dials and pins aren't asked about, and nor is a file that isn't a paper" {
 test "any change to the sample's stories or masthead is someone's work, while it has a story" {
   var paper = sample.retirement()
   expect not has_own_work(paper)
-  match each(0..6) {
+  match each(0..7) {
     0 => paper.masthead.date = "Sunday"
     1 => paper.stories[7].body += "!"
     2 => paper.stories[2].picture = none
     3 => paper.stories.swap(0, 1)
     4 => paper.stories.truncate(7)
+    5 => paper.stories[7].loudness = paper.dials.loudness
     else => paper.stories.push(Story { id: 9 })
   }
 
@@ -373,4 +375,64 @@ test "an older copy opens as it was, and a choice isn't asked about but a greeti
   write_greeting(tab, "From Table 1")
   start(tab, :sample)
   expect tab.is_visible(question)
+}
+
+test "a story's number is kept, asked about and copied, and one outside 1 to 11 is refused" {
+  set_time_limit(120s)
+  tab = open_tab("/")
+  set_loudness(tab, 1, "9")
+  before = (layout(tab), tab.texts(css(".sheet")))
+  tab.reload()
+  expect (layout(tab), tab.texts(css(".sheet"))) == before
+
+  start(tab, :blank)
+  tab.click("Save a copy and replace")
+  expect tab.count(css(".piece")) == 0
+  file = tab.downloads()[0].text()
+  open_file(tab, file.bytes)
+  expect (layout(tab), tab.texts(css(".sheet"))) == before and listed(tab) == [(1, "Loudness 9")]
+
+  stored = all_stored(tab)
+  for number in ["12", "0", "-1", "9.5"] {
+    tab.reload()
+    open_file(tab, file.replace(`"loudness":9`, `"loudness":` + number).bytes)
+    expect tab.is_visible("That isn’t a paper that was saved from this page.")
+    expect not tab.is_visible(question) and all_stored(tab) == stored
+    expect (layout(tab), tab.texts(css(".sheet"))) == before
+  }
+}
+
+// The program saved this before a story could have a loudness. It has two pins and three greetings.
+const copy_before_loudness: [u8] = embed "copy_before_loudness.json"
+
+// These are where that program put each story, greeting and filler.
+const places_before_loudness: List<(Text, Text)> = [
+  ("Margaret", "90 451"),
+  ("Husband", "480 1471"),
+  ("Giant", "871 1981"),
+  ("Cousins", "90 1471"),
+  ("Cat", "1653 1471"),
+  ("Granddaughter", "1262 1471"),
+  ("Missing", "1653 2151"),
+  ("A Letter", "1653 1811"),
+  ("From Table 1", "90 1981"),
+  ("From Table 2", "480 1981"),
+  ("From Table 3", "90 2219"),
+  ("Wanted", "1262 1845"),
+  ("The Weather", "480 2219"),
+  ("Crumb’s Bakery", "480 2525"),
+  ("Family Portraits", "1653 2423"),
+  ("Found", "90 2457"),
+]
+
+test "a copy from before there was a Loudness opens as it was, and its stories follow the dial" {
+  set_time_limit(120s)
+  tab = open_tab("/")
+  set_loudness(tab, 1, "9")
+  replace_with_file(tab, copy_before_loudness)
+  expect listed(tab).is_empty()
+  expect tab.count(css(".piece, .filler, .greeting")) == places_before_loudness.size
+  for (words, place) in places_before_loudness {
+    expect tab.texts(css("g[transform='translate({place})']"))[0].starts_with(words)
+  }
 }
