@@ -57,6 +57,7 @@ pub fn add_all(edit paper: Paper, stories: [Story], is_replacing: Bool) {
   spec kept = if is_replacing { [] } else { readings(old paper.stories) }
   claim readings(paper.stories) == kept + readings(stories)
   claim paper.greetings == old paper.greetings
+  claim is_replacing or (old paper.stories).is_prefix_of(paper.stories)
 
   if is_replacing { (paper.stories, paper.pins) = ([], []) }
   for i, story in stories {

@@ -5,7 +5,7 @@ import ./frame { Area, Frame }
 import ./galley { Galley, set_all }
 import ./grid { Rect, are_apart }
 import ./head { are_modest, needs_of }
-import ./manuscript { Manuscript, all_words, is_copy_of }
+import ./manuscript { Manuscript, all_words, has_its_dials, is_copy_of }
 import ./need { Need }
 import ./page { Block, Page, could_hold_lead, is_full, items_of }
 import ./paper { Choices, Dials, Greeting, Paper, Pin, Story, story_reading }
@@ -157,6 +157,10 @@ pub fn compose(paper: Paper) -> Edition {
   claim every rank, story in written {
     spelling(words_of(result.articles[rank].pieces)) == story_reading(story)
       and spelling(headline_of(result.articles[rank].pieces)) == reading(story.headline)
+  }
+
+  claim every rank, story in written {
+    has_its_dials(result.articles[rank].story, story, paper.dials)
   }
 
   claim keeps_pins(result, paper.pins_in_force)
@@ -353,6 +357,7 @@ fn mark(number: Int) -> Text {
 
 fn manuscripts(stories: [Story], dials: Dials, frame: Frame) -> List<Manuscript> {
   claim result.size == stories.size and every i, story in stories { is_copy_of(result[i], story) }
+  claim every i, story in stories { has_its_dials(result[i], story, dials) }
 
   List.filled_by(stories.size, rank => Manuscript(stories[rank], rank, dials, frame))
 }

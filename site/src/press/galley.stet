@@ -55,6 +55,20 @@ pub fn set_all(stories: [Manuscript], frame: Frame) -> List<Galley> {
     }
   }
 
+  // Each has the face and the capitals that its own dials ask for, whatever the others' are.
+  claim every rank, story in stories {
+    result[rank].headline.font == style.headline_font(story.dials, rank)
+  }
+
+  // The lead has the size that it asks for. So has a story with the same dials as the one above it,
+  // unless that one is smaller.
+  claim if stories.size > 0 { result[0].headline.size == wished_size(stories[0], 0, frame) }
+  claim every rank in 1..stories.size {
+    stories[rank].dials != stories[rank - 1].dials
+      or result[rank].headline.size
+        == min(wished_size(stories[rank], rank, frame), result[rank - 1].headline.size)
+  }
+
   wishes = List.filled_by(stories.size, rank => Wish {
     size: wished_size(stories[rank], rank, frame),
     face: style.headline_font(stories[rank].dials, rank).face,

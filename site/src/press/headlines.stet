@@ -8,7 +8,7 @@ pub const most_lines = 3
 // A headline's size, times its count of lines, is no more than this.
 const tallest = 780
 
-pub data Wish { size: Int, face: Face }
+pub data Wish { size: Size, face: Face }
 
 // Each headline gets the size that it asks for, unless a more important one would then be smaller,
 // or have shorter capitals. If so, it shrinks no more than it has to.

@@ -44,8 +44,17 @@ pub spec fn is_copy_of(measured: Manuscript, story: Story) -> Bool {
     and spelling(measured.headline) == reading(story.headline)
 }
 
+// A story's number stands in for the Headlines dial, and the other dials apply to every story.
+pub spec fn has_its_dials(measured: Manuscript, story: Story, dials: Dials) -> Bool {
+  match story.loudness {
+    none => measured.dials == dials
+    some(number) => measured.dials == Dials { ..dials, loudness: number }
+  }
+}
+
 pub fn Manuscript.new(story: Story, rank: Int, paper_dials: Dials, frame: Frame) -> Manuscript {
   claim is_copy_of(result, story)
+  claim has_its_dials(result, story, paper_dials)
 
   proof nothing_reads_empty()
   dials = Dials { ..paper_dials, loudness: story.loudness else paper_dials.loudness }
