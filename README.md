@@ -71,8 +71,9 @@ pages and under pins. Larger means the size of the type and the height of its ca
 width of the letters or the block.
 
 - *Proved:* the stories' headline sizes never rise down the ranking. The words of the typed
-  headline, and no others, are set as a headline, and all at their story's size. No story is given a
-  face with taller capitals than one above it, going by the table of heights in faces.stet.
+  headline, and no others, are set as a headline, and all at their story's size. In the face and size
+  that it's given, no story has taller capitals than one above it, going by the table of heights in
+  faces.stet. All this holds whatever each story's Loudness is.
 - *Only tested:* that each line is set in its story's face, and that the SVG draws it at its size.
 
 **A story with a Loudness asks for the headline that it would at that stop of the Headlines dial:**
@@ -80,10 +81,24 @@ its size, face and capitals, and for the lead, its width and color. The rule abo
 loud story gets no larger than those above it, and a quiet one holds down those below it. The dial
 sets the masthead and the stories that follow it, and Period and Columns apply to all.
 
+- *Proved:* each story goes by the paper's dials, with its own number for Headlines if it has one.
+  It's given the face and capitals that those ask for. The lead gets the size that it asks for. So
+  does a story that's at the same stop as the one above it, unless that one is smaller, and then it
+  gets the same size. Sizes are only held down as far as the rule above needs.
+- *Only tested:* what each stop asks for, the lead's width, when the lead is marked for color, and
+  that stories which all have one number are laid out as at that stop. The colors were seen by eye.
+
+**A paper whose stories all follow the dial is laid out as it was before there was a Loudness.**
+
+- *Only tested,* on two older copies, against where the older program put everything.
+
 **A story's number changes only when you change it.** The list shows it, as in "Loudness 9". It's
 saved and undone with its story, and to a pin, changing it is like turning a dial. New and pasted
 stories follow the dial, as do the sample's and those of older papers. A file with a number outside
 1 to 11 is refused.
+
+- *Proved:* ranking and adding stories change none of those that are there.
+- *Only tested,* in a browser: the form, the list, rewriting, the dials, pins, Undo and saving.
 
 **No Latin letter, accent, punctuation mark or emoji of a headline touches another line,** or
 reaches above its block. A headline is set tight unless its tallest and its deepest letter could
@@ -212,9 +227,9 @@ fillers, and where each story is.
 
 The proofs are about calls that return, and end at the `Edition` that's handed to the drawing code.
 That a layout is always found is only tested, on generated papers and on the widest headings
-allowed. The limits on a heading, a greeting, a dial and a pin are checked at run time, as a saved
-paper is read. Balanced headlines are tested against trying every way to break them. Whether a page
-is handsome was judged by eye.
+allowed. The limits on a heading, a greeting, a dial, a Loudness and a pin are checked at run time,
+as a saved paper is read. Balanced headlines are tested against trying every way to break them.
+Whether a page is handsome was judged by eye.
 
 ## What was decided
 
@@ -247,7 +262,12 @@ is handsome was judged by eye.
   fillers may have up to a sixth of the sample's front page while there's more on page 2.
 - A pasted headline with no text takes the next line as its first paragraph, since a short first
   paragraph looks the same.
-- A lesser headline may be wider than a greater one.
+- A lesser headline may be wider than a greater one. If it's the louder, it may also be in capitals
+  or the loud face while the greater one isn't. It keeps that face, and shrinks if its capitals
+  would be the taller.
+- A Loudness asks for what that stop gives a story of its rank. So even at 11, only the first six
+  stories get capitals (in 1888 all do), and only the first four get the loud face.
+- **Write a story** uses a blank story that was left behind, unless that was given a Loudness.
 - Text under a picture is shared evenly among its columns if the last could otherwise be bare for
   seven lines, counting those beside the caption.
 - A hole too large for advertisements becomes a box for guests to sign. If that's switched off, the
