@@ -55,11 +55,6 @@ pub fn set_all(stories: [Manuscript], frame: Frame) -> List<Galley> {
     }
   }
 
-  // Each has the face and the capitals that its own dials ask for, whatever the others' are.
-  claim every rank, story in stories {
-    result[rank].headline.font == style.headline_font(story.dials, rank)
-  }
-
   // The lead has the size that it asks for. So has a story with the same dials as the one above it,
   // unless that one is smaller.
   claim if stories.size > 0 { result[0].headline.size == wished_size(stories[0], 0, frame) }
@@ -79,6 +74,14 @@ pub fn set_all(stories: [Manuscript], frame: Frame) -> List<Galley> {
 }
 
 spec fn capitals_of(look: Look) -> Int { look.size * look.font.face.capital_height }
+
+// Each story has the face and the capitals that its own dials ask for, whatever the others' are.
+pub proof fn fonts_are_granted(stories: [Manuscript], rank: Size, frame: Frame) {
+  require rank < stories.size
+  claim if set_all(stories, frame) returns galleys {
+    galleys[rank].headline.font == style.headline_font(stories[rank].dials, rank)
+  }
+}
 
 // A headline is sized for the narrowest block in which it would take about two lines. A very
 // long word gets a wider block, or it would shrink this headline and the lesser ones for nothing.
