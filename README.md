@@ -84,9 +84,10 @@ sets the masthead and the stories that follow it, and Period and Columns apply t
 - *Proved:* each story goes by the paper's dials, with its own number for Headlines if it has one.
   It's given the face and capitals that those ask for. The lead gets the size that it asks for. So
   does a story that's at the same stop as the one above it, unless that one is smaller, and then it
-  gets the same size. Sizes are only held down as far as the rule above needs.
-- *Only tested:* what each stop asks for, the lead's width, when the lead is marked for color, and
-  that stories which all have one number are laid out as at that stop. The colors were seen by eye.
+  gets the same size. The step that puts sizes in order shrinks none further than it has to.
+- *Only tested:* what each stop asks for, the size of a story at another stop than the one above it,
+  the lead's width, when the lead is marked for color, and that stories which all have one number
+  are laid out as at that stop. The colors were judged by eye.
 
 **A paper whose stories all follow the dial is laid out as it was before there was a Loudness.**
 
@@ -97,7 +98,7 @@ saved and undone with its story, and to a pin, changing it is like turning a dia
 stories follow the dial, as do the sample's and those of older papers. A file with a number outside
 1 to 11 is refused.
 
-- *Proved:* ranking and adding stories change none of those that are there.
+- *Proved:* ranking and adding stories change none that are there, unless you ask to replace them.
 - *Only tested,* in a browser: the form, the list, rewriting, the dials, pins, Undo and saving.
 
 **No Latin letter, accent, punctuation mark or emoji of a headline touches another line,** or
