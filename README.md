@@ -40,6 +40,14 @@ the next change. There's a like notice if the paper's photos can't be read.
 
 ## The rules
 
+A page is a grid of columns and rows, and a row is one line of text. A *block* is a rectangle of it
+that holds a story or a part of one.
+
+The proofs are about the layout that's worked out, and not about the controls or the drawing. For
+every rule, it's only tested that the controls pass on what's typed and chosen, and that the SVG
+draws each line once, at its place and size. It's also only tested that a layout is always found, on
+generated papers and on the widest headings allowed.
+
 **Every word appears exactly once and in order.** What doesn't fit is continued on page 2, and on
 further pages if there's that much. The parts are joined by a letter, as in "Continued on page 2
 (A)", since a repeated headline would repeat its words. If a story jumps more than once within a
@@ -63,31 +71,33 @@ right, whatever is pinned.
 - *Only tested:* which pasted lines are taken for headlines and bylines, and that a word is only cut
   between two letters where it's too wide for its line, and in a headline never if it has 35
   characters or fewer.
-- *Only tested:* that the controls pass on what's typed, and that the SVG draws each line once, at
-  its place. That's compared line by line on one two-page paper.
+- *Only tested:* that the masthead's words are all printed.
 
 **A less important story never gets a larger headline than a more important one.** This holds across
 pages and under pins. Larger means the size of the type and the height of its capitals, and not the
 width of the letters or the block.
 
-- *Proved:* the stories' headline sizes never rise down the ranking. The words of the typed
-  headline, and no others, are set as a headline, and all at their story's size. In the face and size
-  that it's given, no story has taller capitals than one above it, going by the table of heights in
-  faces.stet. All this holds whatever each story's Loudness is.
-- *Only tested:* that each line is set in its story's face, and that the SVG draws it at its size.
+- *Proved:* whatever each story's Loudness, no headline is in larger type than one above it. The
+  words of the typed headline, and no others, are set as a headline, and all at one size. No story
+  is given a face and size with taller capitals than one above it, going by the height of the Latin
+  H in each face.
+- *Only tested:* that each line is set in its story's face.
+- *Limits:* the proof about capitals doesn't cover letters that a face lacks, such as Cyrillic in
+  1888. The browser takes those from another font, whose capitals may be shorter (see REVIEWS.md).
 
 **A story with a Loudness asks for the headline that it would at that stop of the Headlines dial:**
 its size, face and capitals, and for the lead, its width and color. The rule above still holds, so a
 loud story gets no larger than those above it, and a quiet one holds down those below it. The dial
-sets the masthead and the stories that follow it, and Period and Columns apply to all.
+sets the masthead and the stories that follow it, and Period and Columns apply to all. Below the
+lead, a headline also goes by the size of the text, so the dial can still change it a little.
 
-- *Proved:* each story goes by the paper's dials, with its own number for Headlines if it has one.
-  It's given the face and capitals that those ask for. The lead gets the size that it asks for. So
-  does a story that's at the same stop as the one above it, unless that one is smaller, and then it
-  gets the same size. The step that puts sizes in order shrinks none further than it has to.
-- *Only tested:* what each stop asks for, the size of a story at another stop than the one above it,
-  the lead's width, when the lead is marked for color, and that stories which all have one number
-  are laid out as at that stop. The colors were judged by eye.
+- *Proved:* a story's number stands in for the Headlines dial, and the story gets the face and
+  capitals that it asks for. The lead gets the size that it asks for. A story at the same stop as
+  the one above it gets the size that it asks for, or that one's size if it's smaller.
+- *Only tested:* what each stop asks for, and the size of a story at another stop than the one above
+  it, which is the usual case for a lesser story with a number. Also the lead's width, when the lead
+  is colored, and that stories which all have one number are laid out as at that stop. The colors
+  were judged by eye.
 
 **A paper whose stories all follow the dial is laid out as it was before there was a Loudness.**
 
@@ -145,7 +155,7 @@ stretched, but its emblem may be dropped for room.
   title's are set as a title, in type no larger than any story's headline. A photo is given a place.
 - *Only tested:* that the lines and the picture fall inside the box and clear of each other, that a
   photo keeps its shape and all of it shows, that a title's capitals are no taller than a
-  headline's, where a long word is cut, and that the SVG draws each line once, at its place.
+  headline's, and where a long word is cut.
 
 **Space goes to stories first, then to greetings, and then to what's invented.** Greetings are
 fillers, so the rule above holds of them. No greeting waits for a later page while it would fit
@@ -209,14 +219,16 @@ least two thirds of it shows.
 **A pinned story stays put when you reshuffle,** even if its pin has given way to a nearby place.
 Putting a pin in or taking it out moves nothing.
 
-- *Proved:* whatever the shuffle, a story that's held by a pin begins in the block that the pins
-  alone gave it, and just those stories count as held. Each pin gets back exactly its own block if
-  the grid is the same, every pinned story still suits its block, and the pinned rectangles don't
-  overlap and leave a whole rectangle in which the lead could begin.
-- *Only tested:* that the pins which **Pin** and **Reshuffle** make do suit their stories, pins in a
-  corner that was given up, where a story goes once its pin no longer suits it, and that pinning
+- *Proved:* pinned stories are placed first, and laying out the rest never moves them. Each gets
+  exactly the block that was pinned, so long as the page has the same grid, every pinned story still
+  needs about the room that it did, and the pinned blocks don't overlap and leave a rectangle in
+  which the lead could begin.
+- *Only tested:* that **Pin** and **Reshuffle** hand the layout the right pins, and that those
+  conditions still hold after a reshuffle. Also pins in a corner that was given up, and that pinning
   moves nothing. These are tried over generated runs of pinning, turning, ranking, rewriting and
   reshuffling.
+- *Limits:* once the dials or the words change under a pin, nothing proves that the story's new
+  place is the nearest, and REVIEWS.md has cases where it isn't.
 
 **Undo and saved copies give back what there was.** That covers photos, greetings, the choices of
 fillers, and where each story is.
@@ -226,11 +238,9 @@ fillers, and where each story is.
 - *Only tested* too: when the page asks before replacing a paper, what each answer does, and the
   notices about what can't be read.
 
-The proofs are about calls that return, and end at the `Edition` that's handed to the drawing code.
-That a layout is always found is only tested, on generated papers and on the widest headings
-allowed. The limits on a heading, a greeting, a dial, a Loudness and a pin are checked at run time,
-as a saved paper is read. Balanced headlines are tested against trying every way to break them.
-Whether a page is handsome was judged by eye.
+The limits on a heading, a greeting, a dial, a Loudness and a pin are checked at run time, as a
+saved paper is read. Balanced headlines are tested against trying every way to break them. Whether a
+page is handsome was judged by eye.
 
 ## What was decided
 
