@@ -63,3 +63,61 @@ These follow from what README.md says or leaves open, but could hurt a user.
   this device", and was gone after a reload.
 - **A masthead that's written before any story is replaced without a question,** as is the guest
   book's title. Undo brings them back until a reload.
+
+## 2027-01-09, a second look at the same code
+
+One more bug was found. It loses photos, but only when the browser's store is nearly full. The two
+bugs above weren't tried again.
+
+### What was tried
+
+All of it was in Chromium, on the built site.
+
+- The sample's first 1, 2, 3, 4 and 8 stories at all 275 settings of the dials, for cut words, empty
+  fillers and a needless second page. Also 1,500 generated papers, whose words were read back from
+  the SVG. None was lost, repeated or cut.
+- About 6,000 steps through the controls: pinning, reshuffling, turning, rewriting, deleting,
+  striking out and **Make it ours**, with Undo, Redo and reloads. No reshuffle moved a pinned story.
+- A tab that was frozen, or left and reached by Back, while another changed the paper. A store that
+  was blocked or full, the same file opened twice, and a file whose photo is a web address, which
+  isn't fetched.
+- Typing past each limit with an input method, a dial let go outside its knob, screens from 320
+  pixels wide, and the count of a PDF's pages with a dialog or a menu open.
+- Long mastheads, ß, ligatures, Greek, Vietnamese and Hebrew, 59 pins, and a word of 150,000
+  letters. No turn of a dial took a second.
+
+### Bugs
+
+**1. Undo after Open can lose all of a paper's photos.** README.md says that Undo takes back a
+replacement and gives back what there was, photos included.
+
+- *Input:* add photos to the greetings of a short paper until one is refused. Here 25 went in, with
+  47 KB of the store left, and all survived a reload. **Open** a paper that has one photo and more
+  text than that, here 11,000 words, and choose **Replace**. Press Undo, and reload.
+- *Right answer:* the first paper with its 25 photos, since it fitted the store a moment before.
+- *What it did:* Undo showed the photos, with "This browser has no room to keep the photos. Save a
+  copy as a file", which was gone within ten seconds. The store then had 5.0 MB free, but the photos
+  weren't saved, even after more typing. After the reload all 25 frames were empty, with no notice.
+
+A saved copy of the first paper is likewise refused while the second is open, with "This browser has
+no room for that paper's photos". The same file opens after **Start a blank paper**.
+
+### For the owner to decide
+
+- **A short last paragraph in pasted news costs the next story its headline.** Paste "Margaret
+  Retires / She left on Friday. // We love you, Grandma! // Twins Arrive Early / Both are well.",
+  where / is a new line and // a blank one. The second story is headed "We love you, Grandma!", and
+  the twins' headline becomes its text. The same happens with "(See the photo.)" and "‘I have
+  enjoyed every day of it.’", though the dialog says that a headline has no period after it.
+- **Hebrew can read out of order.** README.md says that right-to-left text isn't catered for, but the
+  page doesn't. In a line of Hebrew with "Ray" in the middle, the two halves change places, and a
+  headline's "!" is printed before its last line's words.
+- **"There's room to spare" is said while news is on page 2.** In the sample, delete the cake, give
+  the letter a picture that's 9 wide by 16 high, and turn to 2 columns and Headlines 8. Fillers get
+  31% of the front page, and the advice is to try louder headlines or another picture.
+- **Vietnamese headlines mix thick and thin letters.** With "Mừng Thọ Bà Nội" as the lead at
+  Headlines 9, the Ừ, Ọ and Ộ are far thinner than the rest.
+- **Clicking a dial's name turns it.** The first letter of "Headlines" turns it to 1, and the last to
+  11. Two separate turns of a dial are one step of Undo, so the setting between them is skipped.
+- **Print runs off a window that's 769 to 837 pixels wide,** which is an upright tablet's width. It
+  can be reached by scrolling sideways or zooming out.
