@@ -10,7 +10,7 @@ import ./picture_picker { tiny_png }
 
 with test_tabs
 
-fn choose(tab: BrowserTab, item: Str) {
+pub fn choose(tab: BrowserTab, item: Str) {
   tab.click("Paper")
   tab.click(item)
 }
