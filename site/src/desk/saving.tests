@@ -1,6 +1,7 @@
 // A paper that fits the browser by itself is all there after a reload, whatever came before it.
 import json
-import test_tabs { BrowserTab, css, open_tab }
+import random
+import test_tabs { BrowserTab, css, open_tab, wait }
 import unicode
 import ../press/paper { Greeting, Paper, Snapshot, Story }
 import ../sheet/album { Album }
@@ -78,4 +79,111 @@ test "a full paper's photos make way for a blank paper's words, and come back wi
     tab.reload()
     expect photos_shown(tab) == 25
   }
+}
+
+// One version of the paper. Its lead's text is padded with spaces, which are quick to lay out.
+data Version { name: Text, photos: Size = 0, bytes_each: Int = 0, is_long: Bool = false }
+
+fn Version.body(self) -> Text {
+  if @is_long { "Long{" ".repeat(80_000)}text" } else { "Short text" }
+}
+
+fn Version.fits(self) -> Bool { @photos * @bytes_each + @body().size < room }
+
+fn check_shown(tab: BrowserTab, version: Version) {
+  expect tab.texts(css(".story-1 text")).join(" ")
+    == "{version.name} {if version.is_long { "Long" } else { "Short" }} text"
+  expect photos_shown(tab) == version.photos
+}
+
+// A new tab has only what's stored, as after a reload.
+fn check_stored(version: Version) {
+  other = open_tab("/")
+  check_shown(other, version)
+  other.close()
+}
+
+type Step = open(Version) | rewrite | remove_photo | undo | redo | reload
+
+// Most papers are either nearly all photos or nearly all text, since those are the ones that clash.
+fn drawn_steps(seed: Int) -> List<Step> {
+  var rng = random.new(seed)
+  var steps: List<Step> = [:open(Version { name: "First" })]
+  for i in 0..20 {
+    (name, photos, is_long) = ("P{i}", 1 + rng.below(3), rng.below(4) == 0)
+    steps.push(match rng.below(16) {
+      0..=2 => :open(Version { name, photos, bytes_each: (room - 50_000) / photos, is_long })
+      3..=5 => :open(Version { name, photos: photos - 1, bytes_each: 100, is_long: not is_long })
+      6 => :open(Version { name, photos, bytes_each: room / photos + 4, is_long })
+      7..=8 => :rewrite
+      9 => :remove_photo
+      10..=13 => :undo
+      14 => :redo
+      else => :reload
+    })
+  }
+
+  steps
+}
+
+// Returns the new version, if the step makes one.
+fn make_change(tab: BrowserTab, step: Step, now: Version) -> Version? {
+  match step {
+    :open(it) => {
+      replace_with_file(
+        tab,
+        file_of(it.name, it.body(), it.photos, it.photos * it.bytes_each).bytes,
+      )
+      if it.fits() { it } else { none }
+    }
+    :rewrite => {
+      next = Version { ..now, is_long: not now.is_long }
+      tab.click(css("#story-1"))
+      tab.press_in("Story", "ctrl+a")
+      tab.paste("Story", next.body())
+      tab.click("All stories")
+      next
+    }
+    :remove_photo if now.photos > 0 => {
+      tab.click("Greetings")
+      tab.click(css("#greeting-{now.photos - 1}"))
+      tab.click("Delete")
+      tab.click("Stories")
+      Version { ..now, photos: now.photos - 1 }
+    }
+    else => none
+  }
+}
+
+fn take_steps(steps: [Step]) {
+  tab = open_tab("/")
+  var versions: List<Version> = [Version { name: "Sample" }], at = 0
+  for step in steps {
+    // This clears away the notices of the last step.
+    wait(1m)
+    if make_change(tab, step, versions[at]) is some(next) {
+      (versions, at) = (versions[..at + 1] + [next], at + 1)
+    } else if step is :undo and at > 1 {
+      tab.click("Undo")
+      at -= 1
+    } else if step is :redo and at + 1 < versions.size {
+      tab.click("Redo")
+      at += 1
+    } else if step is :reload and versions[at].fits() {
+      tab.reload()
+      (versions, at) = ([versions[0], versions[at]], 1)
+    } else if step is not :open(_) {
+      continue
+    }
+
+    check_shown(tab, versions[at])
+    if versions[at].fits() { check_stored(versions[at]) }
+    is_refused = step is :open(it) and not it.fits()
+    expect has_warning(tab) == (is_refused or not versions[at].fits())
+  }
+}
+
+test "whatever is opened, written or undone, a paper is stored whole if it fits, or else says so" {
+  set_time_limit(300s)
+  take_steps(drawn_steps(each(0..3)))
 }
