@@ -230,6 +230,15 @@ Putting a pin in or taking it out moves nothing.
 - *Limits:* once the dials or the words change under a pin, nothing proves that the story's new
   place is the nearest, and REVIEWS.md has cases where it isn't.
 
+**A paper that fits the browser by itself is all there after a reload,** whatever was opened or
+undone before. Photos that it doesn't use make way for its words and its own photos. A photo or a
+file is refused if the paper wouldn't fit with those photos, and the page warns of any other change
+that doesn't fit.
+
+- *Only tested,* in Chromium: over drawn runs of opening, writing, undoing and reloading papers that
+  are nearly all photos or nearly all text.
+- *Limits:* stored text that couldn't be read is never thrown away, so it takes some of the room.
+
 **Undo and saved copies give back what there was.** That covers photos, greetings, the choices of
 fillers, and where each story is.
 
@@ -296,7 +305,7 @@ page is handsome was judged by eye.
   switch was used. It leaves any greeting that **Make it ours** added.
 - Widths are known for Latin letters and estimated for others. Right-to-left text isn't catered for.
 - Photos are shrunk, a greeting's more than a story's, since a browser gives the page only about
-  5 MB. Ones that are no longer used make way for new ones, and are kept in memory for Undo.
+  5 MB. Ones that have made way for others, or for words, are kept in memory for Undo.
 
 ## The code
 

@@ -55,17 +55,16 @@ fn replace_with(replacement: Replacement) {
       begin(blank, "Here’s a blank paper.")
     }
     :sample_paper => begin(sample.retirement(), "Here’s the sample.")
-    :opened(name, file) => if album.save_for(file.paper, file.album) {
-      begin(file.paper, "Opened {name}.")
-    } else {
-      toasts.show("This browser has no room for that paper’s photos.", kind: :error)
-    }
+    :opened(name, file) => begin(file.paper, "Opened {name}.", photos: file.album)
   }
 }
 
-fn begin(paper: Paper, news: Str) {
+fn begin(paper: Paper, news: Str, photos: Album = Album {}) {
+  if not work.switch_to(paper, photos) {
+    return toasts.show("This browser has no room for that paper’s photos.", kind: :error)
+  }
+
   desk.show_list()
-  work.switch_to(paper)
   toasts.show("{news} Undo brings back what you had.")
 }
 

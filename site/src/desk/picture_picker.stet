@@ -52,11 +52,8 @@ action add_photo(owner: Owner, file: File) {
   )
 
   key = "{Clock.now().ms()}-{Random.below(1_000_000)}"
-  var illustrated = copy work.current
-  attach(edit illustrated, owner, key, photo.shape)
-  if album.save_for(illustrated, Album { photos: Map.of([key], it => (it, photo.address)) }) {
-    work.change(paper => attach(edit paper, owner, key, photo.shape))
-  } else {
+  addition = Album { photos: Map.of([key], it => (it, photo.address)) }
+  if not work.change_with(addition, paper => attach(edit paper, owner, key, photo.shape)) {
     toasts.show("This browser has no room for another photo.", kind: :error)
   }
 }

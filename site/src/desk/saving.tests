@@ -187,3 +187,14 @@ test "whatever is opened, written or undone, a paper is stored whole if it fits,
   set_time_limit(300s)
   take_steps(drawn_steps(each(0..3)))
 }
+
+test "a paper that doesn't fit leaves the last that did in the store, even if another is refused" {
+  set_time_limit(300s)
+  (tab, full) = (open_tab("/"), Version { name: "Full", photos: 2, bytes_each: room / 2 - 25_000 })
+  _ = make_change(tab, :open(full), full)
+  long = make_change(tab, :rewrite, full) else panic("nothing was written")
+  _ = make_change(tab, :open(Version { name: "Heavy", photos: 1, bytes_each: room }), long)
+  check_shown(tab, long)
+  check_stored(full)
+  expect tab.screen().contains("couldn't be saved")
+}

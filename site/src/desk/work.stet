@@ -1,4 +1,5 @@
 // The paper that's being made. It's saved in the browser at each change, and changes can be undone.
+import json
 import storage
 import extra/undo
 import widgets/toasts
@@ -7,7 +8,7 @@ import ../press/edition { Edition, compose }
 import ../press/frame { Area }
 import ../press/paper { Dials, Greeting, Paper, Story }
 import ../sample
-import ../sheet/album
+import ../sheet/album { Album }
 
 live saved = storage.slot("paper", sample.retirement(), on.outside_change: forget_history())
 
@@ -38,23 +39,57 @@ task tell_of_unreadable_photos {
 fn warn(text: Str) { toasts.show(text, kind: :warning, duration: 0s) }
 
 pub fn change(make_change: pure fn(edit Paper), in_run: Str? = none) {
-  save_step(paper => editing.apply(edit paper, make_change), in_run)
+  _ = save_step(paper => editing.apply(edit paper, make_change), Album {}, in_run)
 }
 
-// Another paper isn't an edit to this one, so its pins stay in force or waiting as they were.
-pub fn switch_to(other: Paper) {
+// Returns false, and changes nothing, if the browser has no room for the paper with these photos.
+pub fn change_with(photos: Album, make_change: pure fn(edit Paper)) -> Bool {
+  save_step(paper => editing.apply(edit paper, make_change), photos)
+}
+
+// Another paper isn't an edit to this one, so its pins stay in force or waiting as they were. It's
+// refused as in `change_with`.
+pub fn switch_to(other: Paper, photos: Album) -> Bool {
   save_step(paper => {
     paper = other
     editing.drop_stray_pins(edit paper)
-  })
+  }, photos)
 }
 
-fn save_step(make_change: pure fn(edit Paper), in_run: Str? = none) {
+fn save_step(make_change: pure fn(edit Paper), photos: Album, in_run: Str? = none) -> Bool {
   before = copy @current
+  last_saved = if @saved.has_failed and not photos.photos.is_empty() { read_stored() } else { none }
   @saved.change(make_change)
-  if @current == before { return }
+  finish_saving(photos)
+  if album.lacks_any_of(photos, @current) {
+    // If the paper from before is too long to be saved, the store needs the one that it had.
+    if not @saved.has_failed and last_saved is some(paper) { @saved.set(paper) }
+    @saved.change(paper => paper = before)
+    return false
+  }
+
+  if @current == before { return true }
   if in_run is none or @run != in_run { @history.record(before) }
   @run = in_run.map(name => Text(name))
+  true
+}
+
+fn read_stored() -> Paper? { json.try_decode<Paper>(try Storage.get(:local, "paper")) }
+
+// This follows each save of the words, which share the browser's room with the photos. If the words
+// were saved, the old ones are out of the photos' way. If not, they're tried again once the old
+// photos are out of theirs. So a paper that fits by itself is saved, whatever was stored before.
+fn finish_saving(photos: Album) {
+  if @saved.has_failed or album.is_unsaved_for(@current, photos) {
+    album.save_for(@current, photos, () => {
+      // Unlike `set`, this won't erase what another tab has saved meanwhile.
+      if @saved.has_failed {
+        @saved.change(_ => {})
+      }
+
+      not @saved.has_failed
+    })
+  }
 }
 
 pub fn revise(id: Int, make_change: pure fn(edit Story), in_run: Str? = none) {
@@ -80,11 +115,11 @@ pub fn step_forward() {
 
 fn restore(paper: Paper) {
   @run = none
-  if not album.save_for(paper) {
+  @saved.set(paper)
+  finish_saving(Album {})
+  if album.is_unsaved_for(paper, Album {}) {
     toasts.show("This browser has no room to keep the photos. Save a copy as a file.", kind: :error)
   }
-
-  @saved.set(paper)
 }
 
 // Another tab has changed the paper, and an undo here would erase its work.

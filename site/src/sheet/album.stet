@@ -79,19 +79,30 @@ pub fn is_unreadable_for(paper: Paper) -> Bool {
 
 pub fn photos_in(paper: Paper) -> Album { used_by(paper, @known) }
 
-// Sees that the photos which `paper` has are saved, in place of any others. Returns false, and
-// changes nothing, if the browser has no room for them.
-pub fn save_for(paper: Paper, additions: Album = Album {}) -> Bool {
+// The paper has one of these photos, and the store doesn't.
+pub fn lacks_any_of(additions: Album, paper: Paper) -> Bool {
+  additions.photos.any(
+    (key, photo) => @saved.value.photos.get(key) != photo and has_photo(paper, key)
+  )
+}
+
+// The paper has a photo that's new, or that was taken out of the store.
+pub fn is_unsaved_for(paper: Paper, additions: Album) -> Bool {
+  lacks_any_of(additions, paper)
+    or @set_aside.photos.any((key, _) => not @saved.value.photos.has(key) and has_photo(paper, key))
+}
+
+// Saves the photos that `paper` has in place of any others, and then calls `save_words`. If there's
+// no room for either, the store gets back the photos that it had.
+pub fn save_for(paper: Paper, additions: Album, save_words: fn() -> Bool) {
   (before, wanted) = (copy @saved.value, used_by(paper, joined(@known, additions)))
-  if wanted.photos.all((key, photo) => before.photos.get(key) == photo) { return true }
+  if wanted == before { return }
 
   @saved.set(wanted)
-  if @saved.has_failed {
-    // A slot keeps what it couldn't save, which would then be taken for saved.
+  if @saved.has_failed or not save_words() {
+    // A slot keeps what it couldn't save, which would otherwise be taken for saved.
     @saved.set(before)
-    return false
+  } else {
+    @set_aside = joined(@set_aside, before)
   }
-
-  @set_aside = joined(@set_aside, before)
-  true
 }
