@@ -1,5 +1,6 @@
 import test_tabs { BrowserTab, css, open_tab }
 import ../reading { check_sample_words, place_of, places }
+import ./loudness { set_loudness }
 
 with test_tabs
 
@@ -156,4 +157,42 @@ test "a pinned story that's been emptied isn't said to have no room" {
   tab.type("Story", "")
   tab.click("All stories")
   expect tab.has_text(css("#story-5"), "Not printed until") and not has_no_room(tab, 5)
+}
+
+fn corner_of(tab: BrowserTab, story: Int) -> (Int, Int) {
+  numbers = place_of(tab, story).replace("translate(", "").replace(")", "").words().list()
+  [x, y] = numbers.filter_map(number => number.to_int()) else panic("that isn't a place")
+  (x, y)
+}
+
+test "a pinned story that an older one has grown into moves aside, and not across the page" {
+  set_time_limit(120s)
+  tab = open_tab("/")
+  (pinned, (x, y)) = (places(tab, [2, 3]), corner_of(tab, 3))
+  tab.click(pin_husband)
+  tab.click(pin_cake)
+  tab.type("Headlines", "4")
+
+  // A column and its gutter are 391 wide.
+  (new_x, new_y) = corner_of(tab, 3)
+  expect (new_x - x).abs() <= 391 and (new_y - y).abs() <= 200
+  expect tab.count(css(".story-3")) == 1 and not has_no_room(tab, 2) and not has_no_room(tab, 3)
+  tab.type("Headlines", "5")
+  expect places(tab, [2, 3]) == pinned
+}
+
+test "a pinned lead narrows to keep its corner" {
+  set_time_limit(120s)
+  tab = open_tab("/")
+  tab.click("Pin Cat Not Consulted")
+  tab.click("Pin Margaret Retires at Last")
+  match each(5, 8, 0) {
+    0 => set_loudness(tab, 1, "8")
+    stop => tab.type("Headlines", "{stop - 1}")
+  }
+
+  // The first row begins from 436 to 459 down, and the second at least 30 below that.
+  (x, y) = corner_of(tab, 1)
+  expect x == 90 and y < 460 and begins_in_front(tab, 1) and tab.count(css(".story-1")) == 1
+  expect not has_no_room(tab, 1) and not has_no_room(tab, 5)
 }
