@@ -9,6 +9,7 @@ import ./frame { Area, page_width }
 import ./greetings { check_greetings }
 import ./grid { Grid }
 import ./ink { check_ink, ink, moved, overlap, pieces_on }
+import ./nearness { check_nearness }
 import ./paper { Era, Heading, Loudness, Picture, Shape }
 import ./printing { PrintedLine, Role }
 import ./reader { check_cuts, check_reading }
@@ -103,6 +104,7 @@ pub fn check(paper: Paper) -> Edition {
   check_headlines(edition)
   check_fillers_give_way(edition)
   check_room(edition)
+  check_nearness(paper, edition)
   expect most_bare_rows(edition) < 7
   for article in edition.articles { check_picture_shows(article) }
   check_ink(edition)
@@ -360,6 +362,22 @@ test "the rules hold whatever is done to a paper that has pins" (
     if step is :toggle_pin(_) { expect blocks(shown) == blocks(before) }
     if step is not :reshuffle { continue }
     for id in holding { expect shown.pin_for(id)?.rect == before.pin_for(id)?.rect }
+  }
+}
+
+test "any two of the sample's pins take the nearest places, when a dial is turned" {
+  set_time_limit(300s)
+  (older, newer) = (each(1..=8), each(1..=8))
+  var paper = sample.retirement()
+  shown = compose(paper)
+  paper.pins_in_force = [older, newer].filter_map(id => shown.pin_for(id))
+  for dials in [
+    Dials { loudness: 5 },
+    Dials { loudness: 8 },
+    Dials { columns: 2 + (older + newer) % 5 },
+  ] {
+    paper.dials = dials
+    check_nearness(paper, compose(paper))
   }
 }
 
