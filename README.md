@@ -227,8 +227,24 @@ Putting a pin in or taking it out moves nothing.
   conditions still hold after a reshuffle. Also pins in a corner that was given up, and that pinning
   moves nothing. These are tried over generated runs of pinning, turning, ranking, rewriting and
   reshuffling.
-- *Limits:* once the dials or the words change under a pin, nothing proves that the story's new
-  place is the nearest, and REVIEWS.md has cases where it isn't.
+
+**If the dials or the words change under a pin, its story takes the nearest place that it fits.** It
+may move up, down or sideways, and widen or narrow. Nearness is measured on the sheet, as the sum of
+the squares of three lengths: how far the block's top left corner is from the pin's across, how far
+it is down, and how much wider or narrower it is. After a turn of Columns, the width to keep is the
+pin's with each edge moved to the nearest column.
+
+A story that was whole when it was pinned fits only where it's whole, unless there's no such place.
+Any other fits wherever it can begin, and is as deep as it was if there's room. Older pins choose
+first, and the list says "No room for its pin" only if the story can't begin in what's left.
+
+- *Proved:* the place that's found for a pin is free, and no nearer block of just the depth that its
+  story needs is free too. If there's any such block, a place is found, and if one holds all of a
+  story that was whole, so does that place. For a pin that gave way, only blocks that leave the lead
+  room count.
+- *Only tested:* the measure itself, the depth, the order in which pins choose, and that each story
+  is put in the place that was found. A separate, plain model tries every block for each pin of each
+  tested paper.
 
 **A paper that fits the browser by itself is all there after a reload,** whatever was opened or
 undone before. Photos that it doesn't use make way for its words and its own photos. A photo or a
@@ -264,14 +280,11 @@ page is handsome was judged by eye.
   holds 280. They're counted as a heading's are.
 - The text is set as large as lets the news and the greetings fit the front page, from about 7 to 15
   points. So to a pin, a change to the greetings is like any change of words.
-- If the dials or the words change under a pin, the story keeps to the nearest place that it fits.
-  Where pins clash, the older wins, and the list says if one has no room. Only a story that begins
-  on the front page can be pinned.
+- Only a story that begins on the front page can be pinned.
 - A pin holds only a story's first block, on the front page. Its later parts move in a reshuffle.
 - The lead has room if it can begin, with its head and four lines a column. So pins may still make
-  it go on elsewhere, or leave no room for its own pin.
-- A story that gives way to the lead keeps its width if it can, and is cut short only if it must be.
-  It doesn't displace another pin, even a newer one.
+  it go on elsewhere.
+- A story that gives way to the lead doesn't displace another pin, even a newer one.
 - A tall photo takes fewer columns, or is narrowed within one, sooner than lose more than a third.
   One that's over 50 times as long as it's broad may lose more.
 - Now and then a story is continued further on in the same page. It takes the next space that it

@@ -384,7 +384,7 @@ test "any two of the sample's pins take the nearest places, when a dial is turne
 test "a reader can follow a lead that pins have broken into three parts on one page" {
   var paper = sample.retirement()
   dials = Dials { columns: 5, era: :modern, loudness: 6 }
-  for step in [Step.toggle_pin(2), :toggle_pin(3), :toggle_pin(4), :turn(dials)] {
+  for step in [Step.toggle_pin(3), :toggle_pin(4), :toggle_pin(7), :turn(dials)] {
     take_step(edit paper, step, compose(paper))
   }
 
@@ -395,7 +395,7 @@ test "a lead that pins have broken up goes on lower or to the right, and the pin
   var paper = sample.retirement()
   pinned = compose(paper)
   for id in reverse 1..=8 { take_step(edit paper, :toggle_pin(id), pinned) }
-  for loudness in [9, 11] {
+  for loudness in [9, 10] {
     take_step(edit paper, :turn(Dials { loudness }), compose(paper))
     places = check(paper).articles[0].pieces.map(it => (it.block.page, it.area.y, it.area.x))
     expect places.size > 1 and places == places.sorted()

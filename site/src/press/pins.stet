@@ -39,86 +39,136 @@ pub fn pinned_front(pins: [Pin], stories: [Manuscript], needs: List<Need>, grid:
   }
 
   for (pin, rank) in giving_way {
-    if place_clear_of_lead(pin, page, rank) is some(rect) { page.place(rank, rect) }
+    if place_for(pin, page, rank, spares_lead: true) is some(rect) { page.place(rank, rect) }
   }
 
   page
 }
 
 // Returns the pinned block, if the story is as it was. After a change to it or to the dials,
-// returns the nearest block that the story fits, or none if other pins have left no room.
-fn place_for(pin: Pin, page: Page, story: Size) -> Rect? {
+// returns the nearest block that the story fits, or none if other pins have left no room. A story
+// that was whole when it was pinned is only cut short if there's no place for all of it.
+fn place_for(pin: Pin, page: Page, story: Size, spares_lead: Bool = false) -> Rect? {
+  spec rest = page.rest(story)
   claim if result is some(place) { page.has_space(story, place) }
-  claim if still_suits(pin, page.rest(story), page.grid) and page.has_space(story, pin.rect) {
+  claim if still_suits(pin, rest, page.grid)
+      and page.has_space(story, pin.rect)
+      and not spares_lead {
     result == pin.rect
   }
 
-  (grid, rest) = (page.grid, page.rest(story))
-  wanted = rescaled(pin.rect, pin.grid, grid)
-  for span in wanted.span..grid.columns + 1 {
-    height = height_for(pin, rest, span, grid) else continue
-    column = min(wanted.column, grid.columns - span)
-    if slid(Rect { column, span, top: wanted.top, height }, page, story) is some(it) { return it }
+  claim every rect: Rect {
+    if is_choice(rect, pin.is_whole, page, story, spares_lead) {
+      result is some(place)
+        and distance(place, pin, page.grid) <= distance(rect, pin, page.grid)
+        and (not pin.is_whole or holds_all(place, rest))
+    }
   }
 
-  none
+  claim every rect: Rect {
+    if is_choice(rect, false, page, story, spares_lead) {
+      result is some(place)
+        and (holds_all(place, rest)
+          or distance(place, pin, page.grid) <= distance(rect, pin, page.grid))
+    }
+  }
+
+  is_as_it_was = pin.grid == page.grid
+    and height_for(pin, page.rest(story), pin.rect.span, page.grid) == pin.rect.height
+  if is_as_it_was and is_open(pin.rect, page, story, spares_lead) { return pin.rect }
+
+  whole = if pin.is_whole { nearest(pin, true, page, story, spares_lead) } else { none }
+  var place = whole else try nearest(pin, false, page, story, spares_lead)
+  height = height_for(pin, page.rest(story), place.span, page.grid)
+    else panic("a story that fits has no height")
+  while place.height < height and page.accepts(story, Rect { ..place, height: place.height + 1 }) {
+    place.height += 1
+  }
+
+  place
 }
 
-// Moves a block up or down, no further than it has to, to where the story has space.
-fn slid(wanted: Rect, page: Page, story: Size) -> Rect? {
-  require story < page.needs.size
-  claim if result is some(place) { page.has_space(story, place) }
-  claim if page.has_space(story, wanted) { result == wanted }
+spec fn holds_all(rect: Rect, rest: Rest) -> Bool {
+  rest.whole_height(rect.span) is some(whole) and rect.height >= whole
+}
 
-  var best: Rect? = none
-  for top in 0..page.grid.rows {
-    invariant if best is some(place) {
-      page.has_space(story, place) and place == Rect { ..wanted, top: place.top }
+fn is_open(rect: Rect, page: Page, story: Size, spares_lead: Bool) -> Bool {
+  if spares_lead { page.accepts(story, rect) } else { page.has_space(story, rect) }
+}
+
+// The depth that all of a story needs, or else that it needs to begin.
+fn depth_of(rest: Rest, span: Size, is_whole: Bool) -> Size? {
+  if is_whole { rest.whole_height(span) } else { rest.least_height(span) }
+}
+
+// This is a place that the story fits, with no row to spare.
+spec fn is_choice(rect: Rect, is_whole: Bool, page: Page, story: Size, spares_lead: Bool) -> Bool {
+  depth_of(page.rest(story), rect.span, is_whole) == rect.height
+    and is_open(rect, page, story, spares_lead)
+}
+
+fn nearest(pin: Pin, is_whole: Bool, page: Page, story: Size, spares_lead: Bool) -> Rect? {
+  claim if result is some(place) { is_choice(place, is_whole, page, story, spares_lead) }
+  claim every rect: Rect {
+    if is_choice(rect, is_whole, page, story, spares_lead) {
+      result is some(place) and distance(place, pin, page.grid) <= distance(rect, pin, page.grid)
+    }
+  }
+
+  blocks_for(page.rest(story), is_whole, page.grid)
+    .sorted_by(rect => distance(rect, pin, page.grid))
+    .first_where(rect => is_open(rect, page, story, spares_lead))
+}
+
+// Every block of that depth. They come from the bottom right, since `scaled` rounds a half that
+// way.
+fn blocks_for(rest: Rest, is_whole: Bool, grid: Grid) -> List<Rect> {
+  claim every rect: Rect { result.has(rect) == is_block(rect, rest, is_whole, grid) }
+
+  var blocks = List<Rect>()
+  for span in 1..grid.columns + 1 {
+    invariant every rect: Rect {
+      blocks.has(rect) == (is_block(rect, rest, is_whole, grid) and rect.span < span)
     }
 
-    invariant if wanted.top < top and page.has_space(story, wanted) { best == wanted }
+    height = depth_of(rest, span, is_whole) else continue
+    for column in 0..grid.columns {
+      invariant every rect: Rect {
+        blocks.has(rect)
+          == (is_block(rect, rest, is_whole, grid) and (rect.span, rect.column) < (span, column))
+      }
 
-    is_nearer = best is not some(it) or (top - wanted.top).abs() < (it.top - wanted.top).abs()
-    if is_nearer and page.has_space(story, Rect { ..wanted, top }) { best = Rect { ..wanted, top } }
-  }
-
-  best
-}
-
-// Returns the nearest block that leaves the lead room. The story changes its width only if it has
-// to, and is cut short only if no width will do.
-fn place_clear_of_lead(pin: Pin, page: Page, story: Size) -> Rect? {
-  (grid, rest) = (page.grid, page.rest(story))
-  wanted = rescaled(pin.rect, pin.grid, grid)
-  var places = List<Rect>(), shortest = List<Rect>()
-  for span in 1..=grid.columns {
-    least = rest.least_height(span) else continue
-    height = height_for(pin, rest, span, grid) else continue
-    for column in 0..=grid.columns - span {
       for top in 0..grid.rows {
-        places.push(Rect { column, span, top, height })
-        shortest.push(Rect { column, span, top, height: least })
+        invariant every rect: Rect {
+          blocks.has(rect)
+            == (is_block(rect, rest, is_whole, grid)
+              and (rect.span, rect.column, rect.top) < (span, column, top))
+        }
+
+        block = Rect { column, span, top, height }
+        if grid.holds(block) { blocks.push(block) }
       }
     }
   }
 
-  if nearest(places, wanted, page, story) is some(place) { return place }
-  var cut = try nearest(shortest, wanted, page, story)
-  while page.accepts(story, Rect { ..cut, height: cut.height + 1 }) { cut.height += 1 }
-  cut
+  blocks.reversed()
 }
 
-fn nearest(places: [Rect], wanted: Rect, page: Page, story: Size) -> Rect? {
-  free = places.filter(place => page.has_space(story, place))
-  free
-    .sorted_by(place => ((place.span - wanted.span).abs(), distance(place, wanted, page.grid)))
-    .first_where(place => page.accepts(story, place))
+spec fn is_block(rect: Rect, rest: Rest, is_whole: Bool, grid: Grid) -> Bool {
+  grid.holds(rect) and depth_of(rest, rect.span, is_whole) == rect.height
 }
 
-// Grows with the distance between two blocks' corners, on a grid that's about 4 wide by 5 high.
-fn distance(a: Rect, b: Rect, grid: Grid) -> Int {
-  (across, down) = (4 * (a.column - b.column) * grid.rows, 5 * (a.top - b.top) * grid.columns)
-  across * across + down * down
+// Grows with how far a block's top left corner is from the pin's, and with any change in its width.
+// A grid is about 4 wide by 5 high, and the unit divides the columns and rows of both.
+fn distance(rect: Rect, pin: Pin, grid: Grid) -> Int {
+  claim result >= 0 and if (rect, grid) == (pin.rect, pin.grid) { result == 0 }
+
+  (was, from) = (pin.rect, pin.grid)
+  (unit_across, unit_down) = (4 * grid.rows * from.rows, 5 * grid.columns * from.columns)
+  across = (rect.column * from.columns - was.column * grid.columns) * unit_across
+  wider = (rect.span - rescaled(was, from, grid).span) * from.columns * unit_across
+  down = (rect.top * from.rows - was.top * grid.rows) * unit_down
+  across * across + wider * wider + down * down
 }
 
 // The height that a pin asks for, in a block of this many columns.
@@ -127,9 +177,8 @@ fn height_for(pin: Pin, rest: Rest, span: Size, grid: Grid) -> Size? {
 
   (least, whole) = (try rest.least_height(span), try rest.whole_height(span))
   wanted = rescaled(pin.rect, pin.grid, grid).height
-  var height = if pin.is_whole { whole } else { wanted.clamp(least, whole) }
-  if whole <= wanted <= whole + most_padding { height = wanted }
-  min(height, grid.rows)
+  if whole <= wanted <= whole + most_padding { return wanted }
+  if pin.is_whole { whole } else { wanted.clamp(least, whole) }
 }
 
 // The same part of the sheet, on another grid.

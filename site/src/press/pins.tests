@@ -10,7 +10,7 @@ fn page_of(grid: Grid, lines: Size) -> Page {
     heads: List.filled_by(grid.columns + 1, span => if span < 2 { none } else { Head { rows: 4 } }),
   }
 
-  Page.front(grid, [need, need, need])
+  Page.front(grid, [need, need, need, need])
 }
 
 const corner = Pin {
@@ -37,7 +37,24 @@ test "a pin gives way to an older one, and lets go if there's no room" {
   page.place(1, Rect { column: 4, span: 2, top: 50, height: 10 })
   expect place_for(corner, page, 0)?.top == 36
   page.place(2, Rect { column: 4, span: 2, top: 0, height: 50 })
-  expect place_for(corner, page, 0) is none
+  expect place_for(corner, page, 0) == Rect { ..corner.rect, column: 2 }
+  page.place(0, Rect { column: 0, span: 3, top: 0, height: 60 })
+  expect place_for(corner, page, 3) is none
+}
+
+test "a pinned story changes its width if that's nearer than moving" {
+  wide = Pin { ..corner, rect: Rect { column: 0, span: 5, top: 0, height: 8 } }
+  var page = page_of(six, 20)
+  page.place(1, Rect { column: 4, span: 2, top: 0, height: 30 })
+  expect place_for(wide, page, 0) == Rect { column: 0, span: 4, top: 0, height: 9 }
+
+  // In two columns, this one would have to begin 30 rows higher, and in three only 17.
+  low = Pin { ..corner, rect: Rect { ..corner.rect, column: 0 } }
+  expect place_for(low, page_of(six, 80), 0) == Rect { column: 0, span: 3, top: 29, height: 31 }
+}
+
+test "a story that's too long to be whole anywhere keeps its corner, and all the depth there" {
+  expect place_for(corner, page_of(six, 400), 0) == corner.rect
 }
 
 fn manuscript(id: Int) -> Manuscript {
