@@ -76,3 +76,22 @@ test "stories that are typed as the dialog asks are found as they were meant" (
     (Text(headline.text), Text(byline.text), Text(body.text))
   })
 }
+
+// A slash is a new line, so two of them leave a blank one.
+fn pasted(text: Str) -> List<(Text, Text, Text)> { parts(text.replace("/", "\n")) }
+
+test "a sign-off ends its story, and doesn't take the next one's headline" {
+  sign_off = each("We love you, Grandma!", "(See the photo.)", "‘I have enjoyed every day of it.’")
+  under = each("/", "//")
+  first = "Margaret Retires{under}She left on Friday.//{sign_off}"
+  margaret = (Text("Margaret Retires"), Text(""), "She left on Friday.\n{sign_off}")
+  expect pasted("{first}//Twins Arrive Early{under}Both are well.")
+    == [margaret, ("Twins Arrive Early", "", "Both are well.")]
+  expect pasted(first) == [margaret]
+}
+
+test "a headline that exclaims still heads its own text or byline" {
+  (under, byline) = each(("/", ""), ("//", ""), ("//By Aunt June/", "By Aunt June"))
+  expect pasted("Margaret Retires/She left on Friday.//It's a Girl!{under}Both are well.")
+    == [("Margaret Retires", "", "She left on Friday."), ("It's a Girl!", byline, "Both are well.")]
+}
