@@ -65,15 +65,34 @@ table Body   | typed: Str                               | text: Str {
   by_car     | "Hi.\n\nWe went\nby car."                | "Hi.\nWe went by car."
 }
 
+table SignOff | text: Str {
+  cheer       | "Well done!"
+  query       | "Who knew?"
+  aside       | "(More next year)"
+  curly       | "“Never again”"
+  single      | "‘It was fun.’"
+  straight    | "\"Hooray!\""
+  plain       | "'Bye'"
+  french      | "«Bravo»"
+  german      | "„Prost“"
+}
+
+// A story may have blank lines under its headline, and any sign-offs after its text.
 test "stories that are typed as the dialog asks are found as they were meant" (
-  stories: List<(Headline, Byline, Body)>,
+  stories: List<(Headline, Byline, Body, List<SignOff>, Bool)>,
 ) {
-  typed = stories.map(((headline, byline, body)) => {
-    [headline.text, byline.text, body.typed].filter(line => not line.is_empty()).join("\n")
+  typed = stories.map(((headline, byline, body, sign_offs, is_spaced)) => {
+    text = [byline.text, body.typed].filter(line => not line.is_empty()).join("\n")
+    ending = sign_offs.map(it => "\n\n{it.text}").join("")
+    "{headline.text}{if is_spaced { "\n \n\n" } else { "\n" }}{text}{ending}"
   })
 
-  expect parts(typed.join("\n\n")) == stories.map(((headline, byline, body)) => {
-    (Text(headline.text), Text(byline.text), Text(body.text))
+  expect parts(typed.join("\n\n")) == stories.map(((headline, byline, body, sign_offs, _)) => {
+    (
+      Text(headline.text),
+      Text(byline.text),
+      body.text + sign_offs.map(it => "\n{it.text}").join(""),
+    )
   })
 }
 
