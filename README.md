@@ -73,6 +73,17 @@ right, whatever is pinned.
   characters or fewer.
 - *Only tested:* that the masthead's words are all printed.
 
+**A pasted sign-off stays with its story.** A line that ends in "!", "?", ")" or a closing quotation
+mark is text of the story before it, if there is one, when it stands between blank lines and is
+followed by another headline or by nothing. A byline isn't a headline.
+
+- *Only tested,* on drawn stories with any number of sign-offs.
+- *Limits:* the rule goes by how the next line looks, and a headline is any line of up to 12 words
+  that doesn't end like a sentence. So "It's a Girl!" is taken for a sign-off if it has no text, or
+  if a blank line and "She weighs seven pounds!" follow it. A sign-off is still taken for a headline
+  if it ends otherwise, as "Love from Jo" does, or if what follows begins with "By" or is a
+  paragraph. The dialog lists what was found.
+
 **A less important story never gets a larger headline than a more important one.** This holds across
 pages and under pins. Larger means the size of the type and the height of its capitals, and not the
 width of the letters or the block.

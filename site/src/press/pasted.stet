@@ -17,16 +17,15 @@ pub fn stories_in(text: Str) -> List<Story> {
       == lines[..i].flat_map(done => reading(done))
 
     if line.is_empty() { continue }
-    may_begin = story.is_blank() or (lines[i - 1].is_empty() and not story.body.is_empty())
-    (next, after_next) = (lines.get(i + 1) else "", lines.get(i + 2) else "")
-
-    // A byline may begin with a small letter, without going on from the line above.
-    sequel = if as_byline(next, after_next) is none { next } else { "" }
-    if may_begin and as_heading(line, sequel) is some(headline) {
+    may_begin = story.is_blank()
+      or (lines[i - 1].is_empty()
+        and not story.body.is_empty()
+        and not is_sign_off(line, lines[i + 1..]))
+    if may_begin and as_headline(line, lines[i + 1..]) is some(headline) {
       if not story.is_blank() { stories.push(story) }
       story = Story { id: 0, headline }
     } else {
-      add_line(edit story, line, next)
+      add_line(edit story, line, lines.get(i + 1) else "")
     }
   }
 
@@ -46,6 +45,29 @@ fn trimmed_lines(text: Str) -> List<Text> {
   }
 
   trimmed
+}
+
+fn as_headline(line: Str, below: [Text]) -> Heading? {
+  claim if result is some(headline) { headline == line }
+
+  (next, after_next) = (below.get(0) else "", below.get(1) else "")
+
+  // A byline may begin with a small letter, without going on from the line above.
+  as_heading(line, if as_byline(next, after_next) is none { next } else { "" })
+}
+
+// At the end of a line, any quotation mark is a closing one. German closes with English's opening.
+const sign_off_endings = [
+  "!", "?", ")", "\"", "'", "”", "’", "“", "‘", "»", "«", "›", "‹", "」", "』",
+]
+
+// A line such as "We love you!" looks like a headline, but has nothing of its own to head.
+fn is_sign_off(line: Str, below: [Text]) -> Bool {
+  if not sign_off_endings.any(ending => line.ends_with(ending)) { return false }
+  gap = below.find_where(it => not it.is_empty()) else return true
+  gap > 0
+    and as_headline(below[gap], below[gap + 1..]) is not none
+    and as_byline(below[gap], below.get(gap + 1) else "") is none
 }
 
 // A heading is short, and is neither a sentence nor the start of one that runs on to the next line.

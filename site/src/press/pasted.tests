@@ -114,3 +114,8 @@ test "a headline that exclaims still heads its own text or byline" {
   expect pasted("Margaret Retires/She left on Friday.//It's a Girl!{under}Both are well.")
     == [("Margaret Retires", "", "She left on Friday."), ("It's a Girl!", byline, "Both are well.")]
 }
+
+test "a line is only a sign-off after a story, with a blank line under it, and by its ending" {
+  headlines = pasted("Hooray!//Twins Arrive/Both are well.//It's a Girl!/Mother Well//The End")
+  expect headlines.map(story => story.0) == ["Hooray!", "It's a Girl!", "The End"]
+}
