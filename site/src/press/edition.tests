@@ -72,6 +72,7 @@ fn check_headlines(edition: Edition) {
     expect lines.flat_map(line => line.words) == article.story.headline
     for line in lines {
       expect line.look.size <= largest_allowed and capital_height(line) <= tallest_allowed
+      expect line.look.size >= edition.frame.text_size
       (largest_allowed, tallest_allowed) = (line.look.size, capital_height(line))
     }
   }

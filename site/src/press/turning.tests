@@ -1,7 +1,9 @@
 // Tests what turning Headlines up, or a story's Loudness, does to the sizes of headlines.
+import random
 import ../sample
-import ./edition { Edition, capital_height, check, compose }
-import ./paper { Dials, Era, Paper }
+import ./edition { Edition, capital_height, check, compose, numbered, odd_text }
+import ./greetings { tables }
+import ./paper { Dials, Era, Loudness, Paper, Story }
 import ./printing { PrintedLine }
 
 fn sizes(paper: Paper) -> List<Int> { compose(paper).articles.map(it => it.headline_size) }
@@ -51,4 +53,69 @@ test "a little news with a long, quiet headline has none that's smaller than its
     expect article.headline_size >= 52
     expect article.pieces[0].lines.all(line => line.words.last()?.gap != 0)
   }
+}
+
+// A little news or a lot, with headlines that are plain or odd. Some stories may have a number.
+fn drawn_paper(edit rng: random.Rng, dials: Dials) -> Paper {
+  var paper = Paper { dials, greetings: tables(rng.below(3)) }
+  has_numbers = rng.below(2) == 0
+  for id in 0..=rng.below(7) {
+    paper.stories.push(Story {
+      id,
+      headline: if rng.below(8) == 0 {
+        "A{odd_text(edit rng, 139)}"
+      } else {
+        numbered("Ha", 1 + rng.below(12))
+      },
+      body: numbered("w", rng.below(120)),
+      loudness: if has_numbers { Loudness.of(rng.below(22)) } else { none },
+    })
+  }
+
+  paper
+}
+
+// The headline is no smaller than it was, or else its old size would break the rule about rank.
+fn check_not_shrunk(before: Edition, after: Edition, rank: Size) {
+  var line = first_line(after, rank)
+  size = replace(edit line.look.size, first_line(before, rank).look.size)
+  if size >= line.look.size { return }
+
+  expect rank > 0
+  above = first_line(after, rank - 1)
+  expect line.look.size > above.look.size or capital_height(line) > capital_height(above)
+}
+
+test "turning the dial up shrinks no headline of any paper, but for its rank" (
+  seed: u32,
+  dials: Dials,
+) {
+  set_time_limit(300s)
+  var rng = random.new(seed)
+  var paper = drawn_paper(edit rng, Dials { ..dials, loudness: 1 + rng.below(10) })
+  before = compose(paper)
+  paper.dials.loudness += 1
+  after = compose(paper)
+  for rank, article in after.articles {
+    check_not_shrunk(before, after, rank)
+    if paper.stories.all(story => story.loudness is none) {
+      expect article.headline_size >= before.articles[rank].headline_size
+    }
+  }
+}
+
+test "a higher Loudness doesn't shrink its story's headline, but for its rank" (
+  seed: u32,
+  dials: Dials,
+) {
+  set_time_limit(300s)
+  var rng = random.new(seed)
+  var paper = drawn_paper(edit rng, dials)
+  (rank, number) = (rng.below(paper.stories.size), 1 + rng.below(10))
+  paper.stories[rank].loudness = number
+  before = compose(paper)
+  paper.stories[rank].loudness = number + 1
+  after = compose(paper)
+  check_not_shrunk(before, after, rank)
+  expect sizes(paper)[..rank] == before.articles[..rank].map(it => it.headline_size)
 }
