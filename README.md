@@ -96,23 +96,33 @@ width of the letters or the block.
 - *Limits:* the proof about capitals doesn't cover letters that a face lacks, such as Cyrillic in
   1888. The browser takes those from another font, whose capitals may be shorter (see REVIEWS.md).
 
+**Turning Headlines up never makes a headline's type smaller, nor does a higher Loudness its own
+story's,** unless the rule about rank forces it. That can only happen where some story has a
+Loudness. **And no headline is smaller than the text.**
+
+- *Proved:* if two papers differ only in the dial and their stories' numbers, a story that's at
+  least as loud in the second has at least as large a headline there, unless any more would make it
+  larger than the one above or give it taller capitals. No headline is in smaller type than the
+  text.
+- *Only tested:* that nothing at all shrinks if every story follows the dial, and that it's the
+  headlines that grow to the text and not the text that shrinks. How well headlines fill their lines
+  was measured on the sample, and judged by eye.
+
 **A story with a Loudness asks for the headline that it would at that stop of the Headlines dial:**
 its size, face and capitals, and for the lead, its width and color. The rule above still holds, so a
 loud story gets no larger than those above it, and a quiet one holds down those below it. The dial
-sets the masthead and the stories that follow it, and Period and Columns apply to all. Below the
-lead, a headline also goes by the size of the text, so the dial can still change it a little.
+sets the masthead and the stories that follow it, and Period and Columns apply to all.
 
 - *Proved:* a story's number stands in for the Headlines dial, and the story gets the face and
-  capitals that it asks for. The lead gets the size that it asks for. A story at the same stop as
-  the one above it gets the size that it asks for, or that one's size if it's smaller.
-- *Only tested:* what each stop asks for, and the size of a story at another stop than the one above
-  it, which is the usual case for a lesser story with a number. Also the lead's width, when the lead
-  is colored, and that stories which all have one number are laid out as at that stop. The colors
-  were judged by eye.
+  capitals that it asks for. It gets the size that it asks for, or else the largest that the rule
+  about rank allows.
+- *Only tested:* what each stop asks for, the lead's width, when the lead is colored, and that
+  stories which all have one number are laid out as at that stop. The colors were judged by eye.
 
-**A paper whose stories all follow the dial is laid out as it was before there was a Loudness.**
+**Papers that an older version saved still open, with their pins.** Their headlines' sizes, and so
+their layout, may differ.
 
-- *Only tested,* on two older copies, against where the older program put everything.
+- *Only tested,* on two older copies of the sample, which are laid out just as they were.
 
 **A story's number changes only when you change it.** The list shows it, as in "Loudness 9". It's
 saved and undone with its story, and to a pin, changing it is like turning a dial. New and pasted
@@ -291,6 +301,10 @@ page is handsome was judged by eye.
   holds 280. They're counted as a heading's are.
 - The text is set as large as lets the news and the greetings fit the front page, from about 7 to 15
   points. So to a pin, a change to the greetings is like any change of words.
+- A headline asks for at least an eighth more than the text has at Headlines 1. If one has to be
+  smaller than the text to keep a word whole, the text shrinks with it.
+- A headline asks for no more at one stop than at any louder one, so it may keep one size for
+  several stops. A long word that only just fits in capitals is no larger in small letters.
 - Only a story that begins on the front page can be pinned.
 - A pin holds only a story's first block, on the front page. Its later parts move in a reshuffle.
 - The lead has room if it can begin, with its head and four lines a column. So pins may still make

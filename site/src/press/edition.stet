@@ -5,14 +5,16 @@ import ./frame { Area, Frame }
 import ./galley { Galley, set_all }
 import ./grid { Rect, are_apart }
 import ./head { are_modest, needs_of }
-import ./manuscript { Manuscript, all_words, has_its_dials, is_copy_of }
+import ./manuscript { HeadlineType, Manuscript, all_words, has_its_dials, is_copy_of }
 import ./need { Need }
 import ./page { Block, Page, could_hold_lead, is_full, items_of }
 import ./paper { Choices, Dials, Greeting, Paper, Pin, Story, story_reading }
 import ./piece { Piece, has_headline_size, headline_of, pour, words_of }
 import ./pins { pinned_front }
+import ./sizing { Gauge, fitted_size, headline_types, is_held_down, usual_stop }
 import ./search { follow_on, lay_out, with_spare_pages }
 import ./seats { Seat, is_fair, news_on, seat_all }
+import ./style
 import ./typed { reading }
 import ./words { spelling }
 
@@ -24,6 +26,7 @@ pub type Article {
   // Every word is printed exactly once, and in order.
   claim words_of(@pieces) == all_words(@story)
   // The headline's words, and no others, are set as a headline, and all at one size.
+  claim @headline_size == @story.headline_type.size
   claim headline_of(@pieces) == @story.headline
   claim every piece in @pieces { has_headline_size(piece.lines, @headline_size) }
   // A reader is never sent back: to an earlier page, up this one, or to the left.
@@ -63,6 +66,8 @@ pub type Edition {
       @articles[lesser].headline_size <= @articles[greater].headline_size
     }
   }
+  // Nor is any headline smaller than the text.
+  claim every article in @articles { article.headline_size >= @frame.text_size }
   // No page is finished while a waiting story would fit on it.
   claim every page in @pages { is_full(page) }
   // That's judged over all the room that the page has, and with every story that's still waiting.
@@ -148,6 +153,11 @@ spec fn begin_as_pinned(articles: [Article], pinned: [Block]) -> Bool {
   }
 }
 
+spec fn types_of(paper: Paper) -> [HeadlineType] {
+  stories = paper.stories.filter(story => not story.is_blank())
+  headline_types(stories, paper.dials, gauge_of(stories, paper.written_greetings(), paper.dials))
+}
+
 pub fn compose(paper: Paper) -> Edition {
   // Every story that has anything in it is printed, and they keep their ranks.
   spec written = paper.stories.filter(story => not story.is_blank())
@@ -163,17 +173,28 @@ pub fn compose(paper: Paper) -> Edition {
     has_its_dials(result.articles[rank].story, story, paper.dials)
   }
 
+  claim result.articles.map(article => article.story.headline_type) == types_of(paper)
   claim keeps_pins(result, paper.pins_in_force)
   claim prints_all(result.greetings, paper.greetings)
   claim every fillers in result.fillers { keep_to(paper.choices, fillers) }
 
-  stories = paper.stories.filter(story => not story.is_blank())
-  frame = choose_frame(stories, paper.written_greetings(), paper.dials)
-  make_edition(manuscripts(stories, paper.dials, frame), paper, frame)
+  (stories, greetings) =
+    (paper.stories.filter(story => not story.is_blank()), paper.written_greetings())
+  gauge = gauge_of(stories, greetings, paper.dials)
+  types = headline_types(stories, paper.dials, gauge)
+  largest = min(gauge.quiet, types.last()?.size else gauge.quiet)
+  frame = choose_frame(stories, types, greetings, paper.dials, largest)
+  make_edition(manuscripts(stories, types, paper.dials, frame), paper, frame)
 }
 
 fn make_edition(stories: [Manuscript], paper: Paper, frame: Frame) -> Edition {
   proved require frame.is_front
+  proved require every lesser, story in stories {
+    frame.text_size <= story.headline_type.size and every greater in 0..lesser {
+      story.headline_type.size <= stories[greater].headline_type.size
+    }
+  }
+
   claim result.articles.map(article => article.story) == stories
   claim keeps_pins(result, paper.pins_in_force)
   claim prints_all(result.greetings, paper.greetings)
@@ -355,25 +376,70 @@ fn mark(number: Int) -> Text {
   if number < 26 { "{Char(u8(number) + 'A')}" } else { "{number + 1}" }
 }
 
-fn manuscripts(stories: [Story], dials: Dials, frame: Frame) -> List<Manuscript> {
+fn manuscripts(
+  stories: [Story],
+  types: [HeadlineType],
+  dials: Dials,
+  frame: Frame,
+) -> List<Manuscript> {
+  require types.size == stories.size
   claim result.size == stories.size and every i, story in stories { is_copy_of(result[i], story) }
   claim every i, story in stories { has_its_dials(result[i], story, dials) }
+  claim every i in 0..stories.size { result[i].headline_type == types[i] }
 
-  List.filled_by(stories.size, rank => Manuscript(stories[rank], rank, dials, frame))
+  List.filled_by(stories.size, rank => Manuscript(stories[rank], types[rank], dials, frame))
 }
 
 // Text is set from about 8 to 15 points, but smaller if a column would be under eleven ems wide.
 const smallest_text = 28
 const largest_text = 52
 
+// Neither the Headlines dial nor a story's number comes into this, so headlines can go by it.
+fn gauge_of(stories: [Story], greetings: [Greeting], dials: Dials) -> Gauge {
+  claim result.usual <= result.quiet
+
+  plain = without_numbers(stories)
+  quiet = text_size_at(Dials { ..dials, loudness: 1 }, plain, greetings, largest_text)
+  usual = text_size_at(Dials { ..dials, loudness: usual_stop }, plain, greetings, quiet)
+  Gauge { quiet, usual }
+}
+
+fn without_numbers(stories: [Story]) -> List<Story> {
+  stories.map(story => Story { ..story, loudness: none })
+}
+
+// About how large the text would be, with the headlines that these dials give a full page.
+fn text_size_at(dials: Dials, stories: [Story], greetings: [Greeting], largest: Int) -> Int {
+  claim result <= largest
+
+  types = List.filled_by(stories.size, rank => HeadlineType {
+    font: style.headline_font(dials, rank),
+    size: fitted_size(stories[rank].headline, rank, dials, Gauge {
+      quiet: smallest_text,
+      usual: smallest_text,
+    }),
+  })
+
+  choose_frame(stories, types, greetings, dials, largest).text_size
+}
+
 // Picks the largest text at which the news and the greetings leave a tenth of the front page for
 // invented fillers, and the lead can begin there.
-fn choose_frame(stories: [Story], greetings: [Greeting], dials: Dials) -> Frame {
-  var frame = Frame { columns: dials.columns, text_size: largest_text }
-  var high = min(frame.width_of(1) / 11, largest_text), low = min(smallest_text, high)
+fn choose_frame(
+  stories: [Story],
+  types: [HeadlineType],
+  greetings: [Greeting],
+  dials: Dials,
+  largest: Int,
+) -> Frame {
+  claim result.is_front and result.text_size <= largest
+
+  var frame = Frame { columns: dials.columns, text_size: largest }
+  var high = min(frame.width_of(1) / 11, largest)
+  var low = min(smallest_text, high)
   while low < high {
     frame.text_size = (low + high + 1) / 2
-    galleys = set_all(manuscripts(stories, dials, frame), frame)
+    galleys = set_all(manuscripts(stories, types, dials, frame), frame)
     front = Page.front(frame.grid(), needs_of(galleys, frame))
     area = front.needs.sum(need => need.usual_area())
       + set_cards(greetings, galleys, dials.era, frame).sum(card => card.usual_area(frame))
@@ -410,5 +476,29 @@ pub proof fn choices_move_nothing(paper: Paper, choices: Choices) {
     if compose(Paper { ..paper, choices }) returns after {
       after.articles == before.articles and after.greetings == before.greetings
     }
+  }
+}
+
+// The headline is no smaller than it was, or else any more would break the rule about rank.
+spec fn is_not_shrunk(before: Edition, after: Edition, rank: Int) -> Bool {
+  after.articles[rank].headline_size >= before.articles[rank].headline_size
+    or is_held_down(after.articles.map(article => article.story.headline_type), rank)
+}
+
+// Two papers may differ in the Headlines dial and in any of their stories' numbers. A story that's
+// at least as loud in the second has at least as large a headline there, but for its rank.
+pub proof fn turning_up_shrinks_nothing(paper: Paper, turned: Paper, rank: Size) {
+  spec stories = paper.stories.filter(story => not story.is_blank())
+  spec others = turned.stories.filter(story => not story.is_blank())
+
+  require without_numbers(stories) == without_numbers(others)
+    and paper.greetings == turned.greetings
+  require turned.dials == Dials { ..paper.dials, loudness: turned.dials.loudness }
+  require rank < stories.size
+    and stories[rank].dials_under(paper.dials).loudness
+      <= others[rank].dials_under(turned.dials).loudness
+
+  claim if compose(paper) returns before {
+    if compose(turned) returns after { is_not_shrunk(before, after, rank) }
   }
 }

@@ -727,7 +727,7 @@ fn headline_lines(edition: Edition, rank: Size) -> List<PrintedLine> {
   edition.articles[rank].pieces[0].lines.filter(line => line.look.role == :headline)
 }
 
-fn all_settings() -> List<Dials> {
+pub fn all_settings() -> List<Dials> {
   var settings = List<Dials>()
   for era in Era.all {
     for columns in 2..=6 {

@@ -1,12 +1,17 @@
+import ./faces { em }
 import ./head { need_of }
 import ./paper { Dials, Story }
-import ./words { spell }
+import ./sizing { Gauge, headline_types }
+import ./words { spell, width_of }
 
 const five_columns = Frame { columns: 5, text_size: 30 }
 
 fn galleys(stories: [Story], dials: Dials) -> List<Galley> {
-  measured =
-    List.filled_by(stories.size, rank => Manuscript(stories[rank], rank, dials, five_columns))
+  types = headline_types(stories, dials, Gauge { quiet: 30, usual: 30 })
+  measured = List.filled_by(
+    stories.size,
+    rank => Manuscript(stories[rank], types[rank], dials, five_columns),
+  )
   set_all(measured, five_columns)
 }
 

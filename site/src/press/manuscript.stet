@@ -15,10 +15,13 @@ pub const widest_heading_word = 14 * em
 // But a headline shrinks sooner than have a word of up to this many characters cut.
 const longest_whole = 35
 
+pub data HeadlineType { font: Font, size: Int }
+
 pub data Manuscript {
   id: Int,
   // These are the paper's, but with Headlines at the story's own number if it has one.
   dials: Dials,
+  headline_type: HeadlineType,
   headline: List<Word>,
   subheading: List<Word>,
   picture_shape: Shape?,
@@ -52,29 +55,33 @@ pub spec fn has_its_dials(measured: Manuscript, story: Story, dials: Dials) -> B
   }
 }
 
-pub fn Manuscript.new(story: Story, rank: Int, paper_dials: Dials, frame: Frame) -> Manuscript {
-  claim is_copy_of(result, story)
+pub fn Manuscript.new(
+  story: Story,
+  headline_type: HeadlineType,
+  paper_dials: Dials,
+  frame: Frame,
+) -> Manuscript {
+  claim is_copy_of(result, story) and result.headline_type == headline_type
   claim has_its_dials(result, story, paper_dials)
 
   proof nothing_reads_empty()
-  dials = Dials { ..paper_dials, loudness: story.loudness else paper_dials.loudness }
-  (fonts, headline_font) = (style.period(dials.era), style.headline_font(dials, rank))
+  (dials, fonts) = (story.dials_under(paper_dials), style.period(paper_dials.era))
   widest_word = frame.width_of(1) * em / frame.text_size - em
   Manuscript {
     id: story.id,
     dials,
-    headline: measure(
-      story.headline,
-      headline_font,
-      widest_heading_word,
-      longest_uncut: longest_whole,
-    ),
+    headline_type,
+    headline: measure_headline(story.headline, headline_type.font),
     subheading: measure(story.subheading, fonts.subheading, widest_heading_word),
     picture_shape: story.picture?.shape,
     caption: measure(story.caption(), caption_font, widest_word),
     byline: measure(story.byline, fonts.label, widest_word),
     paragraphs: measure_paragraphs(story.body, widest_word),
   }
+}
+
+pub fn measure_headline(headline: Str, font: Font) -> List<Word> {
+  measure(headline, font, widest_heading_word, longest_uncut: longest_whole)
 }
 
 pub fn measure_paragraphs(body: Str, widest_word: Int) -> List<List<Word>> {

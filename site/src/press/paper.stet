@@ -125,6 +125,11 @@ pub fn Story.caption(self) -> Str {
   if @picture is some(picture) { picture.caption } else { "" }
 }
 
+// These are the paper's dials, but with Headlines at the story's own number if it has one.
+pub fn Story.dials_under(self, dials: Dials) -> Dials {
+  Dials { ..dials, loudness: @loudness else dials.loudness }
+}
+
 pub fn Story.word_count(self) -> Int {
   [@headline[..], @subheading, @caption(), @byline, @body].sum(text => unicode.words(text).size)
 }

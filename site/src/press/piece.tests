@@ -2,6 +2,7 @@ import ./galley { set_all }
 import ./head { need_of }
 import ./manuscript { Manuscript }
 import ./paper { Dials, Story }
+import ./sizing { Gauge, headline_types }
 import ./words { spell }
 
 const front = Frame { columns: 4, text_size: 30 }
@@ -10,7 +11,13 @@ const front = Frame { columns: 4, text_size: 30 }
 fn poured(blocks: [Block], body: Str = "a\nb\nc\nd\ne\nf") -> List<Piece> {
   dials = Dials { loudness: 1 }
   story = Story { id: 1, headline: "Cat Found", body }
-  galley = set_all([Manuscript(story, 0, dials, front)], front).first() else panic("lost")
+  measured = Manuscript(
+    story,
+    headline_types([story], dials, Gauge { quiet: 30, usual: 30 })[0],
+    dials,
+    front,
+  )
+  galley = set_all([measured], front).first() else panic("lost")
   if blocks.sum(block => block.items) != galley.lines.size + 1 { panic("the blocks don't add up") }
   pour(galley, need_of(galley, front), blocks, front, "A")
 }

@@ -1,3 +1,4 @@
+import ./manuscript { HeadlineType, text_font }
 import ./need { Head }
 import ./paper { Dials }
 
@@ -61,6 +62,7 @@ fn manuscript(id: Int) -> Manuscript {
   Manuscript {
     id,
     dials: Dials {},
+    headline_type: HeadlineType { font: text_font, size: 60 },
     headline: [],
     subheading: [],
     picture_shape: none,

@@ -1,7 +1,7 @@
 // Tests what turning Headlines up, or a story's Loudness, does to the sizes of headlines.
 import random
 import ../sample
-import ./edition { Edition, capital_height, check, compose, numbered, odd_text }
+import ./edition { Edition, all_settings, capital_height, check, compose, numbered, odd_text }
 import ./greetings { tables }
 import ./paper { Dials, Era, Loudness, Paper, Story }
 import ./printing { PrintedLine }
@@ -118,4 +118,37 @@ test "a higher Loudness doesn't shrink its story's headline, but for its rank" (
   after = compose(paper)
   check_not_shrunk(before, after, rank)
   expect sizes(paper)[..rank] == before.articles[..rank].map(it => it.headline_size)
+}
+
+test "the text only gives way to a headline that has shrunk to keep a word whole" {
+  var paper = Paper {
+    stories: sample.retirement().stories[4..],
+    dials: Dials { era: each(Era.all), columns: 2, loudness: 1 },
+  }
+
+  // A face with taller capitals is held down by the quiet one above it.
+  paper.stories[2].loudness = 11
+  paper.stories[1].headline = "Wordy ".repeat(23)
+  expect check(paper).frame.text_size == 52
+
+  paper.stories[1].headline = "\u{fb04}".repeat(35)
+  expect check(paper).frame.text_size < 52
+}
+
+test "the sample's headlines fill their blocks about as well as they did, and 11 is as loud" {
+  set_time_limit(120s)
+  var fullness = 0, leads = 0, others = 0
+  for dials in all_settings() {
+    for rank, article in compose(Paper { ..sample.retirement(), dials }).articles {
+      piece = article.pieces[0]
+      widths = piece.lines.filter(line => line.look.role == :headline).map(line => line.width)
+      fullness += 100 * (widths.max() else 0) / piece.area.width
+      if dials.loudness < 11 { continue }
+      if rank == 0 { leads += article.headline_size } else { others += article.headline_size }
+    }
+  }
+
+  // Before sizes were kept in order, the averages were 86%, 295 and 89.
+  expect fullness / (275 * 8) >= 84
+  expect leads / 25 >= 295 and others / (25 * 7) >= 89
 }
