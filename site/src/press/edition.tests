@@ -684,7 +684,7 @@ test "a reader can follow a story whose last two lines are under a notice six co
   expect pieces.last().map(piece => (piece.block.rect.span, piece.block.items)) == (6, 2)
 }
 
-fn sample_with(rank: Size, headline: Heading, dials: Dials) -> Paper {
+pub fn sample_with(rank: Size, headline: Heading, dials: Dials) -> Paper {
   var paper = Paper { ..sample.retirement(), dials }
   paper.stories[rank].headline = headline
   paper
