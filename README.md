@@ -93,8 +93,23 @@ width of the letters or the block.
   is given a face and size with taller capitals than one above it, going by the height of the Latin
   H in each face.
 - *Only tested:* that each line is set in its story's face.
-- *Limits:* the proof about capitals doesn't cover letters that a face lacks, such as Cyrillic in
-  1888. The browser takes those from another font, whose capitals may be shorter (see REVIEWS.md).
+- *Limits:* the proof about capitals doesn't cover letters that a face lacks, which the browser
+  takes from another font.
+
+**Cyrillic, Greek and Vietnamese headlines have the weight, height and clearance of Latin ones.**
+The page's own display faces have those letters. A reader's Times or Arial may lack Vietnamese and
+the Cyrillic of languages such as Kazakh, so a headline that needs those is set wholly in a spare
+face that comes with the page. The same goes for a greeting's title.
+
+- *Proved:* a spare face is taken to have capitals of the same height, and is bold or italic just if
+  the face that it replaces is.
+- *Only tested:* that each letter is in the font that its headline gets, and has room for its
+  outline, and that the height is true. That's read from the font files. The spare faces' stems were
+  matched by measuring them, and the rest was judged by eye.
+- *Limits:* other scripts come from whatever font the reader has, and may be thinner or shorter. So
+  may rarer Latin letters such as Ș, the old letters and accents of these three alphabets, ten rare
+  Cyrillic ones (U+0526 to U+052F), and any outside headlines and titles, as in a blackletter
+  masthead. Greek keeps its accents in capitals.
 
 **Turning Headlines up never makes a headline's type smaller, nor does a higher Loudness its own
 story's,** unless the rule about rank forces it. That can only happen where some story has a
@@ -132,9 +147,10 @@ stories follow the dial, as do the sample's and those of older papers. A file wi
 - *Proved:* ranking and adding stories change none that are there, unless you ask to replace them.
 - *Only tested,* in a browser: the form, the list, rewriting, the dials, pins, Undo and saving.
 
-**No Latin letter, accent, punctuation mark or emoji of a headline touches another line,** or
-reaches above its block. A headline is set tight unless its tallest and its deepest letter could
-then come within 2% of its size of each other. If so, all its lines are opened until that's 6%.
+**No Latin, Cyrillic or Greek letter, accent, punctuation mark or emoji of a headline touches
+another line,** or reaches above its block. A headline is set tight unless its tallest and its
+deepest letter could then come within 2% of its size of each other. If so, all its lines are opened
+until that's 6%.
 
 - *Proved:* the spacing that's worked out for a height and a depth is more than the two together.
 - *Only tested:* finding a headline's height and depth, and that its lines are printed clear of each
@@ -341,7 +357,8 @@ page is handsome was judged by eye.
   may appear again on another page. A strip that only has room for stars can't be clicked.
 - **Bring back all that's struck out** brings back the weather if it was struck out, but not if its
   switch was used. It leaves any greeting that **Make it ours** added.
-- Widths are known for Latin letters and estimated for others. Right-to-left text isn't catered for.
+- Widths are known for the Latin, Cyrillic and Greek letters that a face has, and estimated for
+  others.
 - Photos are shrunk, a greeting's more than a story's, since a browser gives the page only about
   5 MB. Ones that have made way for others, or for words, are kept in memory for Undo.
 
@@ -352,7 +369,7 @@ page is handsome was judged by eye.
 | site/src/press | Plain functions from a `Paper` to an `Edition`. The rules are stated in edition.stet, and typed.stet says what a word is |
 | site/src/sheet | Draws an `Edition` in SVG |
 | site/src/desk | The saved state, and the controls |
-| fonts | The script that cut three display fonts from DejaVu, and wrote the tables of letter sizes |
+| fonts | The script that cut the display and spare fonts from DejaVu, and wrote the tables of letter sizes |
 
 The search makes 160 quick drafts of the front page and keeps the one with the fewest faults. It
 needs no proof, because each block goes through `Page.place`, which also keeps room for the lead,

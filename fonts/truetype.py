@@ -1,6 +1,8 @@
 """Just enough of the TrueType format to measure a font's letters and write a subset of it."""
 import struct
 
+BORROWED = 0x8000  # This is added to the number of a glyph that's in a font's sibling.
+
 
 def unpack(shape, data, at=0):
     return struct.unpack_from(">" + shape, data, at)
@@ -27,6 +29,12 @@ class Font:
         self.em = unpack("H", self.tables["head"], 18)[0]
         self.glyphs = self.read_characters()
         self.tightening = 0  # This is taken off the width of every glyph.
+        self.sibling = None
+
+    def borrow_from(self, sibling):
+        """Takes the characters that this font lacks from another that's drawn to the same scale."""
+        self.sibling = sibling
+        self.glyphs = {code: BORROWED + glyph for code, glyph in sibling.glyphs.items()} | self.glyphs
 
     def read_characters(self):
         cmap = self.tables["cmap"]
@@ -35,6 +43,8 @@ class Font:
         return read_groups(by_format[12]) if 12 in by_format else read_segments(by_format[4])
 
     def advance(self, glyph):
+        if glyph >= BORROWED:
+            return self.sibling.advance(glyph - BORROWED)
         listed = unpack("H", self.tables["hhea"], 34)[0]
         width = unpack("H", self.tables["hmtx"], 4 * min(glyph, listed - 1))[0]
         return max(width - self.tightening, 0)
@@ -46,6 +56,8 @@ class Font:
         return max(top, 0), max(-bottom, 0)
 
     def outline(self, glyph):
+        if glyph >= BORROWED:
+            return unhinted(self.sibling.outline(glyph - BORROWED))
         if unpack("H", self.tables["head"], 50)[0]:
             start, end = unpack("II", self.tables["loca"], 4 * glyph)
         else:
@@ -57,15 +69,16 @@ class Font:
         kept = [0] + [glyphs[code] for code in sorted(glyphs)]
         outlines, offsets, metrics = b"", [0], b""
         for glyph in kept:  # An accented letter adds its parts to the list as it's reached.
-            outline = renumber_parts(self.outline(glyph), kept)
+            outline = renumber_parts(self.outline(glyph), kept, glyph & BORROWED)
             outlines += padded(outline)
             offsets.append(len(outlines))
             metrics += pack("Hh", self.advance(glyph), unpack("h", outline, 2)[0] if outline else 0)
+        head = patched(self.tables["head"], 18, "H", self.em)
         copied = [tag for tag in ["OS/2", "cvt ", "fpgm", "prep"] if tag in self.tables]
         return font_file({tag: self.tables[tag] for tag in copied} | {
             "cmap": character_table(sorted(glyphs)),
             "glyf": outlines,
-            "head": patched(patched(self.tables["head"], 8, "I", 0), 50, "H", 1),
+            "head": patched(patched(head, 8, "I", 0), 50, "H", 1),
             "hhea": patched(self.tables["hhea"], 34, "H", len(kept)),
             "hmtx": metrics,
             "loca": pack(f"{len(offsets)}I", *offsets),
@@ -91,17 +104,34 @@ def read_segments(table):
     return glyphs
 
 
-def renumber_parts(outline, kept):
+def places_of_parts(outline):
     at, has_more = 10, bool(outline) and unpack("h", outline)[0] < 0
     while has_more:
-        flags, part = unpack("HH", outline, at)
-        if part not in kept:
-            kept.append(part)
-        outline = patched(outline, at + 2, "H", kept.index(part))
+        yield at
+        flags = unpack("H", outline, at)[0]
         scale_size = 2 if flags & 0x8 else 4 if flags & 0x40 else 8 if flags & 0x80 else 0
         at += (8 if flags & 0x1 else 6) + scale_size
         has_more = flags & 0x20
+
+
+def renumber_parts(outline, kept, first_glyph):
+    for at in places_of_parts(outline):
+        part = first_glyph + unpack("H", outline, at + 2)[0]
+        if part not in kept:
+            kept.append(part)
+        outline = patched(outline, at + 2, "H", kept.index(part))
     return outline
+
+
+def unhinted(outline):
+    """A glyph's hints call on its own font's program, so they can't go with it to another."""
+    for at in places_of_parts(outline):
+        outline = patched(outline, at, "H", unpack("H", outline, at)[0] & ~0x100)
+    contours = unpack("h", outline)[0] if outline else 0
+    if contours <= 0:
+        return outline
+    at = 10 + 2 * contours
+    return outline[:at] + bytes(2) + outline[at + 2 + unpack("H", outline, at)[0]:]
 
 
 def character_table(codes):

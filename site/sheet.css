@@ -3,6 +3,11 @@
 @font-face { font-family: "Front Page Blackletter"; src: url(./fonts/blackletter.ttf) }
 @font-face { font-family: "Front Page Slab"; src: url(./fonts/slab.ttf) }
 @font-face { font-family: "Front Page Poster"; src: url(./fonts/poster.ttf) }
+@font-face { font-family: "Front Page Roman"; src: url(./fonts/spare_serif.ttf) }
+@font-face { font-family: "Front Page Roman"; src: url(./fonts/spare_serif_bold.ttf); font-weight: 700 }
+@font-face { font-family: "Front Page Roman"; src: url(./fonts/spare_serif_bold_italic.ttf); font-weight: 700; font-style: italic }
+@font-face { font-family: "Front Page Gothic"; src: url(./fonts/spare_sans_bold.ttf); font-weight: 700 }
+@font-face { font-family: "Front Page Gothic"; src: url(./fonts/spare_sans_bold_italic.ttf); font-weight: 700; font-style: italic }
 
 .sheet {
   --ink: #1c1a17;
@@ -17,6 +22,8 @@
 
   .roman { font-family: "Times New Roman", "Liberation Serif", Tinos, Times, serif }
   .gothic { font-family: Arial, "Liberation Sans", Arimo, Helvetica, sans-serif }
+  .spare-roman { font-family: "Front Page Roman", serif }
+  .spare-gothic { font-family: "Front Page Gothic", sans-serif }
   .slab { font-family: "Front Page Slab", serif }
   .poster { font-family: "Front Page Poster", sans-serif }
   .blackletter { font-family: "Front Page Blackletter", serif }

@@ -1,5 +1,5 @@
-The fonts Front Page Slab, Front Page Poster and Front Page Blackletter are subsets of DejaVu Serif,
-DejaVu Sans and DejaVu Math TeX Gyre. DejaVu's changes and math extensions are in the public domain.
+The fonts whose names begin with Front Page are subsets of DejaVu Serif, DejaVu Sans and
+DejaVu Math TeX Gyre. DejaVu's changes and math extensions are in the public domain.
 
 Copyright (c) 2003 by Bitstream, Inc. All Rights Reserved.
 Bitstream Vera is a trademark of Bitstream, Inc.

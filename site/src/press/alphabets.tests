@@ -3,19 +3,29 @@ import unicode
 import ../sample
 import ./edition { check, sample_with }
 import ./faces { Face, Font, Reach }
-import ./paper { Dials, Era, Heading, Paper, Story }
+import ./paper { Dials, Era, Greeting, Heading, Paper, Story }
 import ./printing { PrintedLine }
 import ./sizing { Gauge, headline_types }
 import ./words { spell }
 
 const slab_file: [u8] = embed "../../fonts/slab.ttf"
 const poster_file: [u8] = embed "../../fonts/poster.ttf"
+const serif_file: [u8] = embed "../../fonts/spare_serif.ttf"
+const serif_bold_file: [u8] = embed "../../fonts/spare_serif_bold.ttf"
+const serif_bold_italic_file: [u8] = embed "../../fonts/spare_serif_bold_italic.ttf"
+const sans_bold_file: [u8] = embed "../../fonts/spare_sans_bold.ttf"
+const sans_bold_italic_file: [u8] = embed "../../fonts/spare_sans_bold_italic.ttf"
 
 // The other faces are the reader's own Times or Arial.
 fn file_of(face: Face) -> [u8]? {
-  match face.family {
-    "slab" => slab_file
-    "poster" => poster_file
+  match face {
+    :slab => slab_file
+    :poster => poster_file
+    :spare_serif => serif_file
+    :spare_serif_bold => serif_bold_file
+    :spare_serif_bold_italic => serif_bold_italic_file
+    :spare_sans_bold => sans_bold_file
+    :spare_sans_bold_italic => sans_bold_italic_file
     else => none
   }
 }
@@ -47,7 +57,8 @@ fn reach_in(file: [u8], char: Char) -> Reach? {
 
 // Every Times and Arial has these, even Liberation 1, which has the fewest.
 fn is_everywhere(char: Char) -> Bool {
-  char is ' '..='\u{17f}' | '\u{384}'..='\u{3ce}' | '\u{400}'..='\u{45f}' | 'Ґ' | 'ґ' | '„' | '№'
+  char is ' '..='\u{17f}' | '\u{384}'..='\u{3ce}' | '\u{400}'..='\u{45f}'
+    or "ҐґỲỳ„№".contains("{char}")
 }
 
 // The browser needn't take any of the line's letters from another font, of another weight or
@@ -132,4 +143,10 @@ test "any letter of the three alphabets is in the font that its headline gets, a
       expect it.font.reach("Д").depth > 100 and it.font.reach("Й").height > 800
     }
   }
+}
+
+test "a greeting's title is all in one font too" {
+  greeting = Greeting { id: 1, title: each("Chúc Mừng", "Құттықтаймыз") }
+  edition = check(Paper { greetings: [greeting], dials: Dials { era: each(Era.all) } })
+  for line in edition.greetings[0].contents.lines { check_one_font(line) }
 }

@@ -75,6 +75,7 @@ fn Card.new(greeting: Greeting, largest_title: Int, era: Era, frame: Frame) -> C
   parts =
     [part_of(greeting.title, title, width)] + text + [part_of(greeting.signature, signature, width)]
   prove parts.filter(part => part.look.role == :message) == message_parts
+  prove parts.filter(part => part.look.role == :title) == [parts[0]]
   Card { greeting, parts }
 }
 
@@ -108,7 +109,7 @@ fn part_of(text: Str, look: Look, width: Int) -> Part {
 // A title is in the face of the quietest headlines. It shrinks by up to a third if that keeps a
 // word such as "Congratulations" whole in one column.
 fn title_look(title: Str, largest: Int, era: Era, frame: Frame) -> Look {
-  font = style.period(era).headline
+  font = style.period(era).headline.suiting(title)
   widest_word = measure(title, font, 99_000).map(word => word.width).max() else 0
   whole = inner_width(frame, 1) * em / max(widest_word, 1)
   Look {

@@ -413,7 +413,7 @@ fn text_size_at(dials: Dials, stories: [Story], greetings: [Greeting], largest: 
   claim result <= largest
 
   types = List.filled_by(stories.size, rank => HeadlineType {
-    font: style.headline_font(dials, rank),
+    font: style.headline_font(dials, rank).suiting(stories[rank].headline),
     size: fitted_size(stories[rank].headline, rank, dials, Gauge {
       quiet: smallest_text,
       usual: smallest_text,

@@ -598,8 +598,8 @@ test "long words are only cut where they have to be, in any part of a story" (
 // How tall the capitals of a line are. These heights were read from the letter H in each font.
 pub fn capital_height(line: PrintedLine) -> Int {
   line.look.size * match line.look.font.face.family {
-    "roman" => 655
-    "gothic" => 688
+    "roman" | "spare-roman" => 655
+    "gothic" | "spare-gothic" => 688
     else => 729
   }
 }
@@ -716,7 +716,8 @@ test "no headline touches another line, whatever letters it has" (seed: u32, dia
   set_time_limit(120s)
   var rng = random.new(seed), paper = Paper { ..sample.retirement(), dials }
   for edit story in paper.stories {
-    story.headline = spiky_text(edit rng, ["🎂", "👍🏽", "ș", "ệ", "ẳ", "„", "q\u{301}"])
+    story.headline =
+      spiky_text(edit rng, ["🎂", "👍🏽", "ș", "ệ", "ẳ", "„", "q\u{301}", "Д", "й", "ΐ", "ξ", "Ҷ"])
     story.subheading = if rng.below(2) == 0 { spiky_text(edit rng, ["🎂", "ș"]) } else { "" }
   }
 

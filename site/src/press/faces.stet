@@ -6,23 +6,40 @@ import unicode
 pub const em = 1000
 
 // `capital_height` is that of the letter H. At one size, it differs from face to face.
-pub table Face      | family: Literal | is_bold: Bool | is_italic: Bool | capital_height: Int {
-  serif             | "roman"         | false         | false           | 655
-  serif_italic      | "roman"         | false         | true            | 655
-  serif_bold        | "roman"         | true          | false           | 655
-  serif_bold_italic | "roman"         | true          | true            | 655
-  sans              | "gothic"        | false         | false           | 688
-  sans_bold         | "gothic"        | true          | false           | 688
-  sans_bold_italic  | "gothic"        | true          | true            | 688
-  slab              | "slab"          | false         | false           | 729
-  poster            | "poster"        | false         | false           | 729
-  blackletter       | "blackletter"   | false         | false           | 773
+pub table Face            | family: Literal | is_bold: Bool | is_italic: Bool | capital_height: Int {
+  serif                   | "roman"         | false         | false           | 655
+  serif_italic            | "roman"         | false         | true            | 655
+  serif_bold              | "roman"         | true          | false           | 655
+  serif_bold_italic       | "roman"         | true          | true            | 655
+  sans                    | "gothic"        | false         | false           | 688
+  sans_bold               | "gothic"        | true          | false           | 688
+  sans_bold_italic        | "gothic"        | true          | true            | 688
+  slab                    | "slab"          | false         | false           | 729
+  poster                  | "poster"        | false         | false           | 729
+  blackletter             | "blackletter"   | false         | false           | 773
+  spare_serif             | "spare-roman"   | false         | false           | 655
+  spare_serif_bold        | "spare-roman"   | true          | false           | 655
+  spare_serif_bold_italic | "spare-roman"   | true          | true            | 655
+  spare_sans_bold         | "spare-gothic"  | true          | false           | 688
+  spare_sans_bold_italic  | "spare-gothic"  | true          | true            | 688
+}
+
+// A reader's Times or Arial may lack Vietnamese and the rarer Cyrillic. The spare faces have those,
+// come with the page, and were cut to the same weight and height.
+table spare_for(face: Face) -> Face {
+  :serif             => :spare_serif
+  :serif_bold        => :spare_serif_bold
+  :serif_bold_italic => :spare_serif_bold_italic
+  :sans_bold         => :spare_sans_bold
+  :sans_bold_italic  => :spare_sans_bold_italic
+  else               => face
 }
 
 // A face as it's used. A `stretch` under 100 percent condenses it.
 pub data Font { face: Face, stretch: Int = 100, is_capitals: Bool = false }
 
-// fonts/make.py writes this. The first row has character codes, and each face has a row after it.
+// fonts/make.py writes this. The first row has character codes, and each face has a row after it,
+// with -1 for a letter that it lacks.
 const widths_file: [u8] = embed "widths.txt"
 const width_rows: List<List<Int>> = read_rows(widths_file.utf8_lossy())
 
@@ -40,12 +57,33 @@ fn position_in(codes: [Int], char: Char) -> Size? {
   if codes.get(at) == Int(char) { at } else { none }
 }
 
+fn position_of(char: Char, face: Face) -> Size? {
+  at = try position_in(width_rows[0], char)
+  if width_rows[Int(face) + 1][at] < 0 { none } else { at }
+}
+
 fn read_rows(text: Str) -> List<List<Int>> {
   text.lines().map(line => line.words().list().filter_map(number => number.to_int()))
 }
 
 fn Font.shown(self, text: Str) -> Text {
   if @is_capitals { unicode.upper(text) } else { Text(text) }
+}
+
+// The font to set all of a heading in, so that none of its letters has to come from another.
+pub fn Font.suiting(self, text: Str) -> Font {
+  claim result == Font { ..self, face: result.face }
+  claim result.face.capital_height == @face.capital_height
+  claim (result.face.is_bold, result.face.is_italic) == (@face.is_bold, @face.is_italic)
+
+  spare = spare_for(@face)
+  for char in unicode.nfc(@shown(text)).chars {
+    if position_of(char, @face) is none and position_of(char, spare) is not none {
+      return Font { ..self, face: spare }
+    }
+  }
+
+  self
 }
 
 pub fn Font.width(self, text: Str) -> Int {
@@ -72,7 +110,7 @@ fn char_width(face: Face, char: Char) -> Int {
   // A soft hyphen only shows where a browser breaks a line at it, and here it never does.
   if char == '\u{ad}' { return 0 }
 
-  if position_in(width_rows[0], char) is some(at) { return width_rows[Int(face) + 1][at] }
+  if position_of(char, face) is some(at) { return width_rows[Int(face) + 1][at] }
 
   // Other scripts get an estimate, and each line is drawn at exactly the width that was estimated.
   match unicode.char_width(char) {
@@ -104,14 +142,14 @@ fn letter_reach(face: Face, chars: [Char]) -> Reach {
   if chars is [char] and char_reach(face, char) is some(reach) { return reach }
 
   match unicode.script(chars[0]) {
-    :latin | :inherited => accented_reach
+    :latin | :greek | :cyrillic | :inherited => accented_reach
     :common => emoji_reach
     else => Reach { height: face.capital_height }
   }
 }
 
 fn char_reach(face: Face, char: Char) -> Reach? {
-  if position_in(width_rows[0], char) is some(at) {
+  if position_of(char, face) is some(at) {
     return Reach { height: reach_rows[2 * Int(face)][at], depth: reach_rows[2 * Int(face) + 1][at] }
   }
 

@@ -9,7 +9,7 @@ expect Font { face: :serif, stretch: 80 }.width("oo") == 800
 test "characters that aren't in the tables get an estimate" {
   font = Font { face: :serif }
   expect font.width("家族") == 2100
-  expect font.width("Да") == 1240
+  expect font.width("Աա") == 1240 and font.width("Ққ") == 1240
   expect font.width("e\u{301}") == font.width("e")
 }
 
@@ -68,7 +68,7 @@ test "rare letters and emoji are given room, and other scripts are taken for pla
   font = Font { face: :slab }
   expect font.reach("Ș").height < 760 and font.reach("Ș").depth > 240
   expect font.reach("Ẳ").height > 1140 and font.reach("Q\u{301}").height > 930
-  expect font.reach("ДА家") == Reach { height: 729, depth: 0 }
+  expect font.reach("Ա家") == Reach { height: 729, depth: 0 }
   for emoji in ["🎂", "👩🏽\u{200d}🏫", "❤", "©\u{fe0f}", "‼", "1\u{fe0f}\u{20e3}", "🇬🇧"] {
     expect font.reach(emoji) == Reach { height: 950, depth: 250 }
   }

@@ -28,7 +28,7 @@ pub fn headline_types(stories: [Story], dials: Dials, gauge: Gauge) -> List<Head
 
   // Each story has the face and the capitals that its own dials ask for, whatever the others' are.
   claim every rank, story in stories {
-    result[rank].font == style.headline_font(story.dials_under(dials), rank)
+    result[rank].font == style.headline_font(story.dials_under(dials), rank).suiting(story.headline)
   }
 
   // It has the size that it asks for, unless any more would break the rule about rank.
@@ -54,7 +54,8 @@ pub fn headline_types(stories: [Story], dials: Dials, gauge: Gauge) -> List<Head
 
   fonts = List.filled_by(
     stories.size,
-    rank => style.headline_font(stories[rank].dials_under(dials), rank),
+    rank => style.headline_font(stories[rank].dials_under(dials), rank)
+      .suiting(stories[rank].headline),
   )
   sizes = in_order_of_rank(List.filled_by(stories.size, rank => Wish {
     size: wished_size(stories[rank], rank, dials, gauge),
@@ -99,7 +100,7 @@ fn sizes_by_stop(headline: Str, rank: Int, era: Era, columns: Columns, gauge: Ga
 // A headline is sized for the narrowest block in which it would take about two lines. A very
 // long word gets a wider block, or it would shrink this headline and the lesser ones for nothing.
 pub fn fitted_size(headline: Str, rank: Int, dials: Dials, gauge: Gauge) -> Size {
-  words = measure_headline(headline, style.headline_font(dials, rank))
+  words = measure_headline(headline, style.headline_font(dials, rank).suiting(headline))
   text_size = if dials.loudness < usual_stop { gauge.quiet } else { gauge.usual }
   frame = Frame { columns: dials.columns, text_size }
   target = style.headline_target(dials, rank, text_size)
