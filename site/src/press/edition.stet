@@ -11,10 +11,9 @@ import ./page { Block, Page, could_hold_lead, is_full, items_of }
 import ./paper { Choices, Dials, Greeting, Paper, Pin, Story, story_reading }
 import ./piece { Piece, has_headline_size, headline_of, pour, words_of }
 import ./pins { pinned_front }
-import ./sizing { Gauge, fitted_size, headline_types, is_held_down, usual_stop }
+import ./sizing { Gauge, headline_types, is_held_down, rough_type, usual_stop }
 import ./search { follow_on, lay_out, with_spare_pages }
 import ./seats { Seat, is_fair, news_on, seat_all }
-import ./style
 import ./typed { reading }
 import ./words { spelling }
 
@@ -412,14 +411,10 @@ fn without_numbers(stories: [Story]) -> List<Story> {
 fn text_size_at(dials: Dials, stories: [Story], greetings: [Greeting], largest: Int) -> Int {
   claim result <= largest
 
-  types = List.filled_by(stories.size, rank => HeadlineType {
-    font: style.headline_font(dials, rank).suiting(stories[rank].headline),
-    size: fitted_size(stories[rank].headline, rank, dials, Gauge {
-      quiet: smallest_text,
-      usual: smallest_text,
-    }),
-  })
-
+  types = List.filled_by(
+    stories.size,
+    rank => rough_type(stories[rank].headline, rank, dials, smallest_text),
+  )
   choose_frame(stories, types, greetings, dials, largest).text_size
 }
 

@@ -48,13 +48,16 @@ pub fn in_order_of_rank(wishes: [Wish]) -> List<Int> {
   sizes
 }
 
-// The size near `target` at which the words fill a width best, in one, two or three lines.
-pub fn size_to_fill(words: [Word], width: Int, target: Int) -> Int {
-  if words.is_empty() { return target }
+// The least widths at which the words go in one, two and three lines. There are none for no words.
+pub fn least_widths(words: [Word]) -> List<Int> {
+  if words.is_empty() { [] } else { List.filled_by(most_lines, i => narrowest(words, i + 1)) }
+}
 
+// The size near `target` at which words with these least widths fill a width best.
+pub fn size_to_fill(widths: [Int], width: Int, target: Int) -> Int {
   var sizes = List<Int>()
-  for count in 1..=most_lines {
-    sizes.push(min(width * em / max(narrowest(words, count), 1), tallest / count))
+  for i, least in widths {
+    sizes.push(min(width * em / max(least, 1), tallest / (i + 1)))
   }
 
   nearest = sizes.min_by(size => 1000 * max(size, target) / max(min(size, target), 1)) else target

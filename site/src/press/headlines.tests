@@ -18,15 +18,15 @@ test "a face with taller capitals only shrinks if they'd be taller than those ab
 
 test "a headline takes whichever count of lines is nearest to its target size" {
   // These are 10 ems wide in one line, 6.5 in two and 3 in three.
-  words = words_of_width([3000, 3000, 3000])
+  words = least_widths(words_of_width([3000, 3000, 3000]))
   expect size_to_fill(words, 650, 60) == 65
   expect size_to_fill(words, 650, 110) == 100
   expect size_to_fill(words, 650, 200) == 216
 }
 
 test "a short headline doesn't grow far past its target" {
-  expect size_to_fill(words_of_width([1000]), 1900, 100) == 120
-  expect size_to_fill([], 1900, 100) == 100
+  expect size_to_fill(least_widths(words_of_width([1000])), 1900, 100) == 120
+  expect size_to_fill(least_widths([]), 1900, 100) == 100
 }
 
 test "letters that aren't tall or deep are set tight, at any size that can be read" {

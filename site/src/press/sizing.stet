@@ -2,7 +2,7 @@
 // page has smaller text, and a headline that went by that would shrink as the dial went up.
 import ./faces { Font, em }
 import ./frame { Frame, page_width }
-import ./headlines { Wish, in_order_of_rank, size_to_fill }
+import ./headlines { Wish, in_order_of_rank, least_widths, size_to_fill }
 import ./manuscript { HeadlineType, measure_headline, widest_heading_word }
 import ./paper { Columns, Dials, Era, Story }
 import ./style
@@ -88,24 +88,50 @@ fn sizes_by_stop(headline: Str, rank: Int, era: Era, columns: Columns, gauge: Ga
     every low in 0..high { result[low] <= result[high] }
   }
 
-  var sizes = List<Size>()
+  // Most stops have the font of the next, so the headline is only measured two or three times.
+  var sizes = List<Size>(), last: Extent? = none
   for loudness in reverse 1..=11 {
-    size = fitted_size(headline, rank, Dials { columns, era, loudness }, gauge)
+    dials = Dials { columns, era, loudness }
+    font = style.headline_font(dials, rank)
+    extent = if last is some(it) and it.font == font { copy it } else { Extent(headline, font) }
+    size = fitted_size(extent, rank, dials, gauge)
     sizes.insert(0, min(size, sizes.first() else size))
+    last = extent
   }
 
   sizes
 }
 
+// How wide a headline is when it's given this font.
+data Extent { font: Font, width: Int, widest_word: Int, least_widths: List<Int> }
+
+fn Extent.new(headline: Str, font: Font) -> Extent {
+  words = measure_headline(headline, font.suiting(headline))
+  Extent {
+    font,
+    width: width_of(words),
+    widest_word: words.map(word => word.width).max() else 0,
+    least_widths: least_widths(words),
+  }
+}
+
+// About the type that a headline would have on a page with text of this size.
+pub fn rough_type(headline: Str, rank: Int, dials: Dials, text_size: Int) -> HeadlineType {
+  font = style.headline_font(dials, rank)
+  gauge = Gauge { quiet: text_size, usual: text_size }
+  HeadlineType {
+    font: font.suiting(headline),
+    size: fitted_size(Extent(headline, font), rank, dials, gauge),
+  }
+}
+
 // A headline is sized for the narrowest block in which it would take about two lines. A very
 // long word gets a wider block, or it would shrink this headline and the lesser ones for nothing.
-pub fn fitted_size(headline: Str, rank: Int, dials: Dials, gauge: Gauge) -> Size {
-  words = measure_headline(headline, style.headline_font(dials, rank).suiting(headline))
+fn fitted_size(extent: Extent, rank: Int, dials: Dials, gauge: Gauge) -> Size {
   text_size = if dials.loudness < usual_stop { gauge.quiet } else { gauge.usual }
   frame = Frame { columns: dials.columns, text_size }
   target = style.headline_target(dials, rank, text_size)
-  width = width_of(words) * target / em
-  widest_word = words.map(word => word.width).max() else 0
+  (width, widest_word) = (extent.width * target / em, extent.widest_word)
   long_word = if widest_word > widest_heading_word { widest_word } else { 0 }
   wanted = max((5 * width).ceil_div(12), long_word * target / em)
   var span = style.least_span(dials, rank)
@@ -114,5 +140,5 @@ pub fn fitted_size(headline: Str, rank: Int, dials: Dials, gauge: Gauge) -> Size
   // It stays an eighth over the text, which leaves room for one below in a face with taller
   // capitals.
   least = min((gauge.quiet * 9).ceil_div(8), page_width * em / max(widest_word, 1))
-  max(size_to_fill(words, frame.width_of(span), target), least)
+  max(size_to_fill(extent.least_widths, frame.width_of(span), target), least)
 }
