@@ -362,11 +362,25 @@ page is handsome was judged by eye.
 - Photos are shrunk, a greeting's more than a story's, since a browser gives the page only about
   5 MB. Ones that have made way for others, or for words, are kept in memory for Undo.
 
+## Other limits
+
+REVIEWS.md has the inputs for these.
+
+- One quiet story holds down every headline below it, even if it has no headline itself. A higher
+  Loudness on a low-ranked story may change only its capitals.
+- A pasted headline joins the story before it if its text begins with a small letter, as "eBay"
+  does, or if that story has no text. News that's all in small letters is one untitled story.
+- A masthead or a guest book's title that's written before any story is replaced without a question.
+- Right-to-left text isn't catered for, so Hebrew may read out of order.
+- "There's room to spare" may be said while there's news on page 2.
+- A click on a dial's name turns it, and two turns of one dial in a row are one step of Undo.
+- **Print** runs off the side of a window that's 769 to 837 pixels wide, as on an upright tablet.
+
 ## The code
 
 | Folder | What's in it |
 |-|-|
-| site/src/press | Plain functions from a `Paper` to an `Edition`. The rules are stated in edition.stet, and typed.stet says what a word is |
+| site/src/press | Plain functions from a `Paper` to an `Edition`. The rules are stated in edition.stet, with those about headlines' sizes in sizing.stet, and typed.stet says what a word is |
 | site/src/sheet | Draws an `Edition` in SVG |
 | site/src/desk | The saved state, and the controls |
 | fonts | The script that cut the display and spare fonts from DejaVu, and wrote the tables of letter sizes |
@@ -376,7 +390,7 @@ needs no proof, because each block goes through `Page.place`, which also keeps r
 and each page ends in `Page.fill_up`.
 
 The tests in edition.tests put their papers through reader.tests, ink.tests, room.tests,
-greetings.tests and choices.tests, which judge an edition from the outside.
+nearness.tests, greetings.tests and choices.tests, which judge an edition from the outside.
 
 The page uses Stet's look, icons, sortable list, undo, dialog, tabs, menus, toasts, tooltips,
 shortcuts and file button. It leaves out extra/zoomable, which shows one picture in a frame and

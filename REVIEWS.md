@@ -1,5 +1,8 @@
 # Reviews
 
+The three bugs below have since been fixed. So have the cases about a shrinking headline, Cyrillic
+and Vietnamese headlines, unused photos and a pasted sign-off. README.md gives the rest as limits.
+
 ## 2027-01-09, after "Let one story have its own loudness"
 
 Two bugs were found, and neither loses a word. Each case starts from the sample, at Headlines 6,
