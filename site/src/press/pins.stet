@@ -127,17 +127,8 @@ fn blocks_for(rest: Rest, is_whole: Bool, grid: Grid) -> List<Rect> {
 
   var blocks = List<Rect>()
   for span in 1..grid.columns + 1 {
-    invariant every rect: Rect {
-      blocks.has(rect) == (is_block(rect, rest, is_whole, grid) and rect.span < span)
-    }
-
     height = depth_of(rest, span, is_whole) else continue
     for column in 0..grid.columns {
-      invariant every rect: Rect {
-        blocks.has(rect)
-          == (is_block(rect, rest, is_whole, grid) and (rect.span, rect.column) < (span, column))
-      }
-
       for top in 0..grid.rows {
         invariant every rect: Rect {
           blocks.has(rect)
