@@ -291,6 +291,7 @@ that doesn't fit.
 - *Only tested,* in Chromium: over drawn runs of opening, writing, undoing and reloading papers that
   are nearly all photos or nearly all text.
 - *Limits:* stored text that couldn't be read is never thrown away, so it takes some of the room.
+  A refused **Open** or photo may clear another tab's Undo.
 
 **Undo and saved copies give back what there was.** That covers photos, greetings, the choices of
 fillers, and where each story is.
