@@ -1,6 +1,6 @@
 import test_tabs { BrowserTab, css, open_tab }
-import ../press/greetings { short_paper }
 import ../reading { greeting_words, open_paper, places }
+import ../testing/papers { short_paper }
 
 with test_tabs
 

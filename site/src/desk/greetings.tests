@@ -1,9 +1,9 @@
 import codec
 import test_tabs { BrowserTab, becomes_true, css, open_tab }
-import ../press/greetings as checks
 import ../press/paper { Paper }
 import ../reading { greeting_words, open_paper, places, printed }
 import ../sample
+import ../testing/papers { longest_wish, short_paper, tables }
 import ./picture_picker { tiny_png }
 
 with test_tabs
@@ -70,7 +70,7 @@ test "greetings are written, changed from the page, and removed" {
 
 test "greetings outlast the stories, whether those are pasted over or removed" {
   set_time_limit(120s)
-  tab = open_paper(Paper { ..checks.short_paper(), greetings: checks.tables(12) })
+  tab = open_paper(Paper { ..short_paper(), greetings: tables(12) })
   tab.type("Columns", "1")
   tab.click("Paste in news")
   tab.paste("Your stories", "Twins Arrive\nBoth are well.")
@@ -87,8 +87,8 @@ test "greetings outlast the stories, whether those are pasted over or removed" {
 
 test "the list has the page of each of sixty greetings" {
   set_time_limit(120s)
-  var paper = Paper { ..sample.retirement(), greetings: checks.tables(60) }
-  paper.greetings[0].message = checks.longest_wish
+  var paper = Paper { ..sample.retirement(), greetings: tables(60) }
+  paper.greetings[0].message = longest_wish
   tab = open_paper(paper)
   tab.click("Greetings")
   for (loudness, pages) in [("5", 2), ("10", 3)] {
@@ -103,7 +103,7 @@ test "the list has the page of each of sixty greetings" {
 
 test "greetings are put in order by dragging, and the first gets the first place" {
   set_time_limit(120s)
-  tab = open_paper(Paper { greetings: checks.tables(3) })
+  tab = open_paper(Paper { greetings: tables(3) })
   tab.click("Greetings")
   first_place = tab.attribute(css(".greeting-1"), "transform")
   tab.drag(css(".ranking li:has(#greeting-2)"), css(".ranking li:has(#greeting-1)"))

@@ -1,7 +1,8 @@
 // Cyrillic, Greek and Vietnamese headlines, held against the font files that they're drawn from.
 import unicode
 import ../sample
-import ./edition { check, sample_with }
+import ../testing/papers { sample_with }
+import ./edition { check }
 import ./faces { Face, Font, Reach }
 import ./paper { Dials, Era, Greeting, Heading, Paper, Story }
 import ./printing { PrintedLine }

@@ -1,9 +1,9 @@
 // Checks an edition's invented fillers against the paper's choices, by what's printed in them.
 import random
 import ../sample
-import ./edition { Edition, check, compose, crowded_paper, odd_text }
+import ../testing/papers { crowded_paper, drawn_greetings, odd_text, short_paper }
+import ./edition { Edition, check, compose }
 import ./fillers { Filler }
-import ./greetings { drawn_greetings, short_paper }
 import ./inventions
 import ./paper { Choices, Dials, Era, Paper }
 import ./words { spell }

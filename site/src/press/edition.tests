@@ -3,6 +3,10 @@
 import random
 import unicode
 import ../sample
+import ../testing/papers {
+  Length, ShortLength, Sketch, UsualShape, all_settings, crowded_paper, numbered, odd_text,
+  paper_of, sample_with, with_any_pins,
+}
 import ./choices { check_fillers }
 import ./editing
 import ./frame { Area, page_width }
@@ -15,38 +19,6 @@ import ./printing { PrintedLine, Role }
 import ./reader { check_cuts, check_reading }
 import ./room { check_room, filled_on }
 import ./words { spell }
-
-type Length = Int where 0 <= it <= 260
-type ShortLength = Int where 0 <= it <= 14
-type UsualShape = Int where 40 <= it <= 135
-
-data Sketch { headline: ShortLength, subheading: ShortLength, body: Length, shape: UsualShape? }
-
-// Every word is different, so that one out of place can't pass for another.
-pub fn numbered(prefix: Str, count: Int) -> Text {
-  words = List.filled_by(
-    count,
-    i => "{prefix}{"mil".first_bytes(i % 4)}{i}{if i % 41 == 40 { "\n" } else { "" }}",
-  )
-  words.join(" ")
-}
-
-fn paper_of(sketches: [Sketch], dials: Dials, shuffle: u32) -> Paper {
-  stories = List.filled_by(min(sketches.size, 9), id => Story {
-    id,
-    headline: numbered("H{id}", sketches[id].headline),
-    subheading: numbered("s{id}", sketches[id].subheading),
-    byline: numbered("by{id}", sketches[id].body % 3),
-    body: numbered("w{id}", sketches[id].body),
-    picture: sketches[id].shape.map(shape => Picture {
-      source: :photo(""),
-      shape,
-      caption: numbered("c{id}", shape % 12),
-    }),
-  })
-
-  Paper { stories, dials, shuffle }
-}
 
 fn check_words(paper: Paper, edition: Edition) {
   for story in paper.stories {
@@ -125,23 +97,6 @@ test "any paper keeps its words, each in its own space" (
 ) {
   set_time_limit(120s)
   _ = check(paper_of(sketches, dials, shuffle))
-}
-
-// Generated sketches are mostly small. These are long and short stories that run to several pages.
-pub fn crowded_paper(seed: u32, dials: Dials) -> Paper {
-  var rng = random.new(seed), sketches = List<Sketch>()
-  for _ in 0..9 {
-    sketches.push(Sketch {
-      headline: rng.below(15),
-      subheading: if rng.below(3) == 0 { rng.below(15) } else { 0 },
-      body: if rng.below(2) == 0 { rng.below(30) } else { 200 + rng.below(61) },
-      shape: if rng.below(2) == 0 { 40 + rng.below(96) } else { none },
-    })
-  }
-
-  var paper = paper_of(sketches, dials, seed)
-  paper.stories[rng.below(3)].body = numbered("long", 900)
-  paper
 }
 
 test "a reader can follow every story through a crowded paper" (seed: u32, dials: Dials) {
@@ -611,21 +566,6 @@ test "the sample's fourth headline doesn't have taller letters than its third" {
   expect heights[3] <= heights[2]
 }
 
-// Words of any length, made of letters that are very wide, very narrow or not drawn at all.
-pub fn odd_text(edit rng: random.Rng, most: Int) -> Text {
-  letters = ["W", "i", "家", "\u{fb03}", "ß", "e\u{301}", "—", "👩\u{200d}👧", "\u{200b}", "\u{ad}"]
-  (usual, other) = (letters[rng.below(letters.size)], letters[rng.below(letters.size)])
-  word_length = 1 + rng.below(if rng.below(2) == 0 { 16 } else { 140 })
-  length = if rng.below(2) == 0 { most } else { rng.below(most) }
-  var text = ""
-  loop {
-    letter = if rng.below(4) == 0 { other } else { usual }
-    next = if rng.below(word_length + 1) == 0 { " " } else { letter }
-    if text.char_count() + next.char_count() > length { return text }
-    text.add(next)
-  }
-}
-
 test "a layout is found for the oddest text, and keeps it apart" (seed: u32, dials: Dials) {
   set_time_limit(120s)
   var rng = random.new(seed), paper = Paper { dials }
@@ -648,20 +588,6 @@ test "a layout is found for the oddest text, and keeps it apart" (seed: u32, dia
   check_ink(edition)
 }
 
-// A file may have any pins: on other grids, for stories that have gone, or several for one story.
-pub fn with_any_pins(seed: u32, dials: Dials) -> Paper {
-  var rng = random.new(seed), paper = Paper { ..sample.retirement(), dials }
-  for _ in 0..rng.below(10) {
-    grid = Grid { columns: 1 + rng.below(9), rows: 1 + rng.below(200) }
-    (column, top) = (rng.below(grid.columns), rng.below(grid.rows))
-    (id, is_whole) = (rng.below(9), rng.below(2) == 0)
-    (span, height) = (1 + rng.below(grid.columns - column), 1 + rng.below(grid.rows - top))
-    paper.pins_in_force.push(Pin { id, rect: Rect { column, span, top, height }, grid, is_whole })
-  }
-
-  paper
-}
-
 test "the rules hold under any pins" (seed: u32, dials: Dials) {
   set_time_limit(120s)
   _ = check(with_any_pins(seed, dials))
@@ -682,12 +608,6 @@ test "a reader can follow a story whose last two lines are under a notice six co
   paper.pins_in_force = [Pin { id: 1, rect, grid, is_whole: false }]
   pieces = check(paper).articles[0].pieces
   expect pieces.last().map(piece => (piece.block.rect.span, piece.block.items)) == (6, 2)
-}
-
-pub fn sample_with(rank: Size, headline: Heading, dials: Dials) -> Paper {
-  var paper = Paper { ..sample.retirement(), dials }
-  paper.stories[rank].headline = headline
-  paper
 }
 
 test "the sample's lead has clear paper between its lines, in every period and at any loudness" {
@@ -726,17 +646,6 @@ test "no headline touches another line, whatever letters it has" (seed: u32, dia
 
 fn headline_lines(edition: Edition, rank: Size) -> List<PrintedLine> {
   edition.articles[rank].pieces[0].lines.filter(line => line.look.role == :headline)
-}
-
-pub fn all_settings() -> List<Dials> {
-  var settings = List<Dials>()
-  for era in Era.all {
-    for columns in 2..=6 {
-      for loudness in 1..=11 { settings.push(Dials { columns, era, loudness }) }
-    }
-  }
-
-  settings
 }
 
 test "a lead's headline that's one long word is on one line, at every setting" {

@@ -1,12 +1,12 @@
 // Checks an edition's greetings from the outside. The model of the room that one needs goes by the
 // README, and shares no reckoning with card.stet or seats.stet.
-import random
 import unicode
 import ../sample
-import ./edition {
-  Edition, PrintedGreeting, capital_height, check, compose, crowded_paper, numbered, odd_text,
+import ../testing/papers {
+  crowded_paper, drawn_greetings, longest_wish, short_paper, tables, widest_greetings,
   with_any_pins,
 }
+import ./edition { Edition, PrintedGreeting, capital_height, check, compose }
 import ./editing
 import ./frame { Frame }
 import ./ink { extent }
@@ -145,43 +145,6 @@ fn rows_needed(greeting: Greeting, printed: PrintedGreeting, span: Size, frame: 
   depth.ceil_div(row)
 }
 
-pub fn tables(count: Size) -> List<Greeting> {
-  List.filled_by(count, i => Greeting {
-    id: i + 1,
-    title: "From Table {i + 1}",
-    message: "Forty-one years, and never once late. Enjoy the tea!",
-    signature: "Love from us all",
-  })
-}
-
-pub fn short_paper() -> Paper {
-  Paper { ..sample.retirement(), stories: sample.retirement().stories[3..] }
-}
-
-pub fn drawn_greetings(seed: u32, most: Int) -> List<Greeting> {
-  var rng = random.new(seed), greetings = List<Greeting>()
-  for id in 0..=rng.below(most) {
-    is_odd = rng.below(4) == 0
-    greetings.push(Greeting {
-      id,
-      title: if is_odd { odd_text(edit rng, 40) } else { numbered("T{id}", rng.below(5)) },
-      message: if is_odd {
-        odd_text(edit rng, 280).replace(" ", [" ", "\n"][rng.below(2)])
-      } else {
-        numbered("m{id}", rng.below(3) * rng.below(18))
-      },
-      signature: if is_odd { odd_text(edit rng, 40) } else { numbered("s{id}", rng.below(5)) },
-      picture: match rng.below(3) {
-        0 => none
-        1 => :emblem(Emblem.all[rng.below(Emblem.all.size)])
-        else => :snapshot(Snapshot { photo: "", shape: [2, 33, 66, 133, 300, 5000][rng.below(6)] })
-      },
-    })
-  }
-
-  greetings
-}
-
 test "any greetings keep the rules, with no news, a little, a lot, or any pins" (
   seed: u32,
   dials: Dials,
@@ -204,8 +167,6 @@ test "greetings count when the size of the text is chosen" {
   edition = check(narrow)
   expect edition.frame.text_size < 52 and edition.pages.size == 1
 }
-
-pub const longest_wish: Message = "We have known you since the days of chalk and slate, and we have never once seen you at a loss for a word, a pencil or a clean handkerchief. May the years ahead bring late mornings, long walks, good books and hot tea, and may nobody ever again ask you to inspect his wobbly tooth."
 
 test "sixty greetings go on after the news, give way to it, and leave pins where they are" {
   set_time_limit(120s)
@@ -233,18 +194,6 @@ test "a change to what's printed of the greetings brings pins into force, and a 
   expect paper.pins_in_force.is_empty()
   editing.apply(edit paper, it => it.greetings[0].title = "Hello")
   expect paper.pins_in_force == [pin]
-}
-
-pub fn widest_greetings(letter: Str) -> List<Greeting> {
-  tall = Greeting {
-    id: 1,
-    title: letter.repeat(40),
-    message: letter.repeat(280),
-    signature: letter.repeat(40),
-    picture: :snapshot(Snapshot { photo: "tall", shape: 300 }),
-  }
-
-  [tall, Greeting { id: 2, picture: :snapshot(Snapshot { photo: "wide", shape: 33 }) }]
 }
 
 test "the widest greetings are whole and inside their boxes, at the ends of every dial" {

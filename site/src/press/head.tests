@@ -1,13 +1,6 @@
-import ../sample
+import ../testing/papers { sample_with }
 import ./edition { compose }
-import ./paper { Dials, Heading, Paper }
-import ./printing { PrintedLine }
-
-fn lead_lines(headline: Heading, dials: Dials) -> List<PrintedLine> {
-  var paper = Paper { ..sample.retirement(), dials }
-  paper.stories[0].headline = headline
-  compose(paper).articles[0].pieces[0].lines
-}
+import ./paper { Dials }
 
 // How far the letters reach above and below the baseline was read from the fonts, in thousandths.
 test "a J, an accent or an emoji in a loud headline is clear of the next line" {
@@ -17,12 +10,14 @@ test "a J, an accent or an emoji in a loud headline is clear of the next line" {
     ("Happy 🎂 Birthday 🎉 Grandma 🎈 Jo", 930, 245),
   )
 
-  lines = lead_lines(headline, Dials { era: :tabloid, loudness: 9 })
+  paper = sample_with(0, headline, Dials { era: :tabloid, loudness: 9 })
+  lines = compose(paper).articles[0].pieces[0].lines
   expect lines[1].look.role == :headline
   expect lines[1].y - lines[0].y > (height + depth) * lines[0].look.size / 1000
 }
 
 test "a headline of plain capitals is set tight" {
-  lines = lead_lines("Margaret Retires at Last", Dials { era: :tabloid, loudness: 11 })
+  paper = sample_with(0, "Margaret Retires at Last", Dials { era: :tabloid, loudness: 11 })
+  lines = compose(paper).articles[0].pieces[0].lines
   expect lines[..3].map(line => (line.look.size, line.y)) == [(325, 305), (325, 604), (54, 691)]
 }

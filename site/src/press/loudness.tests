@@ -1,18 +1,11 @@
 // Tests whole editions in which stories have a loudness of their own.
 import random
 import ../sample
+import ../testing/papers { crowded_paper, sample_at, tables, with_any_pins }
 import ./editing
-import ./edition { Edition, check, compose, crowded_paper, with_any_pins }
-import ./greetings { tables }
+import ./edition { Edition, check, compose }
 import ./paper { Dials, Era, Loudness, Paper }
 import ./printing { Look }
-
-// Each of `numbers` is a story's id and its loudness.
-pub fn sample_at(dial: Loudness, numbers: [(Int, Int)]) -> Paper {
-  var paper = Paper { ..sample.retirement(), dials: Dials { loudness: dial } }
-  for (id, number) in numbers { paper.stories[id - 1].loudness = number }
-  paper
-}
 
 fn looks(edition: Edition) -> List<Look> {
   edition.articles.map(article => article.pieces[0].lines[0].look)

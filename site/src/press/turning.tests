@@ -1,8 +1,8 @@
 // Tests what turning Headlines up, or a story's Loudness, does to the sizes of headlines.
 import random
 import ../sample
-import ./edition { Edition, all_settings, capital_height, check, compose, numbered, odd_text }
-import ./greetings { tables }
+import ../testing/papers { all_settings, numbered, odd_text, tables }
+import ./edition { Edition, capital_height, check, compose }
 import ./paper { Dials, Era, Loudness, Paper, Story }
 import ./printing { PrintedLine }
 

@@ -1,14 +1,13 @@
 import test_tabs { BrowserTab, css, open_tab }
 import ../press/edition { compose }
 import ../press/fillers { Filler }
-import ../press/greetings { short_paper, tables, widest_greetings }
-import ../press/loudness { sample_at }
 import ../press/paper { Choices, Dials, Era, Story }
 import ../press/piece { Piece }
 import ../press/printing { PrintedLine }
 import ../press/words { spell }
 import ../reading { open_paper }
 import ../sample
+import ../testing/papers { sample_at, short_paper, tables, widest_greetings }
 
 with test_tabs
 
