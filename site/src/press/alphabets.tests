@@ -1,8 +1,9 @@
 // Cyrillic, Greek and Vietnamese headlines, held against the font files that they're drawn from.
 import unicode
 import ../sample
+import ../testing/checks { check }
+import ../testing/checks/headlines { headline_lines }
 import ../testing/papers { sample_with }
-import ./edition { check }
 import ./faces { Face, Font, Reach }
 import ./paper { Dials, Era, Greeting, Heading, Paper, Story }
 import ./printing { PrintedLine }
@@ -75,12 +76,8 @@ fn check_one_font(line: PrintedLine) {
   }
 }
 
-fn headline_in(paper: Paper, rank: Size) -> List<PrintedLine> {
-  check(paper).articles[rank].pieces[0].lines.filter(line => line.look.role == :headline)
-}
-
 test "a Russian headline in 1888 is in the same font as the others" {
-  lines = headline_in(sample_with(3, "Наши гости тут", Dials { era: :victorian }), 3)
+  lines = headline_lines(check(sample_with(3, "Наши гости тут", Dials { era: :victorian })), 3)
   for line in lines { check_one_font(line) }
   expect lines[0].look.font.face == :slab
 }
@@ -89,9 +86,8 @@ test "a loud lead in Russian, Greek or Vietnamese is all in one font" {
   set_time_limit(120s)
   headline: Heading =
     each("Дедушке девяносто Йошкар Ёлка Йод", "Η Γιαγιά Γίνεται Ενενήντα", "Mừng Thọ Bà Nội")
-  for line in headline_in(sample_with(0, headline, Dials { era: each(Era.all), loudness: 9 }), 0) {
-    check_one_font(line)
-  }
+  edition = check(sample_with(0, headline, Dials { era: each(Era.all), loudness: 9 }))
+  for line in headline_lines(edition, 0) { check_one_font(line) }
 }
 
 // In DejaVu's bold faces, Й is 928 thousandths tall and Д is 157 deep.

@@ -1,59 +1,10 @@
-// Checks an edition's invented fillers against the paper's choices, by what's printed in them.
-import random
+// Tests whole editions in which fillers are struck out or switched off.
 import ../sample
-import ../testing/papers { crowded_paper, drawn_greetings, odd_text, short_paper }
-import ./edition { Edition, check, compose }
+import ../testing/checks { check }
+import ../testing/papers { crowded_paper, drawn_choices, drawn_greetings, short_paper }
+import ./edition { compose }
 import ./fillers { Filler }
-import ./inventions
-import ./paper { Choices, Dials, Era, Paper }
-import ./words { spell }
-
-fn text_of(filler: Filler) -> Text { filler.lines.map(line => spell(line.words)).join("").trim() }
-
-fn titles_for(era: Era) -> List<Text> {
-  var rng = random.new(0)
-  inventions.advertisements(era, edit rng).map(it => Text(it.title)) + ["The Weather"]
-}
-
-fn count_of(title: Str, fillers: [Filler]) -> Int {
-  texts = fillers.filter(filler => filler.slot.kind != :guest_book).map(text_of)
-  texts.count(text => text == title or [" ", ":"].any(next => text.starts_with("{title}{next}")))
-}
-
-pub fn check_fillers(paper: Paper, edition: Edition) {
-  choices = paper.choices
-  for fillers in edition.fillers {
-    has_ornament = fillers.any(filler => filler.slot.kind == :ornament)
-    for title in titles_for(paper.dials.era) {
-      is_on = if title == "The Weather" { choices.has_weather } else { choices.has_advertisements }
-      is_barred = not is_on or choices.struck_out.has(title)
-      expect count_of(title, fillers) <= if is_barred { 0 } else { 1 }
-
-      // There's only an ornament where the advertisements have run out.
-      if has_ornament and not is_barred and title != "The Weather" {
-        expect fillers.any(filler => filler.blurb?.title == title)
-      }
-    }
-
-    for filler in fillers {
-      expect filler.lines.is_empty() == (filler.slot.kind == :ornament)
-      expect choices.has_guest_book or filler.slot.kind != :guest_book
-    }
-  }
-}
-
-fn drawn_choices(seed: u32, era: Era) -> Choices {
-  var rng = random.new(seed)
-  share = rng.below(11)
-  Choices {
-    has_weather: rng.below(2) == 0,
-    has_advertisements: rng.below(4) > 0,
-    has_guest_book: rng.below(2) == 0,
-    scale: if rng.below(2) == 0 { :fahrenheit } else { :celsius },
-    guest_book_title: odd_text(edit rng, 40),
-    struck_out: titles_for(era).filter(_ => rng.below(10) < share),
-  }
-}
+import ./paper { Choices, Dials, Paper }
 
 test "any choices are kept to, and move no story or greeting" (seed: u32, dials: Dials) {
   set_time_limit(300s)

@@ -1,94 +1,20 @@
-// These check whole editions from the outside: against the text as it was typed, and by where
-// things are on the sheet. They cover the measuring and the geometry, which the proofs don't.
+// Tests whole editions, by putting papers through `check`.
 import random
-import unicode
 import ../sample
+import ../testing/checks { check, check_words }
+import ../testing/checks/headlines { capital_height, headline_lines }
+import ../testing/checks/ink { check_ink, overlap, pieces_on }
+import ../testing/checks/nearness { check_nearness }
+import ../testing/checks/reader { check_reading }
 import ../testing/papers {
   Length, ShortLength, Sketch, UsualShape, all_settings, crowded_paper, numbered, odd_text,
   paper_of, sample_with, with_any_pins,
 }
-import ./choices { check_fillers }
 import ./editing
-import ./frame { Area, page_width }
-import ./greetings { check_greetings }
-import ./grid { Grid }
-import ./ink { check_ink, ink, moved, overlap, pieces_on }
-import ./nearness { check_nearness }
+import ./frame { page_width }
 import ./paper { Era, Heading, Loudness, Picture, Shape }
-import ./printing { PrintedLine, Role }
-import ./reader { check_cuts, check_reading }
-import ./room { check_room, filled_on }
+import ./printing { Role }
 import ./words { spell }
-
-fn check_words(paper: Paper, edition: Edition) {
-  for story in paper.stories {
-    typed = unicode.words(
-      "{story.headline} {story.subheading} {story.caption()} {story.byline} {story.body}"
-    )
-    pieces = edition.articles.filter(it => it.story.id == story.id).flat_map(it => it.pieces)
-    printed = pieces.flat_map(piece => piece.lines).map(line => spell(line.words)).join("")
-    expect unicode.words(printed) == typed
-    expect pieces.map(piece => piece.block.page) == pieces.map(piece => piece.block.page).sorted()
-  }
-}
-
-fn check_tiling(rects: [Rect], grid: Grid) {
-  expect rects.sum(rect => rect.area()) == grid.area()
-  for i, rect in rects { expect grid.is_free(rects[..i], rect) }
-}
-
-fn check_headlines(edition: Edition) {
-  var largest_allowed = Int.max_value(), tallest_allowed = Int.max_value()
-  for article in edition.articles {
-    lines = article.pieces[0].lines.filter(line => line.look.role == :headline)
-    expect lines.flat_map(line => line.words) == article.story.headline
-    for line in lines {
-      expect line.look.size <= largest_allowed and capital_height(line) <= tallest_allowed
-      expect line.look.size >= edition.frame.text_size
-      (largest_allowed, tallest_allowed) = (line.look.size, capital_height(line))
-    }
-  }
-}
-
-// On a page that sends a reader on, fillers never have seven rows of a column, one under another,
-// anywhere lower than the story's first part there, or level with it and to its right.
-fn check_fillers_give_way(edition: Edition) {
-  for article in edition.articles {
-    pages = article.pieces.map(piece => piece.block.page)
-    for number in pages[0]..pages[pages.size - 1] {
-      page = edition.pages[number - 1]
-      first = article.pieces.first_where(piece => piece.block.page == number)?.block.rect
-      for column in 0..page.grid.columns {
-        for top in 0..page.grid.rows {
-          if first is some(it) and (top, column) < (it.top, it.column) { continue }
-          expect not page.grid.is_free(page.taken, Rect { column, span: 1, top, height: 7 })
-        }
-      }
-    }
-  }
-}
-
-pub fn check(paper: Paper) -> Edition {
-  edition = compose(paper)
-  expect edition.articles.first().map(lead => lead.pieces[0].block.page) is none | some(1)
-  check_words(paper, edition)
-  check_reading(paper, edition)
-  check_cuts(edition)
-  check_headlines(edition)
-  check_fillers_give_way(edition)
-  check_room(edition)
-  check_nearness(paper, edition)
-  expect most_bare_rows(edition) < 7
-  for article in edition.articles { check_picture_shows(article) }
-  check_ink(edition)
-  check_greetings(paper, edition)
-  check_fillers(paper, edition)
-  for i, page in edition.pages {
-    check_tiling(page.taken + filled_on(edition, i + 1), page.grid)
-  }
-
-  edition
-}
 
 test "any paper keeps its words, each in its own space" (
   sketches: List<Sketch>,
@@ -362,62 +288,6 @@ test "a lead that pins have broken up goes on lower or to the right, and the pin
   for id in 1..=8 { expect edition.pin_for(id) == pinned.pin_for(id) }
 }
 
-// The most rows in a run that have nothing printed in them, in a column beside any picture.
-fn most_bare_rows(edition: Edition) -> Int {
-  var most = 0
-  for piece in edition.articles.flat_map(article => article.pieces) {
-    picture = moved(piece.picture else continue, piece.area)
-    (rect, frame) = (piece.block.rect, edition.frame.for_page(piece.block.page))
-    inks = inks_on(edition, piece.block.page)
-    for column in rect.column..rect.right() {
-      var run = 0
-      for top in rect.top..rect.bottom() {
-        cell = frame.area(Rect { column, span: 1, top, height: 1 })
-        is_bare = cell.y + cell.height > picture.y and not inks.any(it => overlap(it, cell))
-        run = if is_bare { run + 1 } else { 0 }
-        most = max(most, run)
-      }
-    }
-  }
-
-  most
-}
-
-fn inks_on(edition: Edition, page: Int) -> List<Area> {
-  var inks = edition.fillers[page - 1].map(filler => filler.area)
-    + edition.greetings.filter(it => it.seat.page == page).map(it => it.area)
-  for piece in pieces_on(edition, page) {
-    has_wide_word = widest_caption_word(piece) > edition.frame.width_of(1)
-    for line in piece.lines + piece.notices {
-      // A heading has the whole width of its block, even where it's ragged.
-      is_heading = line.look.role is :headline | :subheading
-      area = if is_heading {
-        Area { ..ink(line), x: 0, width: piece.area.width }
-      } else {
-        ink(line)
-      }
-
-      inks.push(moved(area, piece.area))
-
-      // Words that are wider than a column are kept whole, and may leave a caption very ragged.
-      if line.look.role == :caption and has_wide_word and piece.picture is some(picture) {
-        inks.push(moved(Area { ..area, x: picture.x, width: picture.width }, piece.area))
-      }
-    }
-
-    if piece.picture is some(picture) { inks.push(moved(picture, piece.area)) }
-  }
-
-  inks
-}
-
-fn widest_caption_word(piece: Piece) -> Int {
-  lines = piece.lines.filter(line => line.look.role == :caption)
-  look = lines.first()?.look else return 0
-  caption = lines.map(line => spell(line.words)).join("")
-  unicode.words(caption).map(word => look.font.width(word) * look.size / 1000).max() else 0
-}
-
 // The sample, with the lead cut to its first paragraph.
 fn brief_sample(dials: Dials) -> Paper {
   var paper = Paper { ..sample.retirement(), dials }
@@ -442,17 +312,6 @@ test "a lead that has a picture and no text leaves no bare column, even if it's 
 
   edition = check(paper)
   expect edition.articles[0].pieces[0].picture is not none
-}
-
-// A picture is scaled to cover its area, and the rest is cropped. Its shape was rounded down.
-fn check_picture_shows(article: Article) {
-  areas = article.pieces.filter_map(piece => piece.picture)
-  shape = article.story.picture_shape else return
-  expect areas.size == 1
-  (width, height) = (areas[0].width, areas[0].height)
-  expect width > 0 and height > 0
-  expect 3 * (100 * height) >= 2 * (width * (shape + 1))
-  expect 3 * (width * shape) >= 2 * (100 * height)
 }
 
 test "two thirds of an upright photo shows with a short lead, at any setting" {
@@ -550,15 +409,6 @@ test "long words are only cut where they have to be, in any part of a story" (
   _ = check(Paper { stories: [story, Story { ..story, id: 2, picture: none }], dials })
 }
 
-// How tall the capitals of a line are. These heights were read from the letter H in each font.
-pub fn capital_height(line: PrintedLine) -> Int {
-  line.look.size * match line.look.font.face.family {
-    "roman" | "spare-roman" => 655
-    "gothic" | "spare-gothic" => 688
-    else => 729
-  }
-}
-
 test "the sample's fourth headline doesn't have taller letters than its third" {
   dials = Dials { era: each(:victorian, :postwar), loudness: 3 }
   articles = compose(Paper { ..sample.retirement(), dials }).articles
@@ -642,10 +492,6 @@ test "no headline touches another line, whatever letters it has" (seed: u32, dia
   }
 
   _ = check(paper)
-}
-
-fn headline_lines(edition: Edition, rank: Size) -> List<PrintedLine> {
-  edition.articles[rank].pieces[0].lines.filter(line => line.look.role == :headline)
 }
 
 test "a lead's headline that's one long word is on one line, at every setting" {

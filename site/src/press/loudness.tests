@@ -1,9 +1,10 @@
 // Tests whole editions in which stories have a loudness of their own.
 import random
 import ../sample
+import ../testing/checks { check }
 import ../testing/papers { crowded_paper, sample_at, tables, with_any_pins }
 import ./editing
-import ./edition { Edition, check, compose }
+import ./edition { Edition, compose }
 import ./paper { Dials, Era, Loudness, Paper }
 import ./printing { Look }
 

@@ -1,8 +1,10 @@
 // Tests what turning Headlines up, or a story's Loudness, does to the sizes of headlines.
 import random
 import ../sample
+import ../testing/checks { check }
+import ../testing/checks/headlines { capital_height }
 import ../testing/papers { all_settings, numbered, odd_text, tables }
-import ./edition { Edition, capital_height, check, compose }
+import ./edition { Edition, compose }
 import ./paper { Dials, Era, Loudness, Paper, Story }
 import ./printing { PrintedLine }
 

@@ -1,8 +1,9 @@
 // Makes the papers that tests lay out or open: their words, their stories and their greetings.
 import random
 import ../press/grid { Grid, Rect }
+import ../press/inventions
 import ../press/paper {
-  Dials, Emblem, Era, Greeting, Heading, Loudness, Message, Paper, Picture, Pin, Snapshot, Story,
+  Choices, Dials, Emblem, Era, Greeting, Heading, Loudness, Message, Paper, Picture, Pin, Snapshot, Story,
 }
 import ../sample
 
@@ -157,4 +158,22 @@ pub fn drawn_greetings(seed: u32, most: Int) -> List<Greeting> {
   }
 
   greetings
+}
+
+pub fn titles_for(era: Era) -> List<Text> {
+  var rng = random.new(0)
+  inventions.advertisements(era, edit rng).map(it => Text(it.title)) + ["The Weather"]
+}
+
+pub fn drawn_choices(seed: u32, era: Era) -> Choices {
+  var rng = random.new(seed)
+  share = rng.below(11)
+  Choices {
+    has_weather: rng.below(2) == 0,
+    has_advertisements: rng.below(4) > 0,
+    has_guest_book: rng.below(2) == 0,
+    scale: if rng.below(2) == 0 { :fahrenheit } else { :celsius },
+    guest_book_title: odd_text(edit rng, 40),
+    struck_out: titles_for(era).filter(_ => rng.below(10) < share),
+  }
 }

@@ -1,12 +1,12 @@
 // A plain model of the room that a story needs, to hold against the room that fillers have. It goes
 // by the README and by the type that was printed, and shares no reckoning with head.stet or
 // need.stet.
-import ./edition { Article, Edition }
-import ./frame { Frame }
-import ./grid { Rect }
-import ./need { Rest }
-import ./printing { Look, Role }
-import ./words { Word, spell }
+import ../../press/edition { Article, Edition }
+import ../../press/frame { Frame }
+import ../../press/grid { Rect }
+import ../../press/need { Rest }
+import ../../press/printing { Look, Role }
+import ../../press/words { Word, spell }
 
 // No story, begun or not, is kept waiting by fillers or greetings that have room for it.
 pub fn check_room(edition: Edition) {

@@ -1,9 +1,9 @@
 // Tries every place on the front page for each pinned story, to see that it got the nearest. The
 // measure is the README's, and shares no reckoning with pins.stet.
-import ./edition { Edition }
-import ./grid { Grid, Rect }
-import ./page { Page }
-import ./paper { Paper, Pin }
+import ../../press/edition { Edition }
+import ../../press/grid { Grid, Rect }
+import ../../press/page { Page }
+import ../../press/paper { Paper, Pin }
 
 pub fn check_nearness(paper: Paper, edition: Edition) {
   (front, pins) = (edition.pages[0], paper.pins_in_force)

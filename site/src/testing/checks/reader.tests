@@ -1,13 +1,13 @@
 // Reads an edition as a person would: by where the lines fall, and by what the notices say. It
 // doesn't go by the order of any list.
 import unicode
-import ./edition { Edition }
-import ./frame { Frame }
+import ../../press/edition { Edition }
+import ../../press/frame { Frame }
+import ../../press/paper { Paper }
+import ../../press/piece { Piece }
+import ../../press/printing { PrintedLine }
+import ../../press/words { spell }
 import ./ink { pieces_on }
-import ./paper { Paper }
-import ./piece { Piece }
-import ./printing { PrintedLine }
-import ./words { spell }
 
 // From each story's beginning, the notices lead through all of its words, and nothing is left over.
 pub fn check_reading(paper: Paper, edition: Edition) {

@@ -1,11 +1,11 @@
 // Checks where an edition's ink falls on the sheet.
-import ./edition { Edition }
-import ./frame { Area, Frame, margin, sheet_height, sheet_width }
-import ./grid { Rect }
-import ./masthead { dateline, folio }
-import ./piece { Piece }
-import ./printing { PrintedLine }
-import ./words { spell }
+import ../../press/edition { Edition }
+import ../../press/frame { Area, Frame, margin, sheet_height, sheet_width }
+import ../../press/grid { Rect }
+import ../../press/masthead { dateline, folio }
+import ../../press/piece { Piece }
+import ../../press/printing { PrintedLine }
+import ../../press/words { spell }
 
 // The ink of a line reaches about seven tenths of its size above the baseline.
 pub fn ink(line: PrintedLine) -> Area {
