@@ -31,6 +31,13 @@ pub fn odd_text(edit rng: random.Rng, most: Int) -> Text {
   }
 }
 
+pub type WordLength = Int where 1 <= it <= 16
+
+// The widest letters there are, in words of this length, for as long as a heading may be.
+pub fn longest(word_length: WordLength) -> Heading {
+  "{"家".repeat(word_length)} ".repeat(140 / (word_length + 1))
+}
+
 pub type Length = Int where 0 <= it <= 260
 pub type ShortLength = Int where 0 <= it <= 14
 pub type UsualShape = Int where 40 <= it <= 135
