@@ -1,4 +1,5 @@
 import test_tabs { css, open_tab }
+import ./testing/controls { turn_columns, turn_headlines, turn_period }
 
 test "the first visit shows a finished front page" with test_tabs {
   tab = open_tab("/")
@@ -12,7 +13,7 @@ test "the first visit shows a finished front page" with test_tabs {
 test "a printout has the pages and none of the controls" with test_tabs {
   set_time_limit(120s)
   tab = open_tab("/")
-  tab.type("Headlines", "10")
+  turn_headlines(tab, 11)
   expect tab.is_visible("Reshuffle") and tab.is_visible("Print") and tab.is_visible("Write a story")
   tab.set_printing(true)
   expect not (tab.is_visible("Reshuffle")
@@ -32,8 +33,8 @@ test "on a phone the paper fills the width, and nothing runs off the side" with 
 test "the paper can still be made in a browser that can't save it" with test_tabs {
   tab = open_tab("/")
   tab.set_storage_full(true)
-  tab.type("Period", "0")
-  tab.type("Columns", "1")
+  turn_period(tab, :victorian)
+  turn_columns(tab, 3)
   expect tab.is_visible("Victorian") and tab.is_visible("3 across")
 }
 

@@ -1,23 +1,16 @@
 import test_tabs { BrowserTab, css, open_tab }
-import ../reading { greeting_words, open_paper, places }
+import ../press/paper { Era }
+import ../testing/controls { open_paper, pick, turn_period }
 import ../testing/papers { short_paper }
+import ../testing/reading { greeting_words, places, sample_ids, times_printed }
 
 with test_tabs
 
 const bring_back = "Bring back all that’s struck out"
 
-pub fn pick(tab: BrowserTab, title: Str, item: Str) {
-  tab.click(css(".offer[aria-label='{title}']"))
-  tab.click(item)
-}
-
-pub fn times_printed(tab: BrowserTab, words: Str) -> Int {
-  tab.texts(css(".sheet text")).join(" ").split_text(words).list().size - 1
-}
-
 test "what's struck out stays out, after a reload, reshuffles and a turn of the period" {
   set_time_limit(120s)
-  (tab, all) = (open_tab("/"), [1, 2, 3, 4, 5, 6, 7, 8])
+  (tab, all) = (open_tab("/"), sample_ids)
   before = places(tab, all)
   pick(tab, "The Marvel Six", "Strike out")
   expect times_printed(tab, "The Marvel Six") == 0 and places(tab, all) == before
@@ -32,8 +25,8 @@ test "what's struck out stays out, after a reload, reshuffles and a turn of the 
     tab.click("Reshuffle")
   }
 
-  for period in ["3", "1"] {
-    tab.type("Period", period)
+  for era in [Era.tabloid, :jazz_age] {
+    turn_period(tab, era)
     expect times_printed(tab, "The Marvel Six") == 0
   }
 
@@ -130,7 +123,7 @@ test "the switches leave just the stories' words, and move none of them" {
 
 test "a choice moves nothing, even just after a pin was put in or taken out" {
   set_time_limit(120s)
-  (tab, all) = (open_tab("/"), [1, 2, 3, 4, 5, 6, 7, 8])
+  (tab, all) = (open_tab("/"), sample_ids)
   before = places(tab, all)
   tab.click("Pin Giant Cake Crosses Town Under Escort")
   pick(tab, "Barber", "Strike out")

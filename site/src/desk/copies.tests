@@ -1,53 +1,36 @@
-import codec
-import test_tabs { BrowserTab, becomes_true, css, open_tab }
+import test_tabs { BrowserTab, css, open_tab }
 import ../press/edition { compose }
 import ../press/paper { Dials, Greeting, Pin, Story }
-import ../reading { places, printed }
-import ./choices { pick, times_printed }
-import ./greetings { give_photo, photo_count, write_greeting }
-import ./loudness { layout, listed, set_loudness }
-import ./picture_picker { tiny_png }
+import ../testing/controls {
+  choose_from_menu, give_photo, open_file, pick, question, replace_with_file, set_loudness,
+  turn_headlines, turn_period, write_greeting,
+}
+import ../testing/reading {
+  layout, listed, photo_count, places, printed, sample_ids, times_printed,
+}
 
 with test_tabs
-
-pub fn choose(tab: BrowserTab, item: Str) {
-  tab.click("Paper")
-  tab.click(item)
-}
-
-fn open_file(tab: BrowserTab, contents: [u8]) {
-  tab.add_file("paper.json", "application/json", contents)
-  tab.type(css(".toolbar input"), "paper.json")
-}
-
-const question = "Replace your paper?"
-
-// Opens a file in place of whatever is there.
-pub fn replace_with_file(tab: BrowserTab, contents: [u8]) {
-  open_file(tab, contents)
-  if tab.is_visible(question) { tab.click("Replace") }
-}
 
 test "a blank paper says what to do, and Undo's keys bring the last one back" {
   set_time_limit(120s)
   tab = open_tab("/")
   tab.click("Edit Cat Not Consulted")
-  choose(tab, "Start a blank paper")
+  choose_from_menu(tab, "Start a blank paper")
   expect tab.count(css(".piece")) == 0 and tab.has_text(css(".desk"), "No news yet.")
   tab.press("ctrl+z")
   expect tab.count(css(".piece")) == 8
   tab.press("ctrl+shift+z")
-  choose(tab, "Bring back the sample")
+  choose_from_menu(tab, "Bring back the sample")
   expect tab.count(css(".summary")) == 8
 }
 
 test "a saved copy opens in another browser as the same page" {
   set_time_limit(120s)
   tab = open_tab("/")
-  tab.type("Period", "3")
+  turn_period(tab, :tabloid)
   tab.click("Pin Cat Not Consulted")
   tab.click("Reshuffle")
-  choose(tab, "Save a copy as a file")
+  choose_from_menu(tab, "Save a copy as a file")
 
   other = open_tab("/", browser: "laptop")
   open_file(other, tab.downloads()[0].body)
@@ -67,7 +50,7 @@ test "a copy carries its photos, and only those" {
       .replace("PHOTO", photo).bytes,
   )
   expect tab.attribute(css(".story-1 image"), "href") == photo
-  choose(tab, "Save a copy as a file")
+  choose_from_menu(tab, "Save a copy as a file")
   saved = tab.downloads()[0].body
   expect saved.contains(photo) and not saved.contains("spare")
 }
@@ -97,9 +80,9 @@ test "a copy that was saved just after pinning opens as the same page" {
   tab.paste("Byline", "By Me")
   tab.click("All stories")
   tab.click("Pin Giant Cake Crosses Town Under Escort")
-  choose(tab, "Save a copy as a file")
+  choose_from_menu(tab, "Save a copy as a file")
 
-  (other, all) = (open_tab("/", browser: "laptop"), [1, 2, 3, 4, 5, 6, 7, 8])
+  (other, all) = (open_tab("/", browser: "laptop"), sample_ids)
   open_file(other, tab.downloads()[0].body)
   expect places(other, all) == places(tab, all)
 }
@@ -109,10 +92,10 @@ test "a copy opens with a story whose pin gave way still held where it was" {
   tab = open_tab("/")
   tab.click("Pin Husband Braces for Weekday Supervision")
   tab.click("Pin Giant Cake Crosses Town Under Escort")
-  tab.type("Headlines", "6")
+  turn_headlines(tab, 7)
   tab.click("Pin Husband Braces for Weekday Supervision")
   tab.click("Reshuffle")
-  choose(tab, "Save a copy as a file")
+  choose_from_menu(tab, "Save a copy as a file")
 
   other = open_tab("/", browser: "laptop")
   open_file(other, tab.downloads()[0].body)
@@ -153,10 +136,8 @@ const other_paper = `{"paper": {"stories": [{"id": 1, "headline": "Other News", 
 fn write_own_lead(tab: BrowserTab) -> (Text, Text?) {
   tab.click("Edit Margaret Retires at Last")
   tab.type("Headline", "Peggy Retires at Last")
-  tab.add_file("peggy.png", "image/png", codec.from_base64(tiny_png) else [])
-  tab.type(css(".picker input"), "peggy.png")
-  expect becomes_true(5s, () => tab.count(css("image[href^='data:image/jpeg']")) == 1)
-  expect lead(tab).0 == "Peggy Retires at Last"
+  give_photo(tab)
+  expect photo_count(tab) == 1 and lead(tab).0 == "Peggy Retires at Last"
   lead(tab)
 }
 
@@ -176,8 +157,8 @@ table Way | stories_after: Int {
 
 fn start(tab: BrowserTab, way: Way) {
   match way {
-    :blank => choose(tab, "Start a blank paper")
-    :sample => choose(tab, "Bring back the sample")
+    :blank => choose_from_menu(tab, "Start a blank paper")
+    :sample => choose_from_menu(tab, "Bring back the sample")
     :file => open_file(tab, other_paper.bytes)
   }
 }
@@ -235,7 +216,7 @@ test "the copy that was saved on the way to a blank paper opens with no question
 test "dials and pins aren't asked about, and nor is a file that isn't a paper" {
   set_time_limit(120s)
   tab = open_tab("/")
-  tab.type("Period", "3")
+  turn_period(tab, :tabloid)
   tab.click("Pin Cat Not Consulted")
   tab.click("Reshuffle")
   start(tab, :blank)
@@ -291,7 +272,7 @@ fn choices_made(tab: BrowserTab) -> (Bool, Bool) {
 
 test "greetings, their photos and the choices go with the paper" {
   set_time_limit(120s)
-  (tab, all) = (open_tab("/"), [1, 2, 3, 4, 5, 6, 7, 8])
+  (tab, all) = (open_tab("/"), sample_ids)
   write_greeting(tab, "From Table 1")
   give_photo(tab)
   tab.click("All greetings")

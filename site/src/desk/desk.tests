@@ -1,5 +1,6 @@
 import test_tabs { css, open_tab }
-import ../reading { headline_size, printed }
+import ../testing/controls { turn_headlines }
+import ../testing/reading { headline_size, printed }
 
 with test_tabs
 
@@ -101,7 +102,7 @@ test "the masthead shows what's typed" {
 test "the list says which stories have been pushed to page 2, and those can't be pinned" {
   set_time_limit(120s)
   tab = open_tab("/")
-  tab.type("Headlines", "10")
+  turn_headlines(tab, 11)
   expect tab.count(css(".page-2 .as-headline")) > 0
   for story in 1..=8 {
     is_in_front = tab.count(css(".page-1 .story-{story}")) > 0

@@ -1,5 +1,6 @@
 import test_tabs { css, open_tab }
-import ../reading { headline_size, places, printed }
+import ../testing/controls { turn_columns, turn_headlines, turn_period }
+import ../testing/reading { headline_size, places, printed }
 
 with test_tabs
 
@@ -7,8 +8,8 @@ test "turning up the headlines makes the lead shout, and keeps the rest in order
   set_time_limit(120s)
   tab = open_tab("/")
   var lead_sizes = List<Int>()
-  for stop in [0, 5, 10] {
-    tab.type("Headlines", "{stop}")
+  for stop in [1, 6, 11] {
+    turn_headlines(tab, stop)
     sizes = [1, 2, 3, 4, 5, 6, 7].map(story => headline_size(tab, story))
     expect sizes == sizes.sorted().reversed()
     expect printed(tab, 1, "headline") == "Margaret Retires at Last"
@@ -21,8 +22,8 @@ test "turning up the headlines makes the lead shout, and keeps the rest in order
 
 test "the period and the columns follow their dials, and outlast a reload" {
   tab = open_tab("/")
-  tab.type("Period", "0")
-  tab.type("Columns", "1")
+  turn_period(tab, :victorian)
+  turn_columns(tab, 3)
   tab.reload()
   expect tab.is_visible("Victorian") and tab.has_text(css(".era-victorian .dateline"), "One Penny")
   expect tab.is_visible("3 across")
@@ -63,8 +64,8 @@ test "reshuffling moves the stories, and Undo and Redo go between the layouts" {
 
 test "a change in one tab shows in another, whose Undo can't erase it" {
   (one, other) = (open_tab("/"), open_tab("/"))
-  one.type("Period", "0")
-  other.type("Columns", "1")
+  turn_period(one, :victorian)
+  turn_columns(other, 3)
   expect one.is_visible("3 across") and other.is_visible("Victorian")
   expect one.is_disabled("Undo")
 }

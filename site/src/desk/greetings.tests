@@ -1,38 +1,18 @@
-import codec
-import test_tabs { BrowserTab, becomes_true, css, open_tab }
+import test_tabs { BrowserTab, css, open_tab }
 import ../press/paper { Paper }
-import ../reading { greeting_words, open_paper, places, printed }
 import ../sample
+import ../testing/controls {
+  give_photo, open_paper, turn_columns, turn_headlines, wish, write_greeting,
+}
 import ../testing/papers { longest_wish, short_paper, tables }
-import ./picture_picker { tiny_png }
+import ../testing/reading { greeting_words, photo_count, places, sample_ids }
 
 with test_tabs
 
-const wish = "Forty-one years, and never once late. Enjoy the tea!"
-
 fn from_table(number: Int) -> Text { "From Table {number} {wish} Love from us all" }
 
-pub fn write_greeting(tab: BrowserTab, title: Str) {
-  tab.click("Greetings")
-  tab.click("Write a greeting")
-  expect tab.is_focused("Title")
-  tab.paste("Title", title)
-  tab.paste("Message", wish)
-  tab.paste("Signature", "Love from us all")
-}
-
-// Gives a photo to the story or the greeting that's open.
-pub fn give_photo(tab: BrowserTab) {
-  before = photo_count(tab)
-  tab.add_file("us.png", "image/png", codec.from_base64(tiny_png) else [])
-  tab.type(css(".picker input"), "us.png")
-  expect becomes_true(5s, () => photo_count(tab) == before + 1)
-}
-
-pub fn photo_count(tab: BrowserTab) -> Int { tab.count(css("image[href^='data:image/jpeg']")) }
-
 fn page(tab: BrowserTab) -> (List<Text>, List<Text>) {
-  (tab.texts(css(".sheet")), places(tab, [1, 2, 3, 4, 5, 6, 7, 8]))
+  (tab.texts(css(".sheet")), places(tab, sample_ids))
 }
 
 test "greetings are written, changed from the page, and removed" {
@@ -71,7 +51,7 @@ test "greetings are written, changed from the page, and removed" {
 test "greetings outlast the stories, whether those are pasted over or removed" {
   set_time_limit(120s)
   tab = open_paper(Paper { ..short_paper(), greetings: tables(12) })
-  tab.type("Columns", "1")
+  turn_columns(tab, 3)
   tab.click("Paste in news")
   tab.paste("Your stories", "Twins Arrive\nBoth are well.")
   tab.click("Replace the stories that are there now")
@@ -91,8 +71,8 @@ test "the list has the page of each of sixty greetings" {
   paper.greetings[0].message = longest_wish
   tab = open_paper(paper)
   tab.click("Greetings")
-  for (loudness, pages) in [("5", 2), ("10", 3)] {
-    tab.type("Headlines", loudness)
+  for (loudness, pages) in [(6, 2), (11, 3)] {
+    turn_headlines(tab, loudness)
     expect tab.count(css(".sheet")) == pages and tab.count(css(".greeting")) == 60
     for i, said in tab.texts(css(".summary small")) {
       number = if said == "Front page" { "1" } else { said.replace("Page ", "") }

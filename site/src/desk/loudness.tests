@@ -1,37 +1,14 @@
 // Tests a story's Loudness, from its form to the list and the page.
 import test_tabs { BrowserTab, css, open_tab }
-import ../reading { check_sample_words, headline_size, place_of, places }
+import ../press/paper { Era }
+import ../testing/controls { set_loudness, turn_columns, turn_headlines, turn_period }
+import ../testing/reading {
+  check_sample_words, headline_size, layout, listed, place_of, sample_ids,
+}
 
 with test_tabs
 
-const all = [1, 2, 3, 4, 5, 6, 7, 8]
 const follows = "Follows the dial"
-
-pub fn set_loudness(tab: BrowserTab, story: Int, choice: Str) {
-  tab.click(css("#story-{story}"))
-  tab.type("Loudness", choice)
-  tab.click("All stories")
-}
-
-// The slider counts from 0.
-fn turn_headlines(tab: BrowserTab, stop: Int) { tab.type("Headlines", "{stop - 1}") }
-
-// What the list says of loudness, and of which stories.
-pub fn listed(tab: BrowserTab) -> List<(Int, Text)> {
-  var found = List<(Int, Text)>()
-  for story in 1..=tab.count(css(".summary")) {
-    for text in tab.texts(css("#story-{story} small")) {
-      if text.contains("Loudness") { found.push((story, text)) }
-    }
-  }
-
-  found
-}
-
-// Where the sample's stories are, the sizes of their headlines, and how their lines are broken.
-pub fn layout(tab: BrowserTab) -> (List<Text>, List<Int>, List<Text>) {
-  (places(tab, all), all.map(story => headline_size(tab, story)), tab.texts(css(".piece text")))
-}
 
 fn words_in(tab: BrowserTab, selector: Str) -> Text { tab.texts(css(selector)).join(" ") }
 
@@ -57,7 +34,7 @@ test "a quiet story on a loud page changes no other headline, and Undo takes it 
   tab = open_tab("/")
   turn_headlines(tab, 11)
   set_loudness(tab, 8, "1")
-  expect all.map(story => headline_size(tab, story)) == [316, 133, 94, 94, 75, 75, 64, 42]
+  expect sample_ids.map(story => headline_size(tab, story)) == [316, 133, 94, 94, 75, 75, 64, 42]
   check_sample_words(tab)
   tab.click("Undo")
   expect headline_size(tab, 8) == 64 and listed(tab).is_empty()
@@ -68,12 +45,12 @@ test "when every story has a number, the dial only sets the masthead" {
   (tab, plain) = (open_tab("/"), open_tab("/", browser: "laptop"))
   turn_headlines(plain, 9)
   turn_headlines(tab, 3)
-  for story in all { set_loudness(tab, story, "9") }
+  for story in sample_ids { set_loudness(tab, story, "9") }
   expect layout(tab) == layout(plain) and words_in(tab, ".flash text") == "Morning Edition"
 
   turn_headlines(tab, 11)
   expect layout(tab) == layout(plain) and words_in(tab, ".flash text") == "EXTRA! EXTRA!"
-  expect listed(tab) == all.map(story => (story, Text("Loudness 9")))
+  expect listed(tab) == sample_ids.map(story => (story, Text("Loudness 9")))
 }
 
 test "a number stays with its story through rewriting, dragging, turning and pasting" {
@@ -89,11 +66,12 @@ test "a number stays with its story through rewriting, dragging, turning and pas
   tab.click("All stories")
   tab.drag(css(".ranking li:has(#story-5)"), css(".ranking li:has(#story-8)"))
   expect tab.texts(css(".summary strong")).last() == "Cat Not Consulted"
-  for dial in ["Period", "Headlines", "Columns"] {
-    tab.type(dial, "2")
-    tab.type(dial, "3")
-    expect listed(tab) == [(5, "Loudness 6")]
-  }
+  for era in [Era.postwar, :tabloid] { turn_period(tab, era) }
+  expect listed(tab) == [(5, "Loudness 6")]
+  for stop in [3, 4] { turn_headlines(tab, stop) }
+  expect listed(tab) == [(5, "Loudness 6")]
+  for columns in [4, 5] { turn_columns(tab, columns) }
+  expect listed(tab) == [(5, "Loudness 6")]
 
   tab.click("Paste in news")
   tab.paste("Your stories", "Rain Stops")

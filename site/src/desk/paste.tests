@@ -1,5 +1,5 @@
 import test_tabs { css, open_tab }
-import ../reading { printed }
+import ../testing/reading { printed }
 
 with test_tabs
 

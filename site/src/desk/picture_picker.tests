@@ -1,25 +1,22 @@
-import codec
 import test_tabs { BrowserTab, becomes_true, css, open_tab }
-import ../reading { printed }
+import ../testing/controls {
+  choose_from_menu, from_base64, give_photo, offer_photo, open_file, turn_columns,
+}
+import ../testing/reading { printed }
 
 with test_tabs
 
 const cat_picture = ".story-5 image"
 
-// This is a PNG that's two pixels wide and one high.
-pub const tiny_png =
-  "iVBORw0KGgoAAAANSUhEUgAAAAIAAAABCAIAAAB7QOjdAAAAD0lEQVR4nGM4YKCgkHAAAAfXAlF8mPV5AAAAAElFTkSuQmCC"
-
-fn choose_file(tab: BrowserTab, name: Str, bytes: [u8]) {
-  tab.add_file(name, "image/png", bytes)
+fn open_cat() -> BrowserTab {
+  tab = open_tab("/")
   tab.click("Edit Cat Not Consulted")
-  tab.type(css(".picker input"), name)
+  tab
 }
 
 test "an engraving and its caption are printed, and both go with None" {
   set_time_limit(120s)
-  tab = open_tab("/")
-  tab.click("Edit Cat Not Consulted")
+  tab = open_cat()
   tab.click("Engraving of a trophy")
   tab.paste("Caption", "Best in show")
   tab.click("Engraving of a sailboat")
@@ -31,26 +28,26 @@ test "an engraving and its caption are printed, and both go with None" {
 
 test "a photo is printed, and is still there after a reload" {
   set_time_limit(120s)
-  tab = open_tab("/")
-  choose_file(tab, "cat.png", codec.from_base64(tiny_png) else [])
-  expect becomes_true(5s, () => tab.count(css(cat_picture)) == 1)
+  tab = open_cat()
+  give_photo(tab)
+  expect tab.count(css(cat_picture)) == 1
   tab.reload()
   expect (tab.attribute(css(cat_picture), "href") else "").starts_with("data:image/jpeg")
 }
 
 test "a file that isn't a picture is refused" {
   set_time_limit(120s)
-  tab = open_tab("/")
-  choose_file(tab, "notes.png", "Not a picture".bytes)
+  tab = open_cat()
+  offer_photo(tab, file: "Not a picture".bytes)
   expect becomes_true(5s, () => tab.has_text(css(".toasts"), "couldn’t be read as a picture"))
   expect tab.count(css(cat_picture)) == 0
 }
 
 test "a photo that can't be saved is refused" {
   set_time_limit(120s)
-  tab = open_tab("/")
+  tab = open_cat()
   tab.set_storage_full(true)
-  choose_file(tab, "cat.png", codec.from_base64(tiny_png) else [])
+  offer_photo(tab)
   expect becomes_true(5s, () => tab.has_text(css(".toasts"), "no room for another photo"))
   expect tab.count(css(cat_picture)) == 0
 }
@@ -87,11 +84,10 @@ fn share_shown(tab: BrowserTab, width: Int, height: Int) -> Int {
 test "two thirds of a photo is drawn, whether it's upright, very tall or a panorama" {
   set_time_limit(120s)
   (png, width, height) = pngs[each(0..3)]
-  tab = open_tab("/")
-  choose_file(tab, "cat.png", codec.from_base64(png) else [])
-  expect becomes_true(5s, () => tab.count(css(cat_picture)) == 1)
-  for columns in 0..5 {
-    tab.type("Columns", "{columns}")
+  tab = open_cat()
+  give_photo(tab, file: from_base64(png))
+  for columns in 2..=6 {
+    turn_columns(tab, columns)
     expect share_shown(tab, width, height) >= 66
   }
 }
@@ -100,18 +96,15 @@ test "two thirds of a photo is drawn in an older copy, which has it as less extr
   set_time_limit(120s)
   (index, real, recorded) = each((1, 225, 135), (2, 22, 40))
   (png, width, height) = pngs[index]
-  tab = open_tab("/")
-  choose_file(tab, "cat.png", codec.from_base64(png) else [])
-  expect becomes_true(5s, () => tab.count(css(cat_picture)) == 1)
-  tab.click("Paper")
-  tab.click("Save a copy as a file")
+  tab = open_cat()
+  give_photo(tab, file: from_base64(png))
+  choose_from_menu(tab, "Save a copy as a file")
   saved = tab.downloads()[0].body.utf8_lossy()
   older = saved.replace("\"shape\":{real},", "\"shape\":{recorded},")
   expect older != saved
 
   other = open_tab("/", browser: "laptop")
-  other.add_file("paper.json", "application/json", older.bytes)
-  other.type(css(".toolbar input"), "paper.json")
+  open_file(other, older.bytes)
   expect becomes_true(5s, () => other.count(css(cat_picture)) == 1)
   expect share_shown(other, width, height) >= 66
 }

@@ -1,6 +1,6 @@
 import test_tabs { BrowserTab, css, open_tab }
-import ../reading { check_sample_words, place_of, places }
-import ./loudness { set_loudness }
+import ../testing/controls { set_loudness, turn_headlines }
+import ../testing/reading { check_sample_words, place_of, places }
 
 with test_tabs
 
@@ -70,7 +70,7 @@ test "with everything pinned, Reshuffle says so, and a pin that's crowded out sa
   tab.click("Reshuffle")
   expect tab.is_visible("No other layout turned up, so only the fillers have changed.")
   expect not tab.has_text(css(".ranking"), "No room for its pin")
-  tab.type("Headlines", "10")
+  turn_headlines(tab, 11)
   expect tab.has_text(css(".ranking"), "No room for its pin")
 }
 
@@ -86,7 +86,7 @@ test "a pin doesn't keep the lead off the front page when the headlines are turn
   set_time_limit(120s)
   tab = open_tab("/")
   tab.click(pin_husband)
-  tab.type("Headlines", "10")
+  turn_headlines(tab, 11)
   expect begins_in_front(tab, 1)
   for _ in 0..5 {
     tab.click("Reshuffle")
@@ -100,11 +100,11 @@ test "pins that gave way to the lead are kept, and go back with the dial" {
   pinned = places(tab, [2, 3])
   tab.click(pin_husband)
   tab.click(pin_cake)
-  tab.type("Headlines", "8")
+  turn_headlines(tab, 9)
   expect begins_in_front(tab, 1)
   expect [2, 3].all(story => begins_in_front(tab, story) or has_no_room(tab, story))
   tab.click("Reshuffle")
-  tab.type("Headlines", "5")
+  turn_headlines(tab, 6)
   expect places(tab, [2, 3]) == pinned and not has_no_room(tab, 2) and not has_no_room(tab, 3)
 }
 
@@ -112,7 +112,7 @@ test "pins that are older than the lead's own give way to it, and no word is los
   set_time_limit(120s)
   tab = open_tab("/")
   for story in reverse 1..=8 { tab.click(css("[data-story='{story}'] .tack")) }
-  tab.type("Headlines", "10")
+  turn_headlines(tab, 11)
   expect begins_in_front(tab, 1)
   check_sample_words(tab)
 }
@@ -121,7 +121,7 @@ test "after a pin has given way, another moves nothing, and both hold through re
   set_time_limit(120s)
   tab = open_tab("/")
   tab.click(pin_husband)
-  tab.type("Headlines", "10")
+  turn_headlines(tab, 11)
   expect begins_in_front(tab, 1) and not has_no_room(tab, 2)
 
   all = List.filled_by(8, i => i + 1)
@@ -140,7 +140,7 @@ test "a story whose pin gave way stays put when the pin that it gave way to come
   tab = open_tab("/")
   tab.click(pin_husband)
   tab.click(pin_cake)
-  tab.type("Headlines", "6")
+  turn_headlines(tab, 7)
   cake = place_of(tab, 3)
   expect not has_no_room(tab, 3)
   tab.click(pin_husband)
@@ -171,13 +171,13 @@ test "a pinned story that an older one has grown into moves aside, and not acros
   (pinned, (x, y)) = (places(tab, [2, 3]), corner_of(tab, 3))
   tab.click(pin_husband)
   tab.click(pin_cake)
-  tab.type("Headlines", "4")
+  turn_headlines(tab, 5)
 
   // A column and its gutter are 391 wide.
   (new_x, new_y) = corner_of(tab, 3)
   expect (new_x - x).abs() <= 391 and (new_y - y).abs() <= 200
   expect tab.count(css(".story-3")) == 1 and not has_no_room(tab, 2) and not has_no_room(tab, 3)
-  tab.type("Headlines", "5")
+  turn_headlines(tab, 6)
   expect places(tab, [2, 3]) == pinned
 }
 
@@ -188,7 +188,7 @@ test "a pinned lead narrows to keep its corner" {
   tab.click("Pin Margaret Retires at Last")
   match each(5, 8, 0) {
     0 => set_loudness(tab, 1, "8")
-    stop => tab.type("Headlines", "{stop - 1}")
+    stop => turn_headlines(tab, stop)
   }
 
   // The first row begins from 436 to 459 down, and the second at least 30 below that.

@@ -1,5 +1,6 @@
 import test_tabs { css, open_tab }
 import ../sample
+import ../testing/controls { choose_from_menu, turn_columns, turn_period }
 
 with test_tabs
 
@@ -7,7 +8,7 @@ test "as the browser draws it, each story's type stays under the place that open
   set_time_limit(120s)
   tab = open_tab("/")
   tab.set_reduced_motion(true)
-  tab.type("Period", each("0", "3"))
+  turn_period(tab, each(:victorian, :tabloid))
   for story in 1..=8 {
     handle = tab.bounding_box(css("[data-story='{story}']"))
     lines = tab.bounding_boxes(css(".story-{story} text"))
@@ -60,13 +61,12 @@ test "a click in the space that a story gave up doesn't open it" {
   set_time_limit(120s)
   tab = open_tab("/")
   tab.resize(1440, 1400)
-  tab.click("Paper")
-  tab.click("Start a blank paper")
+  choose_from_menu(tab, "Start a blank paper")
   tab.click("Write a story")
   tab.paste("Headline", "Congratulations")
   tab.click("Engraving of a trophy")
   tab.click("All stories")
-  tab.type("Columns", "0")
+  turn_columns(tab, 2)
 
   (sheet, box) = (tab.bounding_box(css(".proof")), tab.bounding_box(css("[data-story='1']")))
   for (across, opens) in [(0.25, false), (0.75, true)] {

@@ -5,7 +5,7 @@ import test_tabs { BrowserTab, css, open_tab, wait }
 import unicode
 import ../press/paper { Greeting, Paper, Snapshot, Story }
 import ../sheet/album { Album }
-import ./copies { choose, replace_with_file }
+import ../testing/controls { choose_from_menu, replace_with_file }
 
 with test_tabs
 
@@ -47,7 +47,7 @@ fn open_full_paper() -> BrowserTab {
 test "a full paper comes back over a long one, by Undo or from its copy" {
   set_time_limit(300s)
   tab = open_full_paper()
-  choose(tab, "Save a copy as a file")
+  choose_from_menu(tab, "Save a copy as a file")
   replace_with_file(tab, file_of("Long", long_text(), 1, 100).bytes)
   expect photos_shown(tab) == 1
   if each(true, false) {
@@ -64,7 +64,7 @@ test "a full paper comes back over a long one, by Undo or from its copy" {
 test "a full paper's photos make way for a blank paper's words, and come back with Undo" {
   set_time_limit(300s)
   tab = open_full_paper()
-  choose(tab, "Start a blank paper")
+  choose_from_menu(tab, "Start a blank paper")
   tab.click("Replace")
   tab.click("Paste in news")
   tab.paste("Your stories", long_text())

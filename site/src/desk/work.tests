@@ -1,7 +1,7 @@
 // Nothing that a person has made is lost: not by Undo, a full browser or another tab.
 import random
 import test_tabs { BrowserTab, css, open_tab, wait }
-import ./copies { replace_with_file }
+import ../testing/controls { replace_with_file, turn_period }
 
 with test_tabs
 
@@ -174,7 +174,7 @@ test "a stored paper that can't be read is said to be, until that's dismissed" {
   expect tab.count(css(".piece")) == 8 and tab.is_visible(unreadable)
 
   wait(1m)
-  tab.type("Period", "0")
+  turn_period(tab, :victorian)
   expect tab.is_visible(unreadable) and tab.stored(:local, "paper.unread") == damaged
   tab.set_printing(true)
   expect not tab.is_visible(unreadable) and tab.is_visible(css(".page-1"))

@@ -5,8 +5,8 @@ import ../press/paper { Choices, Dials, Era, Story }
 import ../press/piece { Piece }
 import ../press/printing { PrintedLine }
 import ../press/words { spell }
-import ../reading { open_paper }
 import ../sample
+import ../testing/controls { open_paper, turn_columns, turn_headlines, turn_period }
 import ../testing/papers { sample_at, short_paper, tables, widest_greetings }
 
 with test_tabs
@@ -28,7 +28,7 @@ fn check_lines(tab: BrowserTab, group: Str, lines: [PrintedLine]) {
 test "every line is drawn once, on its own page, and at its own place and size" {
   set_time_limit(120s)
   tab = open_tab("/")
-  tab.type("Headlines", "10")  // The slider counts from 0.
+  turn_headlines(tab, 11)
   edition = compose(Paper { ..sample.retirement(), dials: Dials { loudness: 11 } })
   expect edition.pages.size == 2 and tab.count(css(".sheet")) == 2
   expect tab.count(css(".piece")) == edition.articles.sum(article => article.pieces.size)
@@ -59,10 +59,10 @@ test "every line of a greeting is drawn once, on its own page, and at its own pl
 test "as the browser draws them, 360 Ws are inside their box, and the photos are whole" {
   set_time_limit(300s)
   tab = open_paper(Paper { ..sample.retirement(), greetings: widest_greetings("W") })
-  tab.type("Columns", each("0", "4"))
-  tab.type("Headlines", each("0", "10"))
+  turn_columns(tab, each(2, 6))
+  turn_headlines(tab, each(1, 11))
   for era in Era.all {
-    tab.type("Period", "{Int(era)}")
+    turn_period(tab, era)
     expect tab.texts(css(".greeting-1 text")).join("") == "W".repeat(360)
     box = tab.bounding_box(css(".greeting-1 .mount"))
     for line in tab.bounding_boxes(css(".greeting-1 text")) {

@@ -1,15 +1,9 @@
-// Helpers that read the drawn paper back, for the page tests.
-import json
-import test_tabs { BrowserTab, css, open_tab }
+// Reads the drawn paper and the lists back, for the page tests.
+import test_tabs { BrowserTab, css }
 import unicode
-import ./press/paper { Paper }
-import ./sample
+import ../sample
 
-pub fn open_paper(paper: Paper) -> BrowserTab {
-  tab = open_tab("/")
-  tab.store(:local, "paper", json.encode(paper))
-  tab
-}
+pub const sample_ids = [1, 2, 3, 4, 5, 6, 7, 8]
 
 pub fn greeting_words(tab: BrowserTab, id: Int) -> Text {
   tab.texts(css(".greeting-{id} text")).join(" ")
@@ -42,3 +36,26 @@ pub fn check_sample_words(tab: BrowserTab) {
     expect unicode.words(drawn) == unicode.words(typed)
   }
 }
+
+// Where the sample's stories are, the sizes of their headlines, and how their lines are broken.
+pub fn layout(tab: BrowserTab) -> (List<Text>, List<Int>, List<Text>) {
+  (places(tab, sample_ids), sample_ids.map(story => headline_size(tab, story)), tab.texts(css(".piece text")))
+}
+
+// What the list says of loudness, and of which stories.
+pub fn listed(tab: BrowserTab) -> List<(Int, Text)> {
+  var found = List<(Int, Text)>()
+  for story in 1..=tab.count(css(".summary")) {
+    for text in tab.texts(css("#story-{story} small")) {
+      if text.contains("Loudness") { found.push((story, text)) }
+    }
+  }
+
+  found
+}
+
+pub fn times_printed(tab: BrowserTab, words: Str) -> Int {
+  tab.texts(css(".sheet text")).join(" ").split_text(words).list().size - 1
+}
+
+pub fn photo_count(tab: BrowserTab) -> Int { tab.count(css("image[href^='data:image/jpeg']")) }
