@@ -304,21 +304,20 @@ test "greetings, their photos and the choices go with the paper" {
   expect photo_count(tab) == 2 and tab.count(css(".greeting image[href]")) == 1
 }
 
-// This is how the sample was saved before there were greetings, with two pins and one reshuffle.
-fn older_copy() -> Text {
-  pins = """
-    [\{"id":3,"rect":\{"column":2,"span":2,"top":45,"height":26},"grid":GRID,"is_whole":true},
-    \{"id":5,"rect":\{"column":4,"span":1,"top":30,"height":10},"grid":GRID,"is_whole":true}]
-    """
-
-  `{"paper":NEWS,"dials":DIALS,"shuffle":1,"pins":PINS,"pins_in_force":PINS},"album":{"photos":{}}}`
-    .replace("PINS", pins.replace("GRID", `{"columns":5,"rows":71}`))
-    .replace("DIALS", `{"columns":5,"era":"jazz_age","loudness":6}`)
-    .replace("NEWS", json.encode(sample.retirement()).cut_text(`,"greetings"`).0)
+// Each of `expected` is how a story, greeting or filler begins and where it is. There are no
+// others.
+fn check_places(tab: BrowserTab, expected: [(Text, Text)]) {
+  expect tab.count(css(".piece, .filler, .greeting")) == expected.size
+  for (words, place) in expected {
+    expect tab.texts(css("g[transform='translate({place})']"))[0].starts_with(words)
+  }
 }
 
+// This is how the sample was saved before there were greetings, with two pins and one reshuffle.
+const copy_before_greetings: [u8] = embed "copy_before_greetings.json"
+
 // These are where the program that saved that copy put each story and filler.
-const older_places: List<(Text, Text)> = [
+const places_before_greetings: List<(Text, Text)> = [
   ("Margaret", "90 451"),
   ("Husband", "480 1471"),
   ("Giant", "871 1981"),
@@ -340,11 +339,8 @@ const older_places: List<(Text, Text)> = [
 test "an older copy opens as it was, and a choice isn't asked about but a greeting is" {
   set_time_limit(120s)
   tab = open_tab("/")
-  open_file(tab, older_copy().bytes)
-  expect tab.count(css(".piece, .filler, .greeting")) == older_places.size
-  for (words, place) in older_places {
-    expect tab.texts(css("g[transform='translate({place})']"))[0].starts_with(words)
-  }
+  open_file(tab, copy_before_greetings)
+  check_places(tab, places_before_greetings)
 
   tab.click("Greetings")
   expect tab.has_text(css(".desk"), "No greetings yet.")
@@ -412,8 +408,5 @@ test "a copy from before there was a Loudness opens as it was, and its stories f
   set_loudness(tab, 1, "9")
   replace_with_file(tab, copy_before_loudness)
   expect listed(tab).is_empty()
-  expect tab.count(css(".piece, .filler, .greeting")) == places_before_loudness.size
-  for (words, place) in places_before_loudness {
-    expect tab.texts(css("g[transform='translate({place})']"))[0].starts_with(words)
-  }
+  check_places(tab, places_before_loudness)
 }
