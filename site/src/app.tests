@@ -1,5 +1,5 @@
 import test_tabs { css, open_tab }
-import ./testing/controls { turn_columns, turn_headlines, turn_period }
+import ./testing/controls { choose_from_menu, turn_columns, turn_headlines, turn_period }
 
 test "the first visit shows a finished front page" with test_tabs {
   tab = open_tab("/")
@@ -41,4 +41,15 @@ test "the paper can still be made in a browser that can't save it" with test_tab
 test "clicking and typing at random breaks nothing" with test_tabs {
   set_time_limit(300s)
   open_tab("/").run_random_steps(60)
+}
+
+// print.css makes the sheet white unless the newsroom has this class.
+test "printing the newsprint's color isn't a change to undo, and lasts until a reload"
+    with test_tabs {
+  tab = open_tab("/")
+  expect tab.count(css(".newsroom.prints-tint")) == 0
+  choose_from_menu(tab, "Print the newsprint’s color too")
+  expect tab.count(css(".newsroom.prints-tint")) == 1 and tab.is_disabled("Undo")
+  tab.reload()
+  expect tab.count(css(".newsroom.prints-tint")) == 0
 }

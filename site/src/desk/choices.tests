@@ -87,6 +87,19 @@ test "striking out the weather switches it off, and either control brings it bac
   expect tab.is_disabled(bring_back)
 }
 
+test "bringing back what's struck out leaves the weather switched off, and keeps a greeting" {
+  set_time_limit(120s)
+  tab = open_tab("/")
+  tab.click("Greetings")
+  tab.click("Weather")
+  pick(tab, "Own a Wireless!", "Make it ours")
+  tab.click("All greetings")
+  tab.click(bring_back)
+  expect tab.is_disabled(bring_back) and not tab.has_text(css(".choices"), "Struck out:")
+  expect not tab.is_checked("Weather") and times_printed(tab, "The Weather") == 0
+  expect greeting_words(tab, 1).starts_with("Own a Wireless!")
+}
+
 test "the switches leave just the stories' words, and move none of them" {
   set_time_limit(120s)
   (tab, all) = (open_paper(short_paper()), [4, 5, 6, 7, 8])

@@ -3,7 +3,7 @@ import ../press/edition { compose }
 import ../press/paper { Dials, Greeting, Pin, Story }
 import ../testing/controls {
   choose_from_menu, give_photo, open_file, pick, question, replace_with_file, set_loudness,
-  turn_headlines, turn_period, write_greeting,
+  turn_columns, turn_headlines, turn_period, write_greeting,
 }
 import ../testing/reading {
   layout, listed, photo_count, places, printed, sample_ids, times_printed,
@@ -22,6 +22,23 @@ test "a blank paper says what to do, and Undo's keys bring the last one back" {
   tab.press("ctrl+shift+z")
   choose_from_menu(tab, "Bring back the sample")
   expect tab.count(css(".summary")) == 8
+}
+
+fn dial_readings(tab: BrowserTab) -> List<Text> { tab.texts(css(".knob .is-chosen")) }
+
+test "a blank paper has only a name and keeps the dials, and the sample has its own" {
+  tab = open_tab("/")
+  turn_period(tab, :tabloid)
+  turn_columns(tab, 3)
+  turn_headlines(tab, 9)
+  choose_from_menu(tab, "Start a blank paper")
+  expect dial_readings(tab) == ["9", "1985", "3"]
+  tab.click("Masthead")
+  expect ["Name of the paper", "Motto", "Place", "Date"].map(field => tab.value(field))
+    == ["The Family Times", "", "", ""]
+
+  choose_from_menu(tab, "Bring back the sample")
+  expect dial_readings(tab) == ["6", "1927", "5"]
 }
 
 test "a saved copy opens in another browser as the same page" {

@@ -1,4 +1,5 @@
 import test_tabs { css, open_tab }
+import ../press/paper { Era }
 import ../testing/controls { turn_columns, turn_headlines, turn_period }
 import ../testing/reading { headline_size, places, printed }
 
@@ -79,4 +80,25 @@ test "a right click doesn't turn a dial" {
   tab.pointer_down()
   tab.pointer_up()
   expect tab.is_visible("Sober")
+}
+
+test "the masthead's corner follows Headlines, and is colored and in the loud face from 8" {
+  tab = open_tab("/")
+  for (stop, words) in [
+    (3, "Morning Edition"), (4, "Souvenir Edition"), (7, "Souvenir Edition"),
+    (8, "EXTRA!"), (9, "EXTRA!"), (10, "EXTRA! EXTRA!"),
+  ] {
+    turn_headlines(tab, stop)
+    expect tab.texts(css(".flash text")).join(" ") == words
+    expect (tab.count(css(".is-loud .flash")) > 0) == (stop >= 8)
+    expect (tab.count(css(".flash .poster")) > 0) == (stop >= 8)
+  }
+}
+
+test "each period has its price" {
+  tab = open_tab("/")
+  for i, price in ["One Penny", "Two Cents", "Five Cents", "Only 20p", "Priceless"] {
+    turn_period(tab, Era.all[i])
+    expect tab.texts(css(".dateline text")).last() == price
+  }
 }

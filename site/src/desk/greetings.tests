@@ -130,3 +130,22 @@ test "asking twice for a greeting leaves one blank, and it closes if another tab
   other.click("Delete")
   expect one.has_text(css(".desk"), "No greetings yet.")
 }
+
+test "the list calls a greeting by the first part that it has, and an emblem alone isn't printed" {
+  set_time_limit(120s)
+  tab = open_tab("/")
+  tab.click("Greetings")
+  for number in 1..=5 {
+    tab.click("Write a greeting")
+    if number == 1 { tab.paste("Title", "Well Done") }
+    if number is 2 | 3 { tab.paste("Message", "Enjoy the tea!") }
+    if number is 1 | 2 { tab.paste("Signature", "Love, Jo") }
+    if number == 4 { give_photo(tab) }
+    if number == 5 { tab.click("Emblem: cake") }
+    tab.click("All greetings")
+  }
+
+  expect tab.texts(css(".summary strong"))
+    == ["Well Done", "Love, Jo", "Enjoy the tea!", "A photo", "Untitled greeting"]
+  expect [1, 2, 3, 4, 5].map(id => tab.count(css(".greeting-{id}"))) == [1, 1, 1, 1, 0]
+}

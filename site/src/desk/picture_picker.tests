@@ -1,6 +1,6 @@
 import test_tabs { BrowserTab, becomes_true, css, open_tab }
 import ../testing/controls {
-  choose_from_menu, from_base64, give_photo, offer_photo, open_file, turn_columns,
+  choose_from_menu, from_base64, give_photo, offer_photo, open_file, turn_columns, write_greeting,
 }
 import ../testing/reading { printed }
 
@@ -107,4 +107,33 @@ test "two thirds of a photo is drawn in an older copy, which has it as less extr
   open_file(other, older.bytes)
   expect becomes_true(5s, () => other.count(css(cat_picture)) == 1)
   expect share_shown(other, width, height) >= 66
+}
+
+// The first two are 2000 by 1500 pixels, and differ only in their right halves.
+const half_clear: [u8] = embed "../testing/photos/half_clear.png"
+const half_white: [u8] = embed "../testing/photos/half_white.png"
+const small: [u8] = embed "../testing/photos/small.png"
+
+// The JPEG that's stored when a story or a greeting is given this file.
+fn stored_jpeg(is_greeting: Bool, file: [u8], browser: Str) -> List<u8> {
+  tab = open_tab("/", browser: browser)
+  if is_greeting { write_greeting(tab, "Hello") } else { tab.click("Edit Cat Not Consulted") }
+  give_photo(tab, file: file)
+  stored = tab.stored(:local, "album") else panic("nothing was stored")
+  from_base64((stored.cut_text("data:image/jpeg;base64,").1 else panic("no JPEG")).cut('"').0)
+}
+
+// These bytes begin a JPEG's frame, whose height and width come next.
+fn size_of(jpeg: [u8]) -> (Int, Int)? {
+  at = try jpeg.find_bytes([0xff, 0xc0, 0, 17, 8])
+  (Int(try jpeg.be16(at + 7)), Int(try jpeg.be16(at + 5)))
+}
+
+test "a large photo is shrunk, a greeting's more than a story's, and what's clear becomes white" {
+  set_time_limit(120s)
+  (is_greeting, size) = each((false, (1100, 825)), (true, (750, 563)))
+  jpeg = stored_jpeg(is_greeting, half_clear, "first")
+  expect size_of(jpeg) == size
+  expect jpeg == stored_jpeg(is_greeting, half_white, "second")
+  expect size_of(stored_jpeg(is_greeting, small, "third")) == (400, 300)
 }

@@ -42,3 +42,15 @@ test "each visit to a field is one step to undo, and to redo" {
     expect tab.value(field) == versions[version]
   }
 }
+
+test "Undo takes back the last 100 changes" {
+  set_time_limit(120s)
+  (tab, pin) = (open_tab("/"), "Pin Cat Not Consulted")
+  for _ in 0..101 { tab.click(pin) }
+  for _ in 0..100 {
+    expect tab.is_enabled("Undo")
+    tab.click("Undo")
+  }
+
+  expect tab.is_disabled("Undo") and tab.attribute(pin, "aria-pressed") == "true"
+}

@@ -119,3 +119,16 @@ test "a line is only a sign-off after a story, with a blank line under it, and b
   headlines = pasted("Hooray!//Twins Arrive/Both are well.//It's a Girl!/Mother Well//The End")
   expect headlines.map(story => story.0) == ["Hooray!", "It's a Girl!", "The End"]
 }
+
+test "an exclamation is taken for a sign-off if its text also looks like a headline" {
+  expect pasted("Margaret Retires/She left on Friday.//It's a Girl!//She weighs seven pounds!")
+    == [("Margaret Retires", "", "She left on Friday.\nIt's a Girl!\nShe weighs seven pounds!")]
+}
+
+test "a sign-off with a plain ending is taken for a headline" {
+  expect pasted("Margaret Retires/She left on Friday.//Love from Jo//Twins Arrive/Both are well.")
+    == [
+      ("Margaret Retires", "", "She left on Friday."),
+      ("Love from Jo", "", "Twins Arrive\nBoth are well."),
+    ]
+}

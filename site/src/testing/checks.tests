@@ -1,6 +1,6 @@
-// `check` lays a paper out and judges the edition from the outside: against the text as it was typed,
-// and by where things are on the sheet. That covers the measuring and the geometry, which the proofs
-// don't.
+// `check` lays a paper out and judges the edition from the outside: against the text as it was
+// typed, and by where things are on the sheet. That covers the measuring and the geometry, which
+// the proofs don't.
 import unicode
 import ../press/edition { Edition, compose }
 import ../press/grid { Grid, Rect }

@@ -40,7 +40,9 @@ pub fn pick(tab: BrowserTab, title: Str, item: Str) {
 }
 
 // This is a PNG that's two pixels wide and one high.
-const tiny_png = from_base64("iVBORw0KGgoAAAANSUhEUgAAAAIAAAABCAIAAAB7QOjdAAAAD0lEQVR4nGM4YKCgkHAAAAfXAlF8mPV5AAAAAElFTkSuQmCC")
+const tiny_png = from_base64(
+  "iVBORw0KGgoAAAANSUhEUgAAAAIAAAABCAIAAAB7QOjdAAAAD0lEQVR4nGM4YKCgkHAAAAfXAlF8mPV5AAAAAElFTkSuQmCC"
+)
 
 // Offers a file as the photo of the story or the greeting that's open.
 pub fn offer_photo(tab: BrowserTab, file: [u8] = tiny_png) {
@@ -55,7 +57,9 @@ pub fn give_photo(tab: BrowserTab, file: [u8] = tiny_png) {
   expect becomes_true(5s, () => photo_count(tab) == before + 1)
 }
 
-pub fn from_base64(text: Str) -> List<u8> { codec.from_base64(text) else panic("that isn't base64") }
+pub fn from_base64(text: Str) -> List<u8> {
+  codec.from_base64(text) else panic("that isn't base64")
+}
 
 pub fn choose_from_menu(tab: BrowserTab, item: Str) {
   tab.click("Paper")

@@ -3,7 +3,8 @@ import random
 import ../press/grid { Grid, Rect }
 import ../press/inventions
 import ../press/paper {
-  Choices, Dials, Emblem, Era, Greeting, Heading, Loudness, Message, Paper, Picture, Pin, Snapshot, Story,
+  Choices, Dials, Emblem, Era, Greeting, Heading, Loudness, Message, Paper, Picture, Pin, Snapshot,
+  Story,
 }
 import ../sample
 

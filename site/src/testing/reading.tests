@@ -39,7 +39,11 @@ pub fn check_sample_words(tab: BrowserTab) {
 
 // Where the sample's stories are, the sizes of their headlines, and how their lines are broken.
 pub fn layout(tab: BrowserTab) -> (List<Text>, List<Int>, List<Text>) {
-  (places(tab, sample_ids), sample_ids.map(story => headline_size(tab, story)), tab.texts(css(".piece text")))
+  (
+    places(tab, sample_ids),
+    sample_ids.map(story => headline_size(tab, story)),
+    tab.texts(css(".piece text")),
+  )
 }
 
 // What the list says of loudness, and of which stories.
