@@ -5,7 +5,7 @@ import widgets/dialog { AlertDialog }
 import widgets/toasts
 import ../press/paper { Choices, Masthead, Paper }
 import ../sample
-import ../sheet/album { Album }
+import ./album { Album }
 import ./desk
 import ./work
 

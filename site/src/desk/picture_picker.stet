@@ -6,8 +6,8 @@ import ../press/editing
 import ../press/paper {
   Emblem, Engraving, Greeting, Heading, Paper, Picture, Shape, Snapshot, Source, Story,
 }
-import ../sheet/album { Album }
 import ../sheet/blocks
+import ./album { Album }
 import ./editor { HeadingField }
 import ./photos
 import ./work
@@ -77,7 +77,7 @@ pub view PicturePicker(story: Story) {
         aria-pressed={@chosen == source}
         on.click={choose(story.id, source, engraving_shape)}
       >
-        <img src={album.address(source)} alt="Engraving of a {engraving.name}"/>
+        <img src={blocks.engraving_address(engraving)} alt="Engraving of a {engraving.name}"/>
       </button>
     }
     <PhotoButton owner={:story(story.id)} has_photo={@chosen is some(:photo(_))}/>

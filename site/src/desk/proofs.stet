@@ -1,6 +1,7 @@
 // The pages, with a place to click over each story, greeting and invention.
 import ../press/frame { Area, margin, page_width, sheet_height, sheet_width }
 import ../sheet/sheet { Sheet }
+import ./album
 import ./choices { InventionMenu }
 import ./desk
 import ./pinning { PinButton }
@@ -12,7 +13,12 @@ pub view Proofs(is_whole_page: Bool) {
   <main class="proofs" class.is-whole-page={is_whole_page} tabindex="0" aria-label="Your newspaper">
     for index in 0..work.printed.pages.size {
       <div class="proof">
-        <Sheet edition={work.printed} index={index} paper={work.current}/>
+        <Sheet
+          edition={work.printed}
+          index={index}
+          paper={work.current}
+          photo_address={key => album.address(key)}
+        />
         <Handles page={index + 1}/>
         <Inventions index={index}/>
       </div>

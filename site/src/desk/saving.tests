@@ -5,9 +5,9 @@ import test_tabs { BrowserTab, css, open_tab, wait }
 import unicode
 import ../press/paper { Greeting, Paper, Picture, Snapshot, Story }
 import ../sample
-import ../sheet/album { Album }
 import ../testing/controls { choose_from_menu, replace_with_file, turn_period }
 import ../testing/reading { printed }
+import ./album { Album }
 
 with test_tabs
 

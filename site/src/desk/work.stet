@@ -8,7 +8,7 @@ import ../press/edition { Edition, compose }
 import ../press/frame { Area }
 import ../press/paper { Dials, Greeting, Paper, Story }
 import ../sample
-import ../sheet/album { Album }
+import ./album { Album }
 
 live saved = storage.slot("paper", sample.retirement(), on.outside_change: forget_history())
 

@@ -4,7 +4,7 @@ import ../press/edition { PrintedGreeting }
 import ../press/fillers { Filler }
 import ../press/frame { Area, Frame, gutter }
 import ../press/grid { Rect }
-import ../press/paper { Emblem, Era }
+import ../press/paper { Emblem, Engraving, Era }
 import ../press/piece { Piece }
 import ./ink { Lines, Rule }
 import ./ornaments { Ornament }
@@ -118,6 +118,8 @@ view WritingLines(width: Int, height: Int, frame: Frame) {
     <line class="writing-line" x1="60" x2={width - 60} y1={y} y2={y}/>
   }
 }
+
+pub fn engraving_address(engraving: Engraving) -> Url { "/drawings/{engraving.name}.svg" }
 
 pub table drawing(emblem: Emblem) -> icons.Drawing {
   :sun        => icons.sun

@@ -1,15 +1,25 @@
 // Draws one page of an edition.
 import ../press/edition { Edition }
 import ../press/frame { sheet_height, sheet_width }
-import ../press/paper { Dials, Paper }
-import ./album
-import ./blocks { FillerBox, GreetingBox, StoryPiece }
+import ../press/paper { Dials, Greeting, Paper }
+import ./blocks { FillerBox, GreetingBox, StoryPiece, engraving_address }
 import ./tops { FrontTop, InsideTop }
 
 // This is loud enough for color, in the masthead's corner or the lead's headline.
 fn is_loud(dials: Dials) -> Bool { dials.loudness > 7 }
 
-pub view Sheet(edition: Edition, index: Size, paper: Paper) {
+// `photo_address` finds a photo by its key.
+pub view Sheet(edition: Edition, index: Size, paper: Paper, photo_address: fn(Str) -> Url?) {
+  fn picture_of(id: Int) -> Url? {
+    story = try paper.stories.first_where(story => story.id == id)
+    match (try story.picture).source {
+      :engraving(engraving) => engraving_address(engraving)
+      :photo(key) => photo_address(key)
+    }
+  }
+
+  fn photo_of(greeting: Greeting) -> Url? { photo_address((try greeting.snapshot()).photo) }
+
   (number, masthead, dials) = (index + 1, paper.masthead, paper.dials)
 
   <svg
@@ -34,21 +44,13 @@ pub view Sheet(edition: Edition, index: Size, paper: Paper) {
           class.is-loud-lead={piece.block.story == 0 and is_loud(article.story.dials)}
           transform="translate({piece.area.x} {piece.area.y})"
         >
-          <StoryPiece
-            piece={piece}
-            frame={edition.frame}
-            picture={album.of_story(paper, article.story.id)}
-          />
+          <StoryPiece piece={piece} frame={edition.frame} picture={picture_of(article.story.id)}/>
         </g>
       }
     }
     for printed in edition.greetings key printed.greeting.id {
       if printed.seat.page != number { continue }
-      <GreetingBox
-        printed={printed}
-        frame={edition.frame}
-        photo={album.of_greeting(printed.greeting)}
-      />
+      <GreetingBox printed={printed} frame={edition.frame} photo={photo_of(printed.greeting)}/>
     }
     for i, filler in edition.fillers.get(index) else [] key i {
       <FillerBox filler={filler} frame={edition.frame} era={dials.era} pattern={i % 4}/>

@@ -1,8 +1,8 @@
-// The pictures. Photos are saved apart from the paper, which is small and is saved at every key.
-import codec
+// The photos. They're saved apart from the paper, which is small and is saved at every key.
 import json { Json }
 import storage
-import ../press/paper { Greeting, Paper, Shape, Source, shape_of }
+import ../press/paper { Paper, Shape, Source }
+import ./photos
 
 // Each photo is a `data:` address, under its key.
 pub data Album is Json { photos: Map<Text, Text> = Map() }
@@ -17,19 +17,7 @@ live known = joined(@set_aside, @saved.value)
 live addresses =
   Map.of(@known.photos.keys(), key => (key, Url.picture(@known.photos.get(key) else "")))
 
-pub fn address(source: Source) -> Url? {
-  match source {
-    :engraving(engraving) => "/drawings/{engraving.name}.svg"
-    :photo(key) => try @addresses.get(key)
-  }
-}
-
-pub fn of_greeting(greeting: Greeting) -> Url? { address(:photo((try greeting.snapshot()).photo)) }
-
-pub fn of_story(paper: Paper, id: Int) -> Url? {
-  story = try paper.stories.first_where(story => story.id == id)
-  address((try story.picture).source)
-}
+pub fn address(key: Str) -> Url? { try @addresses.get(key) }
 
 // Older papers have every taller photo's shape as 135, and every flatter one's as 40.
 pub fn with_true_shapes(take paper: Paper) -> Paper {
@@ -42,17 +30,9 @@ pub fn with_true_shapes(take paper: Paper) -> Paper {
   paper
 }
 
-// Reads a photo's shape from its JPEG header, which is in the first few kilobytes.
 fn measure(source: Source) -> Shape? {
   :photo(key) = source else return none
-  encoded = try (try @known.photos.get(key)).strip_prefix("data:image/jpeg;base64,")
-  jpeg = try codec.from_base64(encoded.first_bytes(8000))
-
-  // Each segment begins with a marker and a length, and the one that's marked ffc0 has the size.
-  var at = 2
-  while try jpeg.be16(at) != 0xffc0 { at += 2 + Int(try jpeg.be16(at + 2)) }
-  (height, width) = (try jpeg.be16(at + 5), try jpeg.be16(at + 7))
-  if width > 0 { shape_of(width, height) } else { none }
+  photos.shape_at(try @known.photos.get(key))
 }
 
 fn has_photo(paper: Paper, key: Str) -> Bool {
