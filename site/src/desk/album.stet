@@ -1,4 +1,5 @@
 // The photos. They're saved apart from the paper, which is small and is saved at every key.
+// saving.stet says when.
 import json { Json }
 import storage
 import ../press/paper { Paper, Shape, Source }
@@ -10,9 +11,11 @@ pub data Album is Json { photos: Map<Text, Text> = Map() }
 live saved = storage.slot("album", Album {}, shows_notice: false)
 
 // These have been taken out of the browser's store to make room. Undo may still want them.
-var set_aside = Album {}
+var spare = Album {}
 
-live known = joined(@set_aside, @saved.value)
+pub live stored = @saved.value
+
+live known = joined(@spare, @stored)
 
 live addresses =
   Map.of(@known.photos.keys(), key => (key, Url.picture(@known.photos.get(key) else "")))
@@ -35,54 +38,49 @@ fn measure(source: Source) -> Shape? {
   photos.shape_at(try @known.photos.get(key))
 }
 
-fn has_photo(paper: Paper, key: Str) -> Bool {
-  paper.stories.any(story => story.picture?.source == Source.photo(key))
-    or paper.greetings.any(greeting => greeting.snapshot()?.photo == key)
-}
-
 fn joined(take album: Album, additions: Album) -> Album {
   for key, photo in additions.photos { album.photos[key] = photo }
   album
 }
 
-fn used_by(paper: Paper, take album: Album) -> Album {
-  album.photos.retain((key, _) => has_photo(paper, key))
+fn keys_in(paper: Paper) -> Set<Text> {
+  var keys = Set<Text>()
+  for story in paper.stories {
+    if story.picture?.source is some(:photo(key)) { keys.add(key) }
+  }
+
+  for greeting in paper.greetings {
+    if greeting.snapshot() is some(snapshot) { keys.add(snapshot.photo) }
+  }
+
+  keys
+}
+
+pub fn used_by(paper: Paper, take album: Album) -> Album {
+  keys = keys_in(paper)
+  album.photos.retain((key, _) => keys.has(key))
   album
+}
+
+// The photos that a paper needs, whether they're stored, set aside or new.
+pub fn photos_in(paper: Paper, new_photos: Album = Album {}) -> Album {
+  used_by(paper, joined(@known, new_photos))
 }
 
 // A paper that has no photos loses nothing by an album that can't be read.
 pub fn is_unreadable_for(paper: Paper) -> Bool {
-  @saved.is_unreadable
-    and (paper.stories.any(story => story.picture?.source is some(:photo(_)))
-      or paper.greetings.any(greeting => greeting.snapshot() is not none))
+  @saved.is_unreadable and not keys_in(paper).is_empty()
 }
 
-pub fn photos_in(paper: Paper) -> Album { used_by(paper, @known) }
-
-// The paper has one of these photos, and the store doesn't.
-pub fn lacks_any_of(additions: Album, paper: Paper) -> Bool {
-  additions.photos.any(
-    (key, photo) => @saved.value.photos.get(key) != photo and has_photo(paper, key)
-  )
+pub fn are_stored(album: Album) -> Bool {
+  album.photos.all((key, photo) => @stored.photos.get(key) == photo)
 }
 
-// The paper has a photo that's new, or that was taken out of the store.
-pub fn is_unsaved_for(paper: Paper, additions: Album) -> Bool {
-  lacks_any_of(additions, paper)
-    or @set_aside.photos.any((key, _) => not @saved.value.photos.has(key) and has_photo(paper, key))
+// Stores these photos in place of all others. Returns false if there's no room, and `stored` then
+// has them although the browser hasn't, so the caller has to put the old ones back.
+pub fn store(album: Album) -> Bool {
+  @saved.set(album)
+  not @saved.has_failed
 }
 
-// Saves the photos that `paper` has in place of any others, and then calls `save_words`. If there's
-// no room for either, the store gets back the photos that it had.
-pub fn save_for(paper: Paper, additions: Album, save_words: fn() -> Bool) {
-  (before, wanted) = (copy @saved.value, used_by(paper, joined(@known, additions)))
-  if wanted == before { return }
-
-  @saved.set(wanted)
-  if @saved.has_failed or not save_words() {
-    // A slot keeps what it couldn't save, which would otherwise be taken for saved.
-    @saved.set(before)
-  } else {
-    @set_aside = joined(@set_aside, before)
-  }
-}
+pub fn set_aside(album: Album) { @spare = joined(@spare, album) }
