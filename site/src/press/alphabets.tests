@@ -2,12 +2,12 @@
 import unicode
 import ../sample
 import ../testing/checks { check }
-import ../testing/checks/headlines { headline_lines }
+import ../testing/checks/sizes { headline_lines }
 import ../testing/papers { sample_with }
 import ./faces { Face, Font, Reach }
+import ./headlines { Gauge, headline_types }
 import ./paper { Dials, Era, Greeting, Heading, Paper, Story }
 import ./printing { PrintedLine }
-import ./sizing { Gauge, headline_types }
 import ./words { spell }
 
 const slab_file: [u8] = embed "../../fonts/slab.ttf"

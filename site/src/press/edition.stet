@@ -5,15 +5,16 @@ import ./frame { Area, Frame }
 import ./galley { Galley, set_all }
 import ./grid { Rect, are_apart }
 import ./head { are_modest, needs_of }
-import ./manuscript { HeadlineType, Manuscript, all_words, has_its_dials, is_copy_of }
+import ./headlines { headline_types, is_held_down }
+import ./manuscript { HeadlineType, Manuscript, all_words, has_its_dials, manuscripts }
 import ./need { Need }
 import ./page { Block, Page, could_hold_lead, is_full, items_of }
 import ./paper { Choices, Dials, Greeting, Paper, Pin, Story, story_reading }
 import ./piece { Piece, has_headline_size, headline_of, pour, words_of }
 import ./pins { pinned_front }
-import ./sizing { Gauge, headline_types, is_held_down, rough_type, usual_stop }
 import ./search { follow_on, lay_out, with_spare_pages }
 import ./seats { Seat, is_fair, news_on, seat_all }
+import ./sizing { choose_sizes, gauge_of, without_numbers }
 import ./typed { reading }
 import ./words { spelling }
 
@@ -179,11 +180,8 @@ pub fn compose(paper: Paper) -> Edition {
 
   (stories, greetings) =
     (paper.stories.filter(story => not story.is_blank()), paper.written_greetings())
-  gauge = gauge_of(stories, greetings, paper.dials)
-  types = headline_types(stories, paper.dials, gauge)
-  largest = min(gauge.quiet, types.last()?.size else gauge.quiet)
-  frame = choose_frame(stories, types, greetings, paper.dials, largest)
-  make_edition(manuscripts(stories, types, paper.dials, frame), paper, frame)
+  sizes = choose_sizes(stories, greetings, paper.dials)
+  make_edition(manuscripts(stories, sizes.headlines, paper.dials, sizes.frame), paper, sizes.frame)
 }
 
 fn make_edition(stories: [Manuscript], paper: Paper, frame: Frame) -> Edition {
@@ -373,80 +371,6 @@ fn blocks_of(story: Int, pages: [Page]) -> List<Block> {
 
 fn mark(number: Int) -> Text {
   if number < 26 { "{Char(u8(number) + 'A')}" } else { "{number + 1}" }
-}
-
-fn manuscripts(
-  stories: [Story],
-  types: [HeadlineType],
-  dials: Dials,
-  frame: Frame,
-) -> List<Manuscript> {
-  require types.size == stories.size
-  claim result.size == stories.size and every i, story in stories { is_copy_of(result[i], story) }
-  claim every i, story in stories { has_its_dials(result[i], story, dials) }
-  claim every i in 0..stories.size { result[i].headline_type == types[i] }
-
-  List.filled_by(stories.size, rank => Manuscript(stories[rank], types[rank], dials, frame))
-}
-
-// Text is set from about 8 to 15 points, but smaller if a column would be under eleven ems wide.
-const smallest_text = 28
-const largest_text = 52
-
-// Neither the Headlines dial nor a story's number comes into this, so headlines can go by it.
-fn gauge_of(stories: [Story], greetings: [Greeting], dials: Dials) -> Gauge {
-  claim result.usual <= result.quiet
-
-  plain = without_numbers(stories)
-  quiet = text_size_at(Dials { ..dials, loudness: 1 }, plain, greetings, largest_text)
-  usual = text_size_at(Dials { ..dials, loudness: usual_stop }, plain, greetings, quiet)
-  Gauge { quiet, usual }
-}
-
-fn without_numbers(stories: [Story]) -> List<Story> {
-  stories.map(story => Story { ..story, loudness: none })
-}
-
-// About how large the text would be, with the headlines that these dials give a full page.
-fn text_size_at(dials: Dials, stories: [Story], greetings: [Greeting], largest: Int) -> Int {
-  claim result <= largest
-
-  types = List.filled_by(
-    stories.size,
-    rank => rough_type(stories[rank].headline, rank, dials, smallest_text),
-  )
-  choose_frame(stories, types, greetings, dials, largest).text_size
-}
-
-// Picks the largest text at which the news and the greetings leave a tenth of the front page for
-// invented fillers, and the lead can begin there.
-fn choose_frame(
-  stories: [Story],
-  types: [HeadlineType],
-  greetings: [Greeting],
-  dials: Dials,
-  largest: Int,
-) -> Frame {
-  claim result.is_front and result.text_size <= largest
-
-  var frame = Frame { columns: dials.columns, text_size: largest }
-  var high = min(frame.width_of(1) / 11, largest)
-  var low = min(smallest_text, high)
-  while low < high {
-    frame.text_size = (low + high + 1) / 2
-    galleys = set_all(manuscripts(stories, types, dials, frame), frame)
-    front = Page.front(frame.grid(), needs_of(galleys, frame))
-    area = front.needs.sum(need => need.usual_area())
-      + set_cards(greetings, galleys, dials.era, frame).sum(card => card.usual_area(frame))
-    if 100 * area <= 88 * frame.grid().area()
-        and (stories.is_empty() or front.has_room_for_lead()) {
-      low = frame.text_size
-    } else {
-      high = frame.text_size - 1
-    }
-  }
-
-  Frame { ..frame, text_size: low }
 }
 
 pub fn Edition.article(self, id: Int) -> read Article? {

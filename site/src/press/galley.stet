@@ -1,10 +1,10 @@
 // A galley is a story that's been set in type, but hasn't yet been given a place. All columns are
 // equally wide, so its text is broken into lines just once. Its head depends on its block's width.
 import ./frame { Frame }
-import ./headlines { Spacing, spacing_for }
 import ./lines { words_in, wrap }
 import ./manuscript { HeadlineType, Manuscript, caption_font, text_font }
 import ./printing { Look }
+import ./spacing { Spacing, spacing_for }
 import ./style
 import ./words { Word, spell }
 

@@ -1,18 +1,15 @@
 import ./faces { em }
 import ./head { need_of }
+import ./headlines { Gauge, headline_target, headline_types }
+import ./manuscript { manuscripts }
 import ./paper { Dials, Story }
-import ./sizing { Gauge, headline_types }
 import ./words { spell, width_of }
 
 const five_columns = Frame { columns: 5, text_size: 30 }
 
 fn galleys(stories: [Story], dials: Dials) -> List<Galley> {
   types = headline_types(stories, dials, Gauge { quiet: 30, usual: 30 })
-  measured = List.filled_by(
-    stories.size,
-    rank => Manuscript(stories[rank], types[rank], dials, five_columns),
-  )
-  set_all(measured, five_columns)
+  set_all(manuscripts(stories, types, dials, five_columns), five_columns)
 }
 
 test "the byline comes first, and each paragraph after the first is indented" {
@@ -42,7 +39,7 @@ test "a word of over 14 ems only shrinks headlines if the page is too narrow for
   long = Story { id: 2, headline: "SUPERCALIFRAGILISTICEXPIALIDOCIOUS!" }
   stories = [Story { id: 1, headline: "Wow" }, long, Story { id: 3, headline: "Cat" }]
   [_, quiet, _] = galleys(stories, Dials { loudness: 1 }) else panic("a story was lost")
-  expect quiet.headline.size >= style.headline_target(Dials { loudness: 1 }, 1, 30)
+  expect quiet.headline.size >= headline_target(Dials { loudness: 1 }, 1, 30)
 
   [_, loud, next] = galleys(stories, Dials { loudness: 11 }) else panic("a story was lost")
   expect loud.headline.size == five_columns.width_of(5) * em / width_of(loud.story.headline)

@@ -2,7 +2,7 @@
 import random
 import ../sample
 import ../testing/checks { check }
-import ../testing/checks/headlines { capital_height, headline_lines }
+import ../testing/checks/sizes { capital_height, headline_lines }
 import ../testing/papers {
   Length, ShortLength, Sketch, UsualShape, WordLength, all_settings, longest, numbered, paper_of,
   sample_with,

@@ -98,3 +98,17 @@ pub fn measure_paragraphs(body: Str, widest_word: Int) -> List<List<Word>> {
 
   paragraphs
 }
+
+pub fn manuscripts(
+  stories: [Story],
+  types: [HeadlineType],
+  dials: Dials,
+  frame: Frame,
+) -> List<Manuscript> {
+  require types.size == stories.size
+  claim result.size == stories.size and every i, story in stories { is_copy_of(result[i], story) }
+  claim every i, story in stories { has_its_dials(result[i], story, dials) }
+  claim every i in 0..stories.size { result[i].headline_type == types[i] }
+
+  List.filled_by(stories.size, rank => Manuscript(stories[rank], types[rank], dials, frame))
+}

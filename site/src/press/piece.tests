@@ -1,8 +1,8 @@
 import ./galley { set_all }
 import ./head { need_of }
+import ./headlines { Gauge, headline_types }
 import ./manuscript { Manuscript }
 import ./paper { Dials, Story }
-import ./sizing { Gauge, headline_types }
 import ./words { spell }
 
 const front = Frame { columns: 4, text_size: 30 }

@@ -1,144 +1,96 @@
-// Chooses the type of each story's headline. This comes before the size of the text, since a louder
-// page has smaller text, and a headline that went by that would shrink as the dial went up.
-import ./faces { Font, em }
-import ./frame { Frame, page_width }
-import ./headlines { Wish, in_order_of_rank, least_widths, size_to_fill }
-import ./manuscript { HeadlineType, measure_headline, widest_heading_word }
-import ./paper { Columns, Dials, Era, Story }
-import ./style
-import ./words { width_of }
+// Chooses the sizes of the headlines and of the text. Each depends on the other, since a headline
+// aims at a size that goes by the text's, and the text has the room that the headlines leave. But a
+// louder page has smaller text, so a headline that went by the real text would shrink as the dial
+// went up. So the text is sized three times, and the headlines go by the first two:
+//
+// 1. For a trial page with Headlines at 1. The real text is never larger than this.
+// 2. For a trial page at the usual stop. These two make the gauge, which is the same wherever the
+//    dial is, and headlines.stet chooses the headlines by that.
+// 3. For the real page, in the room that those headlines leave, and no larger than the least of
+//    them.
+import ./card { set_cards }
+import ./frame { Frame }
+import ./galley { set_all }
+import ./head { needs_of }
+import ./headlines { Gauge, headline_types, rough_type, usual_stop }
+import ./manuscript { HeadlineType, manuscripts }
+import ./page { Page }
+import ./paper { Dials, Greeting, Story }
 
-// A new paper begins here.
-pub const usual_stop = 6
+// These are about 8 and 15 points. Text is smaller still if a column would be under eleven ems
+// wide, so it's about 7 points in six columns, or if a headline is smaller.
+const smallest_text = 28
+const largest_text = 52
 
-// About the size that a paper's text would be at the dial's first stop, and at its usual one.
-pub data Gauge { quiet: Int, usual: Int }
+// The text's size is the frame's.
+pub data Sizes { headlines: List<HeadlineType>, frame: Frame }
 
 // The stories come in order of importance.
-pub fn headline_types(stories: [Story], dials: Dials, gauge: Gauge) -> List<HeadlineType> {
-  claim result.size == stories.size
-  claim every lesser in 0..result.size {
-    every greater in 0..lesser { result[lesser].size <= result[greater].size }
-  }
+pub fn choose_sizes(stories: [Story], greetings: [Greeting], dials: Dials) -> Sizes {
+  claim result.headlines == headline_types(stories, dials, gauge_of(stories, greetings, dials))
+  claim result.frame.is_front
+  claim every headline in result.headlines { result.frame.text_size <= headline.size }
 
-  // Nor does a lesser headline look the larger by being in a face with taller letters.
-  claim every lesser in 0..result.size {
-    every greater in 0..lesser { capitals_of(result[lesser]) <= capitals_of(result[greater]) }
-  }
+  gauge = gauge_of(stories, greetings, dials)
+  headlines = headline_types(stories, dials, gauge)
+  largest = min(gauge.quiet, headlines.last()?.size else gauge.quiet)
+  frame = choose_frame(stories, headlines, greetings, dials, largest)
+  Sizes { headlines, frame }
+}
 
-  // Each story has the face and the capitals that its own dials ask for, whatever the others' are.
-  claim every rank, story in stories {
-    result[rank].font == style.headline_font(story.dials_under(dials), rank).suiting(story.headline)
-  }
+// Neither the Headlines dial nor a story's number comes into this.
+pub fn gauge_of(stories: [Story], greetings: [Greeting], dials: Dials) -> Gauge {
+  claim result.usual <= result.quiet
 
-  // It has the size that it asks for, unless any more would break the rule about rank.
-  claim every rank, story in stories {
-    wished = wished_size(story, rank, dials, gauge)
-    result[rank].size == wished or (result[rank].size < wished and is_held_down(result, rank))
-  }
+  plain = without_numbers(stories)
+  quiet = trial_text_size(Dials { ..dials, loudness: 1 }, plain, greetings, largest_text)
+  usual = trial_text_size(Dials { ..dials, loudness: usual_stop }, plain, greetings, quiet)
+  Gauge { quiet, usual }
+}
 
-  // Of two stories at one stop, the lesser isn't given a face with taller capitals. So if it's next
-  // in rank, it's only held down to the other's size.
-  claim every lesser in 0..result.size {
-    every greater in 0..lesser {
-      stories[lesser].dials_under(dials) != stories[greater].dials_under(dials)
-        or result[lesser].font.face.capital_height <= result[greater].font.face.capital_height
+pub fn without_numbers(stories: [Story]) -> List<Story> {
+  stories.map(story => Story { ..story, loudness: none })
+}
+
+// About how large the text would be at these dials. There's no gauge yet, so the headlines are the
+// rough ones of a full page, whose text is the smallest.
+fn trial_text_size(dials: Dials, stories: [Story], greetings: [Greeting], largest: Int) -> Int {
+  claim result <= largest
+
+  types = List.filled_by(
+    stories.size,
+    rank => rough_type(stories[rank].headline, rank, dials, smallest_text),
+  )
+  choose_frame(stories, types, greetings, dials, largest).text_size
+}
+
+// Picks the largest text at which the news and the greetings leave a tenth of the front page for
+// invented fillers, and the lead can begin there.
+fn choose_frame(
+  stories: [Story],
+  types: [HeadlineType],
+  greetings: [Greeting],
+  dials: Dials,
+  largest: Int,
+) -> Frame {
+  claim result.is_front and result.text_size <= largest
+
+  var frame = Frame { columns: dials.columns, text_size: largest }
+  var high = min(frame.width_of(1) / 11, largest)
+  var low = min(smallest_text, high)
+  while low < high {
+    frame.text_size = (low + high + 1) / 2
+    galleys = set_all(manuscripts(stories, types, dials, frame), frame)
+    front = Page.front(frame.grid(), needs_of(galleys, frame))
+    area = front.needs.sum(need => need.usual_area())
+      + set_cards(greetings, galleys, dials.era, frame).sum(card => card.usual_area(frame))
+    if 100 * area <= 88 * frame.grid().area()
+        and (stories.is_empty() or front.has_room_for_lead()) {
+      low = frame.text_size
+    } else {
+      high = frame.text_size - 1
     }
   }
 
-  claim every rank in 1..stories.size {
-    stories[rank].dials_under(dials) != stories[rank - 1].dials_under(dials)
-      or result[rank].size
-        == min(wished_size(stories[rank], rank, dials, gauge), result[rank - 1].size)
-  }
-
-  fonts = List.filled_by(
-    stories.size,
-    rank => style.headline_font(stories[rank].dials_under(dials), rank)
-      .suiting(stories[rank].headline),
-  )
-  sizes = in_order_of_rank(List.filled_by(stories.size, rank => Wish {
-    size: wished_size(stories[rank], rank, dials, gauge),
-    face: fonts[rank].face,
-  }))
-
-  List.filled_by(stories.size, rank => HeadlineType { font: fonts[rank], size: sizes[rank] })
-}
-
-spec fn capitals_of(it: HeadlineType) -> Int { it.size * it.font.face.capital_height }
-
-// If this headline were any larger, it would be larger than the one above or have taller capitals.
-pub spec fn is_held_down(types: [HeadlineType], rank: Int) -> Bool {
-  0 < rank < types.size
-    and (types[rank].size == types[rank - 1].size
-      or (types[rank].size + 1) * types[rank].font.face.capital_height
-        > capitals_of(types[rank - 1]))
-}
-
-fn wished_size(story: Story, rank: Int, dials: Dials, gauge: Gauge) -> Size {
-  sizes = sizes_by_stop(story.headline, rank, dials.era, dials.columns, gauge)
-  sizes[story.dials_under(dials).loudness - 1]
-}
-
-// The size that a headline asks for at each stop of the dial. Filling its lines takes it above or
-// below a stop's aim, so each stop keeps under the next, and the loudest gives up nothing.
-fn sizes_by_stop(headline: Str, rank: Int, era: Era, columns: Columns, gauge: Gauge) -> List<Size> {
-  claim result.size == 11
-  claim every high in 0..11 {
-    every low in 0..high { result[low] <= result[high] }
-  }
-
-  // Most stops have the font of the next, so the headline is only measured two or three times.
-  var sizes = List<Size>(), last: Extent? = none
-  for loudness in reverse 1..=11 {
-    dials = Dials { columns, era, loudness }
-    font = style.headline_font(dials, rank)
-    extent = if last is some(it) and it.font == font { copy it } else { Extent(headline, font) }
-    size = fitted_size(extent, rank, dials, gauge)
-    sizes.insert(0, min(size, sizes.first() else size))
-    last = extent
-  }
-
-  sizes
-}
-
-// How wide a headline is when it's given this font.
-data Extent { font: Font, width: Int, widest_word: Int, least_widths: List<Int> }
-
-fn Extent.new(headline: Str, font: Font) -> Extent {
-  words = measure_headline(headline, font.suiting(headline))
-  Extent {
-    font,
-    width: width_of(words),
-    widest_word: words.map(word => word.width).max() else 0,
-    least_widths: least_widths(words),
-  }
-}
-
-// About the type that a headline would have on a page with text of this size.
-pub fn rough_type(headline: Str, rank: Int, dials: Dials, text_size: Int) -> HeadlineType {
-  font = style.headline_font(dials, rank)
-  gauge = Gauge { quiet: text_size, usual: text_size }
-  HeadlineType {
-    font: font.suiting(headline),
-    size: fitted_size(Extent(headline, font), rank, dials, gauge),
-  }
-}
-
-// A headline is sized for the narrowest block in which it would take about two lines. A very
-// long word gets a wider block, or it would shrink this headline and the lesser ones for nothing.
-fn fitted_size(extent: Extent, rank: Int, dials: Dials, gauge: Gauge) -> Size {
-  text_size = if dials.loudness < usual_stop { gauge.quiet } else { gauge.usual }
-  frame = Frame { columns: dials.columns, text_size }
-  target = style.headline_target(dials, rank, text_size)
-  (width, widest_word) = (extent.width * target / em, extent.widest_word)
-  long_word = if widest_word > widest_heading_word { widest_word } else { 0 }
-  wanted = max((5 * width).ceil_div(12), long_word * target / em)
-  var span = style.least_span(dials, rank)
-  while span < frame.columns and frame.width_of(span) < wanted { span += 1 }
-
-  // It stays an eighth over the text, which leaves room for one below in a face with taller
-  // capitals.
-  least = min((gauge.quiet * 9).ceil_div(8), page_width * em / max(widest_word, 1))
-  max(size_to_fill(extent.least_widths, frame.width_of(span), target), least)
+  Frame { ..frame, text_size: low }
 }

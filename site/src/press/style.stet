@@ -1,4 +1,5 @@
-// What the dials mean: which fonts each period uses, and how large its headlines want to be.
+// The look that the dials ask for: each period's fonts, which of them a headline has, and how wide
+// the lead is. Sizes are in sizing.stet.
 import ./faces { Font }
 import ./paper { Dials, Era }
 
@@ -97,18 +98,6 @@ pub fn headline_font(dials: Dials, rank: Int) -> Font {
   }
 
   Font { ..font, is_capitals: fonts.headline.is_capitals or rank < dials.loudness - 5 }
-}
-
-// The size that a headline aims for, before it's fitted to its columns.
-pub fn headline_target(dials: Dials, rank: Int, text_size: Int) -> Int {
-  lead = lead_size(dials.loudness)
-  least = min(text_size * 5 / 4 + dials.loudness * 3 / 2, lead)
-  if rank == 0 { lead } else { least + (lead - least) * 2 / (3 * rank + 4) }
-}
-
-// Each step of the dial is about a sixth larger than the one before.
-fn lead_size(loudness: Int) -> Int {
-  [68, 78, 90, 104, 120, 140, 168, 200, 240, 285, 340][loudness - 1]
 }
 
 // The lead has half the page's width or more. Once it's loud, it's a banner across all of it.

@@ -2,7 +2,7 @@
 import random
 import ../sample
 import ../testing/checks { check }
-import ../testing/checks/headlines { capital_height }
+import ../testing/checks/sizes { capital_height }
 import ../testing/papers { all_settings, numbered, odd_text, tables }
 import ./edition { Edition, compose }
 import ./paper { Dials, Era, Loudness, Paper, Story }

@@ -8,12 +8,12 @@ import ../press/paper { Paper }
 import ../press/words { spell }
 import ./checks/fillers { check_fillers }
 import ./checks/greetings { check_greetings }
-import ./checks/headlines { check_headlines }
 import ./checks/ink { check_ink }
 import ./checks/nearness { check_nearness }
 import ./checks/pictures { check_pictures }
 import ./checks/reader { check_cuts, check_reading }
 import ./checks/room { check_room, filled_on }
+import ./checks/sizes { check_headlines }
 
 pub fn check(paper: Paper) -> Edition {
   edition = compose(paper)

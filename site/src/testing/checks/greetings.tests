@@ -6,10 +6,10 @@ import ../../press/frame { Frame }
 import ../../press/paper { Greeting, Paper }
 import ../../press/printing { PrintedLine, Role }
 import ../../press/words { spell }
-import ./headlines { capital_height }
 import ./ink { extent }
 import ./reader { unbroken }
 import ./room { deepest, filled_on, line_count }
+import ./sizes { capital_height }
 
 pub fn check_greetings(paper: Paper, edition: Edition) {
   written = paper.greetings.filter(it => {
