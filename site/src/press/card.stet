@@ -46,7 +46,7 @@ const cramped_photo = 150
 
 // `galleys` are the stories, whose headlines no title may be larger than.
 pub fn set_cards(greetings: [Greeting], galleys: [Galley], era: Era, frame: Frame) -> List<Card> {
-  spec headline_sizes = galleys.map(galley => galley.headline.size)
+  spec headline_sizes = galleys.map(galley => galley.headline().size)
   claim result.map(card => card.greeting) == greetings
   claim every card in result {
     every part in card.parts { is_sized(part.look, frame.text_size, headline_sizes) }
@@ -54,9 +54,9 @@ pub fn set_cards(greetings: [Greeting], galleys: [Galley], era: Era, frame: Fram
 
   var largest_title = frame.text_size * 6 / 5
   for at, galley in galleys {
-    invariant every i in 0..at { largest_title <= galleys[i].headline.size }
+    invariant every i in 0..at { largest_title <= galleys[i].headline().size }
 
-    largest_title = min(largest_title, galley.headline.size)
+    largest_title = min(largest_title, galley.headline().size)
   }
 
   greetings.map(greeting => Card(greeting, largest_title, era, frame))

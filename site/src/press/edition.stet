@@ -18,19 +18,16 @@ import ./sizing { choose_sizes, gauge_of, without_numbers }
 import ./typed { reading }
 import ./words { spelling }
 
-pub type Article {
-  pub readonly story: Manuscript,
-  pub readonly headline_size: Int,
-  pub readonly pieces: List<Piece>,
-}
+pub type Article { pub readonly story: Manuscript, pub readonly pieces: List<Piece> }
   // Every word is printed exactly once, and in order.
   claim words_of(@pieces) == all_words(@story)
   // The headline's words, and no others, are set as a headline, and all at one size.
-  claim @headline_size == @story.headline_type.size
   claim headline_of(@pieces) == @story.headline
-  claim every piece in @pieces { has_headline_size(piece.lines, @headline_size) }
+  claim every piece in @pieces { has_headline_size(piece.lines, @story.headline_type.size) }
   // A reader is never sent back: to an earlier page, up this one, or to the left.
   claim every i in 1..@pieces.size { is_further_on(@pieces[i].block, @pieces[i - 1].block) }
+
+pub fn Article.headline_size(self) -> Int { @story.headline_type.size }
 
 spec fn is_further_on(next: Block, block: Block) -> Bool {
   next.page > block.page or (next.page == block.page and is_lower_or_right(next.rect, block.rect))
@@ -63,11 +60,11 @@ pub type Edition {
   // A less important story never gets a larger headline than a more important one.
   claim every lesser in 0..@articles.size {
     every greater in 0..lesser {
-      @articles[lesser].headline_size <= @articles[greater].headline_size
+      @articles[lesser].headline_size() <= @articles[greater].headline_size()
     }
   }
   // Nor is any headline smaller than the text.
-  claim every article in @articles { article.headline_size >= @frame.text_size }
+  claim every article in @articles { article.headline_size() >= @frame.text_size }
   // No page is finished while a waiting story would fit on it.
   claim every page in @pages { is_full(page) }
   // That's judged over all the room that the page has, and with every story that's still waiting.
@@ -83,7 +80,7 @@ pub type Edition {
   claim every it in @greetings { is_left_over(@pages[it.seat.page - 1], it.seat.rect) }
   // No greeting waits while it would fit space that neither a story nor an earlier greeting has.
   claim are_seated_fairly(@greetings, @pages, @frame)
-  claim are_sized(@greetings, @frame.text_size, @articles.map(article => article.headline_size))
+  claim are_sized(@greetings, @frame.text_size, @articles.map(article => article.headline_size()))
   // A story is printed in just the blocks that the pages gave it.
   claim every rank in 0..@articles.size {
     @articles[rank].pieces.map(piece => piece.block) == given_to(rank, @pages)
@@ -232,7 +229,7 @@ fn print_greetings(
   frame: Frame,
 ) -> List<PrintedGreeting> {
   claim prints_all(result, paper.greetings) and are_seated_fairly(result, news, frame)
-  claim are_sized(result, frame.text_size, galleys.map(galley => galley.headline.size))
+  claim are_sized(result, frame.text_size, galleys.map(galley => galley.headline().size))
 
   cards = set_cards(paper.written_greetings(), galleys, paper.dials.era, frame)
   wanted = cards.map(card => card.formats(frame))
@@ -265,7 +262,7 @@ fn pour_all(galleys: [Galley], needs: [Need], pages: [Page], frame: Frame) -> Li
     proof parts_come_in_order(rank, pages)
     prove blocks == given_to(rank, pages)
     pieces = pour(galley, needs[rank], blocks, frame, mark(broken))
-    articles.push(Article { story: galley.story, headline_size: galley.headline.size, pieces })
+    articles.push(Article { story: galley.story, pieces })
     if blocks.size > 1 { broken += 1 }
   }
 
@@ -274,7 +271,6 @@ fn pour_all(galleys: [Galley], needs: [Need], pages: [Page], frame: Frame) -> Li
 
 spec fn is_poured(article: Article, rank: Int, galley: Galley, pages: [Page]) -> Bool {
   article.story == galley.story
-    and article.headline_size == galley.headline.size
     and article.pieces.map(piece => piece.block) == given_to(rank, pages)
     and are_on_pages(article.pieces, pages.size)
 }
@@ -400,7 +396,7 @@ pub proof fn choices_move_nothing(paper: Paper, choices: Choices) {
 
 // The headline is no smaller than it was, or else any more would break the rule about rank.
 spec fn is_not_shrunk(before: Edition, after: Edition, rank: Int) -> Bool {
-  after.articles[rank].headline_size >= before.articles[rank].headline_size
+  after.articles[rank].headline_size() >= before.articles[rank].headline_size()
     or is_held_down(after.articles.map(article => article.story.headline_type), rank)
 }
 

@@ -5,7 +5,7 @@ import ./lines { words_in, wrap }
 import ./manuscript { HeadlineType, Manuscript, caption_font, text_font }
 import ./printing { Look }
 import ./spacing { Spacing, spacing_for }
-import ./style
+import ./style { Align }
 import ./words { Word, spell }
 
 pub data TextLine { words: List<Word>, look: Look, indent: Int = 0 }
@@ -14,7 +14,7 @@ pub spec fn words_set(lines: [TextLine]) -> [Word] { lines.flat_map(line => line
 
 pub type Galley {
   pub readonly story: Manuscript,
-  pub readonly headline: Look,
+  pub readonly headline_align: Align,
   pub readonly headline_spacing: Spacing,
   pub readonly subheading: Look,
   pub readonly caption: Look,
@@ -24,11 +24,13 @@ pub type Galley {
   pub readonly picture_width: Int,
 }
   claim words_set(@lines) == @story.byline + @story.paragraphs.flat_map(words => words)
-  claim @headline.role == :headline
-    and @subheading.role == :subheading
-    and @caption.role == :caption
+  claim @subheading.role == :subheading and @caption.role == :caption
   claim every line in @lines { line.look.role != :headline }
-  claim @headline.font == @story.headline_type.font and @headline.size == @story.headline_type.size
+
+pub fn Galley.headline(self) -> Look {
+  HeadlineType { font, size } = @story.headline_type
+  Look { role: :headline, font, size, align: @headline_align }
+}
 
 // Sets the stories, which come in order of importance.
 pub fn set_all(stories: [Manuscript], frame: Frame) -> List<Galley> {
@@ -52,7 +54,7 @@ fn Galley.new(story: Manuscript, rank: Int, frame: Frame) -> Galley {
   columns_filled = lines.size / 5 + if story.picture_shape is none { 1 } else { 3 }
   Galley {
     story,
-    headline: Look { role: :headline, font, size, align },
+    headline_align: align,
     headline_spacing: spacing_for(font.reach(spell(story.headline)), size, font.is_capitals),
     subheading: Look { role: :subheading, font: period.subheading, size: subheading_size, align },
     caption: Look { role: :caption, font: caption_font, size: text_size * 9 / 10, align },

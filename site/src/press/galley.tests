@@ -32,16 +32,16 @@ test "a lead that's too wordy to be large holds the next headline down" {
     panic("a story was lost")
   }
 
-  expect first.headline.size < 150 and second.headline.size == first.headline.size
+  expect first.headline().size < 150 and second.headline().size == first.headline().size
 }
 
 test "a word of over 14 ems only shrinks headlines if the page is too narrow for it" {
   long = Story { id: 2, headline: "SUPERCALIFRAGILISTICEXPIALIDOCIOUS!" }
   stories = [Story { id: 1, headline: "Wow" }, long, Story { id: 3, headline: "Cat" }]
   [_, quiet, _] = galleys(stories, Dials { loudness: 1 }) else panic("a story was lost")
-  expect quiet.headline.size >= headline_target(Dials { loudness: 1 }, 1, 30)
+  expect quiet.headline().size >= headline_target(Dials { loudness: 1 }, 1, 30)
 
   [_, loud, next] = galleys(stories, Dials { loudness: 11 }) else panic("a story was lost")
-  expect loud.headline.size == five_columns.width_of(5) * em / width_of(loud.story.headline)
-  expect next.headline.size == loud.headline.size
+  expect loud.headline().size == five_columns.width_of(5) * em / width_of(loud.story.headline)
+  expect next.headline().size == loud.headline().size
 }

@@ -51,7 +51,7 @@ spec fn is_modest(need: Need, galley: Galley, frame: Frame) -> Bool {
 
 spec fn is_modest_head(found: Head?, galley: Galley, span: Size, frame: Frame) -> Bool {
   opaque
-  (story, large, small) = (galley.story, galley.headline, galley.subheading)
+  (story, large, small) = (galley.story, galley.headline(), galley.subheading)
   (width, row) = (frame.width_of(span), frame.leading())
   head = found
     else return span < frame.columns
@@ -84,11 +84,11 @@ pub data HeadLines { headline: List<Line>, subheading: List<Line> }
 pub fn break_head(galley: Galley, width: Int) -> HeadLines {
   claim words_in(result.headline) == galley.story.headline
   claim words_in(result.subheading) == galley.story.subheading
-  claim result.headline == balance(galley.story.headline, galley.headline.measure_of(width))
+  claim result.headline == balance(galley.story.headline, galley.headline().measure_of(width))
   claim result.subheading == balance(galley.story.subheading, galley.subheading.measure_of(width))
 
   HeadLines {
-    headline: balance(galley.story.headline, galley.headline.measure_of(width)),
+    headline: balance(galley.story.headline, galley.headline().measure_of(width)),
     subheading: balance(galley.story.subheading, galley.subheading.measure_of(width)),
   }
 }
@@ -116,7 +116,7 @@ fn head_for(galley: Galley, span: Size, frame: Frame) -> Head? {
   claim if span > 0 { is_modest_head(result, galley, span, frame) }
 
   if span == 0 { return none }
-  measure = galley.headline.measure_of(frame.width_of(span))
+  measure = galley.headline().measure_of(frame.width_of(span))
   is_too_wide = galley.story.headline.any(
     word => word.width > measure and 100 * word.width / measure > most_fullness
   )

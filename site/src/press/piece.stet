@@ -49,7 +49,7 @@ pub fn pour(galley: Galley, need: Need, blocks: [Block], front: Frame, mark: Str
   proved require blocks.sum(block => block.items) == galley.lines.size + 1
   claim words_of(result) == all_words(galley.story)
   claim headline_of(result) == galley.story.headline
-  claim every piece in result { has_headline_size(piece.lines, galley.headline.size) }
+  claim every piece in result { has_headline_size(piece.lines, galley.headline().size) }
   claim result.map(piece => piece.block) == blocks
 
   var pieces = List<Piece>(), printed = 0
@@ -82,7 +82,7 @@ fn fill_block(galley: Galley, rest: Rest, block: Block, frame: Frame) -> Piece {
   proved require end <= galley.lines.size + 1
   claim words_before(galley, rest.printed) + words_printed(result.lines)
     == words_before(galley, end)
-  claim has_headline_size(result.lines, galley.headline.size) and result.block == block
+  claim has_headline_size(result.lines, galley.headline().size) and result.block == block
   claim headline_in(result.lines)
     == if rest.printed == 0 and end > 0 { galley.story.headline } else { [] }
 
@@ -124,11 +124,11 @@ fn proportions(rest: Rest, rect: Rect) -> (Head, Size) {
 
 fn print_head(galley: Galley, width: Int, depth: Int, frame: Frame) -> List<PrintedLine> {
   claim words_printed(result) == galley.story.headline + galley.story.subheading
-  claim has_headline_size(result, galley.headline.size)
+  claim has_headline_size(result, galley.headline().size)
   claim headline_in(result) == galley.story.headline
 
   head = break_head(galley, width)
-  (large, spacing, small) = (galley.headline, galley.headline_spacing, galley.subheading)
+  (large, spacing, small) = (galley.headline(), galley.headline_spacing, galley.subheading)
   top = (depth - height_of(galley, head)) / 2 + frame.leading() / 5
   below = top + head.headline.size * spacing.leading
   headline = print_lines(head.headline, large, 0, top + spacing.baseline, width, spacing.leading)

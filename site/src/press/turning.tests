@@ -8,7 +8,7 @@ import ./edition { Edition, compose }
 import ./paper { Dials, Era, Loudness, Paper, Story }
 import ./printing { PrintedLine }
 
-fn sizes(paper: Paper) -> List<Int> { compose(paper).articles.map(it => it.headline_size) }
+fn sizes(paper: Paper) -> List<Int> { compose(paper).articles.map(it => it.headline_size()) }
 
 fn first_line(edition: Edition, rank: Size) -> PrintedLine {
   edition.articles[rank].pieces[0].lines[0]
@@ -52,7 +52,7 @@ test "a little news with a long, quiet headline has none that's smaller than its
   edition = check(paper)
   expect edition.frame.text_size == 52
   for article in edition.articles {
-    expect article.headline_size >= 52
+    expect article.headline_size() >= 52
     expect article.pieces[0].lines.all(line => line.words.last()?.gap != 0)
   }
 }
@@ -101,7 +101,7 @@ test "turning the dial up shrinks no headline of any paper, but for its rank" (
   for rank, article in after.articles {
     check_not_shrunk(before, after, rank)
     if paper.stories.all(story => story.loudness is none) {
-      expect article.headline_size >= before.articles[rank].headline_size
+      expect article.headline_size() >= before.articles[rank].headline_size()
     }
   }
 }
@@ -119,7 +119,7 @@ test "a higher Loudness doesn't shrink its story's headline, but for its rank" (
   paper.stories[rank].loudness = number + 1
   after = compose(paper)
   check_not_shrunk(before, after, rank)
-  expect sizes(paper)[..rank] == before.articles[..rank].map(it => it.headline_size)
+  expect sizes(paper)[..rank] == before.articles[..rank].map(it => it.headline_size())
 }
 
 test "the text only gives way to a headline that has shrunk to keep a word whole" {
@@ -146,7 +146,7 @@ test "the sample's headlines fill their blocks about as well as they did, and 11
       widths = piece.lines.filter(line => line.look.role == :headline).map(line => line.width)
       fullness += 100 * (widths.max() else 0) / piece.area.width
       if dials.loudness < 11 { continue }
-      if rank == 0 { leads += article.headline_size } else { others += article.headline_size }
+      if rank == 0 { leads += article.headline_size() } else { others += article.headline_size() }
     }
   }
 
