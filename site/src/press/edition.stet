@@ -1,4 +1,5 @@
-// Turns a Paper into an Edition, which has everything that's drawn. The rules are stated here.
+// An Edition has everything that's drawn of a Paper, and `compose` makes one. The rules are stated
+// here. sizing.stet and edition_making.stet do the work.
 import ./card { Contents, Format, is_sized, is_whole, set_cards }
 import ./fillers { Filler, are_in_holes, keep_to, plug }
 import ./frame { Area, Frame }
@@ -17,6 +18,8 @@ import ./seats { Seat, is_fair, news_on, seat_all }
 import ./sizing { choose_sizes, gauge_of, without_numbers }
 import ./typed { reading }
 import ./words { spelling }
+
+part edition_making, edition_lemmas
 
 pub type Article { pub readonly story: Manuscript, pub readonly pieces: List<Piece> }
   // Every word is printed exactly once, and in order.
@@ -92,6 +95,26 @@ pub type Edition {
   claim if @articles.size > 0 and could_hold_lead(@pages[0]) {
     @articles[0].pieces[0].block.page == 1
   }
+
+pub fn Edition.article(self, id: Int) -> read Article? {
+  @articles.first_where(article => article.story.id == id)
+}
+
+pub fn Edition.page_of_greeting(self, id: Int) -> Size? {
+  @greetings.first_where(it => it.greeting.id == id)?.seat.page
+}
+
+// A pin for a story where it is now. Only a story that begins on the front page can have one.
+pub fn Edition.pin_for(self, id: Int) -> Pin? {
+  pieces = (try @article(id)).pieces
+  block = (try pieces.first()).block
+  if block.page > 1 { return none }
+  Pin { id, rect: block.rect, grid: @frame.grid(), is_whole: pieces.size == 1 }
+}
+
+spec fn given_to(story: Int, pages: [Page]) -> [Block] {
+  pages.flat_map(page => page.blocks).filter(block => block.story == story)
+}
 
 spec fn is_in_a_hole(seat: Seat, fillers: [List<Filler>], pages: [Page]) -> Bool {
   1 <= seat.page <= pages.size
@@ -179,210 +202,6 @@ pub fn compose(paper: Paper) -> Edition {
     (paper.stories.filter(story => not story.is_blank()), paper.written_greetings())
   sizes = choose_sizes(stories, greetings, paper.dials)
   make_edition(manuscripts(stories, sizes.headlines, paper.dials, sizes.frame), paper, sizes.frame)
-}
-
-fn make_edition(stories: [Manuscript], paper: Paper, frame: Frame) -> Edition {
-  proved require frame.is_front
-  proved require every lesser, story in stories {
-    frame.text_size <= story.headline_type.size and every greater in 0..lesser {
-      story.headline_type.size <= stories[greater].headline_type.size
-    }
-  }
-
-  claim result.articles.map(article => article.story) == stories
-  claim keeps_pins(result, paper.pins_in_force)
-  claim prints_all(result.greetings, paper.greetings)
-  claim every fillers in result.fillers { keep_to(paper.choices, fillers) }
-
-  galleys = set_all(stories, frame)
-  needs = needs_of(galleys, frame)
-  front = pinned_front(paper.pins_in_force, stories, needs, frame.grid())
-  inside = frame.for_page(2).grid()
-  news = lay_out(front, inside, paper.shuffle)
-  greetings = print_greetings(paper, galleys, news, frame)
-  seats = greetings.map(greeting => greeting.seat)
-  pages = with_spare_pages(news, inside, seats.map(seat => seat.page).max() else 0)
-  articles = pour_all(galleys, needs, pages, frame)
-  proof lead_comes_first(pages)
-  proof pinned_blocks_come_first(articles, front.blocks, pages)
-  fillers = plug(pages, seats, frame, paper.dials.era, paper.choices, paper.shuffle)
-  proof fillers_are_left_over(fillers, seats, pages)
-  proof greetings_are_in_holes(greetings, fillers, news, pages, frame)
-  prove every it in greetings { is_left_over(pages[it.seat.page - 1], it.seat.rect) } by {
-    free_is_left_over(pages[it.seat.page - 1], it.seat.rect)
-  }
-
-  Edition {
-    frame,
-    articles,
-    greetings,
-    pages,
-    fillers,
-    held: front.blocks.map(block => stories[block.story].id),
-  }
-}
-
-fn print_greetings(
-  paper: Paper,
-  galleys: [Galley],
-  news: [Page],
-  frame: Frame,
-) -> List<PrintedGreeting> {
-  claim prints_all(result, paper.greetings) and are_seated_fairly(result, news, frame)
-  claim are_sized(result, frame.text_size, galleys.map(galley => galley.headline().size))
-
-  cards = set_cards(paper.written_greetings(), galleys, paper.dials.era, frame)
-  wanted = cards.map(card => card.formats(frame))
-  seats = seat_all(wanted, news, frame)
-  List.filled_by(cards.size, i => PrintedGreeting {
-    greeting: cards[i].greeting,
-    formats: wanted[i],
-    seat: seats[i],
-    area: frame.for_page(seats[i].page).area(seats[i].rect),
-    contents: cards[i].print(seats[i].rect.span, seats[i].rect.height, frame),
-  })
-}
-
-fn pour_all(galleys: [Galley], needs: [Need], pages: [Page], frame: Frame) -> List<Article> {
-  // The needs by which the pages were judged to be full are these stories' own, and not overstated.
-  proved require are_modest(needs, galleys, frame)
-  proved require every i, page in pages { page.number == i + 1 and page.needs.value == needs }
-  proved require every rank, galley in galleys {
-    items_of(rank, pages.flat_map(page => page.blocks)) == galley.lines.size + 1
-  }
-
-  claim result.size == galleys.size
-  claim every rank, article in result { is_poured(article, rank, galleys[rank], pages) }
-
-  var articles = List<Article>(), broken = 0
-  for rank, galley in galleys {
-    invariant articles.size == rank
-
-    blocks = blocks_of(rank, pages)
-    proof parts_come_in_order(rank, pages)
-    prove blocks == given_to(rank, pages)
-    pieces = pour(galley, needs[rank], blocks, frame, mark(broken))
-    articles.push(Article { story: galley.story, pieces })
-    if blocks.size > 1 { broken += 1 }
-  }
-
-  articles
-}
-
-spec fn is_poured(article: Article, rank: Int, galley: Galley, pages: [Page]) -> Bool {
-  article.story == galley.story
-    and article.pieces.map(piece => piece.block) == given_to(rank, pages)
-    and are_on_pages(article.pieces, pages.size)
-}
-
-// A full front page has no room for the lead, and it kept room until the lead had begun.
-proof fn lead_comes_first(pages: [Page]) {
-  require pages.size > 0 and pages[0].number == 1 and is_full(pages[0])
-  claim if could_hold_lead(pages[0]) { given_to(0, pages).first()?.page == 1 }
-
-  // The front page's blocks come before all the others.
-  prove pages.flat_map(page => page.blocks)
-    == pages[0].blocks + pages[1..].flat_map(page => page.blocks)
-}
-
-proof fn fillers_are_left_over(fillers: [List<Filler>], seats: [Seat], pages: [Page]) {
-  require fillers.size == pages.size and every page in pages { is_full(page) }
-  require are_in_holes(fillers, seats, pages)
-  claim every i, page in pages {
-    every filler in fillers[i] { is_left_over(page, filler.slot.rect) }
-  }
-
-  prove every i, page in pages {
-    every filler in fillers[i] { is_left_over(page, filler.slot.rect) }
-  } by {
-    free_is_left_over(page, filler.slot.rect)
-  }
-}
-
-// The greetings were seated among the pages of news, to which only empty ones have been added.
-proof fn greetings_are_in_holes(
-  greetings: [PrintedGreeting],
-  fillers: [List<Filler>],
-  news: [Page],
-  pages: [Page],
-  frame: Frame,
-) {
-  require are_seated_fairly(greetings, news, frame)
-  require every it in greetings { it.seat.page <= pages.size }
-  require every number: Int { news_on(number, pages) == news_on(number, news) }
-  require every i, page in pages {
-    page.number == i + 1 and page.grid == frame.for_page(i + 1).grid()
-  }
-
-  require fillers.size == pages.size and are_in_holes(fillers, greetings.map(it => it.seat), pages)
-  claim are_seated_fairly(greetings, pages, frame)
-  claim every it in greetings { is_in_a_hole(it.seat, fillers, pages) }
-}
-
-// This holds of any free rectangle, such as the lower end of a tall hole, and not just of a
-// filler's.
-proof fn free_is_left_over(page: Page, rect: Rect) {
-  require is_full(page) and page.grid.is_free(page.taken, rect)
-  claim is_left_over(page, rect)
-
-  prove every story in 0..page.needs.size { not page.has_space(story, rect) }
-}
-
-proof fn pinned_blocks_come_first(articles: [Article], pinned: [Block], pages: [Page]) {
-  require pages.size > 0 and pinned.is_prefix_of(pages[0].blocks)
-  require every rank, article in articles {
-    article.pieces.map(piece => piece.block) == given_to(rank, pages)
-  }
-
-  claim begin_as_pinned(articles, pinned)
-
-  spec others = pages[0].blocks[pinned.size..] + pages[1..].flat_map(page => page.blocks)
-  prove pages.flat_map(page => page.blocks) == pinned + others
-}
-
-proof fn parts_come_in_order(story: Int, pages: [Page]) {
-  require every i, page in pages { page.number == i + 1 }
-
-  spec blocks = given_to(story, pages)
-  claim every block in blocks { 1 <= block.page <= pages.size }
-  claim every i in 1..blocks.size { is_further_on(blocks[i], blocks[i - 1]) }
-
-  if pages.size > 0 {
-    spec last = pages.size - 1
-    parts_come_in_order(story, pages[..last])
-
-    // The last page's parts follow the earlier ones, and that page keeps its own in order.
-    prove given_to(story, pages)
-      == given_to(story, pages[..last]) + pages[last].blocks.filter(block => block.story == story)
-  }
-}
-
-spec fn given_to(story: Int, pages: [Page]) -> [Block] {
-  pages.flat_map(page => page.blocks).filter(block => block.story == story)
-}
-
-fn blocks_of(story: Int, pages: [Page]) -> List<Block> {
-  pages.flat_map(page => page.blocks).filter(block => block.story == story)
-}
-
-fn mark(number: Int) -> Text {
-  if number < 26 { "{Char(u8(number) + 'A')}" } else { "{number + 1}" }
-}
-
-pub fn Edition.article(self, id: Int) -> read Article? {
-  @articles.first_where(article => article.story.id == id)
-}
-
-pub fn Edition.page_of_greeting(self, id: Int) -> Size? {
-  @greetings.first_where(it => it.greeting.id == id)?.seat.page
-}
-
-// A pin for a story where it is now. Only a story that begins on the front page can have one.
-pub fn Edition.pin_for(self, id: Int) -> Pin? {
-  pieces = (try @article(id)).pieces
-  block = (try pieces.first()).block
-  if block.page > 1 { return none }
-  Pin { id, rect: block.rect, grid: @frame.grid(), is_whole: pieces.size == 1 }
 }
 
 // The choices of fillers, which include what's struck out, move no story and no greeting.
