@@ -6,6 +6,12 @@ import ./need { Need, Rest }
 import ./page { Block, Page }
 import ./paper { Pin }
 
+// How much of a story a block has to hold: all of it, or enough to begin with.
+type Portion = all | beginning
+
+// Where a story may go: in any free space, or only where that leaves the lead room to begin.
+type Space = any_free | sparing_lead
+
 // A front page that has just the pinned stories. Where two pins clash, the older one has its way.
 // A pin that would crowd out the lead gives way, and has what's left when the others are in place.
 pub fn pinned_front(pins: [Pin], stories: [Manuscript], needs: List<Need>, grid: Grid) -> Page {
@@ -30,7 +36,7 @@ pub fn pinned_front(pins: [Pin], stories: [Manuscript], needs: List<Need>, grid:
       next_pin_stays(pins, at, rank, stories, page)
     }
 
-    rect = place_for(pin, page, rank) else continue
+    rect = place_for(pin, page, rank, :any_free) else continue
     if page.crowds_out_lead(rank, rect) {
       giving_way.push((pin, rank))
     } else {
@@ -39,7 +45,7 @@ pub fn pinned_front(pins: [Pin], stories: [Manuscript], needs: List<Need>, grid:
   }
 
   for (pin, rank) in giving_way {
-    if place_for(pin, page, rank, spares_lead: true) is some(rect) { page.place(rank, rect) }
+    if place_for(pin, page, rank, :sparing_lead) is some(rect) { page.place(rank, rect) }
   }
 
   page
@@ -48,17 +54,18 @@ pub fn pinned_front(pins: [Pin], stories: [Manuscript], needs: List<Need>, grid:
 // Returns the pinned block, if the story is as it was. After a change to it or to the dials,
 // returns the nearest block that the story fits, or none if other pins have left no room. A story
 // that was whole when it was pinned is only cut short if there's no place for all of it.
-fn place_for(pin: Pin, page: Page, story: Size, spares_lead: Bool = false) -> Rect? {
+fn place_for(pin: Pin, page: Page, story: Size, space: Space) -> Rect? {
   spec rest = page.rest(story)
+  spec best = if pin.is_whole { Portion.all } else { Portion.beginning }
   claim if result is some(place) { page.has_space(story, place) }
   claim if still_suits(pin, rest, page.grid)
       and page.has_space(story, pin.rect)
-      and not spares_lead {
+      and space == :any_free {
     result == pin.rect
   }
 
   claim every rect: Rect {
-    if is_choice(rect, pin.is_whole, page, story, spares_lead) {
+    if is_choice(rect, best, page, story, space) {
       result is some(place)
         and distance(place, pin, page.grid) <= distance(rect, pin, page.grid)
         and (not pin.is_whole or holds_all(place, rest))
@@ -66,7 +73,7 @@ fn place_for(pin: Pin, page: Page, story: Size, spares_lead: Bool = false) -> Re
   }
 
   claim every rect: Rect {
-    if is_choice(rect, false, page, story, spares_lead) {
+    if is_choice(rect, :beginning, page, story, space) {
       result is some(place)
         and (holds_all(place, rest)
           or distance(place, pin, page.grid) <= distance(rect, pin, page.grid))
@@ -74,12 +81,12 @@ fn place_for(pin: Pin, page: Page, story: Size, spares_lead: Bool = false) -> Re
   }
 
   is_as_it_was = pin.grid == page.grid
-    and height_for(pin, page.rest(story), pin.rect.span, page.grid) == pin.rect.height
-  if is_as_it_was and is_open(pin.rect, page, story, spares_lead) { return pin.rect }
+    and height_asked_by(pin, page.rest(story), pin.rect.span, page.grid) == pin.rect.height
+  if is_as_it_was and is_open(pin.rect, page, story, space) { return pin.rect }
 
-  whole = if pin.is_whole { nearest(pin, true, page, story, spares_lead) } else { none }
-  var place = whole else try nearest(pin, false, page, story, spares_lead)
-  height = height_for(pin, page.rest(story), place.span, page.grid)
+  whole = if pin.is_whole { nearest(pin, :all, page, story, space) } else { none }
+  var place = whole else try nearest(pin, :beginning, page, story, space)
+  height = height_asked_by(pin, page.rest(story), place.span, page.grid)
     else panic("a story that fits has no height")
   while place.height < height and page.accepts(story, Rect { ..place, height: place.height + 1 }) {
     place.height += 1
@@ -92,47 +99,53 @@ spec fn holds_all(rect: Rect, rest: Rest) -> Bool {
   rest.whole_height(rect.span) is some(whole) and rect.height >= whole
 }
 
-fn is_open(rect: Rect, page: Page, story: Size, spares_lead: Bool) -> Bool {
-  if spares_lead { page.accepts(story, rect) } else { page.has_space(story, rect) }
+fn is_open(rect: Rect, page: Page, story: Size, space: Space) -> Bool {
+  match space {
+    :any_free => page.has_space(story, rect)
+    :sparing_lead => page.accepts(story, rect)
+  }
 }
 
-// The depth that all of a story needs, or else that it needs to begin.
-fn depth_of(rest: Rest, span: Size, is_whole: Bool) -> Size? {
-  if is_whole { rest.whole_height(span) } else { rest.least_height(span) }
+fn rows_to_hold(portion: Portion, rest: Rest, span: Size) -> Size? {
+  match portion {
+    :all => rest.whole_height(span)
+    :beginning => rest.least_height(span)
+  }
 }
 
-// This is a place that the story fits, with no row to spare.
-spec fn is_choice(rect: Rect, is_whole: Bool, page: Page, story: Size, spares_lead: Bool) -> Bool {
-  depth_of(page.rest(story), rect.span, is_whole) == rect.height
-    and is_open(rect, page, story, spares_lead)
+// This is a place that the portion fits, with no row to spare.
+spec fn is_choice(rect: Rect, portion: Portion, page: Page, story: Size, space: Space) -> Bool {
+  rows_to_hold(portion, page.rest(story), rect.span) == rect.height
+    and is_open(rect, page, story, space)
 }
 
-fn nearest(pin: Pin, is_whole: Bool, page: Page, story: Size, spares_lead: Bool) -> Rect? {
-  claim if result is some(place) { is_choice(place, is_whole, page, story, spares_lead) }
+// Of places that are equally near, this takes the widest, then the one furthest right, and then the
+// lowest, since `scaled` rounds a half that way.
+fn nearest(pin: Pin, portion: Portion, page: Page, story: Size, space: Space) -> Rect? {
+  claim if result is some(place) { is_choice(place, portion, page, story, space) }
   claim every rect: Rect {
-    if is_choice(rect, is_whole, page, story, spares_lead) {
+    if is_choice(rect, portion, page, story, space) {
       result is some(place) and distance(place, pin, page.grid) <= distance(rect, pin, page.grid)
     }
   }
 
-  blocks_for(page.rest(story), is_whole, page.grid)
-    .sorted_by(rect => distance(rect, pin, page.grid))
-    .first_where(rect => is_open(rect, page, story, spares_lead))
+  blocks_for(page.rest(story), portion, page.grid)
+    .sorted_by(rect => (distance(rect, pin, page.grid), -rect.span, -rect.column, -rect.top))
+    .first_where(rect => is_open(rect, page, story, space))
 }
 
-// Every block of that depth. They come from the bottom right, since `scaled` rounds a half that
-// way.
-fn blocks_for(rest: Rest, is_whole: Bool, grid: Grid) -> List<Rect> {
-  claim every rect: Rect { result.has(rect) == is_block(rect, rest, is_whole, grid) }
+// Every block on the grid that has just the rows for this portion.
+fn blocks_for(rest: Rest, portion: Portion, grid: Grid) -> List<Rect> {
+  claim every rect: Rect { result.has(rect) == is_block(rect, rest, portion, grid) }
 
   var blocks = List<Rect>()
   for span in 1..grid.columns + 1 {
-    height = depth_of(rest, span, is_whole) else continue
+    height = rows_to_hold(portion, rest, span) else continue
     for column in 0..grid.columns {
       for top in 0..grid.rows {
         invariant every rect: Rect {
           blocks.has(rect)
-            == (is_block(rect, rest, is_whole, grid)
+            == (is_block(rect, rest, portion, grid)
               and (rect.span, rect.column, rect.top) < (span, column, top))
         }
 
@@ -142,11 +155,11 @@ fn blocks_for(rest: Rest, is_whole: Bool, grid: Grid) -> List<Rect> {
     }
   }
 
-  blocks.reversed()
+  blocks
 }
 
-spec fn is_block(rect: Rect, rest: Rest, is_whole: Bool, grid: Grid) -> Bool {
-  grid.holds(rect) and depth_of(rest, rect.span, is_whole) == rect.height
+spec fn is_block(rect: Rect, rest: Rest, portion: Portion, grid: Grid) -> Bool {
+  grid.holds(rect) and rows_to_hold(portion, rest, rect.span) == rect.height
 }
 
 // Grows with how far a block's top left corner is from the pin's, and with any change in its width.
@@ -162,8 +175,9 @@ fn distance(rect: Rect, pin: Pin, grid: Grid) -> Int {
   across * across + wider * wider + down * down
 }
 
-// The height that a pin asks for, in a block of this many columns.
-fn height_for(pin: Pin, rest: Rest, span: Size, grid: Grid) -> Size? {
+// A block of this many columns grows to this height if there's room. It goes by the pin's own
+// height, and may be more than the story needs.
+fn height_asked_by(pin: Pin, rest: Rest, span: Size, grid: Grid) -> Size? {
   claim if still_suits(pin, rest, grid) and span == pin.rect.span { result == pin.rect.height }
 
   (least, whole) = (try rest.least_height(span), try rest.whole_height(span))

@@ -21,41 +21,52 @@ const corner = Pin {
   is_whole: true,
 }
 
-expect place_for(corner, page_of(six, 20), 0) == corner.rect
+expect place_for(corner, page_of(six, 20), 0, :any_free) == corner.rect
 
 test "a pinned story that grows moves up to stay whole" {
-  expect place_for(corner, page_of(six, 40), 0) == Rect { ..corner.rect, top: 36, height: 24 }
+  expect place_for(corner, page_of(six, 40), 0, :any_free)
+    == Rect { ..corner.rect, top: 36, height: 24 }
 }
 
 test "on a coarser grid a pin keeps its corner, and widens for its headline" {
   three = Grid { columns: 3, rows: 30 }
-  expect place_for(corner, page_of(three, 20), 0)
+  expect place_for(corner, page_of(three, 20), 0, :any_free)
     == Rect { column: 1, span: 2, top: 16, height: 14 }
 }
 
 test "a pin gives way to an older one, and lets go if there's no room" {
   var page = page_of(six, 20)
   page.place(1, Rect { column: 4, span: 2, top: 50, height: 10 })
-  expect place_for(corner, page, 0)?.top == 36
+  expect place_for(corner, page, 0, :any_free)?.top == 36
   page.place(2, Rect { column: 4, span: 2, top: 0, height: 50 })
-  expect place_for(corner, page, 0) == Rect { ..corner.rect, column: 2 }
+  expect place_for(corner, page, 0, :any_free) == Rect { ..corner.rect, column: 2 }
   page.place(0, Rect { column: 0, span: 3, top: 0, height: 60 })
-  expect place_for(corner, page, 3) is none
+  expect place_for(corner, page, 3, :any_free) is none
 }
 
 test "a pinned story changes its width if that's nearer than moving" {
   wide = Pin { ..corner, rect: Rect { column: 0, span: 5, top: 0, height: 8 } }
   var page = page_of(six, 20)
   page.place(1, Rect { column: 4, span: 2, top: 0, height: 30 })
-  expect place_for(wide, page, 0) == Rect { column: 0, span: 4, top: 0, height: 9 }
+  expect place_for(wide, page, 0, :any_free) == Rect { column: 0, span: 4, top: 0, height: 9 }
 
   // In two columns, this one would have to begin 30 rows higher, and in three only 17.
   low = Pin { ..corner, rect: Rect { ..corner.rect, column: 0 } }
-  expect place_for(low, page_of(six, 80), 0) == Rect { column: 0, span: 3, top: 29, height: 31 }
+  expect place_for(low, page_of(six, 80), 0, :any_free)
+    == Rect { column: 0, span: 3, top: 29, height: 31 }
+}
+
+test "of two places that are equally near, a pin takes the one on the right, or else the lower" {
+  middle = Pin { ..corner, rect: Rect { column: 2, span: 2, top: 23, height: 14 } }
+  var across = page_of(six, 20), down = page_of(six, 20)
+  across.place(1, Rect { ..middle.rect, top: 0, height: 60 })
+  expect place_for(middle, across, 0, :any_free) == Rect { ..middle.rect, column: 4 }
+  down.place(1, Rect { column: 0, span: 6, top: 25, height: 10 })
+  expect place_for(middle, down, 0, :any_free) == Rect { ..middle.rect, top: 35 }
 }
 
 test "a story that's too long to be whole anywhere keeps its corner, and all the depth there" {
-  expect place_for(corner, page_of(six, 400), 0) == corner.rect
+  expect place_for(corner, page_of(six, 400), 0, :any_free) == corner.rect
 }
 
 fn manuscript(id: Int) -> Manuscript {
