@@ -1,31 +1,24 @@
 // A card is a greeting that's been set in type, but hasn't yet been given a box.
+import ./boxes {
+  Part, depth_of, inner_width, inset, part_of, print_parts, top_inset, words_printed_as,
+  words_set_as,
+}
 import ./faces { Font, em }
 import ./frame { Area, Frame }
 import ./galley { Galley }
-import ./head { leading_of }
 import ./lines { balance }
 import ./manuscript { measure_paragraphs, text_font }
 import ./paper { Era, Greeting, greeting_reading }
-import ./printing { Look, PrintedLine, Role, print_lines, words_printed }
+import ./printing { Look, PrintedLine, words_printed }
 import ./style
 import ./typed { reading }
 import ./words { Word, measure, spelling }
 
-// The title, a paragraph of the message, or the signature.
-pub data Part { words: List<Word>, look: Look }
-
+// Its parts are the title, each paragraph of the message, and the signature.
 pub type Card { pub readonly greeting: Greeting, pub readonly parts: List<Part> }
   claim spelling(@parts.flat_map(part => part.words)) == greeting_reading(@greeting)
   claim spelling(words_set_as(:title, @parts)) == reading(@greeting.title)
   claim spelling(words_set_as(:message, @parts)) == reading(@greeting.message)
-
-spec fn words_set_as(role: Role, parts: [Part]) -> [Word] {
-  parts.filter(part => part.look.role == role).flat_map(part => part.words)
-}
-
-spec fn words_printed_as(role: Role, lines: [PrintedLine]) -> [Word] {
-  words_printed(lines.filter(line => line.look.role == role))
-}
 
 // A message is the size of the stories' text, and a title is no larger than any of their headlines.
 pub spec fn is_sized(look: Look, text_size: Int, headline_sizes: [Int]) -> Bool {
@@ -66,7 +59,7 @@ fn Card.new(greeting: Greeting, largest_title: Int, era: Era, frame: Frame) -> C
   claim result.greeting == greeting
   claim every part in result.parts { is_sized(part.look, frame.text_size, [largest_title]) }
 
-  width = inner_width(frame, 1)
+  width = inner_width(frame, frame.width_of(1))
   title = title_look(greeting.title, largest_title, era, frame)
   message = Look { role: :message, font: text_font, size: frame.text_size }
   signature = Look { role: :signature, font: signature_font, size: frame.text_size * 9 / 10 }
@@ -100,41 +93,17 @@ proof fn same_words(parts: [Part], paragraphs: [List<Word>]) {
   if parts.size > 0 { same_words(parts[1..], paragraphs[1..]) }
 }
 
-fn part_of(text: Str, look: Look, width: Int) -> Part {
-  claim spelling(result.words) == reading(text) and result.look == look
-
-  Part { words: measure(text, look.font, look.measure_of(width)), look }
-}
-
 // A title is in the face of the quietest headlines. It shrinks by up to a third if that keeps a
 // word such as "Congratulations" whole in one column.
 fn title_look(title: Str, largest: Int, era: Era, frame: Frame) -> Look {
   font = style.period(era).headline.suiting(title)
   widest_word = measure(title, font, 99_000).map(word => word.width).max() else 0
-  whole = inner_width(frame, 1) * em / max(widest_word, 1)
+  whole = inner_width(frame, frame.width_of(1)) * em / max(widest_word, 1)
   Look {
     role: :title,
     font,
     size: if 2 * largest <= 3 * whole { min(largest, whole) } else { largest },
   }
-}
-
-fn inset(frame: Frame) -> Int { frame.text_size * 3 / 4 }
-
-fn inner_width(frame: Frame, span: Int) -> Int { frame.width_of(span) - 2 * inset(frame) }
-
-// A filler's border begins a third of a row down.
-fn top_inset(frame: Frame) -> Int { frame.leading() / 3 + inset(frame) }
-
-fn space_under(part: Part) -> Int {
-  if part.words.is_empty() { 0 } else { part.look.size / 5 }
-}
-
-fn Card.depth_of_words(self, width: Int) -> Int {
-  @parts.sum(part => {
-    lines = balance(part.words, part.look.measure_of(width))
-    lines.size * leading_of(part.look) + space_under(part)
-  })
 }
 
 // All of a photo shows, so a tall one is narrower than its box.
@@ -155,16 +124,16 @@ fn Card.picture_gap(self, frame: Frame) -> Int {
 
 // The least height for a box of this many columns. It has no room for an emblem.
 fn Card.least_height(self, span: Int, frame: Frame) -> Int {
-  width = inner_width(frame, span)
+  width = inner_width(frame, frame.width_of(span))
   photo = if @photo_size(width) is some((_, height)) { height + @picture_gap(frame) } else { 0 }
-  top_inset(frame) + photo + @depth_of_words(width) + inset(frame)
+  top_inset(frame) + photo + depth_of(@parts, width) + inset(frame)
 }
 
 fn smallest_emblem(frame: Frame) -> Int { 2 * frame.text_size }
 
 // At this width a word would be cut between two letters, or the photo would be very small.
 fn Card.is_cramped(self, span: Int, frame: Frame) -> Bool {
-  width = inner_width(frame, span)
+  width = inner_width(frame, frame.width_of(span))
   if @photo_size(width) is some((_, height)) and height < cramped_photo { return true }
   @parts.filter(part => part.words.any(word => word.is_cut_short())).any(part => {
     lines = balance(part.words, part.look.measure_of(width))
@@ -215,7 +184,7 @@ pub fn Card.print(self, span: Int, rows: Int, frame: Frame) -> Contents {
     any part in @parts { line.look == part.look }
   }
 
-  (width, gap) = (inner_width(frame, span), @picture_gap(frame))
+  (width, gap) = (inner_width(frame, frame.width_of(span)), @picture_gap(frame))
   var spare = rows * frame.leading() - @least_height(span, frame), size = @photo_size(width)
   if @greeting.emblem() is not none and spare - gap >= smallest_emblem(frame) {
     side = min(spare - gap, 2 * smallest_emblem(frame))
@@ -229,21 +198,4 @@ pub fn Card.print(self, span: Int, rows: Int, frame: Frame) -> Contents {
   }
 
   Contents { picture, lines: print_parts(@parts, inset(frame), y, width) }
-}
-
-fn print_parts(parts: [Part], x: Int, top: Int, width: Int) -> List<PrintedLine> {
-  claim words_printed(result) == parts.flat_map(part => part.words)
-  claim every role: Role { words_printed_as(role, result) == words_set_as(role, parts) }
-  claim every line in result {
-    any part in parts { line.look == part.look }
-  }
-
-  var printed = List<PrintedLine>(), y = top
-  for part in parts {
-    (look, lines) = (part.look, balance(part.words, part.look.measure_of(width)))
-    printed += print_lines(lines, look, x, y + look.size, width, leading_of(look))
-    y += lines.size * leading_of(look) + space_under(part)
-  }
-
-  printed
 }

@@ -1,13 +1,13 @@
 // Sets the weather and the advertisements in their slots, with as much of each as there's room for.
 import random
+import ./boxes { Part, depth_of, inner_width, inset, part_of, print_parts, top_inset }
 import ./faces { Font }
 import ./frame { Area, Frame }
 import ./grid { Rect, are_apart }
 import ./inventions { Blurb, is_wanted, weather_title }
-import ./lines { balance }
 import ./page { Page }
 import ./paper { Choices, Emblem, Era }
-import ./printing { Look, PrintedLine, print_line, print_lines }
+import ./printing { Look, PrintedLine, print_line }
 import ./seats { Seat, seats_on }
 import ./slots { Slot, panels, slots }
 import ./style
@@ -175,25 +175,7 @@ fn title_font(era: Era, turn: Int) -> Font {
   fonts[turn % fonts.size]
 }
 
-// Some text, and how it's to look.
-data Part { text: Text, look: Look }
-
-fn part(text: Str, font: Font, size: Int) -> Part {
-  Part { text, look: Look { role: :notice, font, size } }
-}
-
-// Prints parts one below another, and returns their lines and their depth.
-fn print_parts(parts: [Part], x: Int, top: Int, width: Int) -> (List<PrintedLine>, Int) {
-  var printed = List<PrintedLine>(), y = top
-  for Part { text, look } in parts {
-    lines = balance(measure(text, look.font, look.measure_of(width)), look.measure_of(width))
-    leading = look.size * 23 / 20
-    printed += print_lines(lines, look, x, y + look.size, width, leading)
-    y += lines.size * leading + look.size / 5
-  }
-
-  (printed, y - top)
-}
+fn notice(font: Font, size: Int) -> Look { Look { role: :notice, font, size } }
 
 fn display(
   blurb: Blurb,
@@ -201,14 +183,13 @@ fn display(
   frame: Frame,
   font: Font,
 ) -> (List<PrintedLine>, (Emblem, Area)?) {
-  inset = frame.text_size * 3 / 4
-  (width, height) = (area.width - 2 * inset, area.height - 2 * inset - frame.leading() / 3)
+  (width, height) = (inner_width(frame, area.width), area.height - top_inset(frame) - inset(frame))
   parts = parts_that_fit(blurb, font, frame.text_size, width, height)
-  depth = print_parts(parts, 0, 0, width).1
+  depth = depth_of(parts, width)
   emblem_size = min(height - depth, 4 * frame.text_size)
   has_emblem = emblem_size >= frame.text_size * 3 / 2
   above = if has_emblem { emblem_size } else { 0 }
-  top = inset + frame.leading() / 3 + (height - depth - above) / 2
+  top = top_inset(frame) + (height - depth - above) / 2
   place = Area {
     x: (area.width - emblem_size) / 2,
     y: top,
@@ -217,7 +198,7 @@ fn display(
   }
 
   (
-    print_parts(parts, inset, top + above, width).0,
+    print_parts(parts, inset(frame), top + above, width),
     if has_emblem { (blurb.emblem, place) } else { none },
   )
 }
@@ -228,12 +209,12 @@ fn parts_that_fit(blurb: Blurb, font: Font, text_size: Int, width: Int, height: 
     for percent in [100, 88, 76] {
       size = text_size * percent / 100
       parts = [
-        part(blurb.title, font, size * 6 / 5),
-        part(blurb.text, Font { face: :serif }, size * 19 / 20),
-        part(blurb.sign_off, Font { face: :serif_bold_italic }, size * 17 / 20),
+        part_of(blurb.title, notice(font, size * 6 / 5), width),
+        part_of(blurb.text, notice(Font { face: :serif }, size * 19 / 20), width),
+        part_of(blurb.sign_off, notice(Font { face: :serif_bold_italic }, size * 17 / 20), width),
       ]
 
-      if print_parts(parts[..count], 0, 0, width).1 <= height { return parts[..count] }
+      if depth_of(parts[..count], width) <= height { return parts[..count] }
     }
   }
 
@@ -241,7 +222,7 @@ fn parts_that_fit(blurb: Blurb, font: Font, text_size: Int, width: Int, height: 
 }
 
 fn one_liner(blurb: Blurb, area: Area, frame: Frame) -> List<PrintedLine> {
-  look = Look { role: :notice, font: Font { face: :serif_italic }, size: frame.text_size * 17 / 20 }
+  look = notice(Font { face: :serif_italic }, frame.text_size * 17 / 20)
   y = (area.height + look.size) / 2
   for text in ["{blurb.title}: {blurb.text}", "{blurb.title}: {blurb.sign_off}", stars] {
     words = measure(text, look.font, 99_000)
@@ -257,18 +238,19 @@ pub const usual_book_title = "Signed by Those Present"
 
 fn guest_book(chosen_title: Str, area: Area, frame: Frame, era: Era) -> List<PrintedLine> {
   width = area.width - 2 * frame.text_size
-  var title = part(usual_book_title, style.period(era).other_headline, frame.text_size * 7 / 4)
+  title = if has_words(chosen_title) { chosen_title } else { usual_book_title }
+  var look = notice(style.period(era).other_headline, frame.text_size * 7 / 4)
 
   // A long title shrinks to the depth of the usual one, which is clear of the lines to write on.
-  room = print_parts([copy title], 0, 0, width).1
-  if has_words(chosen_title) { title.text = chosen_title }
-  while print_parts([copy title], 0, 0, width).1 > room { title.look.size -= 1 }
+  room = depth_of([part_of(usual_book_title, look, width)], width)
+  while depth_of([part_of(title, look, width)], width) > room { look.size -= 1 }
 
-  invitation = part(
+  invitation = part_of(
     "Readers are invited to leave a name and a kind word.",
-    Font { face: :serif_italic },
-    frame.text_size,
+    notice(Font { face: :serif_italic }, frame.text_size),
+    width,
   )
 
-  print_parts([title, invitation], frame.text_size, frame.leading() * 3 / 2, width).0
+  parts = [part_of(title, look, width), invitation]
+  print_parts(parts, frame.text_size, frame.leading() * 3 / 2, width)
 }

@@ -5,7 +5,7 @@ import ./headlines { most_lines }
 import ./lines { Line, balance, widest, words_in }
 import ./need { Head, Need, least_lines }
 import ./paper { Shape }
-import ./printing { Look }
+import ./printing { leading_of }
 
 const tallest_picture = 940
 
@@ -98,9 +98,6 @@ pub fn break_caption(galley: Galley, width: Int) -> List<Line> {
 
   balance(galley.story.caption, galley.caption.measure_of(width))
 }
-
-// This is for a subheading or a caption. A headline has its own spacing.
-pub fn leading_of(look: Look) -> Int { look.size * 6 / 5 }
 
 pub fn height_of(galley: Galley, head: HeadLines) -> Int {
   head.headline.size * galley.headline_spacing.leading

@@ -3,11 +3,11 @@ import ./faces { Font }
 import ./frame { Area, Frame }
 import ./galley { Galley, TextLine, words_set }
 import ./grid { Rect }
-import ./head { break_caption, break_head, caption_depth, framed, height_of, leading_of }
+import ./head { break_caption, break_head, caption_depth, framed, height_of }
 import ./manuscript { all_words, head_words }
 import ./need { Head, Need, Rest }
 import ./page { Block }
-import ./printing { Look, PrintedLine, print_line, print_lines, words_printed }
+import ./printing { Look, PrintedLine, leading_of, print_line, print_lines, words_printed }
 import ./words { Word, measure }
 
 // The part of a story that's in one block. What's in it is placed from the corner of `area`.

@@ -37,6 +37,10 @@ const widest_spacing = 1400
 // A length on the sheet, in the units that this look's words are measured in.
 pub fn Look.measure_of(self, width: Int) -> Int { width * em / @size }
 
+// The distance between the lines of a subheading, a caption or any part of a greeting. A headline
+// has its own spacing.
+pub fn leading_of(look: Look) -> Int { look.size * 6 / 5 }
+
 pub fn print_line(words: [Word], look: Look, x: Int, y: Int, room: Int) -> PrintedLine {
   claim result.words == words and result.look == look
 

@@ -1,5 +1,6 @@
 // Draws the rectangles of a page: a story's pieces, the greetings and the fillers.
 import icons { Icon }
+import ../press/boxes { border_top }
 import ../press/edition { PrintedGreeting }
 import ../press/fillers { Filler }
 import ../press/frame { Area, Frame, gutter }
@@ -56,7 +57,7 @@ view Divider(rect: Rect, height: Int, frame: Frame) {
 }
 
 pub view FillerBox(filler: Filler, frame: Frame, era: Era, pattern: Int) {
-  (area, top) = (filler.area, frame.leading() / 3)
+  (area, top) = (filler.area, border_top(frame))
 
   <g class="filler" transform="translate({area.x} {area.y})">
     <Divider rect={filler.slot.rect} height={area.height} frame={frame}/>
@@ -76,7 +77,7 @@ pub view FillerBox(filler: Filler, frame: Frame, era: Era, pattern: Int) {
 }
 
 pub view GreetingBox(printed: PrintedGreeting, frame: Frame, photo: Url?) {
-  (greeting, area, top) = (printed.greeting, printed.area, frame.leading() / 3)
+  (greeting, area, top) = (printed.greeting, printed.area, border_top(frame))
 
   <g class="greeting greeting-{greeting.id}" transform="translate({area.x} {area.y})">
     <Divider rect={printed.seat.rect} height={area.height} frame={frame}/>
