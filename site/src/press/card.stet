@@ -12,7 +12,7 @@ import ./paper { Era, Greeting, greeting_reading }
 import ./printing { Look, PrintedLine, words_printed }
 import ./style
 import ./typed { reading }
-import ./words { Word, measure, spelling }
+import ./words { Word, measure_uncut, spelling }
 
 // Its parts are the title, each paragraph of the message, and the signature.
 pub type Card { pub readonly greeting: Greeting, pub readonly parts: List<Part> }
@@ -97,7 +97,7 @@ proof fn same_words(parts: [Part], paragraphs: [List<Word>]) {
 // word such as "Congratulations" whole in one column.
 fn title_look(title: Str, largest: Int, era: Era, frame: Frame) -> Look {
   font = style.period(era).headline.suiting(title)
-  widest_word = measure(title, font, 99_000).map(word => word.width).max() else 0
+  widest_word = measure_uncut(title, font).map(word => word.width).max() else 0
   whole = inner_width(frame, frame.width_of(1)) * em / max(widest_word, 1)
   Look {
     role: :title,

@@ -12,7 +12,7 @@ import ./seats { Seat, seats_on }
 import ./slots { Slot, panels, slots }
 import ./style
 import ./typed { has_words }
-import ./words { measure, spell, width_of }
+import ./words { measure_uncut, spell, width_of }
 
 // What's in a filler is placed from the corner of its `area`. It may only have part of its blurb.
 pub data Filler {
@@ -225,7 +225,7 @@ fn one_liner(blurb: Blurb, area: Area, frame: Frame) -> List<PrintedLine> {
   look = notice(Font { face: :serif_italic }, frame.text_size * 17 / 20)
   y = (area.height + look.size) / 2
   for text in ["{blurb.title}: {blurb.text}", "{blurb.title}: {blurb.sign_off}", stars] {
-    words = measure(text, look.font, 99_000)
+    words = measure_uncut(text, look.font)
     if width_of(words) <= look.measure_of(area.width) {
       return [print_line(words, look, 0, y, area.width)]
     }

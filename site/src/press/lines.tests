@@ -1,7 +1,7 @@
 import ./faces { Font }
-import ./words { measure, spell }
+import ./words { measure_uncut, spell }
 
-fn measured(text: Str) -> List<Word> { measure(text, Font { face: :serif }, 99_000) }
+fn measured(text: Str) -> List<Word> { measure_uncut(text, Font { face: :serif }) }
 fn texts(lines: [Line]) -> List<Text> { lines.map(line => spell(line.words).trim()) }
 
 expect balance([], 100).is_empty()

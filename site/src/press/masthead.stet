@@ -32,7 +32,7 @@ pub data Top {
 
 pub fn front(masthead: Masthead, dials: Dials) -> Top {
   period = style.period(dials.era)
-  flash_font = if dials.loudness > 7 { period.loud_headline } else { period.label }
+  flash_font = if style.is_loud(dials) { period.loud_headline } else { period.label }
   details = [masthead.place[..], masthead.date].filter(text => not text.is_blank()).join(" • ")
   Top {
     name: fit(masthead.name, period.nameplate, 230, inset(plate, 20), :center),

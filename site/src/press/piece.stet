@@ -8,7 +8,7 @@ import ./manuscript { all_words, head_words }
 import ./need { Head, Need, Rest }
 import ./page { Block }
 import ./printing { Look, PrintedLine, leading_of, print_line, print_lines, words_printed }
-import ./words { Word, measure }
+import ./words { Word, measure_uncut }
 
 // The part of a story that's in one block. What's in it is placed from the corner of `area`.
 pub data Piece {
@@ -213,14 +213,14 @@ const notice_font = Font { face: :serif_bold_italic }
 
 // This takes the place of the block's last line.
 fn continued_on(next: Block, block: Block, rest: Rest, mark: Str, frame: Frame) -> PrintedLine {
-  words = measure("Continued {directions(next, block, "on")} ({mark})", notice_font, 99_000)
+  words = measure_uncut("Continued {directions(next, block, "on")} ({mark})", notice_font)
   look = Look { role: :notice, font: notice_font, size: frame.text_size * 9 / 10, align: :right }
   (x, y) = places(rest, block.rect, frame).last() else panic("the block has no lines")
   print_line(words, look, x, y, frame.width_of(1))
 }
 
 fn continued_from(previous: Block, block: Block, mark: Str, frame: Frame) -> PrintedLine {
-  words = measure("({mark}) Continued {directions(previous, block, "from")}", notice_font, 99_000)
+  words = measure_uncut("({mark}) Continued {directions(previous, block, "from")}", notice_font)
   look = Look { role: :notice, font: notice_font, size: frame.text_size * 11 / 10 }
   print_line(words, look, 0, frame.leading() * 3 / 2, frame.width_of(block.rect.span))
 }

@@ -85,11 +85,16 @@ pub fn period(era: Era) -> Period {
   }
 }
 
+const first_loud_stop = 8
+
+// This is loud enough for color and the loud face, in the masthead's corner or the lead's headline.
+pub fn is_loud(dials: Dials) -> Bool { dials.loudness >= first_loud_stop }
+
 // As the dial turns, capitals and then the loud face spread down from the lead story. So a lesser
 // headline is never the only one in capitals, unless a story has been given its own loudness.
 pub fn headline_font(dials: Dials, rank: Int) -> Font {
   fonts = period(dials.era)
-  font = if rank < dials.loudness - 7 {
+  font = if rank <= dials.loudness - first_loud_stop {
     fonts.loud_headline
   } else if rank % 3 == 2 {
     fonts.other_headline

@@ -1,6 +1,6 @@
 // Text as a list of measured words, which is what the rest of the press works with.
 import unicode
-import ./faces { Font }
+import ./faces { Font, em }
 import ./typed { reading, split }
 
 // `gap` is the space that follows. It's 0 only where a very long word goes on in the next part.
@@ -45,6 +45,13 @@ pub fn measure(text: Str, font: Font, widest: Int, longest_uncut: Int = 0) -> Li
   }
 
   words
+}
+
+const wider_than_any_word = 99 * em
+
+// This is for a title or a notice, whose words are never cut.
+pub fn measure_uncut(text: Str, font: Font) -> List<Word> {
+  measure(text, font, wider_than_any_word)
 }
 
 fn cut_to_fit(word: Str, font: Font, widest: Int, longest_uncut: Int) -> List<Text> {

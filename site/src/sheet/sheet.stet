@@ -1,12 +1,10 @@
 // Draws one page of an edition.
 import ../press/edition { Edition }
 import ../press/frame { sheet_height, sheet_width }
-import ../press/paper { Dials, Greeting, Paper }
+import ../press/paper { Greeting, Paper }
+import ../press/style { is_loud }
 import ./blocks { FillerBox, GreetingBox, StoryPiece, engraving_address }
 import ./tops { FrontTop, InsideTop }
-
-// This is loud enough for color, in the masthead's corner or the lead's headline.
-fn is_loud(dials: Dials) -> Bool { dials.loudness > 7 }
 
 // `photo_address` finds a photo by its key.
 pub view Sheet(edition: Edition, index: Size, paper: Paper, photo_address: fn(Str) -> Url?) {
