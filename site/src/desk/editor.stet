@@ -1,7 +1,7 @@
 // The forms for a story and for the masthead. The page is set again at every key.
 import icons { Icon }
 import widgets/toasts
-import ../press/editing
+import ../press/lists
 import ../press/paper { Heading, Label, Loudness, Masthead, Story, longest_heading, longest_label }
 import ./picture_picker { PicturePicker }
 import ./stories
@@ -9,7 +9,7 @@ import ./work
 
 pub view StoryEditor(story: Story) {
   fn revise(field: Str, revised: Story) {
-    work.revise(story.id, it => it = revised, in_run: "{field} {story.id}")
+    work.revise_story(story.id, it => it = revised, in_run: "{field} {story.id}")
   }
 
   <div class="stack editor">
@@ -59,15 +59,15 @@ fn delete(story: Story) {
   id = story.id
   toasts.show("Deleted “{stories.title_of(story)}”. Undo brings it back.")
   stories.leave()
-  work.change(paper => paper.stories.retain(other => other.id != id))
+  work.change(paper => lists.remove(edit paper.stories, id))
 }
 
 view Importance(id: Int) {
-  live rank = editing.rank_of(work.current, id) else 0
+  live rank = lists.position_of(work.current.stories, id) else 0
 
   fn choose(chosen: Size) {
     story = id
-    work.change(paper => editing.move_to(edit paper, story, chosen))
+    work.change(paper => lists.move_to(edit paper.stories, story, chosen))
   }
 
   <label>

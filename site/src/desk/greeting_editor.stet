@@ -1,6 +1,7 @@
 // The form for a greeting.
 import icons { Icon }
 import widgets/toasts
+import ../press/lists
 import ../press/paper { Greeting, longest_message }
 import ./editor { FullWarning, LabelField }
 import ./greetings
@@ -51,5 +52,5 @@ fn delete(greeting: Greeting) {
   toasts.show("Deleted “{greetings.title_of(greeting)}”. Undo brings it back.")
   greetings.leave()
   Window.focus("write-greeting")
-  work.change(paper => paper.greetings.retain(other => other.id != id))
+  work.change(paper => lists.remove(edit paper.greetings, id))
 }

@@ -1,7 +1,7 @@
 // The list of greetings, in the order that they're given space.
 import icons { Icon }
 import extra/sortable { Sortable }
-import ../press/editing
+import ../press/lists
 import ../press/paper { Greeting }
 import ./stories { page_name }
 import ./work
@@ -29,7 +29,7 @@ fn is_untouched(greeting: Greeting) -> Bool { greeting.is_blank() and greeting.p
 fn write_another() {
   // A blank greeting that was left behind is used again, so that they don't pile up.
   if not work.current.greetings.any(is_untouched) {
-    work.change(paper => editing.add_greeting(edit paper, Greeting { id: 0 }))
+    work.change(paper => lists.add(edit paper.greetings, Greeting { id: 0 }))
   }
 
   if work.current.greetings.last_where(is_untouched) is some(greeting) { open(greeting.id) }
@@ -70,7 +70,7 @@ pub view GreetingList() {
       label="Greetings, in order"
       on.move={
         (id, to) = (value.id, value.to.index)
-        work.change(paper => editing.move_greeting(edit paper, id, to))
+        work.change(paper => lists.move_to(edit paper.greetings, id, to))
       }
     >
       view row(greeting) {

@@ -2,7 +2,7 @@
 import icons { Icon }
 import uploads { FileButton }
 import widgets/toasts
-import ../press/editing
+import ../press/lists
 import ../press/paper {
   Emblem, Engraving, Greeting, Heading, Paper, Picture, Shape, Snapshot, Source, Story,
 }
@@ -19,11 +19,11 @@ fn illustrate(edit story: Story, source: Source, shape: Shape) {
 }
 
 fn choose(id: Int, source: Source, shape: Shape) {
-  work.revise(id, story => illustrate(edit story, source, shape))
+  work.revise_story(id, story => illustrate(edit story, source, shape))
 }
 
 fn write_caption(id: Int, caption: Heading) {
-  work.revise(
+  work.revise_story(
     id,
     story => if edit story.picture is some(picture) { picture.caption = caption },
     in_run: "caption {id}",
@@ -35,8 +35,8 @@ type Owner = story(id: Int) | greeting(id: Int)
 fn attach(edit paper: Paper, owner: Owner, key: Str, shape: Shape) {
   match owner {
     :story(id) =>
-      editing.revise(edit paper, id, story => illustrate(edit story, :photo(key), shape))
-    :greeting(id) => editing.revise_greeting(edit paper, id, greeting => {
+      lists.revise(edit paper.stories, id, story => illustrate(edit story, :photo(key), shape))
+    :greeting(id) => lists.revise(edit paper.greetings, id, greeting => {
       greeting.picture = :snapshot(Snapshot { photo: key, shape })
     })
   }
@@ -66,7 +66,7 @@ pub view PicturePicker(story: Story) {
     <button
       class="small"
       aria-pressed={@chosen is none}
-      on.click={work.revise(story.id, it => it.picture = none)}
+      on.click={work.revise_story(story.id, it => it.picture = none)}
     >
       "None"
     </button>

@@ -1,7 +1,7 @@
 // The list of stories, in order of importance.
 import icons { Icon }
 import extra/sortable { Sortable }
-import ../press/editing
+import ../press/lists
 import ../press/paper { Story }
 import ./paste { PasteDialog }
 import ./pinning { PinButton }
@@ -34,7 +34,7 @@ fn is_like_new(story: Story) -> Bool { story.is_blank() and story.loudness is no
 
 fn write_another() {
   if not work.current.stories.any(is_like_new) {
-    work.change(paper => editing.add(edit paper, Story { id: 0 }))
+    work.change(paper => lists.add(edit paper.stories, Story { id: 0 }))
   }
 
   if work.current.stories.last_where(is_like_new) is some(story) { open(story.id) }
@@ -88,7 +88,7 @@ pub view StoryList() {
       label="Stories, most important first"
       on.move={
         (id, rank) = (value.id, value.to.index)
-        work.change(paper => editing.move_to(edit paper, id, rank))
+        work.change(paper => lists.move_to(edit paper.stories, id, rank))
       }
     >
       view row(story) { <StoryRow story={story}/> }

@@ -4,6 +4,7 @@ import widgets/toasts
 import ../press/editing
 import ../press/edition { Edition, compose }
 import ../press/frame { Area }
+import ../press/lists
 import ../press/paper { Dials, Greeting, Paper, Story }
 import ./album { Album }
 import ./saving { paper_slot }
@@ -53,12 +54,12 @@ fn record_step(before: Paper, in_run: Str?) {
   @run = in_run.map(name => Text(name))
 }
 
-pub fn revise(id: Int, make_change: pure fn(edit Story), in_run: Str? = none) {
-  change(paper => editing.revise(edit paper, id, make_change), in_run)
+pub fn revise_story(id: Int, make_change: pure fn(edit Story), in_run: Str? = none) {
+  change(paper => lists.revise(edit paper.stories, id, make_change), in_run)
 }
 
 pub fn revise_greeting(id: Int, make_change: pure fn(edit Greeting), in_run: Str? = none) {
-  change(paper => editing.revise_greeting(edit paper, id, make_change), in_run)
+  change(paper => lists.revise(edit paper.greetings, id, make_change), in_run)
 }
 
 // What's typed next is a new step, even in the same field.

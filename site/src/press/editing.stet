@@ -1,6 +1,7 @@
-// The changes that can be made to a paper's stories, greetings, pins and choices.
+// The changes that can be made to a paper, beyond those that lists.stet makes to one of its lists.
 import ./edition { Edition }
 import ./inventions { Blurb, is_wanted, weather_title }
+import ./lists
 import ./paper { Choices, Greeting, Paper, Pin, Story, story_reading }
 
 // Every edit goes through here, so that the pins are in force before anything can move.
@@ -41,18 +42,6 @@ pub fn put_in(edit paper: Paper, pin: Pin) {
 
 pub fn take_out(edit paper: Paper, id: Int) { paper.pins.retain(pin => pin.id != id) }
 
-pub fn rank_of(paper: Paper, id: Int) -> Size? { paper.stories.find_where(story => story.id == id) }
-
-// Adds a story as the least important, with an id that no other has.
-pub fn add(edit paper: Paper, story: Story) {
-  claim paper.stories.last() is some(added)
-    and paper.stories == old paper.stories + [Story { ..story, id: added.id }]
-    and every other in old paper.stories { other.id != added.id }
-
-  id = (paper.stories.map(other => other.id).max() else 0) + 1
-  paper.stories.push(Story { ..story, id })
-}
-
 pub fn add_all(edit paper: Paper, stories: [Story], is_replacing: Bool) {
   spec kept = if is_replacing { [] } else { readings(old paper.stories) }
   claim readings(paper.stories) == kept + readings(stories)
@@ -63,46 +52,11 @@ pub fn add_all(edit paper: Paper, stories: [Story], is_replacing: Bool) {
   for i, story in stories {
     invariant readings(paper.stories) == kept + readings(stories[..i])
 
-    add(edit paper, story)
+    lists.add(edit paper.stories, story)
   }
 }
 
 spec fn readings(stories: [Story]) -> [Int] { stories.flat_map(story => story_reading(story)) }
-
-// Does nothing if the story has gone, as it may have in another tab.
-pub fn revise(edit paper: Paper, id: Int, change: fn(edit Story)) {
-  if rank_of(paper, id) is some(rank) { change(edit paper.stories[rank]) }
-}
-
-pub fn move_to(edit paper: Paper, id: Int, rank: Size) {
-  claim is_permutation(paper.stories, old paper.stories)
-
-  from = rank_of(paper, id) else return
-  story = paper.stories.remove(from)
-  paper.stories.insert(min(rank, paper.stories.size), story)
-}
-
-// Adds a greeting as the last, with an id that no other has.
-pub fn add_greeting(edit paper: Paper, greeting: Greeting) {
-  claim paper.greetings.last() is some(added)
-    and paper.greetings == old paper.greetings + [Greeting { ..greeting, id: added.id }]
-    and every other in old paper.greetings { other.id != added.id }
-
-  id = (paper.greetings.map(other => other.id).max() else 0) + 1
-  paper.greetings.push(Greeting { ..greeting, id })
-}
-
-pub fn revise_greeting(edit paper: Paper, id: Int, change: fn(edit Greeting)) {
-  if paper.greetings.find_where(it => it.id == id) is some(at) { change(edit paper.greetings[at]) }
-}
-
-pub fn move_greeting(edit paper: Paper, id: Int, to: Size) {
-  claim is_permutation(paper.greetings, old paper.greetings)
-
-  from = paper.greetings.find_where(it => it.id == id) else return
-  greeting = paper.greetings.remove(from)
-  paper.greetings.insert(min(to, paper.greetings.size), greeting)
-}
 
 pub fn strike_out(edit choices: Choices, title: Str) {
   claim not is_wanted(title, choices)
@@ -123,7 +77,7 @@ pub fn make_ours(edit paper: Paper, blurb: Blurb) {
   claim not is_wanted(blurb.title, paper.choices)
 
   strike_out(edit paper.choices, blurb.title)
-  add_greeting(edit paper, Greeting {
+  lists.add(edit paper.greetings, Greeting {
     id: 0,
     title: blurb.title,
     message: blurb.text,

@@ -3,7 +3,7 @@ import ../sample
 import ../testing/checks { check }
 import ../testing/checks/ink { overlap, pieces_on }
 import ../testing/papers { Length, longest, numbered }
-import ./editing
+import ./lists
 import ./paper { Dials, Paper, Picture, Shape, Story }
 
 // The sample, with the lead cut to its first paragraph.
@@ -44,8 +44,8 @@ test "a story in the corner that the lead gave up is clear of the lead's text" {
   // At (4, 6) only the long story fits the corner, and that begins lower down.
   (columns, loudness) = each((2, 6), (3, 9), (4, 6), (4, 7), (4, 9))
   var paper = brief_sample(Dials { columns, loudness })
-  editing.add(edit paper, Story { id: 0, body: numbered("w", 600) })
-  editing.add(edit paper, Story { id: 0, headline: "Hi", body: "Hello" })
+  lists.add(edit paper.stories, Story { id: 0, body: numbered("w", 600) })
+  lists.add(edit paper.stories, Story { id: 0, headline: "Hi", body: "Hello" })
   pieces = pieces_on(check(paper), 1)
   is_used = pieces[1..].any(other => overlap(other.area, pieces[0].area))
   expect is_used == ((columns, loudness) != (4, 6))

@@ -9,6 +9,7 @@ import ./editing
 import ./edition { Edition, compose }
 import ./grid { Rect }
 import ./page { Block }
+import ./lists
 import ./paper { Dials, Loudness, Paper, Picture, Pin, Story }
 
 type Id = Int where 1 <= it <= 8
@@ -33,13 +34,14 @@ fn take_step(edit paper: Paper, step: Step, shown: Edition) {
     }
     :reshuffle => editing.reshuffle(edit it, shown, it.shuffle + 1)
     :turn(dials) => it.dials = dials
-    :set_loudness(id, loudness) => editing.revise(edit it, id, story => story.loudness = loudness)
-    :make_lead(id) => editing.move_to(edit it, id, 0)
-    :rewrite(id, length, size) => editing.revise(edit it, id, story => {
+    :set_loudness(id, loudness) =>
+      lists.revise(edit it.stories, id, story => story.loudness = loudness)
+    :make_lead(id) => lists.move_to(edit it.stories, id, 0)
+    :rewrite(id, length, size) => lists.revise(edit it.stories, id, story => {
       story.body = numbered("w", length)
       story.picture = size.map(shape => Picture { source: :photo(""), shape })
     })
-    :erase(id) => editing.revise(edit it, id, story => story = Story { id })
+    :erase(id) => lists.revise(edit it.stories, id, story => story = Story { id })
   })
 }
 
