@@ -7,7 +7,7 @@ import ../press/fillers { usual_book_title }
 import ../press/inventions { Blurb, is_wanted, weather_title }
 import ../press/paper { Choices, Scale }
 import ./desk
-import ./editor { LabelField }
+import ./fields { LabelField }
 import ./work
 
 fn choose(make_change: pure fn(edit Choices), in_run: Str? = none) {

@@ -2,8 +2,9 @@
 import icons { Icon }
 import widgets/toasts
 import ../press/lists
-import ../press/paper { Heading, Label, Loudness, Masthead, Story, longest_heading, longest_label }
-import ./picture_picker { PicturePicker }
+import ../press/paper { Loudness, Masthead, Story }
+import ./fields { HeadingField }
+import ./picture_picker { StoryPicturePicker }
 import ./stories
 import ./work
 
@@ -51,7 +52,7 @@ pub view StoryEditor(story: Story) {
       on.choose={revise("loudness", Story { ..story, loudness: value })}
     />
     <p class="muted">{stories.whereabouts(story.id)}</p>
-    <PicturePicker story={story}/>
+    <StoryPicturePicker story={story}/>
   </div>
 }
 
@@ -126,39 +127,4 @@ pub view MastheadEditor() {
       on.write={revise("date", Masthead { ..@masthead, date: value })}
     />
   </div>
-}
-
-pub view HeadingField(label: Str, text: Heading, on.write: Heading, ...input) {
-  <label>
-    {label}
-    <input
-      autocomplete="off"
-      maxlength={longest_heading}
-      value={text}
-      on.input={on.write(value)}
-      ...
-    />
-  </label>
-  <FullWarning text={text} limit={longest_heading}/>
-}
-
-pub view LabelField(label: Str, text: Label, on.write: Label, ...input) {
-  <label>
-    {label}
-    <input
-      autocomplete="off"
-      maxlength={longest_label}
-      value={text}
-      on.input={on.write(value)}
-      ...
-    />
-  </label>
-  <FullWarning text={text} limit={longest_label}/>
-}
-
-pub view FullWarning(text: Str, limit: Int) {
-  // A browser counts an emoji as two toward `maxlength`, so it may stop one short.
-  if text.utf16_size() >= limit - 1 {
-    <small class="warning" role="status">"There’s only room for {limit} characters here."</small>
-  }
 }

@@ -2,10 +2,10 @@
 import icons { Icon }
 import widgets/toasts
 import ../press/lists
-import ../press/paper { Greeting, longest_message }
-import ./editor { FullWarning, LabelField }
+import ../press/paper { Greeting }
+import ./fields { LabelField, MessageField }
 import ./greetings
-import ./picture_picker { EmblemPicker }
+import ./picture_picker { GreetingPicturePicker }
 import ./work
 
 pub view GreetingEditor(greeting: Greeting) {
@@ -28,22 +28,18 @@ pub view GreetingEditor(greeting: Greeting) {
       text={greeting.title}
       on.write={revise("title", Greeting { ..greeting, title: value })}
     />
-    <label>
-      "Message"
-      <textarea
-        maxlength={longest_message}
-        value={greeting.message}
-        on.input={revise("message", Greeting { ..greeting, message: value })}
-      ></textarea>
-    </label>
-    <FullWarning text={greeting.message} limit={longest_message}/>
+    <MessageField
+      label="Message"
+      text={greeting.message}
+      on.write={revise("message", Greeting { ..greeting, message: value })}
+    />
     <LabelField
       label="Signature"
       text={greeting.signature}
       on.write={revise("signature", Greeting { ..greeting, signature: value })}
     />
     <p class="muted">{greetings.whereabouts(greeting.id)}</p>
-    <EmblemPicker greeting={greeting}/>
+    <GreetingPicturePicker greeting={greeting}/>
   </div>
 }
 

@@ -8,7 +8,7 @@ import ../press/paper {
 }
 import ../sheet/blocks
 import ./album { Album }
-import ./editor { HeadingField }
+import ./fields { HeadingField }
 import ./photos
 import ./work
 
@@ -58,7 +58,7 @@ action add_photo(owner: Owner, file: File) {
   }
 }
 
-pub view PicturePicker(story: Story) {
+pub view StoryPicturePicker(story: Story) {
   live chosen = story.picture?.source
 
   <div class="picker" role="group" aria-label="Picture">
@@ -87,7 +87,7 @@ pub view PicturePicker(story: Story) {
   }
 }
 
-pub view EmblemPicker(greeting: Greeting) {
+pub view GreetingPicturePicker(greeting: Greeting) {
   <div class="picker emblems" role="group" aria-label="Picture">
     <span class="title">"Picture"</span>
     <button
