@@ -4,6 +4,7 @@ import ./choices { FillerChoices }
 import ./editor { MastheadEditor, StoryEditor }
 import ./greeting_editor { GreetingEditor }
 import ./greetings { GreetingList }
+import ./listing
 import ./stories { StoryList }
 import ./work
 
@@ -17,18 +18,18 @@ var chosen = Tab.stories
 
 pub fn show_story(id: Int) {
   @chosen = :stories
-  stories.open(id)
+  listing.open(:story, id)
 }
 
 pub fn show_greeting(id: Int) {
   @chosen = :greetings
-  greetings.open(id)
+  listing.open(:greeting, id)
 }
 
 pub fn show_list() {
   @chosen = :stories
-  greetings.leave()
-  stories.leave()
+  listing.forget(:greeting)
+  listing.leave(:story)
 }
 
 pub fn show_masthead() { @chosen = :masthead }

@@ -1,9 +1,8 @@
 // The forms for a story and for the masthead. The page is set again at every key.
-import icons { Icon }
-import widgets/toasts
 import ../press/lists
 import ../press/paper { Loudness, Masthead, Story }
 import ./fields { HeadingField }
+import ./listing { FormButtons }
 import ./picture_picker { StoryPicturePicker }
 import ./stories
 import ./work
@@ -14,14 +13,7 @@ pub view StoryEditor(story: Story) {
   }
 
   <div class="stack editor">
-    <div class="row">
-      <button class="small" on.click={stories.close()}>
-        <Icon name={icons.arrow_left}/>"All stories"
-      </button>
-      <button class="small ghost danger end" on.click={delete(story)}>
-        <Icon name={icons.trash_2}/>"Delete"
-      </button>
-    </div>
+    <FormButtons kind={:story} id={story.id} title={stories.title_of(story)}/>
     <HeadingField
       id="headline"
       label="Headline"
@@ -54,13 +46,6 @@ pub view StoryEditor(story: Story) {
     <p class="muted">{stories.whereabouts(story.id)}</p>
     <StoryPicturePicker story={story}/>
   </div>
-}
-
-fn delete(story: Story) {
-  id = story.id
-  toasts.show("Deleted “{stories.title_of(story)}”. Undo brings it back.")
-  stories.leave()
-  work.change(paper => lists.remove(edit paper.stories, id))
 }
 
 view Importance(id: Int) {

@@ -1,10 +1,8 @@
 // The form for a greeting.
-import icons { Icon }
-import widgets/toasts
-import ../press/lists
 import ../press/paper { Greeting }
 import ./fields { LabelField, MessageField }
 import ./greetings
+import ./listing { FormButtons }
 import ./picture_picker { GreetingPicturePicker }
 import ./work
 
@@ -14,14 +12,7 @@ pub view GreetingEditor(greeting: Greeting) {
   }
 
   <div class="stack editor">
-    <div class="row">
-      <button class="small" on.click={greetings.close()}>
-        <Icon name={icons.arrow_left}/>"All greetings"
-      </button>
-      <button class="small ghost danger end" on.click={delete(greeting)}>
-        <Icon name={icons.trash_2}/>"Delete"
-      </button>
-    </div>
+    <FormButtons kind={:greeting} id={greeting.id} title={greetings.title_of(greeting)}/>
     <LabelField
       id="greeting-title"
       label="Title"
@@ -41,12 +32,4 @@ pub view GreetingEditor(greeting: Greeting) {
     <p class="muted">{greetings.whereabouts(greeting.id)}</p>
     <GreetingPicturePicker greeting={greeting}/>
   </div>
-}
-
-fn delete(greeting: Greeting) {
-  id = greeting.id
-  toasts.show("Deleted “{greetings.title_of(greeting)}”. Undo brings it back.")
-  greetings.leave()
-  Window.focus("write-greeting")
-  work.change(paper => lists.remove(edit paper.greetings, id))
 }

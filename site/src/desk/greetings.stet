@@ -3,37 +3,11 @@ import icons { Icon }
 import extra/sortable { Sortable }
 import ../press/lists
 import ../press/paper { Greeting }
-import ./stories { page_name }
+import ./listing { Summary, page_name }
 import ./work
 
-// The id of the greeting that's open in the editor.
-var open_id: Int? = none
-
-pub live open_greeting = work.current.greetings.first_where(greeting => greeting.id == @open_id)
-
-pub fn open(id: Int) {
-  @open_id = id
-  Window.focus("greeting-title")
-}
-
-pub fn close() {
-  id = replace(edit @open_id, none) else return
-  Window.focus("greeting-{id}")
-}
-
-// Goes back to the list when the greeting that was open won't be in it.
-pub fn leave() { @open_id = none }
-
-fn is_untouched(greeting: Greeting) -> Bool { greeting.is_blank() and greeting.picture is none }
-
-fn write_another() {
-  // A blank greeting that was left behind is used again, so that they don't pile up.
-  if not work.current.greetings.any(is_untouched) {
-    work.change(paper => lists.add(edit paper.greetings, Greeting { id: 0 }))
-  }
-
-  if work.current.greetings.last_where(is_untouched) is some(greeting) { open(greeting.id) }
-}
+pub live open_greeting =
+  work.current.greetings.first_where(greeting => listing.is_open(:greeting, greeting.id))
 
 // Any part may be left out, so a greeting goes by the first that it has.
 pub fn title_of(greeting: Greeting) -> Text {
@@ -52,7 +26,7 @@ pub view GreetingList() {
   live greetings = work.current.greetings
 
   <div class="stack">
-    <button id="write-greeting" on.click={write_another()}>
+    <button id="write-greeting" on.click={listing.write_another(:greeting)}>
       <Icon name={icons.pen_line}/>"Write a greeting"
     </button>
     <p class="muted">
@@ -74,15 +48,9 @@ pub view GreetingList() {
       }
     >
       view row(greeting) {
-        <button
-          id="greeting-{greeting.id}"
-          class="plain summary"
-          aria-label="Edit {title_of(greeting)}"
-          on.click={open(greeting.id)}
-        >
-          <strong>{title_of(greeting)}</strong>
+        <Summary kind={:greeting} id={greeting.id} title={title_of(greeting)}>
           <small class="muted">{whereabouts(greeting.id)}</small>
-        </button>
+        </Summary>
       }
     </Sortable>
   </div>

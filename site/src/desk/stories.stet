@@ -3,42 +3,12 @@ import icons { Icon }
 import extra/sortable { Sortable }
 import ../press/lists
 import ../press/paper { Story }
+import ./listing { Summary, page_name }
 import ./paste { PasteDialog }
 import ./pinning { PinButton }
 import ./work
 
-// The id of the story that's open in the editor.
-var open_id: Int? = none
-
-pub live open_story = work.current.stories.first_where(story => story.id == @open_id)
-
-pub fn open(id: Int) {
-  @open_id = id
-  Window.focus("headline")
-}
-
-pub fn close() {
-  id = replace(edit @open_id, none) else return
-  Window.focus("story-{id}")
-}
-
-// Goes back to the list when the story that was open won't be in it.
-pub fn leave() {
-  @open_id = none
-  Window.focus("paste")
-}
-
-// A blank story that was left behind is used again, so that they don't pile up. One that was given
-// a loudness isn't, since it has to keep that, and a new story follows the dial.
-fn is_like_new(story: Story) -> Bool { story.is_blank() and story.loudness is none }
-
-fn write_another() {
-  if not work.current.stories.any(is_like_new) {
-    work.change(paper => lists.add(edit paper.stories, Story { id: 0 }))
-  }
-
-  if work.current.stories.last_where(is_like_new) is some(story) { open(story.id) }
-}
+pub live open_story = work.current.stories.first_where(story => listing.is_open(:story, story.id))
 
 pub fn title_of(story: Story) -> Text {
   if story.headline.is_blank() { "Untitled story" } else { story.headline }
@@ -52,10 +22,6 @@ pub fn whereabouts(id: Int) -> Text {
   if last == first { page_name(first) } else { "{page_name(first)}, ends on page {last}" }
 }
 
-pub fn page_name(number: Int) -> Text {
-  if number == 1 { "Front page" } else { "Page {number}" }
-}
-
 pub view StoryList() {
   var is_pasting = false
   live stories = work.current.stories
@@ -65,13 +31,13 @@ pub view StoryList() {
       <button
         id="paste"
         on.click={
-          @open_id = none
+          listing.forget(:story)
           @is_pasting = true
         }
       >
         <Icon name={icons.clipboard_paste}/>"Paste in news"
       </button>
-      <button on.click={write_another()}><Icon name={icons.pen_line}/>"Write a story"</button>
+      <button on.click={listing.write_another(:story)}><Icon name={icons.pen_line}/>"Write a story"</button>
     </div>
     <p class="muted">
       if @stories.is_empty() {
@@ -98,18 +64,12 @@ pub view StoryList() {
 }
 
 view StoryRow(story: Story) {
-  <button
-    id="story-{story.id}"
-    class="plain summary"
-    aria-label="Edit {title_of(story)}"
-    on.click={open(story.id)}
-  >
-    <strong>{title_of(story)}</strong>
+  <Summary kind={:story} id={story.id} title={title_of(story)}>
     <small class="muted">
       "{story.word_count().with_noun("word", "words")} · {whereabouts(story.id)}"
     </small>
     if story.loudness is some(number) { <small class="muted">"Loudness {number}"</small> }
     if pinning.has_slipped(story.id) { <small class="warning">"No room for its pin"</small> }
-  </button>
+  </Summary>
   <PinButton class="ghost icon pin" label="Pin {title_of(story)}" id={story.id}/>
 }

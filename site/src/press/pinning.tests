@@ -8,8 +8,8 @@ import ../testing/papers {
 import ./editing
 import ./edition { Edition, compose }
 import ./grid { Rect }
-import ./page { Block }
 import ./lists
+import ./page { Block }
 import ./paper { Dials, Loudness, Paper, Picture, Pin, Story }
 
 type Id = Int where 1 <= it <= 8
