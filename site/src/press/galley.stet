@@ -28,6 +28,8 @@ pub type Galley {
   claim every line in @lines { line.look.role != :headline }
 
 pub fn Galley.headline(self) -> Look {
+  claim result.font == @story.headline_type.font
+
   HeadlineType { font, size } = @story.headline_type
   Look { role: :headline, font, size, align: @headline_align }
 }
