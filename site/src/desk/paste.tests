@@ -1,5 +1,5 @@
 import test_tabs { css, open_tab }
-import ../testing/reading { printed }
+import ../testing/reading { headline_size, printed, times_printed }
 
 with test_tabs
 
@@ -52,4 +52,39 @@ test "a story that was undone while open doesn't open a pasted one in its place"
   tab.paste("Your stories", news)
   tab.click("Set 2 stories")
   expect tab.count(css(".summary")) == 10
+}
+
+test "the README's example comes out as it's shown there" {
+  tab = open_tab("/")
+  tab.click("Paste in news")
+  tab.paste(
+    "Your stories",
+    """
+      Grandpa Turns Ninety
+      By Aunt June
+      He blew out every candle at the second attempt.
+
+      We love you, Grandpa!
+
+      Twins Arrive Early
+      Both are well, and already disagree.
+
+      Dog Learns Trick
+      Rex sat. Then, to general surprise, he stayed.
+      """,
+  )
+  tab.click("Set 3 stories")
+  expect tab.count(css(".sheet")) == 1 and tab.count(css(".piece")) == 3
+  for i, story in [
+    "Grandpa Turns Ninety|By Aunt June|He blew out every candle at the second attempt. We love you, Grandpa!",
+    "Twins Arrive Early||Both are well, and already disagree.",
+    "Dog Learns Trick||Rex sat. Then, to general surprise, he stayed.",
+  ] {
+    expect ["headline", "byline", "text"].map(role => printed(tab, i + 1, role)).join("|") == story
+  }
+
+  expect headline_size(tab, 1) > headline_size(tab, 2)
+  for words in ["The Weather", "Own a Wireless!", "Signed by Those Present"] {
+    expect times_printed(tab, words) == 1
+  }
 }
