@@ -1,4 +1,5 @@
-// What the stories and the greetings share: each has a list, from which one can be opened in a form.
+// What the stories and the greetings share: each has a list, from which one can be opened in a
+// form.
 import icons { Icon }
 import widgets/toasts
 import ../press/lists
@@ -7,8 +8,8 @@ import ./work
 
 // The last two columns are the ids of the controls that get the focus in the form and in the list.
 pub table Kind | plural: Str | first_field: Str | first_button: Str {
-  story | "stories" | "headline" | "paste"
-  greeting | "greetings" | "greeting-title" | "write-greeting"
+  story        | "stories"   | "headline"       | "paste"
+  greeting     | "greetings" | "greeting-title" | "write-greeting"
 }
 
 fn row_id(kind: Kind, id: Int) -> HtmlName {

@@ -37,7 +37,9 @@ pub view StoryList() {
       >
         <Icon name={icons.clipboard_paste}/>"Paste in news"
       </button>
-      <button on.click={listing.write_another(:story)}><Icon name={icons.pen_line}/>"Write a story"</button>
+      <button on.click={listing.write_another(:story)}>
+        <Icon name={icons.pen_line}/>"Write a story"
+      </button>
     </div>
     <p class="muted">
       if @stories.is_empty() {
